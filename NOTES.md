@@ -1,0 +1,38 @@
+# Notes
+
+## Open questions
+The brief is silent on these. Each has the answer that the app gives today.
+- **Who says how long a course takes?** The chef does, as part of the menu.
+- **Does "how many more can be made" include what's been agreed?** Yes, until it's delivered.
+- **May the ceramicist go back on an agreement?** Yes, since a firing can fail. They can withdraw what's undelivered, and the quantity that was agreed stays on record.
+- **Are spares for breakage counted?** No. The number needed is exactly the most that are busy at once. The ceramicist may agree to make more.
+- **Can one account have two parts?** No. A chef who is also the admin needs two accounts.
+
+## Rules that must always hold
+| Who | May see | May change |
+|-|-|-|
+| Chef | The whole plan | The menu: its courses, their order and pace, and the piece for each |
+| Dining room manager | The whole plan | The tables' times, the party sizes and the washing time |
+| Ceramicist | The whole plan | The pieces, how many exist and can be made, and the agreements |
+| Viewer | The whole plan | None of the plan |
+| Admin | The whole plan, and email addresses | Accounts and roles, and none of the plan |
+| Anyone else | A made-up example | Nothing. People join by the admin's invitation |
+
+1. Each person edits only their own part.
+2. A piece is busy from plating until it's washed.
+3. The number needed of a piece is the most that are busy at once.
+4. No change to the menu, or to anything else, alters a quantity that the ceramicist has agreed to make.
+5. The commission never falls below what's agreed and undelivered.
+6. The ceramicist is never down for more than they can make.
+7. A course is never served on a piece that has been removed.
+8. Trying or suggesting a change alters nothing until the person whose part it is accepts it.
+9. Nobody agrees to, delivers, removes or overwrites something that changed after they saw it.
+10. Nobody acts in another's name, and the history is never rewritten.
+
+## Other rules that a user would notice
+- A piece that's washed at 19:30 can be plated again at 19:30.
+- Every table is served the whole menu at the same pace, counted from when it's seated.
+- The washing time runs from clearing until the piece is ready to plate. It's the same for every piece, however many are waiting.
+- A time before 05:00 belongs to the end of the evening, after midnight.
+- A course that has no piece yet takes its time, and uses no piece.
+- A piece that's shared between two is rounded up, so a party of three takes two.
