@@ -1,0 +1,53 @@
+// The plan that the three of them make together. The server saves its parts, and both the server
+// and the page work out their figures from it. A form shows the message that follows each `where`.
+
+pub table Part | owner: Str            | subject: Str {
+  menu         | "chef"                | "the menu"
+  dining_room  | "dining room manager" | "the tables and the washing time"
+  studio       | "ceramicist"          | "the pieces and the agreements"
+}
+
+pub data Plan { pieces: List<Piece> = [] }
+
+pub type Name = Text
+  where not it.is_blank() and it.char_count() <= 60, "Enter a name of up to 60 characters."
+
+pub type Note = Text where it.char_count() <= 300, "Keep this to 300 characters."
+
+// ## The ceramicist's part
+
+pub type Count = Int where 0 <= it <= 9_999, "Enter a number from 0 to 9,999."
+
+pub table Shape | label: Str {
+  bowl          | "Bowl"
+  deep_bowl     | "Deep bowl"
+  cup           | "Cup"
+  plate         | "Plate"
+  deep_plate    | "Deep plate"
+  stand         | "Footed dish"
+}
+
+pub table Glaze | label: Str | color: Literal {
+  celadon       | "Celadon"  | "#86b3a2"
+  cobalt        | "Cobalt"   | "#4a6fa8"
+  rust          | "Rust"     | "#c0694a"
+  oat           | "Oat"      | "#d9c08f"
+  moss          | "Moss"     | "#7c8a4d"
+  heather       | "Heather"  | "#a07fa3"
+  tenmoku       | "Tenmoku"  | "#6f4f3d"
+  ash           | "Ash"      | "#9aa0a3"
+  fjord         | "Fjord"    | "#3f858f"
+  amber         | "Amber"    | "#dc9b3a"
+}
+
+// One design of bowl or plate. `can_make` is how many more than `existing` the studio could make.
+pub data PieceDetails {
+  name: Name,
+  shape: Shape = :bowl,
+  glaze: Glaze = :celadon,
+  note: Note = "",
+  existing: Count,
+  can_make: Count,
+}
+
+pub data Piece { key id: Text, details: PieceDetails }
