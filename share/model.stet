@@ -7,12 +7,17 @@ pub table Part | owner: Str            | subject: Str {
   studio       | "ceramicist"          | "the pieces and the agreements"
 }
 
-pub data Plan { pieces: List<Piece> = [] }
+// The courses are in the order that they're served.
+pub data Plan { pieces: List<Piece> = [], courses: List<Course> = [] }
+
+pub fn Plan.piece(self, id: Text?) -> read Piece? { @pieces.first_where(piece => piece.id == id) }
 
 pub type Name = Text
   where not it.is_blank() and it.char_count() <= 60, "Enter a name of up to 60 characters."
 
 pub type Note = Text where it.char_count() <= 300, "Keep this to 300 characters."
+
+pub type Minutes = Int where 0 <= it <= 120, "Enter from 0 to 120 minutes."
 
 // ## The ceramicist's part
 
@@ -51,3 +56,27 @@ pub data PieceDetails {
 }
 
 pub data Piece { key id: Text, details: PieceDetails }
+
+// ## The chef's part
+
+pub table Portion | label: Str {
+  per_guest       | "One for each guest"
+  per_pair        | "One between two"
+  per_table       | "One for the table"
+}
+
+pub type EatingMinutes = Int where 1 <= it <= 120, "Enter from 1 to 120 minutes."
+
+// A course is served `pause` minutes after the one before it is cleared, or after the party is
+// seated. Its plating begins `plating` minutes before that, and may overlap the course before.
+pub data CourseDetails {
+  name: Name,
+  note: Note = "",
+  piece_id: Text? = none,
+  portion: Portion = :per_guest,
+  pause: Minutes = 5,
+  plating: Minutes = 4,
+  eating: EatingMinutes = 12,
+}
+
+pub data Course { key id: Text, details: CourseDetails }

@@ -46,3 +46,20 @@ fieldset[name=code] { display: contents }
 .figures { display: flex; flex-wrap: wrap; gap: 0.5rem 1.25rem; margin: 0 }
 .figures dt { color: var(--muted-foreground); font-size: 0.8rem }
 .figures dd { margin: 0; font-family: var(--font-heading); font-size: 1.5rem; font-variant-numeric: lining-nums }
+.piece-label { display: inline-flex; align-items: center; gap: 0.5rem }
+.piece-label .pot { width: 2.25rem }
+.row-buttons { display: flex; justify-content: end }
+
+/* The menu */
+.courses { display: grid; gap: 0.5rem; padding: 0; list-style: none; counter-reset: course }
+.courses > li { margin: 0; padding: 0.75rem 1rem; border: 1px solid var(--border); border-radius: var(--radius); background: var(--card) }
+.course { display: flex; flex: 1; flex-wrap: wrap; align-items: center; gap: 0.5rem 1.25rem; min-width: 0; counter-increment: course }
+.course::before { content: counter(course); width: 1.5rem; color: var(--muted-foreground); font: 1.5rem var(--font-heading); text-align: center }
+.course hgroup { flex: 1 1 12rem }
+.course h2 { font-size: 1.2rem }
+.served-on { width: 12rem }
+.served-on small { display: block; margin: -0.3rem 0 0 2.75rem; color: var(--muted-foreground) }
+.pace { display: flex; gap: 1rem; margin: 0 }
+.pace div { width: 3.5rem; white-space: nowrap }
+.pace dt { color: var(--muted-foreground); font-size: 0.8rem }
+.pace dd { margin: 0 }

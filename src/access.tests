@@ -1,9 +1,13 @@
+import calls { Edit, Seen }
 import server/access_test { Customer }
 import server/scenarios { anonymous }
 import server/two_worlds
+import ../share/model { CourseDetails, PieceDetails }
 import ./account { joined, signed_in }
 import ./main { play }
 import ./people { invited }
+import ./team { Team }
+import ./menu
 
 // This finds each export by itself, and fails if a role can use one that isn't for it. Everyone
 // works on the same plan, so every route is shared.
@@ -27,21 +31,40 @@ test "only an admin can tell what someone's email address is" with scenarios {
   })
 }
 
+const menu_calls = "/_calls/menu/*"
+const studio_calls = "/_calls/studio/*"
+
 // This is called for each of two users, on one server.
 fn set_up_users(name: Str) -> Customer {
   (viewer, signed_out, admin) = (joined(name), joined("old-{name}"), signed_in("admin"))
   expect signed_out.post("/_calls/sign_out", "").status() == 204
   (ceramicist, _) = invited("ceramicist-{name}", :ceramicist)
+  (chef, _) = invited("chef-{name}", :chef)
+  (manager, _) = invited("manager-{name}", :manager)
   (leaver, leaver_id) = invited("left-{name}", :ceramicist)
+  use_each_route(Team { chef, manager, ceramicist }, name)
   Customer {
-    people: [ceramicist, copy viewer],
+    people: [copy ceramicist, copy chef, copy manager, copy viewer],
     staff: [copy admin],
     staff_only: ["/_calls/people/*"],
     refused: [
       (signed_out, "/_calls/account/me /_calls/planning/*"),
-      (viewer, "/_calls/studio/*"),
-      (copy admin, "/_calls/studio/*"),
+      (viewer, "{menu_calls} {studio_calls}"),
+      (copy admin, "{menu_calls} {studio_calls}"),
+      (manager, "{menu_calls} {studio_calls}"),
+      (chef, studio_calls),
+      (ceramicist, menu_calls),
     ],
     leavers: [(leaver, admin.new_call(Server.people.set_disabled(leaver_id, true)))],
   }
+}
+
+// Sends the calls that the test can't make up, since their arguments have to agree with saved rows.
+fn use_each_route(team: Team, name: Str) {
+  piece_id = team.add_piece(PieceDetails { name: "Bowl {name}", existing: 4, can_make: 90 })
+  soup = CourseDetails { name: "Soup", piece_id }
+  (first, second) =
+    (team.chef.send(Server.menu.add_course(soup)), team.chef.send(Server.menu.add_course(soup)))
+  _ = team.chef.send(Server.menu.change_course(first, Edit.of(soup, soup)))
+  team.chef.send(Server.menu.move_course(second, first))
 }

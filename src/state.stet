@@ -3,7 +3,7 @@
 import server/members
 import server/saved_state
 import server/store
-import ../share/model { PieceDetails }
+import ../share/model { CourseDetails, PieceDetails }
 import ../share/roles { Role }
 
 // A form shows the message that follows each `where`.
@@ -12,10 +12,20 @@ pub type UserName = Text
 
 pub data SavedPiece { details: PieceDetails }
 
+pub data SavedCourse { details: CourseDetails, position: Int }
+pub data CourseIndexes { piece: store.Index<Text> }
+
+pub CourseIndexes is store.Indexes<Text, SavedCourse> {
+  fn add_keys(edit self, _id: Text, course: SavedCourse) {
+    if course.details.piece_id is some(piece_id) { @piece.add(piece_id) }
+  }
+}
+
 // Everyone who has been invited may see all of these rows.
 pub type State {
   pub names: store.Table<Text, UserName> = store.Table(),  // by user id
   pub pieces: store.Table<Text, SavedPiece> = store.Table(),
+  pub courses: store.Table<Text, SavedCourse, store.InMemory, CourseIndexes> = store.Table(),
 }
 
 pub State is store.Tables
@@ -39,7 +49,7 @@ pub State is saved_state.Stored {
 
   // These run after every change, and are proved for every mutation.
   fn rules(before: State, after: State, edit tx: saved_state.Tx) {
-    State { names, pieces } = after
+    State { names, pieces, courses } = after
 
     only_own_name = names.all_changes(before.names, (member_id, _, _) => member_id == tx.user_id)
     tx.guard_rule(
@@ -51,5 +61,30 @@ pub State is saved_state.Stored {
     studio_is_theirs = pieces.all_changes(before.pieces, (_, _, _) => is_ceramicist)
     kept_studio = tx.keeps_rule("only the ceramicist changes the pieces", studio_is_theirs)
     proved require kept_studio
+
+    is_chef = tx.role == Role.chef.rank()
+    menu_is_theirs = courses.all_changes(before.courses, (_, _, _) => is_chef)
+    kept_menu = tx.keeps_rule("only the chef changes the menu", menu_is_theirs)
+    proved require kept_menu
+  }
+
+  // These are proved too, and a new release tests them on the rows that it starts with.
+  fn invariants(before: State, after: State, edit checks: saved_state.Checks) {
+    State { pieces, courses, .. } = after
+
+    piece_exists = courses.all_new_values(
+      before.courses,
+      course => course.details.piece_id,
+      chosen => if chosen is some(id) { pieces.has(id) } else { true },
+    )
+    kept_piece_exists = checks.keeps_rule("a course is served on a piece that exists", piece_exists)
+    proved require kept_piece_exists
+
+    not_in_use = pieces.all_changes(before.pieces, (id, _, _) => {
+      pieces.has(id) or courses.count_by(it => it.piece, id) == 0
+    })
+
+    kept_not_in_use = checks.keeps_rule("a piece that's on the menu isn't removed", not_in_use)
+    proved require kept_not_in_use
   }
 }

@@ -5,9 +5,14 @@ fn bowl(existing: Int = 10) -> SavedPiece {
   SavedPiece { details: PieceDetails { name: "Bowl", existing, can_make: 20 } }
 }
 
+fn soup(piece_id: Text?) -> SavedCourse {
+  SavedCourse { details: CourseDetails { name: "Soup", piece_id }, position: 0 }
+}
+
 fn sample_state() -> State {
   var sample = State {}
   for id in ["bowl", "spare"] { sample.pieces.insert(id, bowl()) }
+  sample.courses.insert("soup", soup("bowl"))
   sample
 }
 
@@ -33,4 +38,14 @@ test "only the ceramicist changes the pieces" {
   expect roles_allowed(db => db.pieces.put(each("bowl", "new"), bowl(existing: 11)))
     == [:ceramicist]
   expect roles_allowed(db => db.pieces.remove("spare")) == [:ceramicist]
+}
+
+test "only the chef changes the menu" {
+  expect roles_allowed(db => db.courses.put(each("soup", "new"), soup("spare"))) == [:chef]
+  expect roles_allowed(db => db.courses.remove("soup")) == [:chef]
+}
+
+test "a course is never served on a piece that isn't there" {
+  expect roles_allowed(db => db.courses.put(each("soup", "new"), soup("missing"))).is_empty()
+  expect roles_allowed(db => db.pieces.remove("bowl")).is_empty()
 }

@@ -4,6 +4,7 @@ import calls { CallError }
 import ./layout { Doorstep }
 import ./account_screen
 import ./evening_screen
+import ./menu_screen
 import ./pieces_screen
 import ./people_screen
 import ./reset_screens

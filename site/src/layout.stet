@@ -38,6 +38,7 @@ pub view Shell(children: view()) in Layout {
       <a class="brand" href="/"><Icon name={icons.soup}/>"Enough Bowls"</a>
       <nav aria-label="Main">
         <NavLink section="" icon={icons.chart_area} label="Evening"/>
+        <NavLink section="menu" icon={icons.chef_hat} label="Menu"/>
         <NavLink section="pieces" icon={icons.amphora} label="Pieces"/>
       </nav>
       <div class="row account">

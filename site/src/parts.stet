@@ -1,6 +1,6 @@
 // Small views that several screens use.
 import icons { Icon }
-import ../../share/model { Glaze, Part, Shape }
+import ../../share/model { Glaze, Part, Piece, Shape }
 
 // Half the widths of the rim and the foot, and the heights of the wall and the foot.
 data Profile { rim: Int, base: Int, wall: Int, foot: Int }
@@ -33,6 +33,18 @@ pub view Pot(shape: Shape, glaze: Glaze, ...svg) {
     <ellipse class="rim" cy={top} rx={rim} ry={rim / 4}/>
     <ellipse class="well" cy={top + 1} rx={rim - 4} ry={rim / 4 - 2}/>
   </svg>
+}
+
+// A piece's drawing and name.
+pub view PieceLabel(piece: Piece) {
+  <span class="piece-label">
+    <Pot shape={piece.details.shape} glaze={piece.details.glaze}/>{piece.details.name}
+  </span>
+}
+
+// A button that shows only an icon. `tip` is its tooltip, and it needs an aria-label too.
+pub view IconButton(icon: icons.Drawing, tip: Literal, ...button) {
+  <button class="ghost icon" data-tip={tip} ...><Icon name={icon}/></button>
 }
 
 // Stands where someone else's buttons would be.

@@ -1,0 +1,82 @@
+import test_tabs { css }
+import server/scenarios { becomes_true }
+import ./main { play }
+import ./team { Team, new_team, team_with_plan }
+
+with scenarios
+
+fn dishes(team: Team) -> List<Text> { team.plan().courses.map(course => course.details.name) }
+
+test "the chef adds a course, gives it a piece and takes it off again" with test_tabs {
+  play(() => {
+    team = team_with_plan()
+    tab = team.chef.open_tab("/menu")
+    tab.click("Add a course")
+    tab.type("Dish", "Bread")
+    tab.type("At the table", "0")
+    tab.click("Save")
+    expect tab.is_visible("Enter from 1 to 120 minutes.")
+    tab.type("At the table", "8")
+    tab.click("Save")
+    expect tab.is_visible("No piece chosen")
+      and tab.is_visible("4 courses, which take a table 83 minutes.")
+    expect tab.texts(css(".pace dd"))[9..] == ["5 min", "4 min", "8 min"]
+
+    tab.click("Edit Bread")
+    tab.type("Served on", "Plate")
+    tab.type("How many", "One for the table")
+    tab.click("Save")
+    expect tab.texts(css(".served-on .piece-label")) == ["Bowl", "Plate", "Cup", "Plate"]
+    expect tab.texts(css(".served-on small"))[3] == "One for the table"
+
+    tab.click("Remove Cod")
+    tab.click("Take it off")
+    expect tab.texts(css(".course h2")) == ["Broth", "Berries", "Bread"]
+  })
+}
+
+test "the chef moves a course, and the manager's screen follows" with test_tabs {
+  play(() => {
+    team = team_with_plan()
+    (kitchen, floor) = (team.chef.open_tab("/menu"), team.manager.open_tab("/menu"))
+    kitchen.focus("Move Berries")
+    for key in ["space", "up", "up", "space"] { kitchen.press(key) }
+    expect becomes_true(15s, () => floor.texts(css(".course h2")) == ["Berries", "Broth", "Cod"])
+    expect floor.count(css("main button")) == 0
+
+    team.chef.send(Server.menu.move_course(team.plan().courses[0].id, none))
+    team.add_course(CourseDetails { name: "Coffee" })
+    expect dishes(team) == ["Broth", "Cod", "Berries", "Coffee"]
+  })
+}
+
+test "a screen that's behind can't overwrite, remove or move beside a course that has changed" {
+  play(() => {
+    team = team_with_plan()
+    [broth, cod, _] = team.plan().courses else never
+    slower = CourseDetails { ..broth.details, eating: 30 }
+    change = Server.menu.change_course(broth.id, Edit.of(broth.details, slower))
+    _ = team.chef.send(change)
+    renaming = Edit.of(broth.details, CourseDetails { ..broth.details, name: "Soup" })
+    expect team.chef.send(Server.menu.change_course(broth.id, renaming)) fails e
+      and e.code == "changed_elsewhere"
+    expect team.chef.send(Server.menu.remove_course(Seen.of(broth))) fails e
+      and e.code == "changed_elsewhere"
+
+    team.chef.send(Server.menu.remove_course(Seen.of(cod)))
+    expect team.chef.send(Server.menu.move_course(broth.id, cod.id)) fails e
+      and e.message == "The menu has changed. Try again."
+    expect dishes(team) == ["Broth", "Berries"]
+  })
+}
+
+test "a course needs a piece that exists, and a menu has at most 30" {
+  play(() => {
+    team = new_team()
+    expect team.add_course(CourseDetails { name: "Soup", piece_id: "gone" }) fails e
+      and e.message.contains("has removed that piece")
+    for _ in 0..30 { team.add_course(CourseDetails { name: "Snack" }) }
+    expect team.add_course(CourseDetails { name: "Snack" }) fails e
+      and e.message == "A menu has at most 30 courses."
+  })
+}

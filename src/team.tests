@@ -1,0 +1,54 @@
+// The people and the small plan that most scenes begin with.
+import server/scenarios { TestClient }
+import ../share/model { CourseDetails, PieceDetails, Plan }
+import ./menu
+import ./people { invited }
+import ./planning
+import ./studio
+
+pub data Team { chef: TestClient, manager: TestClient, ceramicist: TestClient }
+
+pub fn new_team() -> Team {
+  Team {
+    chef: invited("mads", :chef).0,
+    manager: invited("freja", :manager).0,
+    ceramicist: invited("signe", :ceramicist).0,
+  }
+}
+
+// Counted from when a party is seated, the broth is plated at 5 minutes, served at 10 and cleared
+// at 25. The cod is plated at 26, served at 30 and cleared at 50, and the berries at 57, 60 and 70.
+pub fn team_with_plan() -> Team {
+  team = new_team()
+  bowl = team.add_piece(PieceDetails { name: "Bowl", existing: 4, can_make: 10 })
+  plate = team.add_piece(PieceDetails { name: "Plate", existing: 7, can_make: 1, glaze: :rust })
+  cup = team.add_piece(PieceDetails { name: "Cup", existing: 0, can_make: 20, glaze: :oat })
+  team.add_course(CourseDetails {
+    name: "Broth",
+    piece_id: bowl,
+    pause: 10,
+    plating: 5,
+    eating: 15,
+  })
+
+  team.add_course(CourseDetails { name: "Cod", piece_id: plate, pause: 5, plating: 4, eating: 20 })
+  team.add_course(CourseDetails {
+    name: "Berries",
+    piece_id: cup,
+    pause: 10,
+    plating: 3,
+    eating: 10,
+  })
+
+  team
+}
+
+pub fn Team.add_piece(self, details: PieceDetails) -> Text {
+  @ceramicist.send(Server.studio.add_piece(details))
+}
+
+pub fn Team.add_course(self, details: CourseDetails) {
+  _ = @chef.send(Server.menu.add_course(details))
+}
+
+pub fn Team.plan(self) -> Plan { @manager.send(Server.planning.current()) }
