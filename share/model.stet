@@ -1,5 +1,6 @@
 // The plan that the three of them make together. The server saves its parts, and both the server
 // and the page work out their figures from it. A form shows the message that follows each `where`.
+import ./clock { Seating }
 
 pub table Part | owner: Str            | subject: Str {
   menu         | "chef"                | "the menu"
@@ -7,8 +8,14 @@ pub table Part | owner: Str            | subject: Str {
   studio       | "ceramicist"          | "the pieces and the agreements"
 }
 
-// The courses are in the order that they're served.
-pub data Plan { pieces: List<Piece> = [], courses: List<Course> = [] }
+// The courses are in the order that they're served, and the parties in the order that they sit
+// down.
+pub data Plan {
+  pieces: List<Piece> = [],
+  courses: List<Course> = [],
+  parties: List<Party> = [],
+  washing: WashingMinutes = usual_washing,
+}
 
 pub fn Plan.piece(self, id: Text?) -> read Piece? { @pieces.first_where(piece => piece.id == id) }
 
@@ -80,3 +87,19 @@ pub data CourseDetails {
 }
 
 pub data Course { key id: Text, details: CourseDetails }
+
+// ## The dining room manager's part
+
+pub type Guests = Int where 1 <= it <= 99, "Enter from 1 to 99 guests."
+
+// From when a piece is cleared until it can be plated again.
+pub type WashingMinutes = Int where 0 <= it <= 240, "Enter from 0 to 240 minutes."
+
+pub const usual_washing: WashingMinutes = 15
+
+// One sitting at a table. A table that's turned has two, with the same name.
+pub data PartyDetails { name: Name, seated: Seating, guests: Guests = 2 }
+
+pub data Party { key id: Text, details: PartyDetails }
+
+pub fn Party.label(self) -> Text { "{@details.name} at {@details.seated}" }

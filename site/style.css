@@ -30,6 +30,9 @@ fieldset[name=code] { display: contents }
 
 /* Forms */
 .fields { display: grid; grid-template-columns: repeat(auto-fit, minmax(7.5rem, 1fr)); gap: 1rem; align-items: start }
+.inline-form { display: flex; flex-wrap: wrap; align-items: start; gap: 0.75rem }
+.inline-form > div { flex: 1 1 6.5rem }
+.inline-form > button { margin-top: 1.65rem }
 .narrow-card { max-width: 26rem }
 
 /* Pieces */

@@ -2,12 +2,14 @@ import calls { Edit, Seen }
 import server/access_test { Customer }
 import server/scenarios { anonymous }
 import server/two_worlds
-import ../share/model { CourseDetails, PieceDetails }
+import ../share/clock
+import ../share/model { CourseDetails, PartyDetails, PieceDetails }
 import ./account { joined, signed_in }
 import ./main { play }
 import ./people { invited }
 import ./team { Team }
 import ./menu
+import ./dining_room
 
 // This finds each export by itself, and fails if a role can use one that isn't for it. Everyone
 // works on the same plan, so every route is shared.
@@ -32,6 +34,7 @@ test "only an admin can tell what someone's email address is" with scenarios {
 }
 
 const menu_calls = "/_calls/menu/*"
+const room_calls = "/_calls/dining_room/*"
 const studio_calls = "/_calls/studio/*"
 
 // This is called for each of two users, on one server.
@@ -49,11 +52,11 @@ fn set_up_users(name: Str) -> Customer {
     staff_only: ["/_calls/people/*"],
     refused: [
       (signed_out, "/_calls/account/me /_calls/planning/*"),
-      (viewer, "{menu_calls} {studio_calls}"),
-      (copy admin, "{menu_calls} {studio_calls}"),
+      (viewer, "{menu_calls} {room_calls} {studio_calls}"),
+      (copy admin, "{menu_calls} {room_calls} {studio_calls}"),
       (manager, "{menu_calls} {studio_calls}"),
-      (chef, studio_calls),
-      (ceramicist, menu_calls),
+      (chef, "{room_calls} {studio_calls}"),
+      (ceramicist, "{menu_calls} {room_calls}"),
     ],
     leavers: [(leaver, admin.new_call(Server.people.set_disabled(leaver_id, true)))],
   }
@@ -67,4 +70,8 @@ fn use_each_route(team: Team, name: Str) {
     (team.chef.send(Server.menu.add_course(soup)), team.chef.send(Server.menu.add_course(soup)))
   _ = team.chef.send(Server.menu.change_course(first, Edit.of(soup, soup)))
   team.chef.send(Server.menu.move_course(second, first))
+
+  window = PartyDetails { name: "Window", seated: clock.at(18, 0) }
+  party_id = team.manager.send(Server.dining_room.add_party(window))
+  _ = team.manager.send(Server.dining_room.change_party(party_id, Edit.of(window, window)))
 }

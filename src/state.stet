@@ -3,7 +3,7 @@
 import server/members
 import server/saved_state
 import server/store
-import ../share/model { CourseDetails, PieceDetails }
+import ../share/model { CourseDetails, PartyDetails, PieceDetails, WashingMinutes }
 import ../share/roles { Role }
 
 // A form shows the message that follows each `where`.
@@ -11,6 +11,8 @@ pub type UserName = Text
   where not it.is_blank() and it.char_count() <= 100, "Enter a name of up to 100 characters."
 
 pub data SavedPiece { details: PieceDetails }
+
+pub data SavedParty { details: PartyDetails }
 
 pub data SavedCourse { details: CourseDetails, position: Int }
 pub data CourseIndexes { piece: store.Index<Text> }
@@ -26,6 +28,8 @@ pub type State {
   pub names: store.Table<Text, UserName> = store.Table(),  // by user id
   pub pieces: store.Table<Text, SavedPiece> = store.Table(),
   pub courses: store.Table<Text, SavedCourse, store.InMemory, CourseIndexes> = store.Table(),
+  pub parties: store.Table<Text, SavedParty> = store.Table(),
+  pub washing: WashingMinutes = model.usual_washing,
 }
 
 pub State is store.Tables
@@ -49,7 +53,7 @@ pub State is saved_state.Stored {
 
   // These run after every change, and are proved for every mutation.
   fn rules(before: State, after: State, edit tx: saved_state.Tx) {
-    State { names, pieces, courses } = after
+    State { names, pieces, courses, parties, washing } = after
 
     only_own_name = names.all_changes(before.names, (member_id, _, _) => member_id == tx.user_id)
     tx.guard_rule(
@@ -66,6 +70,12 @@ pub State is saved_state.Stored {
     menu_is_theirs = courses.all_changes(before.courses, (_, _, _) => is_chef)
     kept_menu = tx.keeps_rule("only the chef changes the menu", menu_is_theirs)
     proved require kept_menu
+
+    is_manager = tx.role == Role.manager.rank()
+    room_is_theirs = parties.all_changes(before.parties, (_, _, _) => is_manager)
+      and (washing == before.washing or is_manager)
+    kept_room = tx.keeps_rule("only the manager changes the dining room", room_is_theirs)
+    proved require kept_room
   }
 
   // These are proved too, and a new release tests them on the rows that it starts with.

@@ -1,5 +1,6 @@
 // These tests break each rule on purpose. The mutations never do, so nothing else would notice if a
 // rule were weakened or removed.
+import ../share/clock
 
 fn bowl(existing: Int = 10) -> SavedPiece {
   SavedPiece { details: PieceDetails { name: "Bowl", existing, can_make: 20 } }
@@ -9,10 +10,15 @@ fn soup(piece_id: Text?) -> SavedCourse {
   SavedCourse { details: CourseDetails { name: "Soup", piece_id }, position: 0 }
 }
 
+fn party_of(guests: Int) -> SavedParty {
+  SavedParty { details: PartyDetails { name: "Window", seated: clock.at(18, 0), guests } }
+}
+
 fn sample_state() -> State {
   var sample = State {}
   for id in ["bowl", "spare"] { sample.pieces.insert(id, bowl()) }
   sample.courses.insert("soup", soup("bowl"))
+  sample.parties.insert("window", party_of(2))
   sample
 }
 
@@ -48,4 +54,10 @@ test "only the chef changes the menu" {
 test "a course is never served on a piece that isn't there" {
   expect roles_allowed(db => db.courses.put(each("soup", "new"), soup("missing"))).is_empty()
   expect roles_allowed(db => db.pieces.remove("bowl")).is_empty()
+}
+
+test "only the manager changes the dining room" {
+  expect roles_allowed(db => db.parties.put(each("window", "new"), party_of(3))) == [:manager]
+  expect roles_allowed(db => db.parties.remove("window")) == [:manager]
+  expect roles_allowed(db => { db.washing = 5 }) == [:manager]
 }

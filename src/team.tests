@@ -1,6 +1,8 @@
 // The people and the small plan that most scenes begin with.
 import server/scenarios { TestClient }
-import ../share/model { CourseDetails, PieceDetails, Plan }
+import ../share/clock
+import ./dining_room
+import ../share/model { CourseDetails, PartyDetails, PieceDetails, Plan }
 import ./menu
 import ./people { invited }
 import ./planning
@@ -18,6 +20,8 @@ pub fn new_team() -> Team {
 
 // Counted from when a party is seated, the broth is plated at 5 minutes, served at 10 and cleared
 // at 25. The cod is plated at 26, served at 30 and cleared at 50, and the berries at 57, 60 and 70.
+// Washing takes 15 minutes, so the Window's pieces and the Corner's overlap like this:
+//   9 bowls from 18:35 to 18:40, 9 plates from 18:56 to 19:05, and no cups (19:25 against 19:27).
 pub fn team_with_plan() -> Team {
   team = new_team()
   bowl = team.add_piece(PieceDetails { name: "Bowl", existing: 4, can_make: 10 })
@@ -40,6 +44,9 @@ pub fn team_with_plan() -> Team {
     eating: 10,
   })
 
+  team.add_party(PartyDetails { name: "Window", seated: clock.at(18, 0), guests: 4 })
+  team.add_party(PartyDetails { name: "Corner", seated: clock.at(18, 30), guests: 5 })
+  team.add_party(PartyDetails { name: "Bar", seated: clock.at(19, 30), guests: 2 })
   team
 }
 
@@ -49,6 +56,10 @@ pub fn Team.add_piece(self, details: PieceDetails) -> Text {
 
 pub fn Team.add_course(self, details: CourseDetails) {
   _ = @chef.send(Server.menu.add_course(details))
+}
+
+pub fn Team.add_party(self, details: PartyDetails) {
+  _ = @manager.send(Server.dining_room.add_party(details))
 }
 
 pub fn Team.plan(self) -> Plan { @manager.send(Server.planning.current()) }

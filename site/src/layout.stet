@@ -39,6 +39,7 @@ pub view Shell(children: view()) in Layout {
       <nav aria-label="Main">
         <NavLink section="" icon={icons.chart_area} label="Evening"/>
         <NavLink section="menu" icon={icons.chef_hat} label="Menu"/>
+        <NavLink section="tables" icon={icons.utensils} label="Tables"/>
         <NavLink section="pieces" icon={icons.amphora} label="Pieces"/>
       </nav>
       <div class="row account">

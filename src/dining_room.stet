@@ -1,0 +1,53 @@
+// The manager's typical evening: when each party sits down, how large it is, and the washing time.
+import calls { Edit, Seen }
+import server/backend { Tx }
+import ../share/model { Party, PartyDetails, WashingMinutes }
+import ./access
+import ./state { SavedParty, State }
+
+const max_parties = 80
+
+export mutation add_party(edit db: State, edit tx: Tx, details: PartyDetails) -> Text {
+  access.check_may_edit(tx, :dining_room)
+  if db.parties.size() >= max_parties {
+    fail calls.invalid("An evening has at most {max_parties} parties.")
+  }
+
+  id = tx.new_id()
+  db.parties.insert(id, SavedParty { details })
+  id
+}
+
+export mutation change_party(
+  edit db: State,
+  edit tx: Tx,
+  id: Text,
+  change: Edit<PartyDetails>,
+) -> PartyDetails {
+  access.check_may_edit(tx, :dining_room)
+  details = change.over(find_party(db, id).details)
+  db.parties.put(id, SavedParty { details })
+  details
+}
+
+export mutation remove_party(edit db: State, edit tx: Tx, seen: Seen<Party>) {
+  access.check_may_edit(tx, :dining_room)
+  party = find_party(db, seen.value.id)
+  seen.check_unchanged(party)
+  db.parties.remove(party.id)
+}
+
+export mutation set_washing(
+  edit db: State,
+  edit tx: Tx,
+  change: Edit<WashingMinutes>,
+) -> WashingMinutes {
+  access.check_may_edit(tx, :dining_room)
+  db.washing = change.over(db.washing)
+  db.washing
+}
+
+fn find_party(db: State, id: Str) -> Party {
+  details = db.parties.get(id)?.details else fail calls.not_found("That table has been removed.")
+  Party { id, details }
+}
