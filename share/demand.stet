@@ -1,0 +1,113 @@
+// When each piece is busy, and so how many are needed. demand_spec.stet says the same thing slowly
+// and plainly, and the claims here tie the two together.
+import ./demand_spec
+import ./model { Course, Party, Plan, Portion }
+
+// One course for one party: `count` pieces, which are busy from `plated` until just before
+// `washed`. `party` and `course` are positions in the plan.
+pub data Use {
+  party: Int,
+  course: Int,
+  count: Int,
+  plated: Int,
+  served: Int,
+  cleared: Int,
+  washed: Int,
+} where count >= 0 and plated <= served <= cleared <= washed
+
+pub fn Use.busy_at(self, minute: Int) -> Int {
+  if @plated <= minute < @washed { @count } else { 0 }
+}
+
+table pieces_for(portion: Portion, guests: Int) -> Int {
+  :per_guest | _ => guests
+  :per_pair  | _ => (guests + 1) / 2
+  :per_table | _ => 1
+}
+
+// Every use of one piece in the evening.
+pub fn uses_of(plan: Plan, piece_id: Str) -> List<Use> {
+  claim every minute: Int {
+    result.sum(use => use.busy_at(minute)) == demand_spec.busy(plan, piece_id, minute)
+  }
+
+  var uses = List<Use>()
+  for party in 0..plan.parties.size { uses.append(uses_by(plan, party, piece_id)) }
+  uses
+}
+
+fn uses_by(plan: Plan, party: Int, piece_id: Str) -> List<Use> {
+  require 0 <= party < plan.parties.size
+  claim every minute: Int {
+    result.sum(use => use.busy_at(minute))
+      == demand_spec.busy_for(plan, plan.parties[party], piece_id, minute)
+  }
+
+  guests = plan.parties[party].details.guests
+  var uses = List<Use>(), cleared: Int = plan.parties[party].details.seated.minute
+  for index, course in plan.courses {
+    details = course.details
+    served = cleared + details.pause
+    cleared = served + details.eating
+    if details.piece_id == piece_id {
+      uses.push(Use {
+        party,
+        course: index,
+        count: pieces_for(details.portion, guests),
+        plated: served - details.plating,
+        served,
+        cleared,
+        washed: cleared + plan.washing,
+      })
+    }
+  }
+
+  uses
+}
+
+// How many are busy in each minute, beginning with `first`. None are busy before or after.
+pub data Load { first: Int, counts: List<Int> }
+
+pub fn Load.at(self, minute: Int) -> Int {
+  if @first <= minute < @end() { @counts[minute - @first] } else { 0 }
+}
+
+pub fn Load.end(self) -> Int { @first + @counts.size }
+
+pub fn load_of(uses: [Use]) -> Load {
+  claim every minute: Int { result.at(minute) == uses.sum(use => use.busy_at(minute)) }
+
+  first = uses.map(use => use.plated).min() else 0
+  end = uses.map(use => use.washed).max() else 0
+  var counts = List.filled(end - first, 0)
+  for use in uses {
+    for minute in use.plated..use.washed { counts[minute - first] += use.count }
+  }
+
+  Load { first, counts }
+}
+
+// The most that are busy at once, and the first minute when they are.
+pub data Peak { count: Int, minute: Int }
+
+pub fn Load.peak(self) -> Peak {
+  claim every minute: Int { @at(minute) <= result.count }
+  claim @at(result.minute) == result.count
+
+  var peak = Peak { count: 0, minute: @first - 1 }
+  for index, count in @counts {
+    if count > peak.count { peak = Peak { count, minute: @first + index } }
+  }
+
+  peak
+}
+
+pub fn peak_of(plan: Plan, piece_id: Str) -> Peak {
+  // With this many, the kitchen never runs out.
+  claim every minute: Int { demand_spec.busy(plan, piece_id, minute) <= result.count }
+
+  // With any fewer, it would.
+  claim demand_spec.busy(plan, piece_id, result.minute) == result.count
+
+  load_of(uses_of(plan, piece_id)).peak()
+}
