@@ -36,3 +36,6 @@ The brief is silent on these. Each has the answer that the app gives today.
 - A time before 05:00 belongs to the end of the evening, after midnight.
 - A course that has no piece yet takes its time, and uses no piece.
 - A piece that's shared between two is rounded up, so a party of three takes two.
+- The commission for a piece is how many more are needed than exist, or how many are agreed and undelivered if that's more. It includes any that can't be made, which are shown apart.
+- A delivery adds to how many exist, and takes the same number from what's agreed and from how many can be made.
+- An agreement's date can't be one that has passed in Denmark. It's overdue from the day after.

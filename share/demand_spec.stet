@@ -7,11 +7,18 @@ pub spec fn busy(plan: Plan, piece_id: Str, minute: Int) -> Int {
 }
 
 pub spec fn busy_for(plan: Plan, party: Party, piece_id: Str, minute: Int) -> Int {
-  range_list(0, plan.courses.size).sum(index => busy_in_course(plan, party, index, piece_id, minute))
+  range_list(0, plan.courses.size)
+    .sum(index => busy_in_course(plan, party, index, piece_id, minute))
 }
 
 // A piece is busy from plating until it's washed.
-pub spec fn busy_in_course(plan: Plan, party: Party, index: Int, piece_id: Str, minute: Int) -> Int {
+pub spec fn busy_in_course(
+  plan: Plan,
+  party: Party,
+  index: Int,
+  piece_id: Str,
+  minute: Int,
+) -> Int {
   course = plan.courses.get(index)?.details else return 0
   served = party.details.seated.minute + time_for(plan.courses[..index]) + course.pause
   is_busy = served - course.plating <= minute < served + course.eating + plan.washing

@@ -29,6 +29,7 @@ pub type Minutes = Int where 0 <= it <= 120, "Enter from 0 to 120 minutes."
 // ## The ceramicist's part
 
 pub type Count = Int where 0 <= it <= 9_999, "Enter a number from 0 to 9,999."
+pub type Quantity = Int where 1 <= it <= 9_999, "Enter a number from 1 to 9,999."
 
 pub table Shape | label: Str {
   bowl          | "Bowl"
@@ -62,7 +63,9 @@ pub data PieceDetails {
   can_make: Count,
 }
 
-pub data Piece { key id: Text, details: PieceDetails }
+// `agreed` is how many the ceramicist has agreed to make and not yet delivered.
+pub data Piece { key id: Text, details: PieceDetails, agreed: Count = 0 }
+  where agreed <= details.can_make
 
 // ## The chef's part
 

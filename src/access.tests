@@ -10,6 +10,7 @@ import ./people { invited }
 import ./team { Team }
 import ./menu
 import ./dining_room
+import ./agreements
 
 // This finds each export by itself, and fails if a role can use one that isn't for it. Everyone
 // works on the same plan, so every route is shared.
@@ -35,7 +36,7 @@ test "only an admin can tell what someone's email address is" with scenarios {
 
 const menu_calls = "/_calls/menu/*"
 const room_calls = "/_calls/dining_room/*"
-const studio_calls = "/_calls/studio/*"
+const studio_calls = "/_calls/studio/* /_calls/agreements/* except /_calls/agreements/list"
 
 // This is called for each of two users, on one server.
 fn set_up_users(name: Str) -> Customer {
@@ -74,4 +75,8 @@ fn use_each_route(team: Team, name: Str) {
   window = PartyDetails { name: "Window", seated: clock.at(18, 0) }
   party_id = team.manager.send(Server.dining_room.add_party(window))
   _ = team.manager.send(Server.dining_room.change_party(party_id, Edit.of(window, window)))
+
+  team.agree("Bowl {name}", 20)
+  team.ceramicist.send(Server.agreements.deliver(Seen.of(team.newest_agreement()), 1))
+  team.ceramicist.send(Server.agreements.withdraw(Seen.of(team.newest_agreement())))
 }

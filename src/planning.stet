@@ -15,7 +15,7 @@ pub fn plan_in(db: State) -> Plan {
 }
 
 fn pieces_in(db: State) -> List<Piece> {
-  db.pieces.all().map(row => Piece { id: row.key(), details: row.value().details })
+  db.pieces.all().map(row => row.value().with_id(row.key()))
 }
 
 pub fn courses_in(db: State) -> List<Course> {

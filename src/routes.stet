@@ -3,6 +3,7 @@ import server/backend
 import server/http
 import ./account
 import ./account_mail
+import ./agreements
 import ./dining_room
 import ./menu
 import ./planning
@@ -20,6 +21,7 @@ pub fn config() -> http.Config {
 // A file's add_routes serves its queries and mutations.
 pub fn add(edit router: backend.Router) {
   account.add_routes(edit router)
+  agreements.add_routes(edit router)
   dining_room.add_routes(edit router)
   menu.add_routes(edit router)
   planning.add_routes(edit router)

@@ -1,16 +1,41 @@
 // What the server saves, and the rules that it follows. Rows are held in memory, and each change is
 // synced to a log on disk before the reply is sent.
+import time
 import server/members
 import server/saved_state
 import server/store
-import ../share/model { CourseDetails, PartyDetails, PieceDetails, WashingMinutes }
+import ../share/model {
+  Count, CourseDetails, PartyDetails, Piece, PieceDetails, Quantity, WashingMinutes,
+}
 import ../share/roles { Role }
 
 // A form shows the message that follows each `where`.
 pub type UserName = Text
   where not it.is_blank() and it.char_count() <= 100, "Enter a name of up to 100 characters."
 
-pub data SavedPiece { details: PieceDetails }
+// `agreed` is the total that's outstanding in its agreements.
+pub data SavedPiece { details: PieceDetails, agreed: Count = 0 } where agreed <= details.can_make
+
+pub fn SavedPiece.with_id(self, id: Str) -> Piece {
+  Piece { id, details: @details, agreed: @agreed }
+}
+
+// The piece's name is kept so that a finished agreement still makes sense if the piece is removed.
+pub data Terms {
+  piece_id: Text,
+  piece_name: Text,
+  quantity: Quantity,
+  ready_by: time.Date?,
+  agreed_by: Text,
+  agreed_at: Moment,
+}
+
+pub data SavedAgreement { terms: Terms, delivered: Count = 0, is_withdrawn: Bool = false }
+  where delivered <= terms.quantity
+
+pub fn SavedAgreement.outstanding(self) -> Int {
+  if @is_withdrawn { 0 } else { @terms.quantity - @delivered }
+}
 
 pub data SavedParty { details: PartyDetails }
 
@@ -27,6 +52,7 @@ pub CourseIndexes is store.Indexes<Text, SavedCourse> {
 pub type State {
   pub names: store.Table<Text, UserName> = store.Table(),  // by user id
   pub pieces: store.Table<Text, SavedPiece> = store.Table(),
+  pub agreements: store.Table<Text, SavedAgreement> = store.Table(),
   pub courses: store.Table<Text, SavedCourse, store.InMemory, CourseIndexes> = store.Table(),
   pub parties: store.Table<Text, SavedParty> = store.Table(),
   pub washing: WashingMinutes = model.usual_washing,
@@ -53,7 +79,7 @@ pub State is saved_state.Stored {
 
   // These run after every change, and are proved for every mutation.
   fn rules(before: State, after: State, edit tx: saved_state.Tx) {
-    State { names, pieces, courses, parties, washing } = after
+    State { names, pieces, agreements, courses, parties, washing } = after
 
     only_own_name = names.all_changes(before.names, (member_id, _, _) => member_id == tx.user_id)
     tx.guard_rule(
@@ -63,8 +89,21 @@ pub State is saved_state.Stored {
 
     is_ceramicist = tx.role == Role.ceramicist.rank()
     studio_is_theirs = pieces.all_changes(before.pieces, (_, _, _) => is_ceramicist)
-    kept_studio = tx.keeps_rule("only the ceramicist changes the pieces", studio_is_theirs)
+      and agreements.all_changes(before.agreements, (_, _, _) => is_ceramicist)
+    kept_studio =
+      tx.keeps_rule("only the ceramicist changes pieces and agreements", studio_is_theirs)
     proved require kept_studio
+
+    terms_stand = agreements.all_changes(before.agreements, (_, previous, current) => {
+      match previous {
+        some(agreed) => current?.terms == agreed.terms
+        none => current?.terms.agreed_by == tx.user_id
+      }
+    })
+
+    kept_terms =
+      tx.keeps_rule("an agreement is its maker's, and its terms never change", terms_stand)
+    proved require kept_terms
 
     is_chef = tx.role == Role.chef.rank()
     menu_is_theirs = courses.all_changes(before.courses, (_, _, _) => is_chef)
@@ -80,7 +119,7 @@ pub State is saved_state.Stored {
 
   // These are proved too, and a new release tests them on the rows that it starts with.
   fn invariants(before: State, after: State, edit checks: saved_state.Checks) {
-    State { pieces, courses, .. } = after
+    State { pieces, agreements, courses, .. } = after
 
     piece_exists = courses.all_new_values(
       before.courses,
@@ -96,5 +135,17 @@ pub State is saved_state.Stored {
 
     kept_not_in_use = checks.keeps_rule("a piece that's on the menu isn't removed", not_in_use)
     proved require kept_not_in_use
+
+    agreed_adds_up = agreements.totals_match(
+      before.agreements,
+      key: agreement => agreement.terms.piece_id,
+      amount: agreement => agreement.outstanding(),
+      totals: pieces,
+      totals_before: before.pieces,
+      total: piece => piece.agreed,
+    )
+    kept_agreed =
+      checks.keeps_rule("a piece's agreed number is the sum of its agreements", agreed_adds_up)
+    proved require kept_agreed
   }
 }

@@ -14,11 +14,30 @@ fn party_of(guests: Int) -> SavedParty {
   SavedParty { details: PartyDetails { name: "Window", seated: clock.at(18, 0), guests } }
 }
 
+// Makes or replaces an agreement for the cup, and keeps the cup's total right.
+fn force_agreement(edit db: State, id: Str, quantity: Int, by: Str = "ann") {
+  terms = Terms {
+    piece_id: "cup",
+    piece_name: "Cup",
+    quantity,
+    ready_by: none,
+    agreed_by: by,
+    agreed_at: Moment.epoch(),
+  }
+
+  db.agreements.put(id, SavedAgreement { terms })
+  db.pieces.put("cup", SavedPiece {
+    ..bowl(),
+    agreed: db.agreements.all().values().sum(it => it.outstanding()),
+  })
+}
+
 fn sample_state() -> State {
   var sample = State {}
   for id in ["bowl", "spare"] { sample.pieces.insert(id, bowl()) }
   sample.courses.insert("soup", soup("bowl"))
   sample.parties.insert("window", party_of(2))
+  force_agreement(edit sample, "first", 6)
   sample
 }
 
@@ -60,4 +79,22 @@ test "only the manager changes the dining room" {
   expect roles_allowed(db => db.parties.put(each("window", "new"), party_of(3))) == [:manager]
   expect roles_allowed(db => db.parties.remove("window")) == [:manager]
   expect roles_allowed(db => { db.washing = 5 }) == [:manager]
+}
+
+test "only the ceramicist makes an agreement, and only in their own name" {
+  expect roles_allowed(db => force_agreement(edit db, "second", 2)) == [:ceramicist]
+  expect roles_allowed(db => force_agreement(edit db, "second", 2, by: "bo")).is_empty()
+}
+
+test "nobody changes an agreed quantity, or removes an agreement" {
+  expect roles_allowed(db => force_agreement(edit db, "first", each(5, 7))).is_empty()
+  expect roles_allowed(db => {
+    db.agreements.remove("first")
+    db.pieces.put("cup", bowl())
+  }).is_empty()
+}
+
+test "a piece's agreed number is the sum of its agreements" {
+  expect roles_allowed(db => db.pieces.put("cup", SavedPiece { ..bowl(), agreed: 5 })).is_empty()
+  expect roles_allowed(db => db.pieces.remove("cup")).is_empty()
 }

@@ -20,6 +20,10 @@ export mutation add_piece(edit db: State, edit tx: Tx, details: PieceDetails) ->
   id
 }
 
+pub fn find_piece(db: State, id: Str) -> SavedPiece {
+  db.pieces.get(id) else fail calls.not_found("That piece has been removed.")
+}
+
 // The chef chooses a piece by its name, so no two may share one.
 fn check_name_is_free(db: State, id: Str, name: Str) {
   for row in db.pieces.all() {

@@ -1,5 +1,9 @@
 // The people and the small plan that most scenes begin with.
+import calls { Seen }
+import time
 import server/scenarios { TestClient }
+import ../share/commission { Standing }
+import ./agreements { Agreement }
 import ../share/clock
 import ./dining_room
 import ../share/model { CourseDetails, PartyDetails, PieceDetails, Plan }
@@ -63,3 +67,14 @@ pub fn Team.add_party(self, details: PartyDetails) {
 }
 
 pub fn Team.plan(self) -> Plan { @manager.send(Server.planning.current()) }
+
+pub fn Team.standing(self, piece_name: Str) -> Standing {
+  commission.standings(@plan()).first_where(it => it.piece.details.name == piece_name)
+    else panic("no such piece")
+}
+
+pub fn Team.agree(self, piece_name: Str, quantity: Int, ready_by: time.Date? = none) {
+  @ceramicist.send(Server.agreements.agree(Seen.of(@standing(piece_name)), quantity, ready_by))
+}
+
+pub fn Team.newest_agreement(self) -> Agreement { copy @manager.send(Server.agreements.list())[0] }

@@ -1,0 +1,63 @@
+// What the ceramicist would have to make. Only `needed` depends on the menu and the tables, so no
+// change to those can alter what has been agreed.
+import ./demand
+import ./demand_spec
+import ./model { Piece, Plan }
+
+pub data Standing { piece: Piece, needed: Size }
+
+pub fn standing_of(plan: Plan, piece: Piece) -> Standing {
+  claim result.piece == piece
+
+  // Once the commission is delivered, the kitchen never runs out.
+  claim every minute: Int {
+    demand_spec.busy(plan, piece.id, minute) <= piece.details.existing + result.commission()
+  }
+
+  Standing { piece, needed: demand.peak_of(plan, piece.id).count }
+}
+
+pub fn standings(plan: Plan) -> List<Standing> {
+  plan.pieces.map(piece => standing_of(plan, piece))
+}
+
+// How many more are needed than exist.
+pub fn Standing.shortfall(self) -> Int { max(0, @needed - @piece.details.existing) }
+
+// How many are to be made.
+pub fn Standing.commission(self) -> Int {
+  // It covers what's needed, and takes nothing away from what's agreed.
+  claim @piece.details.existing + result >= @needed and result >= @piece.agreed
+
+  // Nobody is asked to make more than that.
+  claim result == @piece.agreed or @piece.details.existing + result == @needed
+
+  max(@shortfall(), @piece.agreed)
+}
+
+// The part of the commission that the ceramicist could make, but hasn't yet agreed to.
+pub fn Standing.to_agree(self) -> Int {
+  claim result >= 0 and @piece.agreed + result <= @piece.details.can_make
+  claim @piece.agreed + result + @out_of_reach() == @commission()
+
+  min(@commission(), @piece.details.can_make) - @piece.agreed
+}
+
+// How many the evening would lack even if the ceramicist made all that they can.
+pub fn Standing.out_of_reach(self) -> Int {
+  max(0, @needed - @piece.details.existing - @piece.details.can_make)
+}
+
+// How many of those agreed the plan doesn't need.
+pub fn Standing.spare(self) -> Int { @commission() - @shortfall() }
+
+pub data Totals { commission: Int, agreed: Int, to_agree: Int, out_of_reach: Int }
+
+pub fn totals(all: [Standing]) -> Totals {
+  Totals {
+    commission: all.sum(standing => standing.commission()),
+    agreed: all.sum(standing => standing.piece.agreed),
+    to_agree: all.sum(standing => standing.to_agree()),
+    out_of_reach: all.sum(standing => standing.out_of_reach()),
+  }
+}

@@ -1,0 +1,138 @@
+// What the ceramicist has agreed to make. An agreement's quantity never changes. Its pieces are
+// delivered, or else the ceramicist withdraws what's left of it.
+import calls { Seen }
+import time
+import tzdata
+import server/backend { Now, Tx, User }
+import ../share/commission { Standing }
+import ../share/model { Quantity }
+import ./access
+import ./account
+import ./planning
+import ./state { SavedAgreement, State, Terms }
+import ./studio
+
+pub data Agreement {
+  key id: Text,
+  piece_id: Text,
+  piece_name: Text,
+  quantity: Int,
+  delivered: Int,
+  outstanding: Int,
+  withdrawn: Int,
+  ready_by: time.Date?,
+  is_overdue: Bool,
+  agreed_by: Text,
+  agreed_on: time.Date,
+}
+
+// Gives the newest first.
+export query list(_user: User, db: State, now: Now) -> List<Agreement> {
+  db.agreements.all().reversed().map(row => shown(db, row.key(), row.value(), now))
+}
+
+fn shown(db: State, id: Str, saved: SavedAgreement, now: Moment) -> Agreement {
+  terms = saved.terms
+  Agreement {
+    id,
+    piece_id: terms.piece_id,
+    piece_name: db.pieces.get(terms.piece_id)?.details.name else terms.piece_name,
+    quantity: terms.quantity,
+    delivered: saved.delivered,
+    outstanding: saved.outstanding(),
+    withdrawn: terms.quantity - saved.delivered - saved.outstanding(),
+    ready_by: terms.ready_by,
+    is_overdue: saved.outstanding() > 0 and has_passed(terms.ready_by, now),
+    agreed_by: account.name_of(db, terms.agreed_by),
+    agreed_on: danish_date(terms.agreed_at),
+  }
+}
+
+// `seen` has the figures that the ceramicist was looking at, so they can't agree to make bowls that
+// the chef has just taken off the menu.
+export mutation agree(
+  edit db: State,
+  edit tx: Tx,
+  seen: Seen<Standing>,
+  quantity: Quantity,
+  ready_by: time.Date?,
+) {
+  access.check_may_edit(tx, :studio)
+  piece_id = seen.value.piece.id
+  var piece = studio.find_piece(db, piece_id)
+  seen.check_unchanged(
+    commission.standing_of(planning.plan_in(db), piece.with_id(piece_id)),
+    message: "The figures for this piece have changed since you saw them. Look again before you agree.",
+  )
+
+  room = piece.details.can_make - piece.agreed
+  if quantity > room {
+    fail calls.invalid(
+      "You can make {room} more. To agree to {quantity}, first raise how many can be made.",
+      field: "quantity",
+    )
+  }
+
+  if has_passed(ready_by, tx.now) {
+    fail calls.invalid("That date has already passed.", field: "ready_by")
+  }
+
+  terms = Terms {
+    piece_id,
+    piece_name: piece.details.name,
+    quantity,
+    ready_by,
+    agreed_by: tx.user_id,
+    agreed_at: tx.now,
+  }
+
+  db.agreements.insert(tx.new_id(), SavedAgreement { terms })
+  piece.agreed += quantity
+  db.pieces.put(piece_id, piece)
+}
+
+// Pieces that are delivered now exist, and are no longer among those that can be made.
+export mutation deliver(edit db: State, edit tx: Tx, seen: Seen<Agreement>, count: Quantity) {
+  access.check_may_edit(tx, :studio)
+  var agreement = find_open(db, seen, tx.now)
+  if count > agreement.outstanding() {
+    fail calls.invalid(
+      "This agreement has only {agreement.outstanding()} left to deliver.",
+      field: "count",
+    )
+  }
+
+  var piece = studio.find_piece(db, agreement.terms.piece_id)
+  piece.details.existing = model.Count.of(piece.details.existing + count)
+    else fail calls.invalid("No more than 9,999 of a piece can exist.", field: "count")
+  piece.agreed -= count
+  piece.details.can_make -= count
+  agreement.delivered += count
+  db.pieces.put(agreement.terms.piece_id, piece)
+  db.agreements.put(seen.value.id, agreement)
+}
+
+export mutation withdraw(edit db: State, edit tx: Tx, seen: Seen<Agreement>) {
+  access.check_may_edit(tx, :studio)
+  var agreement = find_open(db, seen, tx.now)
+  var piece = studio.find_piece(db, agreement.terms.piece_id)
+  piece.agreed -= agreement.outstanding()
+  agreement.is_withdrawn = true
+  db.pieces.put(agreement.terms.piece_id, piece)
+  db.agreements.put(seen.value.id, agreement)
+}
+
+fn find_open(db: State, seen: Seen<Agreement>, now: Moment) -> SavedAgreement {
+  saved = db.agreements.get(seen.value.id) else fail calls.not_found()
+  seen.check_unchanged(shown(db, seen.value.id, saved, now))
+  if saved.outstanding() == 0 { fail calls.invalid("Nothing is left of that agreement.") }
+  saved
+}
+
+fn has_passed(date: time.Date?, now: Moment) -> Bool {
+  date is some(day) and day < danish_date(now)
+}
+
+fn danish_date(moment: Moment) -> time.Date {
+  tzdata.load("Europe/Copenhagen")?.to_local(moment).date else panic("that zone is built in")
+}
