@@ -66,3 +66,13 @@ fieldset[name=code] { display: contents }
 .pace div { width: 3.5rem; white-space: nowrap }
 .pace dt { color: var(--muted-foreground); font-size: 0.8rem }
 .pace dd { margin: 0 }
+
+/* The commission */
+.stats dd:first-of-type { font-family: var(--font-heading); font-size: 2.1rem; font-weight: 500; font-variant-numeric: lining-nums }
+.wanting dd { color: var(--warning) }
+.lacking dd { color: var(--destructive) }
+.agreements .row-buttons { align-items: center; gap: 0.25rem }
+
+@media print {
+  .screen-only, .row-buttons, .account { display: none }
+}

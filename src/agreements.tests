@@ -1,6 +1,7 @@
 import calls { Edit }
 import tasks
-import server/scenarios { kill, start, wait }
+import test_tabs { BrowserTab, css }
+import server/scenarios { becomes_true, kill, start, wait }
 import ../share/model { CourseDetails }
 import ./main { play }
 import ./menu
@@ -112,5 +113,67 @@ test "a delivery is counted once, even if the server crashes or its disk fails" 
     _ = simulate(() => same_call.post_call(delivering))
     same_call.send(delivering)
     expect bowls(team) == (6, 8, 3)
+  })
+}
+
+// ## Through the page
+
+fn table_row(tab: BrowserTab, name: Str) -> List<Text> {
+  cells = tab.texts(css("tbody td"))
+  start = cells.find(name) else panic("{name} isn't listed")
+  cells[start + 1..start + 7]
+}
+
+test "the commission shows what's needed, what's agreed and what can't be made" with test_tabs {
+  play(() => {
+    team = team_with_plan()
+    team.agree("Bowl", 2)
+    team.agree("Cup", 8)
+    tab = team.chef.open_tab("/commission")
+    expect table_row(tab, "Bowl") == ["9", "4", "5", "2", "3", "0"]
+    expect table_row(tab, "Plate") == ["9", "7", "2", "0", "1", "1"]
+    expect table_row(tab, "Cup") == ["5", "0", "8", "8 (3 spare)", "0", "0"]
+    expect tab.texts(css(".stats dd")) == ["15", "10", "4", "1"]
+    expect tab.texts(css(".terms")) == ["8 × Cup", "2 × Bowl"]
+    expect tab.count(css("tbody button, .agreements button")) == 0
+  })
+}
+
+test "the ceramicist agrees, delivers some and withdraws the rest" with test_tabs {
+  play(() => {
+    tab = team_with_plan().ceramicist.open_tab("/commission")
+    tab.click("Agree to make Bowl")
+    expect tab.value("How many") == "5" and tab.texts(css("dialog dd")) == ["9", "4", "0", "10"]
+    tab.type("Ready by (optional)", "2027-02-28")
+    tab.click("Agree")
+    expect tab.is_visible("That date has already passed.")
+    tab.type("Ready by (optional)", "2027-04-01")
+    tab.click("Agree")
+    expect tab.is_visible("Agreed by signe on Mar 1, 2027, for Apr 1, 2027")
+
+    tab.click("Deliver 5 × Bowl")
+    tab.type("How many have arrived", "2")
+    tab.click("Record the delivery")
+    expect tab.is_visible("2 of 5 delivered")
+      and table_row(tab, "Bowl") == ["9", "6", "3", "3", "0", "0"]
+    tab.click("Withdraw 3 × Bowl")
+    tab.click("Withdraw")
+    expect tab.is_visible("2 delivered, 3 withdrawn")
+      and table_row(tab, "Bowl") == ["9", "6", "3", "0", "3", "0"]
+  })
+}
+
+test "the ceramicist is stopped once if the need changes while they're agreeing" with test_tabs {
+  play(() => {
+    team = team_with_plan()
+    tab = team.ceramicist.open_tab("/commission")
+    tab.click("Agree to make Bowl")
+    tab.type("How many", "6")
+    team.chef.send(Server.menu.remove_course(Seen.of(team.plan().courses[0])))
+    expect becomes_true(15s, () => tab.texts(css("dialog dd"))[0] == "0")
+    tab.click("Agree")
+    expect tab.has_text(css("dialog"), "has changed") and bowls(team) == (4, 10, 0)
+    tab.click("Agree")
+    expect bowls(team) == (4, 10, 6)
   })
 }

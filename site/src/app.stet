@@ -3,6 +3,7 @@
 import calls { CallError }
 import ./layout { Doorstep }
 import ./account_screen
+import ./commission_screen
 import ./dining_room_screen
 import ./evening_screen
 import ./menu_screen

@@ -1,0 +1,94 @@
+// The ceramicist's forms for agreeing to make pieces, and for delivering them.
+import calls
+import icons
+import widgets/dialog
+import ../../share/commission { Standing }
+import ../../src/agreements { Agreement }
+import ./layout { Field }
+import ./parts { Figure, FormButtons, IconButton }
+
+pub view AgreeDialog(standing: Standing, on.close) {
+  live decision = calls.deciding_on(standing)
+  live piece = standing.piece
+
+  <dialog.Dialog aria-label="New agreement" on.close={on.close()}>
+    <form
+      key={@piece.id}
+      on.submit={
+        await Server.agreements.agree(@decision.seen, form)
+        on.close()
+      }
+    >
+      <h2>"Agree to make: {@piece.details.name}"</h2>
+      <dl class="figures">
+        <Figure label="Needed" value={standing.needed}/>
+        <Figure label="Exist" value={@piece.details.existing}/>
+        <Figure label="Already agreed" value={@piece.agreed}/>
+        <Figure label="Room for" value={@piece.details.can_make - @piece.agreed}/>
+      </dl>
+      <div class="fields">
+        <Field
+          label="How many"
+          name="quantity"
+          type="number"
+          value={max(1, standing.to_agree())}
+          required
+          autofocus
+        />
+        <Field label="Ready by (optional)" name="ready_by" type="date"/>
+      </div>
+      <p class="muted">"This quantity will stand, whatever becomes of the menu or the tables."</p>
+      <FormButtons accept="Agree" on.cancel={on.close()}/>
+    </form>
+  </dialog.Dialog>
+}
+
+pub view AgreementButtons(agreement: Agreement) {
+  live decision = calls.deciding_on(agreement)
+  live subject = "{agreement.outstanding} × {agreement.piece_name}"
+  var is_delivering = false
+
+  <div class="row-buttons">
+    <button class="small" aria-label="Deliver {@subject}" on.click={@is_delivering = true}>
+      "Deliver"
+    </button>
+    <IconButton
+      icon={icons.undo_2}
+      tip="Withdraw the rest"
+      aria-label="Withdraw {@subject}"
+      on.click={
+        if await dialog.confirm(
+          "Withdraw {@subject}?",
+          detail: "The others will no longer count on them. What you agreed stays on record.",
+          accept: "Withdraw",
+          is_destructive: true,
+        ) {
+          await Server.agreements.withdraw(@decision.seen)
+        }
+      }
+    />
+  </div>
+  if @is_delivering {
+    <dialog.Dialog aria-label="Delivery" on.close={@is_delivering = false}>
+      <form
+        key={agreement.id}
+        on.submit={
+          await Server.agreements.deliver(@decision.seen, form)
+          @is_delivering = false
+        }
+      >
+        <h2>"Deliver: {agreement.piece_name}"</h2>
+        <Field
+          label="How many have arrived"
+          name="count"
+          type="number"
+          value={agreement.outstanding}
+          required
+          autofocus
+        />
+        <p class="muted">"They're added to the number that exist."</p>
+        <FormButtons accept="Record the delivery" on.cancel={@is_delivering = false}/>
+      </form>
+    </dialog.Dialog>
+  }
+}

@@ -1,0 +1,133 @@
+// What there is to make, piece by piece, and what the ceramicist has agreed to.
+import fields
+import icons { Icon }
+import extra/data_table
+import ../../share/commission { Standing, Totals }
+import ../../src/account
+import ../../src/agreements
+import ../../src/planning
+import ./agreement_forms { AgreeDialog }
+import ./agreement_list { AgreementList }
+import ./layout { Heading, Shell }
+import ./parts { Figure, PieceLabel }
+
+view CommissionScreen() at "/commission" in Shell {
+  live me = await Server.account.me()
+  live plan = await Server.planning.current()
+  live order_book = await Server.agreements.list()
+  live standings = commission.standings(@plan)
+  live may_edit = @me.part == :studio
+  var agreeing_id: Text? = none
+
+  <title>"Commission"</title>
+  <Heading
+    title="Commission"
+    subtitle="What the studio would have to make. Whatever is agreed stands, even if the menu changes."
+  >
+    <button class="wide-only screen-only" on.click={Window.print()}>
+      <Icon name={icons.printer}/>"Print"
+    </button>
+  </Heading>
+  <TotalFigures totals={commission.totals(@standings)}/>
+  <CommissionTable standings={@standings} may_edit={@may_edit} on.agree={@agreeing_id = value}/>
+  <AgreementList all={@order_book} may_edit={@may_edit}/>
+  if @standings.first_where(it => it.piece.id == @agreeing_id) is some(standing) {
+    <AgreeDialog standing={standing} on.close={@agreeing_id = none}/>
+  }
+}
+
+pub view TotalFigures(totals: Totals, children: view() = view() {}) {
+  <dl class="stats">
+    children()
+    <Figure label="Commission" value={totals.commission}/>
+    <Figure label="Agreed" value={totals.agreed}/>
+    <Figure label="Still to agree" value={totals.to_agree} class.wanting={totals.to_agree > 0}/>
+    <Figure
+      label="Can't be made"
+      value={totals.out_of_reach}
+      class.lacking={totals.out_of_reach > 0}
+    />
+  </dl>
+}
+
+data CommissionRow {
+  id: Text,
+  name: Text,
+  needed: Int,
+  existing: Int,
+  commission: Int,
+  agreed: Int,
+  to_agree: Int,
+  out_of_reach: Int,
+}
+
+CommissionRow is fields.Fields
+
+fn CommissionRow.new(standing: Standing) -> CommissionRow {
+  CommissionRow {
+    id: standing.piece.id,
+    name: standing.piece.details.name,
+    needed: standing.needed,
+    existing: standing.piece.details.existing,
+    commission: standing.commission(),
+    agreed: standing.piece.agreed,
+    to_agree: standing.to_agree(),
+    out_of_reach: standing.out_of_reach(),
+  }
+}
+
+fn commission_columns(may_edit: Bool) -> List<data_table.Column> {
+  var columns: List<data_table.Column> = [
+    data_table.column("name", "Piece"),
+    data_table.column("needed", "Needed", numeric: true),
+    data_table.column("existing", "Exist", numeric: true),
+    data_table.column("commission", "Commission", numeric: true),
+    data_table.column("agreed", "Agreed", numeric: true),
+    data_table.column("to_agree", "Still to agree", numeric: true),
+    data_table.column("out_of_reach", "Can't be made", numeric: true),
+  ]
+
+  if may_edit { columns.push(data_table.actions_column("Agree", width: 96)) }
+  columns
+}
+
+view CommissionTable(standings: [Standing], may_edit: Bool, on.agree: Text) {
+  live rows = standings.map(standing => CommissionRow(standing))
+  live columns = commission_columns(may_edit)
+  live table = data_table.table(@rows, row => row.id, @columns, is_paged: false)
+
+  <data_table.Table
+    table={@table}
+    label="Commission"
+    empty="The ceramicist hasn't added any pieces yet."
+  >
+    view cell(row, field) {
+      standing = standings.first_where(it => it.piece.id == row.id) else return
+      match field {
+        "name" => <PieceLabel piece={standing.piece}/>
+        "commission" => <strong>{row.commission}</strong>
+        "agreed" if standing.spare() > 0 => "{row.agreed} ({standing.spare()} spare)"
+        "to_agree" if row.to_agree > 0 => <span class="badge warning">{row.to_agree}</span>
+        "out_of_reach" if row.out_of_reach > 0 => <span class="badge danger">
+          {row.out_of_reach}
+        </span>
+        "actions" => <AgreeButton standing={standing} on.click={on.agree(row.id)}/>
+        else => "{@table.cell_text(row, field)}"
+      }
+    }
+  </data_table.Table>
+}
+
+pub view AgreeButton(standing: Standing, ...button) {
+  piece = standing.piece
+  if piece.agreed < piece.details.can_make {
+    <button
+      class="small screen-only"
+      class.ghost={standing.to_agree() == 0}
+      aria-label="Agree to make {piece.details.name}"
+      ...
+    >
+      "Agree…"
+    </button>
+  }
+}
