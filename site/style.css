@@ -42,8 +42,10 @@ fieldset[name=code] { display: contents }
 .pot .rim { fill: #fff; opacity: 0.35 }
 .pot .well { fill: #000; opacity: 0.12 }
 .pot.preview { width: 8rem; margin-inline: auto }
-.plinth { display: grid; place-items: center; padding: 1rem; border-radius: var(--radius); background: var(--plinth) }
+.plinth { position: relative; display: grid; place-items: center; padding: 1rem; border-radius: var(--radius); background: var(--plinth) }
 .plinth .pot { width: 9rem }
+.plinth .row-buttons { position: absolute; inset: 0.25rem 0.25rem auto auto }
+.piece-card .verdict { margin-top: auto }
 .piece-cards { display: grid; grid-template-columns: repeat(auto-fill, minmax(17rem, 1fr)); gap: 1rem; padding: 0; list-style: none }
 .piece-card { display: flex; flex-direction: column; gap: 0.75rem; margin: 0 }
 .figures { display: flex; flex-wrap: wrap; gap: 0.5rem 1.25rem; margin: 0 }
@@ -52,6 +54,17 @@ fieldset[name=code] { display: contents }
 .piece-label { display: inline-flex; align-items: center; gap: 0.5rem }
 .piece-label .pot { width: 2.25rem }
 .row-buttons { display: flex; justify-content: end }
+
+/* A shelf has one little bowl for each piece. */
+.shelf { display: flex; flex-wrap: wrap; gap: 5px 3px }
+.slot { display: inline-block; width: 16px; height: 10px; border: 1.5px solid; border-radius: 1px 1px 9px 9px; print-color-adjust: exact }
+.slot.existing { background: currentColor }
+.slot.agreed { background: color-mix(in srgb, currentColor 25%, transparent) }
+.slot.to_agree { border: 1.5px dashed var(--warning-mark) }
+.slot.out_of_reach { border-color: var(--destructive); background: repeating-linear-gradient(135deg, var(--destructive) 0 1px, transparent 1px 4px) }
+.key { display: flex; flex-wrap: wrap; gap: 0.25rem 1.25rem; padding: 0; list-style: none; color: var(--muted-foreground); font-size: 0.85rem }
+.key li { display: flex; align-items: center; gap: 0.4rem; margin: 0 }
+.verdict { display: flex; flex-wrap: wrap; gap: 0.25rem }
 
 /* The menu */
 .courses { display: grid; gap: 0.5rem; padding: 0; list-style: none; counter-reset: course }

@@ -11,6 +11,7 @@ import ./team { Team }
 import ./menu
 import ./dining_room
 import ./agreements
+import ./studio
 
 // This finds each export by itself, and fails if a role can use one that isn't for it. Everyone
 // works on the same plan, so every route is shared.
@@ -76,6 +77,8 @@ fn use_each_route(team: Team, name: Str) {
   party_id = team.manager.send(Server.dining_room.add_party(window))
   _ = team.manager.send(Server.dining_room.change_party(party_id, Edit.of(window, window)))
 
+  bowl = team.standing("Bowl {name}").piece.details
+  _ = team.ceramicist.send(Server.studio.change_piece(piece_id, Edit.of(bowl, bowl)))
   team.agree("Bowl {name}", 20)
   team.ceramicist.send(Server.agreements.deliver(Seen.of(team.newest_agreement()), 1))
   team.ceramicist.send(Server.agreements.withdraw(Seen.of(team.newest_agreement())))

@@ -1,8 +1,8 @@
 // The ceramicist's pieces, with how many exist and how many more can be made.
-import calls
+import calls { Edit, Seen }
 import unicode
 import server/backend { Tx }
-import ../share/model { PieceDetails }
+import ../share/model { Piece, PieceDetails }
 import ./access
 import ./state { SavedPiece, State }
 
@@ -18,6 +18,46 @@ export mutation add_piece(edit db: State, edit tx: Tx, details: PieceDetails) ->
   check_name_is_free(db, id, details.name)
   db.pieces.insert(id, SavedPiece { details })
   id
+}
+
+export mutation change_piece(
+  edit db: State,
+  edit tx: Tx,
+  id: Text,
+  change: Edit<PieceDetails>,
+) -> PieceDetails {
+  access.check_may_edit(tx, :studio)
+  saved = find_piece(db, id)
+  details = change.over(saved.details)
+  check_name_is_free(db, id, details.name)
+  if details.can_make < saved.agreed {
+    fail calls.invalid(
+      "You've agreed to make {saved.agreed}. To go below that, withdraw an agreement first.",
+      field: "can_make",
+    )
+  }
+
+  db.pieces.put(id, SavedPiece { details, agreed: saved.agreed })
+  details
+}
+
+// Taking a piece from under a course would change the chef's part, so that's refused.
+export mutation remove_piece(edit db: State, edit tx: Tx, seen: Seen<Piece>) {
+  access.check_may_edit(tx, :studio)
+  id = seen.value.id
+  saved = find_piece(db, id)
+  seen.check_unchanged(saved.with_id(id))
+  if db.courses.count_by(it => it.piece, id) > 0 {
+    fail calls.invalid("{saved.details.name} is on the menu. Ask the chef to choose another first.")
+  }
+
+  if saved.agreed > 0 {
+    fail calls.invalid(
+      "You've agreed to make {saved.agreed} more. Deliver or withdraw those first."
+    )
+  }
+
+  db.pieces.remove(id)
 }
 
 pub fn find_piece(db: State, id: Str) -> SavedPiece {

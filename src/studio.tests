@@ -1,7 +1,10 @@
 import test_tabs { css }
 import server/scenarios
 import ./main { play }
+import ./menu
 import ./people { invited }
+import ./team { team_with_plan }
+import ./agreements
 
 with scenarios
 
@@ -17,7 +20,7 @@ test "the ceramicist adds a piece, and the chef sees it but can't add one" with 
 
     kitchen = chef.open_tab("/pieces")
     expect kitchen.texts(css(".piece-card h2")) == ["Ash bowl"]
-    expect kitchen.texts(css(".piece-card dd")) == ["12", "30"]
+    expect kitchen.texts(css(".piece-card dd")) == ["0", "12", "0", "30"]
     expect not kitchen.is_visible("Add a piece")
     cup = PieceDetails { name: "Cup", existing: 1, can_make: 1 }
     expect chef.send(Server.studio.add_piece(cup)) fails e
@@ -39,5 +42,71 @@ test "a count below zero and a name that's taken are explained" with test_tabs {
     tab.type("How many exist", "0")
     tab.click("Save")
     expect tab.is_visible("Another piece already has that name.")
+  })
+}
+
+test "each piece's card and shelf show how it stands" with test_tabs {
+  play(() => {
+    team = team_with_plan()
+    team.agree("Bowl", 2)
+    team.agree("Cup", 8)
+    tab = team.manager.open_tab("/pieces")
+    expect tab.texts(css(".piece-card dd"))
+      == ["9", "4", "2", "10", "9", "7", "0", "1", "5", "0", "8", "20"]
+    expect tab.texts(css(".verdict .badge"))
+      == ["3 still to agree", "1 still to agree", "1 can't be made", "Enough once delivered"]
+    expect tab.count(css(".shelf .existing")) == 11 and tab.count(css(".shelf .agreed")) == 10
+    expect tab.count(css(".shelf .to_agree")) == 4 and tab.count(css(".shelf .out_of_reach")) == 1
+    expect tab.count(css("main button")) == 0
+  })
+}
+
+test "the ceramicist recounts a piece, but can't go below what they've agreed" with test_tabs {
+  play(() => {
+    team = team_with_plan()
+    team.agree("Bowl", 5)
+    tab = team.ceramicist.open_tab("/pieces")
+    tab.click("Edit Bowl")
+    tab.type("How many exist", "9")
+    tab.type("How many more can be made", "4")
+    tab.click("Save")
+    expect tab.has_text(css("dialog"), "You've agreed to make 5.")
+    tab.type("How many more can be made", "5")
+    tab.click("Save")
+    expect tab.texts(css(".piece-card dd"))[..4] == ["9", "9", "5", "5"]
+      and tab.is_visible("Enough")
+  })
+}
+
+test "a piece stays while it's on the menu or agreed, and its agreements outlast it"
+    with test_tabs {
+  play(() => {
+    team = team_with_plan()
+    team.agree("Bowl", 5)
+    tab = team.ceramicist.open_tab("/pieces")
+    tab.click("Remove Bowl")
+    tab.click("Remove it")
+    expect tab.has_text(css("body"), "Bowl is on the menu. Ask the chef to choose another first.")
+
+    team.chef.send(Server.menu.remove_course(Seen.of(team.plan().courses[0])))
+    removing = Server.studio.remove_piece(Seen.of(team.standing("Bowl").piece))
+    expect team.ceramicist.send(removing) fails e
+      and e.message.starts_with("You've agreed to make 5 more.")
+    team.ceramicist.send(Server.agreements.deliver(Seen.of(team.newest_agreement()), 5))
+    expect team.ceramicist.send(removing) fails e and e.code == "changed_elsewhere"
+    team.ceramicist.send(Server.studio.remove_piece(Seen.of(team.standing("Bowl").piece)))
+    expect team.plan().pieces.size == 2 and team.newest_agreement().piece_name == "Bowl"
+  })
+}
+
+test "a form that was open during a delivery can't undo it" {
+  play(() => {
+    team = team_with_plan()
+    bowl = team.standing("Bowl").piece
+    team.agree("Bowl", 5)
+    team.ceramicist.send(Server.agreements.deliver(Seen.of(team.newest_agreement()), 2))
+    renaming = Edit.of(bowl.details, PieceDetails { ..bowl.details, name: "Skål" })
+    expect team.ceramicist.send(Server.studio.change_piece(bowl.id, renaming)) fails e
+      and e.code == "changed_elsewhere"
   })
 }

@@ -1,7 +1,7 @@
-// The ceramicist's form for a piece.
+// The ceramicist's forms for a piece.
 import editing { Draft }
 import widgets/dialog
-import ../../share/model { Glaze, PieceDetails, Shape }
+import ../../share/model { Glaze, Piece, PieceDetails, Shape }
 import ../../src/studio
 import ./layout { Field }
 import ./parts { FormButtons, Pot }
@@ -20,6 +20,30 @@ pub view NewPieceDialog(on.close) {
     >
       <h2>"New piece"</h2>
       <PieceFields draft={edit @draft}/>
+      <FormButtons on.cancel={on.close()}/>
+    </form>
+  </dialog.Dialog>
+}
+
+pub view EditPieceDialog(piece: Piece, on.close) {
+  var draft = Draft.of(piece.details)
+
+  <dialog.Dialog aria-label="Edit piece" on.close={on.close()}>
+    <form
+      edits={edit @draft}
+      key={piece.id}
+      on.submit={
+        await Server.studio.change_piece(piece.id, form)
+        on.close()
+      }
+    >
+      <h2>"Edit piece"</h2>
+      <PieceFields draft={edit @draft}/>
+      if piece.agreed > 0 {
+        <small class="muted">
+          "Those that can be made include the {piece.agreed} that you've agreed to."
+        </small>
+      }
       <FormButtons on.cancel={on.close()}/>
     </form>
   </dialog.Dialog>
