@@ -19,6 +19,12 @@ pub data Plan {
 
 pub fn Plan.piece(self, id: Text?) -> read Piece? { @pieces.first_where(piece => piece.id == id) }
 
+pub fn Plan.serves_on_a_piece(self) -> Bool {
+  @courses.any(course => course.details.piece_id is not none)
+}
+
+pub fn Plan.can_be_charted(self) -> Bool { @serves_on_a_piece() and not @parties.is_empty() }
+
 pub type Name = Text
   where not it.is_blank() and it.char_count() <= 60, "Enter a name of up to 60 characters."
 

@@ -1,4 +1,5 @@
 @import "stet/look";
+@import "./charts.css";
 
 /* The blue of a Danish glaze, on the warm grays of unglazed stoneware. */
 @palette { color: #2f5d73; gray: warm }
@@ -27,6 +28,10 @@ fieldset[name=code] { display: contents }
 .account { --gap: 0.25rem; flex-wrap: nowrap }
 .me { display: flex; flex: 1; align-items: center; gap: 0.5rem; min-width: 0; color: inherit; text-decoration: none; line-height: 1.2 }
 .me small { display: block; color: var(--muted-foreground) }
+
+.first-steps { display: grid; grid-template-columns: repeat(auto-fit, minmax(15rem, 1fr)); gap: 1rem; padding: 0; list-style: none }
+.first-steps li { display: flex; flex-direction: column; align-items: start; margin: 0 }
+.first-steps li > :last-child { margin-top: auto }
 
 /* Forms */
 .fields { display: grid; grid-template-columns: repeat(auto-fit, minmax(7.5rem, 1fr)); gap: 1rem; align-items: start }

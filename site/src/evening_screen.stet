@@ -1,11 +1,58 @@
-// The first screen.
+// The first screen. Until there's something to chart, it says who has to do what.
+import icons { Icon }
+import ../../share/model { Part, Plan }
+import ../../src/account { Me }
 import ../../src/planning
+import ./evening { Evening }
 import ./layout { Heading, Shell }
 
 view EveningScreen() at "/" in Shell {
+  live me = await Server.account.me()
   live plan = await Server.planning.current()
+  live unplated = @plan.courses.filter(course => course.details.piece_id is none)
 
   <title>"The evening"</title>
   <Heading title="The evening" subtitle="A piece is busy from plating until it's washed."/>
-  <a href="/pieces">{@plan.pieces.size.with_noun("piece", "pieces")}</a>
+  if not @plan.can_be_charted() {
+    <FirstSteps plan={@plan} me={@me}/>
+  } else {
+    if not @unplated.is_empty() {
+      <p class="alert warning">
+        "These figures leave out {@unplated.map(course => course.details.name).join(", ")}, for which the chef hasn't chosen a piece."
+      </p>
+    }
+    <Evening plan={@plan}/>
+  }
+}
+
+table first_step(part: Part) -> Str {
+  :studio      => "Record each bowl and plate, with how many exist and how many more can be made."
+  :menu        => "Write the menu, and choose a piece for each course."
+  :dining_room => "Enter a typical evening's tables, and how long washing takes."
+}
+
+view FirstSteps(plan: Plan, me: Me) {
+  <p>"The charts appear once all three of you have made a start."</p>
+  <ol class="first-steps">
+    <Step part={:studio} me={me} href="/pieces" is_done={not plan.pieces.is_empty()}/>
+    <Step part={:menu} me={me} href="/menu" is_done={plan.serves_on_a_piece()}/>
+    <Step part={:dining_room} me={me} href="/tables" is_done={not plan.parties.is_empty()}/>
+  </ol>
+  if me.role is :admin {
+    <p><a class="button primary" href="/people">"Invite the three of them"</a></p>
+  }
+}
+
+view Step(part: Part, me: Me, is_done: Bool, ...a) {
+  <li class="card stack">
+    <h2>"The {part.owner}"</h2>
+    <p class="muted">{first_step(part)}</p>
+    if is_done {
+      <span class="badge success"><Icon name={icons.check}/>"Started"</span>
+    } else if me.part == part {
+      <a class="button primary" ...>"Start your part"</a>
+    } else {
+      <span class="badge">"Waiting"</span>
+    }
+  </li>
 }

@@ -1,0 +1,63 @@
+// The figures and the charts that are worked out from the plan. team.tests has the arithmetic.
+import test_tabs { css }
+import server/scenarios { anonymous, becomes_true }
+import ../share/model { CourseDetails, PieceDetails }
+import ./main { play }
+import ./team { new_team, team_with_plan }
+
+with scenarios
+
+test "until there's something to chart, each person is shown their first step" with test_tabs {
+  play(() => {
+    team = new_team()
+    _ = team.add_piece(PieceDetails { name: "Bowl", existing: 1, can_make: 1 })
+    tab = team.chef.open_tab("/")
+    expect tab.texts(css(".first-steps .badge")) == ["Started", "Waiting"]
+    tab.click("Start your part")
+    expect tab.address() == "/menu"
+    expect anonymous().send(Server.planning.current()) fails e and e.kind is :signed_out
+  })
+}
+
+// At 18:35 the Window has four bowls being washed and four plates, and the Corner's five bowls are
+// being plated. At 18:57 the Window has four plates and four cups, and the Corner has five bowls
+// and five plates.
+test "the evening shows its busiest minute, and each piece's" with test_tabs {
+  play(() => {
+    team = team_with_plan()
+    team.agree("Bowl", 2)
+    tab = team.manager.open_tab("/")
+    expect tab.texts(css(".stats dd")) == ["18:57", "18 pieces busy", "12", "2", "9", "1"]
+    expect tab.texts(css(".need"))
+      == ["9 needed at 18:35", "9 needed at 18:56", "5 needed at 19:27"]
+    expect tab.texts(css(".supply")) == ["4 exist", "6 with agreed", "7 exist"]
+
+    expect tab.texts(css(".readout dt")) == ["Cup", "Plate", "Bowl"]
+    expect tab.texts(css(".readout dd")) == ["4", "9", "5"]
+    tab.type("Time of the evening", "{18 * 60 + 35}")
+    expect tab.is_visible("13 busy at 18:35") and tab.texts(css(".readout dd")) == ["0", "4", "9"]
+  })
+}
+
+test "a piece's chart rises at each plating, and falls after each wash" with test_tabs {
+  play(() => {
+    tab = team_with_plan().manager.open_tab("/")
+
+    // Four from 18:05 to 18:40, five from 18:35 to 19:10, and two from 19:35 to 20:10.
+    expect tab.attribute(css(".chart-card:first-child .area"), "d")
+      == "M1085 0H1085V-4H1115V-9H1120V-5H1150V0H1175V-2H1210V0"
+
+    // From 18:00 to 21:00, and up to ten pieces.
+    expect tab.attribute(css(".chart-card:first-child .plot svg"), "viewBox") == "1080 -10 180 10"
+    expect tab.attribute(css(".chart-card:first-child .supply"), "style")?.contains("40%") == true
+  })
+}
+
+test "an open screen follows the chef, and says which courses aren't counted" with test_tabs {
+  play(() => {
+    team = team_with_plan()
+    tab = team.ceramicist.open_tab("/")
+    team.add_course(CourseDetails { name: "Coffee" })
+    expect becomes_true(15s, () => tab.has_text(css("main"), "These figures leave out Coffee,"))
+  })
+}
