@@ -15,6 +15,11 @@ h2 { font-size: 1.3rem; font-weight: 500 }
 h1, h2, h3, p, li { overflow-wrap: anywhere }
 
 /* Signing in */
+.welcome { display: grid; grid-template-columns: repeat(auto-fit, minmax(min(22rem, 100%), 1fr)); align-items: center; gap: 2rem 4rem; max-width: 64rem; min-height: 100dvh; margin-inline: auto; padding: 2rem 1.25rem; align-content: center }
+.welcome h1 { font-size: clamp(2.2rem, 5vw, 3.4rem); line-height: 1.05 }
+.welcome .lead { color: var(--muted-foreground); font-size: 1.1rem }
+.still-life { display: flex; align-items: end; padding: 2rem 1rem 1rem; border-radius: var(--radius); background: var(--plinth) }
+.still-life .pot { flex: 1; min-width: 0 }
 .sign-in { width: 100%; max-width: 24rem; margin-inline: auto }
 .signed-out { visibility: hidden }
 .sign-in-again { width: 26rem; border: 0; background: none; box-shadow: none }

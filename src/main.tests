@@ -1,5 +1,6 @@
 // Scenes run the real main on a simulated network, disk and clock.
 import server/scenarios
+import ./account { signed_in }  // These two are for stet eval.
 
 // Starts the server and runs a scene.
 pub fn play(scene: fn()) {

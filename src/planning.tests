@@ -1,5 +1,5 @@
 // The figures and the charts that are worked out from the plan. team.tests has the arithmetic.
-import test_tabs { css }
+import test_tabs { css, open_tab }
 import server/scenarios { anonymous, becomes_true }
 import ../share/model { CourseDetails, PieceDetails }
 import ./main { play }
@@ -59,5 +59,14 @@ test "an open screen follows the chef, and says which courses aren't counted" wi
     tab = team.ceramicist.open_tab("/")
     team.add_course(CourseDetails { name: "Coffee" })
     expect becomes_true(15s, () => tab.has_text(css("main"), "These figures leave out Coffee,"))
+  })
+}
+
+test "a visitor can look at the example, and nothing of it is saved" with test_tabs {
+  play(() => {
+    tab = open_tab("/")
+    tab.click("See an example evening")
+    expect tab.count(css(".chart-card")) == 6
+    expect new_team().plan() == Plan {}
   })
 }

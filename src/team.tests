@@ -5,6 +5,7 @@ import server/scenarios { TestClient }
 import ../share/commission { Standing }
 import ./agreements { Agreement }
 import ../share/clock
+import ../share/example
 import ./dining_room
 import ../share/model { CourseDetails, PartyDetails, PieceDetails, Plan }
 import ./menu
@@ -78,3 +79,22 @@ pub fn Team.agree(self, piece_name: Str, quantity: Int, ready_by: time.Date? = n
 }
 
 pub fn Team.newest_agreement(self) -> Agreement { copy @manager.send(Server.agreements.list())[0] }
+
+// Enters the example as the three of them would, for taking pictures with `stet eval`.
+pub fn team_with_example() -> Team {
+  (team, wanted) = (new_team(), example.plan())
+  ids = Map.of(wanted.pieces, piece => (piece.id, team.add_piece(piece.details)))
+  for course in wanted.courses {
+    team.add_course(CourseDetails {
+      ..course.details,
+      piece_id: ids.get(course.details.piece_id else ""),
+    })
+  }
+
+  for party in wanted.parties { team.add_party(party.details) }
+  for piece in wanted.pieces {
+    if piece.agreed > 0 { team.agree(piece.details.name, piece.agreed) }
+  }
+
+  team
+}

@@ -38,9 +38,12 @@ view FirstSteps(plan: Plan, me: Me) {
     <Step part={:menu} me={me} href="/menu" is_done={plan.serves_on_a_piece()}/>
     <Step part={:dining_room} me={me} href="/tables" is_done={not plan.parties.is_empty()}/>
   </ol>
-  if me.role is :admin {
-    <p><a class="button primary" href="/people">"Invite the three of them"</a></p>
-  }
+  <div class="row">
+    if me.role is :admin {
+      <a class="button primary" href="/people">"Invite the three of them"</a>
+    }
+    <a class="button" href="/example">"See an example evening"</a>
+  </div>
 }
 
 view Step(part: Part, me: Me, is_done: Bool, ...a) {
