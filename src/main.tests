@@ -1,6 +1,8 @@
 // Scenes run the real main on a simulated network, disk and clock.
-import server/scenarios
-import ./account { signed_in }  // These two are for stet eval.
+import server/scenarios { kill, start }
+import ./account { signed_in }
+import ./planning
+import ./team { team_with_example }
 
 // Starts the server and runs a scene.
 pub fn play(scene: fn()) {
@@ -13,4 +15,13 @@ pub fn play(scene: fn()) {
   ]
 
   scenarios.run(main, settings: settings, scene)
+}
+
+test "a whole plan is still there after the server is killed" with scenarios {
+  play(() => {
+    entered = team_with_example().plan()
+    kill()
+    start([])
+    expect signed_in("admin").send(Server.planning.current()) == entered
+  })
 }
