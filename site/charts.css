@@ -18,13 +18,13 @@
 .supply.agreed { border-top-style: dashed }
 .supply span { position: absolute; bottom: 1px; left: 0; padding: 0 0.2rem; border-radius: 3px; background: color-mix(in srgb, var(--card) 80%, transparent); line-height: 1.2 }
 .supply.agreed span { right: 0; left: auto }
-.peak { translate: -50% -2px; color: var(--foreground); font-weight: 700; line-height: 1.2 }
+.peak { translate: -50% -2px; padding: 0 0.2rem; background: var(--card); color: var(--foreground); font-weight: 700; line-height: 1.2 }
 
 /* A large chart, with the figures for the chosen minute beside it. */
 .with-readout { display: flex; flex-wrap: wrap; gap: 1rem 1.5rem }
 .with-readout > :first-child { flex: 4 1 26rem; min-width: 0 }
 .readout { flex: 1 1 13rem }
-.readout h3 { margin-bottom: 0.5rem; font-size: 1.3rem; font-weight: 500 }
+.readout h3 { margin-bottom: 0.5rem; font-size: 1.4rem }
 .readout dl { display: block; margin: 0 }
 .readout dl > div { display: flex; align-items: center; justify-content: space-between; gap: 0.5rem; padding: 0.3rem 0; border-top: 1px solid var(--border) }
 .readout dt { color: inherit }
@@ -33,6 +33,6 @@
 .chart-cards { display: grid; grid-template-columns: repeat(auto-fill, minmax(min(21rem, 100%), 1fr)); gap: 1rem; padding: 0; list-style: none }
 .chart-card { position: relative; display: flex; flex-direction: column; gap: 0.25rem; margin: 0; break-inside: avoid }
 .chart-card > header { display: flex; flex-wrap: wrap; align-items: center; justify-content: space-between; gap: 0 1rem }
-.chart-card h3 { font-size: 1.15rem; font-weight: 500 }
+.chart-card h3 { font-size: 1.25rem }
 .need { color: var(--muted-foreground) }
 .need strong { color: var(--foreground); font: 500 1.5rem var(--font-heading) }

@@ -11,7 +11,9 @@
 }
 
 h1 { font-size: 2rem; font-weight: 500 }
-h2 { font-size: 1.3rem; font-weight: 500 }
+h2, h3 { font-family: var(--font-heading); font-weight: 500; letter-spacing: 0 }
+h2 { font-size: 1.4rem }
+.flow > section { border-top: 0; padding-top: 0 }
 h1, h2, h3, p, li { overflow-wrap: anywhere }
 
 /* Signing in */
@@ -39,7 +41,7 @@ fieldset[name=code] { display: contents }
 .first-steps li > :last-child { margin-top: auto }
 
 /* Forms */
-.fields { display: grid; grid-template-columns: repeat(auto-fit, minmax(7.5rem, 1fr)); gap: 1rem; align-items: start }
+.fields { display: grid; grid-template-columns: repeat(auto-fit, minmax(6rem, 1fr)); gap: 1rem; align-items: start }
 .inline-form { display: flex; flex-wrap: wrap; align-items: start; gap: 0.75rem }
 .inline-form > div { flex: 1 1 6.5rem }
 .inline-form > button { margin-top: 1.65rem }
@@ -61,9 +63,9 @@ fieldset[name=code] { display: contents }
 .figures { display: flex; flex-wrap: wrap; gap: 0.5rem 1.25rem; margin: 0 }
 .figures dt { color: var(--muted-foreground); font-size: 0.8rem }
 .figures dd { margin: 0; font-family: var(--font-heading); font-size: 1.5rem; font-variant-numeric: lining-nums }
-.piece-label { display: inline-flex; align-items: center; gap: 0.5rem }
+.piece-label { display: flex; align-items: center; gap: 0.5rem }
 .piece-label .pot { width: 2.25rem }
-.row-buttons { display: flex; justify-content: end }
+.row-buttons { display: flex; flex: none; justify-content: end }
 
 /* A shelf has one little bowl for each piece. */
 .shelf { display: flex; flex-wrap: wrap; gap: 5px 3px }
@@ -82,8 +84,9 @@ fieldset[name=code] { display: contents }
 .course { display: flex; flex: 1; flex-wrap: wrap; align-items: center; gap: 0.5rem 1.25rem; min-width: 0; counter-increment: course }
 .course::before { content: counter(course); width: 1.5rem; color: var(--muted-foreground); font: 1.5rem var(--font-heading); text-align: center }
 .course hgroup { flex: 1 1 12rem }
-.course h2 { font-size: 1.2rem }
+.course h2 { font-size: 1.3rem }
 .served-on { width: 12rem }
+.course > .verdict { width: 8rem }
 .served-on small { display: block; margin: -0.3rem 0 0 2.75rem; color: var(--muted-foreground) }
 .pace { display: flex; gap: 1rem; margin: 0 }
 .pace div { width: 3.5rem; white-space: nowrap }
@@ -94,6 +97,7 @@ fieldset[name=code] { display: contents }
 .stats dd:first-of-type { font-family: var(--font-heading); font-size: 2.1rem; font-weight: 500; font-variant-numeric: lining-nums }
 .wanting dd { color: var(--warning) }
 .lacking dd { color: var(--destructive) }
+.agreements li { flex-wrap: wrap; align-items: center }
 .agreements .row-buttons { align-items: center; gap: 0.25rem }
 
 @media print {

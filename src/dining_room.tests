@@ -31,7 +31,7 @@ test "the manager adds, changes and removes tables, and one after midnight comes
     tab.click("Save")
     tab.click("Remove Window at 18:00")
     tab.click("Remove it")
-    tab.type("Minutes from cleared to clean", "20")
+    tab.type("Minutes until clean", "20")
     tab.click("Set")
     expect tab.texts(css("tbody td:nth-child(1)")) == ["Bar", "Late"]
     expect tab.texts(css("tbody td:nth-child(3)")) == ["6", "2"]

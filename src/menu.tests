@@ -28,6 +28,7 @@ test "the chef adds a course, gives it a piece and takes it off again" with test
     tab.click("Save")
     expect tab.texts(css(".served-on .piece-label")) == ["Bowl", "Plate", "Cup", "Plate"]
     expect tab.texts(css(".served-on small"))[3] == "One for the table"
+    expect tab.texts(css(".verdict .badge"))[0] == "5 still to agree"
 
     tab.click("Remove Cod")
     tab.click("Take it off")

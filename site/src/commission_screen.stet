@@ -78,7 +78,7 @@ fn CommissionRow.new(standing: Standing) -> CommissionRow {
 
 fn commission_columns(may_edit: Bool) -> List<data_table.Column> {
   var columns: List<data_table.Column> = [
-    data_table.column("name", "Piece"),
+    data_table.column("name", "Piece", width: 220),
     data_table.column("needed", "Needed", numeric: true),
     data_table.column("existing", "Exist", numeric: true),
     data_table.column("commission", "Commission", numeric: true),

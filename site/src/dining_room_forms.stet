@@ -68,7 +68,7 @@ pub view WashingForm(washing: WashingMinutes) {
   >
     <h2>"Washing"</h2>
     <div class="inline-form">
-      <Field label="Minutes from cleared to clean" type="number" value={edit @draft} required/>
+      <Field label="Minutes until clean" type="number" value={edit @draft} required/>
       <button>"Set"</button>
     </div>
   </form>

@@ -3,6 +3,7 @@ import calls
 import icons { Icon }
 import extra/sortable { Sortable }
 import widgets/dialog
+import ../../share/commission
 import ../../share/model { Course, Plan }
 import ../../src/account
 import ../../src/menu
@@ -10,6 +11,7 @@ import ../../src/planning
 import ./course_form { EditCourseDialog, NewCourseDialog }
 import ./layout { Heading, Shell }
 import ./parts { IconButton, KeptBy, PieceLabel }
+import ./shelf { Verdict }
 
 view MenuScreen() at "/menu" in Shell {
   live me = await Server.account.me()
@@ -102,6 +104,11 @@ view CourseRow(course: Course, plan: Plan, children: view() = view() {}) {
         <span class="badge warning">"No piece chosen"</span>
       }
     </div>
+    if plan.piece(details.piece_id) is some(piece) {
+      <Verdict standing={commission.standing_of(plan, piece)}/>
+    } else {
+      <div class="verdict"></div>
+    }
     <dl class="pace">
       <div><dt>"Pause"</dt><dd>"{details.pause} min"</dd></div>
       <div><dt>"Plating"</dt><dd>"{details.plating} min"</dd></div>
