@@ -28,11 +28,12 @@
 .readout dl { display: block; margin: 0 }
 .readout dl > div { display: flex; align-items: center; justify-content: space-between; gap: 0.5rem; padding: 0.3rem 0; border-top: 1px solid var(--border) }
 .readout dt { color: inherit }
+.swatch { display: inline-block; width: 0.8rem; height: 0.8rem; margin-right: 0.5rem; border-radius: 3px; vertical-align: -1px }
 .readout dd { margin: 0; font-weight: 600; font-variant-numeric: tabular-nums }
 
 .chart-cards { display: grid; grid-template-columns: repeat(auto-fill, minmax(min(21rem, 100%), 1fr)); gap: 1rem; padding: 0; list-style: none }
 .chart-card { position: relative; display: flex; flex-direction: column; gap: 0.25rem; margin: 0; break-inside: avoid }
-.chart-card > header { display: flex; flex-wrap: wrap; align-items: center; justify-content: space-between; gap: 0 1rem }
+.chart-card > :is(header, footer) { display: flex; flex-wrap: wrap; align-items: center; justify-content: space-between; gap: 0 1rem }
 .chart-card h3 { font-size: 1.25rem }
 .need { color: var(--muted-foreground) }
 .need strong { color: var(--foreground); font: 500 1.5rem var(--font-heading) }

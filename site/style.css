@@ -15,6 +15,8 @@ h2, h3 { font-family: var(--font-heading); font-weight: 500; letter-spacing: 0 }
 h2 { font-size: 1.4rem }
 .flow > section { border-top: 0; padding-top: 0 }
 h1, h2, h3, p, li { overflow-wrap: anywhere }
+.quiet-link { color: inherit; text-decoration: none }
+.quiet-link:hover { color: var(--primary-text); text-decoration: underline }
 
 /* Signing in */
 .welcome { display: grid; grid-template-columns: repeat(auto-fit, minmax(min(22rem, 100%), 1fr)); align-items: center; gap: 2rem 4rem; max-width: 64rem; min-height: 100dvh; margin-inline: auto; padding: 2rem 1.25rem; align-content: center }
@@ -58,6 +60,8 @@ fieldset[name=code] { display: contents }
 .plinth .pot { width: 9rem }
 .plinth .row-buttons { position: absolute; inset: 0.25rem 0.25rem auto auto }
 .piece-card .verdict { margin-top: auto }
+.piece-summary { display: flex; flex-wrap: wrap; align-items: center; gap: 1rem 1.5rem }
+.piece-summary > .stack { flex: 1 1 18rem; --gap: 0.6rem }
 .piece-cards { display: grid; grid-template-columns: repeat(auto-fill, minmax(17rem, 1fr)); gap: 1rem; padding: 0; list-style: none }
 .piece-card { display: flex; flex-direction: column; gap: 0.75rem; margin: 0 }
 .figures { display: flex; flex-wrap: wrap; gap: 0.5rem 1.25rem; margin: 0 }

@@ -70,3 +70,22 @@ test "a visitor can look at the example, and nothing of it is saved" with test_t
     expect new_team().plan() == Plan {}
   })
 }
+
+test "a piece's screen shows where they all are in its busiest minute" with test_tabs {
+  play(() => {
+    team = team_with_plan()
+    team.agree("Cup", 3)
+    tab = team.chef.open_tab("/")
+    tab.click("Why 9? Bowl")
+    expect tab.is_visible("For Broth.") and tab.count(css(".terms")) == 0
+    expect tab.is_visible("9 busy at 18:35") and tab.texts(css(".readout dd")) == ["5", "0", "4"]
+    cells = tab.texts(css("tbody td"))
+    expect cells[..5] == ["Window at 18:00", "Broth", "Being washed", "4", "18:40"]
+    expect cells[5..] == ["Corner at 18:30", "Broth", "Being plated", "5", "19:10"]
+
+    tab.type("Time of the evening", "{18 * 60 + 40}")
+    expect tab.texts(css(".readout dd")) == ["0", "5", "0"]
+    tab.visit("/pieces/gone")
+    expect tab.has_text(css("main"), "There's no such piece.")
+  })
+}

@@ -8,6 +8,7 @@ import ./dining_room_screen
 import ./evening_screen
 import ./example_screen
 import ./menu_screen
+import ./piece_screen
 import ./pieces_screen
 import ./people_screen
 import ./reset_screens

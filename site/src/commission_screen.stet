@@ -104,7 +104,9 @@ view CommissionTable(standings: [Standing], may_edit: Bool, on.agree: Text) {
     view cell(row, field) {
       standing = standings.first_where(it => it.piece.id == row.id) else return
       match field {
-        "name" => <PieceLabel piece={standing.piece}/>
+        "name" => <a class="quiet-link" href="/pieces/{row.id}">
+          <PieceLabel piece={standing.piece}/>
+        </a>
         "commission" => <strong>{row.commission}</strong>
         "agreed" if standing.spare() > 0 => "{row.agreed} ({standing.spare()} spare)"
         "to_agree" if row.to_agree > 0 => <span class="badge warning">{row.to_agree}</span>

@@ -9,7 +9,8 @@ import ./parts { PieceLabel }
 import ./plot
 import ./shelf { Verdict }
 
-pub view Evening(plan: Plan) {
+// Only a saved plan's pieces have screens of their own to link to.
+pub view Evening(plan: Plan, is_saved: Bool) {
   live standings = commission.standings(plan)
   live in_use = @standings.filter(standing => standing.needed > 0)
   live loads = @in_use.map(standing => demand.load_of(demand.uses_of(plan, standing.piece.id)))
@@ -30,7 +31,12 @@ pub view Evening(plan: Plan) {
     </hgroup>
     <ul class="chart-cards">
       for index, standing in @in_use key standing.piece.id {
-        <PieceSummary standing={standing} load={@loads[index]} evening={@loads}/>
+        <PieceSummary
+          standing={standing}
+          load={@loads[index]}
+          evening={@loads}
+          is_saved={is_saved}
+        />
       }
     </ul>
   </section>
@@ -70,7 +76,7 @@ view AllPieces(in_use: [Standing], loads: [Load]) {
   </div>
 }
 
-view PieceSummary(standing: Standing, load: Load, evening: [Load]) {
+view PieceSummary(standing: Standing, load: Load, evening: [Load], is_saved: Bool) {
   <li class="card chart-card">
     <header>
       <h3><PieceLabel piece={standing.piece}/></h3>
@@ -79,6 +85,16 @@ view PieceSummary(standing: Standing, load: Load, evening: [Load]) {
       </p>
     </header>
     <PieceChart piece={standing.piece} load={load} evening={evening}/>
-    <Verdict standing={standing}/>
+    <footer>
+      <Verdict standing={standing}/>
+      if is_saved {
+        <a
+          href="/pieces/{standing.piece.id}"
+          aria-label="Why {standing.needed}? {standing.piece.details.name}"
+        >
+          "Why {standing.needed}?"
+        </a>
+      }
+    </footer>
   </li>
 }

@@ -21,7 +21,7 @@ view EveningScreen() at "/" in Shell {
         "These figures leave out {@unplated.map(course => course.details.name).join(", ")}, for which the chef hasn't chosen a piece."
       </p>
     }
-    <Evening plan={@plan}/>
+    <Evening plan={@plan} is_saved={true}/>
   }
 }
 

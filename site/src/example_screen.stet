@@ -14,6 +14,6 @@ view ExampleScreen() at "/example" in Layout {
     >
       <a class="button" href="/">"Go to your own plan"</a>
     </Heading>
-    <Evening plan={@plan}/>
+    <Evening plan={@plan} is_saved={false}/>
   </main>
 }

@@ -49,7 +49,7 @@ view PieceCard(standing: Standing, may_edit: Bool) {
       if may_edit { <PieceButtons piece={standing.piece}/> }
     </div>
     <hgroup>
-      <h2>{details.name}</h2>
+      <h2><a class="quiet-link" href="/pieces/{standing.piece.id}">{details.name}</a></h2>
       <p>
         if details.note.is_blank() { "{details.glaze.label} glaze" } else { {details.note} }
       </p>

@@ -1,0 +1,154 @@
+// One piece's evening: where they all are in any minute, and so why that many are needed.
+import fields
+import extra/data_table
+import ../../share/clock { clock_time }
+import ../../share/commission
+import ../../share/demand { Load, Use }
+import ../../share/model { Piece, Plan }
+import ../../src/account
+import ../../src/agreements
+import ../../src/planning
+import ./agreement_forms { AgreeDialog }
+import ./agreement_list { AgreementList }
+import ./charts { Layer, StackedChart, SupplyLines }
+import ./commission_screen { AgreeButton }
+import ./layout { Heading, Shell }
+import ./parts { Pot }
+import ./plot
+import ./shelf { PieceFigures, Shelf, ShelfKey, Verdict }
+
+view PieceScreen(id: Text) at "/pieces/{id}" in Shell {
+  live me = await Server.account.me()
+  live plan = await Server.planning.current()
+  live order_book = await Server.agreements.list()
+  live may_edit = @me.part == :studio
+  var is_agreeing = false
+
+  if @plan.piece(id) is some(piece) {
+    standing = commission.standing_of(@plan, piece)
+    <title>{piece.details.name}</title>
+    <Heading title={piece.details.name} subtitle={served_with(@plan, piece)}>
+      if @may_edit {
+        <AgreeButton standing={standing} on.click={@is_agreeing = true}/>
+      }
+    </Heading>
+    <div class="piece-summary">
+      <div class="plinth"><Pot shape={piece.details.shape} glaze={piece.details.glaze}/></div>
+      <div class="stack">
+        <PieceFigures standing={standing}/>
+        <Shelf standing={standing}/>
+        <ShelfKey/>
+      </div>
+      <Verdict standing={standing}/>
+    </div>
+    if standing.needed > 0 { <Whereabouts plan={@plan} piece={piece}/> }
+    <AgreementList all={@order_book.filter(it => it.piece_id == id)} may_edit={@may_edit}/>
+    if @is_agreeing {
+      <AgreeDialog standing={standing} on.close={@is_agreeing = false}/>
+    }
+  } else {
+    <p class="empty">"There's no such piece. It may have been removed."</p>
+  }
+}
+
+fn served_with(plan: Plan, piece: Piece) -> Text {
+  dishes = plan.courses
+    .filter(course => course.details.piece_id == piece.id)
+    .map(course => course.details.name)
+  if dishes.is_empty() { "Not on the menu." } else { "For {dishes.join(", ")}." }
+}
+
+table Stage | label: Str     | color: Literal {
+  at_table  | "At the table" | "#3f7590"
+  plating   | "Being plated" | "#dc9b3a"
+  washing   | "Being washed" | "#a9cbd6"
+}
+
+// Narrows a use to the part of it that's spent in one stage.
+fn during(use: Use, stage: Stage) -> Use {
+  (from, until) = match stage {
+    :plating => (use.plated, use.served)
+    :at_table => (use.served, use.cleared)
+    :washing => (use.cleared, use.washed)
+  }
+
+  Use { ..use, plated: from, served: from, cleared: until, washed: until }
+}
+
+view Whereabouts(plan: Plan, piece: Piece) {
+  var chosen: Int? = none
+  live uses = demand.uses_of(plan, piece.id)
+  live load = demand.load_of(@uses)
+  live frame = plot.frame_for([@load], max(@load.peak().count, charts.supply(piece)))
+  live minute = (@chosen else @load.peak().minute).clamp(@frame.first, @frame.end - 1)
+  live layers = Stage.all.map(stage => Layer {
+    load: demand.load_of(@uses.map(use => during(use, stage))),
+    color: stage.color,
+  })
+
+  <div class="card with-readout">
+    <div>
+      <h2>"Through the evening"</h2>
+      <StackedChart
+        layers={@layers}
+        frame={@frame}
+        label="{piece.details.name} in use through the evening"
+        minute={@minute}
+        on.choose={@chosen = value}
+      >
+        <SupplyLines piece={piece} frame={@frame}/>
+      </StackedChart>
+    </div>
+    <div class="readout">
+      <h3>"{@load.at(@minute)} busy at {clock_time(@minute)}"</h3>
+      <dl>
+        for stage in [Stage.plating, :at_table, :washing] {
+          <div>
+            <dt><span class="swatch" style.background-color={stage.color}></span>{stage.label}</dt>
+            <dd>{@layers[Int(stage)].load.at(@minute)}</dd>
+          </div>
+        }
+      </dl>
+    </div>
+  </div>
+  <section>
+    <h2>"Where they are at {clock_time(@minute)}"</h2>
+    <Holders rows={holders(plan, @uses, @minute)}/>
+  </section>
+}
+
+data Holder { id: Text, party: Text, dish: Text, stage: Text, count: Int, free_at: Int }
+
+Holder is fields.Fields
+
+fn holders(plan: Plan, uses: [Use], minute: Int) -> List<Holder> {
+  uses.filter_map(use => {
+    stage = try Stage.all.first_where(it => during(use, it).busy_at(minute) > 0)
+    Holder {
+      id: "{use.party} {use.course}",
+      party: plan.parties[use.party].label(),
+      dish: plan.courses[use.course].details.name,
+      stage: stage.label,
+      count: use.count,
+      free_at: use.washed,
+    }
+  })
+}
+
+view Holders(rows: List<Holder>) {
+  live columns = [
+    data_table.column("party", "Table"),
+    data_table.column("dish", "Course"),
+    data_table.column("stage", "Where"),
+    data_table.column("count", "Pieces", numeric: true),
+    data_table.column("free_at", "Clean again", numeric: true),
+  ]
+  live table =
+    data_table.table(rows, row => row.id, @columns, default_sort: "free_at", is_paged: false)
+
+  <data_table.Table table={@table} label="Where they are" empty="They're all on the shelf.">
+    view cell(row, field) {
+      if field == "free_at" { {clock_time(row.free_at)} } else { "{@table.cell_text(row, field)}" }
+    }
+  </data_table.Table>
+}
