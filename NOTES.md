@@ -40,3 +40,4 @@ The brief is silent on these. Each has the answer that the app gives today.
 - A delivery adds to how many exist, and takes the same number from what's agreed and from how many can be made.
 - An agreement's date can't be one that has passed in Denmark. It's overdue from the day after.
 - No two pieces share a name, whatever its case. A piece can't be removed while any are agreed and undelivered.
+- Two parties with the same name are sittings at one table. If they overlap, that's marked but allowed.

@@ -36,7 +36,8 @@ pub fn uses_of(plan: Plan, piece_id: Str) -> List<Use> {
   uses
 }
 
-fn uses_by(plan: Plan, party: Int, piece_id: Str) -> List<Use> {
+// `party` is a position in the plan.
+pub fn uses_by(plan: Plan, party: Int, piece_id: Str) -> List<Use> {
   require 0 <= party < plan.parties.size
   claim every minute: Int {
     result.sum(use => use.busy_at(minute))

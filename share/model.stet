@@ -19,11 +19,30 @@ pub data Plan {
 
 pub fn Plan.piece(self, id: Text?) -> read Piece? { @pieces.first_where(piece => piece.id == id) }
 
+pub fn Plan.course(self, id: Str) -> read Course? {
+  @courses.first_where(course => course.id == id)
+}
+
+pub fn Plan.party(self, id: Str) -> read Party? { @parties.first_where(party => party.id == id) }
+
 pub fn Plan.serves_on_a_piece(self) -> Bool {
   @courses.any(course => course.details.piece_id is not none)
 }
 
 pub fn Plan.can_be_charted(self) -> Bool { @serves_on_a_piece() and not @parties.is_empty() }
+
+// From when a party sits down until its last course is cleared.
+pub fn Plan.meal_minutes(self) -> Int {
+  @courses.sum(course => course.details.pause + course.details.eating)
+}
+
+// Whether an earlier party of the same name is still eating when this one sits down.
+pub fn Plan.is_table_taken(self, party: Party) -> Bool {
+  @parties.any(other => {
+    gap = party.details.seated.minute - other.details.seated.minute
+    other.id != party.id and other.details.name == party.details.name and 0 <= gap < @meal_minutes()
+  })
+}
 
 pub type Name = Text
   where not it.is_blank() and it.char_count() <= 60, "Enter a name of up to 60 characters."

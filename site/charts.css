@@ -37,3 +37,8 @@
 .chart-card h3 { font-size: 1.25rem }
 .need { color: var(--muted-foreground) }
 .need strong { color: var(--foreground); font: 500 1.5rem var(--font-heading) }
+
+.meal { display: block; width: 100%; min-width: 8rem; height: 0.9rem }
+.meal .seated { fill: var(--border) }
+.taken { margin-left: 0.4rem; vertical-align: middle }
+.key .swatch { margin: 0 }

@@ -12,6 +12,7 @@ import ./menu
 import ./dining_room
 import ./agreements
 import ./studio
+import ./trials
 
 // This finds each export by itself, and fails if a role can use one that isn't for it. Everyone
 // works on the same plan, so every route is shared.
@@ -36,6 +37,7 @@ test "only an admin can tell what someone's email address is" with scenarios {
 }
 
 const menu_calls = "/_calls/menu/*"
+const trial_calls = "/_calls/trials/*"
 const room_calls = "/_calls/dining_room/*"
 const studio_calls = "/_calls/studio/* /_calls/agreements/* except /_calls/agreements/list"
 
@@ -54,11 +56,11 @@ fn set_up_users(name: Str) -> Customer {
     staff_only: ["/_calls/people/*"],
     refused: [
       (signed_out, "/_calls/account/me /_calls/planning/*"),
-      (viewer, "{menu_calls} {room_calls} {studio_calls}"),
-      (copy admin, "{menu_calls} {room_calls} {studio_calls}"),
+      (viewer, "{trial_calls} {menu_calls} {room_calls} {studio_calls}"),
+      (copy admin, "{trial_calls} {menu_calls} {room_calls} {studio_calls}"),
       (manager, "{menu_calls} {studio_calls}"),
       (chef, "{room_calls} {studio_calls}"),
-      (ceramicist, "{menu_calls} {room_calls}"),
+      (ceramicist, "{trial_calls} {menu_calls} {room_calls}"),
     ],
     leavers: [(leaver, admin.new_call(Server.people.set_disabled(leaver_id, true)))],
   }
@@ -76,6 +78,7 @@ fn use_each_route(team: Team, name: Str) {
   window = PartyDetails { name: "Window", seated: clock.at(18, 0) }
   party_id = team.manager.send(Server.dining_room.add_party(window))
   _ = team.manager.send(Server.dining_room.change_party(party_id, Edit.of(window, window)))
+  team.manager.send(Server.trials.apply([:seat(party_id, window.seated, clock.at(19, 0))]))
 
   bowl = team.standing("Bowl {name}").piece.details
   _ = team.ceramicist.send(Server.studio.change_piece(piece_id, Edit.of(bowl, bowl)))

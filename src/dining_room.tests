@@ -1,4 +1,4 @@
-import test_tabs { css }
+import test_tabs { css, role }
 import server/scenarios { wait }
 import ../share/clock
 import ./main { play }
@@ -77,5 +77,20 @@ test "a screen that's behind can't overwrite or remove what has changed" {
       and e.code == "changed_elsewhere"
     expect team.manager.send(Server.dining_room.set_washing(Edit.of(15, 30))) fails e
       and e.code == "changed_elsewhere"
+  })
+}
+
+test "each meal is drawn course by course, and a table that's turned too soon is marked"
+    with test_tabs {
+  play(() => {
+    team = team_with_plan()
+    team.add_party(PartyDetails { name: "Window", seated: clock.at(19, 10) })
+    team.add_party(PartyDetails { name: "Corner", seated: clock.at(19, 39) })
+    tab = team.manager.open_tab("/tables")
+    expect tab.is_visible(role(:img, "From 18:30 to 19:40"))
+
+    // The Window has its cod for 20 minutes from 18:30, which is minute 1,110.
+    expect tab.count(css(`.meal rect[x="1110"][width="20"]`)) == 1
+    expect tab.count(css(".taken")) == 1 and tab.has_text(css("tr:has(.taken)"), "19:39")
   })
 }

@@ -62,7 +62,7 @@ fn find_course(db: State, id: Str) -> SavedCourse {
   db.courses.get(id) else fail calls.not_found("That course has been taken off the menu.")
 }
 
-fn check_piece_exists(db: State, piece_id: Text?) {
+pub fn check_piece_exists(db: State, piece_id: Text?) {
   if piece_id is some(id) and not db.pieces.has(id) {
     fail calls.invalid("The ceramicist has removed that piece. Choose another.", field: "piece_id")
   }

@@ -6,6 +6,7 @@ import ../share/commission { Standing }
 import ./agreements { Agreement }
 import ../share/clock
 import ../share/example
+import ../share/trial { Change }
 import ./dining_room
 import ../share/model { CourseDetails, PartyDetails, PieceDetails, Plan }
 import ./menu
@@ -79,6 +80,15 @@ pub fn Team.agree(self, piece_name: Str, quantity: Int, ready_by: time.Date? = n
 }
 
 pub fn Team.newest_agreement(self) -> Agreement { copy @manager.send(Server.agreements.list())[0] }
+
+pub fn Team.berries_on(self, piece_name: Str) -> Change {
+  berries = copy @plan().courses[2]
+  :serve(berries.id, berries.details.piece_id, @standing(piece_name).piece.id)
+}
+
+pub fn Team.corner_at(self, hour: Int, minute: Int) -> Change {
+  :seat(@plan().parties[1].id, clock.at(18, 30), clock.at(hour, minute))
+}
 
 // Enters the example as the three of them would, for taking pictures with `stet eval`.
 pub fn team_with_example() -> Team {

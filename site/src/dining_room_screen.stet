@@ -11,6 +11,7 @@ import ../../src/planning
 import ./dining_room_forms { EditPartyDialog, NewPartyForm, WashingForm }
 import ./layout { Heading, Shell }
 import ./parts { IconButton, KeptBy }
+import ./timeline { GlazeKey, MealBar, TakenWarning }
 
 view DiningRoomScreen() at "/tables" in Shell {
   live me = await Server.account.me()
@@ -29,6 +30,7 @@ view DiningRoomScreen() at "/tables" in Shell {
     <p class="empty">"No tables yet. The dining room manager enters those of a typical evening."</p>
   } else {
     <PartyTable plan={@plan} may_edit={@may_edit} on.change={@editing_id = value}/>
+    <GlazeKey plan={@plan}/>
   }
   if @plan.parties.first_where(party => party.id == @editing_id) is some(party) {
     <EditPartyDialog party={party} on.close={@editing_id = none}/>
@@ -48,9 +50,10 @@ PartyRow is fields.Fields
 
 fn party_columns(may_edit: Bool) -> List<data_table.Column> {
   var columns: List<data_table.Column> = [
-    data_table.column("name", "Table"),
-    data_table.column("seated", "Seated"),
-    data_table.column("guests", "Party of", numeric: true),
+    data_table.column("name", "Table", width: 170),
+    data_table.column("seated", "Seated", width: 100),
+    data_table.column("guests", "Party of", width: 100, numeric: true),
+    data_table.column("meal", "Their meal", sortable: false, has_data: false),
   ]
 
   if may_edit {
@@ -68,14 +71,18 @@ view PartyTable(plan: Plan, may_edit: Bool, on.change: Text) {
     guests: party.details.guests,
   })
 
+  live frame = timeline.frame_for([plan])
   live columns = party_columns(may_edit)
   live table =
     data_table.table(@rows, row => row.id, @columns, default_sort: "seated", is_paged: false)
 
   <data_table.Table table={@table} label="Tables" class="parties">
     view cell(row, field) {
-      party = plan.parties.first_where(it => it.id == row.id) else return
+      position = plan.parties.find_where(it => it.id == row.id) else return
+      party = plan.parties[position]
       match field {
+        "name" => <span>{row.name}<TakenWarning plan={plan} party={party}/></span>
+        "meal" => <MealBar plan={plan} party={position} frame={@frame}/>
         "seated" => "{party.details.seated}"
         "actions" => <PartyButtons party={party} on.change={on.change(row.id)}/>
         else => "{@table.cell_text(row, field)}"

@@ -17,14 +17,13 @@ view MenuScreen() at "/menu" in Shell {
   live me = await Server.account.me()
   live plan = await Server.planning.current()
   live may_edit = @me.part == :menu
-  live minutes = @plan.courses.sum(course => course.details.pause + course.details.eating)
   var is_adding = false
   var editing_id: Text? = none
 
   <title>"Menu"</title>
   <Heading
     title="Menu"
-    subtitle="{@plan.courses.size.with_noun("course", "courses")}, which take a table {@minutes} minutes."
+    subtitle="{@plan.courses.size.with_noun("course", "courses")}, which take a table {@plan.meal_minutes()} minutes."
   >
     if @may_edit {
       <button class="primary" on.click={@is_adding = true}>
