@@ -24,12 +24,11 @@ pub fn Change.fits(self, plan: Plan) -> Bool {
   }
 }
 
-pub fn Change.is_about_same_thing(self, other: Change) -> Bool {
-  match (self, other) {
-    (:serve(id, _, _), :serve(other_id, _, _)) => id == other_id
-    (:seat(id, _, _), :seat(other_id, _, _)) => id == other_id
-    (:wash(_, _), :wash(_, _)) => true
-    else => false
+// The id of the course or the party that it's about. The washing time has none.
+pub fn Change.subject(self) -> Text {
+  match self {
+    :serve(id, _, _) | :seat(id, _, _) => id
+    :wash(_, _) => ""
   }
 }
 
@@ -81,7 +80,7 @@ pub fn applied(plan: Plan, changes: [Change]) -> Plan {
 // Adds a change in place of any other about the same thing. It's made to start from the saved plan,
 // so a table that's moved twice is moved once, and one that's moved back isn't moved at all.
 pub fn with_change(changes: [Change], change: Change, saved: Plan) -> List<Change> {
-  var kept = changes.filter(other => not other.is_about_same_thing(change))
+  var kept = changes.filter(other => other.subject() != change.subject())
   if from_saved(change, saved) is some(whole) and not whole.does_nothing() { kept.push(whole) }
   kept
 }

@@ -1,5 +1,6 @@
 @import "stet/look";
 @import "./charts.css";
+@import "./workbench.css";
 
 /* The blue of a Danish glaze, on the warm grays of unglazed stoneware. */
 @palette { color: #2f5d73; gray: warm }

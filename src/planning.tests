@@ -67,6 +67,9 @@ test "a visitor can look at the example, and nothing of it is saved" with test_t
     tab = open_tab("/")
     tab.click("See an example evening")
     expect tab.count(css(".chart-card")) == 6
+    tab.click("What if")
+    tab.type("Piece for Koldskål", "Broth cup")
+    expect tab.is_visible("Serve Koldskål on Broth cup") and not tab.is_visible("Apply to the plan")
     expect new_team().plan() == Plan {}
   })
 }

@@ -27,7 +27,7 @@ pub fn check_changes(db: State, changes: [Change]) {
       )
     }
 
-    if changes[..index].any(earlier => earlier.is_about_same_thing(change)) {
+    if changes[..index].any(earlier => earlier.subject() == change.subject()) {
       fail calls.invalid("Two of those changes are about the same thing.")
     }
   }

@@ -1,5 +1,6 @@
 import calls { Edit }
-import server/scenarios
+import test_tabs { BrowserTab, css }
+import server/scenarios { becomes_true }
 import ./dining_room
 import ./main { play }
 import ./team { team_with_plan }
@@ -34,5 +35,62 @@ test "nothing is applied if one of the changes is out of date, repeated or empty
     expect team.manager.send(Server.trials.apply([])) fails e
       and e.message == "That wouldn't change anything."
     expect team.plan() == before
+  })
+}
+
+// ## Through the page
+
+// The commission, how many can't be made, and how many are agreed.
+pub fn score(tab: BrowserTab) -> List<Text> { tab.texts(css(".scoreboard dd")) }
+
+// The berries are plated from 18:57, when the Window's broth bowls are clean again and the Corner's
+// five are still busy. So nine bowls are still enough, and the five cups aren't needed.
+test "reusing a bowl lowers the commission, but never what's agreed" with test_tabs {
+  play(() => {
+    team = team_with_plan()
+    team.agree("Cup", 2)
+    (before, tab) = (team.plan(), team.chef.open_tab("/what-if"))
+    expect score(tab) == ["12", "1", "2"]
+    tab.type("Piece for Berries", "Bowl")
+    expect score(tab) == ["12 → 9", "1", "2"] and tab.is_visible("2 spare, already agreed")
+    expect tab.texts(css(".comparisons p"))
+      == ["Need 9, make 5", "Need 9, make 2", "Need 5 → 0, make 5 → 2"]
+    expect team.plan() == before
+
+    tab.click("Apply to the plan")
+    expect score(tab) == ["9", "1", "2"] and tab.is_disabled("Start over")
+    expect team.standing("Cup").needed == 0 and team.standing("Cup").piece.agreed == 2
+  })
+}
+
+// Five minutes parts the Corner's bowls from the Window's, and ten parts their plates.
+test "staggering a table lowers the commission, and only the manager is offered Apply"
+    with test_tabs {
+  play(() => {
+    team = team_with_plan()
+    tab = team.chef.open_tab("/what-if")
+    tab.click("Later: Corner at 18:30")
+    expect score(tab) == ["12 → 8", "1", "0"]
+    tab.click("Later: Corner at 18:30")
+    expect score(tab) == ["12 → 6", "1 → 0", "0"] and tab.count(css(".spark .saved")) == 3
+    expect tab.is_visible("Move Corner from 18:30 to 18:40")
+      and not tab.is_visible("Apply to the plan")
+
+    tab.click("Undo: Move Corner from 18:30 to 18:40")
+    tab.type("Washing time", "10")
+    expect score(tab) == ["12 → 8", "1", "0"]
+    tab.click("Start over")
+    expect score(tab) == ["12", "1", "0"]
+  })
+}
+
+test "a tried change drops out when someone else changes the same thing" with test_tabs {
+  play(() => {
+    team = team_with_plan()
+    tab = team.ceramicist.open_tab("/what-if")
+    tab.click("Later: Corner at 18:30")
+    tab.type("Piece for Berries", "Plate")
+    team.manager.send(Server.trials.apply([team.corner_at(19, 0)]))
+    expect becomes_true(15s, () => tab.texts(css(".trying li")) == ["Serve Berries on Plate"])
   })
 }

@@ -12,6 +12,7 @@ import ./piece_screen
 import ./pieces_screen
 import ./people_screen
 import ./reset_screens
+import ./what_if_screen
 import ./welcome { Welcome }
 
 // This takes a screen's place if there's no such address, or if a query that the screen awaits is

@@ -14,12 +14,7 @@ pub view Chart(frame: Frame, label: Str, shapes: view(), children: view(), ...di
           <span>{count}</span>
         </div>
       }
-      <svg
-        viewBox="{frame.first} {-frame.top} {frame.end - frame.first} {frame.top}"
-        preserveAspectRatio="none"
-        role="img"
-        aria-label={label}
-      >
+      <svg viewBox={frame.view_box()} preserveAspectRatio="none" role="img" aria-label={label}>
         shapes()
       </svg>
       <Hours frame={frame}/>
@@ -28,7 +23,7 @@ pub view Chart(frame: Frame, label: Str, shapes: view(), children: view(), ...di
   </div>
 }
 
-pub view Hours(frame: Frame) {
+view Hours(frame: Frame) {
   for hour in frame.hours() {
     <span class="hour" style.left="{frame.across(hour)}%" aria-hidden="true">
       {clock_time(hour)}

@@ -1,10 +1,19 @@
 // The made-up restaurant, which anyone may look at.
+import widgets/tabs
 import ../../share/example
+import ../../share/trial { Change }
 import ./evening { Evening }
 import ./layout { Heading, Layout }
+import ./workbench { Workbench }
 
-view ExampleScreen() at "/example" in Layout {
+table Showing | label: Str {
+  evening     | "The evening"
+  what_if     | "What if"
+}
+
+view ExampleScreen(edit showing: Showing = :evening) at "/example" in Layout {
   live plan = example.plan()
+  var trying: List<Change> = []
 
   <title>"An example evening"</title>
   <main class="flow">
@@ -14,6 +23,20 @@ view ExampleScreen() at "/example" in Layout {
     >
       <a class="button" href="/">"Go to your own plan"</a>
     </Heading>
-    <Evening plan={@plan} is_saved={false}/>
+    <tabs.Tabs
+      id="example"
+      aria-label="Example"
+      items={Showing.all}
+      selected={@showing}
+      on.select={@showing = value}
+    >
+      view label(tab) { {tab.label} }
+    </tabs.Tabs>
+    <tabs.Panel id="example" class="stack">
+      match @showing {
+        :evening => <Evening plan={@plan} is_saved={false}/>
+        :what_if => <Workbench saved={@plan} changes={edit @trying}/>
+      }
+    </tabs.Panel>
   </main>
 }

@@ -41,6 +41,7 @@ pub view Shell(children: view()) in Layout {
         <NavLink section="menu" icon={icons.chef_hat} label="Menu"/>
         <NavLink section="tables" icon={icons.utensils} label="Tables"/>
         <NavLink section="pieces" icon={icons.amphora} label="Pieces"/>
+        <NavLink section="what-if" icon={icons.shuffle} label="What if"/>
         <NavLink section="commission" icon={icons.handshake} label="Commission"/>
       </nav>
       <div class="row account">

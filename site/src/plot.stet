@@ -41,6 +41,8 @@ pub fn Frame.hours(self) -> List<Int> {
   hours
 }
 
+pub fn Frame.view_box(self) -> Text { "{@first} {-@top} {@end - @first} {@top}" }
+
 // These two give percentages, from the left and from the bottom.
 pub fn Frame.across(self, minute: Int) -> F64 { F64(minute - @first) * 100.0 / F64(@end - @first) }
 pub fn Frame.up(self, count: Int) -> F64 { F64(count) * 100.0 / F64(@top) }

@@ -1,0 +1,62 @@
+// Where changes are tried on a plan, with their effect on the commission beside them.
+import icons
+import ../../share/commission
+import ../../share/model { Part, Plan }
+import ../../share/trial { Change }
+import ./comparison { PieceComparisons, Scoreboard }
+import ./parts { IconButton }
+import ./trial_controls { ReuseControls, StaggerControls, WashingControl }
+
+// `actions` draws what can be done with the changes to one part.
+pub view Workbench(
+  saved: Plan,
+  edit changes: List<Change>,
+  actions: view(Part, List<Change>) = view(_part, _changes) {},
+) {
+  // A change drops out once the saved plan has moved on, as it has when that change is applied.
+  live fitting = @changes.filter(change => change.fits(saved))
+  live tried = trial.applied(saved, @fitting)
+  live before = commission.totals(commission.standings(saved))
+  live after = commission.totals(commission.standings(@tried))
+
+  fn try_change(change: Change) { @changes = trial.with_change(@fitting, change, saved) }
+
+  <Scoreboard before={@before} after={@after}>
+    <button disabled={@fitting.is_empty()} on.click={@changes = []}>"Start over"</button>
+  </Scoreboard>
+  <div class="workbench" data-never-store="">
+    <div class="stack">
+      <ReuseControls saved={saved} tried={@tried} on.try={try_change(value)}/>
+      <StaggerControls saved={saved} tried={@tried} on.try={try_change(value)}/>
+      <WashingControl saved={saved} tried={@tried} on.try={try_change(value)}/>
+    </div>
+    <div class="stack outcome">
+      for part in Part.all {
+        of_part = @fitting.filter(change => change.part() == part)
+        if of_part.is_empty() { continue }
+        <section class="card trying">
+          <h2>"For the {part.owner}"</h2>
+          <ChangeList saved={saved} changes={of_part} on.undo={@changes.retain(it => it != value)}/>
+          actions(part, of_part)
+        </section>
+      }
+      <PieceComparisons saved={saved} tried={@tried}/>
+    </div>
+  </div>
+}
+
+view ChangeList(saved: Plan, changes: [Change], on.undo: Change) {
+  <ul class="levers" tabindex="-1">
+    for change in changes key change.subject() {
+      <li>
+        <span class="lever-name">{change.describe(saved)}</span>
+        <IconButton
+          icon={icons.x}
+          tip="Undo"
+          aria-label="Undo: {change.describe(saved)}"
+          on.click={on.undo(change)}
+        />
+      </li>
+    }
+  </ul>
+}

@@ -1,0 +1,37 @@
+.scoreboard { position: sticky; top: 0; z-index: 2; display: flex; align-items: center; justify-content: space-between; gap: 1rem; padding-block: 0.6rem; border-bottom: 1px solid var(--border); background: var(--background) }
+.scoreboard .figures { column-gap: clamp(1rem, 4vw, 3rem) }
+.scoreboard dd { font-size: clamp(1.4rem, 3vw, 2.1rem); line-height: 1.15 }
+.before { color: var(--muted-foreground) }
+.better { color: var(--success); font-weight: 600 }
+.worse { color: var(--destructive); font-weight: 600 }
+
+.workbench { display: grid; grid-template-columns: repeat(auto-fit, minmax(min(24rem, 100%), 1fr)); align-items: start; gap: 1rem }
+.workbench > * { min-width: 0 }
+.workbench .card { display: grid; gap: 0.5rem }
+.trying { border-color: var(--ring) }
+.trying > button { justify-self: start }
+
+/* The outcome stays in sight while the controls beside it are scrolled. */
+@media (min-width: 70rem) {
+  .outcome { position: sticky; top: 6rem; max-height: calc(100dvh - 7rem); overflow-y: auto }
+}
+
+.levers, .comparisons { margin: 0; padding: 0; list-style: none }
+.levers li { display: flex; align-items: center; gap: 0.5rem; min-height: 2.4rem; margin: 0 -0.5rem; padding: 0.1rem 0.5rem; border-radius: 6px }
+.levers .changed { background: var(--selected) }
+.lever-name { flex: 1 1 7rem; min-width: 0 }
+.lever-name small { color: var(--muted-foreground) }
+.levers .pot { width: 2rem }
+.levers select { flex: none; width: min(11rem, 45%) }
+.levers input { flex: 1 }
+.levers .meal { flex: 2 1 6rem; width: 0; min-width: 0 }
+.levers output { font-variant-numeric: tabular-nums; white-space: nowrap }
+.stepper { display: flex; flex: none; align-items: center }
+
+.comparisons li { display: grid; grid-template-columns: minmax(0, 13rem) minmax(6rem, 1fr); align-items: center; gap: 0.75rem; margin: 0; padding-block: 0.5rem; border-top: 1px solid var(--border) }
+.comparisons .piece-label { font-weight: 600 }
+.spark { width: 100%; height: 3.75rem }
+.spark path { vector-effect: non-scaling-stroke }
+.spark .area { fill-opacity: 0.85 }
+.spark .saved { fill: none; stroke: var(--muted-foreground); stroke-dasharray: 1.5 2 }
+.spark .existing { stroke: var(--foreground) }
