@@ -41,3 +41,4 @@ The brief is silent on these. Each has the answer that the app gives today.
 - An agreement's date can't be one that has passed in Denmark. It's overdue from the day after.
 - No two pieces share a name, whatever its case. A piece can't be removed while any are agreed and undelivered.
 - Two parties with the same name are sittings at one table. If they overlap, that's marked but allowed.
+- The ideas that are offered reuse a piece of the same kind, hollow or flat, or move a table by 15 or 30 minutes.

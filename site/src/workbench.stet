@@ -4,6 +4,7 @@ import ../../share/commission
 import ../../share/model { Part, Plan }
 import ../../share/trial { Change }
 import ./comparison { PieceComparisons, Scoreboard }
+import ./idea_list { IdeaList }
 import ./parts { IconButton }
 import ./trial_controls { ReuseControls, StaggerControls, WashingControl }
 
@@ -26,6 +27,7 @@ pub view Workbench(
   </Scoreboard>
   <div class="workbench" data-never-store="">
     <div class="stack">
+      <IdeaList tried={@tried} on.try={try_change(value)}/>
       <ReuseControls saved={saved} tried={@tried} on.try={try_change(value)}/>
       <StaggerControls saved={saved} tried={@tried} on.try={try_change(value)}/>
       <WashingControl saved={saved} tried={@tried} on.try={try_change(value)}/>

@@ -1,0 +1,88 @@
+// Finds single changes that would lower the commission.
+import ./commission { Standing }
+import ./demand { Use }
+import ./model { Course, Party, Plan, Shape }
+import ./trial { Change }
+
+// `fewer` is how many fewer pieces there would be to make, and `rescued` how many fewer would be
+// beyond what the studio can make.
+pub data Idea { change: Change, fewer: Int, rescued: Int }
+
+// Pieces that can't be made would stop the service, so those count first.
+fn Idea.rank(self) -> (Int, Int) { (-@rescued, -@fewer) }
+
+// The best change for each course and for each party, with the best of all first.
+pub fn find(plan: Plan) -> List<Idea> {
+  before = commission.standings(plan)
+  crowding = crowding_uses(plan, before)
+  var found = List<Idea>()
+  for index, course in plan.courses {
+    if not crowding.any(use => use.course == index) { continue }
+    if best(plan, before, reuses(plan, course)) is some(idea) { found.push(idea) }
+  }
+
+  for index, party in plan.parties {
+    if not crowding.any(use => use.party == index) { continue }
+    if best(plan, before, staggers(plan, party)) is some(idea) { found.push(idea) }
+  }
+
+  found.sorted_by(idea => idea.rank())
+}
+
+// The uses that make up the busiest minute of each piece that's short. Changing any other can't
+// lower the commission, so there's no need to try it.
+fn crowding_uses(plan: Plan, standings: [Standing]) -> List<Use> {
+  standings.filter(it => it.shortfall() > it.piece.agreed).flat_map(standing => {
+    uses = demand.uses_of(plan, standing.piece.id)
+    minute = demand.load_of(uses).peak().minute
+    uses.filter(use => use.busy_at(minute) > 0)
+  })
+}
+
+table is_hollow(shape: Shape) -> Bool {
+  :bowl or :deep_bowl or :cup     => true
+  :plate or :deep_plate or :stand => false
+}
+
+// A broth can go in another bowl, but not on a plate.
+fn reuses(plan: Plan, course: Course) -> List<Change> {
+  current = plan.piece(course.details.piece_id) else return []
+  plan.pieces
+    .filter(
+      it => it.id != current.id and is_hollow(it.details.shape) == is_hollow(current.details.shape)
+    )
+    .map(piece => Change.serve(course.id, current.id, piece.id))
+}
+
+// The smallest moves come first, so that they win a tie.
+const shifts = [15, -15, 30, -30]
+
+// A table isn't moved onto another sitting of its own.
+fn staggers(plan: Plan, party: Party) -> List<Change> {
+  seated = party.details.seated
+  sittings = plan.parties.filter(it => it.id != party.id and it.details.name == party.details.name)
+  shifts
+    .filter_map(minutes => seated.shifted(minutes))
+    .filter(
+      to => sittings.all(it => (it.details.seated.minute - to.minute).abs() >= plan.meal_minutes())
+    )
+    .map(to => Change.seat(party.id, seated, to))
+}
+
+fn best(plan: Plan, before: [Standing], changes: [Change]) -> Idea? {
+  ideas = changes.map(change => weigh(plan, before, change))
+  ideas.filter(idea => idea.fewer > 0 and idea.rescued >= 0).min_by(idea => idea.rank())
+}
+
+fn weigh(plan: Plan, before: [Standing], change: Change) -> Idea {
+  tried = trial.applied(plan, [change])
+  var idea = Idea { change, fewer: 0, rescued: 0 }
+  for was in before {
+    if change is :serve(_, from, to) and was.piece.id != from and was.piece.id != to { continue }
+    now = commission.standing_of(tried, was.piece)
+    idea.fewer += was.commission() - now.commission()
+    idea.rescued += was.out_of_reach() - now.out_of_reach()
+  }
+
+  idea
+}

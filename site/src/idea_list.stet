@@ -1,0 +1,43 @@
+// The few changes that would help most, given what's being tried already.
+import icons { Icon }
+import ../../share/ideas { Idea }
+import ../../share/model { Part, Plan }
+import ../../share/trial { Change }
+
+fn best_for(part: Part, found: [Idea]) -> List<Idea> {
+  var best = found.filter(idea => idea.change.part() == part)
+  best.truncate(2)
+  best
+}
+
+pub view IdeaList(tried: Plan, on.try: Change) {
+  live found = ideas.find(tried)
+  live shown = best_for(:menu, @found) + best_for(:dining_room, @found)
+
+  <section class="card">
+    <h2>"Worth trying"</h2>
+    if @shown.is_empty() {
+      <p class="muted">
+        "No other bowl for a course, and no quarter or half hour for a table, would help by itself."
+      </p>
+    }
+    <ul class="levers ideas" tabindex="-1">
+      for idea in @shown key idea.change.subject() {
+        description = idea.change.describe(tried)
+        <li>
+          <Icon name={if idea.change.part() == :menu { icons.repeat } else { icons.clock }}/>
+          <span class="lever-name">
+            {description}
+            <small>
+              "{idea.fewer} fewer to make"
+              if idea.rescued > 0 { ", and {idea.rescued} fewer that can't be made" }
+            </small>
+          </span>
+          <button class="small" aria-label="Try: {description}" on.click={on.try(idea.change)}>
+            "Try"
+          </button>
+        </li>
+      }
+    </ul>
+  </section>
+}
