@@ -18,6 +18,8 @@ The brief is silent on these. Each has the answer that the app gives today.
 | Admin | The whole plan, and email addresses | Accounts and roles, and none of the plan |
 | Anyone else | A made-up example | Nothing. People join by the admin's invitation |
 
+Anyone who is signed in may try changes, and suggest them to the person whose part they are.
+
 1. Each person edits only their own part.
 2. A piece is busy from plating until it's washed.
 3. The number needed of a piece is the most that are busy at once.
@@ -42,3 +44,4 @@ The brief is silent on these. Each has the answer that the app gives today.
 - No two pieces share a name, whatever its case. A piece can't be removed while any are agreed and undelivered.
 - Two parties with the same name are sittings at one table. If they overlap, that's marked but allowed.
 - The ideas that are offered reuse a piece of the same kind, hollow or flat, or move a table by 15 or 30 minutes.
+- A suggestion is accepted whole or not at all, and not once something that it would change has changed. Each person may have 10 waiting.

@@ -35,6 +35,8 @@ fieldset[name=code] { display: contents }
 
 /* The frame */
 .brand { font-family: var(--font-heading); font-size: 1.2rem }
+.shell nav a { position: relative }
+.shell nav .badge { position: absolute; inset: 0.35rem 0.4rem auto auto }
 .account { --gap: 0.25rem; flex-wrap: nowrap }
 .me { display: flex; flex: 1; align-items: center; gap: 0.5rem; min-width: 0; color: inherit; text-decoration: none; line-height: 1.2 }
 .me small { display: block; color: var(--muted-foreground) }

@@ -38,3 +38,10 @@
 .spark .area { fill-opacity: 0.85 }
 .spark .saved { fill: none; stroke: var(--muted-foreground); stroke-dasharray: 1.5 2 }
 .spark .existing { stroke: var(--foreground) }
+
+.suggestions { display: grid; gap: 0.5rem; padding: 0; list-style: none }
+.suggestion { display: flex; flex-wrap: wrap; align-items: center; gap: 0.5rem 1.25rem; margin: 0; padding-block: 0.75rem }
+.suggestion.for-me { border-color: var(--ring) }
+.suggestion .wording { display: grid; flex: 1 1 12rem }
+.suggestion small { color: var(--muted-foreground) }
+.inline-form.suggest > button { margin-top: 0 }

@@ -4,6 +4,7 @@ import calls
 import server/backend { Tx }
 import ../share/model { Part }
 import ../share/roles { Role }
+import ./state { SavedSuggestion }
 
 pub table part_of(role: Role) -> Part? {
   :chef             => :menu
@@ -12,7 +13,7 @@ pub table part_of(role: Role) -> Part? {
   :viewer or :admin => none
 }
 
-table owner_of(part: Part) -> Role {
+pub table owner_of(part: Part) -> Role {
   :menu        => :chef
   :dining_room => :manager
   :studio      => :ceramicist
@@ -28,5 +29,11 @@ pub fn check_may_edit(tx: Tx, part: Part) {
 
   if tx.role != owner_of(part).rank() {
     fail calls.forbidden("Only the {part.owner} can change {part.subject}.")
+  }
+}
+
+pub fn check_is_author(tx: Tx, suggestion: SavedSuggestion) {
+  if suggestion.author_id != tx.user_id {
+    fail calls.forbidden("Only the person who made a suggestion can take it back.")
   }
 }

@@ -13,6 +13,7 @@ import ./dining_room
 import ./agreements
 import ./studio
 import ./trials
+import ./suggestions
 
 // This finds each export by itself, and fails if a role can use one that isn't for it. Everyone
 // works on the same plan, so every route is shared.
@@ -37,7 +38,7 @@ test "only an admin can tell what someone's email address is" with scenarios {
 }
 
 const menu_calls = "/_calls/menu/*"
-const trial_calls = "/_calls/trials/*"
+const trial_calls = "/_calls/trials/* /_calls/suggestions/accept /_calls/suggestions/decline"
 const room_calls = "/_calls/dining_room/*"
 const studio_calls = "/_calls/studio/* /_calls/agreements/* except /_calls/agreements/list"
 
@@ -79,6 +80,7 @@ fn use_each_route(team: Team, name: Str) {
   party_id = team.manager.send(Server.dining_room.add_party(window))
   _ = team.manager.send(Server.dining_room.change_party(party_id, Edit.of(window, window)))
   team.manager.send(Server.trials.apply([:seat(party_id, window.seated, clock.at(19, 0))]))
+  team.chef.send(Server.suggestions.suggest([:seat(party_id, clock.at(19, 0), window.seated)], ""))
 
   bowl = team.standing("Bowl {name}").piece.details
   _ = team.ceramicist.send(Server.studio.change_piece(piece_id, Edit.of(bowl, bowl)))

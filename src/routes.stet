@@ -8,6 +8,7 @@ import ./dining_room
 import ./menu
 import ./planning
 import ./studio
+import ./suggestions
 import ./trials
 import ./people
 import ./reset
@@ -27,6 +28,7 @@ pub fn add(edit router: backend.Router) {
   menu.add_routes(edit router)
   planning.add_routes(edit router)
   studio.add_routes(edit router)
+  suggestions.add_routes(edit router)
   trials.add_routes(edit router)
   people.add_routes(edit router)
   reset.add_routes(edit router)

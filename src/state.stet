@@ -5,9 +5,11 @@ import server/members
 import server/saved_state
 import server/store
 import ../share/model {
-  Count, CourseDetails, PartyDetails, Piece, PieceDetails, Quantity, WashingMinutes,
+  Count, CourseDetails, Note, Part, PartyDetails, Piece, PieceDetails, Quantity, WashingMinutes,
 }
 import ../share/roles { Role }
+import ../share/trial { Change }
+import ./access
 
 // A form shows the message that follows each `where`.
 pub type UserName = Text
@@ -48,6 +50,14 @@ pub CourseIndexes is store.Indexes<Text, SavedCourse> {
   }
 }
 
+pub data SavedSuggestion {
+  part: Part,
+  changes: List<Change>,
+  note: Note,
+  author_id: Text,
+  sent_at: Moment,
+}
+
 // Everyone who has been invited may see all of these rows.
 pub type State {
   pub names: store.Table<Text, UserName> = store.Table(),  // by user id
@@ -56,6 +66,7 @@ pub type State {
   pub courses: store.Table<Text, SavedCourse, store.InMemory, CourseIndexes> = store.Table(),
   pub parties: store.Table<Text, SavedParty> = store.Table(),
   pub washing: WashingMinutes = model.usual_washing,
+  pub suggestions: store.Table<Text, SavedSuggestion> = store.Table(),
 }
 
 pub State is store.Tables
@@ -79,7 +90,7 @@ pub State is saved_state.Stored {
 
   // These run after every change, and are proved for every mutation.
   fn rules(before: State, after: State, edit tx: saved_state.Tx) {
-    State { names, pieces, agreements, courses, parties, washing } = after
+    State { names, pieces, agreements, courses, parties, washing, suggestions } = after
 
     only_own_name = names.all_changes(before.names, (member_id, _, _) => member_id == tx.user_id)
     tx.guard_rule(
@@ -115,6 +126,18 @@ pub State is saved_state.Stored {
       and (washing == before.washing or is_manager)
     kept_room = tx.keeps_rule("only the manager changes the dining room", room_is_theirs)
     proved require kept_room
+
+    suggestions_stand = suggestions.all_changes(before.suggestions, (_, previous, current) => {
+      sent = previous else return current?.author_id == tx.user_id
+      current is none
+        and (sent.author_id == tx.user_id or tx.role == access.owner_of(sent.part).rank())
+    })
+
+    kept_suggestions = tx.keeps_rule(
+      "a suggestion is its author's, until they take it back or it's answered",
+      suggestions_stand,
+    )
+    proved require kept_suggestions
   }
 
   // These are proved too, and a new release tests them on the rows that it starts with.

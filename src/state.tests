@@ -32,12 +32,24 @@ fn force_agreement(edit db: State, id: Str, quantity: Int, by: Str = "ann") {
   })
 }
 
+fn suggestion_by(author_id: Str, note: Str = "") -> SavedSuggestion {
+  SavedSuggestion {
+    part: :dining_room,
+    changes: [:wash(15, 10)],
+    note,
+    author_id,
+    sent_at: Moment.epoch(),
+  }
+}
+
 fn sample_state() -> State {
   var sample = State {}
   for id in ["bowl", "spare"] { sample.pieces.insert(id, bowl()) }
   sample.courses.insert("soup", soup("bowl"))
   sample.parties.insert("window", party_of(2))
   force_agreement(edit sample, "first", 6)
+  sample.suggestions.insert("bo's", suggestion_by("bo"))
+  sample.suggestions.insert("ann's", suggestion_by("ann"))
   sample
 }
 
@@ -97,4 +109,12 @@ test "nobody changes an agreed quantity, or removes an agreement" {
 test "a piece's agreed number is the sum of its agreements" {
   expect roles_allowed(db => db.pieces.put("cup", SavedPiece { ..bowl(), agreed: 5 })).is_empty()
   expect roles_allowed(db => db.pieces.remove("cup")).is_empty()
+}
+
+test "a suggestion is its author's, until they take it back or it's answered" {
+  expect roles_allowed(db => db.suggestions.put("new", suggestion_by("ann"))) == Role.all
+  expect roles_allowed(db => db.suggestions.put("new", suggestion_by("bo"))).is_empty()
+  expect roles_allowed(db => db.suggestions.put("ann's", suggestion_by("ann", "Edited"))).is_empty()
+  expect roles_allowed(db => db.suggestions.remove("ann's")) == Role.all
+  expect roles_allowed(db => db.suggestions.remove("bo's")) == [:manager]
 }

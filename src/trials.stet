@@ -7,8 +7,12 @@ import ./menu
 import ./planning
 import ./state { State }
 
-// Either all of them are saved or none is, since their effect was only seen together.
 export mutation apply(edit db: State, edit tx: Tx, changes: List<Change>) {
+  save_all(edit db, tx, changes)
+}
+
+// Either all of them are saved or none is, since their effect was only seen together.
+pub fn save_all(edit db: State, tx: Tx, changes: [Change]) {
   for change in changes { access.check_may_edit(tx, change.part()) }
   check_changes(db, changes)
   for change in changes { save(edit db, change) }

@@ -3,16 +3,27 @@ import icons { Icon }
 import ../../share/model { Part, Plan }
 import ../../src/account { Me }
 import ../../src/planning
+import ../../src/suggestions
 import ./evening { Evening }
 import ./layout { Heading, Shell }
 
 view EveningScreen() at "/" in Shell {
   live me = await Server.account.me()
   live plan = await Server.planning.current()
+  live waiting = await Server.suggestions.waiting()
+  live for_me = @waiting.count(suggestion => suggestion.part == @me.part)
   live unplated = @plan.courses.filter(course => course.details.piece_id is none)
 
   <title>"The evening"</title>
-  <Heading title="The evening" subtitle="A piece is busy from plating until it's washed."/>
+  <Heading title="The evening" subtitle="A piece is busy from plating until it's washed.">
+    if @for_me > 0 {
+      <a class="button primary" href="/what-if">
+        "Answer {@for_me.with_noun("suggestion", "suggestions")}"
+      </a>
+    } else if @plan.can_be_charted() {
+      <a class="button" href="/what-if"><Icon name={icons.shuffle}/>"Try a change"</a>
+    }
+  </Heading>
   if not @plan.can_be_charted() {
     <FirstSteps plan={@plan} me={@me}/>
   } else {

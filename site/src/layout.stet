@@ -6,6 +6,7 @@ import widgets/dialog
 import widgets/toasts
 import widgets/tooltips
 import ../../src/account
+import ../../src/suggestions
 import ./sign_in { SignInAgain }
 
 // Goes around every screen.
@@ -29,6 +30,8 @@ pub view Doorstep(children: view()) in Layout { <main class="flow narrow">childr
 // Goes around the screens that need an account.
 pub view Shell(children: view()) in Layout {
   live me = await Server.account.me()
+  live waiting = await Server.suggestions.waiting()
+  live for_me = @waiting.count(suggestion => suggestion.part == @me.part)
 
   // Shows what the others change, as they change it.
   task live { await Server.follow_changes() }
@@ -41,7 +44,7 @@ pub view Shell(children: view()) in Layout {
         <NavLink section="menu" icon={icons.chef_hat} label="Menu"/>
         <NavLink section="tables" icon={icons.utensils} label="Tables"/>
         <NavLink section="pieces" icon={icons.amphora} label="Pieces"/>
-        <NavLink section="what-if" icon={icons.shuffle} label="What if"/>
+        <NavLink section="what-if" icon={icons.shuffle} label="What if" waiting={@for_me}/>
         <NavLink section="commission" icon={icons.handshake} label="Commission"/>
       </nav>
       <div class="row account">
@@ -68,11 +71,15 @@ pub view Shell(children: view()) in Layout {
   </div>
 }
 
-view NavLink(section: Str, icon: icons.Drawing, label: Str) {
+view NavLink(section: Str, icon: icons.Drawing, label: Str, waiting: Int = 0) {
   live is_current = (router.segments().first() else "") == section
 
   <a href="/{section}" aria-current={if @is_current { "page" }}>
-    <Icon name={icon}/>{label}
+    <Icon name={icon}/>
+    {label}
+    if waiting > 0 {
+      <span class="badge primary" title="Suggestions for you">{waiting}</span>
+    }
   </a>
 }
 

@@ -1,10 +1,12 @@
-// Anyone can try changes here. Only the person whose part it is can save one.
+// Anyone can try changes here. They apply those to their own part, and suggest the rest.
 import widgets/toasts
 import ../../share/trial { Change }
 import ../../src/account
 import ../../src/planning
+import ../../src/suggestions
 import ../../src/trials
 import ./layout { Heading, Shell }
+import ./suggestion_list { SuggestForm, SuggestionList }
 import ./workbench { Workbench }
 
 // This lasts while they look at other screens.
@@ -13,16 +15,24 @@ var trying: List<Change> = []
 view WhatIfScreen() at "/what-if" in Shell {
   live me = await Server.account.me()
   live plan = await Server.planning.current()
+  live waiting = await Server.suggestions.waiting()
 
   <title>"What if"</title>
   <Heading
     title="What if"
     subtitle="Reuse a bowl or stagger a table, and watch the commission. Trying changes nothing."
   />
+  if not @waiting.is_empty() {
+    <SuggestionList waiting={@waiting} plan={@plan} my_part={@me.part} on.try={@trying = value}/>
+  }
   if @plan.can_be_charted() {
     <Workbench saved={@plan} changes={edit @trying}>
       view actions(part, changes) {
-        if @me.part == part { <ApplyButton changes={changes}/> }
+        if @me.part == part {
+          <ApplyButton changes={changes}/>
+        } else {
+          <SuggestForm part={part} changes={changes}/>
+        }
       }
     </Workbench>
   } else {

@@ -1,0 +1,114 @@
+// Suggestions that are waiting for an answer, with what each would do to the plan as it is now.
+import avatar { Avatar }
+import widgets/relative_time { RelativeTime }
+import widgets/toasts
+import ../../share/commission
+import ../../share/model { Part, Plan }
+import ../../share/trial { Change }
+import ../../src/suggestions { Suggestion }
+import ./comparison { Shift }
+
+pub view SuggestionList(waiting: [Suggestion], plan: Plan, my_part: Part?, on.try: List<Change>) {
+  <ul class="suggestions" aria-label="Suggestions" tabindex="-1">
+    for suggestion in waiting {
+      <SuggestionCard
+        suggestion={suggestion}
+        plan={plan}
+        is_for_me={my_part == suggestion.part}
+        on.try={on.try(suggestion.changes)}
+      />
+    }
+  </ul>
+}
+
+view SuggestionCard(suggestion: Suggestion, plan: Plan, is_for_me: Bool, on.try) {
+  live still_fits = suggestion.changes.all(change => change.fits(plan))
+  live wording = suggestion.changes.map(change => change.describe(plan)).join(". ")
+
+  <li class="card suggestion" class.for-me={is_for_me}>
+    <Avatar name={suggestion.author}/>
+    <div class="wording">
+      <strong>{@wording}</strong>
+      if not suggestion.note.is_blank() { <q>{suggestion.note}</q> }
+      <small>
+        "From {suggestion.author} to the {suggestion.part.owner}, "
+        <RelativeTime at={suggestion.sent_at} is_past={true}/>
+      </small>
+    </div>
+    if @still_fits {
+      <Effect plan={plan} changes={suggestion.changes}/>
+    } else {
+      <span class="badge warning">"The plan has changed since"</span>
+    }
+    <div class="row">
+      if @still_fits {
+        <button class="ghost" aria-label="Preview: {@wording}" on.click={on.try()}>
+          "Preview"
+        </button>
+      }
+      if is_for_me {
+        <button
+          aria-label="Decline: {@wording}"
+          on.click={await Server.suggestions.decline(suggestion.id)}
+        >
+          "Decline"
+        </button>
+        if @still_fits {
+          <AcceptButton id={suggestion.id} aria-label="Accept: {@wording}"/>
+        }
+      } else if suggestion.is_mine {
+        <button
+          aria-label="Take back: {@wording}"
+          on.click={await Server.suggestions.take_back(suggestion.id)}
+        >
+          "Take back"
+        </button>
+      }
+    </div>
+  </li>
+}
+
+view AcceptButton(id: Text, ...button) {
+  <button
+    class="primary"
+    on.click={
+      await Server.suggestions.accept(id)
+      toasts.show("That's now part of the plan.", kind: :success)
+    }
+    ...
+  >
+    "Accept"
+  </button>
+}
+
+view Effect(plan: Plan, changes: [Change]) {
+  live before = commission.totals(commission.standings(plan))
+  live after = commission.totals(commission.standings(trial.applied(plan, changes)))
+
+  <dl class="figures">
+    <div>
+      <dt>"Commission"</dt><dd><Shift before={@before.commission} after={@after.commission}/></dd>
+    </div>
+    if @before.out_of_reach != @after.out_of_reach {
+      <div>
+        <dt>"Can't be made"</dt>
+        <dd><Shift before={@before.out_of_reach} after={@after.out_of_reach}/></dd>
+      </div>
+    }
+  </dl>
+}
+
+pub view SuggestForm(part: Part, changes: List<Change>) {
+  <form
+    class="inline-form suggest"
+    key={part}
+    on.submit={
+      await Server.suggestions.suggest(changes, form)
+      form.reset()
+      toasts.show("Your suggestion is waiting for the {part.owner}.", kind: :success)
+    }
+  >
+    <div><input name="note" aria-label="Note for the {part.owner}" placeholder="Add a note"/></div>
+    <button class="primary" aria-label="Suggest to the {part.owner}">"Suggest"</button>
+  </form>
+}

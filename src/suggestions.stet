@@ -1,0 +1,81 @@
+// A change to someone else's part, which waits for them to accept or decline it.
+import calls
+import server/backend { Tx, User }
+import ../share/model { Note, Part }
+import ../share/trial { Change }
+import ./access
+import ./account
+import ./state { SavedSuggestion, State }
+import ./trials
+
+pub data Suggestion {
+  key id: Text,
+  part: Part,
+  changes: List<Change>,
+  note: Text,
+  author: Text,
+  sent_at: Moment,
+  is_mine: Bool,
+}
+
+const max_waiting_each = 10
+
+// Gives the oldest first.
+export query waiting(user: User, db: State) -> List<Suggestion> {
+  db.suggestions.all().map(row => {
+    SavedSuggestion { part, changes, note, author_id, sent_at } = row.value()
+    author = account.name_of(db, author_id)
+    Suggestion {
+      id: row.key(),
+      part,
+      changes,
+      note,
+      author,
+      sent_at,
+      is_mine: author_id == user.id,
+    }
+  })
+}
+
+export mutation suggest(edit db: State, edit tx: Tx, changes: List<Change>, note: Note) {
+  trials.check_changes(db, changes)
+  part = changes[0].part()
+  if changes.any(change => change.part() != part) {
+    fail calls.invalid("Send each person the changes to their own part.")
+  }
+
+  others = db.suggestions.all().values()
+  if others.any(other => other.changes == changes) {
+    fail calls.invalid("That has already been suggested to the {part.owner}.")
+  }
+
+  if others.count(other => other.author_id == tx.user_id) >= max_waiting_each {
+    fail calls.invalid("You have {max_waiting_each} suggestions waiting. Take one back first.")
+  }
+
+  suggestion = SavedSuggestion { part, changes, note, author_id: tx.user_id, sent_at: tx.now }
+  db.suggestions.insert(tx.new_id(), suggestion)
+}
+
+// A suggestion is never edited, so its id is enough to say what was seen.
+export mutation accept(edit db: State, edit tx: Tx, id: Text) {
+  suggestion = find_suggestion(db, id)
+  access.check_may_edit(tx, suggestion.part)
+  trials.save_all(edit db, tx, suggestion.changes)
+  db.suggestions.remove(id)
+}
+
+export mutation decline(edit db: State, edit tx: Tx, id: Text) {
+  access.check_may_edit(tx, find_suggestion(db, id).part)
+  db.suggestions.remove(id)
+}
+
+export mutation take_back(edit db: State, edit tx: Tx, id: Text) {
+  access.check_is_author(tx, find_suggestion(db, id))
+  db.suggestions.remove(id)
+}
+
+fn find_suggestion(db: State, id: Str) -> SavedSuggestion {
+  db.suggestions.get(id)
+    else fail calls.not_found("That suggestion has already been answered or taken back.")
+}
