@@ -52,6 +52,10 @@ pub fn Change.describe(self, plan: Plan) -> Text {
   }
 }
 
+pub fn describe_all(changes: [Change], plan: Plan) -> Text {
+  changes.map(change => change.describe(plan)).join(". ")
+}
+
 // The parties keep their positions, so that a row doesn't jump while its time is being nudged.
 pub fn applied(plan: Plan, changes: [Change]) -> Plan {
   // No change touches what exists, what can be made or what has been agreed.

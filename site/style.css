@@ -104,7 +104,7 @@ fieldset[name=code] { display: contents }
 .stats dd:first-of-type { font-family: var(--font-heading); font-size: 2.1rem; font-weight: 500; font-variant-numeric: lining-nums }
 .wanting dd { color: var(--warning) }
 .lacking dd { color: var(--destructive) }
-.agreements li { flex-wrap: wrap; align-items: center }
+.agreements li, .events li { flex-wrap: wrap; align-items: center }
 .agreements .row-buttons { align-items: center; gap: 0.25rem }
 
 @media print {

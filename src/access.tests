@@ -37,6 +37,9 @@ test "only an admin can tell what someone's email address is" with scenarios {
   })
 }
 
+const shared_queries =
+  "/_calls/planning/* /_calls/history/* /_calls/agreements/list /_calls/suggestions/waiting"
+
 const menu_calls = "/_calls/menu/*"
 const trial_calls = "/_calls/trials/* /_calls/suggestions/accept /_calls/suggestions/decline"
 const room_calls = "/_calls/dining_room/*"
@@ -56,7 +59,7 @@ fn set_up_users(name: Str) -> Customer {
     staff: [copy admin],
     staff_only: ["/_calls/people/*"],
     refused: [
-      (signed_out, "/_calls/account/me /_calls/planning/*"),
+      (signed_out, "/_calls/account/me {shared_queries}"),
       (viewer, "{trial_calls} {menu_calls} {room_calls} {studio_calls}"),
       (copy admin, "{trial_calls} {menu_calls} {room_calls} {studio_calls}"),
       (manager, "{menu_calls} {studio_calls}"),

@@ -9,6 +9,7 @@ import ../share/model { Quantity }
 import ./access
 import ./account
 import ./planning
+import ./history
 import ./state { SavedAgreement, State, Terms }
 import ./studio
 
@@ -89,6 +90,7 @@ export mutation agree(
   db.agreements.insert(tx.new_id(), SavedAgreement { terms })
   piece.agreed += quantity
   db.pieces.put(piece_id, piece)
+  history.record(edit db, edit tx, "Agreed to make {quantity} × {piece.details.name}")
 }
 
 // Pieces that are delivered now exist, and are no longer among those that can be made.
@@ -110,6 +112,7 @@ export mutation deliver(edit db: State, edit tx: Tx, seen: Seen<Agreement>, coun
   agreement.delivered += count
   db.pieces.put(agreement.terms.piece_id, piece)
   db.agreements.put(seen.value.id, agreement)
+  history.record(edit db, edit tx, "Delivered {count} × {piece.details.name}")
 }
 
 export mutation withdraw(edit db: State, edit tx: Tx, seen: Seen<Agreement>) {
@@ -120,6 +123,7 @@ export mutation withdraw(edit db: State, edit tx: Tx, seen: Seen<Agreement>) {
   agreement.is_withdrawn = true
   db.pieces.put(agreement.terms.piece_id, piece)
   db.agreements.put(seen.value.id, agreement)
+  history.record(edit db, edit tx, "Withdrew {seen.value.outstanding} × {piece.details.name}")
 }
 
 fn find_open(db: State, seen: Seen<Agreement>, now: Moment) -> SavedAgreement {

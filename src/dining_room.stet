@@ -3,6 +3,7 @@ import calls { Edit, Seen }
 import server/backend { Tx }
 import ../share/model { Party, PartyDetails, WashingMinutes }
 import ./access
+import ./history
 import ./state { SavedParty, State }
 
 const max_parties = 80
@@ -15,6 +16,7 @@ export mutation add_party(edit db: State, edit tx: Tx, details: PartyDetails) ->
 
   id = tx.new_id()
   db.parties.insert(id, SavedParty { details })
+  history.record(edit db, edit tx, "Added {describe(details)}")
   id
 }
 
@@ -25,8 +27,13 @@ export mutation change_party(
   change: Edit<PartyDetails>,
 ) -> PartyDetails {
   access.check_may_edit(tx, :dining_room)
-  details = change.over(find_party(db, id).details)
+  saved = find_party(db, id).details
+  details = change.over(saved)
   db.parties.put(id, SavedParty { details })
+  if details != saved {
+    history.record(edit db, edit tx, "Changed {describe(saved)}, to {describe(details)}")
+  }
+
   details
 }
 
@@ -35,6 +42,7 @@ export mutation remove_party(edit db: State, edit tx: Tx, seen: Seen<Party>) {
   party = find_party(db, seen.value.id)
   seen.check_unchanged(party)
   db.parties.remove(party.id)
+  history.record(edit db, edit tx, "Removed {describe(party.details)}")
 }
 
 export mutation set_washing(
@@ -43,11 +51,22 @@ export mutation set_washing(
   change: Edit<WashingMinutes>,
 ) -> WashingMinutes {
   access.check_may_edit(tx, :dining_room)
-  db.washing = change.over(db.washing)
-  db.washing
+  minutes = change.over(db.washing)
+  if minutes != db.washing {
+    db.washing = minutes
+    history.record(
+      edit db,
+      edit tx,
+      "Set the washing time to {minutes.with_noun("minute", "minutes")}",
+    )
+  }
+
+  minutes
 }
 
 fn find_party(db: State, id: Str) -> Party {
   details = db.parties.get(id)?.details else fail calls.not_found("That table has been removed.")
   Party { id, details }
 }
+
+fn describe(party: PartyDetails) -> Text { "{party.name} at {party.seated}, for {party.guests}" }

@@ -5,6 +5,7 @@ import ./account
 import ./account_mail
 import ./agreements
 import ./dining_room
+import ./history
 import ./menu
 import ./planning
 import ./studio
@@ -25,6 +26,7 @@ pub fn add(edit router: backend.Router) {
   account.add_routes(edit router)
   agreements.add_routes(edit router)
   dining_room.add_routes(edit router)
+  history.add_routes(edit router)
   menu.add_routes(edit router)
   planning.add_routes(edit router)
   studio.add_routes(edit router)

@@ -58,6 +58,14 @@ pub data SavedSuggestion {
   sent_at: Moment,
 }
 
+pub data SavedEvent {
+  author_id: Text,
+  at: Moment,
+  text: Text,
+  commission_before: Int,
+  commission_after: Int,
+}
+
 // Everyone who has been invited may see all of these rows.
 pub type State {
   pub names: store.Table<Text, UserName> = store.Table(),  // by user id
@@ -67,6 +75,7 @@ pub type State {
   pub parties: store.Table<Text, SavedParty> = store.Table(),
   pub washing: WashingMinutes = model.usual_washing,
   pub suggestions: store.Table<Text, SavedSuggestion> = store.Table(),
+  pub history: store.Table<Text, SavedEvent> = store.Table(),
 }
 
 pub State is store.Tables
@@ -90,7 +99,7 @@ pub State is saved_state.Stored {
 
   // These run after every change, and are proved for every mutation.
   fn rules(before: State, after: State, edit tx: saved_state.Tx) {
-    State { names, pieces, agreements, courses, parties, washing, suggestions } = after
+    State { names, pieces, agreements, courses, parties, washing, suggestions, history } = after
 
     only_own_name = names.all_changes(before.names, (member_id, _, _) => member_id == tx.user_id)
     tx.guard_rule(
@@ -138,6 +147,13 @@ pub State is saved_state.Stored {
       suggestions_stand,
     )
     proved require kept_suggestions
+
+    only_grows = history.all_changes(before.history, (_, previous, current) => {
+      previous is none and current?.author_id == tx.user_id
+    })
+
+    kept_history = tx.keeps_rule("the history only grows, in each person's own name", only_grows)
+    proved require kept_history
   }
 
   // These are proved too, and a new release tests them on the rows that it starts with.

@@ -42,6 +42,10 @@ fn suggestion_by(author_id: Str, note: Str = "") -> SavedSuggestion {
   }
 }
 
+fn event_by(author_id: Str, text: Str = "Added Soup") -> SavedEvent {
+  SavedEvent { author_id, at: Moment.epoch(), text, commission_before: 0, commission_after: 0 }
+}
+
 fn sample_state() -> State {
   var sample = State {}
   for id in ["bowl", "spare"] { sample.pieces.insert(id, bowl()) }
@@ -50,6 +54,7 @@ fn sample_state() -> State {
   force_agreement(edit sample, "first", 6)
   sample.suggestions.insert("bo's", suggestion_by("bo"))
   sample.suggestions.insert("ann's", suggestion_by("ann"))
+  sample.history.insert("first", event_by("ann"))
   sample
 }
 
@@ -117,4 +122,11 @@ test "a suggestion is its author's, until they take it back or it's answered" {
   expect roles_allowed(db => db.suggestions.put("ann's", suggestion_by("ann", "Edited"))).is_empty()
   expect roles_allowed(db => db.suggestions.remove("ann's")) == Role.all
   expect roles_allowed(db => db.suggestions.remove("bo's")) == [:manager]
+}
+
+test "the history only grows, in each person's own name" {
+  expect roles_allowed(db => db.history.put("second", event_by("ann"))) == Role.all
+  expect roles_allowed(db => db.history.put("second", event_by("bo"))).is_empty()
+  expect roles_allowed(db => db.history.put("first", event_by("ann", "Nothing"))).is_empty()
+  expect roles_allowed(db => db.history.remove("first")).is_empty()
 }

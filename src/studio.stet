@@ -4,6 +4,7 @@ import unicode
 import server/backend { Tx }
 import ../share/model { Piece, PieceDetails }
 import ./access
+import ./history
 import ./state { SavedPiece, State }
 
 const max_pieces = 40
@@ -17,6 +18,7 @@ export mutation add_piece(edit db: State, edit tx: Tx, details: PieceDetails) ->
   id = tx.new_id()
   check_name_is_free(db, id, details.name)
   db.pieces.insert(id, SavedPiece { details })
+  history.record(edit db, edit tx, "Added {describe(details)}")
   id
 }
 
@@ -38,6 +40,10 @@ export mutation change_piece(
   }
 
   db.pieces.put(id, SavedPiece { details, agreed: saved.agreed })
+  if details != saved.details {
+    history.record(edit db, edit tx, "Changed {describe(details)}")
+  }
+
   details
 }
 
@@ -58,6 +64,7 @@ export mutation remove_piece(edit db: State, edit tx: Tx, seen: Seen<Piece>) {
   }
 
   db.pieces.remove(id)
+  history.record(edit db, edit tx, "Removed {saved.details.name}")
 }
 
 pub fn find_piece(db: State, id: Str) -> SavedPiece {
@@ -71,4 +78,8 @@ fn check_name_is_free(db: State, id: Str, name: Str) {
       fail calls.invalid("Another piece already has that name.", field: "name")
     }
   }
+}
+
+fn describe(piece: PieceDetails) -> Text {
+  "{piece.name}: {piece.existing} exist, and {piece.can_make} more can be made"
 }

@@ -5,6 +5,8 @@ import ../share/model { Note, Part }
 import ../share/trial { Change }
 import ./access
 import ./account
+import ./history
+import ./planning
 import ./state { SavedSuggestion, State }
 import ./trials
 
@@ -63,11 +65,14 @@ export mutation accept(edit db: State, edit tx: Tx, id: Text) {
   access.check_may_edit(tx, suggestion.part)
   trials.save_all(edit db, tx, suggestion.changes)
   db.suggestions.remove(id)
+  history.record(edit db, edit tx, "Accepted {describe(db, suggestion)}")
 }
 
 export mutation decline(edit db: State, edit tx: Tx, id: Text) {
-  access.check_may_edit(tx, find_suggestion(db, id).part)
+  suggestion = find_suggestion(db, id)
+  access.check_may_edit(tx, suggestion.part)
   db.suggestions.remove(id)
+  history.record(edit db, edit tx, "Declined {describe(db, suggestion)}")
 }
 
 export mutation take_back(edit db: State, edit tx: Tx, id: Text) {
@@ -78,4 +83,9 @@ export mutation take_back(edit db: State, edit tx: Tx, id: Text) {
 fn find_suggestion(db: State, id: Str) -> SavedSuggestion {
   db.suggestions.get(id)
     else fail calls.not_found("That suggestion has already been answered or taken back.")
+}
+
+fn describe(db: State, suggestion: SavedSuggestion) -> Text {
+  author = account.name_of(db, suggestion.author_id)
+  "{author}'s suggestion: {trial.describe_all(suggestion.changes, planning.plan_in(db))}"
 }

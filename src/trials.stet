@@ -5,10 +5,12 @@ import ../share/trial { Change }
 import ./access
 import ./menu
 import ./planning
+import ./history
 import ./state { State }
 
 export mutation apply(edit db: State, edit tx: Tx, changes: List<Change>) {
   save_all(edit db, tx, changes)
+  history.record(edit db, edit tx, "Applied: {trial.describe_all(changes, planning.plan_in(db))}")
 }
 
 // Either all of them are saved or none is, since their effect was only seen together.

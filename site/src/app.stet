@@ -7,6 +7,7 @@ import ./commission_screen
 import ./dining_room_screen
 import ./evening_screen
 import ./example_screen
+import ./history_screen
 import ./menu_screen
 import ./piece_screen
 import ./pieces_screen

@@ -2,15 +2,18 @@
 import icons { Icon }
 import ../../share/model { Part, Plan }
 import ../../src/account { Me }
+import ../../src/history
 import ../../src/planning
 import ../../src/suggestions
 import ./evening { Evening }
+import ./history_screen { EventList }
 import ./layout { Heading, Shell }
 
 view EveningScreen() at "/" in Shell {
   live me = await Server.account.me()
   live plan = await Server.planning.current()
   live waiting = await Server.suggestions.waiting()
+  live recent = await Server.history.page(none)
   live for_me = @waiting.count(suggestion => suggestion.part == @me.part)
   live unplated = @plan.courses.filter(course => course.details.piece_id is none)
 
@@ -33,6 +36,12 @@ view EveningScreen() at "/" in Shell {
       </p>
     }
     <Evening plan={@plan} is_saved={true}/>
+  }
+  if not @recent.events.is_empty() {
+    <section class="screen-only">
+      <header><h2>"Lately"</h2><a href="/history">"All the history"</a></header>
+      <EventList events={@recent.events[..min(5, @recent.events.size)]}/>
+    </section>
   }
 }
 

@@ -23,7 +23,7 @@ pub view SuggestionList(waiting: [Suggestion], plan: Plan, my_part: Part?, on.tr
 
 view SuggestionCard(suggestion: Suggestion, plan: Plan, is_for_me: Bool, on.try) {
   live still_fits = suggestion.changes.all(change => change.fits(plan))
-  live wording = suggestion.changes.map(change => change.describe(plan)).join(". ")
+  live wording = trial.describe_all(suggestion.changes, plan)
 
   <li class="card suggestion" class.for-me={is_for_me}>
     <Avatar name={suggestion.author}/>

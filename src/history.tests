@@ -1,0 +1,80 @@
+import calls { Edit, Seen }
+import test_tabs { css }
+import server/scenarios
+import ../share/model { CourseDetails, PartyDetails, PieceDetails }
+import ./agreements
+import ./dining_room
+import ./main { play }
+import ./menu
+import ./studio
+import ./suggestions
+import ./team { Team, team_with_plan }
+
+with scenarios
+
+test "the first screen says what was done lately, and what it did to the commission"
+    with test_tabs {
+  play(() => {
+    team = team_with_plan()
+    team.agree("Cup", 2)
+    team.ceramicist.send(Server.suggestions.suggest([team.berries_on("Bowl")], ""))
+    team.chef.send(Server.suggestions.accept(team.chef.send(Server.suggestions.waiting())[0].id))
+    tab = team.manager.open_tab("/")
+    expect tab.texts(css(".deed")) == [
+      "Accepted signe's suggestion: Serve Berries on Bowl",
+      "Agreed to make 2 × Cup",
+      "Added Bar at 19:30, for 2",
+      "Added Corner at 18:30, for 5",
+      "Added Window at 18:00, for 4",
+    ]
+    expect tab.texts(css(".effect"))
+      == ["Commission 12 → 9", "Commission 4 → 12", "Commission 0 → 4"]
+  })
+}
+
+test "older events are on the next page" with test_tabs {
+  play(() => {
+    team = team_with_plan()
+    for _ in 0..22 { team.add_course(CourseDetails { name: "Snack" }) }
+    tab = team.chef.open_tab("/")
+    tab.click("All the history")
+    expect tab.count(css(".deed")) == 30
+    tab.click("Older")
+    expect tab.texts(css(".deed")) == ["Added Bowl: 4 exist, and 10 more can be made"]
+  })
+}
+
+fn newest(team: Team) -> Text { team.chef.send(Server.history.page(none)).events[0].text }
+
+test "each kind of edit is recorded, but not a form that's saved as it was" {
+  play(() => {
+    team = team_with_plan()
+    plan = team.plan()
+    (broth, window, bowl) = (copy plan.courses[0], copy plan.parties[0], copy plan.pieces[0])
+    _ = team.chef.send(Server.menu.change_course(broth.id, Edit.of(broth.details, broth.details)))
+    expect newest(team) == "Added Bar at 19:30, for 2"
+
+    team.chef.send(Server.menu.move_course(broth.id, none))
+    expect newest(team) == "Made Broth course 3"
+    unplated = CourseDetails { ..broth.details, piece_id: none }
+    _ = team.chef.send(Server.menu.change_course(broth.id, Edit.of(broth.details, unplated)))
+    expect newest(team) == "Changed Broth, which has no piece yet"
+
+    larger = PartyDetails { ..window.details, guests: 6 }
+    _ = team.manager.send(
+      Server.dining_room.change_party(window.id, Edit.of(window.details, larger))
+    )
+    expect newest(team) == "Changed Window at 18:00, for 4, to Window at 18:00, for 6"
+    _ = team.manager.send(Server.dining_room.set_washing(Edit.of(15, 12)))
+    expect newest(team) == "Set the washing time to 12 minutes"
+
+    chipped = PieceDetails { ..bowl.details, existing: 3 }
+    _ = team.ceramicist.send(Server.studio.change_piece(bowl.id, Edit.of(bowl.details, chipped)))
+    expect newest(team) == "Changed Bowl: 3 exist, and 10 more can be made"
+    team.agree("Cup", 5)
+    team.ceramicist.send(Server.agreements.deliver(Seen.of(team.newest_agreement()), 2))
+    expect newest(team) == "Delivered 2 × Cup"
+    team.ceramicist.send(Server.agreements.withdraw(Seen.of(team.newest_agreement())))
+    expect newest(team) == "Withdrew 3 × Cup"
+  })
+}
