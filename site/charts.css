@@ -1,6 +1,6 @@
 .chart { padding: 1.5rem 1rem 1.5rem 2rem }
 .plot { position: relative; height: 7.5rem; color: var(--muted-foreground); font-size: 0.75rem; font-variant-numeric: tabular-nums }
-.plot.tall { height: 17rem; cursor: crosshair; touch-action: pan-y }
+.plot.tall { height: clamp(11rem, 40vw, 17rem); cursor: crosshair; touch-action: pan-y }
 .plot svg { position: absolute; inset: 0; width: 100%; height: 100%; overflow: visible }
 .plot path { vector-effect: non-scaling-stroke; stroke-linejoin: round }
 .plot .layer { stroke: var(--card); stroke-width: 0.6 }

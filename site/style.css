@@ -35,8 +35,7 @@ fieldset[name=code] { display: contents }
 
 /* The frame */
 .brand { font-family: var(--font-heading); font-size: 1.2rem }
-.shell nav a { position: relative }
-.shell nav .badge { position: absolute; inset: 0.35rem 0.4rem auto auto }
+.shell nav .badge { padding-inline: 0.4rem; border-radius: 1rem; background: var(--primary); color: var(--primary-foreground) }
 .account { --gap: 0.25rem; flex-wrap: nowrap }
 .me { display: flex; flex: 1; align-items: center; gap: 0.5rem; min-width: 0; color: inherit; text-decoration: none; line-height: 1.2 }
 .me small { display: block; color: var(--muted-foreground) }
@@ -64,7 +63,8 @@ fieldset[name=code] { display: contents }
 .plinth .row-buttons { position: absolute; inset: 0.25rem 0.25rem auto auto }
 .piece-card .verdict { margin-top: auto }
 .piece-summary { display: flex; flex-wrap: wrap; align-items: center; gap: 1rem 1.5rem }
-.piece-summary > .stack { flex: 1 1 18rem; --gap: 0.6rem }
+.piece-summary > .plinth { flex: 1 1 10rem }
+.piece-summary > .stack { flex: 20 1 18rem; --gap: 0.6rem }
 .piece-cards { display: grid; grid-template-columns: repeat(auto-fill, minmax(17rem, 1fr)); gap: 1rem; padding: 0; list-style: none }
 .piece-card { display: flex; flex-direction: column; gap: 0.75rem; margin: 0 }
 .figures { display: flex; flex-wrap: wrap; gap: 0.5rem 1.25rem; margin: 0 }
@@ -106,6 +106,13 @@ fieldset[name=code] { display: contents }
 .lacking dd { color: var(--destructive) }
 .agreements li, .events li { flex-wrap: wrap; align-items: center }
 .agreements .row-buttons { align-items: center; gap: 0.25rem }
+
+@media (max-width: 40rem) {
+  .stats:has(> :nth-child(5)) { grid-template-columns: repeat(6, 1fr); column-gap: 1rem }
+  .stats:has(> :nth-child(5)) > div { grid-column: span 2 }
+  .stats:has(> :nth-child(5)) > :nth-child(-n + 2) { grid-column: span 3 }
+  .stats dd:first-of-type { font-size: 1.7rem }
+}
 
 @media print {
   .screen-only, .row-buttons, .account { display: none }

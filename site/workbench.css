@@ -1,4 +1,7 @@
 .scoreboard { position: sticky; top: 0; z-index: 2; display: flex; align-items: center; justify-content: space-between; gap: 1rem; padding-block: 0.6rem; border-bottom: 1px solid var(--border); background: var(--background) }
+/* On a phone it has to stop below the app's own bar. */
+.shell .scoreboard { top: min(var(--look-bars), 3.2rem) }
+.scoreboard .row { flex: none; --gap: 0.25rem }
 .scoreboard .figures { column-gap: clamp(1rem, 4vw, 3rem) }
 .scoreboard dd { font-size: clamp(1.4rem, 3vw, 2.1rem); line-height: 1.15 }
 .before { color: var(--muted-foreground) }
@@ -8,12 +11,17 @@
 .workbench { display: grid; grid-template-columns: repeat(auto-fit, minmax(min(24rem, 100%), 1fr)); align-items: start; gap: 1rem }
 .workbench > * { min-width: 0 }
 .workbench .card { display: grid; gap: 0.5rem }
-.trying { border-color: var(--ring) }
+.workbench .trying { gap: 0.25rem; padding-block: 0.75rem; border-color: var(--ring) }
+.trying h2 { font-size: 1.15rem }
+.outcome { scroll-margin-top: 8rem }
 .trying > button { justify-self: start }
 
 /* The outcome stays in sight while the controls beside it are scrolled. */
 @media (min-width: 70rem) {
   .outcome { position: sticky; top: 6rem; max-height: calc(100dvh - 7rem); overflow-y: auto }
+
+  /* With room kept for four ideas, the controls below don't move as the ideas change. */
+  .ideas:has(li) { min-height: 12rem }
 }
 
 .levers, .comparisons { margin: 0; padding: 0; list-style: none }
@@ -32,6 +40,7 @@
 .stepper { display: flex; flex: none; align-items: center }
 
 .comparisons li { display: grid; grid-template-columns: minmax(0, 13rem) minmax(6rem, 1fr); align-items: center; gap: 0.75rem; margin: 0; padding-block: 0.5rem; border-top: 1px solid var(--border) }
+.comparisons p { margin: 0 }
 .comparisons .piece-label { font-weight: 600 }
 .spark { width: 100%; height: 3.75rem }
 .spark path { vector-effect: non-scaling-stroke }

@@ -36,7 +36,7 @@ pub fn Frame.grid_counts(self) -> List<Int> { List.filled_by(@top / @step + 1, i
 // The whole hours to label, which are thinned out for a very long day.
 pub fn Frame.hours(self) -> List<Int> {
   var hours = List<Int>()
-  gap = (@end - @first).ceil_div(8 * 60) * 60
+  gap = (@end - @first).ceil_div(7 * 60) * 60
   for minute in @first.ceil_div(60) * 60..=@end by gap { hours.push(minute) }
   hours
 }

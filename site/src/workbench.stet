@@ -23,7 +23,12 @@ pub view Workbench(
   fn try_change(change: Change) { @changes = trial.with_change(@fitting, change, saved) }
 
   <Scoreboard before={@before} after={@after}>
-    <button disabled={@fitting.is_empty()} on.click={@changes = []}>"Start over"</button>
+    <div class="row">
+      if not @fitting.is_empty() { <a class="button primary narrow-only" href="#outcome">"Review"</a> }
+      <button aria-label="Start over" disabled={@fitting.is_empty()} on.click={@changes = []}>
+        <icons.Icon name={icons.rotate_ccw}/><span class="wide-only">"Start over"</span>
+      </button>
+    </div>
   </Scoreboard>
   <div class="workbench" data-never-store="">
     <div class="stack">
@@ -32,7 +37,7 @@ pub view Workbench(
       <StaggerControls saved={saved} tried={@tried} on.try={try_change(value)}/>
       <WashingControl saved={saved} tried={@tried} on.try={try_change(value)}/>
     </div>
-    <div class="stack outcome">
+    <div class="stack outcome" id="outcome">
       for part in Part.all {
         of_part = @fitting.filter(change => change.part() == part)
         if of_part.is_empty() { continue }
