@@ -45,3 +45,4 @@ Anyone who is signed in may try changes, and suggest them to the person whose pa
 - Two parties with the same name are sittings at one table. If they overlap, that's marked but allowed.
 - The ideas that are offered reuse a piece of the same kind, hollow or flat, or move a table by 15 or 30 minutes.
 - A suggestion is accepted whole or not at all, and not once something that it would change has changed. Each person may have 10 waiting.
+- A plan has at most 40 pieces, 30 courses and 80 parties, so that the page can work its figures out as people try things.

@@ -1,8 +1,12 @@
 // Scenes run the real main on a simulated network, disk and clock.
+import test_tabs { css, open_tab }
 import server/scenarios { kill, start }
 import ./account { signed_in }
+import ../share/clock
+import ../share/model { CourseDetails, PartyDetails, PieceDetails }
+import ./trials { score }
 import ./planning
-import ./team { team_with_example }
+import ./team { new_team, team_with_example }
 
 // Starts the server and runs a scene.
 pub fn play(scene: fn()) {
@@ -24,4 +28,42 @@ test "a whole plan is still there after the server is killed" with scenarios {
     start([])
     expect signed_in("admin").send(Server.planning.current()) == entered
   })
+}
+
+// Every party sits down at once, so each course is short of pieces and every idea has to be
+// weighed.
+test "the largest plan can be charted and tried, and nothing more can be added"
+    with scenarios, test_tabs {
+  set_time_limit(2m)
+  play(() => {
+    team = new_team()
+    ids = List.filled_by(40, n => team.add_piece(PieceDetails {
+      name: "Bowl {n}",
+      existing: 0,
+      can_make: 999,
+    }))
+
+    for n in 0..30 {
+      team.add_course(CourseDetails { name: "Dish {n}", piece_id: ids[n] })
+    }
+
+    for n in 0..80 {
+      team.add_party(PartyDetails { name: "Table {n}", seated: clock.at(18, 0), guests: 4 })
+    }
+
+    expect team.add_piece(PieceDetails { name: "Jug", existing: 0, can_make: 0 }) fails e
+      and e.message.contains("room for 40 pieces")
+    expect team.add_party(PartyDetails { name: "Bar", seated: clock.at(18, 0) }) fails e
+      and e.message.contains("at most 80 parties")
+
+    tab = team.chef.open_tab("/")
+    expect tab.count(css(".chart-card")) == 30
+    tab.click("What if")
+    tab.type("Piece for Dish 29", "Bowl 0")
+    expect score(tab)[0] == "9600 → 9280"
+  })
+}
+
+test "the server starts with no settings and no data" with scenarios, test_tabs {
+  scenarios.run(main, () => { expect open_tab("/").is_visible("Sign in") })
 }

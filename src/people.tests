@@ -5,6 +5,7 @@ import ./main { play }
 import ./people
 import ./reset
 import ../share/roles { Role }
+import ./planning
 
 // Returns someone whom the admin has invited, and their account's id.
 pub fn invited(name: Str, role: Role = :viewer) -> (TestClient, Text) {
@@ -61,5 +62,26 @@ test "an admin can disable another, even the first, but not themselves" with sce
     ann.send(Server.people.set_disabled(id_of(ann, "admin"), true))
     expect first.send(Server.people.list()) fails e and e.kind is :signed_out
     expect ann.send(Server.people.set_disabled(ann_id, true)) fails e and e.kind is :forbidden
+  })
+}
+
+test "a chef who is made a viewer can't save a form that they already had open"
+    with scenarios, test_tabs {
+  play(() => {
+    (chef, chef_id) = invited("mads", :chef)
+    tab = chef.open_tab("/menu")
+    tab.click("Add a course")
+    tab.type("Dish", "Soup")
+    signed_in("admin").send(Server.people.set_role(chef_id, :viewer))
+    tab.click("Save")
+    expect tab.is_visible("Only the chef can change the menu.")
+  })
+}
+
+test "a stranger can't join, or read the plan" with scenarios {
+  play(() => {
+    joining = Server.account.join("Mal", "mal@example.com", "a-password", none)
+    expect anonymous().send(joining) fails e and e.message == "You need an invitation to join."
+    expect anonymous().send(Server.planning.current()) fails e and e.kind is :signed_out
   })
 }

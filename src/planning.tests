@@ -15,7 +15,6 @@ test "until there's something to chart, each person is shown their first step" w
     expect tab.texts(css(".first-steps .badge")) == ["Started", "Waiting"]
     tab.click("Start your part")
     expect tab.address() == "/menu"
-    expect anonymous().send(Server.planning.current()) fails e and e.kind is :signed_out
   })
 }
 

@@ -24,7 +24,9 @@ pub view Workbench(
 
   <Scoreboard before={@before} after={@after}>
     <div class="row">
-      if not @fitting.is_empty() { <a class="button primary narrow-only" href="#outcome">"Review"</a> }
+      if not @fitting.is_empty() {
+        <a class="button primary narrow-only" href="#outcome">"Review"</a>
+      }
       <button aria-label="Start over" disabled={@fitting.is_empty()} on.click={@changes = []}>
         <icons.Icon name={icons.rotate_ccw}/><span class="wide-only">"Start over"</span>
       </button>
