@@ -177,3 +177,17 @@ test "the ceramicist is stopped once if the need changes while they're agreeing"
     expect bowls(team) == (4, 10, 6)
   })
 }
+
+test "only an agreement that's still open is overdue, and it takes up room" with test_tabs {
+  play(() => {
+    team = team_with_plan()
+    team.agree("Bowl", 3, ready_by: march(1))
+    team.agree("Cup", 5, ready_by: march(1))
+    team.ceramicist.send(Server.agreements.deliver(Seen.of(team.newest_agreement()), 5))
+    wait(15h)
+    tab = team.ceramicist.open_tab("/commission")
+    expect tab.texts(css(".agreements .badge")) == ["Overdue", "0 of 3 delivered", "All delivered"]
+    tab.click("Agree to make Bowl")
+    expect tab.value("How many") == "2" and tab.texts(css("dialog dd")) == ["9", "4", "3", "7"]
+  })
+}

@@ -1,7 +1,7 @@
 // The figures and the charts that are worked out from the plan. team.tests has the arithmetic.
 import test_tabs { css, open_tab }
 import server/scenarios { anonymous, becomes_true }
-import ../share/model { CourseDetails, PieceDetails }
+import ../share/model { CourseDetails, Glaze, PieceDetails }
 import ./main { play }
 import ./team { new_team, team_with_plan }
 
@@ -89,5 +89,20 @@ test "a piece's screen shows where they all are in its busiest minute" with test
     expect tab.texts(css(".readout dd")) == ["0", "5", "0"]
     tab.visit("/pieces/gone")
     expect tab.has_text(css("main"), "There's no such piece.")
+  })
+}
+
+test "the large chart piles the plates on the bowls, and follows the pointer" with test_tabs {
+  play(() => {
+    tab = team_with_plan().manager.open_tab("/")
+    plates = css(".layer:nth-of-type(2)")
+    expect tab.attribute(plates, "fill") == Glaze.rust.color
+    expect tab.attribute(plates, "d")
+      == "M1080 0H1085V-4H1106V-8H1115V-13H1120V-9H1136V-14H1145V-10H1150V-5H1175V-2H1196V-4H1210V-2H1235V0"
+
+    // A quarter of the way from 18:00 to 21:00.
+    tab.point_at(css(".plot.tall svg"), 1125.5, -2.0)
+    expect tab.is_visible("9 busy at 18:45")
+    expect tab.attribute(css(".cursor"), "style")?.contains("left: 25%") == true
   })
 }

@@ -103,3 +103,14 @@ test "when a suggestion is accepted and taken back at once, just one of those ha
     })
   })
 }
+
+test "only its author is offered Take back" with test_tabs {
+  play(() => {
+    team = team_with_plan()
+    team.ceramicist.send(Server.suggestions.suggest([team.berries_on("Bowl")], ""))
+    expect team.manager.open_tab("/what-if").texts(css(".suggestion button")) == ["Preview"]
+    tab = team.ceramicist.open_tab("/what-if")
+    tab.click("Take back: Serve Berries on Bowl")
+    expect team.chef.send(Server.suggestions.waiting()).is_empty()
+  })
+}

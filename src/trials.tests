@@ -111,3 +111,16 @@ test "the ideas say what they'd save, and trying one saves just that" with test_
     expect score(tab) == ["12 → 6", "1 → 0", "0"]
   })
 }
+
+test "a trial is drawn over the saved plan, and each figure is marked better or worse"
+    with test_tabs {
+  play(() => {
+    tab = team_with_plan().chef.open_tab("/what-if")
+    tab.type("Piece for Cod", "Bowl")
+    expect tab.texts(css(".scoreboard .worse")) == ["15"]
+      and tab.texts(css(".scoreboard .better")) == ["0"]
+    expect tab.attribute(css(".comparisons li:nth-child(2) .area"), "d") == "M0 0"
+    expect tab.attribute(css(".comparisons li:nth-child(2) .saved"), "d")
+      == "M1106 0H1106V-4H1136V-9H1145V-5H1175V0H1196V-2H1235V0"
+  })
+}
