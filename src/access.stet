@@ -4,7 +4,7 @@ import calls
 import server/backend { Tx }
 import ../share/model { Part }
 import ../share/roles { Role }
-import ./state { SavedSuggestion }
+import ./rows { SavedSuggestion }
 
 pub table part_of(role: Role) -> Part? {
   :chef             => :menu

@@ -5,15 +5,15 @@ import server/two_worlds
 import ../share/clock
 import ../share/model { CourseDetails, PartyDetails, PieceDetails }
 import ./account { joined, signed_in }
-import ./main { play }
-import ./people { invited }
-import ./team { Team }
-import ./menu
-import ./dining_room
 import ./agreements
+import ./dining_room
+import ./main { play }
+import ./menu
+import ./people { invited }
 import ./studio
-import ./trials
 import ./suggestions
+import ./team { Team }
+import ./trials
 
 // This finds each export by itself, and fails if a role can use one that isn't for it. Everyone
 // works on the same plan, so every route is shared.

@@ -8,9 +8,10 @@ import ../share/commission { Standing }
 import ../share/model { Quantity }
 import ./access
 import ./account
-import ./planning
 import ./history
-import ./state { SavedAgreement, State, Terms }
+import ./planning
+import ./rows { SavedAgreement, Terms }
+import ./state { State }
 import ./studio
 
 pub data Agreement {

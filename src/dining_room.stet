@@ -4,7 +4,8 @@ import server/backend { Tx }
 import ../share/model { Party, PartyDetails, WashingMinutes }
 import ./access
 import ./history
-import ./state { SavedParty, State }
+import ./rows { SavedParty }
+import ./state { State }
 
 const max_parties = 80
 

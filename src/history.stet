@@ -3,7 +3,8 @@ import server/backend { Tx, User }
 import ../share/commission
 import ./account
 import ./planning
-import ./state { SavedEvent, State }
+import ./rows { SavedEvent }
+import ./state { State }
 
 pub data Event {
   key id: Text,

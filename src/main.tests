@@ -1,12 +1,12 @@
 // Scenes run the real main on a simulated network, disk and clock.
 import test_tabs { css, open_tab }
 import server/scenarios { kill, start }
-import ./account { signed_in }
 import ../share/clock
 import ../share/model { CourseDetails, PartyDetails, PieceDetails }
-import ./trials { score }
+import ./account { signed_in }
 import ./planning
 import ./team { new_team, team_with_example }
+import ./trials { score }
 
 // Starts the server and runs a scene.
 pub fn play(scene: fn()) {

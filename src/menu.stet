@@ -3,9 +3,10 @@ import calls { Edit, Seen }
 import server/backend { Tx }
 import ../share/model { Course, CourseDetails }
 import ./access
-import ./planning
 import ./history
-import ./state { SavedCourse, State }
+import ./planning
+import ./rows { SavedCourse }
+import ./state { State }
 
 const max_courses = 30
 

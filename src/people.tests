@@ -1,11 +1,11 @@
 import test_tabs { open_tab, role }
 import server/scenarios { TestClient, anonymous, checkpoint }
+import ../share/roles { Role }
 import ./account { mailed_code, signed_in }
 import ./main { play }
 import ./people
-import ./reset
-import ../share/roles { Role }
 import ./planning
+import ./reset
 
 // Returns someone whom the admin has invited, and their account's id.
 pub fn invited(name: Str, role: Role = :viewer) -> (TestClient, Text) {

@@ -7,13 +7,13 @@ import ./agreements
 import ./dining_room
 import ./history
 import ./menu
+import ./people
 import ./planning
+import ./reset
+import ./state { database }
 import ./studio
 import ./suggestions
 import ./trials
-import ./people
-import ./reset
-import ./state { database }
 
 pub fn config() -> http.Config {
   http.Config {

@@ -1,70 +1,18 @@
 // What the server saves, and the rules that it follows. Rows are held in memory, and each change is
 // synced to a log on disk before the reply is sent.
-import time
 import server/members
 import server/saved_state
 import server/store
-import ../share/model {
-  Count, CourseDetails, Note, Part, PartyDetails, Piece, PieceDetails, Quantity, WashingMinutes,
-}
+import ../share/model { WashingMinutes }
 import ../share/roles { Role }
-import ../share/trial { Change }
 import ./access
+import ./rows {
+  CourseIndexes, SavedAgreement, SavedCourse, SavedEvent, SavedParty, SavedPiece, SavedSuggestion,
+}
 
 // A form shows the message that follows each `where`.
 pub type UserName = Text
   where not it.is_blank() and it.char_count() <= 100, "Enter a name of up to 100 characters."
-
-// `agreed` is the total that's outstanding in its agreements.
-pub data SavedPiece { details: PieceDetails, agreed: Count = 0 } where agreed <= details.can_make
-
-pub fn SavedPiece.with_id(self, id: Str) -> Piece {
-  Piece { id, details: @details, agreed: @agreed }
-}
-
-// The piece's name is kept so that a finished agreement still makes sense if the piece is removed.
-pub data Terms {
-  piece_id: Text,
-  piece_name: Text,
-  quantity: Quantity,
-  ready_by: time.Date?,
-  agreed_by: Text,
-  agreed_at: Moment,
-}
-
-pub data SavedAgreement { terms: Terms, delivered: Count = 0, is_withdrawn: Bool = false }
-  where delivered <= terms.quantity
-
-pub fn SavedAgreement.outstanding(self) -> Int {
-  if @is_withdrawn { 0 } else { @terms.quantity - @delivered }
-}
-
-pub data SavedParty { details: PartyDetails }
-
-pub data SavedCourse { details: CourseDetails, position: Int }
-pub data CourseIndexes { piece: store.Index<Text> }
-
-pub CourseIndexes is store.Indexes<Text, SavedCourse> {
-  fn add_keys(edit self, _id: Text, course: SavedCourse) {
-    if course.details.piece_id is some(piece_id) { @piece.add(piece_id) }
-  }
-}
-
-pub data SavedSuggestion {
-  part: Part,
-  changes: List<Change>,
-  note: Note,
-  author_id: Text,
-  sent_at: Moment,
-}
-
-pub data SavedEvent {
-  author_id: Text,
-  at: Moment,
-  text: Text,
-  commission_before: Int,
-  commission_after: Int,
-}
 
 // Everyone who has been invited may see all of these rows.
 pub type State {
@@ -97,7 +45,7 @@ pub State is saved_state.Stored {
   keeps_jobs = true
   staff_role = Role.admin.rank()  // The lowest rank for an export that takes `Staff`.
 
-  // These run after every change, and are proved for every mutation.
+  // These run after every change. All but the first are also proved for every mutation.
   fn rules(before: State, after: State, edit tx: saved_state.Tx) {
     State { names, pieces, agreements, courses, parties, washing, suggestions, history } = after
 

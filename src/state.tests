@@ -1,6 +1,8 @@
 // These tests break each rule on purpose. The mutations never do, so nothing else would notice if a
 // rule were weakened or removed.
 import ../share/clock
+import ../share/model { CourseDetails, PartyDetails, PieceDetails }
+import ./rows { Terms }
 
 fn bowl(existing: Int = 10) -> SavedPiece {
   SavedPiece { details: PieceDetails { name: "Bowl", existing, can_make: 20 } }

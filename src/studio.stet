@@ -5,7 +5,8 @@ import server/backend { Tx }
 import ../share/model { Piece, PieceDetails }
 import ./access
 import ./history
-import ./state { SavedPiece, State }
+import ./rows { SavedPiece }
+import ./state { State }
 
 const max_pieces = 40
 

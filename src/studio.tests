@@ -1,10 +1,10 @@
 import test_tabs { css }
 import server/scenarios
+import ./agreements
 import ./main { play }
 import ./menu
 import ./people { invited }
 import ./team { team_with_plan }
-import ./agreements
 
 with scenarios
 

@@ -7,7 +7,8 @@ import ./access
 import ./account
 import ./history
 import ./planning
-import ./state { SavedSuggestion, State }
+import ./rows { SavedSuggestion }
+import ./state { State }
 import ./trials
 
 pub data Suggestion {

@@ -2,13 +2,13 @@
 import calls { Seen }
 import time
 import server/scenarios { TestClient }
-import ../share/commission { Standing }
-import ./agreements { Agreement }
 import ../share/clock
+import ../share/commission { Standing }
 import ../share/example
-import ../share/trial { Change }
-import ./dining_room
 import ../share/model { CourseDetails, PartyDetails, PieceDetails, Plan }
+import ../share/trial { Change }
+import ./agreements { Agreement }
+import ./dining_room
 import ./menu
 import ./people { invited }
 import ./planning

@@ -3,9 +3,9 @@ import calls
 import server/backend { Tx }
 import ../share/trial { Change }
 import ./access
+import ./history
 import ./menu
 import ./planning
-import ./history
 import ./state { State }
 
 export mutation apply(edit db: State, edit tx: Tx, changes: List<Change>) {
