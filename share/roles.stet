@@ -20,3 +20,6 @@ pub table Role.rank(self) -> Int {
 pub fn with_rank(rank: Int) -> Role {
   Role.all.first_where(role => role.rank() == rank) else :viewer
 }
+
+// The rules compare ranks, so two roles that shared one could edit each other's parts.
+claim every role: Role { with_rank(role.rank()) == role }

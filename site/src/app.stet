@@ -9,9 +9,9 @@ import ./evening_screen
 import ./example_screen
 import ./history_screen
 import ./menu_screen
+import ./people_screen
 import ./piece_screen
 import ./pieces_screen
-import ./people_screen
 import ./reset_screens
 import ./what_if_screen
 import ./welcome { Welcome }
