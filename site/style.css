@@ -49,6 +49,7 @@ fieldset[name=code] { display: contents }
 .inline-form { display: flex; flex-wrap: wrap; align-items: start; gap: 0.75rem }
 .inline-form > div { flex: 1 1 6.5rem }
 .inline-form > button { margin-top: 1.65rem }
+.fields.counts { grid-template-columns: repeat(auto-fit, minmax(11rem, 1fr)) }
 .narrow-card { max-width: 26rem }
 
 /* Pieces */
@@ -90,10 +91,10 @@ fieldset[name=code] { display: contents }
 .courses > li { margin: 0; padding: 0.75rem 1rem; border: 1px solid var(--border); border-radius: var(--radius); background: var(--card) }
 .course { display: flex; flex: 1; flex-wrap: wrap; align-items: center; gap: 0.5rem 1.25rem; min-width: 0; counter-increment: course }
 .course::before { content: counter(course); width: 1.5rem; color: var(--muted-foreground); font: 1.5rem var(--font-heading); text-align: center }
-.course hgroup { flex: 1 1 12rem }
+.course hgroup { flex: 1 1 9rem }
 .course h2 { font-size: 1.3rem }
 .served-on { width: 12rem }
-.course > .verdict { width: 8rem }
+.served-on .verdict { margin: 0.2rem 0 0 2.75rem }
 .served-on small { display: block; margin: -0.3rem 0 0 2.75rem; color: var(--muted-foreground) }
 .pace { display: flex; gap: 1rem; margin: 0 }
 .pace div { width: 3.5rem; white-space: nowrap }
@@ -102,6 +103,10 @@ fieldset[name=code] { display: contents }
 
 /* The commission */
 .stats dd:first-of-type { font-family: var(--font-heading); font-size: 2.1rem; font-weight: 500; font-variant-numeric: lining-nums }
+/* The columns go by their headings, so that all seven fit a small laptop. */
+.commission table { table-layout: auto; min-width: 0 !important }
+.commission :is(th, td) { max-width: none }
+.commission .piece-label { white-space: normal }
 .wanting dd { color: var(--warning) }
 .lacking dd { color: var(--destructive) }
 .agreements li, .events li { flex-wrap: wrap; align-items: center }

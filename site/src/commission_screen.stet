@@ -78,7 +78,7 @@ fn CommissionRow.new(standing: Standing) -> CommissionRow {
 
 fn commission_columns(may_edit: Bool) -> List<data_table.Column> {
   var columns: List<data_table.Column> = [
-    data_table.column("name", "Piece", width: 220),
+    data_table.column("name", "Piece"),
     data_table.column("needed", "Needed", numeric: true),
     data_table.column("existing", "Exist", numeric: true),
     data_table.column("commission", "Commission", numeric: true),
@@ -99,6 +99,7 @@ view CommissionTable(standings: [Standing], may_edit: Bool, on.agree: Text) {
   <data_table.Table
     table={@table}
     label="Commission"
+    class="commission"
     empty="The ceramicist hasn't added any pieces yet."
   >
     view cell(row, field) {

@@ -52,7 +52,7 @@ table first_step(part: Part) -> Str {
 }
 
 view FirstSteps(plan: Plan, me: Me) {
-  <p>"The charts appear once all three of you have made a start."</p>
+  <p>"The charts appear once each of these three has made a start."</p>
   <ol class="first-steps">
     <Step part={:studio} me={me} href="/pieces" is_done={not plan.pieces.is_empty()}/>
     <Step part={:menu} me={me} href="/menu" is_done={plan.serves_on_a_piece()}/>

@@ -99,15 +99,11 @@ view CourseRow(course: Course, plan: Plan, children: view() = view() {}) {
       if plan.piece(details.piece_id) is some(piece) {
         <PieceLabel piece={piece}/>
         <small>{details.portion.label}</small>
+        <Verdict standing={commission.standing_of(plan, piece)}/>
       } else {
         <span class="badge warning">"No piece chosen"</span>
       }
     </div>
-    if plan.piece(details.piece_id) is some(piece) {
-      <Verdict standing={commission.standing_of(plan, piece)}/>
-    } else {
-      <div class="verdict"></div>
-    }
     <dl class="pace">
       <div><dt>"Pause"</dt><dd>"{details.pause} min"</dd></div>
       <div><dt>"Plating"</dt><dd>"{details.plating} min"</dd></div>

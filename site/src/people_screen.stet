@@ -1,5 +1,6 @@
 // The admin's list of accounts. For anyone else the query is refused, and they get the error page.
 import avatar { Avatar }
+import icons
 import widgets/menus
 import ../../share/roles { Role }
 import ../../src/people { Person }
@@ -61,7 +62,9 @@ view PersonRow(person: Person) {
 
 view PersonMenu(person: Person) {
   <menus.Menu aria-label="Change {person.email}">
-    view label() { {person.role.label} }
+    view label() {
+      {person.role.label} <icons.Icon name={icons.chevron_down}/>
+    }
     for role in Role.all {
       <menus.RadioItem
         checked={role == person.role}

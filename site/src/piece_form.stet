@@ -70,7 +70,7 @@ view PieceFields(edit draft: Draft<PieceDetails>) {
       </select>
     </label>
   </div>
-  <div class="fields">
+  <div class="fields counts">
     <Field label="How many exist" type="number" value={edit @draft.existing} required/>
     <Field label="How many more can be made" type="number" value={edit @draft.can_make} required/>
   </div>
