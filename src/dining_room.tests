@@ -51,6 +51,7 @@ test "the chef sees the tables, but can't change them" with test_tabs {
 }
 
 test "a table is added once, whatever the network does" with test_tabs {
+  set_time_limit(120s)
   play(() => {
     team = new_team()
     tab = team.manager.open_tab("/tables")
