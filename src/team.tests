@@ -1,11 +1,11 @@
 // The people and the small plan that most scenes begin with.
-import calls { Seen }
+import calls { Edit, Seen }
 import time
 import server/scenarios { TestClient }
 import ../share/clock
 import ../share/commission { Standing }
 import ../share/example
-import ../share/model { CourseDetails, PartyDetails, PieceDetails, Plan }
+import ../share/model { CourseDetails, PartyDetails, PieceDetails, Plan, usual_washing }
 import ../share/trial { Change }
 import ./agreements { Agreement }
 import ./dining_room
@@ -90,9 +90,11 @@ pub fn Team.corner_at(self, hour: Int, minute: Int) -> Change {
   :seat(@plan().parties[1].id, clock.at(18, 30), clock.at(hour, minute))
 }
 
-// Enters the example as the three of them would, for taking pictures with `stet eval`.
-pub fn team_with_example() -> Team {
-  (team, wanted) = (new_team(), example.plan())
+pub fn team_with_example() -> Team { team_with(example.plan()) }
+
+// Enters a plan as the three of them would.
+pub fn team_with(wanted: Plan) -> Team {
+  team = new_team()
   ids = Map.of(wanted.pieces, piece => (piece.id, team.add_piece(piece.details)))
   for course in wanted.courses {
     team.add_course(CourseDetails {
@@ -102,6 +104,7 @@ pub fn team_with_example() -> Team {
   }
 
   for party in wanted.parties { team.add_party(party.details) }
+  _ = team.manager.send(Server.dining_room.set_washing(Edit.of(usual_washing, wanted.washing)))
   for piece in wanted.pieces {
     if piece.agreed > 0 { team.agree(piece.details.name, piece.agreed) }
   }

@@ -1,0 +1,116 @@
+// The ideas that What if offers, on plans that are small enough to work out by hand.
+import test_tabs { BrowserTab, css }
+import server/scenarios
+import ../share/clock
+import ../share/demand { party }
+import ../share/model { Course, CourseDetails, Piece, PieceDetails, Plan, Shape }
+import ./main { play }
+import ./team { team_with }
+import ./trials { score }
+
+with scenarios
+
+fn piece(name: Str, existing: Int, can_make: Int, agreed: Int = 0, shape: Shape = :bowl) -> Piece {
+  Piece { id: name, details: PieceDetails { name, shape, existing, can_make }, agreed }
+}
+
+fn course(name: Str, piece_id: Text, pause: Int, plating: Int, eating: Int) -> Course {
+  Course { id: name, details: CourseDetails { name, piece_id, pause, plating, eating } }
+}
+
+// One party of six has Broth on Old bowl.
+fn broth_with(take pieces: List<Piece>) -> Plan {
+  Plan {
+    pieces,
+    courses: [course("Broth", "Old bowl", pause: 5, plating: 4, eating: 12)],
+    parties: [party("Window", clock.at(18, 0), 6)],
+  }
+}
+
+fn what_if(plan: Plan) -> BrowserTab { team_with(plan).chef.open_tab("/what-if") }
+
+// What each idea would change, and what it says that would do.
+fn ideas_on(tab: BrowserTab) -> List<(Text, Text)> {
+  effects = tab.texts(css(".ideas small"))
+  rows = tab.texts(css(".ideas .lever-name"))
+  List.filled_by(rows.size, i => (Text(rows[i].replace(effects[i], "").trim()), copy effects[i]))
+}
+
+fn says_nothing_helps(tab: BrowserTab) -> Bool { tab.has_text(css("main"), "would help by itself") }
+
+test "a bowl that saves the service is offered, though the commission stays the same"
+    with test_tabs {
+  play(() => {
+    tab = what_if(broth_with([piece("Old bowl", 0, 0), piece("New bowl", 0, 20)]))
+    expect not says_nothing_helps(tab)
+    expect ideas_on(tab)
+      == [("Serve Broth on New bowl", "6 fewer that can't be made, with the same commission")]
+    tab.click("Try: Serve Broth on New bowl")
+    expect score(tab) == ["6", "6 → 0", "0"]
+  })
+}
+
+test "a bowl that saves the service is offered though the commission rises, and going back isn't"
+    with test_tabs {
+  play(() => {
+    tab = what_if(broth_with([piece("Old bowl", 4, 0), piece("New bowl", 0, 20)]))
+    expect ideas_on(tab)
+      == [("Serve Broth on New bowl", "4 more to make, and 2 fewer that can't be made")]
+    tab.click("Try: Serve Broth on New bowl")
+    expect score(tab) == ["2 → 6", "2 → 0", "0"]
+    expect ideas_on(tab).is_empty() and says_nothing_helps(tab)
+  })
+}
+
+// Small bowl has the smallest commission, but leaves one that can't be made.
+test "the best bowl leaves the fewest that can't be made, and then the smallest commission"
+    with test_tabs {
+  play(() => {
+    tab = what_if(broth_with([
+      piece("Old bowl", 4, 0),
+      piece("New bowl", 0, 20),
+      piece("Small bowl", 5, 0),
+      piece("Wide bowl", 1, 20),
+    ]))
+
+    expect ideas_on(tab)
+      == [("Serve Broth on Wide bowl", "3 more to make, and 2 fewer that can't be made")]
+  })
+}
+
+test "an idea counts on bowls that are already agreed, and they stay agreed" with test_tabs {
+  play(() => {
+    tab = what_if(broth_with([piece("Old bowl", 0, 0), piece("New bowl", 0, 20, agreed: 8)]))
+    expect ideas_on(tab)
+      == [("Serve Broth on New bowl", "6 fewer to make, and 6 fewer that can't be made")]
+    tab.click("Try: Serve Broth on New bowl")
+    expect score(tab) == ["14 → 8", "6 → 0", "8"]
+  })
+}
+
+// Parting the two tables' broths brings one's Cod or Deer up against the other's next course. So
+// four plates that can be made take the place of four bowls that can't.
+test "moving a table is offered when it saves the service, though the commission stays the same"
+    with test_tabs {
+  play(() => {
+    tab = what_if(Plan {
+      pieces: [piece("Old bowl", 4, 0), piece("Plate", 4, 10, shape: :plate)],
+      courses: [
+        course("Broth", "Old bowl", pause: 0, plating: 0, eating: 20),
+        course("Cod", "Plate", pause: 0, plating: 0, eating: 10),
+        course("Deer", "Plate", pause: 20, plating: 0, eating: 10),
+        course("Cheese", "Plate", pause: 35, plating: 0, eating: 10),
+      ],
+      parties: [party("Window", clock.at(18, 0), 4), party("Corner", clock.at(18, 15), 4)],
+      washing: 0,
+    })
+
+    expect score(tab) == ["4", "4", "0"]
+    expect ideas_on(tab) == [
+      ("Move Window from 18:00 to 17:45", "4 fewer that can't be made, with the same commission"),
+      ("Move Corner from 18:15 to 18:30", "4 fewer that can't be made, with the same commission"),
+    ]
+    tab.click("Try: Move Corner from 18:15 to 18:30")
+    expect score(tab) == ["4", "4 → 0", "0"]
+  })
+}
