@@ -1,7 +1,7 @@
 // Finds single changes that would lower the commission.
 import ./commission { Standing }
 import ./demand { Use }
-import ./model { Course, Party, Plan, Shape }
+import ./model { Course, Part, Party, Plan, Shape }
 import ./trial { Change }
 
 // `fewer` is how many fewer pieces there would be to make, and `rescued` how many fewer would be
@@ -11,8 +11,20 @@ pub data Idea { change: Change, fewer: Int, rescued: Int }
 // Pieces that can't be made would stop the service, so those count first.
 fn Idea.rank(self) -> (Int, Int) { (-@rescued, -@fewer) }
 
+// The two best ideas for the chef, and then the two best for the dining room manager.
+pub fn offered(plan: Plan) -> List<Idea> {
+  found = find(plan)
+  best_for(:menu, found) + best_for(:dining_room, found)
+}
+
+fn best_for(part: Part, found: [Idea]) -> List<Idea> {
+  var of_part = found.filter(idea => idea.change.part() == part)
+  of_part.truncate(2)
+  of_part
+}
+
 // The best change for each course and for each party, with the best of all first.
-pub fn find(plan: Plan) -> List<Idea> {
+fn find(plan: Plan) -> List<Idea> {
   before = commission.standings(plan)
   crowding = crowding_uses(plan, before)
   var found = List<Idea>()
@@ -70,6 +82,14 @@ fn staggers(plan: Plan, party: Party) -> List<Change> {
 }
 
 fn best(plan: Plan, before: [Standing], changes: [Change]) -> Idea? {
+  // No change that would leave fewer that can't be made is passed over for one that does less.
+  claim every change in changes {
+    weigh(plan, before, change).rescued <= (result?.rescued else 0)
+  }
+
+  // An idea never leaves more that can't be made, and it lowers one of the two figures.
+  claim if result is some(idea) { idea.rescued >= 0 and (idea.rescued > 0 or idea.fewer > 0) }
+
   ideas = changes.map(change => weigh(plan, before, change))
   ideas.filter(idea => idea.fewer > 0 and idea.rescued >= 0).min_by(idea => idea.rank())
 }

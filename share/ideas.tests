@@ -1,26 +1,35 @@
+import random
 import ./clock
+import ./commission { Totals }
 import ./example
-import ./model { CourseDetails, PartyDetails, Piece, PieceDetails }
+import ./model { CourseDetails, PartyDetails, Piece, PieceDetails, Portion }
+
+fn figures(plan: Plan) -> Totals { commission.totals(commission.standings(plan)) }
+
+// The changes that are looked at, in a list for each course and each party.
+fn looked_at(plan: Plan) -> List<List<Change>> {
+  plan.courses.map(course => reuses(plan, course))
+    + plan.parties.map(party => staggers(plan, party))
+}
 
 // This is `find` with no shortcuts: it tries every change, and counts every piece afresh.
 fn found_slowly(plan: Plan) -> List<Idea> {
-  before = commission.totals(commission.standings(plan))
-  groups = plan.courses.map(course => reuses(plan, course))
-    + plan.parties.map(party => staggers(plan, party))
-  best_of_each = groups.filter_map(changes => {
-    ideas = changes.map(change => {
-      after = commission.totals(commission.standings(trial.applied(plan, [change])))
-      Idea {
-        change,
-        fewer: before.commission - after.commission,
-        rescued: before.out_of_reach - after.out_of_reach,
-      }
-    })
-
-    ideas.filter(it => it.fewer > 0 and it.rescued >= 0).min_by(it => (-it.rescued, -it.fewer))
+  before = figures(plan)
+  best_of_each = looked_at(plan).filter_map(changes => {
+    outcomes = changes.map(change => (change, figures(trial.applied(plan, [change]))))
+    worth_trying = outcomes.filter(
+      ((_, after)) => after.out_of_reach < before.out_of_reach
+        or (after.commission < before.commission and after.out_of_reach <= before.out_of_reach)
+    )
+    worth_trying.min_by(((_, after)) => (after.out_of_reach, after.commission))
   })
 
-  best_of_each.sorted_by(it => (-it.rescued, -it.fewer))
+  best_first = best_of_each.sorted_by(((_, after)) => (after.out_of_reach, after.commission))
+  best_first.map(((change, after)) => Idea {
+    change,
+    fewer: before.commission - after.commission,
+    rescued: before.out_of_reach - after.out_of_reach,
+  })
 }
 
 test "the shortcuts miss no idea, and misjudge none" (shifts: [u8; 11], stock: [u8; 6]) {
@@ -44,3 +53,84 @@ test "no idea puts a hollow piece's course on a flat one, or seats two parties a
 }
 
 expect find(Plan {}).is_empty()
+
+// ## Any small restaurant
+
+// The numbers are small, so that pieces often run out and tables often overlap.
+fn drawn_plan(seed: u64) -> Plan {
+  var dice = random.new(seed)
+  var plan = Plan { washing: 5 * dice.below(5) }
+  for n in 0..2 + dice.below(4) {
+    can_make = dice.below(2) * dice.below(20)
+    shape = Shape.all[dice.below(Shape.all.size)]
+    plan.pieces.push(Piece {
+      id: "Piece {n}",
+      details: PieceDetails { name: "Piece {n}", shape, existing: dice.below(10), can_make },
+      agreed: dice.below(2) * dice.below(can_make + 1),
+    })
+  }
+
+  for n in 0..1 + dice.below(5) {
+    plan.courses.push(Course {
+      id: "Dish {n}",
+      details: CourseDetails {
+        name: "Dish {n}",
+        piece_id: plan.pieces.get(dice.below(plan.pieces.size + 1))?.id,
+        portion: Portion.all[dice.below(Portion.all.size)],
+        pause: 5 * dice.below(6),
+        plating: dice.below(6),
+        eating: 5 + 5 * dice.below(4),
+      },
+    })
+  }
+
+  for n in 0..1 + dice.below(5) {
+    plan.parties.push(Party {
+      id: "Party {n}",
+      details: PartyDetails {
+        name: "Table {dice.below(6)}",
+        seated: clock.at(18, 15 * dice.below(6)),
+        guests: 1 + dice.below(8),
+      },
+    })
+  }
+
+  plan
+}
+
+test "each idea is the best for its course or party, and none is missed" (seed: u64) {
+  plan = drawn_plan(seed)
+  expect find(plan) == found_slowly(plan)
+}
+
+test "no change would leave fewer that can't be made than one of the ideas does" (seed: u64) {
+  plan = drawn_plan(seed)
+  most_rescued = offered(plan).map(idea => idea.rescued).max() else 0
+  for changes in looked_at(plan) {
+    for change in changes {
+      after = figures(trial.applied(plan, [change]))
+      expect figures(plan).out_of_reach - after.out_of_reach <= most_rescued
+    }
+  }
+}
+
+// As on the page, each idea is tried on top of those before it.
+test "trying ideas does just what they say, until nothing would help" (seed: u64, choice: u8) {
+  saved = drawn_plan(seed)
+  var trying = List<Change>()
+  loop {
+    tried = trial.applied(saved, trying)
+    ideas = offered(tried)
+    if ideas.is_empty() {
+      expect found_slowly(tried).is_empty()
+      return
+    }
+
+    idea = ideas[Int(choice) % ideas.size]
+    trying = trial.with_change(trying, idea.change, saved)
+    (before, after) = (figures(tried), figures(trial.applied(saved, trying)))
+    expect after.commission == before.commission - idea.fewer
+    expect after.out_of_reach == before.out_of_reach - idea.rescued
+    expect (after.out_of_reach, after.commission) < (before.out_of_reach, before.commission)
+  }
+}

@@ -1,18 +1,11 @@
 // The few changes that would help most, given what's being tried already.
 import icons { Icon }
-import ../../share/ideas { Idea }
-import ../../share/model { Part, Plan }
+import ../../share/ideas
+import ../../share/model { Plan }
 import ../../share/trial { Change }
 
-fn best_for(part: Part, found: [Idea]) -> List<Idea> {
-  var best = found.filter(idea => idea.change.part() == part)
-  best.truncate(2)
-  best
-}
-
 pub view IdeaList(tried: Plan, on.try: Change) {
-  live found = ideas.find(tried)
-  live shown = best_for(:menu, @found) + best_for(:dining_room, @found)
+  live shown = ideas.offered(tried)
 
   <section class="card">
     <h2>"Worth trying"</h2>
