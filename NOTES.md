@@ -30,6 +30,9 @@ Anyone who is signed in may try changes, and suggest them to the person whose pa
 8. Trying or suggesting a change alters nothing until the person whose part it is accepts it.
 9. Nobody agrees to, delivers, removes or overwrites something that changed after they saw it.
 10. Nobody acts in another's name, and the history is never rewritten.
+11. If one of the changes that What if looks at would leave fewer that can't be made, an idea that does so is offered.
+12. No idea leaves more that can't be made.
+13. Trying an idea changes the commission, and how many can't be made, by exactly what it said.
 
 ## Other rules that a user would notice
 - A piece that's washed at 19:30 can be plated again at 19:30.
@@ -43,6 +46,9 @@ Anyone who is signed in may try changes, and suggest them to the person whose pa
 - An agreement's date can't be one that has passed in Denmark. It's overdue from the day after.
 - No two pieces share a name, whatever its case. A piece can't be removed while any are agreed and undelivered.
 - Two parties with the same name are sittings at one table. If they overlap, that's marked but allowed.
-- The ideas that are offered reuse a piece of the same kind, hollow or flat, or move a table by 15 or 30 minutes.
+- What if looks at serving a course on another piece of the same kind, hollow or flat, and at moving a table by 15 or 30 minutes, though not onto another of its sittings.
+- A change is worth trying if it leaves fewer that can't be made, whatever it does to the commission, or if it lowers the commission and leaves no more that can't be made.
+- The best change leaves the fewest that can't be made, and then the smallest commission. Each course or party has at most one idea, and the best two are shown for each part.
+- Each idea says in plain words what it does to both figures, and never says "0 fewer" or gives a negative number.
 - A suggestion is accepted whole or not at all, and not once something that it would change has changed. Each person may have 10 waiting.
 - A plan has at most 40 pieces, 30 courses and 80 parties, so that the page can work its figures out as people try things.

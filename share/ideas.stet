@@ -1,15 +1,29 @@
-// Finds single changes that would lower the commission.
+// Finds single changes that would leave fewer that can't be made, or lower the commission.
 import ./commission { Standing }
 import ./demand { Use }
 import ./model { Course, Part, Party, Plan, Shape }
 import ./trial { Change }
 
 // `fewer` is how many fewer pieces there would be to make, and `rescued` how many fewer would be
-// beyond what the studio can make.
+// beyond what the studio can make. A negative number means that many more.
 pub data Idea { change: Change, fewer: Int, rescued: Int }
 
 // Pieces that can't be made would stop the service, so those count first.
 fn Idea.rank(self) -> (Int, Int) { (-@rescued, -@fewer) }
+
+fn Idea.is_worth_trying(self) -> Bool { @rescued > 0 or (@rescued == 0 and @fewer > 0) }
+
+// What an idea that's worth trying does to both figures.
+pub fn Idea.effect(self) -> Text {
+  if @fewer == 0 {
+    return "{@rescued} fewer that can't be made, with the same commission"
+  }
+
+  to_make = if @fewer > 0 { "{@fewer} fewer to make" } else { "{-@fewer} more to make" }
+  if @rescued == 0 { return "{to_make}, and no change in how many can't be made" }
+
+  "{to_make}, and {@rescued} fewer that can't be made"
+}
 
 // The two best ideas for the chef, and then the two best for the dining room manager.
 pub fn offered(plan: Plan) -> List<Idea> {
@@ -42,7 +56,7 @@ fn find(plan: Plan) -> List<Idea> {
 }
 
 // The uses that make up the busiest minute of each piece that's short. Changing any other can't
-// lower the commission, so there's no need to try it.
+// lower either figure, so there's no need to try it.
 fn crowding_uses(plan: Plan, standings: [Standing]) -> List<Use> {
   standings.filter(it => it.shortfall() > it.piece.agreed).flat_map(standing => {
     uses = demand.uses_of(plan, standing.piece.id)
@@ -91,7 +105,7 @@ fn best(plan: Plan, before: [Standing], changes: [Change]) -> Idea? {
   claim if result is some(idea) { idea.rescued >= 0 and (idea.rescued > 0 or idea.fewer > 0) }
 
   ideas = changes.map(change => weigh(plan, before, change))
-  ideas.filter(idea => idea.fewer > 0 and idea.rescued >= 0).min_by(idea => idea.rank())
+  ideas.filter(idea => idea.is_worth_trying()).min_by(idea => idea.rank())
 }
 
 fn weigh(plan: Plan, before: [Standing], change: Change) -> Idea {

@@ -54,6 +54,17 @@ test "no idea puts a hollow piece's course on a flat one, or seats two parties a
 
 expect find(Plan {}).is_empty()
 
+fn wording(fewer: Int, rescued: Int) -> Text {
+  Idea { change: :wash(15, 10), fewer, rescued }.effect()
+}
+
+test wording {
+  3, 0  => "3 fewer to make, and no change in how many can't be made"
+  3, 2  => "3 fewer to make, and 2 fewer that can't be made"
+  0, 2  => "2 fewer that can't be made, with the same commission"
+  -1, 2 => "1 more to make, and 2 fewer that can't be made"
+}
+
 // ## Any small restaurant
 
 // The numbers are small, so that pieces often run out and tables often overlap.
@@ -132,5 +143,6 @@ test "trying ideas does just what they say, until nothing would help" (seed: u64
     expect after.commission == before.commission - idea.fewer
     expect after.out_of_reach == before.out_of_reach - idea.rescued
     expect (after.out_of_reach, after.commission) < (before.out_of_reach, before.commission)
+    expect not idea.effect().words().list().any(word => word == "0" or word.starts_with("-"))
   }
 }

@@ -37,6 +37,7 @@
 .ideas li { gap: 0.75rem; padding-block: 0.3rem }
 .ideas svg { flex: none; color: var(--primary-text) }
 .ideas .lever-name small { display: block; color: var(--success) }
+.ideas .lever-name .trade-off { color: var(--muted-foreground) }
 .stepper { display: flex; flex: none; align-items: center }
 
 .comparisons li { display: grid; grid-template-columns: minmax(0, 13rem) minmax(6rem, 1fr); align-items: center; gap: 0.75rem; margin: 0; padding-block: 0.5rem; border-top: 1px solid var(--border) }

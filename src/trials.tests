@@ -95,15 +95,16 @@ test "a tried change drops out when someone else changes the same thing" with te
   })
 }
 
-// Every piece in this plan is bowl-shaped, so any may be reused. Berries in the bowl save five
-// cups, and broth in the cup saves five bowls but takes four more cups. Moving either of the first
-// two tables by a quarter of an hour parts them, and saves four bowls and two plates.
+// Every piece in this plan is bowl-shaped, so any may be reused. Cod in the bowl takes five more
+// bowls, but saves two plates, of which one can't be made. Berries in the bowl save five cups.
+// Moving either of the first two tables by a quarter of an hour parts them, and saves four bowls
+// and two plates.
 test "the ideas say what they'd save, and trying one saves just that" with test_tabs {
   play(() => {
     tab = team_with_plan().manager.open_tab("/what-if")
     expect tab.texts(css(".ideas small")) == [
-      "5 fewer to make",
-      "1 fewer to make",
+      "3 more to make, and 1 fewer that can't be made",
+      "5 fewer to make, and no change in how many can't be made",
       "6 fewer to make, and 1 fewer that can't be made",
       "6 fewer to make, and 1 fewer that can't be made",
     ]

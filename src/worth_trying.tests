@@ -1,5 +1,5 @@
 // The ideas that What if offers, on plans that are small enough to work out by hand.
-import test_tabs { BrowserTab, css }
+import test_tabs { BrowserTab, css, open_tab }
 import server/scenarios
 import ../share/clock
 import ../share/demand { party }
@@ -89,22 +89,25 @@ test "an idea counts on bowls that are already agreed, and they stay agreed" wit
 }
 
 // Parting the two tables' broths brings one's Cod or Deer up against the other's next course. So
-// four plates that can be made take the place of four bowls that can't.
+// four more plates are needed, which can be made, and four fewer bowls, which can't.
+fn two_tables(bowls: Int) -> Plan {
+  Plan {
+    pieces: [piece("Old bowl", bowls, 0), piece("Plate", 4, 10, shape: :plate)],
+    courses: [
+      course("Broth", "Old bowl", pause: 0, plating: 0, eating: 20),
+      course("Cod", "Plate", pause: 0, plating: 0, eating: 10),
+      course("Deer", "Plate", pause: 20, plating: 0, eating: 10),
+      course("Cheese", "Plate", pause: 35, plating: 0, eating: 10),
+    ],
+    parties: [party("Window", clock.at(18, 0), 4), party("Corner", clock.at(18, 15), 4)],
+    washing: 0,
+  }
+}
+
 test "moving a table is offered when it saves the service, though the commission stays the same"
     with test_tabs {
   play(() => {
-    tab = what_if(Plan {
-      pieces: [piece("Old bowl", 4, 0), piece("Plate", 4, 10, shape: :plate)],
-      courses: [
-        course("Broth", "Old bowl", pause: 0, plating: 0, eating: 20),
-        course("Cod", "Plate", pause: 0, plating: 0, eating: 10),
-        course("Deer", "Plate", pause: 20, plating: 0, eating: 10),
-        course("Cheese", "Plate", pause: 35, plating: 0, eating: 10),
-      ],
-      parties: [party("Window", clock.at(18, 0), 4), party("Corner", clock.at(18, 15), 4)],
-      washing: 0,
-    })
-
+    tab = what_if(two_tables(bowls: 4))
     expect score(tab) == ["4", "4", "0"]
     expect ideas_on(tab) == [
       ("Move Window from 18:00 to 17:45", "4 fewer that can't be made, with the same commission"),
@@ -112,5 +115,36 @@ test "moving a table is offered when it saves the service, though the commission
     ]
     tab.click("Try: Move Corner from 18:15 to 18:30")
     expect score(tab) == ["4", "4 → 0", "0"]
+  })
+}
+
+test "moving a table is offered when it saves the service, though the commission rises"
+    with test_tabs {
+  play(() => {
+    tab = what_if(two_tables(bowls: 7))
+    expect ideas_on(tab) == [
+      ("Move Window from 18:00 to 17:45", "3 more to make, and 1 fewer that can't be made"),
+      ("Move Corner from 18:15 to 18:30", "3 more to make, and 1 fewer that can't be made"),
+    ]
+    expect tab.count(css(".trade-off")) == 2
+    tab.click("Try: Move Window from 18:00 to 17:45")
+    expect score(tab) == ["1 → 4", "1 → 0", "0"]
+  })
+}
+
+test "the made-up restaurant has two ideas for the menu, and two for the tables" with test_tabs {
+  play(() => {
+    tab = open_tab("/example")
+    tab.click("What if")
+    expect ideas_on(tab) == [
+      ("Serve Koldskål on Broth cup", "17 fewer to make, and no change in how many can't be made"),
+      (
+        "Serve Fallow deer on Dune plate",
+        "8 fewer to make, and no change in how many can't be made",
+      ),
+      ("Move Long table from 18:30 to 18:15", "17 fewer to make, and 2 fewer that can't be made"),
+      ("Move Corner from 18:45 to 19:15", "17 fewer to make, and 2 fewer that can't be made"),
+    ]
+    expect tab.count(css(".trade-off")) == 0
   })
 }

@@ -21,10 +21,7 @@ pub view IdeaList(tried: Plan, on.try: Change) {
           <Icon name={if idea.change.part() == :menu { icons.repeat } else { icons.clock }}/>
           <span class="lever-name">
             {description}
-            <small>
-              "{idea.fewer} fewer to make"
-              if idea.rescued > 0 { ", and {idea.rescued} fewer that can't be made" }
-            </small>
+            <small class.trade-off={idea.fewer < 0}>{idea.effect()}</small>
           </span>
           <button class="small" aria-label="Try: {description}" on.click={on.try(idea.change)}>
             "Try"
