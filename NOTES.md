@@ -50,5 +50,6 @@ Anyone who is signed in may try changes, and suggest them to the person whose pa
 - A change is worth trying if it leaves fewer that can't be made, whatever it does to the commission, or if it lowers the commission and leaves no more that can't be made.
 - The best change leaves the fewest that can't be made, and then the smallest commission. Each course or party has at most one idea, and the best two are shown for each part.
 - Each idea says in plain words what it does to both figures, and never says "0 fewer" or gives a negative number.
+- What if says that nothing would help only when none of the changes that it looks at is worth trying. It adds that only pieces of the same kind were tried.
 - A suggestion is accepted whole or not at all, and not once something that it would change has changed. Each person may have 10 waiting.
 - A plan has at most 40 pieces, 30 courses and 80 parties, so that the page can work its figures out as people try things.

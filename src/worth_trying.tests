@@ -88,6 +88,18 @@ test "an idea counts on bowls that are already agreed, and they stay agreed" wit
   })
 }
 
+test "when nothing would help, the page says that only pieces of the same kind were tried"
+    with test_tabs {
+  play(() => {
+    tab = what_if(broth_with([piece("Old bowl", 0, 0), piece("Plate", 0, 20, shape: :plate)]))
+    expect ideas_on(tab).is_empty() and says_nothing_helps(tab)
+    expect tab.has_text(
+      css("main"),
+      "by itself. Only pieces of the same kind, hollow or flat, were tried.",
+    )
+  })
+}
+
 // Parting the two tables' broths brings one's Cod or Deer up against the other's next course. So
 // four more plates are needed, which can be made, and four fewer bowls, which can't.
 fn two_tables(bowls: Int) -> Plan {

@@ -12,6 +12,7 @@ pub view IdeaList(tried: Plan, on.try: Change) {
     if @shown.is_empty() {
       <p class="muted">
         "No other bowl for a course, and no quarter or half hour for a table, would help by itself."
+        " Only pieces of the same kind, hollow or flat, were tried."
       </p>
     }
     <ul class="levers ideas" tabindex="-1">
