@@ -1,12 +1,7 @@
 # Notes
 
 ## Open questions
-The brief is silent on these. Each has the answer that the app gives today.
-- **Who says how long a course takes?** The chef does, as part of the menu.
-- **Does "how many more can be made" include what's been agreed?** Yes, until it's delivered.
-- **May the ceramicist go back on an agreement?** Yes, since a firing can fail. They can withdraw what's undelivered, and the quantity that was agreed stays on record.
-- **Are spares for breakage counted?** No. The number needed is exactly the most that are busy at once. The ceramicist may agree to make more.
-- **Can one account have two parts?** No. A chef who is also the admin needs two accounts.
+There are none.
 
 ## Rules that must always hold
 | Who | May see | May change |
@@ -36,13 +31,17 @@ Anyone who is signed in may try changes, and suggest them to the person whose pa
 
 ## Other rules that a user would notice
 - A piece that's washed at 19:30 can be plated again at 19:30.
+- The chef says how long a course takes, as part of the menu.
 - Every table is served the whole menu at the same pace, counted from when it's seated.
 - The washing time runs from clearing until the piece is ready to plate. It's the same for every piece, however many are waiting.
 - A time before 05:00 belongs to the end of the evening, after midnight.
 - A course that has no piece yet takes its time, and uses no piece.
 - A piece that's shared between two is rounded up, so a party of three takes two.
+- No spares are counted for breakage, though the ceramicist may agree to make more than are needed.
+- How many more can be made includes what's been agreed, until that's delivered.
 - The commission for a piece is how many more are needed than exist, or how many are agreed and undelivered if that's more. It includes any that can't be made, which are shown apart.
 - A delivery adds to how many exist, and takes the same number from what's agreed and from how many can be made.
+- The ceramicist may withdraw what's undelivered of an agreement, since a firing can fail. The quantity that was agreed stays on record.
 - An agreement's date can't be one that has passed in Denmark. It's overdue from the day after.
 - No two pieces share a name, whatever its case. A piece can't be removed while any are agreed and undelivered.
 - Two parties with the same name are sittings at one table. If they overlap, that's marked but allowed.
@@ -52,4 +51,5 @@ Anyone who is signed in may try changes, and suggest them to the person whose pa
 - Each idea says in plain words what it does to both figures, and never says "0 fewer" or gives a negative number.
 - What if says that nothing would help only when none of the changes that it looks at is worth trying. It adds that only pieces of the same kind were tried.
 - A suggestion is accepted whole or not at all, and not once something that it would change has changed. Each person may have 10 waiting.
+- An account has one role, and so at most one part. A chef who is also the admin needs two accounts.
 - A plan has at most 40 pieces, 30 courses and 80 parties, so that the page can work its figures out as people try things.
