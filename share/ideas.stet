@@ -20,7 +20,7 @@ pub fn Idea.effect(self) -> Text {
   }
 
   to_make = if @fewer > 0 { "{@fewer} fewer to make" } else { "{-@fewer} more to make" }
-  if @rescued == 0 { return "{to_make}, and no change in how many can't be made" }
+  if @rescued == 0 { return "{to_make}, and no change to what can't be made" }
 
   "{to_make}, and {@rescued} fewer that can't be made"
 }

@@ -59,7 +59,7 @@ fn wording(fewer: Int, rescued: Int) -> Text {
 }
 
 test wording {
-  3, 0  => "3 fewer to make, and no change in how many can't be made"
+  3, 0  => "3 fewer to make, and no change to what can't be made"
   3, 2  => "3 fewer to make, and 2 fewer that can't be made"
   0, 2  => "2 fewer that can't be made, with the same commission"
   -1, 2 => "1 more to make, and 2 fewer that can't be made"

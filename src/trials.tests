@@ -104,7 +104,7 @@ test "the ideas say what they'd save, and trying one saves just that" with test_
     tab = team_with_plan().manager.open_tab("/what-if")
     expect tab.texts(css(".ideas small")) == [
       "3 more to make, and 1 fewer that can't be made",
-      "5 fewer to make, and no change in how many can't be made",
+      "5 fewer to make, and no change to what can't be made",
       "6 fewer to make, and 1 fewer that can't be made",
       "6 fewer to make, and 1 fewer that can't be made",
     ]

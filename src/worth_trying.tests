@@ -149,11 +149,8 @@ test "the made-up restaurant has two ideas for the menu, and two for the tables"
     tab = open_tab("/example")
     tab.click("What if")
     expect ideas_on(tab) == [
-      ("Serve Koldskål on Broth cup", "17 fewer to make, and no change in how many can't be made"),
-      (
-        "Serve Fallow deer on Dune plate",
-        "8 fewer to make, and no change in how many can't be made",
-      ),
+      ("Serve Koldskål on Broth cup", "17 fewer to make, and no change to what can't be made"),
+      ("Serve Fallow deer on Dune plate", "8 fewer to make, and no change to what can't be made"),
       ("Move Long table from 18:30 to 18:15", "17 fewer to make, and 2 fewer that can't be made"),
       ("Move Corner from 18:45 to 19:15", "17 fewer to make, and 2 fewer that can't be made"),
     ]
