@@ -4,7 +4,7 @@ A chef, a dining room manager and a ceramicist plan one tasting menu together, a
 
 - **Evening** charts the pieces in use, minute by minute. Each piece has a screen that shows which tables hold it at its peak.
 - **Menu, Tables and Pieces** are the three parts. Everyone sees them all, and each person edits their own.
-- **What if** shows how reusing a bowl, staggering a table or washing faster changes the commission, and finds the changes that would help most. You apply those that are yours, and suggest the rest.
+- **What if** shows how reusing a bowl, staggering a table or washing faster changes the commission, and finds the changes that would help most: first those that leave fewer that can't be made, and then those that lower the commission. You apply those that are yours, and suggest the rest.
 - **Commission** has what there is to make. The ceramicist agrees to quantities and records deliveries there.
 
 NOTES.md has the rules, and what was decided where SPEC.md is silent.
@@ -28,10 +28,11 @@ Proved for any plan, unless a number overflows:
 - The number needed of a piece is exactly the most that are busy in any one minute, from plating until washed. share/demand_spec.stet says what "busy" means.
 - A piece's commission, with those that exist, covers every minute. It's never below what's agreed, and never above both that and the shortfall.
 - Trying a change leaves the pieces and their agreed numbers as they were.
+- Of the changes that are weighed for a course or a table, the one that's picked leaves no more that can't be made, and lowers either that or the commission. If any of them would leave fewer that can't be made, one that leaves the fewest is picked. This goes by the figures that weighing gives, which are only tested.
 
 Checked at each save: the ceramicist is never down for more than they can make.
 
-Only tested: reading the plan from the store, the totals over all pieces, what a delivery adds to the shelf, the ideas, everything that the page draws, the refusals of a screen that's out of date, lost replies and crashes, and that only people who are signed in see the plan and only admins see email addresses. No table is private, since everyone who is invited may see every row.
+Only tested: reading the plan from the store, the totals over all pieces, what a delivery adds to the shelf, the rest of the ideas (which changes are weighed, picking the smallest commission, which ideas are shown, and their words), everything that the page draws, the refusals of a screen that's out of date, lost replies and crashes, and that only people who are signed in see the plan and only admins see email addresses. No table is private, since everyone who is invited may see every row.
 
 ## The code
 - share/ has the plan's types and all its arithmetic, which both the server and the page use. Start at model.stet, demand.stet and commission.stet.
