@@ -96,6 +96,10 @@ fn staggers(plan: Plan, party: Party) -> List<Change> {
 }
 
 fn best(plan: Plan, before: [Standing], changes: [Change]) -> Idea? {
+  claim if result is some(idea) {
+    any change in changes { idea == weigh(plan, before, change) }
+  }
+
   // No change that would leave fewer that can't be made is passed over for one that does less.
   claim every change in changes {
     weigh(plan, before, change).rescued <= (result?.rescued else 0)
