@@ -73,6 +73,42 @@ pub State is saved_state.Stored {
       tx.keeps_rule("an agreement is its maker's, and its terms never change", terms_stand)
     proved require kept_terms
 
+    only_moves_on = agreements.all_changes(before.agreements, (_, previous, current) => {
+      now = current else return true
+      was = previous else return now.delivered == 0 and not now.is_withdrawn
+      now.delivered >= was.delivered and (not was.is_withdrawn or now == was)
+    })
+
+    kept_progress = tx.keeps_rule(
+      "an agreement starts whole, and no delivery or withdrawal is undone",
+      only_moves_on,
+    )
+    proved require kept_progress
+
+    // This adds up a piece's deliveries, so that two in one change can't share one rise in its
+    // count.
+    reaches_shelf = agreements.all_changes(before.agreements, (_, previous, current) => {
+      (some(was), some(now)) = (previous, current) else return true
+      if now.delivered == was.delivered { return true }
+      piece_id = now.terms.piece_id
+      arrived = agreements.total_change(before.agreements, it => if it.terms.piece_id == piece_id {
+        it.delivered
+      } else {
+        0
+      })
+
+      (some(earlier), some(later)) =
+        (before.pieces.get(piece_id), pieces.get(piece_id)) else return false
+      later.details.existing - earlier.details.existing == arrived
+        and earlier.details.can_make - later.details.can_make == arrived
+    })
+
+    kept_shelf = tx.keeps_rule(
+      "a delivery moves just that many from what can be made to what exists",
+      reaches_shelf,
+    )
+    proved require kept_shelf
+
     is_chef = tx.role == Role.chef.rank()
     menu_is_theirs = courses.all_changes(before.courses, (_, _, _) => is_chef)
     kept_menu = tx.keeps_rule("only the chef changes the menu", menu_is_theirs)

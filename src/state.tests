@@ -17,7 +17,14 @@ fn party_of(guests: Int) -> SavedParty {
 }
 
 // Makes or replaces an agreement for the cup, and keeps the cup's total right.
-fn force_agreement(edit db: State, id: Str, quantity: Int, by: Str = "ann") {
+fn force_agreement(
+  edit db: State,
+  id: Str,
+  quantity: Int,
+  by: Str = "ann",
+  delivered: Int = 0,
+  is_withdrawn: Bool = false,
+) {
   terms = Terms {
     piece_id: "cup",
     piece_name: "Cup",
@@ -27,10 +34,17 @@ fn force_agreement(edit db: State, id: Str, quantity: Int, by: Str = "ann") {
     agreed_at: Moment.epoch(),
   }
 
-  db.agreements.put(id, SavedAgreement { terms })
+  db.agreements.put(id, SavedAgreement { terms, delivered, is_withdrawn })
   db.pieces.put("cup", SavedPiece {
     ..bowl(),
     agreed: db.agreements.all().values().sum(it => it.outstanding()),
+  })
+}
+
+// The sample has 10 cups, and 20 more can be made.
+fn recount_cups(edit db: State, existing: Int, can_make: Int) {
+  _ = db.pieces.update("cup", cup => {
+    cup.details = PieceDetails { ..cup.details, existing, can_make }
   })
 }
 
@@ -54,6 +68,8 @@ fn sample_state() -> State {
   sample.courses.insert("soup", soup("bowl"))
   sample.parties.insert("window", party_of(2))
   force_agreement(edit sample, "first", 6)
+  force_agreement(edit sample, "begun", 5, delivered: 2)
+  force_agreement(edit sample, "withdrawn", 4, delivered: 1, is_withdrawn: true)
   sample.suggestions.insert("bo's", suggestion_by("bo"))
   sample.suggestions.insert("ann's", suggestion_by("ann"))
   sample.history.insert("first", event_by("ann"))
@@ -109,8 +125,55 @@ test "nobody changes an agreed quantity, or removes an agreement" {
   expect roles_allowed(db => force_agreement(edit db, "first", each(5, 7))).is_empty()
   expect roles_allowed(db => {
     db.agreements.remove("first")
-    db.pieces.put("cup", bowl())
+    db.pieces.put("cup", SavedPiece { ..bowl(), agreed: 3 })
   }).is_empty()
+}
+
+test "an agreement starts with nothing delivered or withdrawn" {
+  expect roles_allowed(db => force_agreement(edit db, "second", 2, delivered: 1)).is_empty()
+  expect roles_allowed(db => force_agreement(edit db, "second", 2, is_withdrawn: true)).is_empty()
+}
+
+test "a delivery isn't undone, even if its pieces come off the shelf again" {
+  expect roles_allowed(db => {
+    force_agreement(edit db, "begun", 5, delivered: 1)
+    recount_cups(edit db, 9, 21)
+  }).is_empty()
+}
+
+test "a withdrawn agreement stays withdrawn, and nothing more of it is delivered" {
+  expect roles_allowed(db => force_agreement(edit db, "begun", 5, delivered: 2, is_withdrawn: true))
+    == [:ceramicist]
+  expect roles_allowed(db => force_agreement(edit db, "withdrawn", 4, delivered: 1)).is_empty()
+  expect roles_allowed(db => {
+    force_agreement(edit db, "withdrawn", 4, delivered: 2, is_withdrawn: true)
+    recount_cups(edit db, 11, 19)
+  }).is_empty()
+}
+
+test "a delivery moves just that many from what can be made to what exists" {
+  (existing, can_make) = (each(10, 11, 12, 13), each(17, 18, 19, 20))
+  allowed = roles_allowed(db => {
+    force_agreement(edit db, "first", 6, delivered: 2)
+    recount_cups(edit db, existing, can_make)
+  })
+
+  if (existing, can_make) == (12, 18) {
+    expect allowed == [:ceramicist]
+  } else {
+    expect allowed.is_empty()
+  }
+}
+
+test "two deliveries in one change both reach the shelf" {
+  shelved = each(1, 2)
+  is_saved = is_allowed(:ceramicist, db => {
+    force_agreement(edit db, "first", 6, delivered: 1)
+    force_agreement(edit db, "begun", 5, delivered: 3)
+    recount_cups(edit db, 10 + shelved, 20 - shelved)
+  })
+
+  expect is_saved == (shelved == 2)
 }
 
 test "a piece's agreed number is the sum of its agreements" {
