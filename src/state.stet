@@ -133,11 +133,22 @@ pub State is saved_state.Stored {
     proved require kept_suggestions
 
     only_grows = history.all_changes(before.history, (_, previous, current) => {
-      previous is none and current?.author_id == tx.user_id
+      previous is none and current?.author_id == tx.user_id and current?.at == tx.now
     })
 
     kept_history = tx.keeps_rule("the history only grows, in each person's own name", only_grows)
     proved require kept_history
+
+    plan_is_unchanged = pieces.all_changes(before.pieces, (_, _, _) => false)
+      and agreements.all_changes(before.agreements, (_, _, _) => false)
+      and courses.all_changes(before.courses, (_, _, _) => false)
+      and parties.all_changes(before.parties, (_, _, _) => false)
+      and washing == before.washing
+    kept_record = tx.keeps_rule(
+      "every change to the plan is in the history",
+      plan_is_unchanged or history.size() > before.history.size(),
+    )
+    proved require kept_record
   }
 
   // These are proved too, and a new release tests them on the rows that it starts with.

@@ -77,10 +77,11 @@ fn sample_state() -> State {
 }
 
 // Returns whether the rules let Ann make this edit to the sample, if she has that role.
-fn is_allowed(role: Role, make_edit: fn(edit State)) -> Bool {
+fn is_allowed(role: Role, make_edit: fn(edit State), is_recorded: Bool = true) -> Bool {
   before = sample_state()
   var after = copy before, tx = saved_state.fake_tx("ann", Moment.epoch(), role.rank())
   make_edit(edit after)
+  if is_recorded { after.history.insert("newest", event_by("ann")) }
   saved_state.run_rules(before, after, edit tx)
   tx.broken_rule is none
 }
@@ -194,4 +195,36 @@ test "the history only grows, in each person's own name" {
   expect roles_allowed(db => db.history.put("second", event_by("bo"))).is_empty()
   expect roles_allowed(db => db.history.put("first", event_by("ann", "Nothing"))).is_empty()
   expect roles_allowed(db => db.history.remove("first")).is_empty()
+  postdated = SavedEvent { ..event_by("ann"), at: Moment.epoch() + 1h }
+  expect roles_allowed(db => db.history.put("second", postdated)).is_empty()
+}
+
+fn needs_a_record(role: Role, make_edit: fn(edit State)) -> Bool {
+  is_allowed(role, make_edit) and not is_allowed(role, make_edit, is_recorded: false)
+}
+
+test "every change to the plan is in the history" {
+  expect needs_a_record(:ceramicist, db => db.pieces.put(each("bowl", "new"), bowl(existing: 11)))
+  expect needs_a_record(:ceramicist, db => db.pieces.remove("spare"))
+  expect needs_a_record(:chef, db => db.courses.put(each("soup", "new"), soup("spare")))
+  expect needs_a_record(:chef, db => db.courses.remove("soup"))
+  expect needs_a_record(:manager, db => db.parties.put(each("window", "new"), party_of(3)))
+  expect needs_a_record(:manager, db => db.parties.remove("window"))
+  expect needs_a_record(:manager, db => { db.washing = 5 })
+}
+
+test "an agreement that replaces another is in the history, though the piece's total is the same" {
+  expect needs_a_record(:ceramicist, db => {
+    force_agreement(edit db, "first", 6, is_withdrawn: true)
+    force_agreement(edit db, "second", 6)
+  })
+}
+
+test "a suggestion, or a row that's saved as it was, needs no record" {
+  expect is_allowed(
+    :chef,
+    db => db.suggestions.put("new", suggestion_by("ann")),
+    is_recorded: false,
+  )
+  expect is_allowed(:chef, db => db.courses.put("soup", soup("bowl")), is_recorded: false)
 }
