@@ -1,5 +1,6 @@
 // What the ceramicist would have to make. Only `needed` depends on the menu and the tables, so no
 // change to those can alter what has been agreed.
+import ./commission_spec
 import ./demand
 import ./demand_spec
 import ./model { Piece, Plan }
@@ -7,7 +8,9 @@ import ./model { Piece, Plan }
 pub data Standing { piece: Piece, needed: Size }
 
 pub fn standing_of(plan: Plan, piece: Piece) -> Standing {
-  claim result.piece == piece
+  claim result.piece == piece and result.needed == demand_spec.needed(plan, piece.id)
+  claim result.commission() == commission_spec.to_make(plan, piece)
+  claim result.out_of_reach() == commission_spec.out_of_reach(plan, piece)
 
   // Once the commission is delivered, the kitchen never runs out.
   claim every minute: Int {
@@ -18,6 +21,11 @@ pub fn standing_of(plan: Plan, piece: Piece) -> Standing {
 }
 
 pub fn standings(plan: Plan) -> List<Standing> {
+  claim result.size == plan.pieces.size
+  claim every index, piece in plan.pieces {
+    result[index].piece == piece and result[index].needed == demand_spec.needed(plan, piece.id)
+  }
+
   plan.pieces.map(piece => standing_of(plan, piece))
 }
 
@@ -53,7 +61,29 @@ pub fn Standing.spare(self) -> Int { @commission() - @shortfall() }
 
 pub data Totals { commission: Int, agreed: Int, to_agree: Int, out_of_reach: Int }
 
+// The figures for the whole plan, as the screens and the history give them.
+pub fn totals_of(plan: Plan) -> Totals {
+  claim result.commission == commission_spec.total_to_make(plan)
+  claim result.out_of_reach == commission_spec.total_out_of_reach(plan)
+  claim result.agreed == plan.pieces.sum(piece => piece.agreed)
+
+  // One piece's spares never hide another's lack: if it says that all can be made, none runs out.
+  claim if result.out_of_reach == 0 {
+    every piece in plan.pieces {
+      every minute: Int {
+        demand_spec.busy(plan, piece.id, minute) <= piece.details.existing + piece.details.can_make
+      }
+    }
+  }
+
+  totals(standings(plan))
+}
+
 pub fn totals(all: [Standing]) -> Totals {
+  // Each piece of the commission is counted once, and it's never below what's agreed.
+  claim result.agreed + result.to_agree + result.out_of_reach == result.commission
+  claim result.to_agree >= 0 and result.out_of_reach >= 0
+
   Totals {
     commission: all.sum(standing => standing.commission()),
     agreed: all.sum(standing => standing.piece.agreed),

@@ -109,6 +109,7 @@ pub fn peak_of(plan: Plan, piece_id: Str) -> Peak {
 
   // With any fewer, it would.
   claim demand_spec.busy(plan, piece_id, result.minute) == result.count
+  claim result.count == demand_spec.needed(plan, piece_id)
 
   load_of(uses_of(plan, piece_id)).peak()
 }

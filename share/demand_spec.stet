@@ -35,3 +35,27 @@ pub spec fn busy_in_course(
 pub spec fn time_for(courses: [Course]) -> Int {
   courses.sum(course => course.details.pause + course.details.eating)
 }
+
+// The number needed is the most that are busy at once.
+pub spec fn needed(plan: Plan, piece_id: Str) -> Int {
+  opaque
+
+  claim every minute: Int { busy(plan, piece_id, minute) <= result }
+  claim any minute: Int { busy(plan, piece_id, minute) == result }
+
+  busy(plan, piece_id, busiest_until(plan, piece_id, Int.max_value()))
+}
+
+// This looks at every minute that there is, so that none has to be argued away.
+spec fn busiest_until(plan: Plan, piece_id: Str, last: Int) -> Int {
+  require Int.min_value() <= last
+  decreases last - Int.min_value()
+  claim Int.min_value() <= result <= last
+  claim every minute: Int {
+    minute > last or busy(plan, piece_id, minute) <= busy(plan, piece_id, result)
+  }
+
+  if last == Int.min_value() { return last }
+  earlier = busiest_until(plan, piece_id, last - 1)
+  if busy(plan, piece_id, last) > busy(plan, piece_id, earlier) { last } else { earlier }
+}

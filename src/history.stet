@@ -43,7 +43,7 @@ pub fn record(edit db: State, edit tx: Tx, text: Str) {
     text,
     commission_before: db.history.all().reversed().limit(1).values().first()?.commission_after
       else 0,
-    commission_after: commission.totals(commission.standings(planning.plan_in(db))).commission,
+    commission_after: commission.totals_of(planning.plan_in(db)).commission,
   }
 
   db.history.insert(tx.new_id(), event)

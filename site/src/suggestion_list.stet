@@ -82,8 +82,8 @@ view AcceptButton(id: Text, ...button) {
 }
 
 view Effect(plan: Plan, changes: [Change]) {
-  live before = commission.totals(commission.standings(plan))
-  live after = commission.totals(commission.standings(trial.applied(plan, changes)))
+  live before = commission.totals_of(plan)
+  live after = commission.totals_of(trial.applied(plan, changes))
 
   <dl class="figures">
     <div>

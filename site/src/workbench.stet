@@ -17,8 +17,8 @@ pub view Workbench(
   // A change drops out once the saved plan has moved on, as it has when that change is applied.
   live fitting = @changes.filter(change => change.fits(saved))
   live tried = trial.applied(saved, @fitting)
-  live before = commission.totals(commission.standings(saved))
-  live after = commission.totals(commission.standings(@tried))
+  live before = commission.totals_of(saved)
+  live after = commission.totals_of(@tried)
 
   fn try_change(change: Change) { @changes = trial.with_change(@fitting, change, saved) }
 
