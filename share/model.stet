@@ -17,6 +17,20 @@ pub data Plan {
   washing: WashingMinutes = usual_washing,
 }
 
+// An id names at most one piece, one course and one party, as in any plan that's read from the
+// store.
+pub spec fn Plan.has_distinct_ids(self) -> Bool {
+  are_distinct(@pieces.map(it => it.id))
+    and are_distinct(@courses.map(it => it.id))
+    and are_distinct(@parties.map(it => it.id))
+}
+
+pub spec fn are_distinct(ids: [Text]) -> Bool {
+  every j in 0..ids.size {
+    every i in 0..j { ids[i] != ids[j] }
+  }
+}
+
 pub fn Plan.piece(self, id: Text?) -> read Piece? { @pieces.first_where(piece => piece.id == id) }
 
 pub fn Plan.course(self, id: Str) -> read Course? {
