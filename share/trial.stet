@@ -1,6 +1,9 @@
 // Changes to try on a plan: reusing a piece, staggering a table, or washing faster.
+part proofs/trial
+
 import ./clock { Seating }
 import ./model { Part, Plan, WashingMinutes }
+import ./trial_spec { course_after, go_together, party_after, plan_after, washing_after }
 
 // Each says what it changes from, so that it can't undo a later edit that nobody saw.
 pub type Change =
@@ -15,6 +18,8 @@ pub table Change.part(self) -> Part {
 
 // Whether the plan is still as the change found it.
 pub fn Change.fits(self, plan: Plan) -> Bool {
+  claim if plan.has_distinct_ids() { result == trial_spec.fits(self, plan) }
+
   match self {
     :serve(id, from, to) => plan.course(id) is some(course)
       and course.details.piece_id == from
@@ -24,11 +29,14 @@ pub fn Change.fits(self, plan: Plan) -> Bool {
   }
 }
 
-// The id of the course or the party that it's about. The washing time has none.
-pub fn Change.subject(self) -> Text {
+pub type Subject = course(id: Text) | party(id: Text) | washing
+
+// What it's about.
+pub fn Change.subject(self) -> Subject {
   match self {
-    :serve(id, _, _) | :seat(id, _, _) => id
-    :wash(_, _) => ""
+    :serve(id, _, _) => :course(id)
+    :seat(id, _, _) => :party(id)
+    :wash(_, _) => :washing
   }
 }
 
@@ -60,9 +68,14 @@ pub fn describe_all(changes: [Change], plan: Plan) -> Text {
 pub fn applied(plan: Plan, changes: [Change]) -> Plan {
   // No change touches what exists, what can be made or what has been agreed.
   claim result.pieces == plan.pieces
+  claim if plan.has_distinct_ids() {
+    result == plan_after(changes, plan) and result.has_distinct_ids()
+  }
 
   var tried = copy plan
-  for change in changes {
+  for done, change in changes {
+    invariant if plan.has_distinct_ids() { tried == plan_after(changes[..done], plan) }
+
     match change {
       :serve(id, _, to) => {
         if edit tried.courses.first_where(it => it.id == id) is some(course) {
@@ -84,7 +97,19 @@ pub fn applied(plan: Plan, changes: [Change]) -> Plan {
 // Adds a change in place of any other about the same thing. It's made to start from the saved plan,
 // so a table that's moved twice is moved once, and one that's moved back isn't moved at all.
 pub fn with_change(changes: [Change], change: Change, saved: Plan) -> List<Change> {
+  // Either way, the plan that's tried is the one that was being tried, with this change made to it.
+  claim if saved.has_distinct_ids() {
+    plan_after(result, saved) == plan_after([change], plan_after(changes, saved))
+  }
+
+  // So long as it's to a piece that exists, the server can save what this builds up.
+  claim if saved.has_distinct_ids() and go_together(changes, saved) {
+    go_together(result, saved)
+      or (change is :serve(_, _, to) and every it in saved.pieces { it.id != to })
+  }
+
   var kept = changes.filter(other => other.subject() != change.subject())
+  proof leaving_out(changes, change.subject(), kept)
   if from_saved(change, saved) is some(whole) and not whole.does_nothing() { kept.push(whole) }
   kept
 }

@@ -24,3 +24,11 @@ test "a change fits the plan that it was made for, and not once it has been appl
 }
 
 expect not Change.serve("Koldskål", "Heath bowl", "gone").fits(example.plan())
+
+test "a course and a party that share an id aren't taken for one thing" {
+  var saved = example.plan()
+  saved.courses[0].id = window
+  moved: Change = :seat(window, clock.at(17, 30), clock.at(17, 45))
+  reused: Change = :serve(window, "Pebble stand", "Dune plate")
+  expect with_change([moved], reused, saved) == [moved, reused]
+}
