@@ -41,6 +41,27 @@ export query waiting(user: User, db: State) -> List<Suggestion> {
 }
 
 export mutation suggest(edit db: State, edit tx: Tx, changes: List<Change>, note: Note) {
+  // Suggesting alters nothing of the plan, and what waits is just what was sent.
+  claim identical(db, State { ..old db, suggestions: db.suggestions })
+  claim if succeeds {
+    any id: Text {
+      (old db).suggestions.row(id) is none
+        and db.suggestions.differs_only_at((old db).suggestions, id)
+        and db.suggestions.row(id) is some(sent)
+        and sent.changes == changes
+        and sent.note == note
+        and every change in changes { change.part() == sent.part }
+    }
+  }
+
+  // Anyone may suggest what could be saved, for one part, if it's new and they have room for it.
+  spec earlier = (old db).suggestions.entries().map(row => row.1)
+  claim succeeds
+    == (trials.can_be_saved(changes, old db)
+      and (every change in changes { change.part() == changes[0].part() })
+      and (every other in earlier { other.changes != changes })
+      and earlier.count(other => other.author_id == (old tx).user_id) < 10)
+
   trials.check_changes(db, changes)
   part = changes[0].part()
   if changes.any(change => change.part() != part) {
@@ -62,6 +83,16 @@ export mutation suggest(edit db: State, edit tx: Tx, changes: List<Change>, note
 
 // A suggestion is never edited, so its id is enough to say what was seen.
 export mutation accept(edit db: State, edit tx: Tx, id: Text) {
+  spec found = (old db).suggestions.row(id)
+  claim succeeds
+    == (found is some(sent)
+      and is_for(sent, (old tx).role)
+      and trials.are_own(sent.changes, (old tx).role)
+      and trials.can_be_saved(sent.changes, old db))
+  claim if succeeds {
+    found is some(sent) and trials.has_changes(db, old db, sent.changes) and is_gone(id, db, old db)
+  }
+
   suggestion = find_suggestion(db, id)
   access.check_may_edit(tx, suggestion.part)
   trials.save_all(edit db, tx, suggestion.changes)
@@ -70,6 +101,10 @@ export mutation accept(edit db: State, edit tx: Tx, id: Text) {
 }
 
 export mutation decline(edit db: State, edit tx: Tx, id: Text) {
+  claim succeeds == ((old db).suggestions.row(id) is some(sent) and is_for(sent, (old tx).role))
+  claim if succeeds { is_gone(id, db, old db) }
+  claim identical(db, State { ..old db, suggestions: db.suggestions, history: db.history })
+
   suggestion = find_suggestion(db, id)
   access.check_may_edit(tx, suggestion.part)
   db.suggestions.remove(id)
@@ -77,8 +112,21 @@ export mutation decline(edit db: State, edit tx: Tx, id: Text) {
 }
 
 export mutation take_back(edit db: State, edit tx: Tx, id: Text) {
+  claim succeeds == ((old db).suggestions.row(id)?.author_id == (old tx).user_id)
+  claim if succeeds { is_gone(id, db, old db) }
+  claim identical(db, State { ..old db, suggestions: db.suggestions })
+
   access.check_is_author(tx, find_suggestion(db, id))
   db.suggestions.remove(id)
+}
+
+spec fn is_for(suggestion: SavedSuggestion, role: Int) -> Bool {
+  role == access.owner_of(suggestion.part).rank()
+}
+
+// That suggestion no longer waits, and the others still do.
+spec fn is_gone(id: Text, db: State, was: State) -> Bool {
+  db.suggestions.row(id) is none and db.suggestions.differs_only_at(was.suggestions, id)
 }
 
 fn find_suggestion(db: State, id: Str) -> SavedSuggestion {

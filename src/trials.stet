@@ -2,25 +2,62 @@
 import calls
 import server/backend { Tx }
 import ../share/trial { Change }
+import ../share/trial_spec { course_after, party_after, washing_after }
 import ./access
 import ./history
 import ./menu
 import ./planning
+import ./rows { SavedCourse, SavedParty }
 import ./state { State }
 
 export mutation apply(edit db: State, edit tx: Tx, changes: List<Change>) {
+  claim succeeds == (are_own(changes, (old tx).role) and can_be_saved(changes, old db))
+  claim if succeeds { has_changes(db, old db, changes) }
+
   save_all(edit db, tx, changes)
   history.record(edit db, edit tx, "Applied: {trial.describe_all(changes, planning.plan_in(db))}")
 }
 
+// The saved plan is what trying these changes showed, and differs from `was` in no other way.
+pub spec fn has_changes(db: State, was: State, changes: [Change]) -> Bool {
+  (every id: Text {
+    db.courses.row(id) == was.courses.row(id)
+      .map(it => SavedCourse { ..it, details: course_after(changes, id, it.details) })
+  })
+    and (every id: Text {
+      db.parties.row(id) == was.parties.row(id)
+        .map(it => SavedParty { details: party_after(changes, id, it.details) })
+    })
+    and db.washing == washing_after(changes, was.washing)
+    and identical(db.pieces, was.pieces)
+    and identical(db.agreements, was.agreements)
+}
+
+pub spec fn are_own(changes: [Change], role: Int) -> Bool {
+  every change in changes { role == access.owner_of(change.part()).rank() }
+}
+
+pub spec fn can_be_saved(changes: [Change], db: State) -> Bool {
+  changes.size > 0 and trial_spec.go_together(changes, planning.plan_in(db))
+}
+
 // Either all of them are saved or none is, since their effect was only seen together.
 pub fn save_all(edit db: State, tx: Tx, changes: [Change]) {
+  claim succeeds == (are_own(changes, tx.role) and can_be_saved(changes, old db))
+  claim if succeeds { has_changes(db, old db, changes) } else { identical(db, old db) }
+
   for change in changes { access.check_may_edit(tx, change.part()) }
   check_changes(db, changes)
-  for change in changes { save(edit db, change) }
+  for done, change in changes {
+    invariant has_changes(db, old db, changes[..done])
+
+    save(edit db, change)
+  }
 }
 
 pub fn check_changes(db: State, changes: [Change]) {
+  claim succeeds == can_be_saved(changes, db)
+
   if changes.is_empty() or changes.any(change => change.does_nothing()) {
     fail calls.invalid("That wouldn't change anything.")
   }
