@@ -24,8 +24,10 @@ claim every role: Role {
   every part: Part { (part_of(role) == part) == (owner_of(part) == role) }
 }
 
+pub spec fn may_edit(tx: Tx, part: Part) -> Bool { tx.role == owner_of(part).rank() }
+
 pub fn check_may_edit(tx: Tx, part: Part) {
-  claim succeeds == (tx.role == owner_of(part).rank())
+  claim succeeds == may_edit(tx, part)
 
   if tx.role != owner_of(part).rank() {
     fail calls.forbidden("Only the {part.owner} can change {part.subject}.")

@@ -10,6 +10,11 @@ import ./state { State }
 const max_parties = 80
 
 export mutation add_party(edit db: State, edit tx: Tx, details: PartyDetails) -> Text {
+  claim succeeds == (access.may_edit(old tx, :dining_room) and (old db).parties.size() < 80)
+  claim if succeeds {
+    (old db).parties.row(result) is none and sets_party(db, old db, result, SavedParty { details })
+  }
+
   access.check_may_edit(tx, :dining_room)
   if db.parties.size() >= max_parties {
     fail calls.invalid("An evening has at most {max_parties} parties.")
@@ -27,6 +32,17 @@ export mutation change_party(
   id: Text,
   change: Edit<PartyDetails>,
 ) -> PartyDetails {
+  spec found = (old db).parties.row(id)
+  claim succeeds
+    == (access.may_edit(old tx, :dining_room)
+      and found is some(party)
+      and change.over(party.details) succeeds)
+  claim if succeeds {
+    found is some(party)
+      and result == change.over(party.details)
+      and sets_party(db, old db, id, SavedParty { details: result })
+  }
+
   access.check_may_edit(tx, :dining_room)
   saved = find_party(db, id).details
   details = change.over(saved)
@@ -39,6 +55,10 @@ export mutation change_party(
 }
 
 export mutation remove_party(edit db: State, edit tx: Tx, seen: Seen<Party>) {
+  spec is_as_seen = (old db).parties.row(seen.value.id)?.details == seen.value.details
+  claim succeeds == (access.may_edit(old tx, :dining_room) and is_as_seen)
+  claim if succeeds { sets_party(db, old db, seen.value.id, none) }
+
   access.check_may_edit(tx, :dining_room)
   party = find_party(db, seen.value.id)
   seen.check_unchanged(party)
@@ -51,6 +71,12 @@ export mutation set_washing(
   edit tx: Tx,
   change: Edit<WashingMinutes>,
 ) -> WashingMinutes {
+  claim succeeds == (access.may_edit(old tx, :dining_room) and change.over(old db.washing) succeeds)
+  claim if succeeds {
+    result == change.over(old db.washing)
+      and identical(db, State { ..old db, washing: result, history: db.history })
+  }
+
   access.check_may_edit(tx, :dining_room)
   minutes = change.over(db.washing)
   if minutes != db.washing {
@@ -63,6 +89,13 @@ export mutation set_washing(
   }
 
   minutes
+}
+
+// That party is now `row`, and nothing else has changed but the history.
+spec fn sets_party(db: State, was: State, id: Text, row: SavedParty?) -> Bool {
+  db.parties.row(id) == row
+    and db.parties.differs_only_at(was.parties, id)
+    and identical(db, State { ..was, parties: db.parties, history: db.history })
 }
 
 fn find_party(db: State, id: Str) -> Party {

@@ -35,12 +35,16 @@ pub spec fn has_saved_courses(courses: [Course], db: State) -> Bool {
     and (every id: Text {
       db.courses.row(id) is none or any course in courses { course.id == id }
     })
-    and (every i in 1..courses.size {
-      position_of(courses[i - 1].id, db) <= position_of(courses[i].id, db)
+    and (every j in 0..courses.size {
+      every i in 0..j {
+        position_of(courses[i].id, db) <= position_of(courses[j].id, db)
+      }
     })
 }
 
-spec fn position_of(course_id: Str, db: State) -> Int { db.courses.row(course_id)?.position else 0 }
+pub spec fn position_of(course_id: Str, db: State) -> Int {
+  db.courses.row(course_id)?.position else 0
+}
 
 // They're in the order that they sit down.
 spec fn has_saved_parties(parties: [Party], db: State) -> Bool {

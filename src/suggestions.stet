@@ -86,8 +86,8 @@ export mutation accept(edit db: State, edit tx: Tx, id: Text) {
   spec found = (old db).suggestions.row(id)
   claim succeeds
     == (found is some(sent)
-      and is_for(sent, (old tx).role)
-      and trials.are_own(sent.changes, (old tx).role)
+      and access.may_edit(old tx, sent.part)
+      and trials.are_own(sent.changes, old tx)
       and trials.can_be_saved(sent.changes, old db))
   claim if succeeds {
     found is some(sent) and trials.has_changes(db, old db, sent.changes) and is_gone(id, db, old db)
@@ -101,7 +101,8 @@ export mutation accept(edit db: State, edit tx: Tx, id: Text) {
 }
 
 export mutation decline(edit db: State, edit tx: Tx, id: Text) {
-  claim succeeds == ((old db).suggestions.row(id) is some(sent) and is_for(sent, (old tx).role))
+  claim succeeds
+    == ((old db).suggestions.row(id) is some(sent) and access.may_edit(old tx, sent.part))
   claim if succeeds { is_gone(id, db, old db) }
   claim identical(db, State { ..old db, suggestions: db.suggestions, history: db.history })
 
@@ -118,10 +119,6 @@ export mutation take_back(edit db: State, edit tx: Tx, id: Text) {
 
   access.check_is_author(tx, find_suggestion(db, id))
   db.suggestions.remove(id)
-}
-
-spec fn is_for(suggestion: SavedSuggestion, role: Int) -> Bool {
-  role == access.owner_of(suggestion.part).rank()
 }
 
 // That suggestion no longer waits, and the others still do.

@@ -11,7 +11,7 @@ import ./rows { SavedCourse, SavedParty }
 import ./state { State }
 
 export mutation apply(edit db: State, edit tx: Tx, changes: List<Change>) {
-  claim succeeds == (are_own(changes, (old tx).role) and can_be_saved(changes, old db))
+  claim succeeds == (are_own(changes, old tx) and can_be_saved(changes, old db))
   claim if succeeds { has_changes(db, old db, changes) }
 
   save_all(edit db, tx, changes)
@@ -33,8 +33,8 @@ pub spec fn has_changes(db: State, was: State, changes: [Change]) -> Bool {
     and identical(db.agreements, was.agreements)
 }
 
-pub spec fn are_own(changes: [Change], role: Int) -> Bool {
-  every change in changes { role == access.owner_of(change.part()).rank() }
+pub spec fn are_own(changes: [Change], tx: Tx) -> Bool {
+  every change in changes { access.may_edit(tx, change.part()) }
 }
 
 pub spec fn can_be_saved(changes: [Change], db: State) -> Bool {
@@ -43,7 +43,7 @@ pub spec fn can_be_saved(changes: [Change], db: State) -> Bool {
 
 // Either all of them are saved or none is, since their effect was only seen together.
 pub fn save_all(edit db: State, tx: Tx, changes: [Change]) {
-  claim succeeds == (are_own(changes, tx.role) and can_be_saved(changes, old db))
+  claim succeeds == (are_own(changes, tx) and can_be_saved(changes, old db))
   claim if succeeds { has_changes(db, old db, changes) } else { identical(db, old db) }
 
   for change in changes { access.check_may_edit(tx, change.part()) }
