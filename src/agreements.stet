@@ -5,6 +5,7 @@ import time
 import tzdata
 import server/backend { Now, Tx, User }
 import ../share/commission { Standing }
+import ../share/demand_spec
 import ../share/model { Quantity }
 import ./access
 import ./account
@@ -34,6 +35,11 @@ export query list(_user: User, db: State, now: Now) -> List<Agreement> {
 }
 
 fn shown(db: State, id: Str, saved: SavedAgreement, now: Moment) -> Agreement {
+  claim result.id == id and result.piece_id == saved.terms.piece_id
+  claim result.quantity == saved.terms.quantity and result.delivered == saved.delivered
+  claim result.delivered + result.outstanding + result.withdrawn == result.quantity
+  claim if saved.is_withdrawn { result.outstanding == 0 } else { result.withdrawn == 0 }
+
   terms = saved.terms
   Agreement {
     id,
@@ -59,6 +65,26 @@ export mutation agree(
   quantity: Quantity,
   ready_by: time.Date?,
 ) {
+  spec asked = seen.value.piece
+  spec is_as_seen = studio.is_saved(asked, old db)
+    and seen.value.needed == demand_spec.needed(planning.plan_in(old db), asked.id)
+  claim succeeds
+    == (access.may_edit(old tx, :studio)
+      and is_as_seen
+      and asked.agreed + quantity <= asked.details.can_make
+      and not has_passed(ready_by, (old tx).now))
+  claim if succeeds {
+    any id: Text {
+      (old db).agreements.row(id) is none
+        and db.agreements.row(id) is some(made)
+        and (made.terms.piece_id, made.terms.quantity, made.terms.ready_by)
+          == (asked.id, quantity, ready_by)
+        and changes_only(id, asked.id, db, old db)
+    }
+  }
+
+  claim if succeeds { db.pieces.row(asked.id)?.details == asked.details }
+
   access.check_may_edit(tx, :studio)
   piece_id = seen.value.piece.id
   var piece = studio.find_piece(db, piece_id)
@@ -96,6 +122,22 @@ export mutation agree(
 
 // Pieces that are delivered now exist, and are no longer among those that can be made.
 export mutation deliver(edit db: State, edit tx: Tx, seen: Seen<Agreement>, count: Quantity) {
+  spec asked = seen.value
+  claim succeeds
+    == (access.may_edit(old tx, :studio)
+      and is_current(asked, old db, (old tx).now)
+      and count <= asked.outstanding
+      and (old db).pieces.row(asked.piece_id) is some(it)
+      and it.details.existing + count <= 9_999)
+
+  // `State.rules` ties this to the shelf.
+  claim if succeeds {
+    db.agreements.row(asked.id) is some(it)
+      and it.delivered == asked.delivered + count
+      and not it.is_withdrawn
+      and changes_only(asked.id, asked.piece_id, db, old db)
+  }
+
   access.check_may_edit(tx, :studio)
   var agreement = find_open(db, seen, tx.now)
   if count > agreement.outstanding() {
@@ -117,6 +159,20 @@ export mutation deliver(edit db: State, edit tx: Tx, seen: Seen<Agreement>, coun
 }
 
 export mutation withdraw(edit db: State, edit tx: Tx, seen: Seen<Agreement>) {
+  spec asked = seen.value
+  claim succeeds
+    == (access.may_edit(old tx, :studio)
+      and is_current(asked, old db, (old tx).now)
+      and asked.outstanding > 0
+      and (old db).pieces.row(asked.piece_id) is not none)
+  claim if succeeds {
+    db.agreements.row(asked.id) is some(it)
+      and it.delivered == asked.delivered
+      and it.is_withdrawn
+      and changes_only(asked.id, asked.piece_id, db, old db)
+      and db.pieces.row(asked.piece_id)?.details == (old db).pieces.row(asked.piece_id)?.details
+  }
+
   access.check_may_edit(tx, :studio)
   var agreement = find_open(db, seen, tx.now)
   var piece = studio.find_piece(db, agreement.terms.piece_id)
@@ -125,6 +181,24 @@ export mutation withdraw(edit db: State, edit tx: Tx, seen: Seen<Agreement>) {
   db.pieces.put(agreement.terms.piece_id, piece)
   db.agreements.put(seen.value.id, agreement)
   history.record(edit db, edit tx, "Withdrew {seen.value.outstanding} × {piece.details.name}")
+}
+
+// The list of agreements would show just this one now.
+spec fn is_current(agreement: Agreement, db: State, now: Moment) -> Bool {
+  db.agreements.row(agreement.id) is some(saved)
+    and agreement == shown(db, agreement.id, saved, now)
+}
+
+// Nothing has changed but that agreement, its piece and the history.
+spec fn changes_only(id: Text, piece_id: Text, db: State, was: State) -> Bool {
+  db.agreements.differs_only_at(was.agreements, id)
+    and db.pieces.differs_only_at(was.pieces, piece_id)
+    and identical(db, State {
+      ..was,
+      agreements: db.agreements,
+      pieces: db.pieces,
+      history: db.history,
+    })
 }
 
 fn find_open(db: State, seen: Seen<Agreement>, now: Moment) -> SavedAgreement {
