@@ -1,6 +1,8 @@
 // Who changed what, and what it did to the commission.
 import server/backend { Tx, User }
 import ../share/commission
+import ../share/commission_spec
+import ../share/model { Plan }
 import ./account
 import ./planning
 import ./rows { SavedEvent }
@@ -32,6 +34,18 @@ export query page(_user: User, db: State, before: Text?) -> EventPage {
   })
 
   EventPage { events: found.items, next: found.next }
+}
+
+// Each event that has been added since `was` has the commission of the plan that's now saved.
+pub spec fn is_up_to_date(db: State, was: State) -> Bool {
+  every id: Text {
+    if was.history.row(id) is none and db.history.row(id) is some(event) {
+      any plan: Plan {
+        planning.is_saved_plan(plan, db)
+          and event.commission_after == commission_spec.total_to_make(plan)
+      }
+    }
+  }
 }
 
 // Every mutation that changes the plan ends with this, so the last event has the commission as it

@@ -6,6 +6,7 @@ import server/store
 import ../share/model { WashingMinutes }
 import ../share/roles { Role }
 import ./access
+import ./history { is_up_to_date }
 import ./rows {
   CourseIndexes, SavedAgreement, SavedCourse, SavedEvent, SavedParty, SavedPiece, SavedSuggestion,
 }
@@ -149,6 +150,11 @@ pub State is saved_state.Stored {
       plan_is_unchanged or history.size() > before.history.size(),
     )
     proved require kept_record
+
+    // This isn't checked at each save, since that would mean working out the commission twice.
+    if not tx.skips_proof {
+      proved require is_up_to_date(after, before)
+    }
   }
 
   // These are proved too, and a new release tests them on the rows that it starts with.
