@@ -20,11 +20,14 @@ pub fn standing_of(plan: Plan, piece: Piece) -> Standing {
   Standing { piece, needed: demand.peak_of(plan, piece.id).count }
 }
 
-pub fn standings(plan: Plan) -> List<Standing> {
-  claim result.size == plan.pieces.size
-  claim every index, piece in plan.pieces {
-    result[index].piece == piece and result[index].needed == demand_spec.needed(plan, piece.id)
+pub spec fn are_standings_of(all: [Standing], plan: Plan) -> Bool {
+  all.size == plan.pieces.size and every index, piece in plan.pieces {
+    all[index].piece == piece and all[index].needed == demand_spec.needed(plan, piece.id)
   }
+}
+
+pub fn standings(plan: Plan) -> List<Standing> {
+  claim are_standings_of(result, plan)
 
   plan.pieces.map(piece => standing_of(plan, piece))
 }

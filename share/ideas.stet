@@ -1,12 +1,24 @@
 // Finds single changes that would leave fewer that can't be made, or lower the commission.
+part proofs/ideas
+
+import ./clock { Seating }
 import ./commission { Standing }
+import ./commission_spec { out_of_reach, to_make }
 import ./demand { Use }
+import ./demand_spec { busy, busy_for, busy_in_course, needed, time_for }
+import ./ideas_spec { fewer_by, is_as_good, is_looked_at, is_worth_trying, rescued_by }
 import ./model { Course, Part, Party, Plan, Shape }
-import ./trial { Change }
+import ./trial { Change, Subject }
+import ./trial_spec { plan_after }
 
 // `fewer` is how many fewer pieces there would be to make, and `rescued` how many fewer would be
 // beyond what the studio can make. A negative number means that many more.
 pub data Idea { change: Change, fewer: Int, rescued: Int }
+
+// Trying it changes both totals by exactly what it says.
+pub spec fn Idea.is_true_of(self, plan: Plan) -> Bool {
+  @fewer == fewer_by(@change, plan) and @rescued == rescued_by(@change, plan)
+}
 
 // Pieces that can't be made would stop the service, so those count first.
 fn Idea.rank(self) -> (Int, Int) { (-@rescued, -@fewer) }
@@ -65,6 +77,14 @@ fn crowding_uses(plan: Plan, standings: [Standing]) -> List<Use> {
   })
 }
 
+// These are just the changes that have to be looked at for that course or party.
+spec fn are_all_for(subject: Subject, changes: [Change], plan: Plan) -> Bool {
+  (every change in changes { change.subject() == subject and is_looked_at(change, plan) })
+    and every change: Change {
+      if change.subject() == subject and is_looked_at(change, plan) { changes.has(change) }
+    }
+}
+
 table is_hollow(shape: Shape) -> Bool {
   :bowl or :deep_bowl or :cup     => true
   :plate or :deep_plate or :stand => false
@@ -72,6 +92,10 @@ table is_hollow(shape: Shape) -> Bool {
 
 // A broth can go in another bowl, but not on a plate.
 fn reuses(plan: Plan, course: Course) -> List<Change> {
+  claim if plan.has_distinct_ids() and plan.courses.has(course) {
+    are_all_for(:course(course.id), result, plan)
+  }
+
   current = plan.piece(course.details.piece_id) else return []
   plan.pieces
     .filter(
@@ -85,17 +109,29 @@ const shifts = [15, -15, 30, -30]
 
 // A table isn't moved onto another sitting of its own.
 fn staggers(plan: Plan, party: Party) -> List<Change> {
+  claim if plan.has_distinct_ids() and plan.parties.has(party) {
+    are_all_for(:party(party.id), result, plan)
+  }
+
   seated = party.details.seated
   sittings = plan.parties.filter(it => it.id != party.id and it.details.name == party.details.name)
-  shifts
-    .filter_map(minutes => seated.shifted(minutes))
-    .filter(
-      to => sittings.all(it => (it.details.seated.minute - to.minute).abs() >= plan.meal_minutes())
-    )
-    .map(to => Change.seat(party.id, seated, to))
+  times = shifts.filter_map(minutes => seated.shifted(minutes))
+  prove every to: Seating {
+    times.has(to) == ((to.minute - seated.minute).abs() is 15 | 30)
+  }
+
+  free = times.filter(
+    to => sittings.all(it => (it.details.seated.minute - to.minute).abs() >= plan.meal_minutes())
+  )
+  prove every to in times {
+    free.has(to) == ideas_spec.is_table_free(party, to.minute, plan)
+  }
+
+  free.map(to => Change.seat(party.id, seated, to))
 }
 
 fn best(plan: Plan, before: [Standing], changes: [Change]) -> Idea? {
+  proved require commission.are_standings_of(before, plan)
   claim if result is some(idea) {
     any change in changes { idea == weigh(plan, before, change) }
   }
@@ -113,10 +149,32 @@ fn best(plan: Plan, before: [Standing], changes: [Change]) -> Idea? {
 }
 
 fn weigh(plan: Plan, before: [Standing], change: Change) -> Idea {
+  proved require commission.are_standings_of(before, plan)
+  claim result.change == change
+  claim if plan.has_distinct_ids() and trial_spec.fits(change, plan) { result.is_true_of(plan) }
+
   tried = trial.applied(plan, [change])
   var idea = Idea { change, fewer: 0, rescued: 0 }
-  for was in before {
-    if change is :serve(_, from, to) and was.piece.id != from and was.piece.id != to { continue }
+  for done, was in before {
+    invariant if plan.has_distinct_ids() and trial_spec.fits(change, plan) {
+      idea.fewer
+          == plan.pieces[..done].sum(it => to_make(plan, it))
+            - plan.pieces[..done].sum(it => to_make(tried, it))
+        and idea.rescued
+          == plan.pieces[..done].sum(it => out_of_reach(plan, it))
+            - plan.pieces[..done].sum(it => out_of_reach(tried, it))
+    }
+
+    if change is :serve(_, from, to) and was.piece.id != from and was.piece.id != to {
+      proof {
+        if plan.has_distinct_ids() and trial_spec.fits(change, plan) {
+          others_are_unaffected(change, plan, was.piece.id)
+        }
+      }
+
+      continue
+    }
+
     now = commission.standing_of(tried, was.piece)
     idea.fewer += was.commission() - now.commission()
     idea.rescued += was.out_of_reach() - now.out_of_reach()

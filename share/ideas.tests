@@ -6,10 +6,48 @@ import ./model { CourseDetails, PartyDetails, Piece, PieceDetails, Portion }
 
 fn figures(plan: Plan) -> Totals { commission.totals(commission.standings(plan)) }
 
-// The changes that are looked at, in a list for each course and each party.
+const hollow: List<Shape> = [:bowl, :deep_bowl, :cup]
+
+// The changes that are looked at, in a list for each course and each party. This goes by NOTES.md
+// and not by the search's own lists, so that it notices a change that's left off those.
 fn looked_at(plan: Plan) -> List<List<Change>> {
-  plan.courses.map(course => reuses(plan, course))
-    + plan.parties.map(party => staggers(plan, party))
+  plan.courses.map(course => other_pieces(plan, course))
+    + plan.parties.map(party => other_times(plan, party))
+}
+
+fn other_pieces(plan: Plan, course: Course) -> List<Change> {
+  var changes = List<Change>()
+  for current in plan.pieces {
+    if current.id != course.details.piece_id { continue }
+    for other in plan.pieces {
+      is_same_kind = hollow.has(other.details.shape) == hollow.has(current.details.shape)
+      if other != current and is_same_kind { changes.push(:serve(course.id, current.id, other.id)) }
+    }
+  }
+
+  changes
+}
+
+fn other_times(plan: Plan, party: Party) -> List<Change> {
+  meal = plan.courses.sum(course => course.details.pause + course.details.eating)
+  var changes = List<Change>()
+  for shift in [15, -15, 30, -30] {
+    start = party.details.seated.minute + shift
+    if not 5 * 60 <= start < 29 * 60 { continue }
+    is_taken = plan.parties.any(other => {
+      sits = other.details.seated.minute
+      other != party
+        and other.details.name == party.details.name
+        and sits < start + meal
+        and start < sits + meal
+    })
+
+    if not is_taken {
+      changes.push(:seat(party.id, party.details.seated, clock.at(0, start)))
+    }
+  }
+
+  changes
 }
 
 // This is `find` with no shortcuts: it tries every change, and counts every piece afresh.
@@ -50,6 +88,22 @@ test "no idea puts a hollow piece's course on a flat one, or seats two parties a
     "Move Window from 17:30 to 17:15",
     "Move Window from 17:30 to 17:00",
   ]
+}
+
+test "no table is moved into another day" {
+  plan = Plan {
+    parties: [demand.party("First", clock.at(5, 15), 2), demand.party("Last", clock.at(28, 44), 2)],
+  }
+
+  expect plan.parties.flat_map(party => staggers(plan, party)).map(change => change.describe(plan))
+    == [
+      "Move First from 05:15 to 05:30",
+      "Move First from 05:15 to 05:00",
+      "Move First from 05:15 to 05:45",
+      "Move Last from 04:44 to 04:59",
+      "Move Last from 04:44 to 04:29",
+      "Move Last from 04:44 to 04:14",
+    ]
 }
 
 expect find(Plan {}).is_empty()
@@ -107,6 +161,12 @@ fn drawn_plan(seed: u64) -> Plan {
   }
 
   plan
+}
+
+test "the search lists every change that has to be looked at, and no other" (seed: u64) {
+  plan = drawn_plan(seed)
+  for course in plan.courses { expect reuses(plan, course) == other_pieces(plan, course) }
+  for party in plan.parties { expect staggers(plan, party) == other_times(plan, party) }
 }
 
 test "each idea is the best for its course or party, and none is missed" (seed: u64) {

@@ -1,6 +1,7 @@
 // The plan that the three of them make together. The server saves its parts, and both the server
 // and the page work out their figures from it. A form shows the message that follows each `where`.
 import ./clock { Seating }
+import ./demand_spec
 
 pub table Part | owner: Str            | subject: Str {
   menu         | "chef"                | "the menu"
@@ -47,6 +48,8 @@ pub fn Plan.can_be_charted(self) -> Bool { @serves_on_a_piece() and not @parties
 
 // From when a party sits down until its last course is cleared.
 pub fn Plan.meal_minutes(self) -> Int {
+  claim result == demand_spec.time_for(@courses)
+
   @courses.sum(course => course.details.pause + course.details.eating)
 }
 

@@ -1,0 +1,54 @@
+// The rules of What if, in the words of NOTES.md and with no shortcuts. Only proofs use this, so
+// it's never built.
+import ./commission_spec { total_out_of_reach, total_to_make }
+import ./demand_spec { time_for }
+import ./model { Party, Plan, Shape }
+import ./trial { Change }
+import ./trial_spec { plan_after }
+
+// Serving a course on another piece of the same kind, or moving a table by 15 or 30 minutes, though
+// not onto another of its sittings.
+pub spec fn is_looked_at(change: Change, plan: Plan) -> Bool {
+  trial_spec.fits(change, plan) and match change {
+    :serve(_, from, to) => from != to and any current in plan.pieces {
+      current.id == from and any other in plan.pieces {
+        other.id == to and is_flat(other.details.shape) == is_flat(current.details.shape)
+      }
+    }
+    :seat(id, from, to) => ((to.minute - from.minute).abs() is 15 | 30)
+      and any party in plan.parties { party.id == id and is_table_free(party, to.minute, plan) }
+    :wash(_, _) => false
+  }
+}
+
+spec fn is_flat(shape: Shape) -> Bool { shape is :plate | :deep_plate | :stand }
+
+pub spec fn is_table_free(party: Party, from: Int, plan: Plan) -> Bool {
+  meal = time_for(plan.courses)
+  every other in plan.parties {
+    if other.id != party.id and other.details.name == party.details.name {
+      from + meal <= other.details.seated.minute or other.details.seated.minute + meal <= from
+    }
+  }
+}
+
+// How many fewer there would be to make, over all the pieces.
+pub spec fn fewer_by(change: Change, plan: Plan) -> Int {
+  total_to_make(plan) - total_to_make(plan_after([change], plan))
+}
+
+// How many fewer there would be that can't be made.
+pub spec fn rescued_by(change: Change, plan: Plan) -> Int {
+  total_out_of_reach(plan) - total_out_of_reach(plan_after([change], plan))
+}
+
+pub spec fn is_worth_trying(change: Change, plan: Plan) -> Bool {
+  rescued_by(change, plan) > 0 or (fewer_by(change, plan) > 0 and rescued_by(change, plan) >= 0)
+}
+
+// The best change leaves the fewest that can't be made, and then the smallest commission.
+pub spec fn is_as_good(one: Change, other: Change, plan: Plan) -> Bool {
+  rescued_by(one, plan) > rescued_by(other, plan)
+    or (rescued_by(one, plan) == rescued_by(other, plan)
+      and fewer_by(one, plan) >= fewer_by(other, plan))
+}
