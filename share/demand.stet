@@ -19,6 +19,26 @@ pub fn Use.busy_at(self, minute: Int) -> Int {
   if @plated <= minute < @washed { @count } else { 0 }
 }
 
+// It names the party and the course that hold those pieces, and says when they're at the table.
+pub spec fn Use.is_true_of(self, plan: Plan, piece_id: Str) -> Bool {
+  party = plan.parties.get(@party) else return false
+  course = plan.courses.get(@course)?.details else return false
+  @served
+      == party.details.seated.minute + demand_spec.time_for(plan.courses[..@course]) + course.pause
+    and @cleared == @served + course.eating
+    and every minute: Int {
+      @busy_at(minute) == demand_spec.busy_in_course(plan, party, @course, piece_id, minute)
+    }
+}
+
+// There's a use for each course that this party has on the piece.
+pub spec fn has_all_for(party: Int, uses: [Use], plan: Plan, piece_id: Str) -> Bool {
+  every index, course in plan.courses {
+    course.details.piece_id != piece_id
+      or any use in uses { use.party == party and use.course == index }
+  }
+}
+
 table pieces_for(portion: Portion, guests: Int) -> Int {
   :per_guest | _ => guests
   :per_pair  | _ => (guests + 1) / 2
@@ -30,6 +50,9 @@ pub fn uses_of(plan: Plan, piece_id: Str) -> List<Use> {
   claim every minute: Int {
     result.sum(use => use.busy_at(minute)) == demand_spec.busy(plan, piece_id, minute)
   }
+
+  claim every use in result { use.is_true_of(plan, piece_id) }
+  claim every party in 0..plan.parties.size { has_all_for(party, result, plan, piece_id) }
 
   var uses = List<Use>()
   for party in 0..plan.parties.size { uses.append(uses_by(plan, party, piece_id)) }
@@ -43,6 +66,9 @@ pub fn uses_by(plan: Plan, party: Int, piece_id: Str) -> List<Use> {
     result.sum(use => use.busy_at(minute))
       == demand_spec.busy_for(plan, plan.parties[party], piece_id, minute)
   }
+
+  claim every use in result { use.party == party and use.is_true_of(plan, piece_id) }
+  claim has_all_for(party, result, plan, piece_id)
 
   guests = plan.parties[party].details.guests
   var uses = List<Use>(), cleared: Int = plan.parties[party].details.seated.minute

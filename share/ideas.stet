@@ -3,10 +3,13 @@ part proofs/ideas
 
 import ./clock { Seating }
 import ./commission { Standing }
-import ./commission_spec { out_of_reach, to_make }
+import ./commission_spec { out_of_reach, to_make, total_out_of_reach }
 import ./demand { Use }
 import ./demand_spec { busy, busy_for, busy_in_course, needed, time_for }
-import ./ideas_spec { fewer_by, is_as_good, is_looked_at, is_worth_trying, rescued_by }
+import ./ideas_spec {
+  are_sound, beats, have_own_subjects, is_answered, is_as_good, is_covered, is_exact, is_looked_at,
+  is_worth_trying, rescued_by,
+}
 import ./model { Course, Part, Party, Plan, Shape }
 import ./trial { Change, Subject }
 import ./trial_spec { plan_after }
@@ -14,11 +17,6 @@ import ./trial_spec { plan_after }
 // `fewer` is how many fewer pieces there would be to make, and `rescued` how many fewer would be
 // beyond what the studio can make. A negative number means that many more.
 pub data Idea { change: Change, fewer: Int, rescued: Int }
-
-// Trying it changes both totals by exactly what it says.
-pub spec fn Idea.is_true_of(self, plan: Plan) -> Bool {
-  @fewer == fewer_by(@change, plan) and @rescued == rescued_by(@change, plan)
-}
 
 // Pieces that can't be made would stop the service, so those count first.
 fn Idea.rank(self) -> (Int, Int) { (-@rescued, -@fewer) }
@@ -39,11 +37,49 @@ pub fn Idea.effect(self) -> Text {
 
 // The two best ideas for the chef, and then the two best for the dining room manager.
 pub fn offered(plan: Plan) -> List<Idea> {
+  // Each idea is worth trying, and trying it does exactly what it says.
+  claim if plan.has_distinct_ids() { are_sound(result, plan) }
+
+  // No idea leaves more that can't be made.
+  claim if plan.has_distinct_ids() {
+    every idea in result {
+      total_out_of_reach(plan_after([idea.change], plan)) <= total_out_of_reach(plan)
+    }
+  }
+
+  // If a change that's looked at would leave fewer that can't be made, an idea leaves as few.
+  claim if plan.has_distinct_ids() {
+    every change: Change {
+      if is_looked_at(change, plan) and rescued_by(change, plan) > 0 {
+        any idea in result { rescued_by(idea.change, plan) >= rescued_by(change, plan) }
+      }
+    }
+  }
+
+  // A change that's worth trying is only left out for a better one of its own course or party, or
+  // for two better ones in its part. So there are no ideas only when nothing would help.
+  claim if plan.has_distinct_ids() {
+    every change: Change { is_answered(change, result, plan) }
+  }
+
+  claim every part: Part { result.count(idea => idea.change.part() == part) <= 2 }
+
   found = find(plan)
-  best_for(:menu, found) + best_for(:dining_room, found)
+  (for_chef, for_manager) = (best_for(:menu, found), best_for(:dining_room, found))
+  prove every change: Change {
+    if plan.has_distinct_ids() { is_answered(change, for_chef + for_manager, plan) }
+  } by {
+    two_each_are_enough(change, found, for_chef, for_manager, plan)
+  }
+
+  for_chef + for_manager
 }
 
 fn best_for(part: Part, found: [Idea]) -> List<Idea> {
+  proved require are_in_order(found)
+  claim are_best_for(part, result, found)
+  claim if have_own_subjects(found) { have_own_subjects(result) }
+
   var of_part = found.filter(idea => idea.change.part() == part)
   of_part.truncate(2)
   of_part
@@ -51,16 +87,57 @@ fn best_for(part: Part, found: [Idea]) -> List<Idea> {
 
 // The best change for each course and for each party, with the best of all first.
 fn find(plan: Plan) -> List<Idea> {
+  claim if plan.has_distinct_ids() {
+    are_sound(result, plan) and every change: Change { is_covered(change, result, plan) }
+  }
+
+  claim are_in_order(result)
+
   before = commission.standings(plan)
   crowding = crowding_uses(plan, before)
   var found = List<Idea>()
   for index, course in plan.courses {
-    if not crowding.any(use => use.course == index) { continue }
+    invariant if plan.has_distinct_ids() { are_sound(found, plan) }
+    invariant if plan.has_distinct_ids() {
+      every idea in found {
+        any i in 0..index { idea.change.subject() == :course(plan.courses[i].id) }
+      }
+    }
+
+    invariant if plan.has_distinct_ids() {
+      every i in 0..index { is_settled(:course(plan.courses[i].id), found, plan) }
+    }
+
+    if not crowding.any(use => use.course == index) {
+      proof skipping_is_safe(:course(course.id), crowding, plan)
+      continue
+    }
+
     if best(plan, before, reuses(plan, course)) is some(idea) { found.push(idea) }
   }
 
   for index, party in plan.parties {
-    if not crowding.any(use => use.party == index) { continue }
+    invariant if plan.has_distinct_ids() { are_sound(found, plan) }
+    invariant if plan.has_distinct_ids() {
+      every idea in found {
+        idea.change.subject() is :course(_)
+          or any i in 0..index { idea.change.subject() == :party(plan.parties[i].id) }
+      }
+    }
+
+    invariant if plan.has_distinct_ids() {
+      every course in plan.courses { is_settled(:course(course.id), found, plan) }
+    }
+
+    invariant if plan.has_distinct_ids() {
+      every i in 0..index { is_settled(:party(plan.parties[i].id), found, plan) }
+    }
+
+    if not crowding.any(use => use.party == index) {
+      proof skipping_is_safe(:party(party.id), crowding, plan)
+      continue
+    }
+
     if best(plan, before, staggers(plan, party)) is some(idea) { found.push(idea) }
   }
 
@@ -70,19 +147,34 @@ fn find(plan: Plan) -> List<Idea> {
 // The uses that make up the busiest minute of each piece that's short. Changing any other can't
 // lower either figure, so there's no need to try it.
 fn crowding_uses(plan: Plan, standings: [Standing]) -> List<Use> {
-  standings.filter(it => it.shortfall() > it.piece.agreed).flat_map(standing => {
-    uses = demand.uses_of(plan, standing.piece.id)
-    minute = demand.load_of(uses).peak().minute
-    uses.filter(use => use.busy_at(minute) > 0)
-  })
+  proved require commission.are_standings_of(standings, plan)
+  claim every piece in plan.pieces {
+    to_make(plan, piece) == piece.agreed or has_peak_of(piece.id, result, plan)
+  }
+
+  var crowding = List<Use>()
+  for done, standing in standings {
+    invariant every piece in plan.pieces[..done] {
+      to_make(plan, piece) == piece.agreed or has_peak_of(piece.id, crowding, plan)
+    }
+
+    if standing.shortfall() > standing.piece.agreed {
+      crowding.append(uses_at_peak(plan, standing.piece.id))
+    }
+  }
+
+  crowding
 }
 
-// These are just the changes that have to be looked at for that course or party.
-spec fn are_all_for(subject: Subject, changes: [Change], plan: Plan) -> Bool {
-  (every change in changes { change.subject() == subject and is_looked_at(change, plan) })
-    and every change: Change {
-      if change.subject() == subject and is_looked_at(change, plan) { changes.has(change) }
-    }
+fn uses_at_peak(plan: Plan, piece_id: Str) -> List<Use> {
+  claim has_peak_of(piece_id, result, plan)
+
+  uses = demand.uses_of(plan, piece_id)
+  minute = demand.load_of(uses).peak().minute
+  at_peak = uses.filter(use => use.busy_at(minute) > 0)
+  prove busy(plan, piece_id, minute) == needed(plan, piece_id)
+  prove has_holders(piece_id, minute, at_peak, plan)
+  at_peak
 }
 
 table is_hollow(shape: Shape) -> Bool {
@@ -141,6 +233,16 @@ fn best(plan: Plan, before: [Standing], changes: [Change]) -> Idea? {
     weigh(plan, before, change).rescued <= (result?.rescued else 0)
   }
 
+  // Of those that are worth trying, it's the best.
+  claim if plan.has_distinct_ids() and every change in changes { trial_spec.fits(change, plan) } {
+    (if result is some(idea) { changes.has(idea.change) and is_exact(idea, plan) })
+      and every change in changes {
+        if is_worth_trying(change, plan) {
+          result is some(idea) and is_as_good(idea.change, change, plan)
+        }
+      }
+  }
+
   // An idea never leaves more that can't be made, and it lowers one of the two figures.
   claim if result is some(idea) { idea.rescued >= 0 and (idea.rescued > 0 or idea.fewer > 0) }
 
@@ -151,7 +253,7 @@ fn best(plan: Plan, before: [Standing], changes: [Change]) -> Idea? {
 fn weigh(plan: Plan, before: [Standing], change: Change) -> Idea {
   proved require commission.are_standings_of(before, plan)
   claim result.change == change
-  claim if plan.has_distinct_ids() and trial_spec.fits(change, plan) { result.is_true_of(plan) }
+  claim if plan.has_distinct_ids() and trial_spec.fits(change, plan) { is_exact(result, plan) }
 
   tried = trial.applied(plan, [change])
   var idea = Idea { change, fewer: 0, rescued: 0 }

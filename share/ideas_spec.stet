@@ -2,6 +2,7 @@
 // it's never built.
 import ./commission_spec { total_out_of_reach, total_to_make }
 import ./demand_spec { time_for }
+import ./ideas { Idea }
 import ./model { Party, Plan, Shape }
 import ./trial { Change }
 import ./trial_spec { plan_after }
@@ -51,4 +52,43 @@ pub spec fn is_as_good(one: Change, other: Change, plan: Plan) -> Bool {
   rescued_by(one, plan) > rescued_by(other, plan)
     or (rescued_by(one, plan) == rescued_by(other, plan)
       and fewer_by(one, plan) >= fewer_by(other, plan))
+}
+
+// Trying it changes both totals by exactly what it says.
+pub spec fn is_exact(idea: Idea, plan: Plan) -> Bool {
+  idea.fewer == fewer_by(idea.change, plan) and idea.rescued == rescued_by(idea.change, plan)
+}
+
+// Each is a change that's looked at and worth trying, says just what it would do, and is the only
+// one for its course or party.
+pub spec fn are_sound(ideas: [Idea], plan: Plan) -> Bool {
+  (every idea in ideas {
+    is_looked_at(idea.change, plan) and is_worth_trying(idea.change, plan) and is_exact(idea, plan)
+  }) and have_own_subjects(ideas)
+}
+
+pub spec fn have_own_subjects(ideas: [Idea]) -> Bool {
+  every j in 0..ideas.size {
+    every i in 0..j { ideas[i].change.subject() != ideas[j].change.subject() }
+  }
+}
+
+// If the change ought to be found, there's an idea for its course or party that's at least as good.
+pub spec fn is_covered(change: Change, ideas: [Idea], plan: Plan) -> Bool {
+  not (is_looked_at(change, plan) and is_worth_trying(change, plan)) or any idea in ideas {
+    idea.change.subject() == change.subject() and beats(idea, change, plan)
+  }
+}
+
+// It's covered, or else its part has two ideas that are at least as good.
+pub spec fn is_answered(change: Change, ideas: [Idea], plan: Plan) -> Bool {
+  is_covered(change, ideas, plan) or any j in 0..ideas.size {
+    any i in 0..j {
+      beats(ideas[i], change, plan) and beats(ideas[j], change, plan)
+    }
+  }
+}
+
+pub spec fn beats(idea: Idea, change: Change, plan: Plan) -> Bool {
+  idea.change.part() == change.part() and is_as_good(idea.change, change, plan)
 }
