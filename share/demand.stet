@@ -95,7 +95,12 @@ pub fn uses_by(plan: Plan, party: Int, piece_id: Str) -> List<Use> {
 // How many are busy in each minute, beginning with `first`. None are busy before or after.
 pub data Load { first: Int, counts: List<Int> }
 
+// This is `at` for proofs to add up, since it can't overflow.
+pub spec fn Load.height(self, minute: Int) -> Int { @counts.get(minute - @first) else 0 }
+
 pub fn Load.at(self, minute: Int) -> Int {
+  claim result == @height(minute)
+
   if @first <= minute < @end() { @counts[minute - @first] } else { 0 }
 }
 

@@ -55,10 +55,30 @@ pub fn Plan.meal_minutes(self) -> Int {
 
 // Whether an earlier party of the same name is still eating when this one sits down.
 pub fn Plan.is_table_taken(self, party: Party) -> Bool {
+  claim result == any other in @parties {
+    other.id != party.id
+      and other.details.name == party.details.name
+      and @is_seated(other, party.details.seated.minute)
+  }
+
   @parties.any(other => {
     gap = party.details.seated.minute - other.details.seated.minute
     other.id != party.id and other.details.name == party.details.name and 0 <= gap < @meal_minutes()
   })
+}
+
+pub spec fn Plan.is_seated(self, party: Party, minute: Int) -> Bool {
+  party.details.seated.minute
+    <= minute
+    < party.details.seated.minute + demand_spec.time_for(@courses)
+}
+
+// If two parties would ever sit at one table in the same minute, at least one of them is marked.
+pub proof fn no_overlap_is_missed(plan: Plan, one: Party, other: Party, minute: Int) {
+  require plan.parties.has(one) and plan.parties.has(other)
+  require one.id != other.id and one.details.name == other.details.name
+  require plan.is_seated(one, minute) and plan.is_seated(other, minute)
+  claim plan.is_table_taken(one) or plan.is_table_taken(other)
 }
 
 pub type Name = Text

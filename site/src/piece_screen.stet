@@ -16,6 +16,7 @@ import ./layout { Heading, Shell }
 import ./parts { Pot }
 import ./plot
 import ./shelf { PieceFigures, Shelf, ShelfKey, Verdict }
+import ./stages { Stage }
 
 view PieceScreen(id: Text) at "/pieces/{id}" in Shell {
   live me = await Server.account.me()
@@ -58,33 +59,14 @@ fn served_with(plan: Plan, piece: Piece) -> Text {
   if dishes.is_empty() { "Not on the menu." } else { "For {dishes.join(", ")}." }
 }
 
-table Stage | label: Str     | color: Literal {
-  at_table  | "At the table" | "#3f7590"
-  plating   | "Being plated" | "#dc9b3a"
-  washing   | "Being washed" | "#a9cbd6"
-}
-
-// Narrows a use to the part of it that's spent in one stage.
-fn during(use: Use, stage: Stage) -> Use {
-  (from, until) = match stage {
-    :plating => (use.plated, use.served)
-    :at_table => (use.served, use.cleared)
-    :washing => (use.cleared, use.washed)
-  }
-
-  Use { ..use, plated: from, served: from, cleared: until, washed: until }
-}
-
 view Whereabouts(plan: Plan, piece: Piece) {
   var chosen: Int? = none
   live uses = demand.uses_of(plan, piece.id)
   live load = demand.load_of(@uses)
   live frame = plot.frame_for([@load], max(@load.peak().count, charts.supply(piece)))
   live minute = (@chosen else @load.peak().minute).clamp(@frame.first, @frame.end - 1)
-  live layers = Stage.all.map(stage => Layer {
-    load: demand.load_of(@uses.map(use => during(use, stage))),
-    color: stage.color,
-  })
+  live layers =
+    Stage.all.map(stage => Layer { load: stages.load_in(stage, @uses), color: stage.color })
 
   <div class="card with-readout">
     <div>
@@ -123,7 +105,7 @@ Holder is fields.Fields
 
 fn holders(plan: Plan, uses: [Use], minute: Int) -> List<Holder> {
   uses.filter_map(use => {
-    stage = try Stage.all.first_where(it => during(use, it).busy_at(minute) > 0)
+    stage = try stages.stage_of(use, minute)
     Holder {
       id: "{use.party} {use.course}",
       party: plan.parties[use.party].label(),

@@ -7,6 +7,14 @@ pub data Frame { first: Int, end: Int, top: Int, step: Int }
 
 // Fits the loads, on whole half hours, and leaves room above `highest` for a label.
 pub fn frame_for(loads: [Load], highest: Int) -> Frame {
+  // Nothing is cut off.
+  claim every load in loads {
+    load.counts.is_empty()
+      or (result.first <= load.first and load.first + load.counts.size <= result.end)
+  }
+
+  claim result.top > highest
+
   in_use = loads.filter(load => not load.counts.is_empty())
   first = in_use.map(load => load.first).min() else (18 * 60)
   end = in_use.map(load => load.end()).max() else (22 * 60)
@@ -63,9 +71,19 @@ pub fn outline(load: Load) -> Text {
 
 // Gives each load with all those before it added on, so the last is their total.
 pub fn stacked(loads: [Load]) -> List<Load> {
+  claim result.size == loads.size
+  claim every index, layer in result { is_total_of(loads[..index + 1], layer) }
+
   Frame { first, end, .. } = frame_for(loads, 0)
   var layers = List<Load>(), counts = List.filled(end - first, 0)
-  for load in loads {
+  for done, load in loads {
+    invariant counts.size == end - first and layers.size == done
+    invariant every i in 0..counts.size {
+      counts[i] == loads[..done].sum(it => it.height(first + i))
+    }
+
+    invariant every index, layer in layers { is_total_of(loads[..index + 1], layer) }
+
     for index, count in load.counts { counts[load.first + index - first] += count }
     layers.push(Load { first, counts })
   }
@@ -73,7 +91,15 @@ pub fn stacked(loads: [Load]) -> List<Load> {
   layers
 }
 
-pub fn total(loads: [Load]) -> Load { stacked(loads).last() else Load { first: 0, counts: [] } }
+pub fn total(loads: [Load]) -> Load {
+  claim is_total_of(loads, result)
+
+  stacked(loads).last() else Load { first: 0, counts: [] }
+}
+
+pub spec fn is_total_of(loads: [Load], sum: Load) -> Bool {
+  every minute: Int { sum.height(minute) == loads.sum(load => load.height(minute)) }
+}
 
 expect outline(Load { first: 10, counts: [2, 2, 5, 0, 1] }) == "M10 0H10V-2H12V-5H13V0H14V-1H15V0"
 
