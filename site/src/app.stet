@@ -15,6 +15,13 @@ import ./pieces_screen
 import ./reset_screens
 import ./what_if_screen
 import ./welcome { Welcome }
+import ./suggestion_list
+import ../../src/suggestions
+import ../../src/trials
+
+// A change that's tried or suggested is only saved by the buttons that apply and accept it.
+claim never uses trials.apply except [what_if_screen.ApplyButton]
+claim never uses suggestions.accept except [suggestion_list.AcceptButton]
 
 // This takes a screen's place if there's no such address, or if a query that the screen awaits is
 // refused.
