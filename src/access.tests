@@ -3,7 +3,7 @@ import server/access_test { Customer }
 import server/scenarios { anonymous }
 import server/two_worlds
 import ../share/clock
-import ../share/model { CourseDetails, PartyDetails, PieceDetails }
+import ../share/model { CourseDetails, Party, PartyDetails, PieceDetails }
 import ./account { joined, signed_in }
 import ./agreements
 import ./dining_room
@@ -12,7 +12,7 @@ import ./menu
 import ./people { invited }
 import ./studio
 import ./suggestions
-import ./team { Team }
+import ./team { new_team, Team }
 import ./trials
 
 // This finds each export by itself, and fails if a role can use one that isn't for it. Everyone
@@ -23,17 +23,19 @@ test "each route refuses the roles that it isn't for" with scenarios {
 }
 
 // This plays a scene twice, changing only an address, and fails if any route then sends an outsider
-// something different.
+// something different. A viewer is refused before most mutations read anything, so the outsiders
+// include one of each role, who use their own routes.
 test "only an admin can tell what someone's email address is" with scenarios {
   set_time_limit(5m)
   two_worlds.run(play, worlds => {
-    (admin, (bo, _)) = (signed_in("admin"), invited("bo"))
+    (admin, (bo, _), team) = (signed_in("admin"), invited("bo"), new_team())
     _ = worlds.secretly_either(
       owner: admin,
-      outsiders: [bo, anonymous()],
+      outsiders: [bo, anonymous(), copy team.chef, copy team.manager, copy team.ceramicist],
       () => admin.post_call(Server.people.invite("Ann", "ann@example.com", :viewer)),
       () => admin.post_call(Server.people.invite("Ann", "amy@example.com", :viewer)),
     )
+    use_each_route(team, "Ann")
   })
 }
 
@@ -82,11 +84,21 @@ fn use_each_route(team: Team, name: Str) {
   window = PartyDetails { name: "Window", seated: clock.at(18, 0) }
   party_id = team.manager.send(Server.dining_room.add_party(window))
   _ = team.manager.send(Server.dining_room.change_party(party_id, Edit.of(window, window)))
-  team.manager.send(Server.trials.apply([:seat(party_id, window.seated, clock.at(19, 0))]))
+  washing = team.plan().washing
+  team.manager.send(Server.trials.apply([
+    :seat(party_id, window.seated, clock.at(19, 0)),
+    :wash(washing, washing + 1),
+  ]))
+  cup_id = team.add_piece(PieceDetails { name: "Cup {name}", existing: 4, can_make: 90 })
+  team.chef.send(Server.trials.apply([:serve(second, piece_id, cup_id)]))
+  bar = Party { id: team.manager.send(Server.dining_room.add_party(window)), details: window }
+  team.manager.send(Server.dining_room.remove_party(Seen.of(bar)))
   team.chef.send(Server.suggestions.suggest([:seat(party_id, clock.at(19, 0), window.seated)], ""))
 
   bowl = team.standing("Bowl {name}").piece.details
   _ = team.ceramicist.send(Server.studio.change_piece(piece_id, Edit.of(bowl, bowl)))
+  _ = team.add_piece(PieceDetails { name: "Jug {name}", existing: 0, can_make: 0 })
+  team.ceramicist.send(Server.studio.remove_piece(Seen.of(team.standing("Jug {name}").piece)))
   team.agree("Bowl {name}", 20)
   team.ceramicist.send(Server.agreements.deliver(Seen.of(team.newest_agreement()), 1))
   team.ceramicist.send(Server.agreements.withdraw(Seen.of(team.newest_agreement())))
