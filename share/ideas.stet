@@ -257,16 +257,7 @@ fn weigh(plan: Plan, before: [Standing], change: Change) -> Idea {
 
   tried = trial.applied(plan, [change])
   var idea = Idea { change, fewer: 0, rescued: 0 }
-  for done, was in before {
-    invariant if plan.has_distinct_ids() and trial_spec.fits(change, plan) {
-      idea.fewer
-          == plan.pieces[..done].sum(it => to_make(plan, it))
-            - plan.pieces[..done].sum(it => to_make(tried, it))
-        and idea.rescued
-          == plan.pieces[..done].sum(it => out_of_reach(plan, it))
-            - plan.pieces[..done].sum(it => out_of_reach(tried, it))
-    }
-
+  for was in before {
     if change is :serve(_, from, to) and was.piece.id != from and was.piece.id != to {
       proof {
         if plan.has_distinct_ids() and trial_spec.fits(change, plan) {

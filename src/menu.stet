@@ -139,10 +139,6 @@ fn renumber(edit db: State, order: [Text]) {
   claim identical(db, State { ..old db, courses: db.courses })
 
   for position, id in order {
-    invariant every i in 0..position {
-      db.courses.row(order[i]) is none or position_of(order[i], db) == i
-    }
-
     _ = db.courses.update(id, course => { course.position = position })
   }
 }

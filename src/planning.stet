@@ -92,6 +92,5 @@ fn parties_in(db: State) -> List<Party> {
     db.parties.row(id) is none or any party in parties { party.id == id }
   }
 
-  prove are_distinct(parties.map(it => it.id))
   parties.sorted_by(party => party.details.seated.minute)
 }

@@ -31,6 +31,10 @@ pub fn SavedAgreement.outstanding(self) -> Int {
   if @is_withdrawn { 0 } else { @terms.quantity - @delivered }
 }
 
+pub fn SavedAgreement.delivered_of(self, piece_id: Str) -> Int {
+  if @terms.piece_id == piece_id { @delivered } else { 0 }
+}
+
 pub data SavedParty { details: PartyDetails }
 
 pub data SavedCourse { details: CourseDetails, position: Int }

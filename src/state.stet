@@ -92,12 +92,7 @@ pub State is saved_state.Stored {
       (some(was), some(now)) = (previous, current) else return true
       if now.delivered == was.delivered { return true }
       piece_id = now.terms.piece_id
-      arrived = agreements.total_change(before.agreements, it => if it.terms.piece_id == piece_id {
-        it.delivered
-      } else {
-        0
-      })
-
+      arrived = agreements.total_change(before.agreements, it => it.delivered_of(piece_id))
       (some(earlier), some(later)) =
         (before.pieces.get(piece_id), pieces.get(piece_id)) else return false
       later.details.existing - earlier.details.existing == arrived

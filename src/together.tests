@@ -6,7 +6,6 @@ import server/scenarios { kill, start }
 import ../share/commission
 import ../share/ideas
 import ../share/model { Plan }
-import ../share/trial
 import ./agreements
 import ./dining_room
 import ./history
