@@ -25,6 +25,15 @@ const max_waiting_each = 10
 
 // Gives the oldest first.
 export query waiting(user: User, db: State) -> List<Suggestion> {
+  // What a person is shown under an id is what accepting that id would save.
+  claim succeeds and every shown in result {
+    db.suggestions.row(shown.id) is some(sent)
+      and sent.changes == shown.changes
+      and sent.part == shown.part
+  }
+
+  claim succeeds and result.size == db.suggestions.size()
+
   db.suggestions.all().map(row => {
     SavedSuggestion { part, changes, note, author_id, sent_at } = row.value()
     author = account.name_of(db, author_id)
