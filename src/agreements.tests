@@ -2,7 +2,7 @@ import calls { Edit }
 import tasks
 import test_tabs { BrowserTab, css }
 import server/scenarios { becomes_true, kill, start, wait }
-import ../share/model { CourseDetails }
+import ../share/model { CourseDetails, PieceDetails }
 import ./main { play }
 import ./menu
 import ./people { invited }
@@ -57,6 +57,19 @@ test "a delivery moves pieces to the shelf, and a withdrawal frees the rest" {
       and (ended.quantity, ended.delivered, ended.withdrawn) == (5, 2, 3)
     expect team.ceramicist.send(Server.agreements.deliver(Seen.of(ended), 1)) fails e
       and e.message == "Nothing is left of that agreement."
+  })
+}
+
+test "a delivery that the shelf can't count is refused, and nothing of it is saved" {
+  play(() => {
+    team = team_with_plan()
+    _ = team.add_piece(PieceDetails { name: "Jug", existing: 9_998, can_make: 2 })
+    team.agree("Jug", 2)
+    seen = Seen.of(team.newest_agreement())
+    expect team.ceramicist.send(Server.agreements.deliver(seen, 2)) fails e
+      and e.message == "No more than 9,999 of a piece can exist."
+    team.ceramicist.send(Server.agreements.deliver(seen, 1))
+    expect team.standing("Jug").piece.details.existing == 9_999
   })
 }
 
@@ -160,6 +173,17 @@ test "the ceramicist agrees, delivers some and withdraws the rest" with test_tab
     tab.click("Withdraw")
     expect tab.is_visible("2 delivered, 3 withdrawn")
       and table_row(tab, "Bowl") == ["9", "6", "3", "0", "3", "0"]
+  })
+}
+
+test "the ceramicist agrees from a piece's own screen" with test_tabs {
+  play(() => {
+    team = team_with_plan()
+    tab = team.ceramicist.open_tab("/pieces/{team.standing("Cup").piece.id}")
+    tab.click("Agree to make Cup")
+    tab.click("Agree")
+    expect tab.texts(css(".terms")) == ["5 × Cup"]
+    expect team.plan().pieces.map(piece => Int(piece.agreed)) == [0, 0, 5]
   })
 }
 

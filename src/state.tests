@@ -166,6 +166,21 @@ test "a delivery moves just that many from what can be made to what exists" {
   }
 }
 
+test "a delivery can't go onto another piece's shelf, or vanish with its own" {
+  expect roles_allowed(db => {
+    force_agreement(edit db, "first", 6, delivered: 2)
+    db.pieces.put("bowl", SavedPiece {
+      details: PieceDetails { name: "Bowl", existing: 12, can_make: 18 },
+    })
+  }).is_empty()
+
+  expect roles_allowed(db => {
+    force_agreement(edit db, "first", 6, delivered: 6)
+    force_agreement(edit db, "begun", 5, delivered: 5)
+    db.pieces.remove("cup")
+  }).is_empty()
+}
+
 test "two deliveries in one change both reach the shelf" {
   shelved = each(1, 2)
   is_saved = is_allowed(:ceramicist, db => {

@@ -1,6 +1,7 @@
 import calls { Edit }
 import test_tabs { BrowserTab, css }
 import server/scenarios { becomes_true }
+import ../share/model { CourseDetails }
 import ./dining_room
 import ./main { play }
 import ./team { team_with_plan }
@@ -81,6 +82,20 @@ test "staggering a table lowers the commission, and only the manager is offered 
     expect score(tab) == ["12 → 8", "1", "0"]
     tab.click("Start over")
     expect score(tab) == ["12", "1", "0"]
+  })
+}
+
+// The coffee is plated as the berries are cleared, so each party needs two cups a guest. The
+// Corner's ten, from 19:40, are the most, since the Window's are all clean by 19:30.
+test "a course that has no piece can be tried on one, and applied" with test_tabs {
+  play(() => {
+    team = team_with_plan()
+    team.add_course(CourseDetails { name: "Coffee", pause: 0, plating: 0, eating: 5 })
+    tab = team.chef.open_tab("/what-if")
+    tab.type("Piece for Coffee", "Cup")
+    expect score(tab) == ["12 → 17", "1", "0"]
+    tab.click("Apply to the plan")
+    expect score(tab) == ["17", "1", "0"] and team.standing("Cup").needed == 10
   })
 }
 
