@@ -83,6 +83,10 @@ pub fn totals_of(plan: Plan) -> Totals {
 }
 
 pub fn totals(all: [Standing]) -> Totals {
+  claim result.agreed == all.sum(it => it.piece.agreed)
+  claim result.commission
+    == all.sum(it => max(it.needed - it.piece.details.existing, it.piece.agreed))
+
   // Each piece of the commission is counted once, and it's never below what's agreed.
   claim result.agreed + result.to_agree + result.out_of_reach == result.commission
   claim result.to_agree >= 0 and result.out_of_reach >= 0

@@ -130,7 +130,14 @@ export mutation deliver(edit db: State, edit tx: Tx, seen: Seen<Agreement>, coun
       and (old db).pieces.row(asked.piece_id) is some(it)
       and it.details.existing + count <= 9_999)
 
-  // `State.rules` ties this to the shelf.
+  claim if succeeds {
+    (old db).pieces.row(asked.piece_id)?.details is some(was)
+      and db.pieces.row(asked.piece_id)?.details is some(now)
+      and now.existing == was.existing + count
+      and now.can_make == was.can_make - count
+      and (now.name, now.shape, now.glaze, now.note) == (was.name, was.shape, was.glaze, was.note)
+  }
+
   claim if succeeds {
     db.agreements.row(asked.id) is some(it)
       and it.delivered == asked.delivered + count

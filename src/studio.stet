@@ -18,7 +18,8 @@ export mutation add_piece(edit db: State, edit tx: Tx, details: PieceDetails) ->
   }
 
   claim if succeeds {
-    (old db).pieces.size() < 40
+    access.may_edit(old tx, :studio)
+      and (old db).pieces.size() < 40
       and (old db).pieces.row(result) is none
       and is_free(details.name, result, old db)
       and sets_piece(db, old db, result, SavedPiece { details, agreed: 0 })
