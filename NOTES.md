@@ -28,6 +28,9 @@ Anyone who is signed in may try changes, and suggest them to the person whose pa
 11. If one of the changes that What if looks at would leave fewer that can't be made, an idea that does so is offered.
 12. No idea leaves more that can't be made.
 13. Trying an idea changes the commission, and how many can't be made, by exactly what it said.
+14. No delivery or withdrawal is undone, and every delivery reaches the shelf.
+15. Every change to the plan is in the history, with the commission as it left it.
+16. Applying or accepting changes saves exactly what was tried or suggested.
 
 ## Other rules that a user would notice
 - A piece that's washed at 19:30 can be plated again at 19:30.

@@ -18,24 +18,46 @@ It's written in Stet. Its tests and `stet run --watch` need Node 22.15 or later.
 Sign in as that admin, and invite the three of them at /people. Each gets a link by mail, which `stet run` prints if it has no mail settings. An admin edits none of the plan, but gives out the roles, and can demote or disable another admin. A made-up restaurant at /example needs no account and no settings.
 
 ## What's proved, and what's only tested
-Proved for every mutation, and checked again at each save:
+The proofs are about calls that don't panic, as one would if a number overflowed. They take Stet's word for its store, and for who is signed in.
+
+**Proved for every mutation, even one that's added later, and checked again at each save:**
 - Only the chef changes the menu, only the manager the tables and the washing time, and only the ceramicist the pieces and the agreements.
 - No agreement is ever removed, or has its quantity changed. A piece's agreed number is the sum of what's outstanding in its agreements.
+- An agreement starts with nothing delivered. What's been delivered never falls, and a withdrawn agreement never changes again.
+- A delivery adds just that many to how many exist, and takes as many from how many can be made. The ceramicist may still recount a piece afterward.
 - No course is served on a piece that has been removed.
 - Agreements, suggestions and history are made in the caller's own name. Suggestions and history are never edited.
+- Every change to the plan adds an event to the history. That the event has the commission as that change left it is proved too, but isn't checked at each save.
 
-Proved for any plan, unless a number overflows:
-- The number needed of a piece is exactly the most that are busy in any one minute, from plating until washed. share/demand_spec.stet says what "busy" means.
-- A piece's commission, with those that exist, covers every minute. It's never below what's agreed, and never above both that and the shortfall.
-- Trying a change leaves the pieces and their agreed numbers as they were.
-- Of the changes that are weighed for a course or a table, the one that's picked leaves no more that can't be made, and lowers either that or the commission. If any of them would leave fewer that can't be made, one that leaves the fewest is picked. This goes by the figures that weighing gives, which are only tested.
+Those are about changes. Of rows that another release saved, a new one only checks the agreed numbers and that each course's piece exists.
 
-Checked at each save: the ceramicist is never down for more than they can make.
+**Proved for each of today's calls that edit the plan or a suggestion:**
+- It's accepted if it's valid and comes from the right person, and refused otherwise. That covers the limits on a plan's size, a piece's name that's taken, and agreeing to, delivering or removing something that has changed since it was seen. A form's save is proved to pass Stet's own test that nothing has changed, which is only tested here. So is working out whether a date has passed in Denmark.
+- It saves what was asked for, and changes nothing else of the plan.
+- Applying changes, or accepting a suggestion, does to the saved plan just what trying them does. Making, declining or taking back a suggestion changes none of it.
+- The plan that's read back has each saved piece, course and party once and nothing else, with the courses and the parties in order.
 
-Only tested: reading the plan from the store, the totals over all pieces, what a delivery adds to the shelf, the rest of the ideas (which changes are weighed, picking the smallest commission, which ideas are shown, and their words), everything that the page draws, the refusals of a screen that's out of date, lost replies and crashes, and that only people who are signed in see the plan and only admins see email addresses. No table is private, since everyone who is invited may see every row.
+**Proved for any plan.** The files in share/ that end in `_spec` say what the words mean. The lines about changes and ideas are for a plan whose ids are distinct, as a saved or a tried one's are proved to be.
+- The number needed of a piece is exactly the most that are busy in any one minute, from plating until washed.
+- A piece's commission is its shortfall, or what's agreed if that's more. The totals for the commission, what's agreed and what can't be made are the sums over all pieces, and what's still to agree is the rest. If the total says that all can be made, no piece would run out.
+- Trying a change alters just its course's piece, its table's time or the washing time, on top of whatever is being tried already.
+- Each idea is one of the changes that NOTES.md says are looked at, is worth trying, and has exactly the figures that trying it gives. None leaves more that can't be made.
+- If a change that's looked at would leave fewer that can't be made, an idea leaves at least as few. A change that's worth trying is only left out for one as good of its own course or party, or for two as good in its part.
+- A party is marked just when it sits down while another of that name is at the table, so no overlap goes unmarked.
+- Each layer of a stacked chart is the sum of the loads up to it, and a piece that's busy is at just one stage: being plated, at the table or being washed.
+
+**Checked by the compiler:** the page only applies changes from its Apply button, and only accepts a suggestion from Accept.
+
+**Checked at each save, and not proved for every mutation:** the ceramicist is never down for more than they can make, and only an admin sets someone else's name.
+
+**Only tested:**
+- Everything that the page draws and sends, including which figures it hands to the proved functions, and the charts' outlines.
+- All wording, of ideas, refusals and the history. The commission that an event says there was before it, the list of agreements with their dates, and which of two equally good ideas comes first.
+- Accounts, lost replies, crashes, and people who save at the same time.
+- That only people who are signed in see the plan, and that only admins can tell someone's email address. No table is private, since everyone who is invited may see every row.
 
 ## The code
-- share/ has the plan's types and all its arithmetic, which both the server and the page use. Start at model.stet, demand.stet and commission.stet.
+- share/ has the plan's types and all its arithmetic, which both the server and the page use. Start at model.stet, demand.stet and commission.stet. Its lemmas are in share/proofs/, and proofs/found/ has the proofs that took a long search.
 - src/ is the server. state.stet has the rules, access.stet says who may do what, and team.tests has the small plan that most tests use.
 - site/ is the page, which starts in site/src/app.stet.
 
