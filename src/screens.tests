@@ -1,10 +1,35 @@
 // What has to be true of every screen, whoever is looking at it.
 import test_tabs { css }
-import server/scenarios
+import server/scenarios { TestClient }
+import ../share/clock
+import ../share/model { PartyDetails }
+import ./account { signed_in }
 import ./main { play }
-import ./team { team_with_plan }
+import ./suggestions
+import ./team { Team, team_with_plan }
 
 with scenarios, test_tabs
+
+// The small plan, with an agreement, a waiting suggestion and a table that's turned too soon.
+fn busy_team() -> Team {
+  team = team_with_plan()
+  team.agree("Bowl", 2)
+  team.ceramicist.send(Server.suggestions.suggest([team.berries_on("Bowl")], ""))
+  team.add_party(PartyDetails { name: "Bar", seated: clock.at(20, 0) })
+  team
+}
+
+fn anyone_in(team: Team) -> TestClient {
+  each(team.chef, team.manager, team.ceramicist, signed_in("admin"))
+}
+
+fn addresses(team: Team) -> List<Text> {
+  [
+    "/", "/menu", "/tables", "/pieces", "/pieces/{team.plan().pieces[0].id}", "/what-if",
+    "/commission", "/history", "/people", "/account", "/example", "/example?showing=what_if",
+    "/forgot-password", "/reset",
+  ]
+}
 
 test "each link in the main menu opens its screen, and is then marked" {
   play(() => {
@@ -15,6 +40,18 @@ test "each link in the main menu opens its screen, and is then marked" {
     ] {
       tab.click(css("nav a", text: label))
       expect tab.texts(css("h1")) == [title] and tab.texts(css("nav [aria-current]")) == [label]
+    }
+  })
+}
+
+test "every link on every screen has an address" {
+  set_time_limit(2m)
+  play(() => {
+    team = busy_team()
+    tab = anyone_in(team).open_tab("/")
+    for address in addresses(team) {
+      tab.visit(address)
+      expect (address, tab.texts(css("a:not([href])"))) == (address, [])
     }
   })
 }
