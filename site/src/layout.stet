@@ -40,12 +40,12 @@ pub view Shell(children: view()) in Layout {
     <header>
       <a class="brand" href="/"><Icon name={icons.soup}/>"Enough Bowls"</a>
       <nav aria-label="Main">
-        <NavLink section="" icon={icons.chart_area} label="Evening"/>
-        <NavLink section="menu" icon={icons.chef_hat} label="Menu"/>
-        <NavLink section="tables" icon={icons.utensils} label="Tables"/>
-        <NavLink section="pieces" icon={icons.amphora} label="Pieces"/>
-        <NavLink section="what-if" icon={icons.shuffle} label="What if" waiting={@for_me}/>
-        <NavLink section="commission" icon={icons.handshake} label="Commission"/>
+        <NavLink to="/" icon={icons.chart_area} label="Evening"/>
+        <NavLink to="/menu" icon={icons.chef_hat} label="Menu"/>
+        <NavLink to="/tables" icon={icons.utensils} label="Tables"/>
+        <NavLink to="/pieces" icon={icons.amphora} label="Pieces"/>
+        <NavLink to="/what-if" icon={icons.shuffle} label="What if" waiting={@for_me}/>
+        <NavLink to="/commission" icon={icons.handshake} label="Commission"/>
       </nav>
       <div class="row account">
         <a class="me" href="/account" aria-label="Your account">
@@ -71,10 +71,10 @@ pub view Shell(children: view()) in Layout {
   </div>
 }
 
-view NavLink(section: Str, icon: icons.Drawing, label: Str, waiting: Int = 0) {
-  live is_current = (router.segments().first() else "") == section
+view NavLink(to: Href, icon: icons.Drawing, label: Str, waiting: Int = 0) {
+  live is_current = "{to}" == "/{router.segments().first() else ""}"
 
-  <a href="/{section}" aria-current={if @is_current { "page" }}>
+  <a href={to} aria-current={if @is_current { "page" }}>
     <Icon name={icon}/>
     {label}
     if waiting > 0 {
