@@ -90,6 +90,12 @@ test "no idea puts a hollow piece's course on a flat one, or seats two parties a
   ]
 }
 
+test "no table is moved onto a sitting of its own whose name was typed differently" {
+  var plan = example.plan()
+  plan.parties[9].details.name = each("window", "Window ")
+  expect not staggers(plan, plan.parties[0]).any(it => it.describe(plan).ends_with("to 18:00"))
+}
+
 test "no table is moved into another day" {
   plan = Plan {
     parties: [demand.party("First", clock.at(5, 15), 2), demand.party("Last", clock.at(28, 44), 2)],

@@ -95,3 +95,13 @@ test "each meal is drawn course by course, and a table that's turned too soon is
     expect tab.count(css(".taken")) == 1 and tab.has_text(css("tr:has(.taken)"), "19:39")
   })
 }
+
+// A phone's keyboard adds a space after a word that it has completed.
+test "a table is the same table in another case, or with a space after its name" with test_tabs {
+  play(() => {
+    team = team_with_plan()
+    team.add_party(PartyDetails { name: each("window", "Window "), seated: clock.at(19, 9) })
+    tab = team.manager.open_tab("/tables")
+    expect tab.count(css(".taken")) == 1 and tab.has_text(css("tr:has(.taken)"), "19:09")
+  })
+}
