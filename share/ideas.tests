@@ -37,7 +37,7 @@ fn other_times(plan: Plan, party: Party) -> List<Change> {
     is_taken = plan.parties.any(other => {
       sits = other.details.seated.minute
       other != party
-        and other.details.name == party.details.name
+        and other.details.name.trim().lower_ascii() == party.details.name.trim().lower_ascii()
         and sits < start + meal
         and start < sits + meal
     })
@@ -127,6 +127,8 @@ test wording {
 
 // ## Any small restaurant
 
+const spellings: List<Text> = ["Table", "TABLE", " Table"]
+
 // The numbers are small, so that pieces often run out and tables often overlap.
 fn drawn_plan(seed: u64) -> Plan {
   var dice = random.new(seed)
@@ -159,7 +161,7 @@ fn drawn_plan(seed: u64) -> Plan {
     plan.parties.push(Party {
       id: "Party {n}",
       details: PartyDetails {
-        name: "Table {dice.below(6)}",
+        name: "{spellings[dice.below(3)]} {dice.below(6)}",
         seated: clock.at(18, 15 * dice.below(6)),
         guests: 1 + dice.below(8),
       },

@@ -3,7 +3,7 @@
 import ./commission_spec { total_out_of_reach, total_to_make }
 import ./demand_spec { time_for }
 import ./ideas { Idea }
-import ./model { Party, Plan, Shape }
+import ./model { are_at_one_table, Party, Plan, Shape }
 import ./trial { Change }
 import ./trial_spec { plan_after }
 
@@ -27,7 +27,7 @@ spec fn is_flat(shape: Shape) -> Bool { shape is :plate | :deep_plate | :stand }
 pub spec fn is_table_free(party: Party, from: Int, plan: Plan) -> Bool {
   meal = time_for(plan.courses)
   every other in plan.parties {
-    if other.id != party.id and other.details.name == party.details.name {
+    if are_at_one_table(other, party) {
       from + meal <= other.details.seated.minute or other.details.seated.minute + meal <= from
     }
   }

@@ -1,5 +1,6 @@
 // The plan that the three of them make together. The server saves its parts, and both the server
 // and the page work out their figures from it. A form shows the message that follows each `where`.
+import unicode
 import ./clock { Seating }
 import ./demand_spec
 
@@ -56,15 +57,18 @@ pub fn Plan.meal_minutes(self) -> Int {
 // Whether an earlier party of the same name is still eating when this one sits down.
 pub fn Plan.is_table_taken(self, party: Party) -> Bool {
   claim result == any other in @parties {
-    other.id != party.id
-      and other.details.name == party.details.name
-      and @is_seated(other, party.details.seated.minute)
+    are_at_one_table(other, party) and @is_seated(other, party.details.seated.minute)
   }
 
   @parties.any(other => {
     gap = party.details.seated.minute - other.details.seated.minute
     other.id != party.id and other.details.name == party.details.name and 0 <= gap < @meal_minutes()
   })
+}
+
+// They're two parties, and their names differ at most in case or in the spaces at either end.
+pub spec fn are_at_one_table(one: Party, other: Party) -> Bool {
+  one.id != other.id and unicode.name_key(one.details.name) == unicode.name_key(other.details.name)
 }
 
 pub spec fn Plan.is_seated(self, party: Party, minute: Int) -> Bool {
@@ -76,7 +80,7 @@ pub spec fn Plan.is_seated(self, party: Party, minute: Int) -> Bool {
 // If two parties would ever sit at one table in the same minute, at least one of them is marked.
 pub proof fn no_overlap_is_missed(plan: Plan, one: Party, other: Party, minute: Int) {
   require plan.parties.has(one) and plan.parties.has(other)
-  require one.id != other.id and one.details.name == other.details.name
+  require are_at_one_table(one, other)
   require plan.is_seated(one, minute) and plan.is_seated(other, minute)
   claim plan.is_table_taken(one) or plan.is_table_taken(other)
 }
