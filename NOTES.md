@@ -47,7 +47,7 @@ Anyone who is signed in may try changes, and suggest them to the person whose pa
 - The ceramicist may withdraw what's undelivered of an agreement, since a firing can fail. The quantity that was agreed stays on record.
 - An agreement's date can't be one that has passed in Denmark. It's overdue from the day after.
 - No two pieces share a name, whatever its case. A piece can't be removed while any are agreed and undelivered.
-- Two parties with the same name are sittings at one table. If they overlap, that's marked but allowed.
+- Two parties with the same name, whatever its case and the spaces at its ends, are sittings at one table. If they overlap, that's marked but allowed.
 - What if looks at serving a course on another piece of the same kind, hollow or flat, and at moving a table by 15 or 30 minutes, though not onto another of its sittings.
 - A change is worth trying if it leaves fewer that can't be made, whatever it does to the commission, or if it lowers the commission and leaves no more that can't be made.
 - The best change leaves the fewest that can't be made, and then the smallest commission. Each course or party has at most one idea, and the best two are shown for each part.

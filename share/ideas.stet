@@ -206,7 +206,7 @@ fn staggers(plan: Plan, party: Party) -> List<Change> {
   }
 
   seated = party.details.seated
-  sittings = plan.parties.filter(it => it.id != party.id and it.details.name == party.details.name)
+  sittings = plan.other_sittings(party)
   times = shifts.filter_map(minutes => seated.shifted(minutes))
   prove every to: Seating {
     times.has(to) == ((to.minute - seated.minute).abs() is 15 | 30)

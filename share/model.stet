@@ -60,10 +60,19 @@ pub fn Plan.is_table_taken(self, party: Party) -> Bool {
     are_at_one_table(other, party) and @is_seated(other, party.details.seated.minute)
   }
 
-  @parties.any(other => {
+  @other_sittings(party).any(other => {
     gap = party.details.seated.minute - other.details.seated.minute
-    other.id != party.id and other.details.name == party.details.name and 0 <= gap < @meal_minutes()
+    0 <= gap < @meal_minutes()
   })
+}
+
+// The other parties that sit at this one's table.
+pub fn Plan.other_sittings(self, party: Party) -> List<Party> {
+  claim every other in result { @parties.has(other) and are_at_one_table(other, party) }
+  claim every other in @parties { result.has(other) or not are_at_one_table(other, party) }
+
+  name = unicode.name_key(party.details.name)
+  @parties.filter(other => other.id != party.id and unicode.name_key(other.details.name) == name)
 }
 
 // They're two parties, and their names differ at most in case or in the spaces at either end.
