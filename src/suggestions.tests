@@ -114,3 +114,23 @@ test "only its author is offered Take back" with test_tabs {
     expect team.chef.send(Server.suggestions.waiting()).is_empty()
   })
 }
+
+test "a suggestion that was previewed and accepted isn't tried again when the table moves back"
+    with test_tabs {
+  play(() => {
+    team = team_with_plan()
+    team.ceramicist.send(Server.suggestions.suggest([team.corner_at(18, 45)], ""))
+    tab = team.manager.open_tab("/what-if")
+    tab.click("Preview: Move Corner from 18:30 to 18:45")
+    tab.click("Accept: Move Corner from 18:30 to 18:45")
+    tab.click("Tables")
+    tab.click("Edit Corner at 18:45")
+    tab.type("Time", "18:30")
+    tab.click("Save")
+
+    tab.click("What if")
+    tab.type("Washing time", "10")
+    tab.click("Apply to the plan")
+    expect team.plan().parties[1].label() == "Corner at 18:30" and team.plan().washing == 10
+  })
+}
