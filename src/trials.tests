@@ -4,6 +4,7 @@ import server/scenarios { becomes_true }
 import ../share/model { CourseDetails }
 import ./dining_room
 import ./main { play }
+import ./suggestions
 import ./team { team_with_plan }
 
 with scenarios
@@ -107,6 +108,39 @@ test "a tried change drops out when someone else changes the same thing" with te
     tab.type("Piece for Berries", "Plate")
     team.manager.send(Server.trials.apply([team.corner_at(19, 0)]))
     expect becomes_true(15s, () => tab.texts(css(".trying li")) == ["Serve Berries on Plate"])
+  })
+}
+
+fn reversed(change: Change) -> Change {
+  match change {
+    :serve(id, from, to) => :serve(id, to, from else panic("it had a piece"))
+    :seat(id, from, to) => :seat(id, to, from)
+    :wash(from, to) => :wash(to, from)
+  }
+}
+
+type SavedBy = apply | accept | another_tab
+
+test "however a tried change drops out, it stays out when the plan goes back" with test_tabs {
+  set_time_limit(2m)
+  play(() => {
+    team = team_with_plan()
+    change: Change = each(team.berries_on("Bowl"), team.corner_at(18, 45), :wash(15, 10))
+    owner = if change.part() == :menu { team.chef } else { team.manager }
+    team.ceramicist.send(Server.suggestions.suggest([change], ""))
+    (tab, wording) = (owner.open_tab("/what-if"), change.describe(team.plan()))
+    tab.click("Preview: {wording}")
+    expect tab.texts(css(".trying li")) == [wording]
+    match each(SavedBy.apply, :accept, :another_tab) {
+      :apply => tab.click("Apply to the plan")
+      :accept => tab.click("Accept: {wording}")
+      :another_tab => owner.send(Server.trials.apply([change]))
+    }
+
+    expect becomes_true(15s, () => tab.count(css(".trying li")) == 0)
+    owner.send(Server.trials.apply([reversed(change)]))
+    expect becomes_true(15s, () => score(tab)[0].starts_with("12"))
+    expect score(tab) == ["12", "1", "0"] and tab.count(css(".trying li")) == 0
   })
 }
 
