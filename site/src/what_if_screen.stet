@@ -17,6 +17,13 @@ view WhatIfScreen() at "/what-if" in Shell {
   live plan = await Server.planning.current()
   live waiting = await Server.suggestions.waiting()
 
+  // Otherwise a change that has dropped out would come back if the plan did.
+  task forget_overtaken {
+    restart on @plan
+
+    @trying = @trying.filter(change => change.fits(@plan))
+  }
+
   <title>"What if"</title>
   <Heading
     title="What if"
