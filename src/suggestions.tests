@@ -134,3 +134,21 @@ test "a suggestion that was previewed and accepted isn't tried again when the ta
     expect team.plan().parties[1].label() == "Corner at 18:30" and team.plan().washing == 10
   })
 }
+
+test "Preview asks before it drops changes that are only being tried" with test_tabs {
+  play(() => {
+    team = team_with_plan()
+    team.ceramicist.send(Server.suggestions.suggest([team.corner_at(18, 45)], ""))
+    team.ceramicist.send(Server.suggestions.suggest([:wash(15, 10)], ""))
+    tab = team.manager.open_tab("/what-if")
+    tab.click("Later: Bar at 19:30")
+    tab.click("Preview: Move Corner from 18:30 to 18:45")
+    expect tab.texts(css(".trying li")) == ["Move Bar from 19:30 to 19:35"]
+    tab.click("Drop them and preview")
+    expect tab.texts(css(".trying li")) == ["Move Corner from 18:30 to 18:45"]
+
+    // That one is still waiting, so nothing is lost by going on to the next.
+    tab.click("Preview: Wash in 10 minutes, not 15")
+    expect tab.texts(css(".trying li")) == ["Wash in 10 minutes, not 15"]
+  })
+}
