@@ -152,3 +152,31 @@ test "Preview asks before it drops changes that are only being tried" with test_
     expect tab.texts(css(".trying li")) == ["Wash in 10 minutes, not 15"]
   })
 }
+
+test "what's being tried outlasts anything that's done with a suggestion, and a look elsewhere"
+    with test_tabs {
+  set_time_limit(2m)
+  play(() => {
+    team = team_with_plan()
+    team.ceramicist.send(Server.suggestions.suggest([:wash(15, 10)], ""))
+    team.manager.send(Server.suggestions.suggest([team.berries_on("Plate")], ""))
+    tab = team.manager.open_tab("/what-if")
+    tab.type("Piece for Cod", "Bowl")
+    tab.click("Later: Bar at 19:30")
+    tab.click(
+      each(
+        "Preview: Wash in 10 minutes, not 15",
+        "Preview: Serve Berries on Plate",
+        "Accept: Wash in 10 minutes, not 15",
+        "Decline: Wash in 10 minutes, not 15",
+        "Take back: Serve Berries on Plate",
+        "Suggest to the chef",
+        "Tables",
+      )
+    )
+
+    tab.press("escape")
+    tab.click(css("nav a[href='/what-if']"))
+    expect tab.texts(css(".trying li")) == ["Serve Cod on Bowl", "Move Bar from 19:30 to 19:35"]
+  })
+}
