@@ -1,4 +1,5 @@
 // Anyone can try changes here. They apply those to their own part, and suggest the rest.
+import widgets/dialog
 import widgets/toasts
 import ../../share/trial { Change }
 import ../../src/account
@@ -19,9 +20,24 @@ view WhatIfScreen() at "/what-if" in Shell {
 
   // Otherwise a change that has dropped out would come back if the plan did.
   task forget_overtaken {
-    restart on @plan
+    restart on @plan, @trying
 
     @trying = @trying.filter(change => change.fits(@plan))
+  }
+
+  // A suggestion is tried by itself, so that the figures are those on its card.
+  action preview(changes: List<Change>) {
+    skip if running
+
+    loses_nothing = @trying.all(change => @waiting.any(it => it.changes.has(change)))
+    if loses_nothing or await dialog.confirm(
+      "Drop the changes that you're trying?",
+      detail: "A suggestion is previewed by itself.",
+      accept: "Drop them and preview",
+      is_destructive: true,
+    ) {
+      @trying = changes
+    }
   }
 
   <title>"What if"</title>
@@ -30,7 +46,7 @@ view WhatIfScreen() at "/what-if" in Shell {
     subtitle="Reuse a bowl or stagger a table, and watch the commission. Trying changes nothing."
   />
   if not @waiting.is_empty() {
-    <SuggestionList waiting={@waiting} plan={@plan} my_part={@me.part} on.try={@trying = value}/>
+    <SuggestionList waiting={@waiting} plan={@plan} my_part={@me.part} on.try={preview(value)}/>
   }
   if @plan.can_be_charted() {
     <Workbench saved={@plan} changes={edit @trying}>
