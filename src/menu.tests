@@ -1,5 +1,5 @@
 import test_tabs { css }
-import server/scenarios { becomes_true }
+import server/scenarios { becomes_true, wait }
 import ./main { play }
 import ./team { Team, new_team, team_with_plan }
 
@@ -48,6 +48,23 @@ test "the chef moves a course, and the manager's screen follows" with test_tabs 
     team.chef.send(Server.menu.move_course(team.plan().courses[0].id, none))
     team.add_course(CourseDetails { name: "Coffee" })
     expect dishes(team) == ["Broth", "Cod", "Berries", "Coffee"]
+  })
+}
+
+test "a move that arrives late doesn't undo one that was made meanwhile" with test_tabs {
+  play(() => {
+    team = team_with_plan()
+    tab = team.chef.open_tab("/menu")
+    tab.set_network(:late_request(5s))
+    tab.focus("Move Berries")
+    for key in ["space", "up", "space"] { tab.press(key) }
+
+    [broth, _, berries] = team.plan().courses else never
+    team.chef.send(Server.menu.move_course(berries.id, broth.id))
+    wait(15s)
+    expect dishes(team) == ["Berries", "Broth", "Cod"]
+    expect tab.has_text(css("body"), "The menu has changed. Try again.")
+    expect becomes_true(15s, () => tab.texts(css(".course h2")) == dishes(team))
   })
 }
 
