@@ -30,12 +30,13 @@ view WhatIfScreen() at "/what-if" in Shell {
     skip if running
 
     loses_nothing = @trying.all(change => @waiting.any(it => it.changes.has(change)))
-    if loses_nothing or await dialog.confirm(
-      "Drop the changes that you're trying?",
-      detail: "A suggestion is previewed by itself.",
-      accept: "Drop them and preview",
-      is_destructive: true,
-    ) {
+    if loses_nothing
+        or await dialog.confirm(
+          "Drop the changes that you're trying?",
+          detail: "A suggestion is previewed by itself.",
+          accept: "Drop them and preview",
+          is_destructive: true,
+        ) {
       @trying = changes
     }
   }
