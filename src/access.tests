@@ -79,7 +79,7 @@ fn use_each_route(team: Team, name: Str) {
   (first, second) =
     (team.chef.send(Server.menu.add_course(soup)), team.chef.send(Server.menu.add_course(soup)))
   _ = team.chef.send(Server.menu.change_course(first, Edit.of(soup, soup)))
-  team.chef.send(Server.menu.move_course(second, first))
+  team.move_course(second, first)
 
   window = PartyDetails { name: "Window", seated: clock.at(18, 0) }
   party_id = team.manager.send(Server.dining_room.add_party(window))

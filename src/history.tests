@@ -54,7 +54,7 @@ test "each kind of edit is recorded, but not a form that's saved as it was" {
     _ = team.chef.send(Server.menu.change_course(broth.id, Edit.of(broth.details, broth.details)))
     expect newest(team) == "Added Bar at 19:30, for 2"
 
-    team.chef.send(Server.menu.move_course(broth.id, none))
+    team.move_course(broth.id, none)
     expect newest(team) == "Made Broth course 3"
     unplated = CourseDetails { ..broth.details, piece_id: none }
     _ = team.chef.send(Server.menu.change_course(broth.id, Edit.of(broth.details, unplated)))

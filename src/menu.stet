@@ -77,11 +77,19 @@ export mutation change_course(
   details
 }
 
-// Puts a course just before another, or else last.
-export mutation move_course(edit db: State, edit tx: Tx, id: Text, before_id: Text?) {
+// Puts a course just before another, or else last. `seen` has the courses' ids, in the order that
+// the chef was looking at.
+export mutation move_course(
+  edit db: State,
+  edit tx: Tx,
+  seen: Seen<List<Text>>,
+  id: Text,
+  before_id: Text?,
+) {
   spec courses = (old db).courses
   claim succeeds
     == (access.may_edit(old tx, :menu)
+      and seen.value == planning.courses_in(old db).map(course => course.id)
       and courses.row(id) is not none
       and (if before_id is some(next) { next != id and courses.row(next) is not none }))
 

@@ -45,7 +45,7 @@ test "the chef moves a course, and the manager's screen follows" with test_tabs 
     expect becomes_true(15s, () => floor.texts(css(".course h2")) == ["Berries", "Broth", "Cod"])
     expect floor.count(css("main button")) == 0
 
-    team.chef.send(Server.menu.move_course(team.plan().courses[0].id, none))
+    team.move_course(team.plan().courses[0].id, none)
     team.add_course(CourseDetails { name: "Coffee" })
     expect dishes(team) == ["Broth", "Cod", "Berries", "Coffee"]
   })
@@ -60,7 +60,7 @@ test "a move that arrives late doesn't undo one that was made meanwhile" with te
     for key in ["space", "up", "space"] { tab.press(key) }
 
     [broth, _, berries] = team.plan().courses else never
-    team.chef.send(Server.menu.move_course(berries.id, broth.id))
+    team.move_course(berries.id, broth.id)
     wait(15s)
     expect dishes(team) == ["Berries", "Broth", "Cod"]
     expect tab.has_text(css("body"), "The menu has changed. Try again.")
@@ -82,7 +82,7 @@ test "a screen that's behind can't overwrite, remove or move beside a course tha
       and e.code == "changed_elsewhere"
 
     team.chef.send(Server.menu.remove_course(Seen.of(cod)))
-    expect team.chef.send(Server.menu.move_course(broth.id, cod.id)) fails e
+    expect team.move_course(broth.id, cod.id) fails e
       and e.message == "The menu has changed. Try again."
     expect dishes(team) == ["Broth", "Berries"]
   })

@@ -10,7 +10,6 @@ import ./agreements
 import ./dining_room
 import ./history
 import ./main { play }
-import ./menu
 import ./studio
 import ./suggestions
 import ./team { Team, team_with_plan }
@@ -65,7 +64,7 @@ test "the history and the agreements add up, whatever order things are done in" 
           team.ceramicist.send(Server.agreements.withdraw(Seen.of(open[pick % open.size])))
           withdrawn += open[pick % open.size].outstanding
         }
-        :move_to_end(pick) => team.chef.send(Server.menu.move_course(plan.courses[pick].id, none))
+        :move_to_end(pick) => team.move_course(plan.courses[pick].id, none)
         :set_washing(tens) =>
           _ = team.manager.send(Server.dining_room.set_washing(Edit.of(plan.washing, 10 * tens)))
         :apply_idea(pick) => take_up_idea(team, plan, pick, is_suggested: false)

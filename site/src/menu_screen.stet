@@ -54,11 +54,17 @@ view SortableCourses(plan: Plan, on.change: Text) {
   // A course stays where it was dropped while its move is on the way to the server.
   live courses = {
     var order = copy plan.courses
-    for move in Server.menu.move_course.pending {
-      order = moved(order, move.args.id, move.args.before_id)
+    for sent in Server.menu.move_course.pending {
+      order = moved(order, sent.args.id, sent.args.before_id)
     }
 
     order
+  }
+
+  fn move(id: Text, before_id: Text?) {
+    // allow(unchecked-edit): the chef drops a course into the list that they're watching.
+    seen = calls.Seen.of(@courses.map(course => course.id))
+    Server.menu.move_course(seen, id, before_id)
   }
 
   <Sortable
@@ -68,7 +74,7 @@ view SortableCourses(plan: Plan, on.change: Text) {
     name={course => course.details.name}
     label="Courses"
     by_handle_only={true}
-    on.move={Server.menu.move_course(value.id, value.before)}
+    on.move={move(value.id, value.before)}
   >
     view row(course) {
       <CourseRow course={course} plan={plan}>
