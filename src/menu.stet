@@ -122,9 +122,10 @@ export mutation move_course(
 
   access.check_may_edit(tx, :menu)
   name = find_course(db, id).details.name
+  check_order(db, seen)
   var order = other_courses(db, id)
   place = match before_id {
-    some(next) => order.find(next) else fail calls.invalid("The menu has changed. Try again.")
+    some(next) => order.find(next) else fail calls.invalid(menu_has_changed)
     none => order.size
   }
 
@@ -132,6 +133,12 @@ export mutation move_course(
   prove keeps_order(order, id, db)
   renumber(edit db, order)
   history.record(edit db, edit tx, "Made {name} course {place + 1}")
+}
+
+const menu_has_changed = "The menu has changed. Try again."
+
+fn check_order(db: State, seen: Seen<List<Text>>) {
+  seen.check_unchanged(planning.courses_in(db).map(course => course.id), message: menu_has_changed)
 }
 
 fn renumber(edit db: State, order: [Text]) {

@@ -68,6 +68,23 @@ test "a move that arrives late doesn't undo one that was made meanwhile" with te
   })
 }
 
+test "moves that are made before the earlier ones have been saved are all kept" with test_tabs {
+  play(() => {
+    team = team_with_plan()
+    tab = team.chef.open_tab("/menu")
+    tab.set_network(each(:late_request(5s), :lost_reply(1)))
+    for dish in ["Berries", "Berries", "Cod"] {
+      tab.focus("Move {dish}")
+      for key in ["space", "up", "space"] { tab.press(key) }
+    }
+
+    wait(30s)
+    expect dishes(team) == ["Berries", "Cod", "Broth"]
+      and tab.texts(css(".course h2")) == dishes(team)
+    expect not tab.has_text(css("body"), "The menu has changed.")
+  })
+}
+
 test "a screen that's behind can't overwrite, remove or move beside a course that has changed" {
   play(() => {
     team = team_with_plan()
