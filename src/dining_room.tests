@@ -105,3 +105,15 @@ test "a table is the same table in another case, or with a space after its name"
     expect tab.count(css(".taken")) == 1 and tab.has_text(css("tr:has(.taken)"), "19:09")
   })
 }
+
+test "a keyboard can find out what the mark beside a table means" with test_tabs {
+  play(() => {
+    team = team_with_plan()
+    team.add_party(PartyDetails { name: "Window", seated: clock.at(19, 0) })
+    tab = team.chef.open_tab("/what-if")
+    tab.focus("Earlier: Window at 19:00")
+    tab.press("shift+tab")
+    wait(1s)
+    expect tab.texts(role(:tooltip)) == ["The earlier party is still at this table."]
+  })
+}
