@@ -44,7 +44,7 @@ test "each link in the main menu opens its screen, and is then marked" {
   })
 }
 
-test "every link on every screen has an address" {
+test "on every screen, each link has an address and a keyboard can reach each tooltip" {
   set_time_limit(2m)
   play(() => {
     team = busy_team()
@@ -52,6 +52,7 @@ test "every link on every screen has an address" {
     for address in addresses(team) {
       tab.visit(address)
       expect (address, tab.texts(css("a:not([href])"))) == (address, [])
+      expect (address, tab.count(css("[data-tip]:not(a, button, [tabindex='0'])"))) == (address, 0)
     }
   })
 }
