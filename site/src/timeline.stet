@@ -20,6 +20,7 @@ pub view TakenWarning(plan: Plan, party: Party) {
     <span
       class="badge warning taken"
       role="img"
+      tabindex="0"
       aria-label="Still in use"
       data-tip="The earlier party is still at this table."
     >
