@@ -84,6 +84,18 @@ test "a suggestion is for one person, isn't made twice, and each author has at m
   })
 }
 
+test "the same changes in another order are the same suggestion, but fewer or more aren't" {
+  play(() => {
+    team = team_with_plan()
+    stagger = team.corner_at(18, 45)
+    team.chef.send(Server.suggestions.suggest([stagger], ""))
+    team.chef.send(Server.suggestions.suggest([stagger, :wash(15, 10)], ""))
+    team.chef.send(Server.suggestions.suggest([:wash(15, 10)], ""))
+    expect team.ceramicist.send(Server.suggestions.suggest([:wash(15, 10), stagger], "")) fails e
+      and e.message.contains("already been suggested")
+  })
+}
+
 test "when a suggestion is accepted and taken back at once, just one of those happens" {
   play(() => {
     simulate(only: [], () => {
