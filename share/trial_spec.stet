@@ -65,6 +65,11 @@ pub spec fn go_together(changes: [Change], plan: Plan) -> Bool {
     })
 }
 
+// Neither list has a change that the other lacks, whatever their order.
+pub spec fn are_the_same(one: [Change], other: [Change]) -> Bool {
+  every change: Change { one.has(change) == other.has(change) }
+}
+
 spec fn alters_something(change: Change) -> Bool {
   match change {
     :serve(_, from, to) => from != to

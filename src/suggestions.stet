@@ -3,6 +3,7 @@ import calls
 import server/backend { Tx, User }
 import ../share/model { Note, Part }
 import ../share/trial { Change }
+import ../share/trial_spec
 import ./access
 import ./account
 import ./history
@@ -68,7 +69,7 @@ export mutation suggest(edit db: State, edit tx: Tx, changes: List<Change>, note
   claim succeeds
     == (trials.can_be_saved(changes, old db)
       and (every change in changes { change.part() == changes[0].part() })
-      and (every other in earlier { other.changes != changes })
+      and (every other in earlier { not trial_spec.are_the_same(other.changes, changes) })
       and earlier.count(other => other.author_id == (old tx).user_id) < 10)
 
   trials.check_changes(db, changes)
