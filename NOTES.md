@@ -56,6 +56,6 @@ Anyone who is signed in may try changes, and suggest them to the person whose pa
 - What if says that nothing would help only when none of the changes that it looks at is worth trying. It adds that only pieces of the same kind were tried.
 - A change that's being tried drops out for good once the saved plan has overtaken it.
 - Preview tries a suggestion by itself. It asks first if that would drop a change that no waiting suggestion has.
-- A suggestion is accepted whole or not at all, and not once something that it would change has changed. Each person may have 10 waiting.
+- A suggestion is accepted whole or not at all, and not once something that it would change has changed. Each person may have 10 waiting, and changes that are already waiting, in any order, can't be suggested again.
 - An account has one role, and so at most one part. A chef who is also the admin needs two accounts.
 - A plan has at most 40 pieces, 30 courses and 80 parties, so that the page can work its figures out as people try things.

@@ -64,6 +64,13 @@ pub fn describe_all(changes: [Change], plan: Plan) -> Text {
   changes.map(change => change.describe(plan)).join(". ")
 }
 
+// The order that changes were tried in makes no difference to them.
+pub fn are_alike(one: [Change], other: [Change]) -> Bool {
+  claim result == trial_spec.are_the_same(one, other)
+
+  one.all(change => other.has(change)) and other.all(change => one.has(change))
+}
+
 // The parties keep their positions, so that a row doesn't jump while its time is being nudged.
 pub fn applied(plan: Plan, changes: [Change]) -> Plan {
   // No change touches what exists, what can be made or what has been agreed.

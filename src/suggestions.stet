@@ -79,7 +79,7 @@ export mutation suggest(edit db: State, edit tx: Tx, changes: List<Change>, note
   }
 
   others = db.suggestions.all().values()
-  if others.any(other => other.changes == changes) {
+  if others.any(other => trial.are_alike(other.changes, changes)) {
     fail calls.invalid("That has already been suggested to the {part.owner}.")
   }
 
