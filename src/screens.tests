@@ -2,7 +2,7 @@
 import test_tabs { css }
 import server/scenarios { TestClient }
 import ../share/clock
-import ../share/model { PartyDetails }
+import ../share/model { CourseDetails, PartyDetails, PieceDetails }
 import ./account { signed_in }
 import ./main { play }
 import ./suggestions
@@ -54,5 +54,25 @@ test "on every screen, each link has an address and a keyboard can reach each to
       expect (address, tab.texts(css("a:not([href])"))) == (address, [])
       expect (address, tab.count(css("[data-tip]:not(a, button, [tabindex='0'])"))) == (address, 0)
     }
+  })
+}
+
+test "every screen fits a phone, even with the longest names" {
+  set_time_limit(2m)
+  play(() => {
+    (team, name, note) = (busy_team(), "W".repeat(60), "W".repeat(300))
+    piece_id = team.add_piece(PieceDetails { name, note, existing: 9_999, can_make: 9_999 })
+    team.add_course(CourseDetails { name, note, piece_id })
+    team.add_party(PartyDetails { name, seated: clock.at(18, 0), guests: 99 })
+    team.agree(name, 9_999)
+    team.ceramicist.send(Server.suggestions.suggest([team.berries_on(name)], note))
+    tab = team.ceramicist.open_tab("/")
+    tab.resize(390, 800)
+    too_wide = (addresses(team) + ["/pieces/{piece_id}"]).filter(address => {
+      tab.visit(address)
+      tab.overflows_horizontally(css("html"))
+    })
+
+    expect too_wide == []
   })
 }
