@@ -27,7 +27,7 @@
 .readout h3 { margin-bottom: 0.5rem; font-size: 1.4rem }
 .readout dl { display: block; margin: 0 }
 .readout dl > div { display: flex; align-items: center; justify-content: space-between; gap: 0.5rem; padding: 0.3rem 0; border-top: 1px solid var(--border) }
-.readout dt { color: inherit }
+.readout dt { color: inherit; overflow-wrap: anywhere }
 .swatch { display: inline-block; width: 0.8rem; height: 0.8rem; margin-right: 0.5rem; border-radius: 3px; vertical-align: -1px }
 .readout dd { margin: 0; font-weight: 600; font-variant-numeric: tabular-nums }
 
