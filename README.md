@@ -32,7 +32,7 @@ The proofs are about calls that don't panic, as one would if a number overflowed
 Those are about changes. Of rows that another release saved, a new one only checks the agreed numbers and that each course's piece exists.
 
 **Proved for each of today's calls that edit the plan or a suggestion:**
-- It's accepted if it's valid and comes from the right person, and refused otherwise. That covers the limits on a plan's size, a piece's name that's taken, and agreeing to, delivering or removing something that has changed since it was seen. A form's save is proved to pass Stet's own test that nothing has changed, which is only tested here. So is working out whether a date has passed in Denmark.
+- It's accepted if it's valid and comes from the right person, and refused otherwise. That covers the limits on a plan's size, a piece's name that's taken, agreeing to, delivering or removing something that has changed since it was seen, and moving a course in a menu whose order has. Apply and Accept only look at what they would change, and not at the figures that were shown. A form's save is proved to pass Stet's own test that nothing has changed, which is only tested here. So is working out whether a date has passed in Denmark.
 - It saves what was asked for, and changes nothing else of the plan.
 - Applying changes, or accepting a suggestion, does to the saved plan just what trying them does. Making, declining or taking back a suggestion changes none of it.
 - The plan that's read back has each saved piece, course and party once and nothing else, with the courses and the parties in order.
@@ -41,9 +41,9 @@ Those are about changes. Of rows that another release saved, a new one only chec
 - The number needed of a piece is exactly the most that are busy in any one minute, from plating until washed.
 - A piece's commission is its shortfall, or what's agreed if that's more. The totals for the commission, what's agreed and what can't be made are the sums over all pieces, and what's still to agree is the rest. If the total says that all can be made, no piece would run out.
 - Trying a change alters just its course's piece, its table's time or the washing time, on top of whatever is being tried already.
-- Each idea is one of the changes that NOTES.md says are looked at, is worth trying, and has exactly the figures that trying it gives. None leaves more that can't be made.
+- Each idea is one of the changes that NOTES.md says are looked at, is worth trying, and has exactly the figures that trying it gives. None leaves more that can't be made, counting all pieces together.
 - If a change that's looked at would leave fewer that can't be made, an idea leaves at least as few. A change that's worth trying is only left out for one as good of its own course or party, or for two as good in its part.
-- A party is marked just when it sits down while another of that name is at the table, so no overlap goes unmarked.
+- A party is marked just when it sits down while another of that name is at the table, so no overlap goes unmarked. Names are compared by Stet's own rule, which ignores case and the spaces at either end.
 - Each layer of a stacked chart is the sum of the loads up to it, and a piece that's busy is at just one stage: being plated, at the table or being washed.
 
 **Checked by the compiler:** the page only applies changes from its Apply button, and only accepts a suggestion from Accept.
@@ -52,6 +52,7 @@ Those are about changes. Of rows that another release saved, a new one only chec
 
 **Only tested:**
 - Everything that the page draws and sends, including which figures it hands to the proved functions, and the charts' outlines.
+- That each link has an address, that a keyboard reaches each tooltip, and that each screen fits a phone. When a change that's being tried is kept, and when it's dropped.
 - All wording, of ideas, refusals and the history. The commission that an event says there was before it, the list of agreements with their dates, and which of two equally good ideas comes first.
 - Accounts, lost replies, crashes, and people who save at the same time.
 - That only people who are signed in see the plan, and that only admins can tell someone's email address. No table is private, since everyone who is invited may see every row.
