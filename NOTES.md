@@ -39,7 +39,7 @@ Anyone who is signed in may try changes, and suggest them to the person whose pa
 ## Other rules that a user would notice
 - A piece that's washed at 19:30 can be plated again at 19:30.
 - The chef says how long a course takes, as part of the menu.
-- A course is only moved if the menu still has the courses, and the order, that the chef saw.
+- A course is only moved if the menu is still as the chef saw it.
 - Every table is served the whole menu at the same pace, counted from when it's seated.
 - The washing time runs from clearing until the piece is ready to plate. It's the same for every piece, however many are waiting.
 - A time before 05:00 belongs to the end of the evening, after midnight.

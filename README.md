@@ -32,7 +32,7 @@ The proofs are about calls that don't panic, as one would if a number overflowed
 Those are about changes. Of rows that another release saved, a new one only checks the agreed numbers and that each course's piece exists.
 
 **Proved for each of today's calls that edit the plan or a suggestion:**
-- It's accepted if it's valid and comes from the right person, and refused otherwise. That covers the limits on a plan's size, a piece's name that's taken, agreeing to, delivering or removing something that has changed since it was seen, and moving a course in a menu whose order has. Apply and Accept only look at what they would change, and not at the figures that were shown. A form's save is proved to pass Stet's own test that nothing has changed, which is only tested here. So is working out whether a date has passed in Denmark.
+- It's accepted if it's valid and comes from the right person, and refused otherwise. That covers the limits on a plan's size, a piece's name that's taken, agreeing to, delivering or removing something that has changed since it was seen, and moving a course in a menu that has. Apply and Accept only look at what they would change, and not at the figures that were shown. A form's save is proved to pass Stet's own test that nothing has changed, which is only tested here. So is working out whether a date has passed in Denmark.
 - It saves what was asked for, and changes nothing else of the plan.
 - Applying changes, or accepting a suggestion, does to the saved plan just what trying them does. Making, declining or taking back a suggestion changes none of it.
 - The plan that's read back has each saved piece, course and party once and nothing else, with the courses and the parties in order.

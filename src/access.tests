@@ -36,6 +36,7 @@ test "only an admin can tell what someone's email address is" with scenarios {
       () => admin.post_call(Server.people.invite("Ann", "amy@example.com", :viewer)),
     )
     use_each_route(team, "Ann")
+    team.move_course(team.plan().courses[1].id, team.plan().courses[0].id)
   })
 }
 
@@ -79,7 +80,6 @@ fn use_each_route(team: Team, name: Str) {
   (first, second) =
     (team.chef.send(Server.menu.add_course(soup)), team.chef.send(Server.menu.add_course(soup)))
   _ = team.chef.send(Server.menu.change_course(first, Edit.of(soup, soup)))
-  team.move_course(second, first)
 
   window = PartyDetails { name: "Window", seated: clock.at(18, 0) }
   party_id = team.manager.send(Server.dining_room.add_party(window))

@@ -9,6 +9,7 @@ import ./rows { SavedCourse }
 import ./state { State }
 
 const max_courses = 30
+const menu_has_changed = "The menu has changed. Try again."
 
 export mutation add_course(edit db: State, edit tx: Tx, details: CourseDetails) -> Text {
   claim succeeds
@@ -77,19 +78,18 @@ export mutation change_course(
   details
 }
 
-// Puts a course just before another, or else last. `seen` has the courses' ids, in the order that
-// the chef was looking at.
+// Puts a course just before another, or else last. `seen` is the menu that the chef was looking at.
 export mutation move_course(
   edit db: State,
   edit tx: Tx,
-  seen: Seen<List<Text>>,
+  seen: Seen<List<Course>>,
   id: Text,
   before_id: Text?,
 ) {
   spec courses = (old db).courses
   claim succeeds
     == (access.may_edit(old tx, :menu)
-      and seen.value == planning.courses_in(old db).map(course => course.id)
+      and seen.value == planning.courses_in(old db)
       and courses.row(id) is not none
       and (if before_id is some(next) { next != id and courses.row(next) is not none }))
 
@@ -122,7 +122,7 @@ export mutation move_course(
 
   access.check_may_edit(tx, :menu)
   name = find_course(db, id).details.name
-  check_order(db, seen)
+  seen.check_unchanged(planning.courses_in(db), message: menu_has_changed)
   var order = other_courses(db, id)
   place = match before_id {
     some(next) => order.find(next) else fail calls.invalid(menu_has_changed)
@@ -133,12 +133,6 @@ export mutation move_course(
   prove keeps_order(order, id, db)
   renumber(edit db, order)
   history.record(edit db, edit tx, "Made {name} course {place + 1}")
-}
-
-const menu_has_changed = "The menu has changed. Try again."
-
-fn check_order(db: State, seen: Seen<List<Text>>) {
-  seen.check_unchanged(planning.courses_in(db).map(course => course.id), message: menu_has_changed)
 }
 
 fn renumber(edit db: State, order: [Text]) {

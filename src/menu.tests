@@ -1,6 +1,8 @@
 import test_tabs { css }
 import server/scenarios { becomes_true, wait }
+import ./account { signed_in }
 import ./main { play }
+import ./people { invited }
 import ./team { Team, new_team, team_with_plan }
 
 with scenarios
@@ -48,6 +50,21 @@ test "the chef moves a course, and the manager's screen follows" with test_tabs 
     team.move_course(team.plan().courses[0].id, none)
     team.add_course(CourseDetails { name: "Coffee" })
     expect dishes(team) == ["Broth", "Cod", "Berries", "Coffee"]
+  })
+}
+
+// access.tests can't send a move of its own, since its two users would each see a different menu.
+test "only the chef moves a course" {
+  play(() => {
+    team = team_with_plan()
+    courses = team.plan().courses
+    moving = Server.menu.move_course(Seen.of(courses), courses[0].id, none)
+    for person in [team.manager, team.ceramicist, invited("bo").0, signed_in("admin")] {
+      expect person.send(moving) fails e and e.kind is :forbidden
+    }
+
+    team.chef.send(moving)
+    expect dishes(team) == ["Cod", "Berries", "Broth"]
   })
 }
 

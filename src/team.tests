@@ -64,10 +64,8 @@ pub fn Team.add_course(self, details: CourseDetails) {
   _ = @chef.send(Server.menu.add_course(details))
 }
 
-pub fn Team.seen_order(self) -> Seen<List<Text>> { Seen.of(@plan().courses.map(it => it.id)) }
-
 pub fn Team.move_course(self, id: Text, before_id: Text?) {
-  @chef.send(Server.menu.move_course(@seen_order(), id, before_id))
+  @chef.send(Server.menu.move_course(Seen.of(@plan().courses), id, before_id))
 }
 
 pub fn Team.add_party(self, details: PartyDetails) {

@@ -63,8 +63,7 @@ view SortableCourses(plan: Plan, on.change: Text) {
 
   fn move(id: Text, before_id: Text?) {
     // allow(unchecked-edit): the chef drops a course into the list that they're watching.
-    seen = calls.Seen.of(@courses.map(course => course.id))
-    Server.menu.move_course(seen, id, before_id)
+    Server.menu.move_course(calls.Seen.of(@courses), id, before_id)
   }
 
   <Sortable
