@@ -56,6 +56,10 @@ fn set_up_users(name: Str) -> Customer {
   (chef, _) = invited("chef-{name}", :chef)
   (manager, _) = invited("manager-{name}", :manager)
   (leaver, leaver_id) = invited("left-{name}", :ceramicist)
+
+  // A leaver may use whatever is shared, which here is everything. So one is listed as refused too.
+  (disabled, disabled_id) = invited("disabled-{name}", :ceramicist)
+  admin.send(Server.people.set_disabled(disabled_id, true))
   use_each_route(Team { chef, manager, ceramicist }, name)
   Customer {
     people: [copy ceramicist, copy chef, copy manager, copy viewer],
@@ -63,6 +67,7 @@ fn set_up_users(name: Str) -> Customer {
     staff_only: ["/_calls/people/*"],
     refused: [
       (signed_out, "/_calls/account/me {shared_queries}"),
+      (disabled, "/_calls/account/me /_calls/suggestions/* {shared_queries} {studio_calls}"),
       (viewer, "{trial_calls} {menu_calls} {room_calls} {studio_calls}"),
       (copy admin, "{trial_calls} {menu_calls} {room_calls} {studio_calls}"),
       (manager, "{menu_calls} {studio_calls}"),
