@@ -72,7 +72,17 @@ pub fn Team.add_party(self, details: PartyDetails) {
   _ = @manager.send(Server.dining_room.add_party(details))
 }
 
+pub fn Team.set_washing(self, minutes: Int) {
+  _ = @manager.send(Server.dining_room.set_washing(Edit.of(@plan().washing, minutes)))
+}
+
 pub fn Team.plan(self) -> Plan { @manager.send(Server.planning.current()) }
+
+// The saved plan's commission, and how many can't be made.
+pub fn Team.figures(self) -> (Int, Int) {
+  totals = commission.totals_of(@plan())
+  (totals.commission, totals.out_of_reach)
+}
 
 pub fn Team.standing(self, piece_name: Str) -> Standing {
   commission.standings(@plan()).first_where(it => it.piece.details.name == piece_name)
