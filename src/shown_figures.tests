@@ -1,5 +1,5 @@
 // Apply and Accept change the commission, and how many can't be made, just as the person was shown.
-import test_tabs { css }
+import test_tabs { BrowserTab, css }
 import server/scenarios
 import ./main { play }
 import ./team { team_with_plan }
@@ -23,5 +23,44 @@ test "with changes to both parts, each shows what it would do alone, and Apply d
     expect team.figures() == (14, 3)
     expect tab.texts(css(".trying li")) == ["Wash in 15 minutes, not 45"]
     expect score(tab) == ["14 → 7", "3 → 1", "0"] and tab.count(css(".trying dd")) == 0
+  })
+}
+
+type Pick = Int where 0 <= it <= 2
+type Try = serve(course: Pick, piece: Pick) | seat_later(party: Pick) | wash(twenties: Pick)
+
+// There are enough that most runs change both parts.
+type Tries = List<Try> where 4 <= it.size <= 8
+
+fn try_all(tab: BrowserTab, tries: [Try]) {
+  for tried in tries {
+    match tried {
+      :serve(course, piece) =>
+        tab.type("Piece for {["Broth", "Cod", "Berries"][course]}", ["Bowl", "Plate", "Cup"][piece])
+      :seat_later(party) =>
+        tab.click("Later: {["Window at 18:00", "Corner at 18:30", "Bar at 19:30"][party]}")
+      :wash(twenties) => tab.type("Washing time", "{20 * twenties}")
+    }
+  }
+}
+
+// How the screen words a figure that goes from one number to another.
+fn shift(before: Int, after: Int) -> Text {
+  if before == after { "{after}" } else { "{before} → {after}" }
+}
+
+test "whatever is tried, Apply does what the figures nearest to it said" (tries: Tries) {
+  set_time_limit(2m)
+  play(() => {
+    team = team_with_plan()
+    tab = each(team.chef, team.manager).open_tab("/what-if")
+    try_all(tab, tries)
+    if not tab.is_visible("Apply to the plan") { return }
+
+    beside = tab.texts(css(".trying:not(:has(form)) dd"))
+    (shown, before) = (if beside.is_empty() { score(tab) } else { beside }, team.figures())
+    tab.click("Apply to the plan")
+    after = team.figures()
+    expect shown[..2] == [shift(before.0, after.0), shift(before.1, after.1)]
   })
 }
