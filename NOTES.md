@@ -2,10 +2,9 @@
 
 ## Open questions
 1. **Should Apply and Accept be stopped if their figures have changed since they were seen?** Today they're only stopped if the course's piece, the table's time or the washing time that they would change has. So if the washing time goes up just as the chef accepts a bowl, that can leave more that can't be made, though its card said nothing of it. They could ask the person to look again, as agreeing does.
-2. **When changes to both parts are being tried, should each part show its own effect?** Today the figures are for all of them together, and Apply saves only your part. So a chef can see a commission of 13, apply, and have 15 until the manager moves a table too.
-3. **Should Commission and What if say that a course has no piece yet?** Today only Evening and Menu do, so the ceramicist can agree to figures that leave a course out without being told.
-4. **Should what's being tried outlast a reload?** Today it lasts from screen to screen, but a reload drops it. It could be kept on the device.
-5. **Does rule 9 cover accounts?** Today the last admin to choose someone's role, or to disable or enable them, decides, even from a screen that's behind. That could be refused, as it is for the plan.
+2. **Should Commission and What if say that a course has no piece yet?** Today only Evening and Menu do, so the ceramicist can agree to figures that leave a course out without being told.
+3. **Should what's being tried outlast a reload?** Today it lasts from screen to screen, but a reload drops it. It could be kept on the device.
+4. **Does rule 9 cover accounts?** Today the last admin to choose someone's role, or to disable or enable them, decides, even from a screen that's behind. That could be refused, as it is for the plan.
 
 ## Rules that must always hold
 | Who | May see | May change |
@@ -59,6 +58,8 @@ Anyone who is signed in may try changes, and suggest them to the person whose pa
 - An idea's figures are totals over all pieces, so it may end a lack of one piece and begin a lack of another.
 - Each idea says in plain words what it does to both figures, and never says "0 fewer" or gives a negative number.
 - What if says that nothing would help only when none of the changes that it looks at is worth trying. It adds that only pieces of the same kind were tried.
+- "The two figures" are the commission and how many can't be made, as totals over all pieces.
+- When changes to both parts are being tried, each part's list shows what its changes alone would do to the two figures of the saved plan, in the example too. The figures at the top, the charts and the ideas go by everything that's being tried.
 - A change that's being tried drops out for good once the saved plan has overtaken it.
 - Preview tries a suggestion by itself. It asks first if that would drop a change that no waiting suggestion has.
 - A suggestion is accepted whole or not at all, and not once something that it would change has changed. Each person may have 10 waiting, and changes that are already waiting, in any order, can't be suggested again.

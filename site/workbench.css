@@ -15,6 +15,10 @@
 .trying h2 { font-size: 1.15rem }
 .outcome { scroll-margin-top: 8rem }
 .trying > button { justify-self: start }
+.alone { display: grid; gap: 0.15rem; margin-bottom: 0.35rem; padding: 0.5rem 0.75rem; border-radius: 6px; background: var(--plinth) }
+.alone p { margin: 0 }
+.alone .figures dd { font-size: 1.15rem }
+.alone small { color: var(--muted-foreground) }
 
 /* The outcome stays in sight while the controls beside it are scrolled. */
 @media (min-width: 70rem) {

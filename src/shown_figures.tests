@@ -16,13 +16,27 @@ test "with changes to both parts, each shows what it would do alone, and Apply d
     expect score(tab) == ["16 → 14", "1 → 3", "0"] and tab.count(css(".trying dd")) == 0
     tab.type("Washing time", "15")
     expect score(tab) == ["16 → 7", "1", "0"]
-    expect tab.texts(css(".trying h2")) == ["For the chef", "For the dining room manager"]
+    expect tab.texts(css(".alone p"))
+      == ["The chef's changes alone", "The dining room manager's changes alone"]
     expect tab.texts(css(".trying dd")) == ["16 → 14", "1 → 3", "16 → 12", "1"]
 
     tab.click("Apply to the plan")
     expect team.figures() == (14, 3)
     expect tab.texts(css(".trying li")) == ["Wash in 15 minutes, not 45"]
     expect score(tab) == ["14 → 7", "3 → 1", "0"] and tab.count(css(".trying dd")) == 0
+  })
+}
+
+test "on a phone, a part's own figures are labeled, and in sight with its button" {
+  play(() => {
+    tab = team_with_plan().chef.open_tab("/what-if")
+    tab.resize(390, 800)
+    tab.type("Piece for Berries", "Bowl")
+    tab.click("Later: Corner at 18:30")
+    expect tab.is_visible("The chef's changes alone")
+      and not tab.overflows_horizontally(css("html"))
+    figures = tab.bounding_boxes(css(".alone"))[0]
+    expect 0.0 <= tab.bounding_box("Apply to the plan").y - (figures.y + figures.height) < 20.0
   })
 }
 

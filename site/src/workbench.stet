@@ -1,9 +1,9 @@
 // Where changes are tried on a plan, with their effect on the commission beside them.
 import icons
-import ../../share/commission
+import ../../share/commission { Totals }
 import ../../share/model { Part, Plan }
 import ../../share/trial { Change }
-import ./comparison { PieceComparisons, Scoreboard }
+import ./comparison { PieceComparisons, Scoreboard, Shift }
 import ./idea_list { IdeaList }
 import ./parts { IconButton }
 import ./trial_controls { ReuseControls, StaggerControls, WashingControl }
@@ -46,11 +46,33 @@ pub view Workbench(
         <section class="card trying">
           <h2>"For the {part.owner}"</h2>
           <ChangeList saved={saved} changes={of_part} on.undo={@changes.retain(it => it != value)}/>
+          if of_part.size < @fitting.size {
+            <PartAlone part={part} before={@before} tried={trial.applied(saved, of_part)}/>
+          }
           actions(part, of_part)
         </section>
       }
       <PieceComparisons saved={saved} tried={@tried}/>
     </div>
+  </div>
+}
+
+// Apply and Suggest take one part's changes, while the figures at the top are for both parts.
+view PartAlone(part: Part, before: Totals, tried: Plan) {
+  live after = commission.totals_of(tried)
+
+  <div class="alone">
+    <p><strong>"The {part.owner}'s changes alone"</strong></p>
+    <dl class="figures">
+      <div>
+        <dt>"Commission"</dt><dd><Shift before={before.commission} after={@after.commission}/></dd>
+      </div>
+      <div>
+        <dt>"Can't be made"</dt>
+        <dd><Shift before={before.out_of_reach} after={@after.out_of_reach}/></dd>
+      </div>
+    </dl>
+    <small>"The figures at the top are for both parts together."</small>
   </div>
 }
 
