@@ -1,11 +1,121 @@
 // Apply and Accept change the commission, and how many can't be made, just as the person was shown.
+import calls { Edit }
 import test_tabs { BrowserTab, css }
-import server/scenarios
+import server/scenarios { becomes_true, wait }
+import ../share/model { PartyDetails }
+import ./dining_room
+import ./history
 import ./main { play }
-import ./team { team_with_plan }
+import ./suggestions
+import ./team { Team, team_with_plan }
 import ./trials { score }
 
 with scenarios, test_tabs
+
+const look_again = "The figures have changed since you saw them. Look again before you go ahead."
+const accept_berries = "Accept: Serve Berries on Bowl"
+
+// The chef's screen shows the suggestion, and then hears nothing more.
+fn chef_falls_behind(team: Team) -> BrowserTab {
+  team.ceramicist.send(Server.suggestions.suggest([team.berries_on("Bowl")], ""))
+  tab = team.chef.open_tab("/what-if")
+  expect card(tab) == ["12 → 7"]
+  tab.set_network(:offline)
+  tab
+}
+
+// The press is made on the old figures, and reaches the server once the tab is back online.
+fn press_and_catch_up(tab: BrowserTab, button: Str) {
+  tab.click(button)
+  tab.set_network(:ok)
+  wait(10s)
+}
+
+// It leaves out how many can't be made, if the suggestion wouldn't change that.
+fn card(tab: BrowserTab) -> List<Text> { tab.texts(css(".suggestion dd")) }
+
+fn events(team: Team) -> List<history.Event> { team.chef.send(Server.history.page(none)).events }
+
+test "Accept is refused if the washing time has moved its figures, and then goes through" {
+  play(() => {
+    team = team_with_plan()
+    tab = chef_falls_behind(team)
+    team.set_washing(45)
+    (plan, history) = (team.plan(), events(team))
+    press_and_catch_up(tab, accept_berries)
+    expect team.plan() == plan and events(team) == history
+    expect tab.is_visible(look_again) and card(tab) == ["16 → 14", "1 → 3"]
+
+    tab.click(accept_berries)
+    expect team.figures() == (14, 3) and card(tab) == [] and not tab.is_visible(look_again)
+  })
+}
+
+test "Accept is refused if only the commission before it has changed" {
+  play(() => {
+    team = team_with_plan()
+    tab = chef_falls_behind(team)
+    team.set_washing(20)
+    press_and_catch_up(tab, accept_berries)
+    expect tab.is_visible(look_again) and card(tab) == ["16 → 7"] and team.figures() == (16, 1)
+  })
+}
+
+test "Accept is refused if an agreement has changed only the commission after it" {
+  play(() => {
+    team = team_with_plan()
+    tab = chef_falls_behind(team)
+    team.agree("Cup", 5)
+    press_and_catch_up(tab, accept_berries)
+    expect tab.is_visible(look_again) and card(tab) == ["12"] and team.standing("Cup").needed == 5
+  })
+}
+
+test "an edit that leaves the figures as they were doesn't stop Accept" {
+  play(() => {
+    team = team_with_plan()
+    tab = chef_falls_behind(team)
+    bar = team.plan().parties[2]
+    grown = Edit.of(bar.details, PartyDetails { ..bar.details, guests: 3 })
+    _ = team.manager.send(Server.dining_room.change_party(bar.id, grown))
+    press_and_catch_up(tab, accept_berries)
+    expect team.figures() == (7, 1) and not tab.is_visible(look_again)
+  })
+}
+
+test "Apply is refused if the chef has moved its figures, and the change is still being tried" {
+  play(() => {
+    team = team_with_plan()
+    tab = team.manager.open_tab("/what-if")
+    tab.click("Try: Move Corner from 18:30 to 18:45")
+    expect score(tab) == ["12 → 6", "1 → 0", "0"]
+    tab.set_network(:offline)
+    team.chef.send(Server.trials.apply([team.berries_on("Bowl")]))
+    (plan, history) = (team.plan(), events(team))
+    press_and_catch_up(tab, "Apply to the plan")
+    expect team.plan() == plan and events(team) == history
+    expect tab.is_visible(look_again) and score(tab) == ["7 → 5", "1 → 0", "0"]
+    expect tab.texts(css(".trying li")) == ["Move Corner from 18:30 to 18:45"]
+
+    tab.click("Apply to the plan")
+    expect team.plan().parties[1].label() == "Corner at 18:45" and team.figures() == (5, 0)
+  })
+}
+
+// Only what the screen shows at the press counts, and not what it showed earlier.
+test "once the screen has caught up, the first press goes through" {
+  play(() => {
+    team = team_with_plan()
+    tab = chef_falls_behind(team)
+    tab.click("Preview: Serve Berries on Bowl")
+    team.set_washing(45)
+    tab.set_network(:ok)
+    expect becomes_true(15s, () => card(tab) == ["16 → 14", "1 → 3"])
+    wait(1s)
+    tab.click(each(accept_berries, "Apply to the plan"))
+    expect team.figures() == (14, 3)
+  })
+}
 
 test "with changes to both parts, each shows what it would do alone, and Apply does that" {
   play(() => {
