@@ -13,7 +13,6 @@ import ./people { invited }
 import ./studio
 import ./suggestions
 import ./team { new_team, Team }
-import ./trials
 
 // This finds each export by itself, and fails if a role can use one that isn't for it. Everyone
 // works on the same plan, so every route is shared.
@@ -90,12 +89,12 @@ fn use_each_route(team: Team, name: Str) {
   party_id = team.manager.send(Server.dining_room.add_party(window))
   _ = team.manager.send(Server.dining_room.change_party(party_id, Edit.of(window, window)))
   washing = team.plan().washing
-  team.manager.send(Server.trials.apply([
+  team.manager.send(team.applying([
     :seat(party_id, window.seated, clock.at(19, 0)),
     :wash(washing, washing + 1),
   ]))
   cup_id = team.add_piece(PieceDetails { name: "Cup {name}", existing: 4, can_make: 90 })
-  team.chef.send(Server.trials.apply([:serve(second, piece_id, cup_id)]))
+  team.chef.send(team.applying([:serve(second, piece_id, cup_id)]))
   bar = Party { id: team.manager.send(Server.dining_room.add_party(window)), details: window }
   team.manager.send(Server.dining_room.remove_party(Seen.of(bar)))
   team.chef.send(Server.suggestions.suggest([:seat(party_id, clock.at(19, 0), window.seated)], ""))

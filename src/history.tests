@@ -18,7 +18,7 @@ test "the first screen says what was done lately, and what it did to the commiss
     team = team_with_plan()
     team.agree("Cup", 2)
     team.ceramicist.send(Server.suggestions.suggest([team.berries_on("Bowl")], ""))
-    team.chef.send(Server.suggestions.accept(team.chef.send(Server.suggestions.waiting())[0].id))
+    team.chef.send(team.accepting(team.chef.send(Server.suggestions.waiting())[0].id))
     tab = team.manager.open_tab("/")
     expect tab.texts(css(".deed")) == [
       "Accepted signe's suggestion: Serve Berries on Bowl",

@@ -2,10 +2,13 @@
 import calls { Edit }
 import test_tabs { BrowserTab, css }
 import server/scenarios { becomes_true, wait }
-import ../share/model { PartyDetails }
+import ../share/commission
+import ../share/trial { Change }
+import ../share/model { CourseDetails, PartyDetails, PieceDetails }
 import ./dining_room
 import ./history
 import ./main { play }
+import ./studio
 import ./suggestions
 import ./team { Team, team_with_plan }
 import ./trials { score }
@@ -35,6 +38,37 @@ fn press_and_catch_up(tab: BrowserTab, button: Str) {
 fn card(tab: BrowserTab) -> List<Text> { tab.texts(css(".suggestion dd")) }
 
 fn events(team: Team) -> List<history.Event> { team.chef.send(Server.history.page(none)).events }
+
+type Pick = Int where 0 <= it <= 2
+type Few = Int where 1 <= it <= 6
+
+// An edit by any of the three, which may or may not move a figure.
+type Meanwhile =
+  | wash(fives: Few)
+  | guests(party: Pick, count: Few)
+  | add_course(piece: Pick)
+  | can_make(piece: Pick, count: Few)
+  | agree(piece: Pick)
+
+fn make(team: Team, meanwhile: Meanwhile) {
+  plan = team.plan()
+  match meanwhile {
+    :wash(fives) => team.set_washing(5 * fives)
+    :guests(pick, guests) => {
+      party = plan.parties[pick]
+      change = Edit.of(party.details, PartyDetails { ..party.details, guests })
+      _ = team.manager.send(Server.dining_room.change_party(party.id, change))
+    }
+    :add_course(pick) =>
+      team.add_course(CourseDetails { name: "Coffee", piece_id: plan.pieces[pick].id })
+    :can_make(pick, can_make) => {
+      piece = plan.pieces[pick]
+      change = Edit.of(piece.details, PieceDetails { ..piece.details, can_make })
+      _ = team.ceramicist.send(Server.studio.change_piece(piece.id, change))
+    }
+    :agree(pick) => team.agree(plan.pieces[pick].details.name, 1)
+  }
+}
 
 test "Accept is refused if the washing time has moved its figures, and then goes through" {
   play(() => {
@@ -75,9 +109,7 @@ test "an edit that leaves the figures as they were doesn't stop Accept" {
   play(() => {
     team = team_with_plan()
     tab = chef_falls_behind(team)
-    bar = team.plan().parties[2]
-    grown = Edit.of(bar.details, PartyDetails { ..bar.details, guests: 3 })
-    _ = team.manager.send(Server.dining_room.change_party(bar.id, grown))
+    make(team, :guests(party: 2, count: 3))
     press_and_catch_up(tab, accept_berries)
     expect team.figures() == (7, 1) and not tab.is_visible(look_again)
   })
@@ -90,7 +122,7 @@ test "Apply is refused if the chef has moved its figures, and the change is stil
     tab.click("Try: Move Corner from 18:30 to 18:45")
     expect score(tab) == ["12 → 6", "1 → 0", "0"]
     tab.set_network(:offline)
-    team.chef.send(Server.trials.apply([team.berries_on("Bowl")]))
+    team.chef.send(team.applying([team.berries_on("Bowl")]))
     (plan, history) = (team.plan(), events(team))
     press_and_catch_up(tab, "Apply to the plan")
     expect team.plan() == plan and events(team) == history
@@ -114,6 +146,47 @@ test "once the screen has caught up, the first press goes through" {
     wait(1s)
     tab.click(each(accept_berries, "Apply to the plan"))
     expect team.figures() == (14, 3)
+  })
+}
+
+// The two figures as they are, and as they would be with this change.
+fn four_numbers(team: Team, change: Change) -> ((Int, Int), (Int, Int)) {
+  after = commission.totals_of(trial.applied(team.plan(), [change]))
+  (team.figures(), (after.commission, after.out_of_reach))
+}
+
+type Press = accept | apply | apply_one_part_of_two
+
+test "whatever is edited meanwhile, a press is refused just if one of its four numbers has moved" (
+  meanwhile: Meanwhile,
+  press: Press,
+  is_chef: Bool,
+) {
+  set_time_limit(2m)
+  play(() => {
+    team = team_with_plan()
+    change = if is_chef { team.berries_on("Bowl") } else { team.corner_at(18, 45) }
+    team.ceramicist.send(Server.suggestions.suggest([change], ""))
+    tab = (if is_chef { team.chef } else { team.manager }).open_tab("/what-if")
+    wording = change.describe(team.plan())
+    if press != :accept { tab.click("Preview: {wording}") }
+    if press == :apply_one_part_of_two {
+      try_all(tab, [if is_chef { Try.seat_later(1) } else { :serve(1, 0) }])
+    }
+
+    shown = four_numbers(team, change)
+    tab.set_network(:offline)
+    make(team, meanwhile)
+    (now, plan, history) = (four_numbers(team, change), team.plan(), events(team))
+    button = if press == :accept { "Accept: {wording}" } else { "Apply to the plan" }
+    press_and_catch_up(tab, button)
+    expect tab.is_visible(look_again) == (now != shown)
+    if now != shown {
+      expect team.plan() == plan and events(team) == history
+      tab.click(button)
+    }
+
+    expect team.figures() == now.1 and events(team).size == history.size + 1
   })
 }
 
@@ -150,7 +223,6 @@ test "on a phone, a part's own figures are labeled, and in sight with its button
   })
 }
 
-type Pick = Int where 0 <= it <= 2
 type Try = serve(course: Pick, piece: Pick) | seat_later(party: Pick) | wash(twenties: Pick)
 
 // There are enough that most runs change both parts.

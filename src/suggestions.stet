@@ -1,6 +1,7 @@
 // A change to someone else's part, which waits for them to accept or decline it.
-import calls
+import calls { Seen }
 import server/backend { Tx, User }
+import ../share/effect { Effect }
 import ../share/model { Note, Part }
 import ../share/trial { Change }
 import ../share/trial_spec
@@ -91,21 +92,25 @@ export mutation suggest(edit db: State, edit tx: Tx, changes: List<Change>, note
   db.suggestions.insert(tx.new_id(), suggestion)
 }
 
-// A suggestion is never edited, so its id is enough to say what was seen.
-export mutation accept(edit db: State, edit tx: Tx, id: Text) {
+// A suggestion is never edited, so its id says which changes were seen. `seen` has the figures that
+// were on its card.
+export mutation accept(edit db: State, edit tx: Tx, id: Text, seen: Seen<Effect>) {
   spec found = (old db).suggestions.row(id)
   claim succeeds
     == (found is some(sent)
       and access.may_edit(old tx, sent.part)
       and trials.are_own(sent.changes, old tx)
-      and trials.can_be_saved(sent.changes, old db))
+      and trials.can_be_saved(sent.changes, old db)
+      and seen.value.is_true_of(planning.plan_in(old db), sent.changes))
   claim if succeeds {
     found is some(sent) and trials.has_changes(db, old db, sent.changes) and is_gone(id, db, old db)
   }
 
+  claim if succeeds { trials.is_as_shown(seen.value, db, old db) }
+
   suggestion = find_suggestion(db, id)
   access.check_may_edit(tx, suggestion.part)
-  trials.save_all(edit db, tx, suggestion.changes)
+  trials.save_all(edit db, tx, suggestion.changes, seen)
   db.suggestions.remove(id)
   history.record(edit db, edit tx, "Accepted {describe(db, suggestion)}")
 }

@@ -37,8 +37,8 @@ test "a suggestion that the plan has overtaken can only be declined" with test_t
   play(() => {
     team = team_with_plan()
     team.manager.send(Server.suggestions.suggest([team.berries_on("Bowl")], ""))
-    team.chef.send(Server.trials.apply([team.berries_on("Plate")]))
-    expect team.chef.send(Server.suggestions.accept(oldest_id(team))) fails e
+    team.chef.send(team.applying([team.berries_on("Plate")]))
+    expect team.chef.send(team.accepting(oldest_id(team))) fails e
       and e.message.starts_with("The plan has changed")
 
     tab = team.chef.open_tab("/what-if")
@@ -56,14 +56,13 @@ test "only the part's owner answers a suggestion, and only its author takes it b
     team.ceramicist.send(Server.suggestions.suggest([team.berries_on("Bowl")], ""))
     id = oldest_id(team)
     for person in [copy team.ceramicist, copy team.manager] {
-      expect person.send(Server.suggestions.accept(id)) fails e and e.kind is :forbidden
+      expect person.send(team.accepting(id)) fails e and e.kind is :forbidden
       expect person.send(Server.suggestions.decline(id)) fails e and e.kind is :forbidden
     }
 
     expect team.manager.send(Server.suggestions.take_back(id)) fails e and e.kind is :forbidden
     team.ceramicist.send(Server.suggestions.take_back(id))
-    expect team.chef.send(Server.suggestions.accept(id)) fails e
-      and e.message.contains("taken back")
+    expect team.chef.send(team.accepting(id)) fails e and e.message.contains("taken back")
   })
 }
 
@@ -102,9 +101,10 @@ test "when a suggestion is accepted and taken back at once, just one of those ha
       team = team_with_plan()
       team.chef.send(Server.suggestions.suggest([:wash(15, 10)], ""))
       id = oldest_id(team)
+      accept = team.accepting(id)
       replies = tasks.map_index(2, i => {
         if i == 0 {
-          team.manager.post_call(Server.suggestions.accept(id))
+          team.manager.post_call(accept)
         } else {
           team.chef.post_call(Server.suggestions.take_back(id))
         }

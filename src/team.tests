@@ -1,9 +1,10 @@
 // The people and the small plan that most scenes begin with.
-import calls { Edit, Seen }
+import calls { Edit, ExportCall, Seen }
 import time
 import server/scenarios { TestClient }
 import ../share/clock
 import ../share/commission { Standing }
+import ../share/effect { Effect }
 import ../share/example
 import ../share/model { CourseDetails, PartyDetails, PieceDetails, Plan, usual_washing }
 import ../share/trial { Change }
@@ -13,6 +14,8 @@ import ./menu
 import ./people { invited }
 import ./planning
 import ./studio
+import ./suggestions
+import ./trials
 
 pub data Team { chef: TestClient, manager: TestClient, ceramicist: TestClient }
 
@@ -102,6 +105,17 @@ pub fn Team.berries_on(self, piece_name: Str) -> Change {
 
 pub fn Team.corner_at(self, hour: Int, minute: Int) -> Change {
   :seat(@plan().parties[1].id, clock.at(18, 30), clock.at(hour, minute))
+}
+
+// These two are the calls that Apply and Accept would make from a screen that's up to date now.
+pub fn Team.applying(self, changes: List<Change>) -> ExportCall<()> {
+  Server.trials.apply(changes, Seen.of(Effect.of(@plan(), changes)))
+}
+
+pub fn Team.accepting(self, id: Text) -> ExportCall<()> {
+  waiting = @manager.send(Server.suggestions.waiting())
+  changes = waiting.filter(it => it.id == id).flat_map(it => it.changes)
+  Server.suggestions.accept(id, Seen.of(Effect.of(@plan(), changes)))
 }
 
 pub fn team_with_example() -> Team { team_with(example.plan()) }

@@ -13,7 +13,6 @@ import ./main { play }
 import ./studio
 import ./suggestions
 import ./team { Team, team_with_plan }
-import ./trials
 
 with scenarios
 
@@ -95,9 +94,9 @@ fn take_up_idea(team: Team, plan: Plan, pick: Int, is_suggested: Bool) {
   if is_suggested {
     team.ceramicist.send(Server.suggestions.suggest([idea.change], ""))
     expect team.plan() == plan
-    owner.send(Server.suggestions.accept(owner.send(Server.suggestions.waiting())[0].id))
+    owner.send(team.accepting(owner.send(Server.suggestions.waiting())[0].id))
   } else {
-    owner.send(Server.trials.apply([idea.change]))
+    owner.send(team.applying([idea.change]))
   }
 
   (before, after) = (commission.totals_of(plan), commission.totals_of(team.plan()))
@@ -110,10 +109,11 @@ test "when all three save at once, each change is made and the history has them 
     team = team_with_plan()
     team.agree("Bowl", 5)
     (reuse, stagger) = (team.berries_on("Bowl"), team.corner_at(18, 45))
+    (reusing, staggering) = (team.applying([reuse]), team.applying([stagger]))
     agreement = Seen.of(team.newest_agreement())
     replies = simulate(only: [], () => tasks.map_index(3, i => match i {
-      0 => team.chef.post_call(Server.trials.apply([reuse]))
-      1 => team.manager.post_call(Server.trials.apply([stagger]))
+      0 => team.chef.post_call(reusing)
+      1 => team.manager.post_call(staggering)
       else => team.ceramicist.post_call(Server.agreements.deliver(agreement, 2))
     }))
 
@@ -128,9 +128,9 @@ test "when a piece is removed just as a course is put on it, only one of those h
   play(() => {
     team = team_with_plan()
     jug = team.add_piece(model.PieceDetails { name: "Jug", existing: 0, can_make: 0 })
-    (reuse, seen) = (team.berries_on("Jug"), Seen.of(team.standing("Jug").piece))
+    (reusing, seen) = (team.applying([team.berries_on("Jug")]), Seen.of(team.standing("Jug").piece))
     replies = simulate(only: [], () => tasks.map_index(2, i => match i {
-      0 => team.chef.post_call(Server.trials.apply([reuse]))
+      0 => team.chef.post_call(reusing)
       else => team.ceramicist.post_call(Server.studio.remove_piece(seen))
     }))
 

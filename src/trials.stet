@@ -1,6 +1,7 @@
 // Makes the changes that someone has tried out part of the plan.
-import calls
+import calls { Seen }
 import server/backend { Tx }
+import ../share/effect { Effect }
 import ../share/trial { Change }
 import ../share/trial_spec { course_after, party_after, washing_after }
 import ./access
@@ -10,11 +11,17 @@ import ./planning
 import ./rows { SavedCourse, SavedParty }
 import ./state { State }
 
-export mutation apply(edit db: State, edit tx: Tx, changes: List<Change>) {
-  claim succeeds == (are_own(changes, old tx) and can_be_saved(changes, old db))
-  claim if succeeds { has_changes(db, old db, changes) }
+// `seen` has the figures that were shown for these changes alone.
+export mutation apply(edit db: State, edit tx: Tx, changes: List<Change>, seen: Seen<Effect>) {
+  claim succeeds
+    == (are_own(changes, old tx)
+      and can_be_saved(changes, old db)
+      and seen.value.is_true_of(planning.plan_in(old db), changes))
+  claim if succeeds {
+    has_changes(db, old db, changes) and is_as_shown(seen.value, db, old db)
+  }
 
-  save_all(edit db, tx, changes)
+  save_all(edit db, tx, changes, seen)
   history.record(edit db, edit tx, "Applied: {trial.describe_all(changes, planning.plan_in(db))}")
 }
 
@@ -33,6 +40,11 @@ pub spec fn has_changes(db: State, was: State, changes: [Change]) -> Bool {
     and identical(db.agreements, was.agreements)
 }
 
+// The saved plan's two figures went from just what the person saw to just what they were told.
+pub spec fn is_as_shown(shown: Effect, db: State, was: State) -> Bool {
+  shown.before.are_true_of(planning.plan_in(was)) and shown.after.are_true_of(planning.plan_in(db))
+}
+
 pub spec fn are_own(changes: [Change], tx: Tx) -> Bool {
   every change in changes { access.may_edit(tx, change.part()) }
 }
@@ -42,8 +54,11 @@ pub spec fn can_be_saved(changes: [Change], db: State) -> Bool {
 }
 
 // Either all of them are saved or none is, since their effect was only seen together.
-pub fn save_all(edit db: State, tx: Tx, changes: [Change]) {
-  claim succeeds == (are_own(changes, tx) and can_be_saved(changes, old db))
+pub fn save_all(edit db: State, tx: Tx, changes: [Change], seen: Seen<Effect>) {
+  claim succeeds
+    == (are_own(changes, tx)
+      and can_be_saved(changes, old db)
+      and seen.value.is_true_of(planning.plan_in(old db), changes))
   claim if succeeds { has_changes(db, old db, changes) } else { identical(db, old db) }
 
   for change in changes { access.check_may_edit(tx, change.part()) }

@@ -14,12 +14,12 @@ test "each person applies changes to their own part, and a mixed batch saves not
     team = team_with_plan()
     (before, reuse, stagger) = (team.plan(), team.berries_on("Bowl"), team.corner_at(18, 45))
     for person in [copy team.chef, copy team.manager, copy team.ceramicist] {
-      expect person.send(Server.trials.apply([reuse, stagger])) fails e and e.kind is :forbidden
+      expect person.send(team.applying([reuse, stagger])) fails e and e.kind is :forbidden
     }
 
     expect team.plan() == before
-    team.chef.send(Server.trials.apply([reuse]))
-    team.manager.send(Server.trials.apply([stagger, :wash(15, 10)]))
+    team.chef.send(team.applying([reuse]))
+    team.manager.send(team.applying([stagger, :wash(15, 10)]))
     expect team.plan() == trial.applied(before, [reuse, stagger, :wash(15, 10)])
   })
 }
@@ -29,12 +29,12 @@ test "nothing is applied if one of the changes is out of date, repeated or empty
     team = team_with_plan()
     _ = team.manager.send(Server.dining_room.set_washing(Edit.of(15, 20)))
     (before, stagger) = (team.plan(), team.corner_at(18, 45))
-    expect team.manager.send(Server.trials.apply([stagger, :wash(15, 10)])) fails e
+    expect team.manager.send(team.applying([stagger, :wash(15, 10)])) fails e
       and e.message
         == "The plan has changed, so this no longer applies: Wash in 10 minutes, not 15."
-    expect team.manager.send(Server.trials.apply([stagger, team.corner_at(19, 0)])) fails e
+    expect team.manager.send(team.applying([stagger, team.corner_at(19, 0)])) fails e
       and e.message.starts_with("Two of those changes")
-    expect team.manager.send(Server.trials.apply([])) fails e
+    expect team.manager.send(team.applying([])) fails e
       and e.message == "That wouldn't change anything."
     expect team.plan() == before
   })
@@ -106,7 +106,7 @@ test "a tried change drops out when someone else changes the same thing" with te
     tab = team.ceramicist.open_tab("/what-if")
     tab.click("Later: Corner at 18:30")
     tab.type("Piece for Berries", "Plate")
-    team.manager.send(Server.trials.apply([team.corner_at(19, 0)]))
+    team.manager.send(team.applying([team.corner_at(19, 0)]))
     expect becomes_true(15s, () => tab.texts(css(".trying li")) == ["Serve Berries on Plate"])
   })
 }
@@ -134,11 +134,11 @@ test "however a tried change drops out, it stays out when the plan goes back" wi
     match each(SavedBy.apply, :accept, :another_tab) {
       :apply => tab.click("Apply to the plan")
       :accept => tab.click("Accept: {wording}")
-      :another_tab => owner.send(Server.trials.apply([change]))
+      :another_tab => owner.send(team.applying([change]))
     }
 
     expect becomes_true(15s, () => tab.count(css(".trying li")) == 0)
-    owner.send(Server.trials.apply([reversed(change)]))
+    owner.send(team.applying([reversed(change)]))
     expect becomes_true(15s, () => score(tab)[0].starts_with("12"))
     expect score(tab) == ["12", "1", "0"] and tab.count(css(".trying li")) == 0
   })

@@ -1,8 +1,9 @@
 // Suggestions that are waiting for an answer, with what each would do to the plan as it is now.
 import avatar { Avatar }
+import calls
 import widgets/relative_time { RelativeTime }
 import widgets/toasts
-import ../../share/commission
+import ../../share/effect { Effect }
 import ../../share/model { Part, Plan }
 import ../../share/trial { Change }
 import ../../src/suggestions { Suggestion }
@@ -24,6 +25,7 @@ pub view SuggestionList(waiting: [Suggestion], plan: Plan, my_part: Part?, on.tr
 view SuggestionCard(suggestion: Suggestion, plan: Plan, is_for_me: Bool, on.try) {
   live still_fits = suggestion.changes.all(change => change.fits(plan))
   live wording = trial.describe_all(suggestion.changes, plan)
+  live shown = Effect.of(plan, suggestion.changes)
 
   <li class="card suggestion" class.for-me={is_for_me}>
     <Avatar name={suggestion.author}/>
@@ -36,7 +38,7 @@ view SuggestionCard(suggestion: Suggestion, plan: Plan, is_for_me: Bool, on.try)
       </small>
     </div>
     if @still_fits {
-      <Effect plan={plan} changes={suggestion.changes}/>
+      <EffectFigures shown={@shown}/>
     } else {
       <span class="badge warning">"The plan has changed since"</span>
     }
@@ -54,7 +56,7 @@ view SuggestionCard(suggestion: Suggestion, plan: Plan, is_for_me: Bool, on.try)
           "Decline"
         </button>
         if @still_fits {
-          <AcceptButton id={suggestion.id} aria-label="Accept: {@wording}"/>
+          <AcceptButton id={suggestion.id} shown={@shown} aria-label="Accept: {@wording}"/>
         }
       } else if suggestion.is_mine {
         <button
@@ -68,11 +70,12 @@ view SuggestionCard(suggestion: Suggestion, plan: Plan, is_for_me: Bool, on.try)
   </li>
 }
 
-view AcceptButton(id: Text, ...button) {
+view AcceptButton(id: Text, shown: Effect, ...button) {
   <button
     class="primary"
     on.click={
-      await Server.suggestions.accept(id)
+      // allow(unchecked-edit): the figures that count are those on the card at the press.
+      await Server.suggestions.accept(id, calls.Seen.of(shown))
       toasts.show("That's now part of the plan.", kind: :success)
     }
     ...
@@ -81,18 +84,17 @@ view AcceptButton(id: Text, ...button) {
   </button>
 }
 
-view Effect(plan: Plan, changes: [Change]) {
-  live before = commission.totals_of(plan)
-  live after = commission.totals_of(trial.applied(plan, changes))
+view EffectFigures(shown: Effect) {
+  Effect { before, after } = shown
 
   <dl class="figures">
     <div>
-      <dt>"Commission"</dt><dd><Shift before={@before.commission} after={@after.commission}/></dd>
+      <dt>"Commission"</dt><dd><Shift before={before.commission} after={after.commission}/></dd>
     </div>
-    if @before.out_of_reach != @after.out_of_reach {
+    if before.out_of_reach != after.out_of_reach {
       <div>
         <dt>"Can't be made"</dt>
-        <dd><Shift before={@before.out_of_reach} after={@after.out_of_reach}/></dd>
+        <dd><Shift before={before.out_of_reach} after={after.out_of_reach}/></dd>
       </div>
     }
   </dl>

@@ -1,6 +1,8 @@
 // Anyone can try changes here. They apply those to their own part, and suggest the rest.
+import calls
 import widgets/dialog
 import widgets/toasts
+import ../../share/effect { Effect }
 import ../../share/trial { Change }
 import ../../src/account
 import ../../src/planning
@@ -51,9 +53,9 @@ view WhatIfScreen() at "/what-if" in Shell {
   }
   if @plan.can_be_charted() {
     <Workbench saved={@plan} changes={edit @trying}>
-      view actions(part, changes) {
+      view actions(part, changes, shown) {
         if @me.part == part {
-          <ApplyButton changes={changes}/>
+          <ApplyButton changes={changes} shown={shown}/>
         } else {
           <SuggestForm part={part} changes={changes}/>
         }
@@ -66,11 +68,12 @@ view WhatIfScreen() at "/what-if" in Shell {
   }
 }
 
-view ApplyButton(changes: List<Change>) {
+view ApplyButton(changes: List<Change>, shown: Effect) {
   <button
     class="primary"
     on.click={
-      await Server.trials.apply(changes)
+      // allow(unchecked-edit): the figures that count are those on the screen at the press.
+      await Server.trials.apply(changes, calls.Seen.of(shown))
       @trying.retain(change => not changes.has(change))
       toasts.show("That's now part of the plan.", kind: :success)
     }

@@ -1,6 +1,7 @@
 // Where changes are tried on a plan, with their effect on the commission beside them.
 import icons
-import ../../share/commission { Totals }
+import ../../share/commission
+import ../../share/effect { Effect }
 import ../../share/model { Part, Plan }
 import ../../share/trial { Change }
 import ./comparison { PieceComparisons, Scoreboard, Shift }
@@ -8,11 +9,12 @@ import ./idea_list { IdeaList }
 import ./parts { IconButton }
 import ./trial_controls { ReuseControls, StaggerControls, WashingControl }
 
-// `actions` draws what can be done with the changes to one part.
+// `actions` draws what can be done with the changes to one part, and is given the figures that are
+// shown for those.
 pub view Workbench(
   saved: Plan,
   edit changes: List<Change>,
-  actions: view(Part, List<Change>) = view(_part, _changes) {},
+  actions: view(Part, List<Change>, Effect) = view(_part, _changes, _shown) {},
 ) {
   // A change drops out once the saved plan has moved on, as it has when that change is applied.
   live fitting = @changes.filter(change => change.fits(saved))
@@ -43,13 +45,16 @@ pub view Workbench(
       for part in Part.all {
         of_part = @fitting.filter(change => change.part() == part)
         if of_part.is_empty() { continue }
+        is_everything = of_part.size == @fitting.size
+        shown = Effect.between(
+          @before,
+          if is_everything { @after } else { commission.totals_of(trial.applied(saved, of_part)) },
+        )
         <section class="card trying">
           <h2>"For the {part.owner}"</h2>
           <ChangeList saved={saved} changes={of_part} on.undo={@changes.retain(it => it != value)}/>
-          if of_part.size < @fitting.size {
-            <PartAlone part={part} before={@before} tried={trial.applied(saved, of_part)}/>
-          }
-          actions(part, of_part)
+          if not is_everything { <PartAlone part={part} shown={shown}/> }
+          actions(part, of_part, shown)
         </section>
       }
       <PieceComparisons saved={saved} tried={@tried}/>
@@ -58,18 +63,18 @@ pub view Workbench(
 }
 
 // Apply and Suggest take one part's changes, while the figures at the top are for both parts.
-view PartAlone(part: Part, before: Totals, tried: Plan) {
-  live after = commission.totals_of(tried)
+view PartAlone(part: Part, shown: Effect) {
+  Effect { before, after } = shown
 
   <div class="alone">
     <p><strong>"The {part.owner}'s changes alone"</strong></p>
     <dl class="figures">
       <div>
-        <dt>"Commission"</dt><dd><Shift before={before.commission} after={@after.commission}/></dd>
+        <dt>"Commission"</dt><dd><Shift before={before.commission} after={after.commission}/></dd>
       </div>
       <div>
         <dt>"Can't be made"</dt>
-        <dd><Shift before={before.out_of_reach} after={@after.out_of_reach}/></dd>
+        <dd><Shift before={before.out_of_reach} after={after.out_of_reach}/></dd>
       </div>
     </dl>
     <small>"The figures at the top are for both parts together."</small>
