@@ -1,10 +1,9 @@
 # Notes
 
 ## Open questions
-1. **Should Apply and Accept be stopped if their figures have changed since they were seen?** Today they're only stopped if the course's piece, the table's time or the washing time that they would change has. So if the washing time goes up just as the chef accepts a bowl, that can leave more that can't be made, though its card said nothing of it. They could ask the person to look again, as agreeing does.
-2. **Should Commission and What if say that a course has no piece yet?** Today only Evening and Menu do, so the ceramicist can agree to figures that leave a course out without being told.
-3. **Should what's being tried outlast a reload?** Today it lasts from screen to screen, but a reload drops it. It could be kept on the device.
-4. **Does rule 9 cover accounts?** Today the last admin to choose someone's role, or to disable or enable them, decides, even from a screen that's behind. That could be refused, as it is for the plan.
+1. **Should Commission and What if say that a course has no piece yet?** Today only Evening and Menu do, so the ceramicist can agree to figures that leave a course out without being told.
+2. **Should what's being tried outlast a reload?** Today it lasts from screen to screen, but a reload drops it. It could be kept on the device.
+3. **Does rule 9 cover accounts?** Today the last admin to choose someone's role, or to disable or enable them, decides, even from a screen that's behind. That could be refused, as it is for the plan.
 
 ## Rules that must always hold
 | Who | May see | May change |
@@ -34,6 +33,8 @@ Anyone who is signed in may try changes, and suggest them to the person whose pa
 14. No delivery or withdrawal is undone, and every delivery reaches the shelf.
 15. Every change to the plan is in the history, with the commission as it left it.
 16. Applying or accepting changes saves exactly what was tried or suggested.
+17. Applying or accepting changes the two figures just as the person was shown, or it changes nothing. "The two figures" are the commission and how many can't be made, as totals over all pieces.
+18. Nobody is refused over figures that haven't changed.
 
 ## Other rules that a user would notice
 - A piece that's washed at 19:30 can be plated again at 19:30.
@@ -58,8 +59,9 @@ Anyone who is signed in may try changes, and suggest them to the person whose pa
 - An idea's figures are totals over all pieces, so it may end a lack of one piece and begin a lack of another.
 - Each idea says in plain words what it does to both figures, and never says "0 fewer" or gives a negative number.
 - What if says that nothing would help only when none of the changes that it looks at is worth trying. It adds that only pieces of the same kind were tried.
-- "The two figures" are the commission and how many can't be made, as totals over all pieces.
-- When changes to both parts are being tried, each part's list shows what its changes alone would do to the two figures of the saved plan, in the example too. The figures at the top, the charts and the ideas go by everything that's being tried.
+- When changes to both parts are being tried, each part's list shows what its changes alone would do to the two figures of the saved plan, in the example too. Apply is held to those. The figures at the top, the charts and the ideas go by everything that's being tried.
+- Apply and Accept are refused if either figure, before the change or after it, is no longer what the screen showed at the press, whoever's edit moved it. The person is asked to look again, the suggestion still waits or the changes are still being tried, and the next press goes through. Any other reason to refuse is given first.
+- A suggestion's card leaves out how many can't be made if it wouldn't change that. Accept is still held to that number, which What if has at the top.
 - A change that's being tried drops out for good once the saved plan has overtaken it.
 - Preview tries a suggestion by itself. It asks first if that would drop a change that no waiting suggestion has.
 - A suggestion is accepted whole or not at all, and not once something that it would change has changed. Each person may have 10 waiting, and changes that are already waiting, in any order, can't be suggested again.

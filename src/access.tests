@@ -98,6 +98,9 @@ fn use_each_route(team: Team, name: Str) {
   bar = Party { id: team.manager.send(Server.dining_room.add_party(window)), details: window }
   team.manager.send(Server.dining_room.remove_party(Seen.of(bar)))
   team.chef.send(Server.suggestions.suggest([:seat(party_id, clock.at(19, 0), window.seated)], ""))
+  team.chef.send(Server.suggestions.suggest([:wash(washing + 1, washing + 2)], ""))
+  waiting = team.manager.send(Server.suggestions.waiting())
+  team.manager.send(team.accepting(waiting[waiting.size - 1].id))
 
   bowl = team.standing("Bowl {name}").piece.details
   _ = team.ceramicist.send(Server.studio.change_piece(piece_id, Edit.of(bowl, bowl)))

@@ -104,7 +104,8 @@ fn take_up_idea(team: Team, plan: Plan, pick: Int, is_suggested: Bool) {
   expect after.out_of_reach == before.out_of_reach - idea.rescued
 }
 
-test "when all three save at once, each change is made and the history has them in turn" {
+// Each of the three changes moves the commission, so only an Apply that comes first is as shown.
+test "when all three save at once, a later Apply has to look again, and the history has them in turn" {
   play(() => {
     team = team_with_plan()
     team.agree("Bowl", 5)
@@ -117,7 +118,17 @@ test "when all three save at once, each change is made and the history has them 
       else => team.ceramicist.post_call(Server.agreements.deliver(agreement, 2))
     }))
 
-    expect replies.all(reply => reply.status() == 200)
+    events = team.chef.send(Server.history.page(none)).events
+    first = events[replies.count(reply => reply.status() == 200) - 1].text
+    expect replies.map(reply => reply.status()) == match first {
+      "Applied: Serve Berries on Bowl" => [200, 400, 200]
+      "Applied: Move Corner from 18:30 to 18:45" => [400, 200, 200]
+      else => [400, 400, 200]
+    }
+
+    expect replies.all(reply => reply.status() == 200 or reply.body.contains("Look again"))
+    if replies[0].status() == 400 { team.chef.send(team.applying([reuse])) }
+    if replies[1].status() == 400 { team.manager.send(team.applying([stagger])) }
     expect not reuse.fits(team.plan()) and not stagger.fits(team.plan())
     expect team.standing("Bowl").piece.details.existing == 6
     check_history(team)

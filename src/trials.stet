@@ -63,6 +63,11 @@ pub fn save_all(edit db: State, tx: Tx, changes: [Change], seen: Seen<Effect>) {
 
   for change in changes { access.check_may_edit(tx, change.part()) }
   check_changes(db, changes)
+  seen.check_unchanged(
+    Effect.of(planning.plan_in(db), changes),
+    message: "The figures have changed since you saw them. Look again before you go ahead.",
+  )
+
   for done, change in changes {
     invariant has_changes(db, old db, changes[..done])
 

@@ -40,6 +40,18 @@ test "nothing is applied if one of the changes is out of date, repeated or empty
   })
 }
 
+test "a press that's on old figures and has another fault too is told of that one" {
+  play(() => {
+    team = team_with_plan()
+    team.chef.send(Server.suggestions.suggest([:wash(15, 10)], ""))
+    id = team.chef.send(Server.suggestions.waiting())[0].id
+    late = each(team.applying([:wash(15, 10)]), team.accepting(id))
+    team.set_washing(45)
+    expect team.chef.send(late) fails e and e.kind is :forbidden
+    expect team.manager.send(late) fails e and e.message.starts_with("The plan has changed")
+  })
+}
+
 // ## Through the page
 
 // The commission, how many can't be made, and how many are agreed.
