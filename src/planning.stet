@@ -18,7 +18,7 @@ pub spec fn is_saved_plan(plan: Plan, db: State) -> Bool {
     and plan.has_distinct_ids()
 }
 
-spec fn has_saved_pieces(pieces: [Piece], db: State) -> Bool {
+pub spec fn has_saved_pieces(pieces: [Piece], db: State) -> Bool {
   (every piece in pieces {
     db.pieces.row(piece.id) is some(saved)
       and saved.details == piece.details
@@ -46,8 +46,20 @@ pub spec fn position_of(course_id: Str, db: State) -> Int {
   db.courses.row(course_id)?.position else 0
 }
 
+// Even courses that shared a position would always be read in the same order.
+pub spec fn has_one_order(courses: [Course], db: State) -> Bool {
+  every j in 0..courses.size {
+    every i in 0..j { comes_before(courses[i].id, courses[j].id, db) }
+  }
+}
+
+pub spec fn comes_before(id: Str, other_id: Str, db: State) -> Bool {
+  position_of(id, db) < position_of(other_id, db)
+    or (position_of(id, db) == position_of(other_id, db) and id < other_id)
+}
+
 // They're in the order that they sit down.
-spec fn has_saved_parties(parties: [Party], db: State) -> Bool {
+pub spec fn has_saved_parties(parties: [Party], db: State) -> Bool {
   (every party in parties { db.parties.row(party.id)?.details == party.details })
     and (every id: Text {
       db.parties.row(id) is none or any party in parties { party.id == id }
@@ -58,7 +70,7 @@ spec fn has_saved_parties(parties: [Party], db: State) -> Bool {
 }
 
 pub fn plan_in(db: State) -> Plan {
-  claim is_saved_plan(result, db)
+  claim is_saved_plan(result, db) and has_one_order(result.courses, db)
 
   Plan {
     pieces: pieces_in(db),
@@ -76,7 +88,7 @@ fn pieces_in(db: State) -> List<Piece> {
 }
 
 pub fn courses_in(db: State) -> List<Course> {
-  claim has_saved_courses(result, db)
+  claim has_saved_courses(result, db) and has_one_order(result, db)
   claim are_distinct(result.map(it => it.id))
 
   in_order = db.courses.all().to_list().sorted_by(((_, saved)) => saved.position)

@@ -106,13 +106,18 @@ export mutation accept(edit db: State, edit tx: Tx, id: Text, seen: Seen<Effect>
     found is some(sent) and trials.has_changes(db, old db, sent.changes) and is_gone(id, db, old db)
   }
 
-  claim if succeeds { trials.is_as_shown(seen.value, db, old db) }
+  // The saved plan's two figures go from just what the person saw to just what they were told.
+  claim if succeeds {
+    seen.value.before.are_true_of(planning.plan_in(old db))
+      and seen.value.after.are_true_of(planning.plan_in(db))
+  }
 
   suggestion = find_suggestion(db, id)
   access.check_may_edit(tx, suggestion.part)
   trials.save_all(edit db, tx, suggestion.changes, seen)
   db.suggestions.remove(id)
   history.record(edit db, edit tx, "Accepted {describe(db, suggestion)}")
+  proof trials.saving_keeps_figures(suggestion.changes, db, old db)
 }
 
 export mutation decline(edit db: State, edit tx: Tx, id: Text) {

@@ -1,7 +1,12 @@
 // Makes the changes that someone has tried out part of the plan.
+part proofs/trials
+
 import calls { Seen }
 import server/backend { Tx }
+import ../share/commission_spec
+import ../share/demand_spec
 import ../share/effect { Effect }
+import ../share/model { are_distinct, Course, Party, Piece, Plan }
 import ../share/trial { Change }
 import ../share/trial_spec { course_after, party_after, washing_after }
 import ./access
@@ -17,12 +22,17 @@ export mutation apply(edit db: State, edit tx: Tx, changes: List<Change>, seen: 
     == (are_own(changes, old tx)
       and can_be_saved(changes, old db)
       and seen.value.is_true_of(planning.plan_in(old db), changes))
+  claim if succeeds { has_changes(db, old db, changes) }
+
+  // The saved plan's two figures go from just what the person saw to just what they were told.
   claim if succeeds {
-    has_changes(db, old db, changes) and is_as_shown(seen.value, db, old db)
+    seen.value.before.are_true_of(planning.plan_in(old db))
+      and seen.value.after.are_true_of(planning.plan_in(db))
   }
 
   save_all(edit db, tx, changes, seen)
   history.record(edit db, edit tx, "Applied: {trial.describe_all(changes, planning.plan_in(db))}")
+  proof saving_keeps_figures(changes, db, old db)
 }
 
 // The saved plan is what trying these changes showed, and differs from `was` in no other way.
@@ -38,11 +48,6 @@ pub spec fn has_changes(db: State, was: State, changes: [Change]) -> Bool {
     and db.washing == washing_after(changes, was.washing)
     and identical(db.pieces, was.pieces)
     and identical(db.agreements, was.agreements)
-}
-
-// The saved plan's two figures went from just what the person saw to just what they were told.
-pub spec fn is_as_shown(shown: Effect, db: State, was: State) -> Bool {
-  shown.before.are_true_of(planning.plan_in(was)) and shown.after.are_true_of(planning.plan_in(db))
 }
 
 pub spec fn are_own(changes: [Change], tx: Tx) -> Bool {
