@@ -1,9 +1,7 @@
 # Notes
 
 ## Open questions
-1. **Should Commission and What if say that a course has no piece yet?** Today only Evening and Menu do, so the ceramicist can agree to figures that leave a course out without being told.
-2. **Should what's being tried outlast a reload?** Today it lasts from screen to screen, but a reload drops it. It could be kept on the device.
-3. **Does rule 9 cover accounts?** Today the last admin to choose someone's role, or to disable or enable them, decides, even from a screen that's behind. That could be refused, as it is for the plan.
+There are none.
 
 ## Rules that must always hold
 | Who | May see | May change |
@@ -25,7 +23,7 @@ Anyone who is signed in may try changes, and suggest them to the person whose pa
 6. The ceramicist is never down for more than they can make.
 7. A course is never served on a piece that has been removed.
 8. Trying or suggesting a change alters nothing until the person whose part it is accepts it.
-9. Nobody agrees to, delivers, removes or overwrites something that changed after they saw it.
+9. Nobody agrees to, delivers, removes or overwrites something that changed after they saw it. This is about the plan, its agreements and its suggestions, and not about accounts.
 10. Nobody acts in another's name, and the history is never rewritten.
 11. If one of the changes that What if looks at would leave fewer that can't be made, an idea that does so is offered.
 12. No idea leaves more that can't be made.
@@ -35,6 +33,7 @@ Anyone who is signed in may try changes, and suggest them to the person whose pa
 16. Applying or accepting changes saves exactly what was tried or suggested.
 17. Applying or accepting changes the two figures just as the person was shown, or it changes nothing. "The two figures" are the commission and how many can't be made, as totals over all pieces.
 18. Nobody is refused over figures that haven't changed.
+19. Commission never leaves out a course without saying so.
 
 ## Other rules that a user would notice
 - A piece that's washed at 19:30 can be plated again at 19:30.
@@ -43,7 +42,7 @@ Anyone who is signed in may try changes, and suggest them to the person whose pa
 - Every table is served the whole menu at the same pace, counted from when it's seated.
 - The washing time runs from clearing until the piece is ready to plate. It's the same for every piece, however many are waiting.
 - A time before 05:00 belongs to the end of the evening, after midnight.
-- A course that has no piece yet takes its time, and uses no piece.
+- A course that has no piece yet takes its time, and uses no piece. Evening, Commission (on paper too), the form for agreeing and What if name such courses, in the menu's order. What if goes by the plan that's being tried, or by the saved one while there's nothing to try. Agreeing is still allowed.
 - A piece that's shared between two is rounded up, so a party of three takes two.
 - No spares are counted for breakage, though the ceramicist may agree to make more than are needed.
 - How many more can be made includes what's been agreed, until that's delivered.
@@ -63,7 +62,9 @@ Anyone who is signed in may try changes, and suggest them to the person whose pa
 - Apply and Accept are refused if either figure, before the change or after it, is no longer what the screen showed at the press, whoever's edit moved it. The person is asked to look again, the suggestion still waits or the changes are still being tried, and the next press goes through. Any other reason to refuse is given first.
 - A suggestion's card leaves out how many can't be made if it wouldn't change that. Accept is still held to that number, which What if has at the top.
 - A change that's being tried drops out for good once the saved plan has overtaken it.
+- A reload drops what's being tried. A suggestion is the way to keep it.
 - Preview tries a suggestion by itself. It asks first if that would drop a change that no waiting suggestion has.
 - A suggestion is accepted whole or not at all, and not once something that it would change has changed. Each person may have 10 waiting, and changes that are already waiting, in any order, can't be suggested again.
 - An account has one role, and so at most one part. A chef who is also the admin needs two accounts.
+- The last admin to choose someone's role, or to disable or enable them, decides, even from a screen that's behind.
 - A plan has at most 40 pieces, 30 courses and 80 parties, so that the page can work its figures out as people try things.

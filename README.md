@@ -7,6 +7,8 @@ A chef, a dining room manager and a ceramicist plan one tasting menu together, a
 - **What if** shows how reusing a bowl, staggering a table or washing faster changes the commission, and finds the changes that would help most: first those that leave fewer that can't be made, and then those that lower the commission. You apply those that are yours, and suggest the rest.
 - **Commission** has what there is to make. The ceramicist agrees to quantities and records deliveries there.
 
+Names of pieces and of tables are compared without regard to case, or to spaces at either end. Two that differ by a doubled inner space or an invisible character count as different, even though they look alike.
+
 NOTES.md has the rules, and what was decided where SPEC.md is silent.
 
 ## Starting it
