@@ -45,6 +45,16 @@ pub fn Plan.serves_on_a_piece(self) -> Bool {
   @courses.any(course => course.details.piece_id is not none)
 }
 
+// The courses that the figures leave out, in the menu's order.
+pub fn Plan.unplated_courses(self) -> List<Course> {
+  // The totals are sums over the pieces, so each course is either counted there or listed here.
+  claim every course in @courses {
+    result.has(course) != any piece in @pieces { piece.id == course.details.piece_id }
+  }
+
+  @courses.filter(course => @piece(course.details.piece_id) is none)
+}
+
 pub fn Plan.can_be_charted(self) -> Bool { @serves_on_a_piece() and not @parties.is_empty() }
 
 // From when a party sits down until its last course is cleared.

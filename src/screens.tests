@@ -63,6 +63,7 @@ test "every screen fits a phone, even with the longest names" {
     (team, name, note) = (busy_team(), "W".repeat(60), "W".repeat(300))
     piece_id = team.add_piece(PieceDetails { name, note, existing: 9_999, can_make: 9_999 })
     team.add_course(CourseDetails { name, note, piece_id })
+    team.add_course(CourseDetails { name })
     team.add_party(PartyDetails { name, seated: clock.at(18, 0), guests: 99 })
     team.agree(name, 9_999)
     team.ceramicist.send(Server.suggestions.suggest([team.berries_on(name)], note))

@@ -3,11 +3,12 @@ import calls
 import icons
 import widgets/dialog
 import ../../share/commission { Standing }
+import ../../share/model { Plan }
 import ../../src/agreements { Agreement }
 import ./layout { Field }
-import ./parts { Figure, FormButtons, IconButton }
+import ./parts { Figure, FormButtons, IconButton, UnplatedWarning }
 
-pub view AgreeDialog(standing: Standing, on.close) {
+pub view AgreeDialog(plan: Plan, standing: Standing, on.close) {
   live decision = calls.deciding_on(standing)
   live piece = standing.piece
 
@@ -26,6 +27,7 @@ pub view AgreeDialog(standing: Standing, on.close) {
         <Figure label="Already agreed" value={@piece.agreed}/>
         <Figure label="Room for" value={@piece.details.can_make - @piece.agreed}/>
       </dl>
+      <UnplatedWarning plan={plan}/>
       <div class="fields">
         <Field
           label="How many"

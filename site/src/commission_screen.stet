@@ -9,7 +9,7 @@ import ../../src/planning
 import ./agreement_forms { AgreeDialog }
 import ./agreement_list { AgreementList }
 import ./layout { Heading, Shell }
-import ./parts { Figure, PieceLabel }
+import ./parts { Figure, PieceLabel, UnplatedWarning }
 
 view CommissionScreen() at "/commission" in Shell {
   live me = await Server.account.me()
@@ -28,11 +28,12 @@ view CommissionScreen() at "/commission" in Shell {
       <Icon name={icons.printer}/>"Print"
     </button>
   </Heading>
+  <UnplatedWarning plan={@plan}/>
   <TotalFigures totals={commission.totals(@standings)}/>
   <CommissionTable standings={@standings} may_edit={@may_edit} on.agree={@agreeing_id = value}/>
   <AgreementList all={@order_book} may_edit={@may_edit}/>
   if @standings.first_where(it => it.piece.id == @agreeing_id) is some(standing) {
-    <AgreeDialog standing={standing} on.close={@agreeing_id = none}/>
+    <AgreeDialog plan={@plan} standing={standing} on.close={@agreeing_id = none}/>
   }
 }
 

@@ -8,6 +8,7 @@ import ../../src/suggestions
 import ./evening { Evening }
 import ./history_screen { EventList }
 import ./layout { Heading, Shell }
+import ./parts { UnplatedWarning }
 
 view EveningScreen() at "/" in Shell {
   live me = await Server.account.me()
@@ -15,7 +16,6 @@ view EveningScreen() at "/" in Shell {
   live waiting = await Server.suggestions.waiting()
   live recent = await Server.history.page(none)
   live for_me = @waiting.count(suggestion => suggestion.part == @me.part)
-  live unplated = @plan.courses.filter(course => course.details.piece_id is none)
 
   <title>"The evening"</title>
   <Heading title="The evening" subtitle="A piece is busy from plating until it's washed.">
@@ -30,11 +30,7 @@ view EveningScreen() at "/" in Shell {
   if not @plan.can_be_charted() {
     <FirstSteps plan={@plan} me={@me}/>
   } else {
-    if not @unplated.is_empty() {
-      <p class="alert warning">
-        "These figures leave out {@unplated.map(course => course.details.name).join(", ")}, for which the chef hasn't chosen a piece."
-      </p>
-    }
+    <UnplatedWarning plan={@plan}/>
     <Evening plan={@plan} is_saved={true}/>
   }
   if not @recent.events.is_empty() {

@@ -1,6 +1,6 @@
 // Small views that several screens use.
 import icons { Icon }
-import ../../share/model { Glaze, Part, Piece, Shape }
+import ../../share/model { Glaze, Part, Piece, Plan, Shape }
 
 // Half the widths of the rim and the foot, and the heights of the wall and the foot.
 data Profile { rim: Int, base: Int, wall: Int, foot: Int }
@@ -54,6 +54,17 @@ pub view KeptBy(part: Part) {
 
 // One term and its number, inside a <dl>.
 pub view Figure(label: Str, value: Int, ...div) {<div ...><dt>{label}</dt><dd>{value}</dd></div>}
+
+// Goes with the plan's figures, and names any courses that those leave out.
+pub view UnplatedWarning(plan: Plan) {
+  live names = plan.unplated_courses().map(course => course.details.name)
+
+  if not @names.is_empty() {
+    <p class="alert warning">
+      "These figures leave out {@names.join(", ")}, for which the chef hasn't chosen a piece."
+    </p>
+  }
+}
 
 pub view FormButtons(accept: Str = "Save", on.cancel) {
   <footer>

@@ -45,7 +45,7 @@ view PieceScreen(id: Text) at "/pieces/{id}" in Shell {
     if standing.needed > 0 { <Whereabouts plan={@plan} piece={piece}/> }
     <AgreementList all={@order_book.filter(it => it.piece_id == id)} may_edit={@may_edit}/>
     if @is_agreeing {
-      <AgreeDialog standing={standing} on.close={@is_agreeing = false}/>
+      <AgreeDialog plan={@plan} standing={standing} on.close={@is_agreeing = false}/>
     }
   } else {
     <p class="empty">"There's no such piece. It may have been removed."</p>

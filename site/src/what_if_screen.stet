@@ -9,6 +9,7 @@ import ../../src/planning
 import ../../src/suggestions
 import ../../src/trials
 import ./layout { Heading, Shell }
+import ./parts { UnplatedWarning }
 import ./suggestion_list { SuggestForm, SuggestionList }
 import ./workbench { Workbench }
 
@@ -62,6 +63,7 @@ view WhatIfScreen() at "/what-if" in Shell {
       }
     </Workbench>
   } else {
+    <UnplatedWarning plan={@plan}/>
     <p class="empty">
       "There's nothing to try until the plan has a table, and a course with a piece."
     </p>

@@ -6,7 +6,7 @@ import ../../share/model { Part, Plan }
 import ../../share/trial { Change }
 import ./comparison { PieceComparisons, Scoreboard, Shift }
 import ./idea_list { IdeaList }
-import ./parts { IconButton }
+import ./parts { IconButton, UnplatedWarning }
 import ./trial_controls { ReuseControls, StaggerControls, WashingControl }
 
 // `actions` draws what can be done with the changes to one part, and is given the figures that are
@@ -34,6 +34,7 @@ pub view Workbench(
       </button>
     </div>
   </Scoreboard>
+  <UnplatedWarning plan={@tried}/>
   <div class="workbench" data-never-store="">
     <div class="stack">
       <IdeaList tried={@tried} on.try={try_change(value)}/>
