@@ -3,8 +3,10 @@ import test_tabs { css, open_tab }
 import server/scenarios { kill, start }
 import ../share/clock
 import ../share/model { CourseDetails, PartyDetails, PieceDetails }
+import ../share/trial { Change }
 import ./account { signed_in }
 import ./planning
+import ./suggestions
 import ./team { new_team, team_with_example }
 import ./trials { score }
 
@@ -61,6 +63,19 @@ test "the largest plan can be charted and tried, and nothing more can be added"
     tab.click("What if")
     tab.type("Piece for Dish 29", "Bowl 0")
     expect score(tab)[0] == "9600 → 9280"
+
+    // Five minutes parts no table from the others.
+    tab.click("Later: Table 0 at 18:00")
+    expect tab.texts(css(".alone dd")) == ["9600 → 9280", "0", "9600", "0"]
+    tab.click("Apply to the plan")
+    expect team.figures() == (9280, 0)
+
+    // Half of the tables move by an hour, which halves the need for every piece.
+    later =
+      team.plan().parties[..40].map(it => Change.seat(it.id, it.details.seated, clock.at(19, 0)))
+    team.chef.send(Server.suggestions.suggest(later, ""))
+    team.manager.send(team.accepting(team.chef.send(Server.suggestions.waiting())[0].id))
+    expect team.figures() == (4640, 0)
   })
 }
 

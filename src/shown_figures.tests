@@ -105,6 +105,17 @@ test "Accept is refused if an agreement has changed only the commission after it
   })
 }
 
+// The card doesn't have this figure, since the berries wouldn't change it, but the top does.
+test "Accept is refused if only how many can't be made has changed" {
+  play(() => {
+    team = team_with_plan()
+    tab = chef_falls_behind(team)
+    make(team, :can_make(piece: 1, count: 2))
+    press_and_catch_up(tab, accept_berries)
+    expect tab.is_visible(look_again) and card(tab) == ["12 → 7"] and score(tab)[1] == "0"
+  })
+}
+
 test "an edit that leaves the figures as they were doesn't stop Accept" {
   play(() => {
     team = team_with_plan()
@@ -146,6 +157,20 @@ test "once the screen has caught up, the first press goes through" {
     wait(1s)
     tab.click(each(accept_berries, "Apply to the plan"))
     expect team.figures() == (14, 3)
+  })
+}
+
+test "a press that's sent again isn't refused over the figures that it changed itself" {
+  play(() => {
+    team = team_with_plan()
+    team.ceramicist.send(Server.suggestions.suggest([team.berries_on("Bowl")], ""))
+    (tab, history) = (team.chef.open_tab("/what-if"), events(team))
+    tab.click("Preview: Serve Berries on Bowl")
+    tab.set_network(each(:lost_reply(1), :repeat(1s)))
+    tab.click(each(accept_berries, "Apply to the plan"))
+    expect becomes_true(15s, () => tab.is_visible("That's now part of the plan."))
+    wait(2s)
+    expect not tab.is_visible(look_again) and events(team).size == history.size + 1
   })
 }
 

@@ -123,6 +123,16 @@ test "a tried change drops out when someone else changes the same thing" with te
   })
 }
 
+test "a reload drops what's being tried" with test_tabs {
+  play(() => {
+    tab = team_with_plan().chef.open_tab("/what-if")
+    tab.type("Piece for Berries", "Bowl")
+    tab.type("Washing time", "10")
+    tab.reload()
+    expect score(tab) == ["12", "1", "0"] and tab.count(css(".trying")) == 0
+  })
+}
+
 fn reversed(change: Change) -> Change {
   match change {
     :serve(id, from, to) => :serve(id, to, from else panic("it had a piece"))
