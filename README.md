@@ -4,7 +4,7 @@ A chef, a dining room manager and a ceramicist plan one tasting menu together, a
 
 - **Evening** charts the pieces in use, minute by minute. Each piece has a screen that shows which tables hold it at its peak.
 - **Menu, Tables and Pieces** are the three parts. Everyone sees them all, and each person edits their own.
-- **What if** shows how reusing a bowl, staggering a table or washing faster changes the commission, and finds the changes that would help most: first those that leave fewer that can't be made, and then those that lower the commission. You apply those that are yours, and suggest the rest.
+- **What if** shows how reusing a bowl, staggering a table or washing faster changes the commission, and finds the changes that would help most: first those that leave fewer that can't be made, and then those that lower the commission. You apply those that are yours, and suggest the rest. Apply and Accept only go through on the figures that your screen showed.
 - **Commission** has what there is to make. The ceramicist agrees to quantities and records deliveries there.
 
 Names of pieces and of tables are compared without regard to case, or to spaces at either end. Two that differ by a doubled inner space or an invisible character count as different, even though they look alike.
@@ -34,14 +34,16 @@ The proofs are about calls that don't panic, as one would if a number overflowed
 Those are about changes. Of rows that another release saved, a new one only checks the agreed numbers and that each course's piece exists.
 
 **Proved for each of today's calls that edit the plan or a suggestion:**
-- It's accepted if it's valid and comes from the right person, and refused otherwise. That covers the limits on a plan's size, a piece's name that's taken, agreeing to, delivering or removing something that has changed since it was seen, and moving a course in a menu that has. Apply and Accept only look at what they would change, and not at the figures that were shown. A form's save is proved to pass Stet's own test that nothing has changed, which is only tested here. So is working out whether a date has passed in Denmark.
+- It's accepted if it's valid and comes from the right person, and refused otherwise. That covers the limits on a plan's size, a piece's name that's taken, agreeing to, delivering or removing something that has changed since it was seen, and moving a course in a menu that has. A form's save is proved to pass Stet's own test that nothing has changed, which is only tested here. So is working out whether a date has passed in Denmark.
 - It saves what was asked for, and changes nothing else of the plan.
 - Applying changes, or accepting a suggestion, does to the saved plan just what trying them does. Making, declining or taking back a suggestion changes none of it.
+- Apply and Accept come with the commission and how many can't be made, both before the change and after it. One that's otherwise valid is accepted just when all four numbers are true, and the saved plan then has the two that were promised. That the page sends the numbers that it shows is only tested.
 - The plan that's read back has each saved piece, course and party once and nothing else, with the courses and the parties in order.
 
 **Proved for any plan.** The files in share/ that end in `_spec` say what the words mean. The lines about changes and ideas are for a plan whose ids are distinct, as a saved or a tried one's are proved to be.
 - The number needed of a piece is exactly the most that are busy in any one minute, from plating until washed.
 - A piece's commission is its shortfall, or what's agreed if that's more. The totals for the commission, what's agreed and what can't be made are the sums over all pieces, and what's still to agree is the rest. If the total says that all can be made, no piece would run out.
+- Each course is either served on one of the pieces that those totals cover, or is in the list of courses that have no piece. Showing that list, in the menu's order, is only tested.
 - Trying a change alters just its course's piece, its table's time or the washing time, on top of whatever is being tried already.
 - Each idea is one of the changes that NOTES.md says are looked at, is worth trying, and has exactly the figures that trying it gives. None leaves more that can't be made, counting all pieces together.
 - If a change that's looked at would leave fewer that can't be made, an idea leaves at least as few. A change that's worth trying is only left out for one as good of its own course or party, or for two as good in its part.
@@ -53,14 +55,14 @@ Those are about changes. Of rows that another release saved, a new one only chec
 **Checked at each save, and not proved for every mutation:** the ceramicist is never down for more than they can make, and only an admin sets someone else's name.
 
 **Only tested:**
-- Everything that the page draws and sends, including which figures it hands to the proved functions, and the charts' outlines.
+- Everything that the page draws and sends, including which figures it hands to the proved functions, each part's own figures in What if, and the charts' outlines.
 - That each link has an address, that a keyboard reaches each tooltip, and that each screen fits a phone. When a change that's being tried is kept, and when it's dropped.
 - All wording, of ideas, refusals and the history. The commission that an event says there was before it, the list of agreements with their dates, and which of two equally good ideas comes first.
 - Accounts, lost replies, crashes, and people who save at the same time.
 - That only people who are signed in see the plan, and that only admins can tell someone's email address. No table is private, since everyone who is invited may see every row.
 
 ## The code
-- share/ has the plan's types and all its arithmetic, which both the server and the page use. Start at model.stet, demand.stet and commission.stet. Its lemmas are in share/proofs/, and proofs/found/ has the proofs that took a long search.
+- share/ has the plan's types and all its arithmetic, which both the server and the page use. Start at model.stet, demand.stet and commission.stet. The lemmas are in share/proofs/ and src/proofs/, and proofs/found/ has the proofs that took a long search.
 - src/ is the server. state.stet has the rules, access.stet says who may do what, and team.tests has the small plan that most tests use.
 - site/ is the page, which starts in site/src/app.stet.
 
