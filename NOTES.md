@@ -7,7 +7,7 @@ There are none.
 | Who | May see | May change |
 |-|-|-|
 | Chef | The whole plan | The menu: its courses, their order and pace, and the piece for each |
-| Dining room manager | The whole plan | The tables' times, the party sizes and the washing time |
+| Dining room manager | The whole plan | The tables' times, the party sizes, the washing time and the allowances for lateness |
 | Ceramicist | The whole plan | The pieces, how many exist and can be made, and the agreements |
 | Viewer | The whole plan | None of the plan |
 | Admin | The whole plan, and email addresses | Accounts and roles, and none of the plan |
@@ -17,7 +17,7 @@ Anyone who is signed in may try changes, and suggest them to the person whose pa
 
 1. Each person edits only their own part.
 2. A piece is busy from plating until it's washed.
-3. The number needed of a piece is the most that are busy at once.
+3. The number needed of a piece is the most that are busy at once, on any evening when every party is within its allowance. With that many, no such evening runs out, and with one fewer, some such evening does.
 4. No change to the menu, or to anything else, alters a quantity that the ceramicist has agreed to make.
 5. The commission never falls below what's agreed and undelivered.
 6. The ceramicist is never down for more than they can make.
@@ -34,6 +34,8 @@ Anyone who is signed in may try changes, and suggest them to the person whose pa
 17. Applying or accepting changes the two figures just as the person was shown, or it changes nothing. "The two figures" are the commission and how many can't be made, as totals over all pieces.
 18. Nobody is refused over figures that haven't changed.
 19. Commission never leaves out a course without saying so.
+20. The late parties that a piece's screen names really do make that many busy at that minute.
+21. Raising an allowance never lowers a number needed, and with all of them at 0, every figure is the on-time one.
 
 ## Other rules that a user would notice
 - A piece that's washed at 19:30 can be plated again at 19:30.
@@ -41,6 +43,13 @@ Anyone who is signed in may try changes, and suggest them to the person whose pa
 - A course is only moved if the menu is still as the chef saw it.
 - Every table is served the whole menu at the same pace, counted from when it's seated.
 - The washing time runs from clearing until the piece is ready to plate. It's the same for every piece, however many are waiting.
+- An allowance is how late a party may sit down, from 0 to 60 whole minutes. The usual one starts at 0. A party may have its own in place of that, even 0, and follows the usual one while its own is blank.
+- Each party may be late by any whole number of minutes up to its allowance, whatever the others do, even another sitting at its table. Its whole meal moves with it. Each piece has its own worst evening.
+- Where lateness raises a piece's need, Evening, Commission (on paper too), the form for agreeing and the piece's screen give the on-time number beside it. Agreeing is held to the number needed, and not to the on-time one.
+- That piece's screen also gives the first minute at which that many can be busy, the parties that must be late for it, each by the fewest minutes, and where every piece then is. If lateness doesn't raise the need, nobody is named, and the minute is the on-time one.
+- A piece's charts on Evening and on its own screen draw the on-time evening, with an outline of the most that could be busy in each minute. What if's charts draw that most.
+- Evening's stacked chart and busiest minute are on time. They say so once any allowance is above 0, even a usual one that no party follows.
+- A piece's margin is the largest allowance, given to every party alike, that those which exist and those agreed would cover. It ignores the allowances that are set. Commission and the piece's screen give it if any of the piece are needed. At 60 it's "60 minutes or more", and a piece that falls short even on time says that instead.
 - A time before 05:00 belongs to the end of the evening, after midnight.
 - A course that has no piece yet takes its time, and uses no piece. Evening, Commission (on paper too), the form for agreeing and What if name such courses, in the menu's order. What if goes by the plan that's being tried, or by the saved one while there's nothing to try. Agreeing is still allowed.
 - A piece that's shared between two is rounded up, so a party of three takes two.
@@ -51,8 +60,9 @@ Anyone who is signed in may try changes, and suggest them to the person whose pa
 - The ceramicist may withdraw what's undelivered of an agreement, since a firing can fail. The quantity that was agreed stays on record.
 - An agreement's date can't be one that has passed in Denmark. It's overdue from the day after.
 - No two pieces share a name, whatever its case. A piece can't be removed while any are agreed and undelivered.
-- Two parties with the same name, whatever its case and the spaces at its ends, are sittings at one table. If they overlap, that's marked but allowed.
-- What if looks at serving a course on another piece of the same kind, hollow or flat, and at moving a table by 15 or 30 minutes, though not onto another of its sittings.
+- Two parties with the same name, whatever its case and the spaces at its ends, are sittings at one table. If their booked times overlap, that's marked but allowed.
+- What if looks at serving a course on another piece of the same kind, hollow or flat, and at moving a table by 15 or 30 minutes, though not onto another of its sittings as they're booked.
+- Another usual allowance can be tried, applied and suggested, as a washing time can. A party with its own keeps that, even when it's moved. Ideas are weighed with the allowances being tried, but changing an allowance is never an idea.
 - A change is worth trying if it leaves fewer that can't be made, whatever it does to the commission, or if it lowers the commission and leaves no more that can't be made.
 - The best change leaves the fewest that can't be made, and then the smallest commission. Each course or party has at most one idea, and the best two are shown for each part.
 - An idea's figures are totals over all pieces, so it may end a lack of one piece and begin a lack of another.
@@ -67,4 +77,4 @@ Anyone who is signed in may try changes, and suggest them to the person whose pa
 - A suggestion is accepted whole or not at all, and not once something that it would change has changed. Each person may have 10 waiting, and changes that are already waiting, in any order, can't be suggested again.
 - An account has one role, and so at most one part. A chef who is also the admin needs two accounts.
 - The last admin to choose someone's role, or to disable or enable them, decides, even from a screen that's behind.
-- A plan has at most 40 pieces, 30 courses and 80 parties, so that the page can work its figures out as people try things.
+- A plan has at most 40 pieces, 30 courses and 80 parties, so that the page can work its figures out as people try things. On the largest, with 60 minutes allowed, a nudge in What if takes at most twice as long as it did before there were allowances.
