@@ -39,7 +39,7 @@ pub spec fn has_all_for(party: Int, uses: [Use], plan: Plan, piece_id: Str) -> B
   }
 }
 
-table pieces_for(portion: Portion, guests: Int) -> Int {
+pub table pieces_for(portion: Portion, guests: Int) -> Int {
   :per_guest | _ => guests
   :per_pair  | _ => (guests + 1) / 2
   :per_table | _ => 1

@@ -11,12 +11,13 @@ pub table Part | owner: Str            | subject: Str {
 }
 
 // The courses are in the order that they're served, and the parties in the order that they sit
-// down.
+// down. `allowance` is the usual one, for the parties that have none of their own.
 pub data Plan {
   pieces: List<Piece> = [],
   courses: List<Course> = [],
   parties: List<Party> = [],
   washing: WashingMinutes = usual_washing,
+  allowance: Allowance = 0,
 }
 
 // An id names at most one piece, one course and one party, as in any plan that's read from the
@@ -62,6 +63,10 @@ pub fn Plan.meal_minutes(self) -> Int {
   claim result == demand_spec.time_for(@courses)
 
   @courses.sum(course => course.details.pause + course.details.eating)
+}
+
+pub fn Plan.allowance_of(self, party: Party) -> Allowance {
+  party.details.allowance else @allowance
 }
 
 // Whether an earlier party of the same name is still eating when this one sits down.
@@ -185,8 +190,19 @@ pub type WashingMinutes = Int where 0 <= it <= 240, "Enter from 0 to 240 minutes
 
 pub const usual_washing: WashingMinutes = 15
 
-// One sitting at a table. A table that's turned has two, with the same name.
-pub data PartyDetails { name: Name, seated: Seating, guests: Guests = 2 }
+pub const max_allowance = 60
+
+// How many minutes late a party may sit down.
+pub type Allowance = Int where 0 <= it <= max_allowance, "Enter from 0 to 60 minutes."
+
+// One sitting at a table. A table that's turned has two, with the same name. If it has no allowance
+// of its own, it follows the plan's.
+pub data PartyDetails {
+  name: Name,
+  seated: Seating,
+  guests: Guests = 2,
+  allowance: Allowance? = none,
+}
 
 pub data Party { key id: Text, details: PartyDetails }
 
