@@ -1,8 +1,8 @@
 // What the ceramicist would have to make. Only `needed` depends on the menu and the tables, so no
 // change to those can alter what has been agreed.
 import ./commission_spec
-import ./demand
 import ./demand_spec
+import ./lateness
 import ./model { Piece, Plan }
 
 pub data Standing { piece: Piece, needed: Size }
@@ -12,12 +12,12 @@ pub fn standing_of(plan: Plan, piece: Piece) -> Standing {
   claim result.commission() == commission_spec.to_make(plan, piece)
   claim result.out_of_reach() == commission_spec.out_of_reach(plan, piece)
 
-  // Once the commission is delivered, the kitchen never runs out.
+  // Once the commission is delivered, the kitchen never runs out, however late the parties may be.
   claim every minute: Int {
-    demand_spec.busy(plan, piece.id, minute) <= piece.details.existing + result.commission()
+    demand_spec.most_busy(plan, piece.id, minute) <= piece.details.existing + result.commission()
   }
 
-  Standing { piece, needed: demand.peak_of(plan, piece.id).count }
+  Standing { piece, needed: lateness.peak_of(plan, piece.id).count }
 }
 
 pub spec fn are_standings_of(all: [Standing], plan: Plan) -> Bool {
@@ -74,7 +74,8 @@ pub fn totals_of(plan: Plan) -> Totals {
   claim if result.out_of_reach == 0 {
     every piece in plan.pieces {
       every minute: Int {
-        demand_spec.busy(plan, piece.id, minute) <= piece.details.existing + piece.details.can_make
+        demand_spec.most_busy(plan, piece.id, minute)
+          <= piece.details.existing + piece.details.can_make
       }
     }
   }

@@ -1,4 +1,4 @@
-// When each piece is busy, and so how many are needed. demand_spec.stet says the same thing slowly
+// When each piece is busy, if every party is on time. demand_spec.stet says the same thing slowly
 // and plainly, and the claims here tie the two together.
 import ./demand_spec
 import ./model { Course, Party, Plan, Portion }
@@ -135,12 +135,11 @@ pub fn Load.peak(self) -> Peak {
 }
 
 pub fn peak_of(plan: Plan, piece_id: Str) -> Peak {
-  // With this many, the kitchen never runs out.
+  // With this many, the kitchen never runs out while every party is on time.
   claim every minute: Int { demand_spec.busy(plan, piece_id, minute) <= result.count }
 
   // With any fewer, it would.
   claim demand_spec.busy(plan, piece_id, result.minute) == result.count
-  claim result.count == demand_spec.needed(plan, piece_id)
 
   load_of(uses_of(plan, piece_id)).peak()
 }

@@ -1,7 +1,8 @@
 // What "busy" means, in the brief's own terms. Only proofs use this, so it's never built.
 import ./model { Course, Party, Plan }
 
-// How many of a piece are busy during this minute, across the whole dining room.
+// How many of a piece are busy during this minute, across the whole dining room, if every party is on
+// time.
 pub spec fn busy(plan: Plan, piece_id: Str, minute: Int) -> Int {
   plan.parties.sum(party => busy_for(plan, party, piece_id, minute))
 }
@@ -36,14 +37,53 @@ pub spec fn time_for(courses: [Course]) -> Int {
   courses.sum(course => course.details.pause + course.details.eating)
 }
 
-// The number needed is the most that are busy at once.
+// ## Parties that sit down late
+
+// A party's own allowance takes the place of the usual one.
+pub spec fn allowance(plan: Plan, party: Party) -> Int {
+  if party.details.allowance is some(own) { own } else { plan.allowance }
+}
+
+// An evening is how late each party is, and each may be up to its allowance, whatever the others do.
+pub spec fn is_allowed(evening: [Int], plan: Plan) -> Bool {
+  evening.size == plan.parties.size and every index, party in plan.parties {
+    0 <= evening[index] <= allowance(plan, party)
+  }
+}
+
+// A late party's whole meal moves with it.
+pub spec fn busy_on(evening: [Int], plan: Plan, piece_id: Str, minute: Int) -> Int {
+  require evening.size == plan.parties.size
+
+  range_list(0, plan.parties.size)
+    .sum(index => busy_for(plan, plan.parties[index], piece_id, minute - evening[index]))
+}
+
+// The most that one party could hold in this minute, if it's up to `late` minutes late.
+pub spec fn most_for(plan: Plan, party: Party, piece_id: Str, minute: Int, late: Int) -> Int {
+  opaque
+  require late >= 0
+  decreases late
+  claim every delay in 0..late + 1 { busy_for(plan, party, piece_id, minute - delay) <= result }
+  claim any delay in 0..late + 1 { busy_for(plan, party, piece_id, minute - delay) == result }
+
+  latest = busy_for(plan, party, piece_id, minute - late)
+  if late == 0 { latest } else { max(latest, most_for(plan, party, piece_id, minute, late - 1)) }
+}
+
+// The most that could be busy in this minute.
+pub spec fn most_busy(plan: Plan, piece_id: Str, minute: Int) -> Int {
+  plan.parties.sum(party => most_for(plan, party, piece_id, minute, allowance(plan, party)))
+}
+
+// The number needed is the most that could be busy at once.
 pub spec fn needed(plan: Plan, piece_id: Str) -> Int {
   opaque
 
-  claim every minute: Int { busy(plan, piece_id, minute) <= result }
-  claim any minute: Int { busy(plan, piece_id, minute) == result }
+  claim every minute: Int { most_busy(plan, piece_id, minute) <= result }
+  claim any minute: Int { most_busy(plan, piece_id, minute) == result }
 
-  busy(plan, piece_id, busiest_until(plan, piece_id, Int.max_value()))
+  most_busy(plan, piece_id, busiest_until(plan, piece_id, Int.max_value()))
 }
 
 // This looks at every minute that there is, so that none has to be argued away.
@@ -52,10 +92,10 @@ spec fn busiest_until(plan: Plan, piece_id: Str, last: Int) -> Int {
   decreases last - Int.min_value()
   claim Int.min_value() <= result <= last
   claim every minute: Int {
-    minute > last or busy(plan, piece_id, minute) <= busy(plan, piece_id, result)
+    minute > last or most_busy(plan, piece_id, minute) <= most_busy(plan, piece_id, result)
   }
 
   if last == Int.min_value() { return last }
   earlier = busiest_until(plan, piece_id, last - 1)
-  if busy(plan, piece_id, last) > busy(plan, piece_id, earlier) { last } else { earlier }
+  if most_busy(plan, piece_id, last) > most_busy(plan, piece_id, earlier) { last } else { earlier }
 }

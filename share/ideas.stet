@@ -10,6 +10,7 @@ import ./ideas_spec {
   are_sound, beats, have_own_subjects, is_answered, is_as_good, is_covered, is_exact, is_looked_at,
   is_worth_trying, rescued_by,
 }
+import ./lateness
 import ./model { Course, Part, Party, Plan, Shape }
 import ./trial { Change, Subject }
 import ./trial_spec { plan_after }
@@ -144,8 +145,8 @@ fn find(plan: Plan) -> List<Idea> {
   found.sorted_by(idea => idea.rank())
 }
 
-// The uses that make up the busiest minute of each piece that's short. Changing any other can't
-// lower either figure, so there's no need to try it.
+// The uses that make up the busiest minute of each piece that's short, on its worst evening.
+// Changing any other can't lower either figure, so there's no need to try it.
 fn crowding_uses(plan: Plan, standings: [Standing]) -> List<Use> {
   proved require commission.are_standings_of(standings, plan)
   claim every piece in plan.pieces {
@@ -169,9 +170,10 @@ fn crowding_uses(plan: Plan, standings: [Standing]) -> List<Use> {
 fn uses_at_peak(plan: Plan, piece_id: Str) -> List<Use> {
   claim has_peak_of(piece_id, result, plan)
 
-  uses = demand.uses_of(plan, piece_id)
-  minute = demand.load_of(uses).peak().minute
-  at_peak = uses.filter(use => use.busy_at(minute) > 0)
+  minute = lateness.peak_of(plan, piece_id).minute
+  delays = lateness.delays_for(plan, piece_id, minute)
+  at_peak =
+    demand.uses_of(plan, piece_id).filter(use => use.busy_at(minute - delays[use.party]) > 0)
   prove busy(plan, piece_id, minute) == needed(plan, piece_id)
   prove has_holders(piece_id, minute, at_peak, plan)
   at_peak

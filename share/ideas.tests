@@ -2,7 +2,7 @@ import random
 import ./clock
 import ./commission { Totals }
 import ./example
-import ./model { CourseDetails, PartyDetails, Piece, PieceDetails, Portion }
+import ./model { Allowance, CourseDetails, PartyDetails, Piece, PieceDetails, Portion }
 
 fn figures(plan: Plan) -> Totals { commission.totals(commission.standings(plan)) }
 
@@ -70,8 +70,12 @@ fn found_slowly(plan: Plan) -> List<Idea> {
   })
 }
 
-test "the shortcuts miss no idea, and misjudge none" (shifts: [u8; 11], stock: [u8; 6]) {
-  var plan = example.plan()
+test "the shortcuts miss no idea, and misjudge none" (
+  shifts: [u8; 11],
+  stock: [u8; 6],
+  allowance: Allowance,
+) {
+  var plan = Plan { ..example.plan(), allowance }
   for index, shift in shifts { plan.parties[index].details.seated = clock.at(17, shift) }
   for index, count in stock { plan.pieces[index].details.existing = Int(count) % 25 }
   expect find(plan) == found_slowly(plan)
@@ -94,6 +98,13 @@ test "no table is moved onto a sitting of its own whose name was typed different
   var plan = example.plan()
   plan.parties[9].details.name = each("window", "Window ")
   expect not staggers(plan, plan.parties[0]).any(it => it.describe(plan).ends_with("to 18:00"))
+}
+
+test "which moves are looked at goes by the booked times, however late a party may be" {
+  (plan, late) = (example.plan(), Plan { ..example.plan(), allowance: 60 })
+  for party in plan.parties {
+    expect staggers(late, party) == staggers(plan, party) and not late.is_table_taken(party)
+  }
 }
 
 test "no table is moved into another day" {
@@ -132,7 +143,7 @@ const spellings: List<Text> = ["Table", "TABLE", " Table"]
 // The numbers are small, so that pieces often run out and tables often overlap.
 fn drawn_plan(seed: u64) -> Plan {
   var dice = random.new(seed)
-  var plan = Plan { washing: 5 * dice.below(5) }
+  var plan = Plan { washing: 5 * dice.below(5), allowance: dice.below(2) * dice.below(61) }
   for n in 0..2 + dice.below(4) {
     can_make = dice.below(2) * dice.below(20)
     shape = Shape.all[dice.below(Shape.all.size)]
@@ -164,6 +175,7 @@ fn drawn_plan(seed: u64) -> Plan {
         name: "{spellings[dice.below(3)]} {dice.below(6)}",
         seated: clock.at(18, 15 * dice.below(6)),
         guests: 1 + dice.below(8),
+        allowance: if dice.below(4) == 0 { dice.below(2) * dice.below(61) } else { none },
       },
     })
   }

@@ -1,6 +1,7 @@
 // How many of a piece could be busy when parties sit down late. Each is late whatever the others
 // do, so the most in a minute is the sum of each party's own most.
 import ./demand { Load, Peak }
+import ./demand_spec { allowance, busy_for, busy_on, is_allowed, most_busy, most_for, needed }
 import ./model { Party, Plan, Portion }
 import ./spans { Span }
 
@@ -67,7 +68,11 @@ pub fn most_load(plan: Plan, piece_id: Str) -> Load {
 }
 
 // The number needed, and the first minute at which that many can be busy.
-pub fn peak_of(plan: Plan, piece_id: Str) -> Peak { most_load(plan, piece_id).peak() }
+pub fn peak_of(plan: Plan, piece_id: Str) -> Peak {
+  claim result.count == needed(plan, piece_id)
+
+  most_load(plan, piece_id).peak()
+}
 
 // How late each party has to be, at the least, for the most to be busy in that minute.
 pub fn delays_for(plan: Plan, piece_id: Str, minute: Int) -> List<Int> {

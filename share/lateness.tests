@@ -23,7 +23,7 @@ fn held(plan: Plan, party: Party, late: Int, minute: Int) -> Int {
   count
 }
 
-fn busy_on(evening: [Int], plan: Plan, minute: Int) -> Int {
+fn busy_in(evening: [Int], plan: Plan, minute: Int) -> Int {
   var count = 0
   for index, party in plan.parties { count += held(plan, party, evening[index], minute) }
   count
@@ -87,12 +87,12 @@ test "each minute has the most that any allowed evening makes busy, and the fewe
   var peak = Peak { count: 0, minute: 0 }
   for minute in opening..closing {
     most =
-      evenings.map(evening => busy_on(evening, plan, minute)).max() else panic("one is on time")
+      evenings.map(evening => busy_in(evening, plan, minute)).max() else panic("one is on time")
     expect load.at(minute) == most
     if most > peak.count { peak = Peak { count: most, minute } }
 
     delays = delays_for(plan, "bowl", minute)
-    as_busy = evenings.filter(evening => busy_on(evening, plan, minute) == most)
+    as_busy = evenings.filter(evening => busy_in(evening, plan, minute) == most)
     expect as_busy.has(delays)
     for party, late in delays { expect as_busy.all(evening => evening[party] >= late) }
   }

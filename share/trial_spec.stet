@@ -15,6 +15,7 @@ pub spec fn plan_after(changes: [Change], plan: Plan) -> Plan {
       details: party_after(changes, it.id, it.details),
     }),
     washing: washing_after(changes, plan.washing),
+    allowance: plan.allowance,
   }
 }
 

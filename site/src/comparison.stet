@@ -1,6 +1,7 @@
 // The saved plan beside a tried one.
 import ../../share/commission { Standing, Totals }
 import ../../share/demand { Load }
+import ../../share/lateness
 import ../../share/model { Piece, Plan }
 import ./parts { PieceLabel }
 import ./plot
@@ -34,7 +35,7 @@ pub view Scoreboard(before: Totals, after: Totals, children: view()) {
 }
 
 fn loads_in(plan: Plan) -> List<Load> {
-  plan.pieces.map(piece => demand.load_of(demand.uses_of(plan, piece.id)))
+  plan.pieces.map(piece => lateness.most_load(plan, piece.id))
 }
 
 // Both plans have the same pieces, since no trial changes those.
