@@ -88,6 +88,7 @@ fn use_each_route(team: Team, name: Str) {
   window = PartyDetails { name: "Window", seated: clock.at(18, 0) }
   party_id = team.manager.send(Server.dining_room.add_party(window))
   _ = team.manager.send(Server.dining_room.change_party(party_id, Edit.of(window, window)))
+  team.set_allowance(team.plan().allowance + 1)
   washing = team.plan().washing
   team.manager.send(team.applying([
     :seat(party_id, window.seated, clock.at(19, 0)),

@@ -1,7 +1,8 @@
-// The manager's typical evening: when each party sits down, how large it is, and the washing time.
+// The manager's typical evening: when each party sits down, how large it is and how late it may be,
+// and the washing time.
 import calls { Edit, Seen }
 import server/backend { Tx }
-import ../share/model { Party, PartyDetails, WashingMinutes }
+import ../share/model { Allowance, Party, PartyDetails, WashingMinutes }
 import ./access
 import ./history
 import ./rows { SavedParty }
@@ -91,6 +92,28 @@ export mutation set_washing(
   minutes
 }
 
+export mutation set_allowance(edit db: State, edit tx: Tx, change: Edit<Allowance>) -> Allowance {
+  claim succeeds
+    == (access.may_edit(old tx, :dining_room) and change.over(old db.allowance) succeeds)
+  claim if succeeds {
+    result == change.over(old db.allowance)
+      and identical(db, State { ..old db, allowance: result, history: db.history })
+  }
+
+  access.check_may_edit(tx, :dining_room)
+  minutes = change.over(db.allowance)
+  if minutes != db.allowance {
+    db.allowance = minutes
+    history.record(
+      edit db,
+      edit tx,
+      "Set the usual allowance for lateness to {minutes.with_noun("minute", "minutes")}",
+    )
+  }
+
+  minutes
+}
+
 // That party is now `row`, and nothing else has changed but the history.
 spec fn sets_party(db: State, was: State, id: Text, row: SavedParty?) -> Bool {
   db.parties.row(id) == row
@@ -103,4 +126,8 @@ fn find_party(db: State, id: Str) -> Party {
   Party { id, details }
 }
 
-fn describe(party: PartyDetails) -> Text { "{party.name} at {party.seated}, for {party.guests}" }
+fn describe(party: PartyDetails) -> Text {
+  booking = "{party.name} at {party.seated}, for {party.guests}"
+  own = party.allowance else return booking
+  "{booking}, with its own allowance of {own.with_noun("minute", "minutes")}"
+}

@@ -15,6 +15,7 @@ pub spec fn is_saved_plan(plan: Plan, db: State) -> Bool {
     and has_saved_courses(plan.courses, db)
     and has_saved_parties(plan.parties, db)
     and plan.washing == db.washing
+    and plan.allowance == db.allowance
     and plan.has_distinct_ids()
 }
 
@@ -77,6 +78,7 @@ pub fn plan_in(db: State) -> Plan {
     courses: courses_in(db),
     parties: parties_in(db),
     washing: db.washing,
+    allowance: db.allowance,
   }
 }
 

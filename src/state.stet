@@ -3,7 +3,7 @@
 import server/members
 import server/saved_state
 import server/store
-import ../share/model { WashingMinutes }
+import ../share/model { Allowance, WashingMinutes }
 import ../share/roles { Role }
 import ./access
 import ./history { is_up_to_date }
@@ -23,6 +23,7 @@ pub type State {
   pub courses: store.Table<Text, SavedCourse, store.InMemory, CourseIndexes> = store.Table(),
   pub parties: store.Table<Text, SavedParty> = store.Table(),
   pub washing: WashingMinutes = model.usual_washing,
+  pub allowance: Allowance = 0,  // the usual one
   pub suggestions: store.Table<Text, SavedSuggestion> = store.Table(),
   pub history: store.Table<Text, SavedEvent> = store.Table(),
 }
@@ -48,7 +49,17 @@ pub State is saved_state.Stored {
 
   // These run after every change. All but the first are also proved for every mutation.
   fn rules(before: State, after: State, edit tx: saved_state.Tx) {
-    State { names, pieces, agreements, courses, parties, washing, suggestions, history } = after
+    State {
+      names,
+      pieces,
+      agreements,
+      courses,
+      parties,
+      washing,
+      allowance,
+      suggestions,
+      history,
+    } = after
 
     only_own_name = names.all_changes(before.names, (member_id, _, _) => member_id == tx.user_id)
     tx.guard_rule(
@@ -113,6 +124,7 @@ pub State is saved_state.Stored {
     is_manager = tx.role == Role.manager.rank()
     room_is_theirs = parties.all_changes(before.parties, (_, _, _) => is_manager)
       and (washing == before.washing or is_manager)
+      and (allowance == before.allowance or is_manager)
     kept_room = tx.keeps_rule("only the manager changes the dining room", room_is_theirs)
     proved require kept_room
 
@@ -140,6 +152,7 @@ pub State is saved_state.Stored {
       and courses.all_changes(before.courses, (_, _, _) => false)
       and parties.all_changes(before.parties, (_, _, _) => false)
       and washing == before.washing
+      and allowance == before.allowance
     kept_record = tx.keeps_rule(
       "every change to the plan is in the history",
       plan_is_unchanged or history.size() > before.history.size(),

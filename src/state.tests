@@ -115,6 +115,7 @@ test "only the manager changes the dining room" {
   expect roles_allowed(db => db.parties.put(each("window", "new"), party_of(3))) == [:manager]
   expect roles_allowed(db => db.parties.remove("window")) == [:manager]
   expect roles_allowed(db => { db.washing = 5 }) == [:manager]
+  expect roles_allowed(db => { db.allowance = 5 }) == [:manager]
 }
 
 test "only the ceramicist makes an agreement, and only in their own name" {
@@ -226,6 +227,7 @@ test "every change to the plan is in the history" {
   expect needs_a_record(:manager, db => db.parties.put(each("window", "new"), party_of(3)))
   expect needs_a_record(:manager, db => db.parties.remove("window"))
   expect needs_a_record(:manager, db => { db.washing = 5 })
+  expect needs_a_record(:manager, db => { db.allowance = 5 })
 }
 
 test "an agreement that replaces another is in the history, though the piece's total is the same" {

@@ -6,7 +6,7 @@ import ../share/clock
 import ../share/commission { Standing }
 import ../share/effect { Effect }
 import ../share/example
-import ../share/model { CourseDetails, PartyDetails, PieceDetails, Plan, usual_washing }
+import ../share/model { Allowance, CourseDetails, PartyDetails, PieceDetails, Plan, usual_washing }
 import ../share/trial { Change }
 import ./agreements { Agreement }
 import ./dining_room
@@ -79,6 +79,19 @@ pub fn Team.set_washing(self, minutes: Int) {
   _ = @manager.send(Server.dining_room.set_washing(Edit.of(@plan().washing, minutes)))
 }
 
+pub fn Team.set_allowance(self, minutes: Int) {
+  _ = @manager.send(Server.dining_room.set_allowance(Edit.of(@plan().allowance, minutes)))
+}
+
+pub fn Team.set_own_allowance(self, party_name: Str, allowance: Allowance?) {
+  party = @plan().parties.first_where(it => it.details.name == party_name) else panic("no such party")
+  change = Edit.of(party.details, PartyDetails { ..party.details, allowance })
+  _ = @manager.send(Server.dining_room.change_party(party.id, change))
+}
+
+// How many of each piece are needed.
+pub fn Team.needs(self) -> List<Int> { commission.standings(@plan()).map(it => Int(it.needed)) }
+
 pub fn Team.plan(self) -> Plan { @manager.send(Server.planning.current()) }
 
 // The saved plan's commission, and how many can't be made.
@@ -133,6 +146,7 @@ pub fn team_with(wanted: Plan) -> Team {
 
   for party in wanted.parties { team.add_party(party.details) }
   _ = team.manager.send(Server.dining_room.set_washing(Edit.of(usual_washing, wanted.washing)))
+  team.set_allowance(wanted.allowance)
   for piece in wanted.pieces {
     if piece.agreed > 0 { team.agree(piece.details.name, piece.agreed) }
   }

@@ -33,6 +33,7 @@ type Step =
   | withdraw(agreement: Pick)
   | move_to_end(course: Pick)
   | set_washing(tens: Pick)
+  | set_allowance(half_hours: Pick)
   | apply_idea(idea: Pick)
   | accept_idea(idea: Pick)
   | crash
@@ -66,6 +67,7 @@ test "the history and the agreements add up, whatever order things are done in" 
         :move_to_end(pick) => team.move_course(plan.courses[pick].id, none)
         :set_washing(tens) =>
           _ = team.manager.send(Server.dining_room.set_washing(Edit.of(plan.washing, 10 * tens)))
+        :set_allowance(half_hours) => team.set_allowance(30 * half_hours)
         :apply_idea(pick) => take_up_idea(team, plan, pick, is_suggested: false)
         :accept_idea(pick) => take_up_idea(team, plan, pick, is_suggested: true)
         :crash => {

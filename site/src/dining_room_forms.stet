@@ -2,7 +2,7 @@
 import editing { Draft }
 import widgets/dialog
 import widgets/toasts
-import ../../share/model { Party, PartyDetails, WashingMinutes }
+import ../../share/model { Allowance, Party, PartyDetails, WashingMinutes }
 import ../../src/dining_room
 import ./layout { Field }
 import ./parts { FormButtons }
@@ -12,7 +12,7 @@ pub view NewPartyForm() {
   var draft = Draft<PartyDetails>.blank()
 
   <form
-    class="card wide"
+    class="card"
     edits={edit @draft}
     key={1}
     on.submit={
@@ -26,6 +26,7 @@ pub view NewPartyForm() {
       <Field id="new-party" label="Table name" value={edit @draft.name} required/>
       <Field label="Seated at" type="time" value={edit @draft.seated} required/>
       <Field label="Guests" type="number" value={edit @draft.guests} required/>
+      <Field label="Own allowance" type="number" placeholder="Usual" value={edit @draft.allowance}/>
       <button class="primary">"Add"</button>
     </div>
   </form>
@@ -49,6 +50,8 @@ pub view EditPartyDialog(party: Party, on.close) {
         <Field label="Time" type="time" value={edit @draft.seated} required autofocus/>
         <Field label="Party size" type="number" value={edit @draft.guests} required/>
       </div>
+      <Field label="Its own allowance" type="number" placeholder="Usual" value={edit @draft.allowance}/>
+      <p class="muted">"That's how many minutes late it may be. Left blank, it follows the usual allowance."</p>
       <FormButtons on.cancel={on.close()}/>
     </form>
   </dialog.Dialog>
@@ -70,6 +73,26 @@ pub view WashingForm(washing: WashingMinutes) {
     <div class="inline-form">
       <Field label="Minutes until clean" type="number" value={edit @draft} required/>
       <button>"Set"</button>
+    </div>
+  </form>
+}
+
+pub view AllowanceForm(allowance: Allowance) {
+  var draft = Draft.of(allowance)
+
+  <form
+    class="card"
+    edits={edit @draft}
+    key={1}
+    on.submit={
+      await Server.dining_room.set_allowance(form)
+      toasts.show("The usual allowance is saved.", kind: :success)
+    }
+  >
+    <h2>"Usual allowance"</h2>
+    <div class="inline-form">
+      <Field label="Minutes a party may be late" type="number" value={edit @draft} required/>
+      <button aria-label="Set the usual allowance">"Set"</button>
     </div>
   </form>
 }

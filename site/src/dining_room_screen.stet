@@ -1,4 +1,4 @@
-// The manager's part: a typical evening's tables, and the washing time.
+// The manager's part: a typical evening's tables, how late they may be, and the washing time.
 import calls
 import fields
 import icons
@@ -8,7 +8,7 @@ import ../../share/model { Party, Plan }
 import ../../src/account
 import ../../src/dining_room
 import ../../src/planning
-import ./dining_room_forms { EditPartyDialog, NewPartyForm, WashingForm }
+import ./dining_room_forms { AllowanceForm, EditPartyDialog, NewPartyForm, WashingForm }
 import ./layout { Heading, Shell }
 import ./parts { IconButton, KeptBy }
 import ./timeline { GlazeKey, MealBar, TakenWarning }
@@ -24,7 +24,11 @@ view DiningRoomScreen() at "/tables" in Shell {
     if not @may_edit { <KeptBy part={:dining_room}/> }
   </Heading>
   if @may_edit {
-    <div class="columns"><NewPartyForm/><WashingForm washing={@plan.washing}/></div>
+    <NewPartyForm/>
+    <div class="columns">
+      <WashingForm washing={@plan.washing}/>
+      <AllowanceForm allowance={@plan.allowance}/>
+    </div>
   }
   if @plan.parties.is_empty() {
     <p class="empty">"No tables yet. The dining room manager enters those of a typical evening."</p>
@@ -40,11 +44,14 @@ view DiningRoomScreen() at "/tables" in Shell {
 fn summary(plan: Plan) -> Text {
   guests = plan.parties.sum(party => party.details.guests).with_noun("guest", "guests")
   parties = plan.parties.size.with_noun("party", "parties")
-  "{guests} in {parties}. Washing takes {plan.washing.with_noun("minute", "minutes")}."
+  on_time = "{guests} in {parties}. Washing takes {plan.washing.with_noun("minute", "minutes")}."
+  if plan.allowance == 0 { return on_time }
+
+  "{on_time} The usual allowance for lateness is {plan.allowance.with_noun("minute", "minutes")}."
 }
 
 // `seated` is a number, so that a time after midnight sorts last.
-data PartyRow { id: Text, name: Text, seated: Int, guests: Int }
+data PartyRow { id: Text, name: Text, seated: Int, guests: Int, allowance: Int }
 
 PartyRow is fields.Fields
 
@@ -53,6 +60,7 @@ fn party_columns(may_edit: Bool) -> List<data_table.Column> {
     data_table.column("name", "Table", width: 170),
     data_table.column("seated", "Seated", width: 100),
     data_table.column("guests", "Party of", width: 100, numeric: true),
+    data_table.column("allowance", "May be late", width: 140, numeric: true),
     data_table.column("meal", "Their meal", sortable: false, has_data: false),
   ]
 
@@ -69,6 +77,7 @@ view PartyTable(plan: Plan, may_edit: Bool, on.change: Text) {
     name: party.details.name,
     seated: party.details.seated.minute,
     guests: party.details.guests,
+    allowance: plan.allowance_of(party),
   })
 
   live frame = timeline.frame_for([plan])
@@ -84,6 +93,8 @@ view PartyTable(plan: Plan, may_edit: Bool, on.change: Text) {
         "name" => <span>{row.name}<TakenWarning plan={plan} party={party}/></span>
         "meal" => <MealBar plan={plan} party={position} frame={@frame}/>
         "seated" => "{party.details.seated}"
+        "allowance" if party.details.allowance is none => <span class="muted">"{row.allowance} min (usual)"</span>
+        "allowance" => "{row.allowance} min (own)"
         "actions" => <PartyButtons party={party} on.change={on.change(row.id)}/>
         else => "{@table.cell_text(row, field)}"
       }
