@@ -1,8 +1,8 @@
 // What "busy" means, in the brief's own terms. Only proofs use this, so it's never built.
 import ./model { Course, Party, Plan }
 
-// How many of a piece are busy during this minute, across the whole dining room, if every party is on
-// time.
+// How many of a piece are busy during this minute, across the whole dining room, if every party is
+// on time.
 pub spec fn busy(plan: Plan, piece_id: Str, minute: Int) -> Int {
   plan.parties.sum(party => busy_for(plan, party, piece_id, minute))
 }
@@ -44,11 +44,11 @@ pub spec fn allowance(plan: Plan, party: Party) -> Int {
   if party.details.allowance is some(own) { own } else { plan.allowance }
 }
 
-// An evening is how late each party is, and each may be up to its allowance, whatever the others do.
+// An evening is how late each party is, and each may be up to its allowance, whatever the others
+// do.
 pub spec fn is_allowed(evening: [Int], plan: Plan) -> Bool {
-  evening.size == plan.parties.size and every index, party in plan.parties {
-    0 <= evening[index] <= allowance(plan, party)
-  }
+  evening.size == plan.parties.size
+    and every index, party in plan.parties { 0 <= evening[index] <= allowance(plan, party) }
 }
 
 // A late party's whole meal moves with it.
@@ -62,13 +62,18 @@ pub spec fn busy_on(evening: [Int], plan: Plan, piece_id: Str, minute: Int) -> I
 // The most that one party could hold in this minute, if it's up to `late` minutes late.
 pub spec fn most_for(plan: Plan, party: Party, piece_id: Str, minute: Int, late: Int) -> Int {
   opaque
+
   require late >= 0
   decreases late
   claim every delay in 0..late + 1 { busy_for(plan, party, piece_id, minute - delay) <= result }
   claim any delay in 0..late + 1 { busy_for(plan, party, piece_id, minute - delay) == result }
 
   latest = busy_for(plan, party, piece_id, minute - late)
-  if late == 0 { latest } else { max(latest, most_for(plan, party, piece_id, minute, late - 1)) }
+  if late == 0 {
+    latest
+  } else {
+    max(latest, most_for(plan, party, piece_id, minute, late - 1))
+  }
 }
 
 // The most that could be busy in this minute.

@@ -18,7 +18,7 @@ pub spec fn is_looked_at(change: Change, plan: Plan) -> Bool {
     }
     :seat(id, from, to) => ((to.minute - from.minute).abs() is 15 | 30)
       and any party in plan.parties { party.id == id and is_table_free(party, to.minute, plan) }
-    :wash(_, _) => false
+    :wash(_, _) | :allow(_, _) => false
   }
 }
 

@@ -69,6 +69,11 @@ pub fn Plan.allowance_of(self, party: Party) -> Allowance {
   party.details.allowance else @allowance
 }
 
+// Whether any allowance is above 0.
+pub fn Plan.allows_lateness(self) -> Bool {
+  @allowance > 0 or @parties.any(party => @allowance_of(party) > 0)
+}
+
 // Whether an earlier party of the same name is still eating when this one sits down.
 pub fn Plan.is_table_taken(self, party: Party) -> Bool {
   claim result == any other in @parties {

@@ -1,19 +1,23 @@
-// Changes to try on a plan: reusing a piece, staggering a table, or washing faster.
+// Changes to try on a plan: reusing a piece, staggering a table, washing faster, or allowing for
+// lateness.
 part proofs/trial
 
 import ./clock { Seating }
-import ./model { Part, Plan, WashingMinutes }
-import ./trial_spec { course_after, go_together, party_after, plan_after, washing_after }
+import ./model { Allowance, Part, Plan, WashingMinutes }
+import ./trial_spec {
+  allowance_after, course_after, go_together, party_after, plan_after, washing_after,
+}
 
 // Each says what it changes from, so that it can't undo a later edit that nobody saw.
 pub type Change =
   | serve(course_id: Text, from: Text?, to: Text)
   | seat(party_id: Text, from: Seating, to: Seating)
   | wash(from: WashingMinutes, to: WashingMinutes)
+  | allow(from: Allowance, to: Allowance)
 
 pub table Change.part(self) -> Part {
-  :serve(_, _, _)               => :menu
-  :seat(_, _, _) or :wash(_, _) => :dining_room
+  :serve(_, _, _)                               => :menu
+  :seat(_, _, _) or :wash(_, _) or :allow(_, _) => :dining_room
 }
 
 // Whether the plan is still as the change found it.
@@ -26,10 +30,11 @@ pub fn Change.fits(self, plan: Plan) -> Bool {
       and plan.piece(to) is not none
     :seat(id, from, _) => plan.party(id)?.details.seated == from
     :wash(from, _) => plan.washing == from
+    :allow(from, _) => plan.allowance == from
   }
 }
 
-pub type Subject = course(id: Text) | party(id: Text) | washing
+pub type Subject = course(id: Text) | party(id: Text) | washing | allowance
 
 // What it's about.
 pub fn Change.subject(self) -> Subject {
@@ -37,6 +42,7 @@ pub fn Change.subject(self) -> Subject {
     :serve(id, _, _) => :course(id)
     :seat(id, _, _) => :party(id)
     :wash(_, _) => :washing
+    :allow(_, _) => :allowance
   }
 }
 
@@ -45,6 +51,7 @@ pub fn Change.does_nothing(self) -> Bool {
     :serve(_, from, to) => from == to
     :seat(_, from, to) => from == to
     :wash(from, to) => from == to
+    :allow(from, to) => from == to
   }
 }
 
@@ -57,6 +64,7 @@ pub fn Change.describe(self, plan: Plan) -> Text {
     :seat(id, from, to) =>
       "Move {plan.party(id)?.details.name else "a removed table"} from {from} to {to}"
     :wash(from, to) => "Wash in {to.with_noun("minute", "minutes")}, not {from}"
+    :allow(from, to) => "Allow for parties {to.with_noun("minute", "minutes")} late, not {from}"
   }
 }
 
@@ -95,6 +103,7 @@ pub fn applied(plan: Plan, changes: [Change]) -> Plan {
         }
       }
       :wash(_, to) => tried.washing = to
+      :allow(_, to) => tried.allowance = to
     }
   }
 
@@ -126,5 +135,6 @@ fn from_saved(change: Change, saved: Plan) -> Change? {
     :serve(id, _, to) => :serve(id, (try saved.course(id)).details.piece_id, to)
     :seat(id, _, to) => :seat(id, (try saved.party(id)).details.seated, to)
     :wash(_, to) => :wash(saved.washing, to)
+    :allow(_, to) => :allow(saved.allowance, to)
   }
 }

@@ -17,10 +17,11 @@ test "a change fits the plan that it was made for, and not once it has been appl
     Change.serve("Koldskål", "Heath bowl", "Broth cup"),
     :seat(window, clock.at(17, 30), clock.at(17, 0)),
     :wash(15, 10),
+    :allow(0, 5),
   )
 
   expect change.fits(saved) and not change.fits(applied(saved, [change]))
-  expect not change.fits(Plan { washing: 20 })
+  expect not change.fits(Plan { washing: 20, allowance: 20 })
 }
 
 expect not Change.serve("Koldskål", "Heath bowl", "gone").fits(example.plan())

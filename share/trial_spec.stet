@@ -1,6 +1,6 @@
 // What a list of changes does to a plan. Trying them on the page and saving them on the server are
 // both proved against this, so they can't differ. Only proofs use it, so it's never built.
-import ./model { Course, CourseDetails, Party, PartyDetails, Plan, WashingMinutes }
+import ./model { Allowance, Course, CourseDetails, Party, PartyDetails, Plan, WashingMinutes }
 import ./trial { Change }
 
 pub spec fn plan_after(changes: [Change], plan: Plan) -> Plan {
@@ -15,7 +15,7 @@ pub spec fn plan_after(changes: [Change], plan: Plan) -> Plan {
       details: party_after(changes, it.id, it.details),
     }),
     washing: washing_after(changes, plan.washing),
-    allowance: plan.allowance,
+    allowance: allowance_after(changes, plan.allowance),
   }
 }
 
@@ -48,6 +48,14 @@ pub spec fn washing_after(changes: [Change], was: WashingMinutes) -> WashingMinu
   }
 }
 
+pub spec fn allowance_after(changes: [Change], was: Allowance) -> Allowance {
+  match changes.last() {
+    none => was
+    some(:allow(_, to)) => to
+    else => allowance_after(changes[..changes.size - 1], was)
+  }
+}
+
 // The thing is still as the change found it, and a course's new piece hasn't been removed.
 pub spec fn fits(change: Change, plan: Plan) -> Bool {
   match change {
@@ -55,6 +63,7 @@ pub spec fn fits(change: Change, plan: Plan) -> Bool {
       and (any it in plan.pieces { it.id == to })
     :seat(id, from, _) => any it in plan.parties { it.id == id and it.details.seated == from }
     :wash(from, _) => plan.washing == from
+    :allow(from, _) => plan.allowance == from
   }
 }
 
@@ -76,6 +85,7 @@ spec fn alters_something(change: Change) -> Bool {
     :serve(_, from, to) => from != to
     :seat(_, from, to) => from != to
     :wash(from, to) => from != to
+    :allow(from, to) => from != to
   }
 }
 
@@ -83,7 +93,7 @@ spec fn clash(one: Change, other: Change) -> Bool {
   match (one, other) {
     (:serve(id, _, _), :serve(other_id, _, _)) | (:seat(id, _, _), :seat(other_id, _, _)) =>
       id == other_id
-    (:wash(_, _), :wash(_, _)) => true
+    (:wash(_, _), :wash(_, _)) | (:allow(_, _), :allow(_, _)) => true
     else => false
   }
 }

@@ -88,18 +88,19 @@ fn use_each_route(team: Team, name: Str) {
   window = PartyDetails { name: "Window", seated: clock.at(18, 0) }
   party_id = team.manager.send(Server.dining_room.add_party(window))
   _ = team.manager.send(Server.dining_room.change_party(party_id, Edit.of(window, window)))
-  team.set_allowance(team.plan().allowance + 1)
+  team.set_allowance(0)
   washing = team.plan().washing
   team.manager.send(team.applying([
     :seat(party_id, window.seated, clock.at(19, 0)),
     :wash(washing, washing + 1),
+    :allow(0, 5),
   ]))
   cup_id = team.add_piece(PieceDetails { name: "Cup {name}", existing: 4, can_make: 90 })
   team.chef.send(team.applying([:serve(second, piece_id, cup_id)]))
   bar = Party { id: team.manager.send(Server.dining_room.add_party(window)), details: window }
   team.manager.send(Server.dining_room.remove_party(Seen.of(bar)))
   team.chef.send(Server.suggestions.suggest([:seat(party_id, clock.at(19, 0), window.seated)], ""))
-  team.chef.send(Server.suggestions.suggest([:wash(washing + 1, washing + 2)], ""))
+  team.chef.send(Server.suggestions.suggest([:wash(washing + 1, washing + 2), :allow(5, 10)], ""))
   waiting = team.manager.send(Server.suggestions.waiting())
   team.manager.send(team.accepting(waiting[waiting.size - 1].id))
 

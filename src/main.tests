@@ -76,6 +76,12 @@ test "the largest plan can be charted and tried, and nothing more can be added"
     team.chef.send(Server.suggestions.suggest(later, ""))
     team.manager.send(team.accepting(team.chef.send(Server.suggestions.waiting())[0].id))
     expect team.figures() == (4640, 0)
+
+    // An hour's lateness brings the two halves together again, and a nudge can't part them.
+    team.set_allowance(60)
+    tab.reload()
+    tab.click("Earlier: Table 79 at 18:00")
+    expect score(tab)[0] == "9280"
   })
 }
 

@@ -45,6 +45,7 @@ type Few = Int where 1 <= it <= 6
 // An edit by any of the three, which may or may not move a figure.
 type Meanwhile =
   | wash(fives: Few)
+  | allow(minutes: Few)
   | guests(party: Pick, count: Few)
   | add_course(piece: Pick)
   | can_make(piece: Pick, count: Few)
@@ -54,6 +55,7 @@ fn make(team: Team, meanwhile: Meanwhile) {
   plan = team.plan()
   match meanwhile {
     :wash(fives) => team.set_washing(5 * fives)
+    :allow(minutes) => team.set_allowance(minutes)
     :guests(pick, guests) => {
       party = plan.parties[pick]
       change = Edit.of(party.details, PartyDetails { ..party.details, guests })
@@ -248,7 +250,11 @@ test "on a phone, a part's own figures are labeled, and in sight with its button
   })
 }
 
-type Try = serve(course: Pick, piece: Pick) | seat_later(party: Pick) | wash(twenties: Pick)
+type Try =
+  | serve(course: Pick, piece: Pick)
+  | seat_later(party: Pick)
+  | wash(twenties: Pick)
+  | allow(tens: Pick)
 
 // There are enough that most runs change both parts.
 type Tries = List<Try> where 4 <= it.size <= 8
@@ -261,6 +267,7 @@ fn try_all(tab: BrowserTab, tries: [Try]) {
       :seat_later(party) =>
         tab.click("Later: {["Window at 18:00", "Corner at 18:30", "Bar at 19:30"][party]}")
       :wash(twenties) => tab.type("Washing time", "{20 * twenties}")
+      :allow(tens) => tab.type("Usual allowance", "{10 * tens}")
     }
   }
 }

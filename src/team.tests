@@ -84,7 +84,8 @@ pub fn Team.set_allowance(self, minutes: Int) {
 }
 
 pub fn Team.set_own_allowance(self, party_name: Str, allowance: Allowance?) {
-  party = @plan().parties.first_where(it => it.details.name == party_name) else panic("no such party")
+  party =
+    @plan().parties.first_where(it => it.details.name == party_name) else panic("no such party")
   change = Edit.of(party.details, PartyDetails { ..party.details, allowance })
   _ = @manager.send(Server.dining_room.change_party(party.id, change))
 }

@@ -8,7 +8,7 @@ import ../share/demand_spec
 import ../share/effect { Effect }
 import ../share/model { are_distinct, Course, Party, Piece, Plan }
 import ../share/trial { Change }
-import ../share/trial_spec { course_after, party_after, washing_after }
+import ../share/trial_spec { allowance_after, course_after, party_after, washing_after }
 import ./access
 import ./history
 import ./menu
@@ -46,6 +46,7 @@ pub spec fn has_changes(db: State, was: State, changes: [Change]) -> Bool {
         .map(it => SavedParty { details: party_after(changes, id, it.details) })
     })
     and db.washing == washing_after(changes, was.washing)
+    and db.allowance == allowance_after(changes, was.allowance)
     and identical(db.pieces, was.pieces)
     and identical(db.agreements, was.agreements)
 }
@@ -109,5 +110,6 @@ fn save(edit db: State, change: Change) {
     }
     :seat(id, _, seated) => _ = db.parties.update(id, party => { party.details.seated = seated })
     :wash(_, minutes) => db.washing = minutes
+    :allow(_, minutes) => db.allowance = minutes
   }
 }

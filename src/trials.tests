@@ -138,6 +138,7 @@ fn reversed(change: Change) -> Change {
     :serve(id, from, to) => :serve(id, to, from else panic("it had a piece"))
     :seat(id, from, to) => :seat(id, to, from)
     :wash(from, to) => :wash(to, from)
+    :allow(from, to) => :allow(to, from)
   }
 }
 
@@ -147,7 +148,8 @@ test "however a tried change drops out, it stays out when the plan goes back" wi
   set_time_limit(2m)
   play(() => {
     team = team_with_plan()
-    change: Change = each(team.berries_on("Bowl"), team.corner_at(18, 45), :wash(15, 10))
+    change: Change =
+      each(team.berries_on("Bowl"), team.corner_at(18, 45), :wash(15, 10), :allow(0, 10))
     owner = if change.part() == :menu { team.chef } else { team.manager }
     team.ceramicist.send(Server.suggestions.suggest([change], ""))
     (tab, wording) = (owner.open_tab("/what-if"), change.describe(team.plan()))

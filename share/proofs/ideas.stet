@@ -9,13 +9,13 @@ spec fn are_all_for(subject: Subject, changes: [Change], plan: Plan) -> Bool {
     }
 }
 
-// Whether that's the party or the course at these positions in the plan. The washing time is about
-// them all.
+// Whether that's the party or the course at these positions in the plan. The washing time and the
+// usual allowance are about them all.
 spec fn touches(subject: Subject, plan: Plan, party: Int, course: Int) -> Bool {
   match subject {
     :course(id) => plan.courses.get(course)?.id == id
     :party(id) => plan.parties.get(party)?.id == id
-    :washing => true
+    :washing | :allowance => true
   }
 }
 
@@ -116,7 +116,7 @@ spec fn is_settled(subject: Subject, ideas: [Idea], plan: Plan) -> Bool {
 // was.
 proof fn peak_stays(change: Change, plan: Plan, piece_id: Str, uses: [Use]) {
   require has_peak_of(piece_id, uses, plan)
-  require change.subject() != :washing
+  require change.subject() is :course(_) | :party(_)
   require every use in uses { not touches(change.subject(), plan, use.party, use.course) }
   claim needed(plan_after([change], plan), piece_id) >= needed(plan, piece_id)
 
@@ -140,7 +140,7 @@ proof fn peak_stays(change: Change, plan: Plan, piece_id: Str, uses: [Use]) {
 }
 
 proof fn skipping_is_safe(subject: Subject, crowding: [Use], plan: Plan) {
-  require subject != :washing
+  require subject is :course(_) | :party(_)
   require every piece in plan.pieces {
     to_make(plan, piece) == piece.agreed or has_peak_of(piece.id, crowding, plan)
   }

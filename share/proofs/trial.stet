@@ -22,6 +22,11 @@ proof fn leaving_out(changes: [Change], subject: Subject, kept: [Change]) {
     washing_after(kept, was) == if subject == :washing { was } else { washing_after(changes, was) }
   }
 
+  claim every was: Allowance {
+    allowance_after(kept, was)
+      == if subject == :allowance { was } else { allowance_after(changes, was) }
+  }
+
   if changes.size > 0 {
     earlier = changes[..changes.size - 1]
     leaving_out(earlier, subject, earlier.filter(other => other.subject() != subject))

@@ -47,7 +47,12 @@ pub view PieceComparisons(saved: Plan, tried: Plan) {
   <section class="card">
     <hgroup>
       <h2>"Pieces in use"</h2>
-      <p>"The straight line is how many exist, and a dotted outline is the saved plan."</p>
+      <p>
+        if saved.allows_lateness() or tried.allows_lateness() {
+          "Each chart has the most that could be busy, allowing for late parties. "
+        }
+        "The straight line is how many exist, and a dotted outline is the saved plan."
+      </p>
     </hgroup>
     <ul class="comparisons">
       for index, piece in saved.pieces {

@@ -50,8 +50,15 @@ pub view EditPartyDialog(party: Party, on.close) {
         <Field label="Time" type="time" value={edit @draft.seated} required autofocus/>
         <Field label="Party size" type="number" value={edit @draft.guests} required/>
       </div>
-      <Field label="Its own allowance" type="number" placeholder="Usual" value={edit @draft.allowance}/>
-      <p class="muted">"That's how many minutes late it may be. Left blank, it follows the usual allowance."</p>
+      <Field
+        label="Its own allowance"
+        type="number"
+        placeholder="Usual"
+        value={edit @draft.allowance}
+      />
+      <p class="muted">
+        "That's how many minutes late it may be. Left blank, it follows the usual allowance."
+      </p>
       <FormButtons on.cancel={on.close()}/>
     </form>
   </dialog.Dialog>

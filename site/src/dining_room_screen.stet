@@ -93,7 +93,9 @@ view PartyTable(plan: Plan, may_edit: Bool, on.change: Text) {
         "name" => <span>{row.name}<TakenWarning plan={plan} party={party}/></span>
         "meal" => <MealBar plan={plan} party={position} frame={@frame}/>
         "seated" => "{party.details.seated}"
-        "allowance" if party.details.allowance is none => <span class="muted">"{row.allowance} min (usual)"</span>
+        "allowance" if party.details.allowance is none => <span class="muted">
+          "{row.allowance} min (usual)"
+        </span>
         "allowance" => "{row.allowance} min (own)"
         "actions" => <PartyButtons party={party} on.change={on.change(row.id)}/>
         else => "{@table.cell_text(row, field)}"

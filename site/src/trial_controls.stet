@@ -1,4 +1,4 @@
-// The three things that can be tried. Each control shows the tried plan, and reports a change.
+// The four things that can be tried. Each control shows the tried plan, and reports a change.
 import icons
 import ../../share/model { Party, Plan }
 import ../../share/trial { Change }
@@ -92,5 +92,31 @@ pub view WashingControl(saved: Plan, tried: Plan, on.try: Change) {
         <output>"{tried.washing} min"</output>
       </li>
     </ul>
+  </section>
+}
+
+pub view AllowanceControl(saved: Plan, tried: Plan, on.try: Change) {
+  live with_own = tried.parties.count(party => party.details.allowance is not none)
+
+  <section class="card">
+    <h2>"Allow for late parties"</h2>
+    <ul class="levers">
+      <li class.changed={saved.allowance != tried.allowance}>
+        <input
+          type="range"
+          aria-label="Usual allowance"
+          min="0"
+          max={model.max_allowance}
+          value={tried.allowance}
+          on.input={on.try(:allow(tried.allowance, value))}
+        />
+        <output>"{tried.allowance} min"</output>
+      </li>
+    </ul>
+    if @with_own > 0 {
+      <p class="muted">
+        "This leaves out {@with_own.with_noun("party with its", "parties with their")} own allowance."
+      </p>
+    }
   </section>
 }

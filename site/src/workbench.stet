@@ -7,7 +7,7 @@ import ../../share/trial { Change }
 import ./comparison { PieceComparisons, Scoreboard, Shift }
 import ./idea_list { IdeaList }
 import ./parts { IconButton, UnplatedWarning }
-import ./trial_controls { ReuseControls, StaggerControls, WashingControl }
+import ./trial_controls { AllowanceControl, ReuseControls, StaggerControls, WashingControl }
 
 // `actions` draws what can be done with the changes to one part, and is given the figures that are
 // shown for those.
@@ -41,6 +41,7 @@ pub view Workbench(
       <ReuseControls saved={saved} tried={@tried} on.try={try_change(value)}/>
       <StaggerControls saved={saved} tried={@tried} on.try={try_change(value)}/>
       <WashingControl saved={saved} tried={@tried} on.try={try_change(value)}/>
+      <AllowanceControl saved={saved} tried={@tried} on.try={try_change(value)}/>
     </div>
     <div class="stack outcome" id="outcome">
       for part in Part.all {
