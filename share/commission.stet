@@ -1,6 +1,7 @@
 // What the ceramicist would have to make. Only `needed` depends on the menu and the tables, so no
 // change to those can alter what has been agreed.
 import ./commission_spec
+import ./demand
 import ./demand_spec
 import ./lateness
 import ./model { Piece, Plan }
@@ -30,6 +31,12 @@ pub fn standings(plan: Plan) -> List<Standing> {
   claim are_standings_of(result, plan)
 
   plan.pieces.map(piece => standing_of(plan, piece))
+}
+
+// How many would be needed if every party were on time, or none if lateness doesn't raise the need.
+pub fn Standing.fewer_on_time(self, plan: Plan) -> Int? {
+  on_time = demand.peak_of(plan, @piece.id).count
+  if on_time < @needed { on_time } else { none }
 }
 
 // How many more are needed than exist.

@@ -5,6 +5,7 @@
 .plot path { vector-effect: non-scaling-stroke; stroke-linejoin: round }
 .plot .layer { stroke: var(--card); stroke-width: 0.6 }
 .plot .area { fill-opacity: 0.85 }
+.plot .most { fill: var(--muted-foreground); fill-opacity: 0.12; stroke: var(--muted-foreground); stroke-width: 1.25 }
 .plot > div, .plot > span { position: absolute; pointer-events: none }
 .grid-line { inset-inline: 0; border-top: 1px solid var(--border) }
 .grid-line span { position: absolute; right: calc(100% + 0.4rem); translate: 0 -50%; white-space: nowrap }
@@ -29,6 +30,7 @@
 .readout dl > div { display: flex; align-items: center; justify-content: space-between; gap: 0.5rem; padding: 0.3rem 0; border-top: 1px solid var(--border) }
 .readout dt { color: inherit; overflow-wrap: anywhere }
 .swatch { display: inline-block; width: 0.8rem; height: 0.8rem; margin-right: 0.5rem; border-radius: 3px; vertical-align: -1px }
+.swatch.most { border: 1.25px solid var(--muted-foreground); background: color-mix(in srgb, var(--muted-foreground) 12%, transparent) }
 .readout dd { margin: 0; font-weight: 600; font-variant-numeric: tabular-nums }
 
 .chart-cards { display: grid; grid-template-columns: repeat(auto-fill, minmax(min(21rem, 100%), 1fr)); gap: 1rem; padding: 0; list-style: none }

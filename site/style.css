@@ -71,6 +71,7 @@ fieldset[name=code] { display: contents }
 .figures { display: flex; flex-wrap: wrap; gap: 0.5rem 1.25rem; margin: 0 }
 .figures dt { color: var(--muted-foreground); font-size: 0.8rem }
 .figures dd { margin: 0; font-family: var(--font-heading); font-size: 1.5rem; font-variant-numeric: lining-nums }
+.on-time { color: var(--muted-foreground); white-space: nowrap }
 .piece-label { display: flex; align-items: center; gap: 0.5rem }
 .piece-label .pot { width: 2.25rem }
 .row-buttons { display: flex; flex: none; justify-content: end }

@@ -7,6 +7,7 @@ import ../../share/model { Plan }
 import ../../src/agreements { Agreement }
 import ./layout { Field }
 import ./parts { Figure, FormButtons, IconButton, UnplatedWarning }
+import ./shelf { NeededFigures }
 
 pub view AgreeDialog(plan: Plan, standing: Standing, on.close) {
   live decision = calls.deciding_on(standing)
@@ -22,7 +23,7 @@ pub view AgreeDialog(plan: Plan, standing: Standing, on.close) {
     >
       <h2>"Agree to make: {@piece.details.name}"</h2>
       <dl class="figures">
-        <Figure label="Needed" value={standing.needed}/>
+        <NeededFigures standing={standing} on_time={standing.fewer_on_time(plan)}/>
         <Figure label="Exist" value={@piece.details.existing}/>
         <Figure label="Already agreed" value={@piece.agreed}/>
         <Figure label="Room for" value={@piece.details.can_make - @piece.agreed}/>

@@ -1,7 +1,7 @@
 // Charts of how many pieces are busy through the evening. The shapes are SVG, which stretches to
 // fit, and the labels are HTML, so that they stay readable on a phone.
 import ../../share/clock { clock_time }
-import ../../share/demand { Load }
+import ../../share/demand { Load, Peak }
 import ../../share/model { Piece }
 import ./plot { Frame }
 
@@ -34,13 +34,14 @@ view Hours(frame: Frame) {
 pub data Layer { load: Load, color: Literal }
 
 // Layers piled on one another, with a minute that can be chosen by pointing or with a slider.
-// When the mouse leaves, none is chosen.
+// When the mouse leaves, none is chosen. `most` is outlined behind them.
 pub view StackedChart(
   layers: [Layer],
   frame: Frame,
   label: Str,
   minute: Int,
   on.choose: Int?,
+  most: Load? = none,
   children: view() = view() {},
 ) {
   live tops = plot.stacked(layers.map(layer => layer.load))
@@ -53,6 +54,8 @@ pub view StackedChart(
     on.pointerleave={if not event.touch { on.choose(none) }}
   >
     view shapes() {
+      if most is some(load) { <path class="most" d={plot.outline(load)}/> }
+
       // The highest goes at the back, so that each layer covers the part that isn't the next one's.
       for index in reverse 0..layers.size {
         <path class="layer" d={plot.outline(@tops[index])} fill={layers[index].color}/>
@@ -90,23 +93,24 @@ pub view SupplyLines(piece: Piece, frame: Frame) {
   }
 }
 
-// One piece's evening. Charts that are given the same `evening` cover the same hours.
-pub view PieceChart(piece: Piece, load: Load, evening: [Load]) {
-  live peak = load.peak()
-  live frame = plot.frame_for(evening, max(@peak.count, supply(piece)))
+// One piece's evening on time, with an outline of the most that could be busy. Charts that are given
+// the same `evening` cover the same hours.
+pub view PieceChart(piece: Piece, load: Load, most: Load, peak: Peak, evening: [Load]) {
+  live frame = plot.frame_for(evening, max(peak.count, supply(piece)))
 
-  <Chart frame={@frame} label="{piece.details.name} in use, at most {@peak.count} at once">
+  <Chart frame={@frame} label="{piece.details.name} in use, at most {peak.count} at once">
     view shapes() {
+      if most != load { <path class="most" d={plot.outline(most)}/> }
       <path class="area" d={plot.outline(load)} fill={piece.details.glaze.color}/>
     }
     <SupplyLines piece={piece} frame={@frame}/>
-    if @peak.count > 0 {
+    if peak.count > 0 {
       <span
         class="peak"
-        style.left="{@frame.across(@peak.minute)}%"
-        style.bottom="{@frame.up(@peak.count)}%"
+        style.left="{@frame.across(peak.minute)}%"
+        style.bottom="{@frame.up(peak.count)}%"
       >
-        {@peak.count}
+        {peak.count}
       </span>
     }
   </Chart>

@@ -3,6 +3,7 @@ import fields
 import icons { Icon }
 import extra/data_table
 import ../../share/commission { Standing, Totals }
+import ../../share/model { Plan }
 import ../../src/account
 import ../../src/agreements
 import ../../src/planning
@@ -30,7 +31,7 @@ view CommissionScreen() at "/commission" in Shell {
   </Heading>
   <UnplatedWarning plan={@plan}/>
   <TotalFigures totals={commission.totals(@standings)}/>
-  <CommissionTable standings={@standings} may_edit={@may_edit} on.agree={@agreeing_id = value}/>
+  <CommissionTable plan={@plan} standings={@standings} may_edit={@may_edit} on.agree={@agreeing_id = value}/>
   <AgreementList all={@order_book} may_edit={@may_edit}/>
   if @standings.first_where(it => it.piece.id == @agreeing_id) is some(standing) {
     <AgreeDialog plan={@plan} standing={standing} on.close={@agreeing_id = none}/>
@@ -92,7 +93,7 @@ fn commission_columns(may_edit: Bool) -> List<data_table.Column> {
   columns
 }
 
-view CommissionTable(standings: [Standing], may_edit: Bool, on.agree: Text) {
+view CommissionTable(plan: Plan, standings: [Standing], may_edit: Bool, on.agree: Text) {
   live rows = standings.map(standing => CommissionRow(standing))
   live columns = commission_columns(may_edit)
   live table = data_table.table(@rows, row => row.id, @columns, is_paged: false)
@@ -109,6 +110,9 @@ view CommissionTable(standings: [Standing], may_edit: Bool, on.agree: Text) {
         "name" => <a class="quiet-link" href="/pieces/{row.id}">
           <PieceLabel piece={standing.piece}/>
         </a>
+        "needed" if standing.fewer_on_time(plan) is some(count) => <span>
+          "{row.needed} " <small class="on-time">"({count} on time)"</small>
+        </span>
         "commission" => <strong>{row.commission}</strong>
         "agreed" if standing.spare() > 0 => "{row.agreed} ({standing.spare()} spare)"
         "to_agree" if row.to_agree > 0 => <span class="badge warning">{row.to_agree}</span>

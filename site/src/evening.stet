@@ -2,6 +2,7 @@
 import ../../share/clock { clock_time }
 import ../../share/commission { Standing }
 import ../../share/demand { Load }
+import ../../share/lateness
 import ../../share/model { Plan }
 import ./charts { Layer, PieceChart, StackedChart }
 import ./commission_screen { TotalFigures }
@@ -14,27 +15,34 @@ pub view Evening(plan: Plan, is_saved: Bool) {
   live standings = commission.standings(plan)
   live in_use = @standings.filter(standing => standing.needed > 0)
   live loads = @in_use.map(standing => demand.load_of(demand.uses_of(plan, standing.piece.id)))
+  live most = @in_use.map(standing => lateness.most_load(plan, standing.piece.id))
   live busiest = plot.total(@loads).peak()
 
   <TotalFigures totals={commission.totals(@standings)}>
     <div>
-      <dt>"Busiest minute"</dt>
+      <dt>"Busiest minute" if plan.allows_lateness() { ", on time" }</dt>
       <dd>{clock_time(@busiest.minute)}</dd>
       <dd>"{@busiest.count.with_noun("piece", "pieces")} busy"</dd>
     </div>
   </TotalFigures>
-  <AllPieces in_use={@in_use} loads={@loads}/>
+  <AllPieces in_use={@in_use} loads={@loads} allows_lateness={plan.allows_lateness()}/>
   <section>
     <hgroup>
       <h2>"Piece by piece"</h2>
-      <p>"Each has a busiest minute of its own, and that's how many are needed."</p>
+      <p>
+        "Each has a busiest minute of its own, and that's how many are needed."
+        if @most != @loads {
+          " The color is an evening on time, and the outline is the most that could be busy if parties are late."
+        }
+      </p>
     </hgroup>
     <ul class="chart-cards">
       for index, standing in @in_use key standing.piece.id {
         <PieceSummary
           standing={standing}
           load={@loads[index]}
-          evening={@loads}
+          most={@most[index]}
+          evening={@most}
           is_saved={is_saved}
         />
       }
@@ -42,7 +50,7 @@ pub view Evening(plan: Plan, is_saved: Bool) {
   </section>
 }
 
-view AllPieces(in_use: [Standing], loads: [Load]) {
+view AllPieces(in_use: [Standing], loads: [Load], allows_lateness: Bool) {
   var chosen: Int? = none
   live total = plot.total(loads)
   live frame = plot.frame_for(loads, @total.peak().count)
@@ -54,7 +62,7 @@ view AllPieces(in_use: [Standing], loads: [Load]) {
 
   <div class="card with-readout">
     <div>
-      <h2>"Pieces in use"</h2>
+      <h2>"Pieces in use" if allows_lateness { ", if everyone is on time" }</h2>
       <StackedChart
         layers={@layers}
         frame={@frame}
@@ -76,15 +84,20 @@ view AllPieces(in_use: [Standing], loads: [Load]) {
   </div>
 }
 
-view PieceSummary(standing: Standing, load: Load, evening: [Load], is_saved: Bool) {
+view PieceSummary(standing: Standing, load: Load, most: Load, evening: [Load], is_saved: Bool) {
+  on_time = load.peak()
+  is_raised = standing.needed > on_time.count
+  peak = if is_raised { most.peak() } else { on_time }
+
   <li class="card chart-card">
     <header>
       <h3><PieceLabel piece={standing.piece}/></h3>
       <p class="need">
-        <strong>{standing.needed}</strong>" needed at {clock_time(load.peak().minute)}"
+        <strong>{standing.needed}</strong>" needed at {clock_time(peak.minute)}"
+        if is_raised { " " <span class="on-time">"({on_time.count} on time)"</span> }
       </p>
     </header>
-    <PieceChart piece={standing.piece} load={load} evening={evening}/>
+    <PieceChart piece={standing.piece} load={load} most={most} peak={peak} evening={evening}/>
     <footer>
       <Verdict standing={standing}/>
       if is_saved {

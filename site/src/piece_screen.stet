@@ -4,6 +4,7 @@ import extra/data_table
 import ../../share/clock { clock_time }
 import ../../share/commission
 import ../../share/demand { Load, Use }
+import ../../share/lateness
 import ../../share/model { Piece, Plan }
 import ../../src/account
 import ../../src/agreements
@@ -27,6 +28,7 @@ view PieceScreen(id: Text) at "/pieces/{id}" in Shell {
 
   if @plan.piece(id) is some(piece) {
     standing = commission.standing_of(@plan, piece)
+    on_time = standing.fewer_on_time(@plan)
     <title>{piece.details.name}</title>
     <Heading title={piece.details.name} subtitle={served_with(@plan, piece)}>
       if @may_edit {
@@ -36,7 +38,7 @@ view PieceScreen(id: Text) at "/pieces/{id}" in Shell {
     <div class="piece-summary">
       <div class="plinth"><Pot shape={piece.details.shape} glaze={piece.details.glaze}/></div>
       <div class="stack">
-        <PieceFigures standing={standing}/>
+        <PieceFigures standing={standing} on_time={on_time}/>
         <Shelf standing={standing}/>
         <ShelfKey/>
       </div>
@@ -63,20 +65,23 @@ view Whereabouts(plan: Plan, piece: Piece) {
   var chosen: Int? = none
   live uses = demand.uses_of(plan, piece.id)
   live load = demand.load_of(@uses)
-  live frame = plot.frame_for([@load], max(@load.peak().count, charts.supply(piece)))
+  live most = lateness.most_load(plan, piece.id)
+  live may_be_late = @most != @load
+  live frame = plot.frame_for([@most], max(@most.peak().count, charts.supply(piece)))
   live minute = (@chosen else @load.peak().minute).clamp(@frame.first, @frame.end - 1)
   live layers =
     Stage.all.map(stage => Layer { load: stages.load_in(stage, @uses), color: stage.color })
 
   <div class="card with-readout">
     <div>
-      <h2>"Through the evening"</h2>
+      <h2>"Through the evening" if @may_be_late { ", if everyone is on time" }</h2>
       <StackedChart
         layers={@layers}
         frame={@frame}
         label="{piece.details.name} in use through the evening"
         minute={@minute}
         on.choose={@chosen = value}
+        most={if @may_be_late { @most } else { none }}
       >
         <SupplyLines piece={piece} frame={@frame}/>
       </StackedChart>
@@ -90,11 +95,17 @@ view Whereabouts(plan: Plan, piece: Piece) {
             <dd>{@layers[Int(stage)].load.at(@minute)}</dd>
           </div>
         }
+        if @may_be_late {
+          <div>
+            <dt><span class="swatch most"></span>"At most, if parties are late"</dt>
+            <dd>{@most.at(@minute)}</dd>
+          </div>
+        }
       </dl>
     </div>
   </div>
   <section>
-    <h2>"Where they are at {clock_time(@minute)}"</h2>
+    <h2>"Where they are at {clock_time(@minute)}" if @may_be_late { ", if everyone is on time" }</h2>
     <Holders rows={holders(plan, @uses, @minute)}/>
   </section>
 }

@@ -38,9 +38,15 @@ pub view ShelfKey() {
   </ul>
 }
 
-pub view PieceFigures(standing: Standing) {
+// `on_time` is only given if lateness raises the need.
+pub view NeededFigures(standing: Standing, on_time: Int?) {
+  <Figure label="Needed" value={standing.needed}/>
+  if on_time is some(count) { <Figure label="If on time" value={count}/> }
+}
+
+pub view PieceFigures(standing: Standing, on_time: Int? = none) {
   <dl class="figures">
-    <Figure label="Needed" value={standing.needed}/>
+    <NeededFigures standing={standing} on_time={on_time}/>
     <Figure label="Exist" value={standing.piece.details.existing}/>
     <Figure label="Agreed" value={standing.piece.agreed}/>
     <Figure label="Can be made" value={standing.piece.details.can_make}/>

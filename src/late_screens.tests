@@ -1,0 +1,88 @@
+// What the screens say about lateness. team.tests has the small plan's times.
+import test_tabs { BrowserTab, css }
+import server/scenarios
+import ./main { play }
+import ./team { Team, team_with_plan }
+
+with scenarios, test_tabs
+
+fn team_allowing(minutes: Int) -> Team {
+  team = team_with_plan()
+  team.set_allowance(minutes)
+  team
+}
+
+fn screen_of(piece_name: Str, team: Team) -> BrowserTab {
+  team.ceramicist.open_tab("/pieces/{team.standing(piece_name).piece.id}")
+}
+
+// The cups are plated at 18:57, 19:27 and 20:27, and are busy for 28 minutes, or up to 3 more.
+const cups_on_time = "M1137 0H1137V-4H1165V0H1167V-5H1195V0H1227V-2H1255V0"
+const cups_at_most = "M1137 0H1137V-4H1167V-9H1168V-5H1198V0H1227V-2H1258V0"
+
+test "Evening gives the on-time number beside a need that's raised, and outlines the most" {
+  play(() => {
+    tab = team_allowing(3).chef.open_tab("/")
+    expect tab.texts(css(".need"))
+      == ["9 needed at 18:35", "9 needed at 18:56", "9 needed at 19:27 (5 on time)"]
+    expect tab.attribute(css(".chart-card:last-child .area"), "d") == cups_on_time
+    expect tab.attribute(css(".chart-card:last-child .most"), "d") == cups_at_most
+    expect tab.texts(css(".peak")) == ["9", "9", "9"] and tab.count(css(".chart-card .most")) == 3
+  })
+}
+
+// The Bar's cups could be busy until 21:55, and the chart has to have room for eleven bowls.
+test "a piece's charts have room for the outline" {
+  play(() => {
+    team = team_allowing(60)
+    expect team.chef.open_tab("/").attribute(css(".chart-card:first-child .plot svg"), "viewBox")
+      == "1080 -12 240 12"
+    expect screen_of("Bowl", team).attribute(css(".plot svg"), "viewBox") == "1080 -12 210 12"
+  })
+}
+
+test "Evening's stacked chart and busiest minute stay on time, and say so with any allowance" {
+  play(() => {
+    team = team_with_plan()
+    tab = team.chef.open_tab("/")
+    top_layer = css(".layer:first-of-type")
+    on_time = tab.attribute(top_layer, "d")
+    expect not tab.screen().contains("on time") and tab.count(css(".most")) == 0
+
+    if each(true, false) { team.set_allowance(60) } else { team.set_own_allowance("Bar", 1) }
+    tab.reload()
+    expect tab.texts(css(".stats > :first-child > *"))
+      == ["Busiest minute, on time", "18:57", "18 pieces busy"]
+    expect tab.is_visible("Pieces in use, if everyone is on time")
+    expect tab.attribute(top_layer, "d") == on_time and tab.count(css(".tall .most")) == 0
+  })
+}
+
+test "Commission gives it too, on paper as well, and so does the form for agreeing" {
+  play(() => {
+    tab = team_allowing(3).ceramicist.open_tab("/commission")
+    tab.set_printing(each(true, false))
+    expect tab.texts(css("tbody td:nth-child(2)")) == ["9", "9", "9 (5 on time)"]
+    expect tab.is_visible("(5 on time)")
+    tab.set_printing(false)
+    tab.click("Agree to make Cup")
+    expect tab.texts(css("dialog dt"))[..2] == ["Needed", "If on time"]
+    expect tab.texts(css("dialog dd")) == ["9", "5", "0", "0", "20"]
+      and tab.value("How many") == "9"
+    tab.click("Cancel")
+    tab.click("Agree to make Bowl")
+    expect tab.texts(css("dialog dd")) == ["9", "4", "0", "10"]
+  })
+}
+
+test "a piece's own chart keeps the on-time evening, and outlines the most" {
+  play(() => {
+    tab = screen_of("Cup", team_allowing(3))
+    expect tab.texts(css(".piece-summary dd"))[..3] == ["9", "5", "0"]
+    expect tab.attribute(css(".plot .most"), "d") == cups_at_most
+    expect tab.is_visible("5 busy at 19:27")
+      and tab.texts(css(".readout dd")) == ["5", "0", "0", "9"]
+    tab.type("Time of the evening", "{19 * 60 + 26}")
+    expect tab.texts(css(".readout dd")) == ["0", "0", "0", "4"]
+  })
+}
