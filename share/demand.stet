@@ -19,6 +19,16 @@ pub fn Use.busy_at(self, minute: Int) -> Int {
   if @plated <= minute < @washed { @count } else { 0 }
 }
 
+pub fn Use.later_by(self, minutes: Int) -> Use {
+  Use {
+    ..self,
+    plated: @plated + minutes,
+    served: @served + minutes,
+    cleared: @cleared + minutes,
+    washed: @washed + minutes,
+  }
+}
+
 // It names the party and the course that hold those pieces, and says when they're at the table.
 pub spec fn Use.is_true_of(self, plan: Plan, piece_id: Str) -> Bool {
   party = plan.parties.get(@party) else return false

@@ -1,6 +1,6 @@
 // How many of a piece could be busy when parties sit down late. Each is late whatever the others
 // do, so the most in a minute is the sum of each party's own most.
-import ./demand { Load, Peak }
+import ./demand { Load, Peak, Use }
 import ./demand_spec { allowance, busy_for, busy_on, is_allowed, most_busy, most_for, needed }
 import ./model { Party, Plan, Portion }
 import ./spans { Span }
@@ -89,4 +89,25 @@ fn delay_for(plan: Plan, party: Int, piece_id: Str, minute: Int) -> Int {
   }
 
   fewest
+}
+
+// Every use of one piece, on an evening when the parties are this late.
+pub fn uses_on(evening: [Int], plan: Plan, piece_id: Str) -> List<Use> {
+  require evening.size == plan.parties.size
+
+  var uses = List<Use>()
+  for party in 0..plan.parties.size {
+    uses.append(demand.uses_by(plan, party, piece_id).map(use => use.later_by(evening[party])))
+  }
+
+  uses
+}
+
+// Why that many are needed. `delays` has how late each party is, by its position in the plan.
+pub data WorstEvening { peak: Peak, delays: List<Int>, uses: List<Use> }
+
+pub fn worst_evening(plan: Plan, piece_id: Str) -> WorstEvening {
+  peak = peak_of(plan, piece_id)
+  delays = delays_for(plan, piece_id, peak.minute)
+  WorstEvening { peak, uses: uses_on(delays, plan, piece_id), delays }
 }

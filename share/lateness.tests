@@ -101,6 +101,15 @@ test "each minute has the most that any allowed evening makes busy, and the fewe
   if peak.count > 0 { expect peak_of(plan, "bowl") == peak }
 }
 
+test "the worst evening's uses are where its late parties would have the pieces" (seed: u64) {
+  plan = drawn_plan(seed)
+  WorstEvening { peak, delays, uses } = worst_evening(plan, "bowl")
+  expect allowed_evenings(plan).has(delays) and busy_in(delays, plan, peak.minute) == peak.count
+  for minute in opening..closing {
+    expect uses.sum(use => use.busy_at(minute)) == busy_in(delays, plan, minute)
+  }
+}
+
 test "with no allowance, the most that could be busy is the on-time evening" (seed: u64) {
   var plan = drawn_plan(seed)
   plan.allowance = 0

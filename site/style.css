@@ -66,6 +66,9 @@ fieldset[name=code] { display: contents }
 .piece-summary { display: flex; flex-wrap: wrap; align-items: center; gap: 1rem 1.5rem }
 .piece-summary > .plinth { flex: 1 1 10rem }
 .piece-summary > .stack { flex: 20 1 18rem; --gap: 0.6rem }
+.late-parties { display: flex; flex-wrap: wrap; gap: 0.5rem; padding: 0; list-style: none }
+.late-parties li { margin: 0; padding: 0.35rem 0.75rem; border-radius: 6px; background: var(--plinth) }
+.late-parties strong { white-space: nowrap }
 .piece-cards { display: grid; grid-template-columns: repeat(auto-fill, minmax(17rem, 1fr)); gap: 1rem; padding: 0; list-style: none }
 .piece-card { display: flex; flex-direction: column; gap: 0.75rem; margin: 0 }
 .figures { display: flex; flex-wrap: wrap; gap: 0.5rem 1.25rem; margin: 0 }

@@ -1,6 +1,8 @@
 // What the screens say about lateness. team.tests has the small plan's times.
+import calls { Seen }
 import test_tabs { BrowserTab, css }
 import server/scenarios
+import ./dining_room
 import ./main { play }
 import ./team { Team, team_with_plan }
 
@@ -84,5 +86,58 @@ test "a piece's own chart keeps the on-time evening, and outlines the most" {
       and tab.texts(css(".readout dd")) == ["5", "0", "0", "9"]
     tab.type("Time of the evening", "{19 * 60 + 26}")
     expect tab.texts(css(".readout dd")) == ["0", "0", "0", "4"]
+  })
+}
+
+// The heading, and then each party that's named as late.
+fn why(tab: BrowserTab) -> List<Text> { tab.texts(css(".worst h2, .late-parties li")) }
+
+test "a piece's screen names who must be late, and shows where every piece then is" {
+  play(() => {
+    team = team_allowing(3)
+    tab = screen_of("Cup", team)
+    expect why(tab) == ["9 can be busy at 19:27", "Window at 18:00, 3 minutes late"]
+    cells = tab.texts(css(".worst tbody td"))
+    expect cells[..5] == ["Window at 18:00", "Berries", "Being washed", "4", "19:28"]
+    expect cells[5..] == ["Corner at 18:30", "Berries", "Being plated", "5", "19:55"]
+    expect why(screen_of("Bowl", team)) == []
+  })
+}
+
+test "each is late by the fewest minutes that will do, and one that needn't be isn't named" {
+  play(() => {
+    team = team_allowing(60)
+    tab = screen_of("Bowl", team)
+    expect why(tab) == [
+      "11 can be busy at 19:35",
+      "Window at 18:00, 56 minutes late",
+      "Corner at 18:30, 26 minutes late",
+    ]
+    expect tab.texts(css(".worst td:nth-child(4)")) == ["4", "5", "2"]
+
+    team.set_allowance(0)
+    team.set_own_allowance("Corner", 60)
+    expect why(screen_of("Cup", team))
+      == ["7 can be busy at 20:27", "Corner at 18:30, 33 minutes late"]
+  })
+}
+
+test "a late party's courses move together, so lateness isn't the same as slower washing" {
+  play(() => {
+    team = team_with_plan()
+    team.chef.send(team.applying([team.berries_on("Bowl")]))
+    team.set_washing(45)
+    expect team.standing("Bowl").needed == 16
+    team.set_washing(15)
+    team.set_allowance(30)
+    expect why(screen_of("Bowl", team))
+      == ["11 can be busy at 19:35", "Window at 18:00, 11 minutes late"]
+    expect team.figures().0 == 9
+
+    for party in team.plan().parties[1..] {
+      team.manager.send(Server.dining_room.remove_party(Seen.of(party)))
+    }
+
+    expect team.standing("Bowl").needed == 4
   })
 }

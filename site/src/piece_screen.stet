@@ -44,6 +44,7 @@ view PieceScreen(id: Text) at "/pieces/{id}" in Shell {
       </div>
       <Verdict standing={standing}/>
     </div>
+    if on_time is not none { <WhoIsLate plan={@plan} piece={piece}/> }
     if standing.needed > 0 { <Whereabouts plan={@plan} piece={piece}/> }
     <AgreementList all={@order_book.filter(it => it.piece_id == id)} may_edit={@may_edit}/>
     if @is_agreeing {
@@ -59,6 +60,29 @@ fn served_with(plan: Plan, piece: Piece) -> Text {
     .filter(course => course.details.piece_id == piece.id)
     .map(course => course.details.name)
   if dishes.is_empty() { "Not on the menu." } else { "For {dishes.join(", ")}." }
+}
+
+// The evening that needs the most, for a piece whose need is raised by lateness.
+view WhoIsLate(plan: Plan, piece: Piece) {
+  live worst = lateness.worst_evening(plan, piece.id)
+  live time = clock_time(@worst.peak.minute)
+
+  <section class="worst stack">
+    <hgroup>
+      <h2>"{@worst.peak.count} can be busy at {@time}"</h2>
+      <p>"That's the first minute when so many can be. It takes this much lateness, with everyone else on time."</p>
+    </hgroup>
+    <ul class="late-parties">
+      for position, party in plan.parties {
+        late = @worst.delays[position]
+        if late > 0 {
+          <li>"{party.label()}, " <strong>"{late.with_noun("minute", "minutes")} late"</strong></li>
+        }
+      }
+    </ul>
+    <h3>"Where they then are at {@time}"</h3>
+    <Holders label="Where they then are" rows={holders(plan, @worst.uses, @worst.peak.minute)}/>
+  </section>
 }
 
 view Whereabouts(plan: Plan, piece: Piece) {
@@ -106,7 +130,7 @@ view Whereabouts(plan: Plan, piece: Piece) {
   </div>
   <section>
     <h2>"Where they are at {clock_time(@minute)}" if @may_be_late { ", if everyone is on time" }</h2>
-    <Holders rows={holders(plan, @uses, @minute)}/>
+    <Holders label="Where they are" rows={holders(plan, @uses, @minute)}/>
   </section>
 }
 
@@ -128,7 +152,7 @@ fn holders(plan: Plan, uses: [Use], minute: Int) -> List<Holder> {
   })
 }
 
-view Holders(rows: List<Holder>) {
+view Holders(label: Str, rows: List<Holder>) {
   live columns = [
     data_table.column("party", "Table"),
     data_table.column("dish", "Course"),
@@ -139,7 +163,7 @@ view Holders(rows: List<Holder>) {
   live table =
     data_table.table(rows, row => row.id, @columns, default_sort: "free_at", is_paged: false)
 
-  <data_table.Table table={@table} label="Where they are" empty="They're all on the shelf.">
+  <data_table.Table table={@table} label={label} empty="They're all on the shelf.">
     view cell(row, field) {
       if field == "free_at" { {clock_time(row.free_at)} } else { "{@table.cell_text(row, field)}" }
     }
