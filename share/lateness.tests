@@ -42,7 +42,7 @@ fn allowed_evenings(plan: Plan) -> List<List<Int>> {
 
 // The numbers are small, so that every evening can be played, and courses often overlap or just
 // miss each other. A long plating may begin before that of the course before.
-fn drawn_plan(seed: u64) -> Plan {
+pub fn drawn_plan(seed: u64) -> Plan {
   var dice = random.new(seed)
   var plan = Plan { washing: dice.below(4), allowance: dice.below(6) }
   for n in 0..dice.below(6) {

@@ -68,6 +68,7 @@ fieldset[name=code] { display: contents }
 .piece-summary > .stack { flex: 20 1 18rem; --gap: 0.6rem }
 .late-parties { display: flex; flex-wrap: wrap; gap: 0.5rem; padding: 0; list-style: none }
 .late-parties li { margin: 0; padding: 0.35rem 0.75rem; border-radius: 6px; background: var(--plinth) }
+.worst h3 { font-size: 1.15rem }
 .late-parties strong { white-space: nowrap }
 .piece-cards { display: grid; grid-template-columns: repeat(auto-fill, minmax(17rem, 1fr)); gap: 1rem; padding: 0; list-style: none }
 .piece-card { display: flex; flex-direction: column; gap: 0.75rem; margin: 0 }
@@ -111,6 +112,10 @@ fieldset[name=code] { display: contents }
 .commission table { table-layout: auto; min-width: 0 !important }
 .commission :is(th, td) { max-width: none }
 .commission .piece-label { white-space: normal }
+.margins { display: grid; grid-template-columns: repeat(auto-fill, minmax(min(19rem, 100%), 1fr)); gap: 0 2.5rem }
+.margins > div { display: flex; align-items: center; justify-content: space-between; gap: 1rem; padding-block: 0.4rem; border-top: 1px solid var(--border); break-inside: avoid }
+.margins dt { color: inherit; overflow-wrap: anywhere }
+.margins dd { flex: none; margin: 0; font-weight: 600 }
 .wanting dd { color: var(--warning) }
 .lacking dd { color: var(--destructive) }
 .agreements li, .events li { flex-wrap: wrap; align-items: center }

@@ -2,6 +2,8 @@
 import calls { Seen }
 import test_tabs { BrowserTab, css }
 import server/scenarios
+import ../share/model { PieceDetails }
+import ./agreements
 import ./dining_room
 import ./main { play }
 import ./team { Team, team_with_plan }
@@ -139,5 +141,36 @@ test "a late party's courses move together, so lateness isn't the same as slower
     }
 
     expect team.standing("Bowl").needed == 4
+  })
+}
+
+// As Commission gives them, once each piece's own screen has been seen to agree.
+fn margins(team: Team) -> List<Text> {
+  listed = team.chef.open_tab("/commission").texts(css(".margin"))
+  expect team.plan().pieces.flat_map(it => screen_of(it.details.name, team).texts(css(".margin")))
+    == listed
+  listed
+}
+
+test "each used piece has a margin, which goes by those that exist and those agreed" {
+  set_time_limit(2m)
+  play(() => {
+    (team, short) = (team_with_plan(), "Falls short even on time")
+    _ = team.add_piece(PieceDetails { name: "Jug", existing: 5, can_make: 0 })
+    expect margins(team) == [short, short, short]
+    team.agree("Bowl", 5)
+    team.agree("Cup", 5)
+    expect margins(team) == ["55 minutes", short, "2 minutes"]
+    team.set_allowance(10)
+    team.set_own_allowance("Window", 0)
+    expect margins(team) == ["55 minutes", short, "2 minutes"]
+
+    for agreement in team.chef.send(Server.agreements.list()) {
+      team.ceramicist.send(Server.agreements.deliver(Seen.of(agreement), 5))
+    }
+
+    expect margins(team) == ["55 minutes", short, "2 minutes"]
+    team.agree("Cup", 4)
+    expect margins(team) == ["55 minutes", short, "60 minutes or more"]
   })
 }

@@ -10,10 +10,12 @@ import ./team { Team, team_with_plan }
 
 with scenarios, test_tabs
 
-// The small plan, with an agreement, a waiting suggestion and a table that's turned too soon.
+// The small plan, with an agreement, a waiting suggestion, a table that's turned too soon, and
+// parties that may be late.
 fn busy_team() -> Team {
   team = team_with_plan()
   team.agree("Bowl", 2)
+  team.set_allowance(60)
   team.ceramicist.send(Server.suggestions.suggest([team.berries_on("Bowl")], ""))
   team.add_party(PartyDetails { name: "Bar", seated: clock.at(20, 0) })
   team
@@ -65,10 +67,13 @@ test "every screen fits a phone, even with the longest names" {
     team.add_course(CourseDetails { name, note, piece_id })
     team.add_course(CourseDetails { name })
     team.add_party(PartyDetails { name, seated: clock.at(18, 0), guests: 99 })
+    team.add_party(PartyDetails { name, seated: clock.at(17, 0), guests: 99, allowance: 59 })
     team.agree(name, 9_999)
     team.ceramicist.send(Server.suggestions.suggest([team.berries_on(name)], note))
     tab = team.ceramicist.open_tab("/")
     tab.resize(390, 800)
+    tab.visit("/pieces/{piece_id}")
+    expect tab.has_text(css(".late-parties"), name)
     too_wide = (addresses(team) + ["/pieces/{piece_id}"]).filter(address => {
       tab.visit(address)
       tab.overflows_horizontally(css("html"))

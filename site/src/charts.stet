@@ -93,8 +93,8 @@ pub view SupplyLines(piece: Piece, frame: Frame) {
   }
 }
 
-// One piece's evening on time, with an outline of the most that could be busy. Charts that are given
-// the same `evening` cover the same hours.
+// One piece's evening on time, with an outline of the most that could be busy. Charts that are
+// given the same `evening` cover the same hours.
 pub view PieceChart(piece: Piece, load: Load, most: Load, peak: Peak, evening: [Load]) {
   live frame = plot.frame_for(evening, max(peak.count, supply(piece)))
 

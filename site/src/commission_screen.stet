@@ -3,6 +3,7 @@ import fields
 import icons { Icon }
 import extra/data_table
 import ../../share/commission { Standing, Totals }
+import ../../share/margin
 import ../../share/model { Plan }
 import ../../src/account
 import ../../src/agreements
@@ -31,11 +32,38 @@ view CommissionScreen() at "/commission" in Shell {
   </Heading>
   <UnplatedWarning plan={@plan}/>
   <TotalFigures totals={commission.totals(@standings)}/>
-  <CommissionTable plan={@plan} standings={@standings} may_edit={@may_edit} on.agree={@agreeing_id = value}/>
+  <CommissionTable
+    plan={@plan}
+    standings={@standings}
+    may_edit={@may_edit}
+    on.agree={@agreeing_id = value}
+  />
+  <Margins plan={@plan} in_use={@standings.filter(standing => standing.needed > 0)}/>
   <AgreementList all={@order_book} may_edit={@may_edit}/>
   if @standings.first_where(it => it.piece.id == @agreeing_id) is some(standing) {
     <AgreeDialog plan={@plan} standing={standing} on.close={@agreeing_id = none}/>
   }
+}
+
+// These are apart from the table, which has no room for another column on paper.
+view Margins(plan: Plan, in_use: [Standing]) {
+  if in_use.is_empty() { return }
+  <section>
+    <hgroup>
+      <h2>"How late can we afford?"</h2>
+      <p>
+        "A piece's margin is how late every party could be, with those that exist and those agreed."
+      </p>
+    </hgroup>
+    <dl class="margins">
+      for standing in in_use key standing.piece.id {
+        <div>
+          <dt><PieceLabel piece={standing.piece}/></dt>
+          <dd class="margin">{margin.describe(margin.margin_of(plan, standing.piece))}</dd>
+        </div>
+      }
+    </dl>
+  </section>
 }
 
 pub view TotalFigures(totals: Totals, children: view() = view() {}) {

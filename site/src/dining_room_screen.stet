@@ -24,7 +24,7 @@ view DiningRoomScreen() at "/tables" in Shell {
     if not @may_edit { <KeptBy part={:dining_room}/> }
   </Heading>
   if @may_edit {
-    <NewPartyForm/>
+    <div class="columns"><NewPartyForm/></div>
     <div class="columns">
       <WashingForm washing={@plan.washing}/>
       <AllowanceForm allowance={@plan.allowance}/>

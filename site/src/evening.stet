@@ -20,7 +20,9 @@ pub view Evening(plan: Plan, is_saved: Bool) {
 
   <TotalFigures totals={commission.totals(@standings)}>
     <div>
-      <dt>"Busiest minute" if plan.allows_lateness() { ", on time" }</dt>
+      <dt>
+        "Busiest minute" if plan.allows_lateness() { ", on time" }
+      </dt>
       <dd>{clock_time(@busiest.minute)}</dd>
       <dd>"{@busiest.count.with_noun("piece", "pieces")} busy"</dd>
     </div>
@@ -62,7 +64,9 @@ view AllPieces(in_use: [Standing], loads: [Load], allows_lateness: Bool) {
 
   <div class="card with-readout">
     <div>
-      <h2>"Pieces in use" if allows_lateness { ", if everyone is on time" }</h2>
+      <h2>
+        "Pieces in use" if allows_lateness { ", if everyone is on time" }
+      </h2>
       <StackedChart
         layers={@layers}
         frame={@frame}

@@ -5,6 +5,7 @@ import ../../share/clock { clock_time }
 import ../../share/commission
 import ../../share/demand { Load, Use }
 import ../../share/lateness
+import ../../share/margin
 import ../../share/model { Piece, Plan }
 import ../../src/account
 import ../../src/agreements
@@ -41,6 +42,7 @@ view PieceScreen(id: Text) at "/pieces/{id}" in Shell {
         <PieceFigures standing={standing} on_time={on_time}/>
         <Shelf standing={standing}/>
         <ShelfKey/>
+        if standing.needed > 0 { <Margin plan={@plan} piece={piece}/> }
       </div>
       <Verdict standing={standing}/>
     </div>
@@ -62,6 +64,17 @@ fn served_with(plan: Plan, piece: Piece) -> Text {
   if dishes.is_empty() { "Not on the menu." } else { "For {dishes.join(", ")}." }
 }
 
+view Margin(plan: Plan, piece: Piece) {
+  live minutes = margin.margin_of(plan, piece)
+
+  <p>
+    "Margin: " <strong class="margin">{margin.describe(@minutes)}</strong> ". "
+    <span class="muted">
+      "The margin is how late every party could be, with those that exist and those agreed."
+    </span>
+  </p>
+}
+
 // The evening that needs the most, for a piece whose need is raised by lateness.
 view WhoIsLate(plan: Plan, piece: Piece) {
   live worst = lateness.worst_evening(plan, piece.id)
@@ -70,7 +83,9 @@ view WhoIsLate(plan: Plan, piece: Piece) {
   <section class="worst stack">
     <hgroup>
       <h2>"{@worst.peak.count} can be busy at {@time}"</h2>
-      <p>"That's the first minute when so many can be. It takes this much lateness, with everyone else on time."</p>
+      <p>
+        "That's the first minute when so many can be. It takes this much lateness, with everyone else on time."
+      </p>
     </hgroup>
     <ul class="late-parties">
       for position, party in plan.parties {
@@ -80,8 +95,8 @@ view WhoIsLate(plan: Plan, piece: Piece) {
         }
       }
     </ul>
-    <h3>"Where they then are at {@time}"</h3>
-    <Holders label="Where they then are" rows={holders(plan, @worst.uses, @worst.peak.minute)}/>
+    <h3>"Where they are then"</h3>
+    <Holders label="Where they are then" rows={holders(plan, @worst.uses, @worst.peak.minute)}/>
   </section>
 }
 
@@ -98,7 +113,9 @@ view Whereabouts(plan: Plan, piece: Piece) {
 
   <div class="card with-readout">
     <div>
-      <h2>"Through the evening" if @may_be_late { ", if everyone is on time" }</h2>
+      <h2>
+        "Through the evening" if @may_be_late { ", if everyone is on time" }
+      </h2>
       <StackedChart
         layers={@layers}
         frame={@frame}
@@ -129,7 +146,9 @@ view Whereabouts(plan: Plan, piece: Piece) {
     </div>
   </div>
   <section>
-    <h2>"Where they are at {clock_time(@minute)}" if @may_be_late { ", if everyone is on time" }</h2>
+    <h2>
+      "Where they are at {clock_time(@minute)}" if @may_be_late { ", if everyone is on time" }
+    </h2>
     <Holders label="Where they are" rows={holders(plan, @uses, @minute)}/>
   </section>
 }
