@@ -35,13 +35,8 @@ fn stretches_of(turns: [Turn]) -> List<Stretch> {
   var stretches = List<Stretch>()
   for index in 1..edges.size {
     (from, until) = (edges[index - 1], edges[index])
-    if from < until {
-      stretches.push(Stretch {
-        from,
-        until,
-        turns: turns.filter(it => it.plated <= from < it.washed),
-      })
-    }
+    busy = turns.filter(turn => turn.plated <= from < turn.washed)
+    if from < until and not busy.is_empty() { stretches.push(Stretch { from, until, turns: busy }) }
   }
 
   stretches

@@ -20,8 +20,12 @@ pub fn highest_within(spans: [Span], late: Int) -> List<Span> {
 fn while_highest(spans: [Span], index: Int, late: Int) -> Span {
   span = spans[index]
   var from = span.from, until = span.until + late
-  if spans[..index].last_where(it => it.count > span.count) is some(higher) {
-    from = max(from, higher.until + late)
+  for earlier in reverse spans[..index] {
+    if earlier.until + late <= span.from { break }
+    if earlier.count > span.count {
+      from = earlier.until + late
+      break
+    }
   }
 
   if spans[index + 1..].first_where(it => it.count >= span.count) is some(as_high) {
@@ -34,8 +38,9 @@ fn while_highest(spans: [Span], index: Int, late: Int) -> Span {
 // This notes each rise and fall and then adds those up, so a long span costs no more than a short
 // one.
 pub fn total(spans: [Span]) -> Load {
-  first = spans.map(span => span.from).min() else 0
-  end = spans.map(span => span.until).max() else 0
+  var first = spans.first()?.from else 0, end = first
+  for span in spans { (first, end) = (min(first, span.from), max(end, span.until)) }
+
   var counts = List.filled(end - first + 1, 0)
   for span in spans {
     counts[span.from - first] += span.count
