@@ -35,6 +35,15 @@ pub fn standings(plan: Plan) -> List<Standing> {
 
 // How many would be needed if every party were on time, or none if lateness doesn't raise the need.
 pub fn Standing.fewer_on_time(self, plan: Plan) -> Int? {
+  claim if result is some(count) {
+    every minute: Int { demand_spec.busy(plan, @piece.id, minute) <= count }
+  }
+
+  claim any minute: Int {
+    busy = demand_spec.busy(plan, @piece.id, minute)
+    if result is some(count) { busy == count and count < @needed } else { busy >= @needed }
+  }
+
   on_time = demand.peak_of(plan, @piece.id).count
   if on_time < @needed { on_time } else { none }
 }

@@ -19,25 +19,19 @@ pub fn Use.busy_at(self, minute: Int) -> Int {
   if @plated <= minute < @washed { @count } else { 0 }
 }
 
-pub fn Use.later_by(self, minutes: Int) -> Use {
-  Use {
-    ..self,
-    plated: @plated + minutes,
-    served: @served + minutes,
-    cleared: @cleared + minutes,
-    washed: @washed + minutes,
-  }
-}
-
-// It names the party and the course that hold those pieces, and says when they're at the table.
-pub spec fn Use.is_true_of(self, plan: Plan, piece_id: Str) -> Bool {
+// It names the party and the course that hold those pieces, and says when they're at the table if
+// the party is this many minutes late.
+pub spec fn Use.is_true_of(self, plan: Plan, piece_id: Str, late: Int) -> Bool {
   party = plan.parties.get(@party) else return false
   course = plan.courses.get(@course)?.details else return false
   @served
-      == party.details.seated.minute + demand_spec.time_for(plan.courses[..@course]) + course.pause
+      == party.details.seated.minute
+        + late
+        + demand_spec.time_for(plan.courses[..@course])
+        + course.pause
     and @cleared == @served + course.eating
     and every minute: Int {
-      @busy_at(minute) == demand_spec.busy_in_course(plan, party, @course, piece_id, minute)
+      @busy_at(minute) == demand_spec.busy_in_course(plan, party, @course, piece_id, minute - late)
     }
 }
 
@@ -61,7 +55,7 @@ pub fn uses_of(plan: Plan, piece_id: Str) -> List<Use> {
     result.sum(use => use.busy_at(minute)) == demand_spec.busy(plan, piece_id, minute)
   }
 
-  claim every use in result { use.is_true_of(plan, piece_id) }
+  claim every use in result { use.is_true_of(plan, piece_id, 0) }
   claim every party in 0..plan.parties.size { has_all_for(party, result, plan, piece_id) }
 
   var uses = List<Use>()
@@ -69,19 +63,19 @@ pub fn uses_of(plan: Plan, piece_id: Str) -> List<Use> {
   uses
 }
 
-// `party` is a position in the plan.
-pub fn uses_by(plan: Plan, party: Int, piece_id: Str) -> List<Use> {
+// `party` is a position in the plan, and `late` is how many minutes late it sits down.
+pub fn uses_by(plan: Plan, party: Int, piece_id: Str, late: Int = 0) -> List<Use> {
   require 0 <= party < plan.parties.size
   claim every minute: Int {
     result.sum(use => use.busy_at(minute))
-      == demand_spec.busy_for(plan, plan.parties[party], piece_id, minute)
+      == demand_spec.busy_for(plan, plan.parties[party], piece_id, minute - late)
   }
 
-  claim every use in result { use.party == party and use.is_true_of(plan, piece_id) }
+  claim every use in result { use.party == party and use.is_true_of(plan, piece_id, late) }
   claim has_all_for(party, result, plan, piece_id)
 
   guests = plan.parties[party].details.guests
-  var uses = List<Use>(), cleared: Int = plan.parties[party].details.seated.minute
+  var uses = List<Use>(), cleared = plan.parties[party].details.seated.minute + late
   for index, course in plan.courses {
     details = course.details
     served = cleared + details.pause
@@ -133,8 +127,11 @@ pub fn load_of(uses: [Use]) -> Load {
 pub data Peak { count: Int, minute: Int }
 
 pub fn Load.peak(self) -> Peak {
-  claim every minute: Int { @at(minute) <= result.count }
-  claim @at(result.minute) == result.count
+  claim every minute: Int { @height(minute) <= result.count }
+  claim @height(result.minute) == result.count
+  claim every minute: Int {
+    result.count == 0 or minute >= result.minute or @height(minute) < result.count
+  }
 
   var peak = Peak { count: 0, minute: @first - 1 }
   for index, count in @counts {

@@ -8,6 +8,8 @@ pub spec fn busy(plan: Plan, piece_id: Str, minute: Int) -> Int {
 }
 
 pub spec fn busy_for(plan: Plan, party: Party, piece_id: Str, minute: Int) -> Int {
+  claim result >= 0 and (minute >= 0 or result == 0)
+
   range_list(0, plan.courses.size)
     .sum(index => busy_in_course(plan, party, index, piece_id, minute))
 }
@@ -103,4 +105,65 @@ spec fn busiest_until(plan: Plan, piece_id: Str, last: Int) -> Int {
   if last == Int.min_value() { return last }
   earlier = busiest_until(plan, piece_id, last - 1)
   if most_busy(plan, piece_id, last) > most_busy(plan, piece_id, earlier) { last } else { earlier }
+}
+
+// No evening that's allowed runs out, if there are as many as are needed.
+pub proof fn needed_is_enough(evening: [Int], plan: Plan, piece_id: Str, minute: Int) {
+  require is_allowed(evening, plan)
+  claim busy_on(evening, plan, piece_id, minute) <= most_busy(plan, piece_id, minute)
+  claim most_busy(plan, piece_id, minute) <= needed(plan, piece_id)
+}
+
+// The two plans differ at most in their allowances, and no party's is lower in the second.
+pub spec fn is_raised(lower: Plan, higher: Plan) -> Bool {
+  lower.courses == higher.courses
+    and lower.washing == higher.washing
+    and lower.parties.size == higher.parties.size
+    and every index, was in lower.parties {
+      now = higher.parties[index]
+      was.details.seated == now.details.seated
+        and was.details.guests == now.details.guests
+        and allowance(lower, was) <= allowance(higher, now)
+    }
+}
+
+pub proof fn raising_never_lowers(lower: Plan, higher: Plan, piece_id: Str) {
+  require is_raised(lower, higher)
+  claim needed(lower, piece_id) <= needed(higher, piece_id)
+
+  needs_no_more(lower, higher, piece_id)
+}
+
+// If no party ever holds more, or may be later, the dining room needs no more.
+pub proof fn needs_no_more(less: Plan, more: Plan, piece_id: Str) {
+  require less.parties.size == more.parties.size
+  require every index, party in less.parties {
+    allowance(less, party) <= allowance(more, more.parties[index]) and every minute: Int {
+      busy_for(less, party, piece_id, minute)
+        <= busy_for(more, more.parties[index], piece_id, minute)
+    }
+  }
+
+  claim needed(less, piece_id) <= needed(more, piece_id)
+
+  prove every minute: Int {
+    most_busy(less, piece_id, minute) <= most_busy(more, piece_id, minute)
+  } by {
+    prove every index, party in less.parties {
+      other = more.parties[index]
+      most_for(less, party, piece_id, minute, allowance(less, party))
+        <= most_for(more, other, piece_id, minute, allowance(more, other))
+    }
+  }
+}
+
+// With every allowance at 0, the number needed is the most that are busy at once on time.
+pub proof fn no_allowance_is_on_time(plan: Plan, piece_id: Str) {
+  require every party in plan.parties { allowance(plan, party) == 0 }
+  claim every minute: Int {
+    most_busy(plan, piece_id, minute) == busy(plan, piece_id, minute)
+  }
+
+  claim every minute: Int { busy(plan, piece_id, minute) <= needed(plan, piece_id) }
+  claim any minute: Int { busy(plan, piece_id, minute) == needed(plan, piece_id) }
 }

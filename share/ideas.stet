@@ -5,7 +5,7 @@ import ./clock { Seating }
 import ./commission { Standing }
 import ./commission_spec { out_of_reach, to_make, total_out_of_reach }
 import ./demand { Use }
-import ./demand_spec { busy, busy_for, busy_in_course, needed, time_for }
+import ./demand_spec { busy_for, busy_in_course, busy_on, is_allowed, needed, time_for }
 import ./ideas_spec {
   are_sound, beats, have_own_subjects, is_answered, is_as_good, is_covered, is_exact, is_looked_at,
   is_worth_trying, rescued_by,
@@ -170,12 +170,9 @@ fn crowding_uses(plan: Plan, standings: [Standing]) -> List<Use> {
 fn uses_at_peak(plan: Plan, piece_id: Str) -> List<Use> {
   claim has_peak_of(piece_id, result, plan)
 
-  minute = lateness.peak_of(plan, piece_id).minute
-  delays = lateness.delays_for(plan, piece_id, minute)
-  at_peak =
-    demand.uses_of(plan, piece_id).filter(use => use.busy_at(minute - delays[use.party]) > 0)
-  prove busy(plan, piece_id, minute) == needed(plan, piece_id)
-  prove has_holders(piece_id, minute, at_peak, plan)
+  worst = lateness.worst_evening(plan, piece_id)
+  at_peak = worst.uses.filter(use => use.busy_at(worst.peak.minute) > 0)
+  prove has_holders(worst.delays, piece_id, worst.peak.minute, at_peak, plan)
   at_peak
 }
 

@@ -1,5 +1,7 @@
 // How many of a piece could be busy when parties sit down late. Each is late whatever the others
 // do, so the most in a minute is the sum of each party's own most.
+part proofs/lateness
+
 import ./demand { Load, Peak, Use }
 import ./demand_spec { allowance, busy_for, busy_on, is_allowed, most_busy, most_for, needed }
 import ./model { Party, Plan, Portion }
@@ -9,6 +11,8 @@ import ./spans { Span }
 data Turn { plated: Int, washed: Int, portion: Portion } where plated < washed
 
 fn turns_of(plan: Plan, piece_id: Str) -> List<Turn> {
+  claim are_turns_of(result, plan, piece_id)
+
   var turns = List<Turn>(), cleared = 0
   for course in plan.courses {
     details = course.details
@@ -31,9 +35,26 @@ fn turns_of(plan: Plan, piece_id: Str) -> List<Turn> {
 data Stretch { from: Int, until: Int, turns: List<Turn> } where from < until
 
 fn stretches_of(turns: [Turn]) -> List<Stretch> {
+  claim are_stretches_of(result, turns)
+
   edges = (turns.map(turn => turn.plated) + turns.map(turn => turn.washed)).sorted()
+  prove every turn in turns { edges.has(turn.plated) and edges.has(turn.washed) }
   var stretches = List<Stretch>()
   for index in 1..edges.size {
+    invariant every stretch in stretches {
+      stretch.is_even(turns) and stretch.until <= edges[index - 1]
+    }
+
+    invariant every j in 0..stretches.size {
+      every i in 0..j { stretches[i].until <= stretches[j].from }
+    }
+
+    invariant every turn in turns {
+      every minute in turn.plated..turn.washed {
+        minute >= edges[index - 1] or any it in stretches { it.from <= minute < it.until }
+      }
+    }
+
     (from, until) = (edges[index - 1], edges[index])
     busy = turns.filter(turn => turn.plated <= from < turn.washed)
     if from < until and not busy.is_empty() { stretches.push(Stretch { from, until, turns: busy }) }
@@ -43,6 +64,8 @@ fn stretches_of(turns: [Turn]) -> List<Stretch> {
 }
 
 fn Stretch.on_time_for(self, party: Party) -> Span {
+  claim is_span_of(self, result, party)
+
   Span {
     from: party.details.seated.minute + @from,
     until: party.details.seated.minute + @until,
@@ -52,11 +75,27 @@ fn Stretch.on_time_for(self, party: Party) -> Span {
 
 // The most that could be busy in each minute. Each minute has its own worst evening.
 pub fn most_load(plan: Plan, piece_id: Str) -> Load {
-  stretches = stretches_of(turns_of(plan, piece_id))
+  claim every minute: Int { result.height(minute) == most_busy(plan, piece_id, minute) }
+
+  turns = turns_of(plan, piece_id)
+  stretches = stretches_of(turns)
   var highest = List<Span>()
-  for party in plan.parties {
+  for done, party in plan.parties {
+    invariant every minute: Int {
+      spans.height(highest, minute)
+        == plan.parties[..done].sum(it => most_for(plan, it, piece_id, minute, allowance(plan, it)))
+    }
+
     on_time = stretches.map(stretch => stretch.on_time_for(party))
-    highest.append(spans.highest_within(on_time, plan.allowance_of(party)))
+    proof stretches_fit(on_time, stretches, turns, plan, party, piece_id)
+    late = spans.highest_within(on_time, plan.allowance_of(party))
+    prove every minute: Int {
+      spans.height(late, minute) == most_for(plan, party, piece_id, minute, allowance(plan, party))
+    } by {
+      highest_is_most(spans.height(late, minute), on_time, plan, party, piece_id, minute)
+    }
+
+    highest.append(late)
   }
 
   spans.total(highest)
@@ -65,34 +104,72 @@ pub fn most_load(plan: Plan, piece_id: Str) -> Load {
 // The number needed, and the first minute at which that many can be busy.
 pub fn peak_of(plan: Plan, piece_id: Str) -> Peak {
   claim result.count == needed(plan, piece_id)
+  claim most_busy(plan, piece_id, result.minute) == result.count
+  claim every minute: Int {
+    result.count == 0 or minute >= result.minute or most_busy(plan, piece_id, minute) < result.count
+  }
 
   most_load(plan, piece_id).peak()
 }
 
 // How late each party has to be, at the least, for the most to be busy in that minute.
-pub fn delays_for(plan: Plan, piece_id: Str, minute: Int) -> List<Int> {
+fn delays_for(plan: Plan, piece_id: Str, minute: Int) -> List<Int> {
+  claim is_allowed(result, plan)
+  claim every index, party in plan.parties {
+    is_fewest(result[index], plan, party, piece_id, minute)
+  }
+
   List.filled_by(plan.parties.size, party => delay_for(plan, party, piece_id, minute))
 }
 
 // `party` is a position in the plan.
 fn delay_for(plan: Plan, party: Int, piece_id: Str, minute: Int) -> Int {
+  require 0 <= party < plan.parties.size
+  claim is_fewest(result, plan, plan.parties[party], piece_id, minute)
+
   uses = demand.uses_by(plan, party, piece_id)
-  var fewest = 0, most = 0
-  for late in 0..plan.allowance_of(plan.parties[party]) + 1 {
-    count = uses.sum(use => use.busy_at(minute - late))
+  var fewest = 0, most = uses.sum(use => use.busy_at(minute))
+  for late in 1..plan.allowance_of(plan.parties[party]) + 1 {
+    invariant 0 <= fewest < late
+      and most == busy_for(plan, plan.parties[party], piece_id, minute - fewest)
+    invariant every other in 0..late {
+      held = busy_for(plan, plan.parties[party], piece_id, minute - other)
+      held < most or (held == most and other >= fewest)
+    }
+
+    on_time = minute - late
+    count = uses.sum(use => use.busy_at(on_time))
     if count > most { (fewest, most) = (late, count) }
   }
 
   fewest
 }
 
-// Every use of one piece, on an evening when the parties are this late.
-pub fn uses_on(evening: [Int], plan: Plan, piece_id: Str) -> List<Use> {
+// They're each use of the piece on that evening, and they add up to what's busy.
+pub spec fn are_uses_on(evening: [Int], uses: [Use], plan: Plan, piece_id: Str) -> Bool {
   require evening.size == plan.parties.size
+
+  (every minute: Int {
+    uses.sum(use => use.busy_at(minute)) == busy_on(evening, plan, piece_id, minute)
+  })
+    and (every use in uses {
+      evening.get(use.party) is some(late) and use.is_true_of(plan, piece_id, late)
+    })
+    and every party in 0..plan.parties.size { demand.has_all_for(party, uses, plan, piece_id) }
+}
+
+fn uses_on(evening: [Int], plan: Plan, piece_id: Str) -> List<Use> {
+  require evening.size == plan.parties.size
+  claim are_uses_on(evening, result, plan, piece_id)
 
   var uses = List<Use>()
   for party in 0..plan.parties.size {
-    uses.append(demand.uses_by(plan, party, piece_id).map(use => use.later_by(evening[party])))
+    invariant every minute: Int {
+      uses.sum(use => use.busy_at(minute)) == range_list(0, party)
+        .sum(it => busy_for(plan, plan.parties[it], piece_id, minute - evening[it]))
+    }
+
+    uses.append(demand.uses_by(plan, party, piece_id, late: evening[party]))
   }
 
   uses
@@ -102,7 +179,43 @@ pub fn uses_on(evening: [Int], plan: Plan, piece_id: Str) -> List<Use> {
 pub data WorstEvening { peak: Peak, delays: List<Int>, uses: List<Use> }
 
 pub fn worst_evening(plan: Plan, piece_id: Str) -> WorstEvening {
+  claim result.peak.count == needed(plan, piece_id)
+
+  // With one fewer, this evening would run out: its late parties do make that many busy just then.
+  claim is_allowed(result.delays, plan)
+    and busy_on(result.delays, plan, piece_id, result.peak.minute) == result.peak.count
+    and are_uses_on(result.delays, result.uses, plan, piece_id)
+
+  // With this many, no evening would, and none has them all busy sooner.
+  claim every evening: List<Int> {
+    if is_allowed(evening, plan) {
+      every minute: Int {
+        count = busy_on(evening, plan, piece_id, minute)
+        count < result.peak.count
+          or (count == result.peak.count and (count == 0 or minute >= result.peak.minute))
+      }
+    }
+  }
+
+  // No evening has them all busy just then with any party less late.
+  claim every evening: List<Int> {
+    if is_allowed(evening, plan)
+        and busy_on(evening, plan, piece_id, result.peak.minute) == result.peak.count {
+      result.delays.size == evening.size
+        and every party, late in evening { result.delays[party] <= late }
+    }
+  }
+
   peak = peak_of(plan, piece_id)
   delays = delays_for(plan, piece_id, peak.minute)
+  prove every evening: List<Int> {
+    if is_allowed(evening, plan) {
+      every minute: Int {
+        busy_on(evening, plan, piece_id, minute) <= most_busy(plan, piece_id, minute)
+      }
+    }
+  }
+
+  proof none_can_be_earlier(delays, plan, piece_id, peak.minute)
   WorstEvening { peak, uses: uses_on(delays, plan, piece_id), delays }
 }

@@ -45,24 +45,6 @@ proof fn keeps_the_rest(
   keeps_pace(change, plan, course)
 }
 
-// If no course of any party has fewer busy, the dining room doesn't.
-proof fn adds_up(less: Plan, more: Plan, piece_id: Str, minute: Int) {
-  require less.parties.size == more.parties.size and less.courses.size == more.courses.size
-  require every party in 0..less.parties.size {
-    every course in 0..less.courses.size {
-      busy_in_course(less, less.parties[party], course, piece_id, minute)
-        <= busy_in_course(more, more.parties[party], course, piece_id, minute)
-    }
-  }
-
-  claim busy(less, piece_id, minute) <= busy(more, piece_id, minute)
-
-  prove every party in 0..less.parties.size {
-    busy_for(less, less.parties[party], piece_id, minute)
-      <= busy_for(more, more.parties[party], piece_id, minute)
-  }
-}
-
 // Serving a course on another piece only matters to the piece that it leaves and the one it goes
 // to.
 proof fn others_are_unaffected(change: Change, plan: Plan, piece_id: Str) {
@@ -71,37 +53,42 @@ proof fn others_are_unaffected(change: Change, plan: Plan, piece_id: Str) {
   claim needed(plan_after([change], plan), piece_id) == needed(plan, piece_id)
 
   tried = plan_after([change], plan)
-  prove every minute: Int {
-    busy(tried, piece_id, minute) == busy(plan, piece_id, minute)
+  prove every party in 0..plan.parties.size {
+    every minute: Int {
+      busy_for(tried, tried.parties[party], piece_id, minute)
+        == busy_for(plan, plan.parties[party], piece_id, minute)
+    }
   } by {
-    prove every party in 0..plan.parties.size {
-      every course in 0..plan.courses.size {
-        busy_in_course(tried, tried.parties[party], course, piece_id, minute)
-          == busy_in_course(plan, plan.parties[party], course, piece_id, minute)
-      }
+    prove every course in 0..plan.courses.size {
+      busy_in_course(tried, tried.parties[party], course, piece_id, minute)
+        == busy_in_course(plan, plan.parties[party], course, piece_id, minute)
     } by {
       keeps_the_rest(change, plan, party, course, piece_id, minute)
     }
-
-    adds_up(plan, tried, piece_id, minute)
-    adds_up(tried, plan, piece_id, minute)
   }
+
+  demand_spec.needs_no_more(plan, tried, piece_id)
+  demand_spec.needs_no_more(tried, plan, piece_id)
 }
 
-// Every party and course that holds any of the piece in that minute is among the uses.
-spec fn has_holders(piece_id: Str, minute: Int, uses: [Use], plan: Plan) -> Bool {
-  every party in 0..plan.parties.size {
+// Every party and course that holds any of the piece in that minute of that evening is among the
+// uses.
+spec fn has_holders(evening: [Int], piece_id: Str, minute: Int, uses: [Use], plan: Plan) -> Bool {
+  evening.size == plan.parties.size and every party in 0..plan.parties.size {
     every course in 0..plan.courses.size {
-      busy_in_course(plan, plan.parties[party], course, piece_id, minute) == 0
+      busy_in_course(plan, plan.parties[party], course, piece_id, minute - evening[party]) == 0
         or any use in uses { use.party == party and use.course == course }
     }
   }
 }
 
 spec fn has_peak_of(piece_id: Str, uses: [Use], plan: Plan) -> Bool {
-  any minute: Int {
-    busy(plan, piece_id, minute) == needed(plan, piece_id)
-      and has_holders(piece_id, minute, uses, plan)
+  any evening: List<Int> {
+    any minute: Int {
+      is_allowed(evening, plan)
+        and busy_on(evening, plan, piece_id, minute) == needed(plan, piece_id)
+        and has_holders(evening, piece_id, minute, uses, plan)
+    }
   }
 }
 
@@ -120,23 +107,46 @@ proof fn peak_stays(change: Change, plan: Plan, piece_id: Str, uses: [Use]) {
   require every use in uses { not touches(change.subject(), plan, use.party, use.course) }
   claim needed(plan_after([change], plan), piece_id) >= needed(plan, piece_id)
 
-  tried = plan_after([change], plan)
-  prove every minute: Int {
-    if has_holders(piece_id, minute, uses, plan) {
-      busy(plan, piece_id, minute) <= busy(tried, piece_id, minute)
+  prove every evening: List<Int> {
+    every minute: Int {
+      if is_allowed(evening, plan) and has_holders(evening, piece_id, minute, uses, plan) {
+        busy_on(evening, plan, piece_id, minute) <= needed(plan_after([change], plan), piece_id)
+      }
     }
   } by {
-    prove every party in 0..plan.parties.size {
-      every course in 0..plan.courses.size {
-        busy_in_course(plan, plan.parties[party], course, piece_id, minute)
-          <= busy_in_course(tried, tried.parties[party], course, piece_id, minute)
-      }
-    } by {
-      keeps_the_rest(change, plan, party, course, piece_id, minute)
-    }
-
-    adds_up(plan, tried, piece_id, minute)
+    minute_stays(change, plan, evening, piece_id, minute, uses)
   }
+}
+
+// The same evening is still allowed after the change, since that alters no allowance.
+proof fn minute_stays(
+  change: Change,
+  plan: Plan,
+  evening: [Int],
+  piece_id: Str,
+  minute: Int,
+  uses: [Use],
+) {
+  require is_allowed(evening, plan) and has_holders(evening, piece_id, minute, uses, plan)
+  require change.subject() is :course(_) | :party(_)
+  require every use in uses { not touches(change.subject(), plan, use.party, use.course) }
+
+  spec tried = plan_after([change], plan)
+  claim busy_on(evening, plan, piece_id, minute) <= needed(tried, piece_id)
+
+  prove every party in 0..plan.parties.size {
+    busy_for(plan, plan.parties[party], piece_id, minute - evening[party])
+      <= busy_for(tried, tried.parties[party], piece_id, minute - evening[party])
+  } by {
+    prove every course in 0..plan.courses.size {
+      busy_in_course(plan, plan.parties[party], course, piece_id, minute - evening[party])
+        <= busy_in_course(tried, tried.parties[party], course, piece_id, minute - evening[party])
+    } by {
+      keeps_the_rest(change, plan, party, course, piece_id, minute - evening[party])
+    }
+  }
+
+  demand_spec.needed_is_enough(evening, tried, piece_id, minute)
 }
 
 proof fn skipping_is_safe(subject: Subject, crowding: [Use], plan: Plan) {

@@ -70,6 +70,7 @@ proof fn reordered<T: Exact + Equal>(one: [T], other: [T]) {
 proof fn order_is_irrelevant(one: Plan, other: Plan) {
   require is_permutation(one.pieces, other.pieces) and is_permutation(one.parties, other.parties)
   require one.courses == other.courses and one.washing == other.washing
+  require one.allowance == other.allowance
   claim commission_spec.total_to_make(one) == commission_spec.total_to_make(other)
   claim commission_spec.total_out_of_reach(one) == commission_spec.total_out_of_reach(other)
 
@@ -81,9 +82,16 @@ proof fn order_is_irrelevant(one: Plan, other: Plan) {
 proof fn needs_as_many(one: Plan, other: Plan, piece_id: Str) {
   require is_permutation(one.parties, other.parties)
   require one.courses == other.courses and one.washing == other.washing
+  require one.allowance == other.allowance
   claim demand_spec.needed(one, piece_id) == demand_spec.needed(other, piece_id)
 
   prove every minute: Int {
-    demand_spec.busy(one, piece_id, minute) == demand_spec.busy(other, piece_id, minute)
+    demand_spec.most_busy(one, piece_id, minute) == demand_spec.most_busy(other, piece_id, minute)
+  } by {
+    prove every party in one.parties {
+      late = demand_spec.allowance(one, party)
+      demand_spec.most_for(one, party, piece_id, minute, late)
+        == demand_spec.most_for(other, party, piece_id, minute, late)
+    }
   }
 }
