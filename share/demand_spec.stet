@@ -148,12 +148,6 @@ pub proof fn needs_no_more(less: Plan, more: Plan, piece_id: Str) {
 
   prove every minute: Int {
     most_busy(less, piece_id, minute) <= most_busy(more, piece_id, minute)
-  } by {
-    prove every index, party in less.parties {
-      other = more.parties[index]
-      most_for(less, party, piece_id, minute, allowance(less, party))
-        <= most_for(more, other, piece_id, minute, allowance(more, other))
-    }
   }
 }
 

@@ -218,7 +218,23 @@ fn staggers(plan: Plan, party: Party) -> List<Change> {
     free.has(to) == ideas_spec.is_table_free(party, to.minute, plan)
   }
 
-  free.map(to => Change.seat(party.id, seated, to))
+  changes = free.map(to => Change.seat(party.id, seated, to))
+
+  // This saves the prover a long search.
+  prove every change: Change {
+    if plan.has_distinct_ids()
+        and plan.parties.has(party)
+        and change.subject() == :party(party.id)
+        and is_looked_at(change, plan) {
+      change is :seat(id, from, to)
+        and id == party.id
+        and from == seated
+        and times.has(to)
+        and free.has(to)
+    }
+  }
+
+  changes
 }
 
 fn best(plan: Plan, before: [Standing], changes: [Change]) -> Idea? {

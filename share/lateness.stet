@@ -38,15 +38,10 @@ fn stretches_of(turns: [Turn]) -> List<Stretch> {
   claim are_stretches_of(result, turns)
 
   edges = (turns.map(turn => turn.plated) + turns.map(turn => turn.washed)).sorted()
-  prove every turn in turns { edges.has(turn.plated) and edges.has(turn.washed) }
   var stretches = List<Stretch>()
   for index in 1..edges.size {
     invariant every stretch in stretches {
       stretch.is_even(turns) and stretch.until <= edges[index - 1]
-    }
-
-    invariant every j in 0..stretches.size {
-      every i in 0..j { stretches[i].until <= stretches[j].from }
     }
 
     invariant every turn in turns {
@@ -80,12 +75,7 @@ pub fn most_load(plan: Plan, piece_id: Str) -> Load {
   turns = turns_of(plan, piece_id)
   stretches = stretches_of(turns)
   var highest = List<Span>()
-  for done, party in plan.parties {
-    invariant every minute: Int {
-      spans.height(highest, minute)
-        == plan.parties[..done].sum(it => most_for(plan, it, piece_id, minute, allowance(plan, it)))
-    }
-
+  for party in plan.parties {
     on_time = stretches.map(stretch => stretch.on_time_for(party))
     proof stretches_fit(on_time, stretches, turns, plan, party, piece_id)
     late = spans.highest_within(on_time, plan.allowance_of(party))

@@ -85,9 +85,7 @@ proof fn stretches_fit(
       or any span in on_time { span.from <= minute < span.until }
   } by {
     offset = minute - party.details.seated.minute
-    if stretches.find_where(it => it.from <= offset < it.until) is some(index) {
-      prove on_time[index].from <= minute < on_time[index].until
-    } else {
+    if stretches.find_where(it => it.from <= offset < it.until) is none {
       prove every turn in turns { turn.held_by(party, minute) == 0 }
     }
   }
@@ -115,7 +113,6 @@ proof fn highest_is_most(
 
   claim count == most_for(plan, party, piece_id, minute, late)
 
-  prove every delay in 0..late + 1 { busy_for(plan, party, piece_id, minute - delay) <= count }
   if on_time.first_where(it => it.can_reach(minute, late) and it.count == count) is some(span) {
     delay = max(0, minute - (span.until - 1))
     prove busy_for(plan, party, piece_id, minute - delay) == count
@@ -142,20 +139,6 @@ proof fn none_can_be_earlier(delays: [Int], plan: Plan, piece_id: Str, minute: I
     if is_allowed(evening, plan)
         and busy_on(evening, plan, piece_id, minute) == most_busy(plan, piece_id, minute) {
       every party, late in evening { delays[party] <= late }
-    }
-  }
-
-  prove every evening: List<Int> {
-    if is_allowed(evening, plan) {
-      every party, late in evening {
-        delays[party] <= late
-          or busy_on(evening, plan, piece_id, minute) < busy_on(delays, plan, piece_id, minute)
-      }
-    }
-  } by {
-    prove every index, party in plan.parties {
-      busy_for(plan, party, piece_id, minute - evening[index])
-        <= busy_for(plan, party, piece_id, minute - delays[index])
     }
   }
 }
