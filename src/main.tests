@@ -82,6 +82,13 @@ test "the largest plan can be charted and tried, and nothing more can be added"
     tab.reload()
     tab.click("Earlier: Table 79 at 18:00")
     expect score(tab)[0] == "9280"
+
+    // The first half's bowls are busy for 31 minutes, so they meet the second's if they're 30 late.
+    tab.visit("/pieces/{ids[1]}")
+    expect tab.count(css(".late-parties li"), showing: ", 30 minutes late") == 40
+    team.agree("Bowl 1", 160)
+    tab.visit("/commission")
+    expect tab.count(css(".margin")) == 29 and tab.texts(css(".margin"))[1] == "29 minutes"
   })
 }
 

@@ -27,7 +27,7 @@ test "ideas are weighed with the allowance, whether it's saved or only tried" {
   })
 }
 
-test "anyone may suggest an allowance, and taking it back doesn't alter what was agreed" {
+test "anyone may suggest an allowance, and lowering it again doesn't alter what was agreed" {
   play(() => {
     team = team_with_plan()
     tab = team.ceramicist.open_tab("/what-if")
