@@ -13,7 +13,7 @@ pub fn standing_of(plan: Plan, piece: Piece) -> Standing {
   claim result.commission() == commission_spec.to_make(plan, piece)
   claim result.out_of_reach() == commission_spec.out_of_reach(plan, piece)
 
-  // Once the commission is delivered, the kitchen never runs out, however late the parties may be.
+  // Once the commission is delivered, no evening that's allowed runs out.
   claim every minute: Int {
     demand_spec.most_busy(plan, piece.id, minute) <= piece.details.existing + result.commission()
   }

@@ -1,8 +1,9 @@
 // What the screens say about lateness. team.tests has the small plan's times.
 import calls { Seen }
 import test_tabs { BrowserTab, css }
-import server/scenarios
-import ../share/model { PieceDetails }
+import server/scenarios { becomes_true }
+import ../share/clock
+import ../share/model { PartyDetails, PieceDetails }
 import ./agreements
 import ./dining_room
 import ./main { play }
@@ -141,6 +142,31 @@ test "a late party's courses move together, so lateness isn't the same as slower
     }
 
     expect team.standing("Bowl").needed == 4
+  })
+}
+
+test "an open screen follows as parties come and go, and the allowance ends" {
+  play(() => {
+    team = team_allowing(60)
+    tab = screen_of("Cup", team)
+    team.add_party(PartyDetails { name: "Early", seated: clock.at(17, 30), guests: 1 })
+    expect becomes_true(
+      15s,
+      () => why(tab) == [
+        "10 can be busy at 19:27",
+        "Early at 17:30, 33 minutes late",
+        "Window at 18:00, 3 minutes late",
+      ],
+    )
+
+    team.manager.send(Server.dining_room.remove_party(Seen.of(team.plan().parties[1])))
+    expect becomes_true(
+      15s,
+      () => why(tab) == ["7 can be busy at 20:27", "Corner at 18:30, 33 minutes late"],
+    )
+    team.set_allowance(0)
+    expect becomes_true(15s, () => why(tab) == [])
+    expect tab.count(css(".most")) == 0 and tab.is_visible("Through the evening")
   })
 }
 
