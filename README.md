@@ -2,10 +2,10 @@
 
 A chef, a dining room manager and a ceramicist plan one tasting menu together, and see how many of each handmade piece its busiest minute will need.
 
-- **Evening** charts the pieces in use, minute by minute. Each piece has a screen that shows which tables hold it at its peak.
-- **Menu, Tables and Pieces** are the three parts. Everyone sees them all, and each person edits their own.
-- **What if** shows how reusing a bowl, staggering a table or washing faster changes the commission, and finds the changes that would help most: first those that leave fewer that can't be made, and then those that lower the commission. You apply those that are yours, and suggest the rest. Apply and Accept only go through on the figures that your screen showed.
-- **Commission** has what there is to make. The ceramicist agrees to quantities and records deliveries there.
+- **Evening** charts the pieces in use, minute by minute. Each piece has a screen that shows which tables hold it at its peak, and which parties would have to be late for that.
+- **Menu, Tables and Pieces** are the three parts. Everyone sees them all, and each person edits their own. On Tables the manager also says how late a party may sit down, and every number needed allows for that.
+- **What if** shows how reusing a bowl, staggering a table, washing faster or allowing for lateness changes the commission, and finds the changes that would help most: first those that leave fewer that can't be made, and then those that lower the commission. You apply those that are yours, and suggest the rest. Apply and Accept only go through on the figures that your screen showed.
+- **Commission** has what there is to make, and how much lateness each piece can afford. The ceramicist agrees to quantities and records deliveries there.
 
 Names of pieces and of tables are compared without regard to case, or to spaces at either end. Two that differ by a doubled inner space or an invisible character count as different, even though they look alike.
 
@@ -23,7 +23,7 @@ Sign in as that admin, and invite the three of them at /people. Each gets a link
 The proofs are about calls that don't panic, as one would if a number overflowed. They take Stet's word for its store, and for who is signed in.
 
 **Proved for every mutation, even one that's added later, and checked again at each save:**
-- Only the chef changes the menu, only the manager the tables and the washing time, and only the ceramicist the pieces and the agreements.
+- Only the chef changes the menu, only the manager the tables, the washing time and the allowances, and only the ceramicist the pieces and the agreements.
 - No agreement is ever removed, or has its quantity changed. A piece's agreed number is the sum of what's outstanding in its agreements.
 - An agreement starts with nothing delivered. What's been delivered never falls, and a withdrawn agreement never changes again.
 - A delivery adds just that many to how many exist, and takes as many from how many can be made. The ceramicist may still recount a piece afterward.
@@ -41,13 +41,17 @@ Those are about changes. Of rows that another release saved, a new one only chec
 - The plan that's read back has each saved piece, course and party once and nothing else, with the courses and the parties in order.
 
 **Proved for any plan.** The files in share/ that end in `_spec` say what the words mean. The lines about changes and ideas are for a plan whose ids are distinct, as a saved or a tried one's are proved to be.
-- The number needed of a piece is exactly the most that are busy in any one minute, from plating until washed.
-- A piece's commission is its shortfall, or what's agreed if that's more. The totals for the commission, what's agreed and what can't be made are the sums over all pieces, and what's still to agree is the rest. If the total says that all can be made, no piece would run out.
+- The number needed of a piece is exactly the most that are busy in any one minute, from plating until washed, on any evening when every party is within its allowance. With that many, no such evening runs out, and with one fewer, one does.
+- The late parties that are worked out for a piece's screen are within their allowances, and make that many busy at the minute that's given. No allowed evening does so earlier, or at that minute with any party less late. The pieces that are worked out for that evening are with the right parties and courses, and add up to what's busy.
+- Raising an allowance never lowers a number needed, and with all of them at 0 it's the most that are busy on time. The on-time number that Commission, the form for agreeing and a piece's screen put beside it is exact, and is there just when it's lower. Evening's is only tested.
+- A piece's margin is the largest allowance up to 60, for every party alike, that those which exist and those agreed would cover. It has none just when they fall short on time.
+- The most that could be busy in each minute, which the outlines and What if's charts are drawn from, is exact.
+- A piece's commission is its shortfall, or what's agreed if that's more. The totals for the commission, what's agreed and what can't be made are the sums over all pieces, and what's still to agree is the rest. If the total says that all can be made, no piece would run out on an evening that's allowed.
 - Each course is either served on one of the pieces that those totals cover, or is in the list of courses that have no piece. Showing that list, in the menu's order, is only tested.
-- Trying a change alters just its course's piece, its table's time or the washing time, on top of whatever is being tried already.
+- Trying a change alters just its course's piece, its table's time, the washing time or the usual allowance, on top of whatever is being tried already.
 - Each idea is one of the changes that NOTES.md says are looked at, is worth trying, and has exactly the figures that trying it gives. None leaves more that can't be made, counting all pieces together.
 - If a change that's looked at would leave fewer that can't be made, an idea leaves at least as few. A change that's worth trying is only left out for one as good of its own course or party, or for two as good in its part.
-- A party is marked just when it sits down while another of that name is at the table, so no overlap goes unmarked. Names are compared by Stet's own rule, which ignores case and the spaces at either end.
+- A party is marked just when it sits down while another of that name is at the table, going by the booked times, so no overlap goes unmarked. Names are compared by Stet's own rule, which ignores case and the spaces at either end.
 - Each layer of a stacked chart is the sum of the loads up to it, and a piece that's busy is at just one stage: being plated, at the table or being washed.
 
 **Checked by the compiler:** the page only applies changes from its Apply button, and only accepts a suggestion from Accept.
@@ -55,18 +59,21 @@ Those are about changes. Of rows that another release saved, a new one only chec
 **Checked at each save, and not proved for every mutation:** the ceramicist is never down for more than they can make, and only an admin sets someone else's name.
 
 **Only tested:**
-- Everything that the page draws and sends, including which figures it hands to the proved functions, each part's own figures in What if, and the charts' outlines.
+- Everything that the page draws and sends, including which figures it hands to the proved functions, each part's own figures in What if, and the charts' shapes.
 - That each link has an address, that a keyboard reaches each tooltip, and that each screen fits a phone. When a change that's being tried is kept, and when it's dropped.
 - All wording, of ideas, refusals and the history. The commission that an event says there was before it, the list of agreements with their dates, and which of two equally good ideas comes first.
+- That an allowance outside 0 to 60 is refused, which Stet does from its type.
 - Accounts, lost replies, crashes, and people who save at the same time.
 - That only people who are signed in see the plan, and that only admins can tell someone's email address. No table is private, since everyone who is invited may see every row.
 
+**Only measured by hand,** with `stet profile`: how long a nudge in What if takes on the largest plan, and so that it keeps to the limit in NOTES.md.
+
 ## The code
-- share/ has the plan's types and all its arithmetic, which both the server and the page use. Start at model.stet, demand.stet and commission.stet. The lemmas are in share/proofs/ and src/proofs/, and proofs/found/ has the proofs that took a long search.
+- share/ has the plan's types and all its arithmetic, which both the server and the page use. Start at model.stet, demand.stet, lateness.stet and commission.stet. The lemmas are in share/proofs/ and src/proofs/, and proofs/found/ has the proofs that took a long search.
 - src/ is the server. state.stet has the rules, access.stet says who may do what, and team.tests has the small plan that most tests use.
 - site/ is the page, which starts in site/src/app.stet.
 
-The page uses Stet's look, data tables, sortable list, dialogs, menus, tabs, toasts and tooltips. The charts are drawn by hand, since Stet has no part for them. It leaves out the combobox, since a plain select suits a few dozen pieces, and zoomable, since a chart is read by choosing a minute. The rows of controls in What if are lists and not data tables, since they have to keep their order while they're changed.
+The page uses Stet's look, data tables, sortable list, dialogs, menus, tabs, toasts and tooltips. The charts are drawn by hand, since Stet has no part for them. It leaves out the combobox, since a plain select suits a few dozen pieces, and zoomable, since a chart is read by choosing a minute. The rows of controls in What if are lists and not data tables, since they have to keep their order while they're changed. So are the margins, which are one figure for each piece and would make Commission's table too wide for paper.
 
 ## Putting it online
 For a hosting service, run `stet release --verify --target x86_64-linux-gnu` and then `stet deploy docker`, which adds a Dockerfile and out/backup. Ship everything in out/, and give it these settings. `stet doc DEPLOY BACKUPS` has the rest.
