@@ -1,7 +1,7 @@
 # Notes
 
 ## Open questions
-There are none.
+- **What should extras do to how many can be made, when the piece's other agreements need that room?** The ticket for extras has that number stop at 0, but leaves the other agreements as they are, and rule 6 says that the ceramicist is never down for more than they can make. With 10 that can be made and two agreements for 5, a delivery of 7 would leave 3 that can be made and 5 agreed. Rule 6 is kept, so the number stops at what's still agreed, which here is 5. The other way to keep it is to refuse such a delivery, though the pieces have arrived.
 
 ## Rules that must always hold
 | Who | May see | May change |
@@ -36,6 +36,8 @@ Anyone who is signed in may try changes, and suggest them to the person whose pa
 19. Commission never leaves out a course without saying so.
 20. The late parties that a piece's screen names really do make that many busy at that minute.
 21. Raising an allowance never lowers a number needed, and with all of them at 0, every figure is the on-time one.
+22. A delivery that's recorded raises how many exist by exactly the number that arrived.
+23. A delivery changes no agreement but its own, and never the quantity that was agreed.
 
 ## Other rules that a user would notice
 - A piece that's washed at 19:30 can be plated again at 19:30.
@@ -56,7 +58,11 @@ Anyone who is signed in may try changes, and suggest them to the person whose pa
 - No spares are counted for breakage, though the ceramicist may agree to make more than are needed.
 - How many more can be made includes what's been agreed, until that's delivered.
 - The commission for a piece is how many more are needed than exist, or how many are agreed and undelivered if that's more. It includes any that can't be made, which are shown apart.
-- A delivery adds to how many exist, and takes the same number from what's agreed and from how many can be made.
+- A delivery may be for more than is left of its agreement. That completes the agreement, and those beyond it are extras, which count toward no other.
+- All that arrive, extras too, are added to how many exist. They're taken from how many can be made, which stops at what's still agreed of that piece, and so at 0 if nothing is.
+- An agreement that's complete or withdrawn takes no delivery, and a delivery is refused if more than 9,999 of the piece would exist.
+- The form for delivering starts at what's left. While a larger number is typed, it says how many of them would be extra.
+- An agreement with extras reads "All delivered, and 2 extra", on Commission (on paper too) and on the piece's screen. Its delivery is one event in the history, such as "Delivered 7 × Bowl, 2 of them extra".
 - The ceramicist may withdraw what's undelivered of an agreement, since a firing can fail. The quantity that was agreed stays on record.
 - An agreement's date can't be one that has passed in Denmark. It's overdue from the day after.
 - No two pieces share a name, whatever its case. A piece can't be removed while any are agreed and undelivered.
