@@ -1,5 +1,5 @@
 // What the ceramicist has agreed to make. An agreement's quantity never changes. Its pieces are
-// delivered, or else the ceramicist withdraws what's left of it.
+// delivered, perhaps with extras, or else the ceramicist withdraws what's left of it.
 import calls { Seen }
 import time
 import tzdata
@@ -23,6 +23,7 @@ pub data Agreement {
   delivered: Int,
   outstanding: Int,
   withdrawn: Int,
+  extra: Int,
   ready_by: time.Date?,
   is_overdue: Bool,
   agreed_by: Text,
@@ -39,6 +40,8 @@ fn shown(db: State, id: Str, saved: SavedAgreement, now: Moment) -> Agreement {
   claim result.quantity == saved.terms.quantity and result.delivered == saved.delivered
   claim result.delivered + result.outstanding + result.withdrawn == result.quantity
   claim if saved.is_withdrawn { result.outstanding == 0 } else { result.withdrawn == 0 }
+  claim result.extra == saved.extra
+  claim if result.extra > 0 { result.delivered == result.quantity }
 
   terms = saved.terms
   Agreement {
@@ -49,6 +52,7 @@ fn shown(db: State, id: Str, saved: SavedAgreement, now: Moment) -> Agreement {
     delivered: saved.delivered,
     outstanding: saved.outstanding(),
     withdrawn: terms.quantity - saved.delivered - saved.outstanding(),
+    extra: saved.extra,
     ready_by: terms.ready_by,
     is_overdue: saved.outstanding() > 0 and has_passed(terms.ready_by, now),
     agreed_by: account.name_of(db, terms.agreed_by),
@@ -120,13 +124,14 @@ export mutation agree(
   history.record(edit db, edit tx, "Agreed to make {quantity} × {piece.details.name}")
 }
 
-// Pieces that are delivered now exist, and are no longer among those that can be made.
+// Pieces that are delivered now exist, and are no longer among those that can be made. Any beyond
+// what's left of the agreement are extras.
 export mutation deliver(edit db: State, edit tx: Tx, seen: Seen<Agreement>, count: Quantity) {
   spec asked = seen.value
   claim succeeds
     == (access.may_edit(old tx, :studio)
       and is_current(asked, old db, (old tx).now)
-      and count <= asked.outstanding
+      and asked.outstanding > 0
       and (old db).pieces.row(asked.piece_id) is some(it)
       and it.details.existing + count <= 9_999)
 
@@ -134,35 +139,47 @@ export mutation deliver(edit db: State, edit tx: Tx, seen: Seen<Agreement>, coun
     (old db).pieces.row(asked.piece_id)?.details is some(was)
       and db.pieces.row(asked.piece_id)?.details is some(now)
       and now.existing == was.existing + count
-      and now.can_make == was.can_make - count
+      and (old db).pieces.row(asked.piece_id)?.agreed is some(agreed)
+      and now.can_make == max(was.can_make - count, agreed - min(count, asked.outstanding))
       and (now.name, now.shape, now.glaze, now.note) == (was.name, was.shape, was.glaze, was.note)
   }
 
   claim if succeeds {
     db.agreements.row(asked.id) is some(it)
-      and it.delivered == asked.delivered + count
+      and it.delivered + it.extra == asked.delivered + count
+      and it.extra == max(0, count - asked.outstanding)
+      and it.terms.quantity == asked.quantity
       and not it.is_withdrawn
       and changes_only(asked.id, asked.piece_id, db, old db)
   }
 
-  access.check_may_edit(tx, :studio)
-  var agreement = find_open(db, seen, tx.now)
-  if count > agreement.outstanding() {
-    fail calls.invalid(
-      "This agreement has only {agreement.outstanding()} left to deliver.",
-      field: "count",
-    )
+  // Extras let the ceramicist off none of their other agreements, and leave them able to make
+  // those. Nor are they ever said to be able to make more than they could before.
+  claim if succeeds {
+    (old db).pieces.row(asked.piece_id) is some(was)
+      and db.pieces.row(asked.piece_id) is some(now)
+      and was.agreed - asked.outstanding
+        <= now.agreed
+        <= now.details.can_make
+        < was.details.can_make
   }
 
+  access.check_may_edit(tx, :studio)
+  var agreement = find_open(db, seen, tx.now)
+  extra = max(0, count - agreement.outstanding())
   var piece = studio.find_piece(db, agreement.terms.piece_id)
   piece.details.existing = model.Count.of(piece.details.existing + count)
     else fail calls.invalid("No more than 9,999 of a piece can exist.", field: "count")
-  piece.agreed -= count
-  piece.details.can_make -= count
-  agreement.delivered += count
+  piece.agreed -= count - extra
+
+  // The piece's other agreements stand, so the ceramicist keeps the room to make those.
+  piece.details.can_make = max(piece.details.can_make - count, piece.agreed)
+  agreement.delivered += count - extra
+  agreement.extra = extra
   db.pieces.put(agreement.terms.piece_id, piece)
   db.agreements.put(seen.value.id, agreement)
-  history.record(edit db, edit tx, "Delivered {count} × {piece.details.name}")
+  extras = if extra > 0 { ", {extra} of them extra" } else { "" }
+  history.record(edit db, edit tx, "Delivered {count} × {piece.details.name}{extras}")
 }
 
 export mutation withdraw(edit db: State, edit tx: Tx, seen: Seen<Agreement>) {

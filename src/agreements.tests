@@ -44,8 +44,6 @@ test "a delivery moves pieces to the shelf, and a withdrawal frees the rest" {
     team = team_with_plan()
     team.agree("Bowl", 5)
     at_first = Seen.of(team.newest_agreement())
-    expect team.ceramicist.send(Server.agreements.deliver(at_first, 6)) fails e
-      and e.message == "This agreement has only 5 left to deliver."
     team.ceramicist.send(Server.agreements.deliver(at_first, 2))
     expect bowls(team) == (6, 8, 3)
     expect team.ceramicist.send(Server.agreements.deliver(at_first, 2)) fails e

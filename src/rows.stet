@@ -24,8 +24,13 @@ pub data Terms {
   agreed_at: Moment,
 }
 
-pub data SavedAgreement { terms: Terms, delivered: Count = 0, is_withdrawn: Bool = false }
-  where delivered <= terms.quantity
+// `delivered` counts toward the quantity, and `extra` is how many arrived beyond it.
+pub data SavedAgreement {
+  terms: Terms,
+  delivered: Count = 0,
+  is_withdrawn: Bool = false,
+  extra: Count = 0,
+} where delivered <= terms.quantity and (extra == 0 or delivered == terms.quantity)
 
 pub fn SavedAgreement.outstanding(self) -> Int {
   if @is_withdrawn { 0 } else { @terms.quantity - @delivered }
@@ -33,6 +38,10 @@ pub fn SavedAgreement.outstanding(self) -> Int {
 
 pub fn SavedAgreement.delivered_of(self, piece_id: Str) -> Int {
   if @terms.piece_id == piece_id { @delivered } else { 0 }
+}
+
+pub fn SavedAgreement.arrived_of(self, piece_id: Str) -> Int {
+  if @terms.piece_id == piece_id { @delivered + @extra } else { 0 }
 }
 
 pub data SavedParty { details: PartyDetails }

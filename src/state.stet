@@ -88,30 +88,32 @@ pub State is saved_state.Stored {
     only_moves_on = agreements.all_changes(before.agreements, (_, previous, current) => {
       now = current else return true
       was = previous else return now.delivered == 0 and not now.is_withdrawn
-      now.delivered >= was.delivered and (not was.is_withdrawn or now == was)
+      now.delivered >= was.delivered and (was.outstanding() > 0 or now == was)
     })
 
     kept_progress = tx.keeps_rule(
-      "an agreement starts whole, and no delivery or withdrawal is undone",
+      "an agreement starts whole, no delivery is undone, and one that has ended never changes",
       only_moves_on,
     )
     proved require kept_progress
 
     // This adds up a piece's deliveries, so that two in one change can't share one rise in its
-    // count.
+    // count. Extras can't use up the room that its other agreements still need.
     reaches_shelf = agreements.all_changes(before.agreements, (_, previous, current) => {
       (some(was), some(now)) = (previous, current) else return true
-      if now.delivered == was.delivered { return true }
+      if now.delivered == was.delivered and now.extra == was.extra { return true }
       piece_id = now.terms.piece_id
-      arrived = agreements.total_change(before.agreements, it => it.delivered_of(piece_id))
+      arrived = agreements.total_change(before.agreements, it => it.arrived_of(piece_id))
+      fulfilled = agreements.total_change(before.agreements, it => it.delivered_of(piece_id))
       (some(earlier), some(later)) =
         (before.pieces.get(piece_id), pieces.get(piece_id)) else return false
       later.details.existing - earlier.details.existing == arrived
-        and earlier.details.can_make - later.details.can_make == arrived
+        and later.details.can_make
+          == max(earlier.details.can_make - arrived, earlier.agreed - fulfilled)
     })
 
     kept_shelf = tx.keeps_rule(
-      "a delivery moves just that many from what can be made to what exists",
+      "all that arrive exist, and come off what can be made, down to what's still agreed",
       reaches_shelf,
     )
     proved require kept_shelf

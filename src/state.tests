@@ -24,6 +24,7 @@ fn force_agreement(
   by: Str = "ann",
   delivered: Int = 0,
   is_withdrawn: Bool = false,
+  extra: Int = 0,
 ) {
   terms = Terms {
     piece_id: "cup",
@@ -34,7 +35,7 @@ fn force_agreement(
     agreed_at: Moment.epoch(),
   }
 
-  db.agreements.put(id, SavedAgreement { terms, delivered, is_withdrawn })
+  db.agreements.put(id, SavedAgreement { terms, delivered, is_withdrawn, extra })
   db.pieces.put("cup", SavedPiece {
     ..bowl(),
     agreed: db.agreements.all().values().sum(it => it.outstanding()),
@@ -70,6 +71,7 @@ fn sample_state() -> State {
   force_agreement(edit sample, "first", 6)
   force_agreement(edit sample, "begun", 5, delivered: 2)
   force_agreement(edit sample, "withdrawn", 4, delivered: 1, is_withdrawn: true)
+  force_agreement(edit sample, "complete", 3, delivered: 3, extra: 1)
   sample.suggestions.insert("bo's", suggestion_by("bo"))
   sample.suggestions.insert("ann's", suggestion_by("ann"))
   sample.history.insert("first", event_by("ann"))
@@ -165,6 +167,34 @@ test "a delivery moves just that many from what can be made to what exists" {
   } else {
     expect allowed.is_empty()
   }
+}
+
+test "extras go onto the shelf too, and come off what can be made" {
+  (existing, can_make) = (each(16, 17, 18, 19), each(11, 12, 13, 14))
+  is_saved = is_allowed(:ceramicist, db => {
+    force_agreement(edit db, "first", 6, delivered: 6, extra: 2)
+    recount_cups(edit db, existing, can_make)
+  })
+
+  expect is_saved == ((existing, can_make) == (18, 12))
+}
+
+test "extras bring what can be made down to what's still agreed, which here is 3" {
+  (extra, can_make) = (each(11, 12, 30), each(3, 4, 14))
+  is_saved = is_allowed(:ceramicist, db => {
+    force_agreement(edit db, "first", 6, delivered: 6, extra: extra)
+    recount_cups(edit db, 16 + extra, can_make)
+  })
+
+  expect is_saved == (can_make == 3)
+}
+
+test "a complete agreement neither gains extras nor loses them" {
+  change = each(-1, 1)
+  expect roles_allowed(db => {
+    force_agreement(edit db, "complete", 3, delivered: 3, extra: 1 + change)
+    recount_cups(edit db, 10 + change, 20 - change)
+  }).is_empty()
 }
 
 test "a delivery can't go onto another piece's shelf, or vanish with its own" {

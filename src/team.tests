@@ -112,6 +112,10 @@ pub fn Team.agree(self, piece_name: Str, quantity: Int, ready_by: time.Date? = n
 
 pub fn Team.newest_agreement(self) -> Agreement { copy @manager.send(Server.agreements.list())[0] }
 
+pub fn Team.deliver(self, agreement: Agreement, count: Int) {
+  @ceramicist.send(Server.agreements.deliver(Seen.of(agreement), count))
+}
+
 pub fn Team.berries_on(self, piece_name: Str) -> Change {
   berries = copy @plan().courses[2]
   :serve(berries.id, berries.details.piece_id, @standing(piece_name).piece.id)

@@ -30,6 +30,7 @@ type Pick = Int where 0 <= it <= 2
 type Step =
   | agree(piece: Pick)
   | deliver(agreement: Pick)
+  | deliver_with_extras(agreement: Pick)
   | withdraw(agreement: Pick)
   | move_to_end(course: Pick)
   | set_washing(tens: Pick)
@@ -45,7 +46,7 @@ test "the history and the agreements add up, whatever order things are done in" 
   play(() => {
     team = team_with_plan()
     team.agree("Bowl", 2)
-    var agreed = 2, delivered = 0, withdrawn = 0
+    var agreed = 2, delivered = 0, withdrawn = 0, extra = 0, room_used_by_extras = 0
     for step in steps {
       plan = team.plan()
       open = team.chef.send(Server.agreements.list()).filter(it => it.outstanding > 0)
@@ -59,6 +60,14 @@ test "the history and the agreements add up, whatever order things are done in" 
         :deliver(pick) => if not open.is_empty() {
           team.ceramicist.send(Server.agreements.deliver(Seen.of(open[pick % open.size]), 1))
           delivered += 1
+        }
+        :deliver_with_extras(pick) => if not open.is_empty() {
+          agreement = open[pick % open.size]
+          piece = plan.piece(agreement.piece_id) else panic("no such piece")
+          team.deliver(agreement, agreement.outstanding + 6)
+          delivered += agreement.outstanding
+          extra += 6
+          room_used_by_extras += min(6, piece.details.can_make - piece.agreed)
         }
         :withdraw(pick) => if not open.is_empty() {
           team.ceramicist.send(Server.agreements.withdraw(Seen.of(open[pick % open.size])))
@@ -78,10 +87,11 @@ test "the history and the agreements add up, whatever order things are done in" 
 
       // The plan began with 11 pieces on the shelf, and 31 more that could be made.
       pieces = team.plan().pieces
-      expect pieces.sum(it => it.details.existing) == 11 + delivered
-      expect pieces.sum(it => it.details.can_make) == 31 - delivered
+      expect pieces.sum(it => it.details.existing) == 11 + delivered + extra
+      expect pieces.sum(it => it.details.can_make) == 31 - delivered - room_used_by_extras
       expect pieces.sum(it => it.agreed) == agreed - delivered - withdrawn
       expect team.chef.send(Server.agreements.list()).sum(it => it.quantity) == agreed
+      expect team.chef.send(Server.agreements.list()).sum(it => it.extra) == extra
       check_history(team)
     }
   })

@@ -1,0 +1,158 @@
+// Deliveries of more than is left of an agreement. The small plan needs 9 bowls, 9 plates and 5
+// cups, so its commission starts at 12, of which 1 can't be made.
+import calls { Seen }
+import tasks
+import server/scenarios { kill, start }
+import ../share/margin
+import ./account { signed_in }
+import ./agreements
+import ./history
+import ./main { play }
+import ./people { invited }
+import ./team { Team, team_with_plan }
+
+with scenarios
+
+// How many of a piece exist, can be made and are agreed.
+fn counts(team: Team, piece_name: Str) -> (Int, Int, Int) {
+  piece = team.standing(piece_name).piece
+  (piece.details.existing, piece.details.can_make, piece.agreed)
+}
+
+// Each agreement's quantity, and how many are delivered and extra, with the newest first.
+fn progress(team: Team) -> List<(Int, Int, Int)> {
+  team.chef.send(Server.agreements.list()).map(it => (it.quantity, it.delivered, it.extra))
+}
+
+// Each event's text, and the commission before and after it, with the newest first.
+fn events(team: Team) -> List<(Text, Int, Int)> {
+  team.chef.send(Server.history.page(none)).events
+    .map(it => (it.text, it.commission_before, it.commission_after))
+}
+
+fn team_agreed_to(quantity: Int, piece_name: Str) -> Team {
+  team = team_with_plan()
+  team.agree(piece_name, quantity)
+  team
+}
+
+test "extras complete the agreement and reach the shelf, in one event that outlasts a restart" {
+  play(() => {
+    team = team_agreed_to(5, "Bowl")
+    team.deliver(team.newest_agreement(), 7)
+    kill()
+    start([])
+    expect counts(team, "Bowl") == (11, 3, 0) and progress(team) == [(5, 5, 2)]
+    expect events(team)[..2]
+      == [("Delivered 7 × Bowl, 2 of them extra", 12, 7), ("Agreed to make 5 × Bowl", 12, 12)]
+    expect team.deliver(team.newest_agreement(), 1) fails e
+      and e.message == "Nothing is left of that agreement."
+  })
+}
+
+test "extras are those beyond what's left, after an earlier delivery" {
+  play(() => {
+    team = team_agreed_to(5, "Bowl")
+    team.deliver(team.newest_agreement(), 3)
+    expect events(team)[0] == ("Delivered 3 × Bowl", 12, 9) and progress(team) == [(5, 3, 0)]
+    team.deliver(team.newest_agreement(), 4)
+    expect events(team)[0] == ("Delivered 4 × Bowl, 2 of them extra", 9, 7)
+    expect counts(team, "Bowl") == (11, 3, 0) and progress(team) == [(5, 5, 2)]
+  })
+}
+
+test "how many can be made stops at 0" {
+  play(() => {
+    team = team_agreed_to(1, "Plate")
+    team.deliver(team.newest_agreement(), 3)
+    expect counts(team, "Plate") == (10, 0, 0) and team.figures() == (10, 0)
+  })
+}
+
+test "extras don't count toward another agreement" {
+  play(() => {
+    team = team_agreed_to(5, "Cup")
+    first = team.newest_agreement()
+    team.agree("Cup", 4)
+    team.deliver(first, 7)
+    expect counts(team, "Cup") == (7, 13, 4) and team.figures() == (11, 1)
+    expect progress(team) == [(4, 0, 0), (5, 5, 2)]
+  })
+}
+
+test "extras leave the room that another agreement needs, and that one can still be delivered" {
+  play(() => {
+    (other, arrived, room) = each((5, 7, 5), (4, 7, 4), (3, 7, 3), (2, 7, 3), (1, 30, 1))
+    team = team_agreed_to(5, "Bowl")
+    first = team.newest_agreement()
+    team.agree("Bowl", other)
+    team.deliver(first, arrived)
+    expect counts(team, "Bowl") == (4 + arrived, room, other)
+    expect progress(team) == [(other, 0, 0), (5, 5, arrived - 5)]
+    team.deliver(team.newest_agreement(), other)
+    expect counts(team, "Bowl") == (4 + arrived + other, room - other, 0)
+  })
+}
+
+test "extras cover what lateness needs, and raise the margin" {
+  play(() => {
+    team = team_with_plan()
+    team.set_allowance(10)
+    team.agree("Cup", 5)
+    expect team.standing("Cup").to_agree() == 4
+    expect margin.margin_of(team.plan(), team.standing("Cup").piece) == 2
+    team.deliver(team.newest_agreement(), 9)
+    expect team.standing("Cup").to_agree() == 0
+    expect margin.margin_of(team.plan(), team.standing("Cup").piece) == 60
+    expect events(team)[0] == ("Delivered 9 × Cup, 4 of them extra", 16, 7)
+  })
+}
+
+test "only the ceramicist delivers extras, and only against the agreement as it now is" {
+  play(() => {
+    team = team_agreed_to(5, "Bowl")
+    at_first = team.newest_agreement()
+    for other in [copy team.chef, copy team.manager, signed_in("admin")] {
+      expect other.send(Server.agreements.deliver(Seen.of(at_first), 7)) fails e
+        and e.kind is :forbidden
+    }
+
+    team.deliver(at_first, 3)
+    expect team.deliver(at_first, 7) fails e and e.code == "changed_elsewhere"
+    expect counts(team, "Bowl") == (7, 7, 2)
+    team.deliver(team.newest_agreement(), 2)
+    expect events(team)[0].0 == "Delivered 2 × Bowl" and progress(team) == [(5, 5, 0)]
+    expect team.deliver(team.newest_agreement(), 1) fails e
+      and e.message == "Nothing is left of that agreement."
+  })
+}
+
+test "a delivery is of at least 1, and extras can bring a piece to 9,999 but no further" {
+  play(() => {
+    team = team_agreed_to(5, "Bowl")
+    before = (team.plan(), progress(team), events(team))
+    call = Server.agreements.deliver(Seen.of(team.newest_agreement()), 9_995)
+    for refused in ["0", "-1", "10000"] {
+      expect team.ceramicist.post(call.path, call.body.replace(":9995", ":{refused}")).status()
+        == 400
+    }
+
+    expect team.deliver(team.newest_agreement(), 9_996) fails e
+      and e.message == "No more than 9,999 of a piece can exist."
+    expect (team.plan(), progress(team), events(team)) == before
+    expect team.ceramicist.post(call.path, call.body).status() == 200
+    expect counts(team, "Bowl") == (9_999, 0, 0) and progress(team) == [(5, 5, 9_990)]
+  })
+}
+
+test "when two ceramicists record the same crate at once, the second isn't taken for extras" {
+  play(() => {
+    team = team_agreed_to(5, "Bowl")
+    potters = [copy team.ceramicist, invited("ole", :ceramicist).0]
+    count = each(3, 7)
+    delivering = Server.agreements.deliver(Seen.of(team.newest_agreement()), count)
+    replies = simulate(only: [], () => tasks.map_index(2, i => potters[i].post_call(delivering)))
+    expect replies.count(reply => reply.status() == 200) == 1
+    expect counts(team, "Bowl").0 == 4 + count
+  })
+}
