@@ -2,6 +2,7 @@
 // cups, so its commission starts at 12, of which 1 can't be made.
 import calls { Seen }
 import tasks
+import test_tabs { BrowserTab, css }
 import server/scenarios { kill, start }
 import ../share/margin
 import ./account { signed_in }
@@ -154,5 +155,42 @@ test "when two ceramicists record the same crate at once, the second isn't taken
     replies = simulate(only: [], () => tasks.map_index(2, i => potters[i].post_call(delivering)))
     expect replies.count(reply => reply.status() == 200) == 1
     expect counts(team, "Bowl").0 == 4 + count
+  })
+}
+
+// ## Through the page
+
+fn agreements_shown(tab: BrowserTab) -> List<Text> {
+  tab.texts(css(".agreements :is(.terms, .badge)"))
+}
+
+test "an agreement gives its extras on Commission, on paper and on its piece's screen"
+    with test_tabs {
+  play(() => {
+    team = team_agreed_to(2, "Cup")
+    team.deliver(team.newest_agreement(), 2)
+    team.agree("Cup", 5)
+    second = team.newest_agreement()
+    team.agree("Cup", 4)
+    team.deliver(second, 7)
+    kill()
+    start([])
+    expected: List<Text> = [
+      "4 × Cup",
+      "0 of 4 delivered",
+      "5 × Cup",
+      "All delivered, and 2 extra",
+      "2 × Cup",
+      "All delivered",
+    ]
+
+    tab = team.chef.open_tab("/pieces/{second.piece_id}")
+    expect agreements_shown(tab) == expected
+    tab.visit("/history")
+    expect tab.texts(css(".deed"))[0] == "Delivered 7 × Cup, 2 of them extra"
+    tab.visit("/commission")
+    expect agreements_shown(tab) == expected
+    tab.set_printing(true)
+    expect tab.is_visible("All delivered, and 2 extra")
   })
 }

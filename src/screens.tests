@@ -69,6 +69,8 @@ test "every screen fits a phone, even with the longest names" {
     team.add_party(PartyDetails { name, seated: clock.at(18, 0), guests: 99 })
     team.add_party(PartyDetails { name, seated: clock.at(17, 0), guests: 99, allowance: 59 })
     team.agree(name, 9_999)
+    team.agree("Cup", 1)
+    team.deliver(team.newest_agreement(), 9_999)
     team.ceramicist.send(Server.suggestions.suggest([team.berries_on(name)], note))
     tab = team.ceramicist.open_tab("/")
     tab.resize(390, 800)

@@ -32,6 +32,8 @@ view Progress(agreement: Agreement) {
   if agreement.is_overdue { <span class="badge danger">"Overdue"</span> }
   if agreement.withdrawn > 0 {
     <span class="badge">"{agreement.delivered} delivered, {agreement.withdrawn} withdrawn"</span>
+  } else if agreement.extra > 0 {
+    <span class="badge success">"All delivered, and {agreement.extra} extra"</span>
   } else if agreement.outstanding == 0 {
     <span class="badge success">"All delivered"</span>
   } else {
