@@ -3,7 +3,7 @@
 import calls { Seen }
 import tasks
 import test_tabs { BrowserTab, css }
-import server/scenarios { kill, start }
+import server/scenarios { becomes_true, kill, start }
 import ../share/margin
 import ./account { signed_in }
 import ./agreements
@@ -83,15 +83,15 @@ test "extras don't count toward another agreement" {
 
 test "extras leave the room that another agreement needs, and that one can still be delivered" {
   play(() => {
-    (other, arrived, room) = each((5, 7, 5), (4, 7, 4), (3, 7, 3), (2, 7, 3), (1, 30, 1))
+    (other, count, room) = each((5, 7, 5), (4, 7, 4), (3, 7, 3), (2, 7, 3), (1, 30, 1))
     team = team_agreed_to(5, "Bowl")
     first = team.newest_agreement()
     team.agree("Bowl", other)
-    team.deliver(first, arrived)
-    expect counts(team, "Bowl") == (4 + arrived, room, other)
-    expect progress(team) == [(other, 0, 0), (5, 5, arrived - 5)]
+    team.deliver(first, count)
+    expect counts(team, "Bowl") == (4 + count, room, other)
+    expect progress(team) == [(other, 0, 0), (5, 5, count - 5)]
     team.deliver(team.newest_agreement(), other)
-    expect counts(team, "Bowl") == (4 + arrived + other, room - other, 0)
+    expect counts(team, "Bowl") == (4 + count + other, room - other, 0)
   })
 }
 
@@ -192,5 +192,79 @@ test "an agreement gives its extras on Commission, on paper and on its piece's s
     expect agreements_shown(tab) == expected
     tab.set_printing(true)
     expect tab.is_visible("All delivered, and 2 extra")
+  })
+}
+
+const arrived = "How many have arrived"
+
+fn delivering_5_bowls(team: Team) -> BrowserTab {
+  tab = team.ceramicist.open_tab("/commission")
+  tab.click("Deliver 5 × Bowl")
+  tab
+}
+
+fn warnings(tab: BrowserTab) -> List<Text> { tab.texts(css("dialog .alert.warning")) }
+
+test "the form starts at what's left, and says how many of a larger number would be extra"
+    with test_tabs {
+  play(() => {
+    team = team_agreed_to(5, "Bowl")
+    tab = delivering_5_bowls(team)
+    expect tab.value(arrived) == "5" and not tab.has_text(css("dialog"), "extra")
+    for no_extras in ["5", "4", "0", "-7", "7.5", ""] {
+      tab.type(arrived, "6")
+      expect warnings(tab) == ["1 would be extra, as this agreement has 5 left to deliver."]
+      tab.type(arrived, no_extras)
+      expect warnings(tab) == []
+    }
+
+    tab.type(arrived, "70")
+    tab.click("Cancel")
+    tab.click("Deliver 5 × Bowl")
+    expect tab.value(arrived) == "5" and warnings(tab) == []
+
+    tab.type(arrived, "7")
+    expect warnings(tab) == ["2 would be extra, as this agreement has 5 left to deliver."]
+    tab.click("Record the delivery")
+    expect agreements_shown(tab) == ["5 × Bowl", "All delivered, and 2 extra"]
+    expect counts(team, "Bowl") == (11, 3, 0) and tab.count(css("dialog, .agreements button")) == 0
+  })
+}
+
+test "the form says why too few or too many are refused" with test_tabs {
+  play(() => {
+    team = team_agreed_to(5, "Bowl")
+    tab = delivering_5_bowls(team)
+    for (count, reason) in [
+      ("0", "Enter a number from 1 to 9,999."),
+      ("9996", "No more than 9,999 of a piece can exist."),
+    ] {
+      tab.type(arrived, count)
+      tab.click("Record the delivery")
+      expect tab.is_visible(reason) and counts(team, "Bowl") == (4, 10, 5)
+    }
+
+    tab.type(arrived, "9995")
+    tab.click("Record the delivery")
+    expect agreements_shown(tab) == ["5 × Bowl", "All delivered, and 9990 extra"]
+  })
+}
+
+test "a delivery in another tab stops this one once, and the extras are counted afresh"
+    with test_tabs {
+  play(() => {
+    team = team_agreed_to(5, "Bowl")
+    (untouched, tab) = (delivering_5_bowls(team), delivering_5_bowls(team))
+    tab.type(arrived, "7")
+    team.deliver(team.newest_agreement(), 3)
+    expect becomes_true(15s, () => untouched.value(arrived) == "2") and warnings(untouched) == []
+    expect becomes_true(15s, () => {
+      warnings(tab) == ["5 would be extra, as this agreement has 2 left to deliver."]
+    })
+
+    tab.click("Record the delivery")
+    expect tab.has_text(css("dialog"), "has changed") and counts(team, "Bowl") == (7, 7, 2)
+    tab.click("Record the delivery")
+    expect counts(team, "Bowl") == (14, 0, 0) and progress(team) == [(5, 5, 5)]
   })
 }

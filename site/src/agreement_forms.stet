@@ -81,17 +81,32 @@ pub view AgreementButtons(agreement: Agreement) {
         }
       >
         <h2>"Deliver: {agreement.piece_name}"</h2>
-        <Field
-          label="How many have arrived"
-          name="count"
-          type="number"
-          value={agreement.outstanding}
-          required
-          autofocus
-        />
-        <p class="muted">"They're added to the number that exist."</p>
+        <ArrivedField left={agreement.outstanding}/>
         <FormButtons accept="Record the delivery" on.cancel={@is_delivering = false}/>
       </form>
     </dialog.Dialog>
   }
+}
+
+// Starts at what's left, and says how many of a larger number would be extra.
+view ArrivedField(left: Int) {
+  var typed = ""
+
+  <Field
+    label="How many have arrived"
+    name="count"
+    type="number"
+    value="{left}"
+    on.input={@typed = value}
+    required
+    autofocus
+  />
+  <div class="stack" role="status">
+    <p class="muted">"They're added to the number that exist."</p>
+    if @typed.to_int() is some(count) and count > left {
+      <p class="alert warning">
+        "{count - left} would be extra, as this agreement has {left} left to deliver."
+      </p>
+    }
+  </div>
 }
