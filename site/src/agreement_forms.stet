@@ -90,13 +90,14 @@ pub view AgreementButtons(agreement: Agreement) {
 
 // Starts at what's left, and says how many of a larger number would be extra.
 view ArrivedField(left: Int) {
+  live at_first = "{left}"
   var typed = ""
 
   <Field
     label="How many have arrived"
     name="count"
     type="number"
-    value="{left}"
+    value={@at_first}
     on.input={@typed = value}
     required
     autofocus
