@@ -89,6 +89,11 @@ test "the largest plan can be charted and tried, and nothing more can be added"
     team.agree("Bowl 1", 160)
     tab.visit("/commission")
     expect tab.count(css(".margin")) == 29 and tab.texts(css(".margin"))[1] == "29 minutes"
+
+    // The largest delivery that there can be covers all 320 of that piece.
+    team.deliver(team.newest_agreement(), 9_999)
+    tab.reload()
+    expect tab.is_visible("All delivered, and 9839 extra") and team.figures() == (8960, 0)
   })
 }
 
