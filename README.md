@@ -5,7 +5,7 @@ A chef, a dining room manager and a ceramicist plan one tasting menu together, a
 - **Evening** charts the pieces in use, minute by minute. Each piece has a screen that shows which tables hold it at its peak, and which parties would have to be late for that.
 - **Menu, Tables and Pieces** are the three parts. Everyone sees them all, and each person edits their own. On Tables the manager also says how late a party may sit down, and every number needed allows for that.
 - **What if** shows how reusing a bowl, staggering a table, washing faster or allowing for lateness changes the commission, and finds the changes that would help most: first those that leave fewer that can't be made, and then those that lower the commission. You apply those that are yours, and suggest the rest. Apply and Accept only go through on the figures that your screen showed.
-- **Commission** has what there is to make, and how much lateness each piece can afford. The ceramicist agrees to quantities and records deliveries there.
+- **Commission** has what there is to make, and how much lateness each piece can afford. The ceramicist agrees to quantities and records deliveries there, with any extras from a good firing.
 
 Names of pieces and of tables are compared without regard to case, or to spaces at either end. Two that differ by a doubled inner space or an invisible character count as different, even though they look alike.
 
@@ -25,8 +25,8 @@ The proofs are about calls that don't panic, as one would if a number overflowed
 **Proved for every mutation, even one that's added later, and checked again at each save:**
 - Only the chef changes the menu, only the manager the tables, the washing time and the allowances, and only the ceramicist the pieces and the agreements.
 - No agreement is ever removed, or has its quantity changed. A piece's agreed number is the sum of what's outstanding in its agreements.
-- An agreement starts with nothing delivered. What's been delivered never falls, and a withdrawn agreement never changes again.
-- A delivery adds just that many to how many exist, and takes as many from how many can be made. The ceramicist may still recount a piece afterward.
+- An agreement starts with nothing delivered. What's been delivered never falls, and an agreement that's complete or withdrawn never changes again. Only one that's all delivered has extras.
+- A delivery adds all that arrived, extras too, to how many exist. It takes as many from how many can be made, which stops at what's still agreed of that piece. The ceramicist may still recount a piece afterward.
 - No course is served on a piece that has been removed.
 - Agreements, suggestions and history are made in the caller's own name. Suggestions and history are never edited.
 - Every change to the plan adds an event to the history. That the event has the commission as that change left it is proved too, but isn't checked at each save.
@@ -36,6 +36,7 @@ Those are about changes. Of rows that another release saved, a new one only chec
 **Proved for each of today's calls that edit the plan or a suggestion:**
 - It's accepted if it's valid and comes from the right person, and refused otherwise. That covers the limits on a plan's size, a piece's name that's taken, agreeing to, delivering or removing something that has changed since it was seen, and moving a course in a menu that has. A form's save is proved to pass Stet's own test that nothing has changed, which is only tested here. So is working out whether a date has passed in Denmark.
 - It saves what was asked for, and changes nothing else of the plan.
+- A delivery raises how many exist by exactly the number that was sent, and its extras are just those beyond what was left. It changes no agreement but its own, and no quantity that was agreed. It leaves the ceramicist able to make all that's still agreed, and always lowers how many can be made.
 - Applying changes, or accepting a suggestion, does to the saved plan just what trying them does. Making, declining or taking back a suggestion changes none of it.
 - Apply and Accept come with the commission and how many can't be made, both before the change and after it. One that's otherwise valid is accepted just when all four numbers are true, and the saved plan then has the two that were promised. That the page sends the numbers that it shows is only tested.
 - The plan that's read back has each saved piece, course and party once and nothing else, with the courses and the parties in order.
@@ -59,7 +60,7 @@ Those are about changes. Of rows that another release saved, a new one only chec
 **Checked at each save, and not proved for every mutation:** the ceramicist is never down for more than they can make, and only an admin sets someone else's name.
 
 **Only tested:**
-- Everything that the page draws and sends, including which figures it hands to the proved functions, each part's own figures in What if, and the charts' shapes.
+- Everything that the page draws and sends, including how many extras the form for delivering warns of, which figures it hands to the proved functions, each part's own figures in What if, and the charts' shapes.
 - That each link has an address, that a keyboard reaches each tooltip, and that each screen fits a phone. When a change that's being tried is kept, and when it's dropped.
 - All wording, of ideas, refusals and the history. The commission that an event says there was before it, the list of agreements with their dates, and which of two equally good ideas comes first.
 - That an allowance outside 0 to 60 is refused, which Stet does from its type.
