@@ -25,7 +25,7 @@ The proofs are about calls that don't panic, as one would if a number overflowed
 **Proved for every mutation, even one that's added later, and checked again at each save:**
 - Only the chef changes the menu, only the manager the tables, the washing time and the allowances, and only the ceramicist the pieces and the agreements.
 - No agreement is ever removed, or has its quantity changed. A piece's agreed number is the sum of what's outstanding in its agreements.
-- An agreement starts with nothing delivered. What's been delivered never falls, and an agreement that's complete or withdrawn never changes again. Only one that's all delivered has extras.
+- An agreement starts with nothing delivered. What's been delivered never falls, and an agreement that's complete or withdrawn never changes again.
 - A delivery adds all that arrived, extras too, to how many exist. It takes as many from how many can be made, which stops at what's still agreed of that piece. The ceramicist may still recount a piece afterward.
 - No course is served on a piece that has been removed.
 - Agreements, suggestions and history are made in the caller's own name. Suggestions and history are never edited.
@@ -57,7 +57,7 @@ Those are about changes. Of rows that another release saved, a new one only chec
 
 **Checked by the compiler:** the page only applies changes from its Apply button, and only accepts a suggestion from Accept.
 
-**Checked at each save, and not proved for every mutation:** the ceramicist is never down for more than they can make, and only an admin sets someone else's name.
+**Checked at each save, and not proved for every mutation:** the ceramicist is never down for more than they can make, only an agreement that's all delivered has extras, and only an admin sets someone else's name.
 
 **Only tested:**
 - Everything that the page draws and sends, including how many extras the form for delivering warns of, which figures it hands to the proved functions, each part's own figures in What if, and the charts' shapes.
