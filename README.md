@@ -20,44 +20,46 @@ It's written in Stet. Its tests and `stet run --watch` need Node 22.15 or later.
 Sign in as that admin, and invite the three of them at /people. Each gets a link by mail, which `stet run` prints if it has no mail settings. An admin edits none of the plan, but gives out the roles, and can demote or disable another admin. A made-up restaurant at /example needs no account and no settings.
 
 ## What's proved, and what's only tested
-The proofs are about calls that don't panic, as one would if a number overflowed. They take Stet's word for its store, and for who is signed in.
+The proofs are about calls that don't panic, as one would if a number overflowed. They take Stet's word for its store, and for who is signed in. They cover what's saved and what's worked out. That a screen shows those figures, or sends the ones that it shows, is only tested.
 
-**Proved for every mutation, even one that's added later, and checked again at each save:**
+**Proved for every call that saves anything, even one that's added later, and checked again at each save:**
 - Only the chef changes the menu, only the manager the tables, the washing time and the allowances, and only the ceramicist the pieces and the agreements.
-- No agreement is ever removed, or has its quantity changed. A piece's agreed number is the sum of what's outstanding in its agreements.
+- No agreement is ever removed, or has its quantity changed. A piece's agreed number is the sum of what's left to deliver in its agreements.
 - An agreement starts with nothing delivered. What's been delivered never falls, and an agreement that's complete or withdrawn never changes again.
-- A delivery adds all that arrived, extras too, to how many exist. It takes as many from how many can be made, which stops at what's still agreed of that piece. The ceramicist may still recount a piece afterward.
+- A delivery adds all that arrived, extras too, to how many exist. It takes as many from how many can be made, but never brings that below what's still agreed of the piece. The ceramicist may still recount a piece afterward.
 - No course is served on a piece that has been removed.
 - Agreements, suggestions and history are made in the caller's own name. Suggestions and history are never edited.
-- Every change to the plan adds an event to the history. That the event has the commission as that change left it is proved too, but isn't checked at each save.
+- Every change to the plan adds an event to the history, with the commission as that change left it. That figure is proved, but isn't checked again.
 
-Those are about changes. Of rows that another release saved, a new one only checks the agreed numbers and that each course's piece exists.
+When a new release opens data that an earlier one saved, it only checks two of those: that the agreed numbers add up, and that each course's piece exists.
 
 **Proved for each of today's calls that edit the plan or a suggestion:**
-- It's accepted if it's valid and comes from the right person, and refused otherwise. That covers the limits on a plan's size, a piece's name that's taken, agreeing to, delivering or removing something that has changed since it was seen, and moving a course in a menu that has. A form's save is proved to pass Stet's own test that nothing has changed, which is only tested here. So is working out whether a date has passed in Denmark.
+- It's accepted if it's valid and comes from the right person, and refused otherwise. Among those refused are adding to a plan that's full, giving a piece a name that's taken, and agreeing to, delivering, removing or moving something that's no longer as the person saw it.
+- Saving a form is refused if Stet finds that someone else has changed the same thing, and an agreement is refused if its date is found to have passed in Denmark. Finding either is only tested.
 - It saves what was asked for, and changes nothing else of the plan.
-- A delivery raises how many exist by exactly the number that was sent, and its extras are just those beyond what was left. It changes no agreement but its own, and no quantity that was agreed. It leaves the ceramicist able to make all that's still agreed, and always lowers how many can be made.
+- A delivery raises how many exist by exactly the number that was sent, and its extras are just those beyond what was left. It changes no agreement but its own, and no quantity that was agreed. It always lowers how many can be made, though perhaps by fewer than arrived.
 - Applying changes, or accepting a suggestion, does to the saved plan just what trying them does. Making, declining or taking back a suggestion changes none of it.
-- Apply and Accept come with the commission and how many can't be made, both before the change and after it. One that's otherwise valid is accepted just when all four numbers are true, and the saved plan then has the two that were promised. That the page sends the numbers that it shows is only tested.
+- Apply and Accept send four numbers: the commission and how many can't be made, before the change and after it. If nothing else is wrong, they go through just when all four are true, and the saved plan then has the two that were promised.
 - The plan that's read back has each saved piece, course and party once and nothing else, with the courses and the parties in order.
 
-**Proved for any plan.** The files in share/ that end in `_spec` say what the words mean. The lines about changes and ideas are for a plan whose ids are distinct, as a saved or a tried one's are proved to be.
+**Proved for any plan that's saved or being tried.** The files in share/ that end in `_spec` say what the words mean.
 - The number needed of a piece is exactly the most that are busy in any one minute, from plating until washed, on any evening when every party is within its allowance. With that many, no such evening runs out, and with one fewer, one does.
-- The late parties that are worked out for a piece's screen are within their allowances, and make that many busy at the minute that's given. No allowed evening does so earlier, or at that minute with any party less late. The pieces that are worked out for that evening are with the right parties and courses, and add up to what's busy.
-- Raising an allowance never lowers a number needed, and with all of them at 0 it's the most that are busy on time. The on-time number that Commission, the form for agreeing and a piece's screen put beside it is exact, and is there just when it's lower. Evening's is only tested.
-- A piece's margin is the largest allowance up to 60, for every party alike, that those which exist and those agreed would cover. It has none just when they fall short on time.
+- The late parties for a piece's screen are within their allowances, and make the number needed busy at the minute that's given. No allowed evening does so earlier, or at that minute with any party less late. On that evening, each busy piece is counted with the right party and course.
+- Raising an allowance never lowers a number needed, and with all of them at 0 it's the most that are busy on time. The on-time number that goes beside it is exact, and is given just when it's lower. On Evening, that number is only tested.
+- A piece's margin is the most minutes, up to 60, that every party could be allowed before those that exist and those agreed ran out. It has no margin just when they'd run out even on time.
 - The most that could be busy in each minute, which the outlines and What if's charts are drawn from, is exact.
-- A piece's commission is its shortfall, or what's agreed if that's more. The totals for the commission, what's agreed and what can't be made are the sums over all pieces, and what's still to agree is the rest. If the total says that all can be made, no piece would run out on an evening that's allowed.
-- Each course is either served on one of the pieces that those totals cover, or is in the list of courses that have no piece. Showing that list, in the menu's order, is only tested.
+- A piece's commission is its shortfall, or what's agreed if that's more. The totals for the commission, what's agreed and what can't be made are the sums over all pieces, and what's still to agree is the rest.
+- Once a piece's whole commission has been delivered, it wouldn't run out on any allowed evening. If "Can't be made" is 0, the ceramicist can make all of it, going by the number that's saved for how many can be made. After extras, that number may be more than the ceramicist meant, which is the open question in NOTES.md.
+- Each course is either counted in those figures, or is in the list of courses that have no piece. That the list is in the menu's order is only tested.
 - Trying a change alters just its course's piece, its table's time, the washing time or the usual allowance, on top of whatever is being tried already.
-- Each idea is one of the changes that NOTES.md says are looked at, is worth trying, and has exactly the figures that trying it gives. None leaves more that can't be made, counting all pieces together.
-- If a change that's looked at would leave fewer that can't be made, an idea leaves at least as few. A change that's worth trying is only left out for one as good of its own course or party, or for two as good in its part.
-- A party is marked just when it sits down while another of that name is at the table, going by the booked times, so no overlap goes unmarked. Names are compared by Stet's own rule, which ignores case and the spaces at either end.
-- Each layer of a stacked chart is the sum of the loads up to it, and a piece that's busy is at just one stage: being plated, at the table or being washed.
+- Each idea is one of the changes that NOTES.md says are looked at, is worth trying, and has exactly the figures that trying it gives. None leaves more that can't be made in total, though it may leave more of one piece.
+- If one of those changes would leave fewer that can't be made, an idea does at least as well. A change that's worth trying is only left out if an idea for the same course or party is as good, or if two ideas for the same person are.
+- A party is marked just when it sits down while another of that name is at the table, going by the booked times. So an overlap isn't marked if only lateness would cause it, or if the two names only look alike.
+- Each layer of a stacked chart is drawn from its own count plus those below it, and a piece that's busy is at just one stage: being plated, at the table or being washed.
 
 **Checked by the compiler:** the page only applies changes from its Apply button, and only accepts a suggestion from Accept.
 
-**Checked at each save, and not proved for every mutation:** the ceramicist is never down for more than they can make, only an agreement that's all delivered has extras, and only an admin sets someone else's name.
+**Checked at each save, and not proved for every call:** the ceramicist is never down for more than they can make, only an agreement that's all delivered has extras, and only an admin sets someone else's name.
 
 **Only tested:**
 - Everything that the page draws and sends, including how many extras the form for delivering warns of, which figures it hands to the proved functions, each part's own figures in What if, and the charts' shapes.
@@ -65,7 +67,7 @@ Those are about changes. Of rows that another release saved, a new one only chec
 - All wording, of ideas, refusals and the history. The commission that an event says there was before it, the list of agreements with their dates, and which of two equally good ideas comes first.
 - That an allowance outside 0 to 60 is refused, which Stet does from its type.
 - Accounts, lost replies, crashes, and people who save at the same time.
-- That only people who are signed in see the plan, and that only admins can tell someone's email address. No table is private, since everyone who is invited may see every row.
+- That only people who are signed in see the plan, and that only admins can tell someone's email address. Everyone who is invited may see the whole plan.
 
 **Only measured by hand,** with `stet profile`: how long a nudge in What if takes on the largest plan, and so that it keeps to the limit in NOTES.md.
 
