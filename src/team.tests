@@ -6,7 +6,7 @@ import ../share/clock
 import ../share/commission { Standing }
 import ../share/effect { Effect }
 import ../share/example
-import ../share/model { Allowance, CourseDetails, PartyDetails, PieceDetails, Plan, usual_washing }
+import ../share/model { Allowance, CourseDetails, Party, PartyDetails, PieceDetails, Plan, usual_washing }
 import ../share/trial { Change }
 import ./agreements { Agreement }
 import ./dining_room
@@ -83,10 +83,19 @@ pub fn Team.set_allowance(self, minutes: Int) {
   _ = @manager.send(Server.dining_room.set_allowance(Edit.of(@plan().allowance, minutes)))
 }
 
+pub fn Team.party(self, name: Str) -> Party {
+  @plan().parties.first_where(it => it.details.name == name) else panic("no such party")
+}
+
 pub fn Team.set_own_allowance(self, party_name: Str, allowance: Allowance?) {
-  party =
-    @plan().parties.first_where(it => it.details.name == party_name) else panic("no such party")
+  party = @party(party_name)
   change = Edit.of(party.details, PartyDetails { ..party.details, allowance })
+  _ = @manager.send(Server.dining_room.change_party(party.id, change))
+}
+
+pub fn Team.seat(self, party_name: Str, hour: Int, minute: Int) {
+  party = @party(party_name)
+  change = Edit.of(party.details, PartyDetails { ..party.details, seated: clock.at(hour, minute) })
   _ = @manager.send(Server.dining_room.change_party(party.id, change))
 }
 

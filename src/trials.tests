@@ -168,6 +168,45 @@ test "however a tried change drops out, it stays out when the plan goes back" wi
   })
 }
 
+test "a move that was saved and undone on Tables isn't applied with a new washing time"
+    with test_tabs {
+  play(() => {
+    team = team_with_plan()
+    tab = team.manager.open_tab("/what-if")
+    tab.click("Try: Move Corner from 18:30 to 18:45")
+    tab.click("Tables")
+    for (from, to) in [("18:30", "18:45"), ("18:45", "18:30")] {
+      tab.click("Edit Corner at {from}")
+      tab.type("Time", to)
+      tab.click("Save")
+    }
+
+    tab.click("What if")
+    expect tab.texts(css(".trying li")) == [] and score(tab) == ["12", "1", "0"]
+    tab.type("Washing time", "10")
+    tab.click("Apply to the plan")
+    expect team.party("Corner").label() == "Corner at 18:30" and team.figures() == (8, 1)
+  })
+}
+
+test "a move that someone else saves and undoes drops out while Commission is showing"
+    with test_tabs {
+  play(() => {
+    team = team_with_plan()
+    tab = team.ceramicist.open_tab("/what-if")
+    tab.click("Try: Move Corner from 18:30 to 18:45")
+    tab.type("Piece for Berries", "Bowl")
+    tab.click("Commission")
+    for (minute, commission) in [(45, "6"), (30, "12")] {
+      team.seat("Corner", 18, minute)
+      expect becomes_true(15s, () => tab.texts(css(".stats dd"))[0] == commission)
+    }
+
+    tab.click("What if")
+    expect tab.texts(css(".trying li")) == ["Serve Berries on Bowl"] and score(tab)[0] == "12 → 7"
+  })
+}
+
 // Every piece in this plan is bowl-shaped, so any may be reused. Cod in the bowl takes five more
 // bowls, but saves two plates, of which one can't be made. Berries in the bowl save five cups.
 // Moving either of the first two tables by a quarter of an hour parts them, and saves four bowls
