@@ -133,7 +133,7 @@ test "a reload drops what's being tried" with test_tabs {
   })
 }
 
-fn reversed(change: Change) -> Change {
+pub fn reversed(change: Change) -> Change {
   match change {
     :serve(id, from, to) => :serve(id, to, from else panic("it had a piece"))
     :seat(id, from, to) => :seat(id, to, from)
