@@ -38,6 +38,7 @@ Anyone who is signed in may try changes, and suggest them to the person whose pa
 21. Raising an allowance never lowers a number needed, and with all of them at 0, every figure is the on-time one.
 22. A delivery that's recorded raises how many exist by exactly the number that arrived.
 23. A delivery changes no agreement but its own, and never the quantity that was agreed.
+24. A tried change that the saved plan has overtaken doesn't come back by going to another screen.
 
 ## Other rules that a user would notice
 - A piece that's washed at 19:30 can be plated again at 19:30.
@@ -77,7 +78,7 @@ Anyone who is signed in may try changes, and suggest them to the person whose pa
 - When changes to both parts are being tried, each part's list shows what its changes alone would do to the two figures of the saved plan, in the example too. Apply is held to those. The figures at the top, the charts and the ideas go by everything that's being tried.
 - Apply and Accept are refused if either figure, before the change or after it, is no longer what the screen showed at the press, whoever's edit moved it. The person is asked to look again, the suggestion still waits or the changes are still being tried, and the next press goes through. Any other reason to refuse is given first.
 - A suggestion's card leaves out how many can't be made if it wouldn't change that. Accept is still held to that number, which What if has at the top.
-- A change that's being tried drops out for good once the saved plan has overtaken it.
+- A change that's being tried drops out for good once the saved plan has overtaken it, whichever screen is showing and whoever made the edit. The others last.
 - A reload drops what's being tried. A suggestion is the way to keep it.
 - Preview tries a suggestion by itself. It asks first if that would drop a change that no waiting suggestion has.
 - A suggestion is accepted whole or not at all, and not once something that it would change has changed. Each person may have 10 waiting, and changes that are already waiting, in any order, can't be suggested again.

@@ -7,6 +7,8 @@ A chef, a dining room manager and a ceramicist plan one tasting menu together, a
 - **What if** shows how reusing a bowl, staggering a table, washing faster or allowing for lateness changes the commission, and finds the changes that would help most: first those that leave fewer that can't be made, and then those that lower the commission. You apply those that are yours, and suggest the rest. Apply and Accept only go through on the figures that your screen showed.
 - **Commission** has what there is to make, and how much lateness each piece can afford. The ceramicist agrees to quantities and records deliveries there, with any extras from a good firing.
 
+A change that you're trying drops out when the saved plan overtakes it, on whichever screen you are. But if your tab never learns of an edit, the change may stay. That happens when someone makes an edit and undoes it while the tab is offline or hidden, or undoes it before the tab has heard.
+
 Names of pieces and of tables are compared without regard to case, or to spaces at either end. Two that differ by a doubled inner space or an invisible character count as different, even though they look alike.
 
 NOTES.md has the rules, and what was decided where SPEC.md is silent.

@@ -6,7 +6,9 @@ import ../share/clock
 import ../share/commission { Standing }
 import ../share/effect { Effect }
 import ../share/example
-import ../share/model { Allowance, CourseDetails, Party, PartyDetails, PieceDetails, Plan, usual_washing }
+import ../share/model {
+  Allowance, CourseDetails, Party, PartyDetails, PieceDetails, Plan, usual_washing,
+}
 import ../share/trial { Change }
 import ./agreements { Agreement }
 import ./dining_room

@@ -8,6 +8,7 @@ import widgets/tooltips
 import ../../src/account
 import ../../src/suggestions
 import ./sign_in { SignInAgain }
+import ./what_if_screen { ForgetOvertaken }
 
 // Goes around every screen.
 pub view Layout(children: view()) {
@@ -19,6 +20,7 @@ pub view Layout(children: view()) {
   <dialog.ConfirmDialog/>
   <toasts.ToastList/>
   <tooltips.Tooltips/>
+  <ForgetOvertaken/>
 
   // The last title wins, and the screen's may be private.
   if Server.session_ended { <title>"Sign in again"</title> }

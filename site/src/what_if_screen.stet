@@ -16,17 +16,29 @@ import ./workbench { Workbench }
 // This lasts while they look at other screens.
 var trying: List<Change> = []
 
+// Drops each change that the saved plan overtakes, which would otherwise come back if the plan did.
+// It goes on every screen, and only asks the server while something is being tried.
+pub view ForgetOvertaken() {
+  if not @trying.is_empty() { <PlanWatcher/> }
+}
+
+view PlanWatcher() {
+  live saved = Server.planning.current()
+
+  // The screens that are outside Shell don't follow changes themselves.
+  task live { await Server.follow_changes() }
+
+  task forget_overtaken {
+    restart on @saved, @trying
+
+    if @saved is some(plan) { @trying = @trying.filter(change => change.fits(plan)) }
+  }
+}
+
 view WhatIfScreen() at "/what-if" in Shell {
   live me = await Server.account.me()
   live plan = await Server.planning.current()
   live waiting = await Server.suggestions.waiting()
-
-  // Otherwise a change that has dropped out would come back if the plan did.
-  task forget_overtaken {
-    restart on @plan, @trying
-
-    @trying = @trying.filter(change => change.fits(@plan))
-  }
 
   // A suggestion is tried by itself, so that the figures are those on its card.
   action preview(changes: List<Change>) {
