@@ -1,0 +1,58 @@
+// A name may have 60 characters. What's cut off is still in the page, so these measure what shows.
+import test_tabs { BoundingBox, BrowserTab, css }
+import server/scenarios
+import ../share/clock
+import ../share/model { PartyDetails }
+import ./main { play }
+import ./team { team_with_plan }
+
+with scenarios, test_tabs
+
+// Paper is A4, less its margins.
+type Medium = window(width: Int) | paper
+
+const usual_media: List<Medium> = [
+  :window(390), :window(820), :window(1_280), :window(1_920), :paper,
+]
+
+fn where_it_fails(tab: BrowserTab, media: [Medium], check: fn() -> Bool) -> List<Medium> {
+  media.filter(medium => {
+    tab.set_printing(medium is :paper)
+    tab.resize(if medium is :window(width) { width } else { 718 }, 800)
+    not check()
+  })
+}
+
+fn is_inside(inner: BoundingBox, outer: BoundingBox) -> Bool {
+  outer.x <= inner.x
+    and inner.x + inner.width <= outer.x + outer.width
+    and outer.y <= inner.y
+    and inner.y + inner.height <= outer.y + outer.height
+}
+
+// Nothing is cut off the cells that match, and none has to be scrolled to sideways.
+fn are_whole(tab: BrowserTab, cells: Str) -> Bool {
+  screen = tab.bounding_box(css("main"))
+  not tab.overflows_horizontally(css("html, {cells}"))
+    and tab.bounding_boxes(css(cells)).all(cell => is_inside(cell, screen))
+}
+
+fn marks_are_seen(tab: BrowserTab, holder: Str) -> Bool {
+  holders = tab.bounding_boxes(css("{holder}:has(.taken)"))
+  are_whole(tab, "{holder}:has(.taken)")
+    and tab.bounding_boxes(css(".taken")).all(mark => holders.any(it => is_inside(mark, it)))
+}
+
+test "Tables marks a double booking after a long name" {
+  play(() => {
+    team = team_with_plan()
+    for (name, hour) in [("Table by the window", 20), ("W".repeat(60), 21)] {
+      team.add_party(PartyDetails { name, seated: clock.at(hour, 0) })
+      team.add_party(PartyDetails { name, seated: clock.at(hour, 10) })
+    }
+
+    tab = team.manager.open_tab("/tables")
+    expect tab.texts(css("tr:has(.taken) td:nth-child(2)")) == ["20:10", "21:10"]
+    expect where_it_fails(tab, usual_media, () => marks_are_seen(tab, "td")) == []
+  })
+}
