@@ -56,3 +56,26 @@ test "Tables marks a double booking after a long name" {
     expect where_it_fails(tab, usual_media, () => marks_are_seen(tab, "td")) == []
   })
 }
+
+// The side bar comes at 769, and leaves a table its least room.
+fn every_medium() -> List<Medium> {
+  List.filled_by(18, step => Medium.window(390 + 90 * step)) + [:window(768), :window(769), :paper]
+}
+
+test "wherever a double booking is marked, the mark is seen after a name of any length" {
+  set_time_limit(2m)
+  play(() => {
+    team = team_with_plan()
+    longest = each("W".repeat(60), "Bordet ved vinduet, ".repeat(3))
+    for length in 2..=60 by 2 {
+      for minute in [0, 10] {
+        team.add_party(PartyDetails { name: longest[..length], seated: clock.at(20, minute) })
+      }
+    }
+
+    (address, holder) = each(("/tables", "td"), ("/what-if", ".lever-name"))
+    tab = team.manager.open_tab(address)
+    expect tab.count(css(".taken")) == 30
+    expect where_it_fails(tab, every_medium(), () => marks_are_seen(tab, holder)) == []
+  })
+}
