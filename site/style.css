@@ -15,7 +15,7 @@ h1 { font-size: 2rem; font-weight: 500 }
 h2, h3 { font-family: var(--font-heading); font-weight: 500; letter-spacing: 0 }
 h2 { font-size: 1.4rem }
 .flow > section { border-top: 0; padding-top: 0 }
-h1, h2, h3, p, li { overflow-wrap: anywhere }
+h1, h2, h3, p, li, td.wrap { overflow-wrap: anywhere }
 .quiet-link { color: inherit; text-decoration: none }
 .quiet-link:hover { color: var(--primary-text); text-decoration: underline }
 

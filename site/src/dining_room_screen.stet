@@ -57,7 +57,7 @@ PartyRow is fields.Fields
 
 fn party_columns(may_edit: Bool) -> List<data_table.Column> {
   var columns: List<data_table.Column> = [
-    data_table.column("name", "Table", width: 170),
+    data_table.column("name", "Table", width: 170, cell_class: "wrap"),
     data_table.column("seated", "Seated", width: 100),
     data_table.column("guests", "Party of", width: 100, numeric: true),
     data_table.column("allowance", "May be late", width: 140, numeric: true),
