@@ -1,9 +1,11 @@
 // A name may have 60 characters. What's cut off is still in the page, so these measure what shows.
+import calls { Edit }
 import test_tabs { BoundingBox, BrowserTab, css }
 import server/scenarios
 import ../share/clock
-import ../share/model { PartyDetails }
+import ../share/model { CourseDetails, PartyDetails }
 import ./main { play }
+import ./menu
 import ./team { team_with_plan }
 
 with scenarios, test_tabs
@@ -77,5 +79,31 @@ test "wherever a double booking is marked, the mark is seen after a name of any 
     tab = team.manager.open_tab(address)
     expect tab.count(css(".taken")) == 30
     expect where_it_fails(tab, every_medium(), () => marks_are_seen(tab, holder)) == []
+  })
+}
+
+const names_and_times = "td:nth-child(-n + 2)"
+
+test "two tables whose names only differ at the end can be told apart" {
+  play(() => {
+    team = team_with_plan()
+    (first, second) = ("Vinduesbordet mod havnen 1", "Vinduesbordet mod havnen 2")
+    dish = "Brown butter langoustine with fermented gooseberry and dill"
+    team.add_party(PartyDetails { name: first, seated: clock.at(18, 5) })
+    team.add_party(PartyDetails { name: second, seated: clock.at(18, 10) })
+    broth = copy team.plan().courses[0]
+    renaming = Edit.of(broth.details, CourseDetails { ..broth.details, name: dish })
+    _ = team.chef.send(Server.menu.change_course(broth.id, renaming))
+
+    tab = team.manager.open_tab("/tables")
+    expect tab.texts(css("td:first-child")) == ["Window", first, second, "Corner", "Bar"]
+    expect where_it_fails(tab, usual_media, () => are_whole(tab, names_and_times)) == []
+
+    bowl = team.manager.open_tab("/pieces/{team.standing("Bowl").piece.id}")
+    expect bowl.is_visible("Where they are at 18:35")
+    expect bowl.texts(css("td:first-child"))
+      == ["Window at 18:00", "{first} at 18:05", "{second} at 18:10", "Corner at 18:30"]
+    expect bowl.texts(css("td:nth-child(2)")) == [dish, dish, dish, dish]
+    expect where_it_fails(bowl, usual_media, () => are_whole(bowl, "td")) == []
   })
 }
