@@ -3,9 +3,10 @@ import calls { Edit }
 import test_tabs { BoundingBox, BrowserTab, css }
 import server/scenarios
 import ../share/clock
-import ../share/model { CourseDetails, PartyDetails }
+import ../share/model { CourseDetails, PartyDetails, PieceDetails }
 import ./main { play }
 import ./menu
+import ./screens { addresses }
 import ./team { team_with_plan }
 
 with scenarios, test_tabs
@@ -105,5 +106,33 @@ test "two tables whose names only differ at the end can be told apart" {
       == ["Window at 18:00", "{first} at 18:05", "{second} at 18:10", "Corner at 18:30"]
     expect bowl.texts(css("td:nth-child(2)")) == [dish, dish, dish, dish]
     expect where_it_fails(bowl, usual_media, () => are_whole(bowl, "td")) == []
+  })
+}
+
+// On the other screens, the columns after the first two may have to be scrolled to.
+test "every screen's tables show the longest names whole, and what's beside them" {
+  set_time_limit(2m)
+  play(() => {
+    team = team_with_plan()
+    name = each("W".repeat(60), "Bordet ved vinduet, ".repeat(3))
+    bowl_id = team.standing("Bowl").piece.id
+    _ = team.add_piece(PieceDetails { name, existing: 0, can_make: 0 })
+    team.add_course(CourseDetails { name, piece_id: bowl_id })
+    team.add_party(PartyDetails { name, seated: clock.at(17, 0), guests: 99 })
+    team.add_party(PartyDetails { name, seated: clock.at(17, 5), guests: 99 })
+    team.set_allowance(60)
+    tab = team.manager.open_tab("/pieces/{bowl_id}")
+    expect tab.count(css("table"), showing: "at 17:05") == 2
+
+    var cut_off = List<(Text, List<Medium>)>()
+    for address in addresses(team) {
+      tab.visit(address)
+      if tab.count(css("td")) == 0 { continue }
+      cells = if address == "/pieces/{bowl_id}" { "td" } else { names_and_times }
+      media = where_it_fails(tab, every_medium(), () => are_whole(tab, cells))
+      if not media.is_empty() { cut_off.push((address, media)) }
+    }
+
+    expect cut_off == []
   })
 }

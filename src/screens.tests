@@ -27,7 +27,7 @@ fn anyone_in(team: Team) -> TestClient {
   each(team.chef, team.manager, team.ceramicist, signed_in("admin"))
 }
 
-fn addresses(team: Team) -> List<Text> {
+pub fn addresses(team: Team) -> List<Text> {
   [
     "/", "/menu", "/tables", "/pieces", "/pieces/{team.plan().pieces[0].id}", "/what-if",
     "/commission", "/history", "/people", "/account", "/example", "/example?showing=what_if",
