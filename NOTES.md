@@ -68,6 +68,7 @@ Anyone who is signed in may try changes, and suggest them to the person whose pa
 - An agreement's date can't be one that has passed in Denmark. It's overdue from the day after.
 - No two pieces share a name, whatever its case. A piece can't be removed while any are agreed and undelivered.
 - Two parties with the same name, whatever its case and the spaces at its ends, are sittings at one table. If their booked times overlap, that's marked but allowed. The mark is seen with any name, at any width from 390 to 1,920 and on paper.
+- On Tables and in a piece's two lists of where they are, names and times are shown whole, at those widths and on paper. A long name takes more lines, and where a piece's list is narrow its rows become cards.
 - What if looks at serving a course on another piece of the same kind, hollow or flat, and at moving a table by 15 or 30 minutes, though not onto another of its sittings as they're booked.
 - Another usual allowance can be tried, applied and suggested, as a washing time can. A party with its own keeps that, even when it's moved. Ideas are weighed with the allowances being tried, but changing an allowance is never an idea.
 - A change is worth trying if it leaves fewer that can't be made, whatever it does to the commission, or if it lowers the commission and leaves no more that can't be made.

@@ -112,6 +112,9 @@ fieldset[name=code] { display: contents }
 .commission table { table-layout: auto; min-width: 0 !important }
 .commission :is(th, td) { max-width: none }
 .commission .piece-label { white-space: normal }
+/* A name only breaks inside a word if that would push the figures out of sight. */
+.commission .piece-label span { max-width: 14rem; overflow-wrap: break-word }
+@media print { .commission .piece-label span { max-width: 6.5rem } }
 .margins { display: grid; grid-template-columns: repeat(auto-fill, minmax(min(19rem, 100%), 1fr)); gap: 0 2.5rem }
 .margins > div { display: flex; align-items: center; justify-content: space-between; gap: 1rem; padding-block: 0.4rem; border-top: 1px solid var(--border); break-inside: avoid }
 .margins dt { color: inherit; overflow-wrap: anywhere }

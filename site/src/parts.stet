@@ -38,7 +38,7 @@ pub view Pot(shape: Shape, glaze: Glaze, ...svg) {
 // A piece's drawing and name.
 pub view PieceLabel(piece: Piece) {
   <span class="piece-label">
-    <Pot shape={piece.details.shape} glaze={piece.details.glaze}/>{piece.details.name}
+    <Pot shape={piece.details.shape} glaze={piece.details.glaze}/><span>{piece.details.name}</span>
   </span>
 }
 

@@ -173,16 +173,17 @@ fn holders(plan: Plan, uses: [Use], minute: Int) -> List<Holder> {
 
 view Holders(label: Str, rows: List<Holder>) {
   live columns = [
-    data_table.column("party", "Table"),
-    data_table.column("dish", "Course"),
-    data_table.column("stage", "Where"),
-    data_table.column("count", "Pieces", numeric: true),
-    data_table.column("free_at", "Clean again", numeric: true),
+    data_table.column("party", "Table", cell_class: "wrap"),
+    data_table.column("dish", "Course", cell_class: "wrap"),
+    data_table.column("stage", "Where", width: 130),
+    data_table.column("count", "Pieces", width: 90, numeric: true),
+    data_table.column("free_at", "Clean again", width: 120, numeric: true),
   ]
   live table =
     data_table.table(rows, row => row.id, @columns, default_sort: "free_at", is_paged: false)
 
-  <data_table.Table table={@table} label={label} empty="They're all on the shelf.">
+  // Its rows become cards wherever it's narrow, so that the times aren't scrolled out of sight.
+  <data_table.Table table={@table} label={label} class="in-pane" empty="They're all on the shelf.">
     view cell(row, field) {
       if field == "free_at" { {clock_time(row.free_at)} } else { "{@table.cell_text(row, field)}" }
     }
