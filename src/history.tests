@@ -44,7 +44,7 @@ test "older events are on the next page" with test_tabs {
   })
 }
 
-fn newest(team: Team) -> Text { team.chef.send(Server.history.page(none)).events[0].text }
+pub fn newest(team: Team) -> Text { team.chef.send(Server.history.page(none)).events[0].text }
 
 test "each kind of edit is recorded, but not a form that's saved as it was" {
   play(() => {
