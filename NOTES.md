@@ -39,6 +39,7 @@ Anyone who is signed in may try changes, and suggest them to the person whose pa
 22. A delivery that's recorded raises how many exist by exactly the number that arrived.
 23. A delivery changes no agreement but its own, and never the quantity that was agreed.
 24. A tried change that the saved plan has overtaken doesn't come back by going to another screen.
+25. The history never says that a suggestion was declined when all of it was in the plan.
 
 ## Other rules that a user would notice
 - A piece that's washed at 19:30 can be plated again at 19:30.

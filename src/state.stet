@@ -10,6 +10,7 @@ import ./history { is_up_to_date }
 import ./rows {
   CourseIndexes, SavedAgreement, SavedCourse, SavedEvent, SavedParty, SavedPiece, SavedSuggestion,
 }
+import ./trials
 
 // A form shows the message that follows each `where`.
 pub type UserName = Text
@@ -148,6 +149,20 @@ pub State is saved_state.Stored {
 
     kept_history = tx.keeps_rule("the history only grows, in each person's own name", only_grows)
     proved require kept_history
+
+    declines_nothing = history.all_changes(before.history, (_, _, current) => {
+      not (current is some(event) and event.text.starts_with("Declined"))
+    })
+
+    none_was_in_plan = suggestions.all_changes(before.suggestions, (_, previous, _) => {
+      not (previous is some(sent) and trials.are_in_plan(sent.changes, before))
+    })
+
+    kept_declines = tx.keeps_rule(
+      "the history never says that a suggestion was declined when it was in the plan",
+      declines_nothing or none_was_in_plan,
+    )
+    proved require kept_declines
 
     plan_is_unchanged = pieces.all_changes(before.pieces, (_, _, _) => false)
       and agreements.all_changes(before.agreements, (_, _, _) => false)

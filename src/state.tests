@@ -236,6 +236,22 @@ test "a suggestion is its author's, until they take it back or it's answered" {
   expect roles_allowed(db => db.suggestions.remove("bo's")) == [:manager]
 }
 
+fn may_say(text: Str, saved_washing: Int) -> Bool {
+  before = State { ..sample_state(), washing: saved_washing }
+  var after = copy before, tx = saved_state.fake_tx("ann", Moment.epoch(), Role.manager.rank())
+  after.suggestions.remove("bo's")
+  after.history.insert("newest", event_by("ann", text))
+  saved_state.run_rules(before, after, edit tx)
+  tx.broken_rule is none
+}
+
+// Bo's suggestion is to wash in 10 minutes, not 15.
+test "the history never says that a suggestion was declined when it was in the plan" {
+  expect not may_say("Declined bo's suggestion", saved_washing: 10)
+  expect may_say("Cleared bo's suggestion", saved_washing: 10)
+  expect may_say("Declined bo's suggestion", saved_washing: each(15, 20))
+}
+
 test "the history only grows, in each person's own name" {
   expect roles_allowed(db => db.history.put("second", event_by("ann"))) == Role.all
   expect roles_allowed(db => db.history.put("second", event_by("bo"))).is_empty()

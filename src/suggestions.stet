@@ -126,6 +126,16 @@ export mutation decline(edit db: State, edit tx: Tx, id: Text) {
   claim if succeeds { is_gone(id, db, old db) }
   claim identical(db, State { ..old db, suggestions: db.suggestions, history: db.history })
 
+  // Its event goes by the saved plan, whatever the person's screen showed.
+  claim every event_id: Text {
+    if (old db).history.row(event_id) is none and db.history.row(event_id) is some(event) {
+      (old db).suggestions.row(id) is some(sent)
+        and event.text.starts_with(if trials.are_in_plan(sent.changes, old db) { "Cleared" } else { "Declined" })
+    }
+  }
+
+  claim if succeeds { db.history.size() == (old db).history.size() + 1 }
+
   suggestion = find_suggestion(db, id)
   access.check_may_edit(tx, suggestion.part)
   db.suggestions.remove(id)
