@@ -84,6 +84,9 @@ Anyone who is signed in may try changes, and suggest them to the person whose pa
 - A reload drops what's being tried. A suggestion is the way to keep it.
 - Preview tries a suggestion by itself. It asks first if that would drop a change that no waiting suggestion has.
 - A suggestion is accepted whole or not at all, and not once something that it would change has changed. Each person may have 10 waiting, and changes that are already waiting, in any order, can't be suggested again.
+- While the saved plan has all that a suggestion asks for, however it got there, its card says "Already in the plan" and offers Clear in place of Preview, Accept and Decline. It isn't counted in the badge, or in Evening's "Answer 1 suggestion". Its author may still take it back.
+- A suggestion about a course or a party that has been removed isn't in the plan, even if another is added with the same name.
+- Clearing changes none of the plan, and its event reads "Cleared mads's suggestion, which was already in the plan: …". Whether the event is that or "Declined" goes by the saved plan when the press arrives, and not by the button.
 - An account has one role, and so at most one part. A chef who is also the admin needs two accounts.
 - The last admin to choose someone's role, or to disable or enable them, decides, even from a screen that's behind.
 - A plan has at most 40 pieces, 30 courses and 80 parties, so that the page can work its figures out as people try things. On the largest, with 60 minutes allowed, a nudge in What if takes at most twice as long as it did before there were allowances.

@@ -21,6 +21,7 @@ pub data Suggestion {
   author: Text,
   sent_at: Moment,
   is_mine: Bool,
+  is_in_plan: Bool,
 }
 
 const max_waiting_each = 10
@@ -32,6 +33,7 @@ export query waiting(user: User, db: State) -> List<Suggestion> {
     db.suggestions.row(shown.id) is some(sent)
       and sent.changes == shown.changes
       and sent.part == shown.part
+      and shown.is_in_plan == trials.are_in_plan(sent.changes, db)
   }
 
   claim succeeds and result.size == db.suggestions.size()
@@ -39,6 +41,7 @@ export query waiting(user: User, db: State) -> List<Suggestion> {
   db.suggestions.all().map(row => {
     SavedSuggestion { part, changes, note, author_id, sent_at } = row.value()
     author = account.name_of(db, author_id)
+    is_in_plan = trials.are_in_plan(changes, db)
     Suggestion {
       id: row.key(),
       part,
@@ -47,6 +50,7 @@ export query waiting(user: User, db: State) -> List<Suggestion> {
       author,
       sent_at,
       is_mine: author_id == user.id,
+      is_in_plan,
     }
   })
 }
@@ -120,6 +124,7 @@ export mutation accept(edit db: State, edit tx: Tx, id: Text, seen: Seen<Effect>
   proof trials.saving_keeps_figures(suggestion.changes, db, old db)
 }
 
+// Both Decline and Clear call this, since the plan may have changed after the button was drawn.
 export mutation decline(edit db: State, edit tx: Tx, id: Text) {
   claim succeeds
     == ((old db).suggestions.row(id) is some(sent) and access.may_edit(old tx, sent.part))
@@ -130,7 +135,9 @@ export mutation decline(edit db: State, edit tx: Tx, id: Text) {
   claim every event_id: Text {
     if (old db).history.row(event_id) is none and db.history.row(event_id) is some(event) {
       (old db).suggestions.row(id) is some(sent)
-        and event.text.starts_with(if trials.are_in_plan(sent.changes, old db) { "Cleared" } else { "Declined" })
+        and event.text.starts_with(
+          if trials.are_in_plan(sent.changes, old db) { "Cleared" } else { "Declined" }
+        )
     }
   }
 
@@ -139,7 +146,13 @@ export mutation decline(edit db: State, edit tx: Tx, id: Text) {
   suggestion = find_suggestion(db, id)
   access.check_may_edit(tx, suggestion.part)
   db.suggestions.remove(id)
-  history.record(edit db, edit tx, "Declined {describe(db, suggestion)}")
+  text = if trials.are_in_plan(suggestion.changes, db) {
+    "Cleared {describe(db, suggestion, aside: ", which was already in the plan")}"
+  } else {
+    "Declined {describe(db, suggestion)}"
+  }
+
+  history.record(edit db, edit tx, text)
 }
 
 export mutation take_back(edit db: State, edit tx: Tx, id: Text) {
@@ -161,7 +174,7 @@ fn find_suggestion(db: State, id: Str) -> SavedSuggestion {
     else fail calls.not_found("That suggestion has already been answered or taken back.")
 }
 
-fn describe(db: State, suggestion: SavedSuggestion) -> Text {
+fn describe(db: State, suggestion: SavedSuggestion, aside: Str = "") -> Text {
   author = account.name_of(db, suggestion.author_id)
-  "{author}'s suggestion: {trial.describe_all(suggestion.changes, planning.plan_in(db))}"
+  "{author}'s suggestion{aside}: {trial.describe_all(suggestion.changes, planning.plan_in(db))}"
 }

@@ -9,13 +9,14 @@ import ./evening { Evening }
 import ./history_screen { EventList }
 import ./layout { Heading, Shell }
 import ./parts { UnplatedWarning }
+import ./suggestion_list { count_to_answer }
 
 view EveningScreen() at "/" in Shell {
   live me = await Server.account.me()
   live plan = await Server.planning.current()
   live waiting = await Server.suggestions.waiting()
   live recent = await Server.history.page(none)
-  live for_me = @waiting.count(suggestion => suggestion.part == @me.part)
+  live for_me = count_to_answer(@waiting, @me.part)
 
   <title>"The evening"</title>
   <Heading title="The evening" subtitle="A piece is busy from plating until it's washed.">

@@ -8,6 +8,7 @@ import widgets/tooltips
 import ../../src/account
 import ../../src/suggestions
 import ./sign_in { SignInAgain }
+import ./suggestion_list { count_to_answer }
 import ./what_if_screen { ForgetOvertaken }
 
 // Goes around every screen.
@@ -33,7 +34,7 @@ pub view Doorstep(children: view()) in Layout { <main class="flow narrow">childr
 pub view Shell(children: view()) in Layout {
   live me = await Server.account.me()
   live waiting = await Server.suggestions.waiting()
-  live for_me = @waiting.count(suggestion => suggestion.part == @me.part)
+  live for_me = count_to_answer(@waiting, @me.part)
 
   // Shows what the others change, as they change it.
   task live { await Server.follow_changes() }

@@ -9,6 +9,11 @@ import ../../share/trial { Change }
 import ../../src/suggestions { Suggestion }
 import ./comparison { Shift }
 
+// One that's already in the plan needs no answer.
+pub fn count_to_answer(waiting: [Suggestion], my_part: Part?) -> Int {
+  waiting.count(suggestion => suggestion.part == my_part and not suggestion.is_in_plan)
+}
+
 pub view SuggestionList(waiting: [Suggestion], plan: Plan, my_part: Part?, on.try: List<Change>) {
   <ul class="suggestions" aria-label="Suggestions" tabindex="-1">
     for suggestion in waiting {
@@ -26,6 +31,7 @@ view SuggestionCard(suggestion: Suggestion, plan: Plan, is_for_me: Bool, on.try)
   live still_fits = suggestion.changes.all(change => change.fits(plan))
   live wording = trial.describe_all(suggestion.changes, plan)
   live shown = Effect.of(plan, suggestion.changes)
+  live dismissal = if suggestion.is_in_plan { "Clear" } else { "Decline" }
 
   <li class="card suggestion" class.for-me={is_for_me}>
     <Avatar name={suggestion.author}/>
@@ -37,7 +43,9 @@ view SuggestionCard(suggestion: Suggestion, plan: Plan, is_for_me: Bool, on.try)
         <RelativeTime at={suggestion.sent_at} is_past={true}/>
       </small>
     </div>
-    if @still_fits {
+    if suggestion.is_in_plan {
+      <span class="badge success">"Already in the plan"</span>
+    } else if @still_fits {
       <EffectFigures shown={@shown}/>
     } else {
       <span class="badge warning">"The plan has changed since"</span>
@@ -50,10 +58,10 @@ view SuggestionCard(suggestion: Suggestion, plan: Plan, is_for_me: Bool, on.try)
       }
       if is_for_me {
         <button
-          aria-label="Decline: {@wording}"
+          aria-label="{@dismissal}: {@wording}"
           on.click={await Server.suggestions.decline(suggestion.id)}
         >
-          "Decline"
+          {@dismissal}
         </button>
         if @still_fits {
           <AcceptButton id={suggestion.id} shown={@shown} aria-label="Accept: {@wording}"/>
