@@ -11,7 +11,7 @@ import ./team { Team, team_with_plan }
 with scenarios
 
 // How many bowls exist, can be made and are agreed.
-fn bowls(team: Team) -> (Int, Int, Int) {
+pub fn bowls(team: Team) -> (Int, Int, Int) {
   piece = team.standing("Bowl").piece
   (piece.details.existing, piece.details.can_make, piece.agreed)
 }

@@ -1,0 +1,52 @@
+// Delivering and withdrawing an agreement whose date passes after it was seen.
+import test_tabs { BrowserTab, css }
+import server/scenarios { wait }
+import ./agreements { bowls, march }
+import ./main { play }
+import ./team { Team, team_with_plan }
+
+with scenarios, test_tabs
+
+// It's 23:50 in Denmark, and five bowls are due that day.
+fn team_before_midnight() -> Team {
+  team = team_with_plan()
+  wait(13h + 50m)
+  team.agree("Bowl", 5, ready_by: march(1))
+  team
+}
+
+test "an agreement that becomes overdue while Commission is open is delivered at the first press" {
+  play(() => {
+    team = team_before_midnight()
+    tab = team.ceramicist.open_tab("/commission")
+    wait(20m)
+    tab.click("Deliver 5 × Bowl")
+    tab.click("Record the delivery")
+    expect bowls(team) == (9, 5, 0) and tab.texts(css(".stats dd"))[0] == "7"
+  })
+}
+
+test "an agreement that becomes overdue while Commission is open is withdrawn at the first press" {
+  play(() => {
+    team = team_before_midnight()
+    tab = team.ceramicist.open_tab("/commission")
+    wait(20m)
+    tab.click("Withdraw 5 × Bowl")
+    tab.click("Withdraw")
+    expect bowls(team) == (4, 10, 0) and tab.is_visible("0 delivered, 5 withdrawn")
+  })
+}
+
+test "a delivery after midnight is still refused if some were delivered in another tab" {
+  play(() => {
+    team = team_before_midnight()
+    tab = team.ceramicist.open_tab("/commission")
+    tab.click("Deliver 5 × Bowl")
+    wait(20m)
+    team.deliver(team.newest_agreement(), 3)
+    wait(each(0s, 5s))
+    tab.type("How many have arrived", "5")
+    tab.click("Record the delivery")
+    expect tab.has_text(css("dialog"), "has changed") and bowls(team) == (7, 7, 2)
+  })
+}
