@@ -40,6 +40,7 @@ Anyone who is signed in may try changes, and suggest them to the person whose pa
 23. A delivery changes no agreement but its own, and never the quantity that was agreed.
 24. A tried change that the saved plan has overtaken doesn't come back by going to another screen.
 25. The history never says that a suggestion was declined when all of it was in the plan.
+26. Time passing is never by itself a reason to refuse delivering or withdrawing an agreement.
 
 ## Other rules that a user would notice
 - A piece that's washed at 19:30 can be plated again at 19:30.

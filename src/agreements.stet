@@ -130,7 +130,7 @@ export mutation deliver(edit db: State, edit tx: Tx, seen: Seen<Agreement>, coun
   spec asked = seen.value
   claim succeeds
     == (access.may_edit(old tx, :studio)
-      and is_current(asked, old db, (old tx).now)
+      and is_current(asked, old db)
       and asked.outstanding > 0
       and (old db).pieces.row(asked.piece_id) is some(it)
       and it.details.existing + count <= 9_999)
@@ -186,7 +186,7 @@ export mutation withdraw(edit db: State, edit tx: Tx, seen: Seen<Agreement>) {
   spec asked = seen.value
   claim succeeds
     == (access.may_edit(old tx, :studio)
-      and is_current(asked, old db, (old tx).now)
+      and is_current(asked, old db)
       and asked.outstanding > 0
       and (old db).pieces.row(asked.piece_id) is not none)
   claim if succeeds {
@@ -207,10 +207,10 @@ export mutation withdraw(edit db: State, edit tx: Tx, seen: Seen<Agreement>) {
   history.record(edit db, edit tx, "Withdrew {seen.value.outstanding} × {piece.details.name}")
 }
 
-// The list of agreements would show just this one now.
-spec fn is_current(agreement: Agreement, db: State, now: Moment) -> Bool {
+// The list of agreements could have shown just this one, at whatever time it was looked at.
+spec fn is_current(agreement: Agreement, db: State) -> Bool {
   db.agreements.row(agreement.id) is some(saved)
-    and agreement == shown(db, agreement.id, saved, now)
+    and any seen_at: Moment { agreement == shown(db, agreement.id, saved, seen_at) }
 }
 
 // Nothing has changed but that agreement, its piece and the history.

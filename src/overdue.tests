@@ -1,6 +1,6 @@
 // Delivering and withdrawing an agreement whose date passes after it was seen.
-import test_tabs { BrowserTab, css }
-import server/scenarios { wait }
+import test_tabs { css }
+import server/scenarios { becomes_true, wait }
 import ./agreements { bowls, march }
 import ./main { play }
 import ./team { Team, team_with_plan }
@@ -48,5 +48,28 @@ test "a delivery after midnight is still refused if some were delivered in anoth
     tab.type("How many have arrived", "5")
     tab.click("Record the delivery")
     expect tab.has_text(css("dialog"), "has changed") and bowls(team) == (7, 7, 2)
+  })
+}
+
+// The page has a check of its own, for a change that reaches it after the button was drawn.
+test "on either screen, the first press goes through after the page has heard that it's overdue" {
+  set_time_limit(2m)
+  play(() => {
+    team = team_before_midnight()
+    tab = team.ceramicist.open_tab(each("/commission", "/pieces/{team.standing("Bowl").piece.id}"))
+    (opening, confirming, outcome) = each(
+      ("Deliver 5 × Bowl", "Record the delivery", (9, 5, 0)),
+      ("Withdraw 5 × Bowl", "Withdraw", (4, 10, 0)),
+    )
+
+    is_open_at_midnight = each(true, false)
+    if is_open_at_midnight { tab.click(opening) }
+    wait(11m)
+    team.set_washing(20)  // Any save makes the page ask again.
+    expect becomes_true(15s, () => tab.count(css(".agreements .badge.danger")) == 1)
+    wait(1s)
+    if not is_open_at_midnight { tab.click(opening) }
+    tab.click(confirming)
+    expect bowls(team) == outcome
   })
 }
