@@ -67,7 +67,7 @@ Anyone who is signed in may try changes, and suggest them to the person whose pa
 - The form for delivering starts at what's left. While a larger number is typed, it says how many of them would be extra.
 - An agreement with extras reads "All delivered, and 2 extra", on Commission (on paper too) and on the piece's screen. Its delivery is one event in the history, such as "Delivered 7 × Bowl, 2 of them extra".
 - The ceramicist may withdraw what's undelivered of an agreement, since a firing can fail. The quantity that was agreed stays on record.
-- An agreement's date can't be one that has passed in Denmark. It's overdue from the day after.
+- An agreement's date can't be one that has passed in Denmark. It's overdue from the day after. Becoming overdue isn't a change to it, so it stops no delivery or withdrawal.
 - No two pieces share a name, whatever its case. A piece can't be removed while any are agreed and undelivered.
 - Two parties with the same name, whatever its case and the spaces at its ends, are sittings at one table. If their booked times overlap, that's marked but allowed. The mark is seen with any name, at any width from 390 to 1,920 and on paper.
 - On Tables and in a piece's two lists of where they are, names and times are shown whole, at those widths and on paper. A long name takes more lines, and where a piece's list is narrow its rows become cards.

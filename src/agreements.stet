@@ -15,6 +15,8 @@ import ./rows { SavedAgreement, Terms }
 import ./state { State }
 import ./studio
 
+// Delivering and withdrawing are refused if this has changed since it was seen, so nothing in it
+// may depend on the time.
 pub data Agreement {
   key id: Text,
   piece_id: Text,
@@ -25,17 +27,22 @@ pub data Agreement {
   withdrawn: Int,
   extra: Int,
   ready_by: time.Date?,
-  is_overdue: Bool,
   agreed_by: Text,
   agreed_on: time.Date,
 }
 
+pub data ListedAgreement { agreement: Agreement, is_overdue: Bool }
+
 // Gives the newest first.
-export query list(_user: User, db: State, now: Now) -> List<Agreement> {
-  db.agreements.all().reversed().map(row => shown(db, row.key(), row.value(), now))
+export query list(_user: User, db: State, now: Now) -> List<ListedAgreement> {
+  db.agreements.all().reversed().map(row => {
+    agreement = shown(db, row.key(), row.value())
+    is_overdue = agreement.outstanding > 0 and has_passed(agreement.ready_by, now)
+    ListedAgreement { agreement, is_overdue }
+  })
 }
 
-fn shown(db: State, id: Str, saved: SavedAgreement, now: Moment) -> Agreement {
+fn shown(db: State, id: Str, saved: SavedAgreement) -> Agreement {
   claim result.id == id and result.piece_id == saved.terms.piece_id
   claim result.quantity == saved.terms.quantity and result.delivered == saved.delivered
   claim result.delivered + result.outstanding + result.withdrawn == result.quantity
@@ -54,7 +61,6 @@ fn shown(db: State, id: Str, saved: SavedAgreement, now: Moment) -> Agreement {
     withdrawn: terms.quantity - saved.delivered - saved.outstanding(),
     extra: saved.extra,
     ready_by: terms.ready_by,
-    is_overdue: saved.outstanding() > 0 and has_passed(terms.ready_by, now),
     agreed_by: account.name_of(db, terms.agreed_by),
     agreed_on: danish_date(terms.agreed_at),
   }
@@ -165,7 +171,7 @@ export mutation deliver(edit db: State, edit tx: Tx, seen: Seen<Agreement>, coun
   }
 
   access.check_may_edit(tx, :studio)
-  var agreement = find_open(db, seen, tx.now)
+  var agreement = find_open(db, seen)
   extra = max(0, count - agreement.outstanding())
   var piece = studio.find_piece(db, agreement.terms.piece_id)
   piece.details.existing = model.Count.of(piece.details.existing + count)
@@ -198,7 +204,7 @@ export mutation withdraw(edit db: State, edit tx: Tx, seen: Seen<Agreement>) {
   }
 
   access.check_may_edit(tx, :studio)
-  var agreement = find_open(db, seen, tx.now)
+  var agreement = find_open(db, seen)
   var piece = studio.find_piece(db, agreement.terms.piece_id)
   piece.agreed -= agreement.outstanding()
   agreement.is_withdrawn = true
@@ -207,10 +213,9 @@ export mutation withdraw(edit db: State, edit tx: Tx, seen: Seen<Agreement>) {
   history.record(edit db, edit tx, "Withdrew {seen.value.outstanding} × {piece.details.name}")
 }
 
-// The list of agreements could have shown just this one, at whatever time it was looked at.
+// The list of agreements would show just this one, at any time.
 spec fn is_current(agreement: Agreement, db: State) -> Bool {
-  db.agreements.row(agreement.id) is some(saved)
-    and any seen_at: Moment { agreement == shown(db, agreement.id, saved, seen_at) }
+  db.agreements.row(agreement.id) is some(saved) and agreement == shown(db, agreement.id, saved)
 }
 
 // Nothing has changed but that agreement, its piece and the history.
@@ -225,9 +230,9 @@ spec fn changes_only(id: Text, piece_id: Text, db: State, was: State) -> Bool {
     })
 }
 
-fn find_open(db: State, seen: Seen<Agreement>, now: Moment) -> SavedAgreement {
+fn find_open(db: State, seen: Seen<Agreement>) -> SavedAgreement {
   saved = db.agreements.get(seen.value.id) else fail calls.not_found()
-  seen.check_unchanged(shown(db, seen.value.id, saved, now))
+  seen.check_unchanged(shown(db, seen.value.id, saved))
   if saved.outstanding() == 0 { fail calls.invalid("Nothing is left of that agreement.") }
   saved
 }

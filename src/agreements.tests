@@ -95,9 +95,9 @@ test "a date passes at midnight in Denmark" {
     team = team_with_plan()
     wait(13h + 50m)  // It's 23:50 there.
     team.agree("Bowl", 1, ready_by: march(1))
-    expect not team.newest_agreement().is_overdue
+    expect not team.manager.send(Server.agreements.list())[0].is_overdue
     wait(20m)
-    expect team.newest_agreement().is_overdue
+    expect team.manager.send(Server.agreements.list())[0].is_overdue
     expect team.agree("Bowl", 1, ready_by: march(1)) fails e
       and e.message == "That date has already passed."
   })

@@ -22,7 +22,7 @@ fn counts(team: Team, piece_name: Str) -> (Int, Int, Int) {
 
 // Each agreement's quantity, and how many are delivered and extra, with the newest first.
 fn progress(team: Team) -> List<(Int, Int, Int)> {
-  team.chef.send(Server.agreements.list()).map(it => (it.quantity, it.delivered, it.extra))
+  team.agreements().map(it => (it.quantity, it.delivered, it.extra))
 }
 
 // Each event's text, and the commission before and after it, with the newest first.

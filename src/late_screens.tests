@@ -191,7 +191,7 @@ test "each used piece has a margin, which goes by those that exist and those agr
     team.set_own_allowance("Window", 0)
     expect margins(team) == ["55 minutes", short, "2 minutes"]
 
-    for agreement in team.chef.send(Server.agreements.list()) {
+    for agreement in team.agreements() {
       team.ceramicist.send(Server.agreements.deliver(Seen.of(agreement), 5))
     }
 

@@ -121,7 +121,11 @@ pub fn Team.agree(self, piece_name: Str, quantity: Int, ready_by: time.Date? = n
   @ceramicist.send(Server.agreements.agree(Seen.of(@standing(piece_name)), quantity, ready_by))
 }
 
-pub fn Team.newest_agreement(self) -> Agreement { copy @manager.send(Server.agreements.list())[0] }
+pub fn Team.agreements(self) -> List<Agreement> {
+  @manager.send(Server.agreements.list()).map(it => it.agreement)
+}
+
+pub fn Team.newest_agreement(self) -> Agreement { copy @agreements()[0] }
 
 pub fn Team.deliver(self, agreement: Agreement, count: Int) {
   @ceramicist.send(Server.agreements.deliver(Seen.of(agreement), count))

@@ -49,7 +49,7 @@ test "the history and the agreements add up, whatever order things are done in" 
     var agreed = 2, delivered = 0, withdrawn = 0, extra = 0, room_used_by_extras = 0
     for step in steps {
       plan = team.plan()
-      open = team.chef.send(Server.agreements.list()).filter(it => it.outstanding > 0)
+      open = team.agreements().filter(it => it.outstanding > 0)
       match step {
         :agree(pick) => {
           piece = plan.pieces[pick]
@@ -90,8 +90,8 @@ test "the history and the agreements add up, whatever order things are done in" 
       expect pieces.sum(it => it.details.existing) == 11 + delivered + extra
       expect pieces.sum(it => it.details.can_make) == 31 - delivered - room_used_by_extras
       expect pieces.sum(it => it.agreed) == agreed - delivered - withdrawn
-      expect team.chef.send(Server.agreements.list()).sum(it => it.quantity) == agreed
-      expect team.chef.send(Server.agreements.list()).sum(it => it.extra) == extra
+      expect team.agreements().sum(it => it.quantity) == agreed
+      expect team.agreements().sum(it => it.extra) == extra
       check_history(team)
     }
   })

@@ -1,17 +1,18 @@
 // The ceramicist's order book.
 import locale
-import ../../src/agreements { Agreement }
+import ../../src/agreements { Agreement, ListedAgreement }
 import ./agreement_forms { AgreementButtons }
 
 // Those that are still open come first.
-pub view AgreementList(all: [Agreement], may_edit: Bool) {
+pub view AgreementList(all: [ListedAgreement], may_edit: Bool) {
   <section>
     <h2>"Agreements"</h2>
     if all.is_empty() {
       <p class="empty">"The ceramicist hasn't agreed to make any yet."</p>
     }
     <ul class="list agreements" tabindex="-1">
-      for agreement in all.sorted_by(it => it.outstanding == 0) {
+      for listed in all.sorted_by(it => it.agreement.outstanding == 0) key listed.agreement.id {
+        agreement = listed.agreement
         <li>
           <div>
             <span class="terms">"{agreement.quantity} × {agreement.piece_name}"</span>
@@ -20,6 +21,7 @@ pub view AgreementList(all: [Agreement], may_edit: Bool) {
               if agreement.ready_by is some(date) { ", for {locale.date(date)}" }
             </small>
           </div>
+          if listed.is_overdue { <span class="badge danger">"Overdue"</span> }
           <Progress agreement={agreement}/>
           if may_edit and agreement.outstanding > 0 { <AgreementButtons agreement={agreement}/> }
         </li>
@@ -29,7 +31,6 @@ pub view AgreementList(all: [Agreement], may_edit: Bool) {
 }
 
 view Progress(agreement: Agreement) {
-  if agreement.is_overdue { <span class="badge danger">"Overdue"</span> }
   if agreement.withdrawn > 0 {
     <span class="badge">"{agreement.delivered} delivered, {agreement.withdrawn} withdrawn"</span>
   } else if agreement.extra > 0 {

@@ -48,7 +48,10 @@ view PieceScreen(id: Text) at "/pieces/{id}" in Shell {
     </div>
     if on_time is not none { <WhoIsLate plan={@plan} piece={piece}/> }
     if standing.needed > 0 { <Whereabouts plan={@plan} piece={piece}/> }
-    <AgreementList all={@order_book.filter(it => it.piece_id == id)} may_edit={@may_edit}/>
+    <AgreementList
+      all={@order_book.filter(it => it.agreement.piece_id == id)}
+      may_edit={@may_edit}
+    />
     if @is_agreeing {
       <AgreeDialog plan={@plan} standing={standing} on.close={@is_agreeing = false}/>
     }
