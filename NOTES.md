@@ -1,7 +1,7 @@
 # Notes
 
 ## Open questions
-- **What should extras do to how many can be made, when the piece's other agreements need that room?** The ticket for extras has that number stop at 0, but leaves the other agreements as they are, and rule 6 says that the ceramicist is never down for more than they can make. With 10 that can be made and two agreements for 5, a delivery of 7 would leave 3 that can be made and 5 agreed. Rule 6 is kept, so the number stops at what's still agreed, which here is 5. The other way to keep it is to refuse such a delivery, though the pieces have arrived.
+None.
 
 ## Rules that must always hold
 | Who | May see | May change |
@@ -62,13 +62,13 @@ Anyone who is signed in may try changes, and suggest them to the person whose pa
 - How many more can be made includes what's been agreed, until that's delivered.
 - The commission for a piece is how many more are needed than exist, or how many are agreed and undelivered if that's more. It includes any that can't be made, which are shown apart.
 - A delivery may be for more than is left of its agreement. That completes the agreement, and those beyond it are extras, which count toward no other.
-- All that arrive, extras too, are added to how many exist. They're taken from how many can be made, which stops at what's still agreed of that piece, and so at 0 if nothing is.
+- All that arrive, extras too, are added to how many exist. They're taken from how many can be made, which stops at what's still agreed of that piece, and so at 0 if nothing is. A delivery isn't refused for using up that room, since the pieces have arrived.
 - An agreement that's complete or withdrawn takes no delivery, and a delivery is refused if more than 9,999 of the piece would exist.
 - The form for delivering starts at what's left. While a larger number is typed, it says how many of them would be extra.
 - An agreement with extras reads "All delivered, and 2 extra", on Commission (on paper too) and on the piece's screen. Its delivery is one event in the history, such as "Delivered 7 × Bowl, 2 of them extra".
 - The ceramicist may withdraw what's undelivered of an agreement, since a firing can fail. The quantity that was agreed stays on record.
 - An agreement's date can't be one that has passed in Denmark. It's overdue from the day after. Becoming overdue isn't a change to it, so it stops no delivery or withdrawal.
-- No two pieces share a name, whatever its case. A piece can't be removed while any are agreed and undelivered.
+- No two pieces share a name, whatever its case. A piece can't be removed while any are agreed and undelivered. A removed piece's agreements go by the name that they were agreed under.
 - Two parties with the same name, whatever its case and the spaces at its ends, are sittings at one table. If their booked times overlap, that's marked but allowed. The mark is seen with any name, at any width from 390 to 1,920 and on paper.
 - On Tables and in a piece's two lists of where they are, names and times are shown whole, at those widths and on paper. A long name takes more lines, and where a piece's list is narrow its rows become cards.
 - What if looks at serving a course on another piece of the same kind, hollow or flat, and at moving a table by 15 or 30 minutes, though not onto another of its sittings as they're booked.
@@ -84,10 +84,11 @@ Anyone who is signed in may try changes, and suggest them to the person whose pa
 - A change that's being tried drops out for good once the saved plan has overtaken it, whichever screen is showing and whoever made the edit. The others last.
 - A reload drops what's being tried. A suggestion is the way to keep it.
 - Preview tries a suggestion by itself. It asks first if that would drop a change that no waiting suggestion has.
-- A suggestion is accepted whole or not at all, and not once something that it would change has changed. Each person may have 10 waiting, and changes that are already waiting, in any order, can't be suggested again.
+- A suggestion is accepted whole or not at all. It can be accepted whenever all that it would change is as it found it, even if that changed and changed back. Each person may have 10 waiting, and changes that are already waiting, in any order, can't be suggested again.
 - While the saved plan has all that a suggestion asks for, however it got there, its card says "Already in the plan" and offers Clear in place of Preview, Accept and Decline. It isn't counted in the badge, or in Evening's "Answer 1 suggestion". Its author may still take it back.
 - A suggestion about a course or a party that has been removed isn't in the plan, even if another is added with the same name.
 - Clearing changes none of the plan, and its event reads "Cleared mads's suggestion, which was already in the plan: …". Whether the event is that or "Declined" goes by the saved plan when the press arrives, and not by the button.
 - An account has one role, and so at most one part. A chef who is also the admin needs two accounts.
+- An invitation that can't be mailed shows only in the server's log.
 - The last admin to choose someone's role, or to disable or enable them, decides, even from a screen that's behind.
 - A plan has at most 40 pieces, 30 courses and 80 parties, so that the page can work its figures out as people try things. On the largest, with 60 minutes allowed, a nudge in What if takes at most twice as long as it did before there were allowances.
