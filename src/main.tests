@@ -5,10 +5,11 @@ import ../share/clock
 import ../share/model { CourseDetails, PartyDetails, PieceDetails }
 import ../share/trial { Change }
 import ./account { signed_in }
+import ./history { newest }
 import ./planning
 import ./suggestions
 import ./team { new_team, team_with_example }
-import ./trials { score }
+import ./trials { reversed, score }
 
 // Starts the server and runs a scene.
 pub fn play(scene: fn()) {
@@ -76,6 +77,18 @@ test "the largest plan can be charted and tried, and nothing more can be added"
     team.chef.send(Server.suggestions.suggest(later, ""))
     team.manager.send(team.accepting(team.chef.send(Server.suggestions.waiting())[0].id))
     expect team.figures() == (4640, 0)
+
+    // A suggestion to move every table is applied, and so cleared.
+    earlier = team.plan().parties.map(it => {
+      Change.seat(it.id, it.details.seated, clock.at(0, it.details.seated.minute - 1))
+    })
+
+    team.chef.send(Server.suggestions.suggest(earlier, ""))
+    team.manager.send(team.applying(earlier))
+    taken_up = copy team.chef.send(Server.suggestions.waiting())[0]
+    team.manager.send(Server.suggestions.decline(taken_up.id))
+    expect taken_up.is_in_plan and newest(team).starts_with("Cleared")
+    team.manager.send(team.applying(earlier.map(it => reversed(it))))
 
     // An hour's lateness brings the two halves together again, and a nudge can't part them.
     team.set_allowance(60)
