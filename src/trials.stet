@@ -61,21 +61,19 @@ pub spec fn can_be_saved(changes: [Change], db: State) -> Bool {
 
 // Whether all that they ask for is in the saved plan, however it got there.
 pub fn are_in_plan(changes: [Change], db: State) -> Bool {
-  changes.all(change => is_in_plan(change, db))
-}
+  // What each is about is still there, and making it would leave the plan as it is.
+  claim result == every change in changes {
+    not (change.subject() is :course(id) and db.courses.row(id) is none)
+      and not (change.subject() is :party(id) and db.parties.row(id) is none)
+      and has_changes(db, db, [change])
+  }
 
-fn is_in_plan(change: Change, db: State) -> Bool {
-  // What it's about is still there, and making the change would leave the plan as it is.
-  spec is_about_nothing = (change.subject() is :course(id) and db.courses.row(id) is none)
-    or (change.subject() is :party(id) and db.parties.row(id) is none)
-  claim result == (not is_about_nothing and has_changes(db, db, [change]))
-
-  match change {
+  changes.all(change => match change {
     :serve(id, _, to) => db.courses.get(id)?.details.piece_id == to
     :seat(id, _, to) => db.parties.get(id)?.details.seated == to
     :wash(_, to) => db.washing == to
     :allow(_, to) => db.allowance == to
-  }
+  })
 }
 
 // Either all of them are saved or none is, since their effect was only seen together.
