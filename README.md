@@ -4,7 +4,7 @@ A chef, a dining room manager and a ceramicist plan one tasting menu together, a
 
 - **Evening** charts the pieces in use, minute by minute. Each piece has a screen that shows which tables hold it at its peak, and which parties would have to be late for that.
 - **Menu, Tables and Pieces** are the three parts. Everyone sees them all, and each person edits their own. On Tables the manager also says how late a party may sit down, and every number needed allows for that.
-- **What if** shows how reusing a bowl, staggering a table, washing faster or allowing for lateness changes the commission, and finds the changes that would help most: first those that leave fewer that can't be made, and then those that lower the commission. You apply those that are yours, and suggest the rest. Apply and Accept only go through on the figures that your screen showed.
+- **What if** shows how reusing a bowl, staggering a table, washing faster or allowing for lateness changes the commission, and finds the changes that would help most: first those that leave fewer that can't be made, and then those that lower the commission. You apply those that are yours, and suggest the rest. A suggestion that has got into the plan some other way is cleared, and not declined. Apply and Accept only go through on the figures that your screen showed.
 - **Commission** has what there is to make, and how much lateness each piece can afford. The ceramicist agrees to quantities and records deliveries there, with any extras from a good firing.
 
 A change that you're trying drops out when the saved plan overtakes it, on whichever screen you are. But if your tab never learns of an edit, the change may stay. That happens when someone makes an edit and undoes it while the tab is offline or hidden, or undoes it before the tab has heard.
@@ -31,16 +31,19 @@ The proofs are about calls that don't panic, as one would if a number overflowed
 - A delivery adds all that arrived, extras too, to how many exist. It takes as many from how many can be made, but never brings that below what's still agreed of the piece. The ceramicist may still recount a piece afterward.
 - No course is served on a piece that has been removed.
 - Agreements, suggestions and history are made in the caller's own name. Suggestions and history are never edited.
+- A call that removes a suggestion writes no event that begins "Declined" if the saved plan had all that the suggestion asks for.
 - Every change to the plan adds an event to the history, with the commission as that change left it. That figure is proved, but isn't checked again.
 
 When a new release opens data that an earlier one saved, it only checks two of those: that the agreed numbers add up, and that each course's piece exists.
 
 **Proved for each of today's calls that edit the plan or a suggestion:**
 - It's accepted if it's valid and comes from the right person, and refused otherwise. Among those refused are adding to a plan that's full, giving a piece a name that's taken, and agreeing to, delivering, removing or moving something that's no longer as the person saw it.
+- Whether a delivery or a withdrawal is accepted doesn't depend on the time, so long as the person is still signed in.
 - Saving a form is refused if Stet finds that someone else has changed the same thing, and an agreement is refused if its date is found to have passed in Denmark. Finding either is only tested.
 - It saves what was asked for, and changes nothing else of the plan.
 - A delivery raises how many exist by exactly the number that was sent, and its extras are just those beyond what was left. It changes no agreement but its own, and no quantity that was agreed. It always lowers how many can be made, though perhaps by fewer than arrived.
-- Applying changes, or accepting a suggestion, does to the saved plan just what trying them does. Making, declining or taking back a suggestion changes none of it.
+- Applying changes, or accepting a suggestion, does to the saved plan just what trying them does. Making, declining, clearing or taking back a suggestion changes none of it.
+- Declining or clearing writes one event. It begins "Cleared" if all that the suggestion asks for is in the saved plan, and "Declined" if not. The list of suggestions says which are in the plan by the same rule.
 - Apply and Accept send four numbers: the commission and how many can't be made, before the change and after it. If nothing else is wrong, they go through just when all four are true, and the saved plan then has the two that were promised.
 - The plan that's read back has each saved piece, course and party once and nothing else, with the courses and the parties in order.
 
@@ -51,7 +54,7 @@ When a new release opens data that an earlier one saved, it only checks two of t
 - A piece's margin is the most minutes, up to 60, that every party could be allowed before those that exist and those agreed ran out. It has no margin just when they'd run out even on time.
 - The most that could be busy in each minute, which the outlines and What if's charts are drawn from, is exact.
 - A piece's commission is its shortfall, or what's agreed if that's more. The totals for the commission, what's agreed and what can't be made are the sums over all pieces, and what's still to agree is the rest.
-- Once a piece's whole commission has been delivered, it wouldn't run out on any allowed evening. If "Can't be made" is 0, the ceramicist can make all of it, going by the number that's saved for how many can be made. After extras, that number may be more than the ceramicist meant, which is the open question in NOTES.md.
+- Once a piece's whole commission has been delivered, it wouldn't run out on any allowed evening. If "Can't be made" is 0, the ceramicist can make all of it, going by the number that's saved for how many can be made. After extras, that number may be more than the ceramicist meant, since it stops at what's still agreed.
 - Each course is either counted in those figures, or is in the list of courses that have no piece. That the list is in the menu's order is only tested.
 - Trying a change alters just its course's piece, its table's time, the washing time or the usual allowance, on top of whatever is being tried already.
 - Each idea is one of the changes that NOTES.md says are looked at, is worth trying, and has exactly the figures that trying it gives. None leaves more that can't be made in total, though it may leave more of one piece.
@@ -65,8 +68,10 @@ When a new release opens data that an earlier one saved, it only checks two of t
 
 **Only tested:**
 - Everything that the page draws and sends, including how many extras the form for delivering warns of, which figures it hands to the proved functions, each part's own figures in What if, and the charts' shapes.
-- That each link has an address, that a keyboard reaches each tooltip, and that each screen fits a phone. When a change that's being tried is kept, and when it's dropped.
-- All wording, of ideas, refusals and the history. The commission that an event says there was before it, the list of agreements with their dates, and which of two equally good ideas comes first.
+- That each link has an address, that a keyboard reaches each tooltip, and that each screen fits a phone. When a change that's being tried is kept, and when it's dropped, on each screen.
+- That the mark for a double booking is seen, and that names and times in tables are whole, at twenty widths from 390 to 1,920 and with the styles for paper, in Chromium.
+- That the page's own check lets a delivery or a withdrawal through once the agreement is overdue. What a suggestion's card offers, and which suggestions the badge counts.
+- All other wording, of ideas, refusals and the history. The commission that an event says there was before it, the list of agreements with their dates, and which of two equally good ideas comes first.
 - That an allowance outside 0 to 60 is refused, which Stet does from its type.
 - Accounts, lost replies, crashes, and people who save at the same time.
 - That only people who are signed in see the plan, and that only admins can tell someone's email address. Everyone who is invited may see the whole plan.
