@@ -11,6 +11,10 @@ A change that you're trying drops out when the saved plan overtakes it, on which
 
 Names of pieces and of tables are compared without regard to case, or to spaces at either end. Two that differ by a doubled inner space or an invisible character count as different, even though they look alike.
 
+A piece's commission is how many more are needed than exist, or how many are agreed and undelivered if that's more. It includes any that can't be made, which are shown apart.
+
+A plan has at most 40 pieces, 30 courses and 80 parties, so that the page can work its figures out as people try things.
+
 NOTES.md has the rules, and what was decided where SPEC.md is silent.
 
 ## Starting it
