@@ -5,7 +5,6 @@ import server/two_worlds
 import ../share/clock
 import ../share/model { CourseDetails, Party, PartyDetails, PieceDetails }
 import ./account { joined, signed_in }
-import ./agreements
 import ./dining_room
 import ./main { play }
 import ./menu
@@ -109,6 +108,6 @@ fn use_each_route(team: Team, name: Str) {
   _ = team.add_piece(PieceDetails { name: "Jug {name}", existing: 0, can_make: 0 })
   team.ceramicist.send(Server.studio.remove_piece(Seen.of(team.standing("Jug {name}").piece)))
   team.agree("Bowl {name}", 20)
-  team.ceramicist.send(Server.agreements.deliver(Seen.of(team.newest_agreement()), 1))
-  team.ceramicist.send(Server.agreements.withdraw(Seen.of(team.newest_agreement())))
+  team.deliver(team.newest_agreement(), 1)
+  team.withdraw(team.newest_agreement())
 }

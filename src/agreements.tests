@@ -6,19 +6,9 @@ import ../share/model { CourseDetails, PieceDetails }
 import ./main { play }
 import ./menu
 import ./people { invited }
-import ./team { Team, team_with_plan }
+import ./team { march, Team, team_with_plan }
 
 with scenarios
-
-// How many bowls exist, can be made and are agreed.
-pub fn bowls(team: Team) -> (Int, Int, Int) {
-  piece = team.standing("Bowl").piece
-  (piece.details.existing, piece.details.can_make, piece.agreed)
-}
-
-pub fn march(day: Int) -> time.Date {
-  time.Date.parse("2027-03-{day.zero_pad(2)}") else panic("no such day")
-}
 
 test "no change to the menu alters what the ceramicist has agreed to make" {
   play(() => {
@@ -33,7 +23,7 @@ test "no change to the menu alters what the ceramicist has agreed to make" {
     for course in team.plan().courses { team.chef.send(Server.menu.remove_course(Seen.of(course))) }
     kill()
     start([])
-    expect team.newest_agreement() == agreed and bowls(team) == (4, 10, 5)
+    expect team.newest_agreement() == agreed and team.counts("Bowl") == (4, 10, 5)
     expect team.chef.send(Server.agreements.withdraw(Seen.of(agreed))) fails e
       and e.kind is :forbidden
   })
@@ -43,18 +33,16 @@ test "a delivery moves pieces to the shelf, and a withdrawal frees the rest" {
   play(() => {
     team = team_with_plan()
     team.agree("Bowl", 5)
-    at_first = Seen.of(team.newest_agreement())
-    team.ceramicist.send(Server.agreements.deliver(at_first, 2))
-    expect bowls(team) == (6, 8, 3)
-    expect team.ceramicist.send(Server.agreements.deliver(at_first, 2)) fails e
-      and e.code == "changed_elsewhere"
+    at_first = team.newest_agreement()
+    team.deliver(at_first, 2)
+    expect team.counts("Bowl") == (6, 8, 3)
+    expect team.deliver(at_first, 2) fails e and e.code == "changed_elsewhere"
 
-    team.ceramicist.send(Server.agreements.withdraw(Seen.of(team.newest_agreement())))
+    team.withdraw(team.newest_agreement())
     ended = team.newest_agreement()
-    expect bowls(team) == (6, 8, 0)
+    expect team.counts("Bowl") == (6, 8, 0)
       and (ended.quantity, ended.delivered, ended.withdrawn) == (5, 2, 3)
-    expect team.ceramicist.send(Server.agreements.deliver(Seen.of(ended), 1)) fails e
-      and e.message == "Nothing is left of that agreement."
+    expect team.deliver(ended, 1) fails e and e.message == "Nothing is left of that agreement."
   })
 }
 
@@ -63,10 +51,9 @@ test "a delivery that the shelf can't count is refused, and nothing of it is sav
     team = team_with_plan()
     _ = team.add_piece(PieceDetails { name: "Jug", existing: 9_998, can_make: 2 })
     team.agree("Jug", 2)
-    seen = Seen.of(team.newest_agreement())
-    expect team.ceramicist.send(Server.agreements.deliver(seen, 2)) fails e
-      and e.message == "No more than 9,999 of a piece can exist."
-    team.ceramicist.send(Server.agreements.deliver(seen, 1))
+    seen = team.newest_agreement()
+    expect team.deliver(seen, 2) fails e and e.message == "No more than 9,999 of a piece can exist."
+    team.deliver(seen, 1)
     expect team.standing("Jug").piece.details.existing == 9_999
   })
 }
@@ -110,7 +97,8 @@ test "when two ceramicists agree to the same shortfall at once, it's agreed once
       potters = [copy team.ceramicist, invited("ole", :ceramicist).0]
       agreeing = Server.agreements.agree(Seen.of(team.standing("Bowl")), 5, none)
       replies = tasks.map_index(potters.size, i => potters[i].post_call(agreeing))
-      expect replies.count(reply => reply.status() == 200) == 1 and bowls(team) == (4, 10, 5)
+      expect replies.count(reply => reply.status() == 200) == 1
+        and team.counts("Bowl") == (4, 10, 5)
     })
   })
 }
@@ -123,7 +111,7 @@ test "a delivery is counted once, even if the server crashes or its disk fails" 
     delivering = Server.agreements.deliver(Seen.of(team.newest_agreement()), 2)
     _ = simulate(() => same_call.post_call(delivering))
     same_call.send(delivering)
-    expect bowls(team) == (6, 8, 3)
+    expect team.counts("Bowl") == (6, 8, 3)
   })
 }
 
@@ -177,7 +165,7 @@ test "the ceramicist agrees, delivers some and withdraws the rest" with test_tab
 test "the ceramicist agrees from a piece's own screen" with test_tabs {
   play(() => {
     team = team_with_plan()
-    tab = team.ceramicist.open_tab("/pieces/{team.standing("Cup").piece.id}")
+    tab = team.ceramicist.open_tab(team.address_of("Cup"))
     tab.click("Agree to make Cup")
     tab.click("Agree")
     expect tab.texts(css(".terms")) == ["5 × Cup"]
@@ -194,9 +182,9 @@ test "the ceramicist is stopped once if the need changes while they're agreeing"
     team.chef.send(Server.menu.remove_course(Seen.of(team.plan().courses[0])))
     expect becomes_true(15s, () => tab.texts(css("dialog dd"))[0] == "0")
     tab.click("Agree")
-    expect tab.has_text(css("dialog"), "has changed") and bowls(team) == (4, 10, 0)
+    expect tab.has_text(css("dialog"), "has changed") and team.counts("Bowl") == (4, 10, 0)
     tab.click("Agree")
-    expect bowls(team) == (4, 10, 6)
+    expect team.counts("Bowl") == (4, 10, 6)
   })
 }
 
@@ -205,7 +193,7 @@ test "only an agreement that's still open is overdue, and it takes up room" with
     team = team_with_plan()
     team.agree("Bowl", 3, ready_by: march(1))
     team.agree("Cup", 5, ready_by: march(1))
-    team.ceramicist.send(Server.agreements.deliver(Seen.of(team.newest_agreement()), 5))
+    team.deliver(team.newest_agreement(), 5)
     wait(15h)
     tab = team.ceramicist.open_tab("/commission")
     expect tab.texts(css(".agreements .badge")) == ["Overdue", "0 of 3 delivered", "All delivered"]

@@ -7,18 +7,11 @@ import ../share/example
 import ../share/model { PartyDetails }
 import ./account { signed_in }
 import ./dining_room
-import ./history
 import ./main { play }
 import ./people { invited }
-import ./team { new_team, Team, team_with_plan }
+import ./team { new_team, summary, team_with_plan }
 
 with scenarios
-
-// Its words, and the commission before and after it.
-fn newest_event(team: Team) -> (Text, Int, Int) {
-  event = copy team.chef.send(Server.history.page(none)).events[0]
-  (event.text, event.commission_before, event.commission_after)
-}
 
 expect example.plan().allowance == 0
 
@@ -31,9 +24,10 @@ test "the usual allowance starts at 0, and raises a need once two parties can ov
     expect team.needs() == [9, 9, 5] and team.figures() == (12, 1)
     team.set_allowance(3)
     expect team.needs() == [9, 9, 9] and team.figures() == (16, 1)
-    expect newest_event(team) == ("Set the usual allowance for lateness to 3 minutes", 12, 16)
+    expect summary(team.newest_event())
+      == ("Set the usual allowance for lateness to 3 minutes", 12, 16)
     team.set_allowance(3)
-    expect newest_event(team).1 == 12
+    expect team.newest_event().commission_before == 12
 
     team.set_allowance(60)
     kill()
@@ -54,7 +48,7 @@ test "a party's own allowance takes the place of the usual one, until it's blank
     tab.click("Save")
     expect tab.texts(css("tbody td:nth-child(4)"))
       == ["0 min (own)", "10 min (usual)", "10 min (usual)"]
-    expect newest_event(team)
+    expect summary(team.newest_event())
       == (
         "Changed Window at 18:00, for 4, to Window at 18:00, for 4, with its own allowance of 0 minutes",
         16,

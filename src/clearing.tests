@@ -5,11 +5,9 @@ import test_tabs { BrowserTab, css }
 import server/scenarios { becomes_true }
 import ../share/trial { Change }
 import ./dining_room
-import ./history { newest }
 import ./main { play }
 import ./suggestions
-import ./team { team_with_plan }
-import ./trials { reversed }
+import ./team { reversed, summary, team_with_plan }
 
 with scenarios, test_tabs
 
@@ -44,14 +42,13 @@ test "a suggestion that was taken up is cleared, and not declined" {
 
     expect team.figures() == (6, 0)
     expect card(tab) == ["Already in the plan", "Clear"] and badge(tab) == []
-    (before, id) = (team.plan(), team.chef.send(Server.suggestions.waiting())[0].id)
+    (before, id) = (team.plan(), team.oldest_suggestion().id)
     expect team.ceramicist.send(Server.suggestions.decline(id)) fails e and e.kind is :forbidden
 
     tab.click("Clear: {move}")
     expect tab.count(css(".suggestion")) == 0 and team.plan() == before
-    event = copy team.chef.send(Server.history.page(none)).events[0]
-    expect event.text == "Cleared mads's suggestion, which was already in the plan: {move}"
-    expect (event.commission_before, event.commission_after) == (6, 6)
+    expect summary(team.newest_event())
+      == ("Cleared mads's suggestion, which was already in the plan: {move}", 6, 6)
   })
 }
 
@@ -64,7 +61,7 @@ test "a suggestion that's only partly in the plan is declined, or accepted once 
     expect card(tab) == ["The plan has changed since", "Decline"] and badge(tab) == ["1"]
     if each(true, false) {
       tab.click("Decline: {wording}")
-      expect newest(team) == "Declined mads's suggestion: {wording}"
+      expect team.newest_event().text == "Declined mads's suggestion: {wording}"
     } else {
       team.set_washing(15)
       expect becomes_true(15s, () => card(tab) == ["Preview", "Decline", "Accept"])
@@ -85,7 +82,7 @@ test "each kind of suggestion is in the plan just while the plan has what it ask
       (Change.allow(0, 10), Change.allow(0, 20)),
     )
 
-    owner = if asked.part() == :menu { team.chef } else { team.manager }
+    owner = team.owner_of(asked)
     team.ceramicist.send(Server.suggestions.suggest([asked], ""))
     (tab, evening) = (owner.open_tab("/what-if"), owner.open_tab("/"))
     for (edit_made, shown) in [
@@ -121,7 +118,7 @@ test "others can't clear a suggestion that's in the plan, and its author may tak
     tab = team.chef.open_tab("/what-if")
     expect card(tab) == ["Already in the plan", "Take back"]
     tab.click("Take back: {move}")
-    expect card(tab) == [] and newest(team).starts_with("Changed Corner")
+    expect card(tab) == [] and team.newest_event().text.starts_with("Changed Corner")
   })
 }
 
@@ -137,7 +134,7 @@ test "the event goes by the saved plan at the press, and not by a screen that's 
     team.seat("Corner", 18, saved)
     tab.click("{button}: {move}")
     tab.set_network(:ok)
-    expect becomes_true(15s, () => newest(team).starts_with(event))
+    expect becomes_true(15s, () => team.newest_event().text.starts_with(event))
   })
 }
 
@@ -145,10 +142,10 @@ test "when a suggestion is declined just as its change is saved, the history agr
   play(() => {
     team = team_with_plan()
     team.chef.send(Server.suggestions.suggest([:wash(15, 10)], ""))
-    id = team.chef.send(Server.suggestions.waiting())[0].id
+    id = team.oldest_suggestion().id
     presses = [team.applying([:wash(15, 10)]), Server.suggestions.decline(id)]
     _ = simulate(only: [], () => tasks.map_index(2, i => team.manager.post_call(presses[i])))
-    events = team.chef.send(Server.history.page(none)).events
+    events = team.events()
     (second, first) = (events[0].text, events[1].text)
     expect (first.starts_with("Applied") and second.starts_with("Cleared"))
       or (first.starts_with("Declined") and second.starts_with("Applied"))

@@ -71,7 +71,7 @@ test "a screen that's behind can't overwrite or remove what has changed" {
     later = Edit.of(window.details, PartyDetails { ..window.details, seated: clock.at(21, 0) })
     larger = Edit.of(window.details, PartyDetails { ..window.details, guests: 8 })
     _ = team.manager.send(Server.dining_room.change_party(window.id, later))
-    _ = team.manager.send(Server.dining_room.set_washing(Edit.of(15, 10)))
+    team.set_washing(10)
     expect team.manager.send(Server.dining_room.change_party(window.id, larger)) fails e
       and e.code == "changed_elsewhere"
     expect team.manager.send(Server.dining_room.remove_party(Seen.of(window))) fails e

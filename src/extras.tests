@@ -7,28 +7,15 @@ import server/scenarios { becomes_true, kill, start }
 import ../share/margin
 import ./account { signed_in }
 import ./agreements
-import ./history
 import ./main { play }
 import ./people { invited }
-import ./team { Team, team_with_plan }
+import ./team { summary, Team, team_with_plan }
 
 with scenarios
-
-// How many of a piece exist, can be made and are agreed.
-fn counts(team: Team, piece_name: Str) -> (Int, Int, Int) {
-  piece = team.standing(piece_name).piece
-  (piece.details.existing, piece.details.can_make, piece.agreed)
-}
 
 // Each agreement's quantity, and how many are delivered and extra, with the newest first.
 fn progress(team: Team) -> List<(Int, Int, Int)> {
   team.agreements().map(it => (it.quantity, it.delivered, it.extra))
-}
-
-// Each event's text, and the commission before and after it, with the newest first.
-fn events(team: Team) -> List<(Text, Int, Int)> {
-  team.chef.send(Server.history.page(none)).events
-    .map(it => (it.text, it.commission_before, it.commission_after))
 }
 
 fn team_agreed_to(quantity: Int, piece_name: Str) -> Team {
@@ -43,8 +30,8 @@ test "extras complete the agreement and reach the shelf, in one event that outla
     team.deliver(team.newest_agreement(), 7)
     kill()
     start([])
-    expect counts(team, "Bowl") == (11, 3, 0) and progress(team) == [(5, 5, 2)]
-    expect events(team)[..2]
+    expect team.counts("Bowl") == (11, 3, 0) and progress(team) == [(5, 5, 2)]
+    expect team.events()[..2].map(it => summary(it))
       == [("Delivered 7 × Bowl, 2 of them extra", 12, 7), ("Agreed to make 5 × Bowl", 12, 12)]
     expect team.deliver(team.newest_agreement(), 1) fails e
       and e.message == "Nothing is left of that agreement."
@@ -55,10 +42,11 @@ test "extras are those beyond what's left, after an earlier delivery" {
   play(() => {
     team = team_agreed_to(5, "Bowl")
     team.deliver(team.newest_agreement(), 3)
-    expect events(team)[0] == ("Delivered 3 × Bowl", 12, 9) and progress(team) == [(5, 3, 0)]
+    expect summary(team.newest_event()) == ("Delivered 3 × Bowl", 12, 9)
+      and progress(team) == [(5, 3, 0)]
     team.deliver(team.newest_agreement(), 4)
-    expect events(team)[0] == ("Delivered 4 × Bowl, 2 of them extra", 9, 7)
-    expect counts(team, "Bowl") == (11, 3, 0) and progress(team) == [(5, 5, 2)]
+    expect summary(team.newest_event()) == ("Delivered 4 × Bowl, 2 of them extra", 9, 7)
+    expect team.counts("Bowl") == (11, 3, 0) and progress(team) == [(5, 5, 2)]
   })
 }
 
@@ -66,7 +54,7 @@ test "how many can be made stops at 0" {
   play(() => {
     team = team_agreed_to(1, "Plate")
     team.deliver(team.newest_agreement(), 3)
-    expect counts(team, "Plate") == (10, 0, 0) and team.figures() == (10, 0)
+    expect team.counts("Plate") == (10, 0, 0) and team.figures() == (10, 0)
   })
 }
 
@@ -76,7 +64,7 @@ test "extras don't count toward another agreement" {
     first = team.newest_agreement()
     team.agree("Cup", 4)
     team.deliver(first, 7)
-    expect counts(team, "Cup") == (7, 13, 4) and team.figures() == (11, 1)
+    expect team.counts("Cup") == (7, 13, 4) and team.figures() == (11, 1)
     expect progress(team) == [(4, 0, 0), (5, 5, 2)]
   })
 }
@@ -88,10 +76,10 @@ test "extras leave the room that another agreement needs, and that one can still
     first = team.newest_agreement()
     team.agree("Bowl", other)
     team.deliver(first, count)
-    expect counts(team, "Bowl") == (4 + count, room, other)
+    expect team.counts("Bowl") == (4 + count, room, other)
     expect progress(team) == [(other, 0, 0), (5, 5, count - 5)]
     team.deliver(team.newest_agreement(), other)
-    expect counts(team, "Bowl") == (4 + count + other, room - other, 0)
+    expect team.counts("Bowl") == (4 + count + other, room - other, 0)
   })
 }
 
@@ -105,7 +93,7 @@ test "extras cover what lateness needs, and raise the margin" {
     team.deliver(team.newest_agreement(), 9)
     expect team.standing("Cup").to_agree() == 0
     expect margin.margin_of(team.plan(), team.standing("Cup").piece) == 60
-    expect events(team)[0] == ("Delivered 9 × Cup, 4 of them extra", 16, 7)
+    expect summary(team.newest_event()) == ("Delivered 9 × Cup, 4 of them extra", 16, 7)
   })
 }
 
@@ -120,9 +108,9 @@ test "only the ceramicist delivers extras, and only against the agreement as it 
 
     team.deliver(at_first, 3)
     expect team.deliver(at_first, 7) fails e and e.code == "changed_elsewhere"
-    expect counts(team, "Bowl") == (7, 7, 2)
+    expect team.counts("Bowl") == (7, 7, 2)
     team.deliver(team.newest_agreement(), 2)
-    expect events(team)[0].0 == "Delivered 2 × Bowl" and progress(team) == [(5, 5, 0)]
+    expect team.newest_event().text == "Delivered 2 × Bowl" and progress(team) == [(5, 5, 0)]
     expect team.deliver(team.newest_agreement(), 1) fails e
       and e.message == "Nothing is left of that agreement."
   })
@@ -131,7 +119,7 @@ test "only the ceramicist delivers extras, and only against the agreement as it 
 test "a delivery is of at least 1, and extras can bring a piece to 9,999 but no further" {
   play(() => {
     team = team_agreed_to(5, "Bowl")
-    before = (team.plan(), progress(team), events(team))
+    before = (team.plan(), progress(team), team.events())
     call = Server.agreements.deliver(Seen.of(team.newest_agreement()), 9_995)
     for refused in ["0", "-1", "10000"] {
       expect team.ceramicist.post(call.path, call.body.replace(":9995", ":{refused}")).status()
@@ -140,9 +128,9 @@ test "a delivery is of at least 1, and extras can bring a piece to 9,999 but no 
 
     expect team.deliver(team.newest_agreement(), 9_996) fails e
       and e.message == "No more than 9,999 of a piece can exist."
-    expect (team.plan(), progress(team), events(team)) == before
+    expect (team.plan(), progress(team), team.events()) == before
     expect team.ceramicist.post(call.path, call.body).status() == 200
-    expect counts(team, "Bowl") == (9_999, 0, 0) and progress(team) == [(5, 5, 9_990)]
+    expect team.counts("Bowl") == (9_999, 0, 0) and progress(team) == [(5, 5, 9_990)]
   })
 }
 
@@ -154,7 +142,7 @@ test "when two ceramicists record the same crate at once, the second isn't taken
     delivering = Server.agreements.deliver(Seen.of(team.newest_agreement()), count)
     replies = simulate(only: [], () => tasks.map_index(2, i => potters[i].post_call(delivering)))
     expect replies.count(reply => reply.status() == 200) == 1
-    expect counts(team, "Bowl").0 == 4 + count
+    expect team.counts("Bowl").0 == 4 + count
   })
 }
 
@@ -227,7 +215,7 @@ test "the form starts at what's left, and says how many of a larger number would
     expect warnings(tab) == ["2 would be extra, as this agreement has 5 left to deliver."]
     tab.click("Record the delivery")
     expect agreements_shown(tab) == ["5 × Bowl", "All delivered, and 2 extra"]
-    expect counts(team, "Bowl") == (11, 3, 0) and tab.count(css("dialog, .agreements button")) == 0
+    expect team.counts("Bowl") == (11, 3, 0) and tab.count(css("dialog, .agreements button")) == 0
   })
 }
 
@@ -241,7 +229,7 @@ test "the form says why too few or too many are refused" with test_tabs {
     ] {
       tab.type(arrived, count)
       tab.click("Record the delivery")
-      expect tab.is_visible(reason) and counts(team, "Bowl") == (4, 10, 5)
+      expect tab.is_visible(reason) and team.counts("Bowl") == (4, 10, 5)
     }
 
     tab.type(arrived, "9995")
@@ -263,8 +251,8 @@ test "a delivery in another tab stops this one once, and the extras are counted 
     })
 
     tab.click("Record the delivery")
-    expect tab.has_text(css("dialog"), "has changed") and counts(team, "Bowl") == (7, 7, 2)
+    expect tab.has_text(css("dialog"), "has changed") and team.counts("Bowl") == (7, 7, 2)
     tab.click("Record the delivery")
-    expect counts(team, "Bowl") == (14, 0, 0) and progress(team) == [(5, 5, 5)]
+    expect team.counts("Bowl") == (14, 0, 0) and progress(team) == [(5, 5, 5)]
   })
 }

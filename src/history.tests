@@ -2,7 +2,6 @@ import calls { Edit, Seen }
 import test_tabs { css }
 import server/scenarios
 import ../share/model { CourseDetails, PartyDetails, PieceDetails }
-import ./agreements
 import ./dining_room
 import ./main { play }
 import ./menu
@@ -18,7 +17,7 @@ test "the first screen says what was done lately, and what it did to the commiss
     team = team_with_plan()
     team.agree("Cup", 2)
     team.ceramicist.send(Server.suggestions.suggest([team.berries_on("Bowl")], ""))
-    team.chef.send(team.accepting(team.chef.send(Server.suggestions.waiting())[0].id))
+    team.chef.send(team.accepting(team.oldest_suggestion().id))
     tab = team.manager.open_tab("/")
     expect tab.texts(css(".deed")) == [
       "Accepted signe's suggestion: Serve Berries on Bowl",
@@ -44,37 +43,35 @@ test "older events are on the next page" with test_tabs {
   })
 }
 
-pub fn newest(team: Team) -> Text { team.chef.send(Server.history.page(none)).events[0].text }
-
 test "each kind of edit is recorded, but not a form that's saved as it was" {
   play(() => {
     team = team_with_plan()
     plan = team.plan()
     (broth, window, bowl) = (copy plan.courses[0], copy plan.parties[0], copy plan.pieces[0])
     _ = team.chef.send(Server.menu.change_course(broth.id, Edit.of(broth.details, broth.details)))
-    expect newest(team) == "Added Bar at 19:30, for 2"
+    expect team.newest_event().text == "Added Bar at 19:30, for 2"
 
     team.move_course(broth.id, none)
-    expect newest(team) == "Made Broth course 3"
+    expect team.newest_event().text == "Made Broth course 3"
     unplated = CourseDetails { ..broth.details, piece_id: none }
     _ = team.chef.send(Server.menu.change_course(broth.id, Edit.of(broth.details, unplated)))
-    expect newest(team) == "Changed Broth, which has no piece yet"
+    expect team.newest_event().text == "Changed Broth, which has no piece yet"
 
     larger = PartyDetails { ..window.details, guests: 6 }
     _ = team.manager.send(
       Server.dining_room.change_party(window.id, Edit.of(window.details, larger))
     )
-    expect newest(team) == "Changed Window at 18:00, for 4, to Window at 18:00, for 6"
-    _ = team.manager.send(Server.dining_room.set_washing(Edit.of(15, 12)))
-    expect newest(team) == "Set the washing time to 12 minutes"
+    expect team.newest_event().text == "Changed Window at 18:00, for 4, to Window at 18:00, for 6"
+    team.set_washing(12)
+    expect team.newest_event().text == "Set the washing time to 12 minutes"
 
     chipped = PieceDetails { ..bowl.details, existing: 3 }
     _ = team.ceramicist.send(Server.studio.change_piece(bowl.id, Edit.of(bowl.details, chipped)))
-    expect newest(team) == "Changed Bowl: 3 exist, and 10 more can be made"
+    expect team.newest_event().text == "Changed Bowl: 3 exist, and 10 more can be made"
     team.agree("Cup", 5)
-    team.ceramicist.send(Server.agreements.deliver(Seen.of(team.newest_agreement()), 2))
-    expect newest(team) == "Delivered 2 × Cup"
-    team.ceramicist.send(Server.agreements.withdraw(Seen.of(team.newest_agreement())))
-    expect newest(team) == "Withdrew 3 × Cup"
+    team.deliver(team.newest_agreement(), 2)
+    expect team.newest_event().text == "Delivered 2 × Cup"
+    team.withdraw(team.newest_agreement())
+    expect team.newest_event().text == "Withdrew 3 × Cup"
   })
 }

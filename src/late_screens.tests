@@ -4,7 +4,6 @@ import test_tabs { BrowserTab, css }
 import server/scenarios { becomes_true }
 import ../share/clock
 import ../share/model { PartyDetails, PieceDetails }
-import ./agreements
 import ./dining_room
 import ./main { play }
 import ./team { Team, team_with_plan }
@@ -18,7 +17,7 @@ fn team_allowing(minutes: Int) -> Team {
 }
 
 fn screen_of(piece_name: Str, team: Team) -> BrowserTab {
-  team.ceramicist.open_tab("/pieces/{team.standing(piece_name).piece.id}")
+  team.ceramicist.open_tab(team.address_of(piece_name))
 }
 
 // The cups are plated at 18:57, 19:27 and 20:27, and are busy for 28 minutes, or up to 3 more.
@@ -191,9 +190,7 @@ test "each used piece has a margin, which goes by those that exist and those agr
     team.set_own_allowance("Window", 0)
     expect margins(team) == ["55 minutes", short, "2 minutes"]
 
-    for agreement in team.agreements() {
-      team.ceramicist.send(Server.agreements.deliver(Seen.of(agreement), 5))
-    }
+    for agreement in team.agreements() { team.deliver(agreement, 5) }
 
     expect margins(team) == ["55 minutes", short, "2 minutes"]
     team.agree("Cup", 4)

@@ -100,7 +100,7 @@ test "two tables whose names only differ at the end can be told apart" {
     expect tab.texts(css("td:first-child")) == ["Window", first, second, "Corner", "Bar"]
     expect where_it_fails(tab, usual_media, () => are_whole(tab, names_and_times)) == []
 
-    bowl = team.manager.open_tab("/pieces/{team.standing("Bowl").piece.id}")
+    bowl = team.manager.open_tab(team.address_of("Bowl"))
     expect bowl.is_visible("Where they are at 18:35")
     expect bowl.texts(css("td:first-child"))
       == ["Window at 18:00", "{first} at 18:05", "{second} at 18:10", "Corner at 18:30"]

@@ -5,11 +5,10 @@ import ../share/clock
 import ../share/model { CourseDetails, PartyDetails, PieceDetails }
 import ../share/trial { Change }
 import ./account { signed_in }
-import ./history { newest }
 import ./planning
 import ./suggestions
-import ./team { new_team, team_with_example }
-import ./trials { reversed, score }
+import ./team { new_team, reversed, team_with_example }
+import ./trials { score }
 
 // Starts the server and runs a scene.
 pub fn play(scene: fn()) {
@@ -75,7 +74,7 @@ test "the largest plan can be charted and tried, and nothing more can be added"
     later =
       team.plan().parties[..40].map(it => Change.seat(it.id, it.details.seated, clock.at(19, 0)))
     team.chef.send(Server.suggestions.suggest(later, ""))
-    team.manager.send(team.accepting(team.chef.send(Server.suggestions.waiting())[0].id))
+    team.manager.send(team.accepting(team.oldest_suggestion().id))
     expect team.figures() == (4640, 0)
 
     // A suggestion to move every table is applied, and so cleared.
@@ -85,9 +84,9 @@ test "the largest plan can be charted and tried, and nothing more can be added"
 
     team.chef.send(Server.suggestions.suggest(earlier, ""))
     team.manager.send(team.applying(earlier))
-    taken_up = copy team.chef.send(Server.suggestions.waiting())[0]
+    taken_up = team.oldest_suggestion()
     team.manager.send(Server.suggestions.decline(taken_up.id))
-    expect taken_up.is_in_plan and newest(team).starts_with("Cleared")
+    expect taken_up.is_in_plan and team.newest_event().text.starts_with("Cleared")
     team.manager.send(team.applying(earlier.map(it => reversed(it))))
 
     // An hour's lateness brings the two halves together again, and a nudge can't part them.

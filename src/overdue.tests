@@ -1,9 +1,8 @@
 // Delivering and withdrawing an agreement whose date passes after it was seen.
 import test_tabs { css }
 import server/scenarios { becomes_true, wait }
-import ./agreements { bowls, march }
 import ./main { play }
-import ./team { Team, team_with_plan }
+import ./team { march, Team, team_with_plan }
 
 with scenarios, test_tabs
 
@@ -22,7 +21,7 @@ test "an agreement that becomes overdue while Commission is open is delivered at
     wait(20m)
     tab.click("Deliver 5 × Bowl")
     tab.click("Record the delivery")
-    expect bowls(team) == (9, 5, 0) and tab.texts(css(".stats dd"))[0] == "7"
+    expect team.counts("Bowl") == (9, 5, 0) and tab.texts(css(".stats dd"))[0] == "7"
   })
 }
 
@@ -33,7 +32,7 @@ test "an agreement that becomes overdue while Commission is open is withdrawn at
     wait(20m)
     tab.click("Withdraw 5 × Bowl")
     tab.click("Withdraw")
-    expect bowls(team) == (4, 10, 0) and tab.is_visible("0 delivered, 5 withdrawn")
+    expect team.counts("Bowl") == (4, 10, 0) and tab.is_visible("0 delivered, 5 withdrawn")
   })
 }
 
@@ -47,7 +46,7 @@ test "a delivery after midnight is still refused if some were delivered in anoth
     wait(each(0s, 5s))
     tab.type("How many have arrived", "5")
     tab.click("Record the delivery")
-    expect tab.has_text(css("dialog"), "has changed") and bowls(team) == (7, 7, 2)
+    expect tab.has_text(css("dialog"), "has changed") and team.counts("Bowl") == (7, 7, 2)
   })
 }
 
@@ -56,7 +55,7 @@ test "on either screen, the first press goes through after the page has heard th
   set_time_limit(2m)
   play(() => {
     team = team_before_midnight()
-    tab = team.ceramicist.open_tab(each("/commission", "/pieces/{team.standing("Bowl").piece.id}"))
+    tab = team.ceramicist.open_tab(each("/commission", team.address_of("Bowl")))
     (opening, confirming, outcome) = each(
       ("Deliver 5 × Bowl", "Record the delivery", (9, 5, 0)),
       ("Withdraw 5 × Bowl", "Withdraw", (4, 10, 0)),
@@ -70,6 +69,6 @@ test "on either screen, the first press goes through after the page has heard th
     wait(1s)
     if not is_open_at_midnight { tab.click(opening) }
     tab.click(confirming)
-    expect bowls(team) == outcome
+    expect team.counts("Bowl") == outcome
   })
 }

@@ -7,8 +7,7 @@ import ../share/trial { Change }
 import ./account { signed_in }
 import ./main { play }
 import ./suggestions
-import ./team { Team, team_with_plan }
-import ./trials { reversed }
+import ./team { reversed, Team, team_with_plan }
 
 with scenarios, test_tabs
 
@@ -121,7 +120,7 @@ test "on every screen, the tried changes that are overtaken drop out for good, a
       team.berries_on("Plate"), team.corner_at(18, 35), :wash(15, 20), :allow(0, 10),
     ]
     for change in edits + edits.map(it => reversed(it)) {
-      owner = if change.part() == :menu { team.chef } else { team.manager }
+      owner = team.owner_of(change)
       owner.send(team.applying([change]))
       wait(3s)
     }

@@ -6,7 +6,6 @@ import ../share/commission
 import ../share/trial { Change }
 import ../share/model { CourseDetails, PartyDetails, PieceDetails }
 import ./dining_room
-import ./history
 import ./main { play }
 import ./studio
 import ./suggestions
@@ -36,8 +35,6 @@ fn press_and_catch_up(tab: BrowserTab, button: Str) {
 
 // It leaves out how many can't be made, if the suggestion wouldn't change that.
 fn card(tab: BrowserTab) -> List<Text> { tab.texts(css(".suggestion dd")) }
-
-fn events(team: Team) -> List<history.Event> { team.chef.send(Server.history.page(none)).events }
 
 type Pick = Int where 0 <= it <= 2
 type Few = Int where 1 <= it <= 6
@@ -77,9 +74,9 @@ test "Accept is refused if the washing time has moved its figures, and then goes
     team = team_with_plan()
     tab = chef_falls_behind(team)
     team.set_washing(45)
-    (plan, history) = (team.plan(), events(team))
+    (plan, history) = (team.plan(), team.events())
     press_and_catch_up(tab, accept_berries)
-    expect team.plan() == plan and events(team) == history
+    expect team.plan() == plan and team.events() == history
     expect tab.is_visible(look_again) and card(tab) == ["16 → 14", "1 → 3"]
 
     tab.click(accept_berries)
@@ -136,9 +133,9 @@ test "Apply is refused if the chef has moved its figures, and the change is stil
     expect score(tab) == ["12 → 6", "1 → 0", "0"]
     tab.set_network(:offline)
     team.chef.send(team.applying([team.berries_on("Bowl")]))
-    (plan, history) = (team.plan(), events(team))
+    (plan, history) = (team.plan(), team.events())
     press_and_catch_up(tab, "Apply to the plan")
-    expect team.plan() == plan and events(team) == history
+    expect team.plan() == plan and team.events() == history
     expect tab.is_visible(look_again) and score(tab) == ["7 → 5", "1 → 0", "0"]
     expect tab.texts(css(".trying li")) == ["Move Corner from 18:30 to 18:45"]
 
@@ -166,13 +163,13 @@ test "a press that's sent again isn't refused over the figures that it changed i
   play(() => {
     team = team_with_plan()
     team.ceramicist.send(Server.suggestions.suggest([team.berries_on("Bowl")], ""))
-    (tab, history) = (team.chef.open_tab("/what-if"), events(team))
+    (tab, history) = (team.chef.open_tab("/what-if"), team.events())
     tab.click("Preview: Serve Berries on Bowl")
     tab.set_network(each(:lost_reply(1), :repeat(1s)))
     tab.click(each(accept_berries, "Apply to the plan"))
     expect becomes_true(15s, () => tab.is_visible("That's now part of the plan."))
     wait(2s)
-    expect not tab.is_visible(look_again) and events(team).size == history.size + 1
+    expect not tab.is_visible(look_again) and team.events().size == history.size + 1
   })
 }
 
@@ -194,7 +191,7 @@ test "whatever is edited meanwhile, a press is refused just if one of its four n
     team = team_with_plan()
     change = if is_chef { team.berries_on("Bowl") } else { team.corner_at(18, 45) }
     team.ceramicist.send(Server.suggestions.suggest([change], ""))
-    tab = (if is_chef { team.chef } else { team.manager }).open_tab("/what-if")
+    tab = team.owner_of(change).open_tab("/what-if")
     wording = change.describe(team.plan())
     if press != :accept { tab.click("Preview: {wording}") }
     if press == :apply_one_part_of_two {
@@ -204,16 +201,16 @@ test "whatever is edited meanwhile, a press is refused just if one of its four n
     shown = four_numbers(team, change)
     tab.set_network(:offline)
     make(team, meanwhile)
-    (now, plan, history) = (four_numbers(team, change), team.plan(), events(team))
+    (now, plan, history) = (four_numbers(team, change), team.plan(), team.events())
     button = if press == :accept { "Accept: {wording}" } else { "Apply to the plan" }
     press_and_catch_up(tab, button)
     expect tab.is_visible(look_again) == (now != shown)
     if now != shown {
-      expect team.plan() == plan and events(team) == history
+      expect team.plan() == plan and team.events() == history
       tab.click(button)
     }
 
-    expect team.figures() == now.1 and events(team).size == history.size + 1
+    expect team.figures() == now.1 and team.events().size == history.size + 1
   })
 }
 

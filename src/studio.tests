@@ -1,6 +1,5 @@
 import test_tabs { css }
 import server/scenarios
-import ./agreements
 import ./main { play }
 import ./menu
 import ./people { invited }
@@ -92,7 +91,7 @@ test "a piece stays while it's on the menu or agreed, and its agreements outlast
     removing = Server.studio.remove_piece(Seen.of(team.standing("Bowl").piece))
     expect team.ceramicist.send(removing) fails e
       and e.message.starts_with("You've agreed to make 5 more.")
-    team.ceramicist.send(Server.agreements.deliver(Seen.of(team.newest_agreement()), 5))
+    team.deliver(team.newest_agreement(), 5)
     expect team.ceramicist.send(removing) fails e and e.code == "changed_elsewhere"
     team.ceramicist.send(Server.studio.remove_piece(Seen.of(team.standing("Bowl").piece)))
     expect team.plan().pieces.size == 2 and team.newest_agreement().piece_name == "Bowl"
@@ -104,7 +103,7 @@ test "a form that was open during a delivery can't undo it" {
     team = team_with_plan()
     bowl = team.standing("Bowl").piece
     team.agree("Bowl", 5)
-    team.ceramicist.send(Server.agreements.deliver(Seen.of(team.newest_agreement()), 2))
+    team.deliver(team.newest_agreement(), 2)
     renaming = Edit.of(bowl.details, PieceDetails { ..bowl.details, name: "Skål" })
     expect team.ceramicist.send(Server.studio.change_piece(bowl.id, renaming)) fails e
       and e.code == "changed_elsewhere"

@@ -7,8 +7,6 @@ import ./trials { score }
 
 with scenarios
 
-fn oldest_id(team: Team) -> Text { team.chef.send(Server.suggestions.waiting())[0].id }
-
 test "the ceramicist suggests a later table, and nothing changes until the manager accepts"
     with test_tabs {
   play(() => {
@@ -38,7 +36,7 @@ test "a suggestion that the plan has overtaken can only be declined" with test_t
     team = team_with_plan()
     team.manager.send(Server.suggestions.suggest([team.berries_on("Bowl")], ""))
     team.chef.send(team.applying([team.berries_on("Plate")]))
-    expect team.chef.send(team.accepting(oldest_id(team))) fails e
+    expect team.chef.send(team.accepting(team.oldest_suggestion().id)) fails e
       and e.message.starts_with("The plan has changed")
 
     tab = team.chef.open_tab("/what-if")
@@ -54,7 +52,7 @@ test "only the part's owner answers a suggestion, and only its author takes it b
   play(() => {
     team = team_with_plan()
     team.ceramicist.send(Server.suggestions.suggest([team.berries_on("Bowl")], ""))
-    id = oldest_id(team)
+    id = team.oldest_suggestion().id
     for person in [copy team.ceramicist, copy team.manager] {
       expect person.send(team.accepting(id)) fails e and e.kind is :forbidden
       expect person.send(Server.suggestions.decline(id)) fails e and e.kind is :forbidden
@@ -100,7 +98,7 @@ test "when a suggestion is accepted and taken back at once, just one of those ha
     simulate(only: [], () => {
       team = team_with_plan()
       team.chef.send(Server.suggestions.suggest([:wash(15, 10)], ""))
-      id = oldest_id(team)
+      id = team.oldest_suggestion().id
       accept = team.accepting(id)
       replies = tasks.map_index(2, i => {
         if i == 0 {

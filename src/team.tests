@@ -1,4 +1,5 @@
-// The people and the small plan that most scenes begin with.
+// The people and the small plan that most scenes begin with, and what scenes do and ask through
+// the server.
 import calls { Edit, ExportCall, Seen }
 import time
 import server/scenarios { TestClient }
@@ -6,17 +7,16 @@ import ../share/clock
 import ../share/commission { Standing }
 import ../share/effect { Effect }
 import ../share/example
-import ../share/model {
-  Allowance, CourseDetails, Party, PartyDetails, PieceDetails, Plan, usual_washing,
-}
+import ../share/model { Allowance, CourseDetails, Party, PartyDetails, PieceDetails, Plan }
 import ../share/trial { Change }
 import ./agreements { Agreement }
 import ./dining_room
+import ./history { Event }
 import ./menu
 import ./people { invited }
 import ./planning
 import ./studio
-import ./suggestions
+import ./suggestions { Suggestion }
 import ./trials
 
 pub data Team { chef: TestClient, manager: TestClient, ceramicist: TestClient }
@@ -61,6 +61,62 @@ pub fn team_with_plan() -> Team {
   team
 }
 
+pub fn team_with_example() -> Team { team_with(example.plan()) }
+
+// Enters a plan as the three of them would.
+pub fn team_with(wanted: Plan) -> Team {
+  team = new_team()
+  ids = Map.of(wanted.pieces, piece => (piece.id, team.add_piece(piece.details)))
+  for course in wanted.courses {
+    team.add_course(CourseDetails {
+      ..course.details,
+      piece_id: ids.get(course.details.piece_id else ""),
+    })
+  }
+
+  for party in wanted.parties { team.add_party(party.details) }
+  team.set_washing(wanted.washing)
+  team.set_allowance(wanted.allowance)
+  for piece in wanted.pieces {
+    if piece.agreed > 0 { team.agree(piece.details.name, piece.agreed) }
+  }
+
+  team
+}
+
+// ## Reading the plan
+
+pub fn Team.plan(self) -> Plan { @manager.send(Server.planning.current()) }
+
+pub fn Team.party(self, name: Str) -> Party {
+  @plan().parties.first_where(it => it.details.name == name) else panic("no such party")
+}
+
+pub fn Team.standing(self, piece_name: Str) -> Standing {
+  commission.standings(@plan()).first_where(it => it.piece.details.name == piece_name)
+    else panic("no such piece")
+}
+
+// How many of each piece are needed.
+pub fn Team.needs(self) -> List<Int> { commission.standings(@plan()).map(it => Int(it.needed)) }
+
+// The saved plan's commission, and how many can't be made.
+pub fn Team.figures(self) -> (Int, Int) {
+  totals = commission.totals_of(@plan())
+  (totals.commission, totals.out_of_reach)
+}
+
+// How many of a piece exist, can be made and are agreed.
+pub fn Team.counts(self, piece_name: Str) -> (Int, Int, Int) {
+  piece = @standing(piece_name).piece
+  (piece.details.existing, piece.details.can_make, piece.agreed)
+}
+
+// Where a piece's own screen is.
+pub fn Team.address_of(self, piece_name: Str) -> Text { "/pieces/{@standing(piece_name).piece.id}" }
+
+// ## Editing it
+
 pub fn Team.add_piece(self, details: PieceDetails) -> Text {
   @ceramicist.send(Server.studio.add_piece(details))
 }
@@ -77,6 +133,12 @@ pub fn Team.add_party(self, details: PartyDetails) {
   _ = @manager.send(Server.dining_room.add_party(details))
 }
 
+pub fn Team.seat(self, party_name: Str, hour: Int, minute: Int) {
+  party = @party(party_name)
+  change = Edit.of(party.details, PartyDetails { ..party.details, seated: clock.at(hour, minute) })
+  _ = @manager.send(Server.dining_room.change_party(party.id, change))
+}
+
 pub fn Team.set_washing(self, minutes: Int) {
   _ = @manager.send(Server.dining_room.set_washing(Edit.of(@plan().washing, minutes)))
 }
@@ -85,37 +147,13 @@ pub fn Team.set_allowance(self, minutes: Int) {
   _ = @manager.send(Server.dining_room.set_allowance(Edit.of(@plan().allowance, minutes)))
 }
 
-pub fn Team.party(self, name: Str) -> Party {
-  @plan().parties.first_where(it => it.details.name == name) else panic("no such party")
-}
-
 pub fn Team.set_own_allowance(self, party_name: Str, allowance: Allowance?) {
   party = @party(party_name)
   change = Edit.of(party.details, PartyDetails { ..party.details, allowance })
   _ = @manager.send(Server.dining_room.change_party(party.id, change))
 }
 
-pub fn Team.seat(self, party_name: Str, hour: Int, minute: Int) {
-  party = @party(party_name)
-  change = Edit.of(party.details, PartyDetails { ..party.details, seated: clock.at(hour, minute) })
-  _ = @manager.send(Server.dining_room.change_party(party.id, change))
-}
-
-// How many of each piece are needed.
-pub fn Team.needs(self) -> List<Int> { commission.standings(@plan()).map(it => Int(it.needed)) }
-
-pub fn Team.plan(self) -> Plan { @manager.send(Server.planning.current()) }
-
-// The saved plan's commission, and how many can't be made.
-pub fn Team.figures(self) -> (Int, Int) {
-  totals = commission.totals_of(@plan())
-  (totals.commission, totals.out_of_reach)
-}
-
-pub fn Team.standing(self, piece_name: Str) -> Standing {
-  commission.standings(@plan()).first_where(it => it.piece.details.name == piece_name)
-    else panic("no such piece")
-}
+// ## Agreements
 
 pub fn Team.agree(self, piece_name: Str, quantity: Int, ready_by: time.Date? = none) {
   @ceramicist.send(Server.agreements.agree(Seen.of(@standing(piece_name)), quantity, ready_by))
@@ -131,6 +169,17 @@ pub fn Team.deliver(self, agreement: Agreement, count: Int) {
   @ceramicist.send(Server.agreements.deliver(Seen.of(agreement), count))
 }
 
+pub fn Team.withdraw(self, agreement: Agreement) {
+  @ceramicist.send(Server.agreements.withdraw(Seen.of(agreement)))
+}
+
+// A scene starts on the first of March.
+pub fn march(day: Int) -> time.Date {
+  time.Date.parse("2027-03-{day.zero_pad(2)}") else panic("no such day")
+}
+
+// ## Changes and suggestions
+
 pub fn Team.berries_on(self, piece_name: Str) -> Change {
   berries = copy @plan().courses[2]
   :serve(berries.id, berries.details.piece_id, @standing(piece_name).piece.id)
@@ -138,6 +187,24 @@ pub fn Team.berries_on(self, piece_name: Str) -> Change {
 
 pub fn Team.corner_at(self, hour: Int, minute: Int) -> Change {
   :seat(@plan().parties[1].id, clock.at(18, 30), clock.at(hour, minute))
+}
+
+// The change that undoes it.
+pub fn reversed(change: Change) -> Change {
+  match change {
+    :serve(id, from, to) => :serve(id, to, from else panic("it had a piece"))
+    :seat(id, from, to) => :seat(id, to, from)
+    :wash(from, to) => :wash(to, from)
+    :allow(from, to) => :allow(to, from)
+  }
+}
+
+pub fn Team.owner_of(self, change: Change) -> TestClient {
+  if change.part() == :menu { @chef } else { @manager }
+}
+
+pub fn Team.oldest_suggestion(self) -> Suggestion {
+  copy @chef.send(Server.suggestions.waiting())[0]
 }
 
 // These two are the calls that Apply and Accept would make from a screen that's up to date now.
@@ -151,25 +218,14 @@ pub fn Team.accepting(self, id: Text) -> ExportCall<()> {
   Server.suggestions.accept(id, Seen.of(Effect.of(@plan(), changes)))
 }
 
-pub fn team_with_example() -> Team { team_with(example.plan()) }
+// ## The history
 
-// Enters a plan as the three of them would.
-pub fn team_with(wanted: Plan) -> Team {
-  team = new_team()
-  ids = Map.of(wanted.pieces, piece => (piece.id, team.add_piece(piece.details)))
-  for course in wanted.courses {
-    team.add_course(CourseDetails {
-      ..course.details,
-      piece_id: ids.get(course.details.piece_id else ""),
-    })
-  }
+// The first page, which has the newest first.
+pub fn Team.events(self) -> List<Event> { @chef.send(Server.history.page(none)).events }
 
-  for party in wanted.parties { team.add_party(party.details) }
-  _ = team.manager.send(Server.dining_room.set_washing(Edit.of(usual_washing, wanted.washing)))
-  team.set_allowance(wanted.allowance)
-  for piece in wanted.pieces {
-    if piece.agreed > 0 { team.agree(piece.details.name, piece.agreed) }
-  }
+pub fn Team.newest_event(self) -> Event { copy @events()[0] }
 
-  team
+// Its words, and the commission before and after it.
+pub fn summary(event: Event) -> (Text, Int, Int) {
+  (event.text, event.commission_before, event.commission_after)
 }

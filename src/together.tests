@@ -7,8 +7,6 @@ import ../share/commission
 import ../share/ideas
 import ../share/model { Plan }
 import ./agreements
-import ./dining_room
-import ./history
 import ./main { play }
 import ./studio
 import ./suggestions
@@ -18,7 +16,7 @@ with scenarios
 
 // Each event takes up the commission where the one before left it, and the newest has today's.
 fn check_history(team: Team) {
-  events = team.chef.send(Server.history.page(none)).events
+  events = team.events()
   expect events[0].commission_after == commission.totals_of(team.plan()).commission
   for older in 1..events.size {
     expect events[older - 1].commission_before == events[older].commission_after
@@ -58,7 +56,7 @@ test "the history and the agreements add up, whatever order things are done in" 
           agreed += quantity
         }
         :deliver(pick) => if not open.is_empty() {
-          team.ceramicist.send(Server.agreements.deliver(Seen.of(open[pick % open.size]), 1))
+          team.deliver(open[pick % open.size], 1)
           delivered += 1
         }
         :deliver_with_extras(pick) => if not open.is_empty() {
@@ -70,12 +68,11 @@ test "the history and the agreements add up, whatever order things are done in" 
           room_used_by_extras += min(6, piece.details.can_make - piece.agreed)
         }
         :withdraw(pick) => if not open.is_empty() {
-          team.ceramicist.send(Server.agreements.withdraw(Seen.of(open[pick % open.size])))
+          team.withdraw(open[pick % open.size])
           withdrawn += open[pick % open.size].outstanding
         }
         :move_to_end(pick) => team.move_course(plan.courses[pick].id, none)
-        :set_washing(tens) =>
-          _ = team.manager.send(Server.dining_room.set_washing(Edit.of(plan.washing, 10 * tens)))
+        :set_washing(tens) => team.set_washing(10 * tens)
         :set_allowance(half_hours) => team.set_allowance(30 * half_hours)
         :apply_idea(pick) => take_up_idea(team, plan, pick, is_suggested: false)
         :accept_idea(pick) => take_up_idea(team, plan, pick, is_suggested: true)
@@ -102,11 +99,11 @@ fn take_up_idea(team: Team, plan: Plan, pick: Int, is_suggested: Bool) {
   offered = ideas.offered(plan)
   if offered.is_empty() { return }
   idea = offered[pick % offered.size]
-  owner = if idea.change.part() == :menu { team.chef } else { team.manager }
+  owner = team.owner_of(idea.change)
   if is_suggested {
     team.ceramicist.send(Server.suggestions.suggest([idea.change], ""))
     expect team.plan() == plan
-    owner.send(team.accepting(owner.send(Server.suggestions.waiting())[0].id))
+    owner.send(team.accepting(team.oldest_suggestion().id))
   } else {
     owner.send(team.applying([idea.change]))
   }
@@ -130,7 +127,7 @@ test "when all three save at once, a later Apply has to look again, and the hist
       else => team.ceramicist.post_call(Server.agreements.deliver(agreement, 2))
     }))
 
-    events = team.chef.send(Server.history.page(none)).events
+    events = team.events()
     first = events[replies.count(reply => reply.status() == 200) - 1].text
     expect replies.map(reply => reply.status()) == match first {
       "Applied: Serve Berries on Bowl" => [200, 400, 200]

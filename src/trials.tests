@@ -2,10 +2,9 @@ import calls { Edit }
 import test_tabs { BrowserTab, css }
 import server/scenarios { becomes_true }
 import ../share/model { CourseDetails }
-import ./dining_room
 import ./main { play }
 import ./suggestions
-import ./team { team_with_plan }
+import ./team { reversed, team_with_plan }
 
 with scenarios
 
@@ -27,7 +26,7 @@ test "each person applies changes to their own part, and a mixed batch saves not
 test "nothing is applied if one of the changes is out of date, repeated or empty" {
   play(() => {
     team = team_with_plan()
-    _ = team.manager.send(Server.dining_room.set_washing(Edit.of(15, 20)))
+    team.set_washing(20)
     (before, stagger) = (team.plan(), team.corner_at(18, 45))
     expect team.manager.send(team.applying([stagger, :wash(15, 10)])) fails e
       and e.message
@@ -44,7 +43,7 @@ test "a press that's on old figures and has another fault too is told of that on
   play(() => {
     team = team_with_plan()
     team.chef.send(Server.suggestions.suggest([:wash(15, 10)], ""))
-    id = team.chef.send(Server.suggestions.waiting())[0].id
+    id = team.oldest_suggestion().id
     late = each(team.applying([:wash(15, 10)]), team.accepting(id))
     team.set_washing(45)
     expect team.chef.send(late) fails e and e.kind is :forbidden
@@ -133,15 +132,6 @@ test "a reload drops what's being tried" with test_tabs {
   })
 }
 
-pub fn reversed(change: Change) -> Change {
-  match change {
-    :serve(id, from, to) => :serve(id, to, from else panic("it had a piece"))
-    :seat(id, from, to) => :seat(id, to, from)
-    :wash(from, to) => :wash(to, from)
-    :allow(from, to) => :allow(to, from)
-  }
-}
-
 type SavedBy = apply | accept | another_tab
 
 test "however a tried change drops out, it stays out when the plan goes back" with test_tabs {
@@ -150,7 +140,7 @@ test "however a tried change drops out, it stays out when the plan goes back" wi
     team = team_with_plan()
     change: Change =
       each(team.berries_on("Bowl"), team.corner_at(18, 45), :wash(15, 10), :allow(0, 10))
-    owner = if change.part() == :menu { team.chef } else { team.manager }
+    owner = team.owner_of(change)
     team.ceramicist.send(Server.suggestions.suggest([change], ""))
     (tab, wording) = (owner.open_tab("/what-if"), change.describe(team.plan()))
     tab.click("Preview: {wording}")
