@@ -1,16 +1,6 @@
-import ./clock { Seating }
+import ./clock
 import ./model { CourseDetails, EatingMinutes, Guests, Minutes, PartyDetails }
-
-pub fn course(name: Str, piece_id: Text?, portion: Portion = :per_guest) -> Course {
-  Course {
-    id: name,
-    details: CourseDetails { name, piece_id, portion, pause: 5, plating: 5, eating: 10 },
-  }
-}
-
-pub fn party(name: Str, seated: Seating, guests: Int) -> Party {
-  Party { id: name, details: PartyDetails { name, seated, guests } }
-}
+import ./plan_parts { course, party }
 
 // Each party's bowls are busy for the 30 minutes after it's seated.
 fn soup_for(take parties: List<Party>, portion: Portion = :per_guest) -> Plan {

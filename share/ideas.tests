@@ -3,6 +3,7 @@ import ./clock
 import ./commission { Totals }
 import ./example
 import ./model { Allowance, CourseDetails, PartyDetails, Piece, PieceDetails, Portion }
+import ./plan_parts
 
 fn figures(plan: Plan) -> Totals { commission.totals(commission.standings(plan)) }
 
@@ -109,7 +110,10 @@ test "which moves are looked at goes by the booked times, however late a party m
 
 test "no table is moved into another day" {
   plan = Plan {
-    parties: [demand.party("First", clock.at(5, 15), 2), demand.party("Last", clock.at(28, 44), 2)],
+    parties: [
+      plan_parts.party("First", clock.at(5, 15), 2),
+      plan_parts.party("Last", clock.at(28, 44), 2),
+    ],
   }
 
   expect plan.parties.flat_map(party => staggers(plan, party)).map(change => change.describe(plan))

@@ -3,6 +3,7 @@ import random
 import ./clock
 import ./example
 import ./model { Course, CourseDetails, PartyDetails }
+import ./plan_parts
 
 // How many bowls one party holds in that minute, if it sits down this late.
 fn held(plan: Plan, party: Party, late: Int, minute: Int) -> Int {
@@ -131,8 +132,8 @@ test "raising the usual allowance never lowers a number needed" {
 // Each party's bowls are busy for the 30 minutes after it's seated.
 fn soup_at(first: clock.Seating, second: clock.Seating, allowance: Int) -> Plan {
   Plan {
-    courses: [demand.course("Soup", "bowl")],
-    parties: [demand.party("Window", first, 4), demand.party("Window", second, 3)],
+    courses: [plan_parts.course("Soup", "bowl")],
+    parties: [plan_parts.party("Window", first, 4), plan_parts.party("Window", second, 3)],
     allowance,
   }
 }

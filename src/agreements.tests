@@ -6,6 +6,7 @@ import ../share/model { CourseDetails, PieceDetails }
 import ./main { play }
 import ./menu
 import ./people { invited }
+import ./reading { commission_row }
 import ./team { march, Team, team_with_plan }
 
 with scenarios
@@ -117,21 +118,15 @@ test "a delivery is counted once, even if the server crashes or its disk fails" 
 
 // ## Through the page
 
-fn table_row(tab: BrowserTab, name: Str) -> List<Text> {
-  cells = tab.texts(css("tbody td"))
-  start = cells.find(name) else panic("{name} isn't listed")
-  cells[start + 1..start + 7]
-}
-
 test "the commission shows what's needed, what's agreed and what can't be made" with test_tabs {
   play(() => {
     team = team_with_plan()
     team.agree("Bowl", 2)
     team.agree("Cup", 8)
     tab = team.chef.open_tab("/commission")
-    expect table_row(tab, "Bowl") == ["9", "4", "5", "2", "3", "0"]
-    expect table_row(tab, "Plate") == ["9", "7", "2", "0", "1", "1"]
-    expect table_row(tab, "Cup") == ["5", "0", "8", "8 (3 spare)", "0", "0"]
+    expect commission_row(tab, "Bowl") == ["9", "4", "5", "2", "3", "0"]
+    expect commission_row(tab, "Plate") == ["9", "7", "2", "0", "1", "1"]
+    expect commission_row(tab, "Cup") == ["5", "0", "8", "8 (3 spare)", "0", "0"]
     expect tab.texts(css(".stats dd")) == ["15", "10", "4", "1"]
     expect tab.texts(css(".terms")) == ["8 × Cup", "2 × Bowl"]
     expect tab.count(css("tbody button, .agreements button")) == 0
@@ -154,11 +149,11 @@ test "the ceramicist agrees, delivers some and withdraws the rest" with test_tab
     tab.type("How many have arrived", "2")
     tab.click("Record the delivery")
     expect tab.is_visible("2 of 5 delivered")
-      and table_row(tab, "Bowl") == ["9", "6", "3", "3", "0", "0"]
+      and commission_row(tab, "Bowl") == ["9", "6", "3", "3", "0", "0"]
     tab.click("Withdraw 3 × Bowl")
     tab.click("Withdraw")
     expect tab.is_visible("2 delivered, 3 withdrawn")
-      and table_row(tab, "Bowl") == ["9", "6", "3", "0", "3", "0"]
+      and commission_row(tab, "Bowl") == ["9", "6", "3", "0", "3", "0"]
   })
 }
 

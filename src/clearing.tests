@@ -6,17 +6,13 @@ import server/scenarios { becomes_true }
 import ../share/trial { Change }
 import ./dining_room
 import ./main { play }
+import ./reading { badge, card_offers }
 import ./suggestions
 import ./team { reversed, summary, team_with_plan }
 
 with scenarios, test_tabs
 
 const move = "Move Corner from 18:30 to 18:45"
-
-// What the suggestions' cards say of the plan, and their buttons.
-fn card(tab: BrowserTab) -> List<Text> { tab.texts(css(".suggestion .badge, .suggestion button")) }
-
-fn badge(tab: BrowserTab) -> List<Text> { tab.texts(css("nav .badge")) }
 
 type Route = preview_and_apply | save_on_tables
 
@@ -41,7 +37,7 @@ test "a suggestion that was taken up is cleared, and not declined" {
     }
 
     expect team.figures() == (6, 0)
-    expect card(tab) == ["Already in the plan", "Clear"] and badge(tab) == []
+    expect card_offers(tab) == ["Already in the plan", "Clear"] and badge(tab) == []
     (before, id) = (team.plan(), team.oldest_suggestion().id)
     expect team.ceramicist.send(Server.suggestions.decline(id)) fails e and e.kind is :forbidden
 
@@ -58,13 +54,13 @@ test "a suggestion that's only partly in the plan is declined, or accepted once 
     team.chef.send(Server.suggestions.suggest([team.corner_at(18, 45), :wash(15, 10)], ""))
     team.set_washing(10)
     (tab, wording) = (team.manager.open_tab("/what-if"), "{move}. Wash in 10 minutes, not 15")
-    expect card(tab) == ["The plan has changed since", "Decline"] and badge(tab) == ["1"]
+    expect card_offers(tab) == ["The plan has changed since", "Decline"] and badge(tab) == ["1"]
     if each(true, false) {
       tab.click("Decline: {wording}")
       expect team.newest_event().text == "Declined mads's suggestion: {wording}"
     } else {
       team.set_washing(15)
-      expect becomes_true(15s, () => card(tab) == ["Preview", "Decline", "Accept"])
+      expect becomes_true(15s, () => card_offers(tab) == ["Preview", "Decline", "Accept"])
       tab.click("Accept: {wording}")
       expect team.figures() == (6, 0)
     }
@@ -91,7 +87,7 @@ test "each kind of suggestion is in the plan just while the plan has what it ask
       (other, "The plan has changed since | Decline"),
     ] {
       owner.send(team.applying([edit_made]))
-      expect becomes_true(15s, () => card(tab).join(" | ") == shown)
+      expect becomes_true(15s, () => card_offers(tab).join(" | ") == shown)
       asks_for_answer = edit_made != asked
       expect (badge(tab) == ["1"]) == asks_for_answer
       expect becomes_true(15s, () => evening.is_visible("Answer 1 suggestion") == asks_for_answer)
@@ -105,7 +101,8 @@ test "a suggestion to move a table that has been removed isn't in the plan" {
     team.chef.send(Server.suggestions.suggest([team.corner_at(18, 45)], ""))
     team.seat("Corner", 18, 45)
     team.manager.send(Server.dining_room.remove_party(Seen.of(team.party("Corner"))))
-    expect card(team.manager.open_tab("/what-if")) == ["The plan has changed since", "Decline"]
+    expect card_offers(team.manager.open_tab("/what-if"))
+      == ["The plan has changed since", "Decline"]
   })
 }
 
@@ -114,11 +111,11 @@ test "others can't clear a suggestion that's in the plan, and its author may tak
     team = team_with_plan()
     team.chef.send(Server.suggestions.suggest([team.corner_at(18, 45)], ""))
     team.seat("Corner", 18, 45)
-    expect card(team.ceramicist.open_tab("/what-if")) == ["Already in the plan"]
+    expect card_offers(team.ceramicist.open_tab("/what-if")) == ["Already in the plan"]
     tab = team.chef.open_tab("/what-if")
-    expect card(tab) == ["Already in the plan", "Take back"]
+    expect card_offers(tab) == ["Already in the plan", "Take back"]
     tab.click("Take back: {move}")
-    expect card(tab) == [] and team.newest_event().text.starts_with("Changed Corner")
+    expect card_offers(tab) == [] and team.newest_event().text.starts_with("Changed Corner")
   })
 }
 

@@ -9,6 +9,7 @@ import ./account { signed_in }
 import ./agreements
 import ./main { play }
 import ./people { invited }
+import ./reading { agreements_shown, warnings }
 import ./team { summary, Team, team_with_plan }
 
 with scenarios
@@ -148,10 +149,6 @@ test "when two ceramicists record the same crate at once, the second isn't taken
 
 // ## Through the page
 
-fn agreements_shown(tab: BrowserTab) -> List<Text> {
-  tab.texts(css(".agreements :is(.terms, .badge)"))
-}
-
 test "an agreement gives its extras on Commission, on paper and on its piece's screen"
     with test_tabs {
   play(() => {
@@ -191,8 +188,6 @@ fn delivering_5_bowls(team: Team) -> BrowserTab {
   tab
 }
 
-fn warnings(tab: BrowserTab) -> List<Text> { tab.texts(css("dialog .alert.warning")) }
-
 test "the form starts at what's left, and says how many of a larger number would be extra"
     with test_tabs {
   play(() => {
@@ -201,18 +196,20 @@ test "the form starts at what's left, and says how many of a larger number would
     expect tab.value(arrived) == "5" and not tab.has_text(css("dialog"), "extra")
     for no_extras in ["5", "4", "0", "-7", "7.5", ""] {
       tab.type(arrived, "6")
-      expect warnings(tab) == ["1 would be extra, as this agreement has 5 left to deliver."]
+      expect warnings(tab, within: "dialog")
+        == ["1 would be extra, as this agreement has 5 left to deliver."]
       tab.type(arrived, no_extras)
-      expect warnings(tab) == []
+      expect warnings(tab, within: "dialog") == []
     }
 
     tab.type(arrived, "70")
     tab.click("Cancel")
     tab.click("Deliver 5 × Bowl")
-    expect tab.value(arrived) == "5" and warnings(tab) == []
+    expect tab.value(arrived) == "5" and warnings(tab, within: "dialog") == []
 
     tab.type(arrived, "7")
-    expect warnings(tab) == ["2 would be extra, as this agreement has 5 left to deliver."]
+    expect warnings(tab, within: "dialog")
+      == ["2 would be extra, as this agreement has 5 left to deliver."]
     tab.click("Record the delivery")
     expect agreements_shown(tab) == ["5 × Bowl", "All delivered, and 2 extra"]
     expect team.counts("Bowl") == (11, 3, 0) and tab.count(css("dialog, .agreements button")) == 0
@@ -245,9 +242,11 @@ test "a delivery in another tab stops this one once, and the extras are counted 
     (untouched, tab) = (delivering_5_bowls(team), delivering_5_bowls(team))
     tab.type(arrived, "7")
     team.deliver(team.newest_agreement(), 3)
-    expect becomes_true(15s, () => untouched.value(arrived) == "2") and warnings(untouched) == []
+    expect becomes_true(15s, () => untouched.value(arrived) == "2")
+      and warnings(untouched, within: "dialog") == []
     expect becomes_true(15s, () => {
-      warnings(tab) == ["5 would be extra, as this agreement has 2 left to deliver."]
+      warnings(tab, within: "dialog")
+        == ["5 would be extra, as this agreement has 2 left to deliver."]
     })
 
     tab.click("Record the delivery")

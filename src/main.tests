@@ -6,9 +6,9 @@ import ../share/model { CourseDetails, PartyDetails, PieceDetails }
 import ../share/trial { Change }
 import ./account { signed_in }
 import ./planning
+import ./reading { score }
 import ./suggestions
 import ./team { new_team, reversed, team_with_example }
-import ./trials { score }
 
 // Starts the server and runs a scene.
 pub fn play(scene: fn()) {

@@ -6,6 +6,7 @@ import ../share/model { CourseDetails, PartyDetails, PieceDetails }
 import ../share/trial { Change }
 import ./account { signed_in }
 import ./main { play }
+import ./reading { being_tried }
 import ./suggestions
 import ./team { reversed, Team, team_with_plan }
 
@@ -126,7 +127,7 @@ test "on every screen, the tried changes that are overtaken drop out for good, a
     }
 
     for _ in 0..steps { tab.forward() }
-    expect tab.texts(css(".trying li")) == ["Serve Cod on Bowl", "Move Bar from 19:30 to 19:35"]
+    expect being_tried(tab) == ["Serve Cod on Bowl", "Move Bar from 19:30 to 19:35"]
   })
 }
 
@@ -144,7 +145,6 @@ test "a tried change outlasts going Back to a screen that last showed an older p
     tab.click("Later: Corner at 18:45")
     for _ in 0..steps { tab.back() }
     for _ in 0..steps { tab.forward() }
-    expect tab.texts(css(".trying li"))
-      == ["Move Bar from 19:30 to 19:35", "Move Corner from 18:45 to 18:50"]
+    expect being_tried(tab) == ["Move Bar from 19:30 to 19:35", "Move Corner from 18:45 to 18:50"]
   })
 }

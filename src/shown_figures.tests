@@ -7,10 +7,10 @@ import ../share/trial { Change }
 import ../share/model { CourseDetails, PartyDetails, PieceDetails }
 import ./dining_room
 import ./main { play }
+import ./reading { being_tried, card_figures, score }
 import ./studio
 import ./suggestions
-import ./team { Team, team_with_plan }
-import ./trials { score }
+import ./team { Pick, Team, team_with_plan }
 
 with scenarios, test_tabs
 
@@ -21,7 +21,7 @@ const accept_berries = "Accept: Serve Berries on Bowl"
 fn chef_falls_behind(team: Team) -> BrowserTab {
   team.ceramicist.send(Server.suggestions.suggest([team.berries_on("Bowl")], ""))
   tab = team.chef.open_tab("/what-if")
-  expect card(tab) == ["12 → 7"]
+  expect card_figures(tab) == ["12 → 7"]
   tab.set_network(:offline)
   tab
 }
@@ -33,10 +33,6 @@ fn press_and_catch_up(tab: BrowserTab, button: Str) {
   wait(10s)
 }
 
-// It leaves out how many can't be made, if the suggestion wouldn't change that.
-fn card(tab: BrowserTab) -> List<Text> { tab.texts(css(".suggestion dd")) }
-
-type Pick = Int where 0 <= it <= 2
 type Few = Int where 1 <= it <= 6
 
 // An edit by any of the three, which may or may not move a figure.
@@ -77,10 +73,10 @@ test "Accept is refused if the washing time has moved its figures, and then goes
     (plan, history) = (team.plan(), team.events())
     press_and_catch_up(tab, accept_berries)
     expect team.plan() == plan and team.events() == history
-    expect tab.is_visible(look_again) and card(tab) == ["16 → 14", "1 → 3"]
+    expect tab.is_visible(look_again) and card_figures(tab) == ["16 → 14", "1 → 3"]
 
     tab.click(accept_berries)
-    expect team.figures() == (14, 3) and card(tab) == [] and not tab.is_visible(look_again)
+    expect team.figures() == (14, 3) and card_figures(tab) == [] and not tab.is_visible(look_again)
   })
 }
 
@@ -90,7 +86,9 @@ test "Accept is refused if only the commission before it has changed" {
     tab = chef_falls_behind(team)
     team.set_washing(20)
     press_and_catch_up(tab, accept_berries)
-    expect tab.is_visible(look_again) and card(tab) == ["16 → 7"] and team.figures() == (16, 1)
+    expect tab.is_visible(look_again)
+      and card_figures(tab) == ["16 → 7"]
+      and team.figures() == (16, 1)
   })
 }
 
@@ -100,7 +98,9 @@ test "Accept is refused if an agreement has changed only the commission after it
     tab = chef_falls_behind(team)
     team.agree("Cup", 5)
     press_and_catch_up(tab, accept_berries)
-    expect tab.is_visible(look_again) and card(tab) == ["12"] and team.standing("Cup").needed == 5
+    expect tab.is_visible(look_again)
+      and card_figures(tab) == ["12"]
+      and team.standing("Cup").needed == 5
   })
 }
 
@@ -111,7 +111,7 @@ test "Accept is refused if only how many can't be made has changed" {
     tab = chef_falls_behind(team)
     make(team, :can_make(piece: 1, count: 2))
     press_and_catch_up(tab, accept_berries)
-    expect tab.is_visible(look_again) and card(tab) == ["12 → 7"] and score(tab)[1] == "0"
+    expect tab.is_visible(look_again) and card_figures(tab) == ["12 → 7"] and score(tab)[1] == "0"
   })
 }
 
@@ -137,7 +137,7 @@ test "Apply is refused if the chef has moved its figures, and the change is stil
     press_and_catch_up(tab, "Apply to the plan")
     expect team.plan() == plan and team.events() == history
     expect tab.is_visible(look_again) and score(tab) == ["7 → 5", "1 → 0", "0"]
-    expect tab.texts(css(".trying li")) == ["Move Corner from 18:30 to 18:45"]
+    expect being_tried(tab) == ["Move Corner from 18:30 to 18:45"]
 
     tab.click("Apply to the plan")
     expect team.plan().parties[1].label() == "Corner at 18:45" and team.figures() == (5, 0)
@@ -152,7 +152,7 @@ test "once the screen has caught up, the first press goes through" {
     tab.click("Preview: Serve Berries on Bowl")
     team.set_washing(45)
     tab.set_network(:ok)
-    expect becomes_true(15s, () => card(tab) == ["16 → 14", "1 → 3"])
+    expect becomes_true(15s, () => card_figures(tab) == ["16 → 14", "1 → 3"])
     wait(1s)
     tab.click(each(accept_berries, "Apply to the plan"))
     expect team.figures() == (14, 3)
@@ -229,7 +229,7 @@ test "with changes to both parts, each shows what it would do alone, and Apply d
 
     tab.click("Apply to the plan")
     expect team.figures() == (14, 3)
-    expect tab.texts(css(".trying li")) == ["Wash in 15 minutes, not 45"]
+    expect being_tried(tab) == ["Wash in 15 minutes, not 45"]
     expect score(tab) == ["14 → 7", "3 → 1", "0"] and tab.count(css(".trying dd")) == 0
   })
 }

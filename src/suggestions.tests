@@ -2,8 +2,8 @@ import tasks
 import test_tabs { css }
 import server/scenarios { becomes_true }
 import ./main { play }
+import ./reading { badge, being_tried, card_figures, score }
 import ./team { Team, team_with_plan }
-import ./trials { score }
 
 with scenarios
 
@@ -19,10 +19,10 @@ test "the ceramicist suggests a later table, and nothing changes until the manag
     expect team.plan() == before
       and not studio.is_visible("Accept: Move Corner from 18:30 to 18:45")
 
-    expect becomes_true(15s, () => floor.texts(css("nav .badge")) == ["1"])
+    expect becomes_true(15s, () => badge(floor) == ["1"])
     floor.click("Answer 1 suggestion")
     expect floor.is_visible("I can't fire more plates.")
-    expect floor.texts(css(".suggestion dd")) == ["12 → 6", "1 → 0"]
+    expect card_figures(floor) == ["12 → 6", "1 → 0"]
     floor.click("Preview: Move Corner from 18:30 to 18:45")
     expect score(floor) == ["12 → 6", "1 → 0", "0"]
     floor.click("Accept: Move Corner from 18:30 to 18:45")
@@ -153,13 +153,13 @@ test "Preview asks before it drops changes that are only being tried" with test_
     tab = team.manager.open_tab("/what-if")
     tab.click("Later: Bar at 19:30")
     tab.click("Preview: Move Corner from 18:30 to 18:45")
-    expect tab.texts(css(".trying li")) == ["Move Bar from 19:30 to 19:35"]
+    expect being_tried(tab) == ["Move Bar from 19:30 to 19:35"]
     tab.click("Drop them and preview")
-    expect tab.texts(css(".trying li")) == ["Move Corner from 18:30 to 18:45"]
+    expect being_tried(tab) == ["Move Corner from 18:30 to 18:45"]
 
     // That one is still waiting, so nothing is lost by going on to the next.
     tab.click("Preview: Wash in 10 minutes, not 15")
-    expect tab.texts(css(".trying li")) == ["Wash in 10 minutes, not 15"]
+    expect being_tried(tab) == ["Wash in 10 minutes, not 15"]
   })
 }
 
@@ -187,6 +187,6 @@ test "what's being tried outlasts anything that's done with a suggestion, and a 
 
     tab.press("escape")
     tab.click(css("nav a[href='/what-if']"))
-    expect tab.texts(css(".trying li")) == ["Serve Cod on Bowl", "Move Bar from 19:30 to 19:35"]
+    expect being_tried(tab) == ["Serve Cod on Bowl", "Move Bar from 19:30 to 19:35"]
   })
 }

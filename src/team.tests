@@ -61,6 +61,9 @@ pub fn team_with_plan() -> Team {
   team
 }
 
+// One of the small plan's three pieces, courses or parties, for a test that draws its steps.
+pub type Pick = Int where 0 <= it <= 2
+
 pub fn team_with_example() -> Team { team_with(example.plan()) }
 
 // Enters a plan as the three of them would.

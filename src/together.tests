@@ -10,7 +10,7 @@ import ./agreements
 import ./main { play }
 import ./studio
 import ./suggestions
-import ./team { Team, team_with_plan }
+import ./team { Pick, Team, team_with_plan }
 
 with scenarios
 
@@ -22,8 +22,6 @@ fn check_history(team: Team) {
     expect events[older - 1].commission_before == events[older].commission_after
   }
 }
-
-type Pick = Int where 0 <= it <= 2
 
 type Step =
   | agree(piece: Pick)

@@ -3,6 +3,7 @@ import test_tabs { BrowserTab, css }
 import server/scenarios { becomes_true }
 import ../share/model { CourseDetails }
 import ./main { play }
+import ./reading { being_tried, score }
 import ./suggestions
 import ./team { reversed, team_with_plan }
 
@@ -52,9 +53,6 @@ test "a press that's on old figures and has another fault too is told of that on
 }
 
 // ## Through the page
-
-// The commission, how many can't be made, and how many are agreed.
-pub fn score(tab: BrowserTab) -> List<Text> { tab.texts(css(".scoreboard dd")) }
 
 // The berries are plated from 18:57, when the Window's broth bowls are clean again and the Corner's
 // five are still busy. So nine bowls are still enough, and the five cups aren't needed.
@@ -118,7 +116,7 @@ test "a tried change drops out when someone else changes the same thing" with te
     tab.click("Later: Corner at 18:30")
     tab.type("Piece for Berries", "Plate")
     team.manager.send(team.applying([team.corner_at(19, 0)]))
-    expect becomes_true(15s, () => tab.texts(css(".trying li")) == ["Serve Berries on Plate"])
+    expect becomes_true(15s, () => being_tried(tab) == ["Serve Berries on Plate"])
   })
 }
 
@@ -144,7 +142,7 @@ test "however a tried change drops out, it stays out when the plan goes back" wi
     team.ceramicist.send(Server.suggestions.suggest([change], ""))
     (tab, wording) = (owner.open_tab("/what-if"), change.describe(team.plan()))
     tab.click("Preview: {wording}")
-    expect tab.texts(css(".trying li")) == [wording]
+    expect being_tried(tab) == [wording]
     match each(SavedBy.apply, :accept, :another_tab) {
       :apply => tab.click("Apply to the plan")
       :accept => tab.click("Accept: {wording}")
@@ -172,7 +170,7 @@ test "a move that was saved and undone on Tables isn't applied with a new washin
     }
 
     tab.click("What if")
-    expect tab.texts(css(".trying li")) == [] and score(tab) == ["12", "1", "0"]
+    expect being_tried(tab) == [] and score(tab) == ["12", "1", "0"]
     tab.type("Washing time", "10")
     tab.click("Apply to the plan")
     expect team.party("Corner").label() == "Corner at 18:30" and team.figures() == (8, 1)
@@ -193,7 +191,7 @@ test "a move that someone else saves and undoes drops out while Commission is sh
     }
 
     tab.click("What if")
-    expect tab.texts(css(".trying li")) == ["Serve Berries on Bowl"] and score(tab)[0] == "12 → 7"
+    expect being_tried(tab) == ["Serve Berries on Bowl"] and score(tab)[0] == "12 → 7"
   })
 }
 

@@ -2,9 +2,9 @@
 import test_tabs { css }
 import server/scenarios { wait }
 import ./main { play }
+import ./reading { card_figures, score }
 import ./suggestions
 import ./team { team_with_plan }
-import ./trials { score }
 
 with scenarios, test_tabs
 
@@ -87,7 +87,7 @@ test "Accept and Agree are both refused if the allowance has moved their figures
     team.ceramicist.send(Server.suggestions.suggest([team.berries_on("Bowl")], ""))
     (chef, ceramicist) = (team.chef.open_tab("/what-if"), team.ceramicist.open_tab("/commission"))
     ceramicist.click("Agree to make Cup")
-    expect chef.texts(css(".suggestion dd")) == ["12 → 7"]
+    expect card_figures(chef) == ["12 → 7"]
     expect ceramicist.texts(css("dialog dd"))[0] == "5"
     for tab in [chef, ceramicist] { tab.set_network(:offline) }
     team.set_allowance(10)
@@ -96,7 +96,7 @@ test "Accept and Agree are both refused if the allowance has moved their figures
     ceramicist.click("Agree")
     for tab in [chef, ceramicist] { tab.set_network(:ok) }
     wait(10s)
-    expect team.plan() == before and chef.texts(css(".suggestion dd")) == ["16 → 7"]
+    expect team.plan() == before and card_figures(chef) == ["16 → 7"]
     expect chef.has_text(css("body"), "Look again before you go ahead.")
     expect ceramicist.has_text(css("dialog"), "Look again before you agree.")
   })

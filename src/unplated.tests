@@ -5,16 +5,14 @@ import server/scenarios { becomes_true }
 import ../share/model { CourseDetails }
 import ./main { play }
 import ./menu
+import ./reading { score, warnings }
 import ./team { new_team, Team, team_with_plan }
-import ./trials { score }
 
 with scenarios, test_tabs
 
 fn leaving_out(names: Str) -> List<Text> {
   ["These figures leave out {names}, for which the chef hasn't chosen a piece."]
 }
-
-fn warnings(tab: BrowserTab) -> List<Text> { tab.texts(css(".alert.warning")) }
 
 fn team_with_unplated_berries() -> Team {
   team = team_with_plan()
@@ -38,7 +36,7 @@ test "the form for agreeing names it too, wherever it's opened, and agreeing goe
     team = team_with_unplated_berries()
     tab = team.ceramicist.open_tab(each("/commission", "/pieces/{team.plan().pieces[0].id}"))
     tab.click("Agree to make Bowl")
-    expect tab.texts(css("dialog .alert.warning")) == leaving_out("Berries")
+    expect warnings(tab, within: "dialog") == leaving_out("Berries")
     tab.type("How many", "5")
     tab.click("Agree")
     expect team.standing("Bowl").piece.agreed == 5

@@ -2,21 +2,13 @@
 import test_tabs { BrowserTab, css, open_tab }
 import server/scenarios
 import ../share/clock
-import ../share/demand { party }
 import ../share/model { Course, CourseDetails, Piece, PieceDetails, Plan, Shape }
+import ../share/plan_parts { course, party, piece }
 import ./main { play }
+import ./reading { score }
 import ./team { team_with }
-import ./trials { score }
 
 with scenarios
-
-fn piece(name: Str, existing: Int, can_make: Int, agreed: Int = 0, shape: Shape = :bowl) -> Piece {
-  Piece { id: name, details: PieceDetails { name, shape, existing, can_make }, agreed }
-}
-
-fn course(name: Str, piece_id: Text, pause: Int, plating: Int, eating: Int) -> Course {
-  Course { id: name, details: CourseDetails { name, piece_id, pause, plating, eating } }
-}
 
 // One party of six has Broth on Old bowl.
 fn broth_with(take pieces: List<Piece>) -> Plan {
