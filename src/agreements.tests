@@ -1,3 +1,5 @@
+// Agreeing to make pieces, and how Commission lists that. deliveries.tests has how an agreement
+// ends.
 import calls { Edit }
 import tasks
 import test_tabs { BrowserTab, css }
@@ -27,35 +29,6 @@ test "no change to the menu alters what the ceramicist has agreed to make" {
     expect team.newest_agreement() == agreed and team.counts("Bowl") == (4, 10, 5)
     expect team.chef.send(Server.agreements.withdraw(Seen.of(agreed))) fails e
       and e.kind is :forbidden
-  })
-}
-
-test "a delivery moves pieces to the shelf, and a withdrawal frees the rest" {
-  play(() => {
-    team = team_with_plan()
-    team.agree("Bowl", 5)
-    at_first = team.newest_agreement()
-    team.deliver(at_first, 2)
-    expect team.counts("Bowl") == (6, 8, 3)
-    expect team.deliver(at_first, 2) fails e and e.code == "changed_elsewhere"
-
-    team.withdraw(team.newest_agreement())
-    ended = team.newest_agreement()
-    expect team.counts("Bowl") == (6, 8, 0)
-      and (ended.quantity, ended.delivered, ended.withdrawn) == (5, 2, 3)
-    expect team.deliver(ended, 1) fails e and e.message == "Nothing is left of that agreement."
-  })
-}
-
-test "a delivery that the shelf can't count is refused, and nothing of it is saved" {
-  play(() => {
-    team = team_with_plan()
-    _ = team.add_piece(PieceDetails { name: "Jug", existing: 9_998, can_make: 2 })
-    team.agree("Jug", 2)
-    seen = team.newest_agreement()
-    expect team.deliver(seen, 2) fails e and e.message == "No more than 9,999 of a piece can exist."
-    team.deliver(seen, 1)
-    expect team.standing("Jug").piece.details.existing == 9_999
   })
 }
 
@@ -104,18 +77,6 @@ test "when two ceramicists agree to the same shortfall at once, it's agreed once
   })
 }
 
-test "a delivery is counted once, even if the server crashes or its disk fails" {
-  play(() => {
-    team = team_with_plan()
-    team.agree("Bowl", 5)
-    same_call = team.ceramicist.with_header("idempotency-key", "first-crate")
-    delivering = Server.agreements.deliver(Seen.of(team.newest_agreement()), 2)
-    _ = simulate(() => same_call.post_call(delivering))
-    same_call.send(delivering)
-    expect team.counts("Bowl") == (6, 8, 3)
-  })
-}
-
 // ## Through the page
 
 test "the commission shows what's needed, what's agreed and what can't be made" with test_tabs {
@@ -130,30 +91,6 @@ test "the commission shows what's needed, what's agreed and what can't be made" 
     expect tab.texts(css(".stats dd")) == ["15", "10", "4", "1"]
     expect tab.texts(css(".terms")) == ["8 × Cup", "2 × Bowl"]
     expect tab.count(css("tbody button, .agreements button")) == 0
-  })
-}
-
-test "the ceramicist agrees, delivers some and withdraws the rest" with test_tabs {
-  play(() => {
-    tab = team_with_plan().ceramicist.open_tab("/commission")
-    tab.click("Agree to make Bowl")
-    expect tab.value("How many") == "5" and tab.texts(css("dialog dd")) == ["9", "4", "0", "10"]
-    tab.type("Ready by (optional)", "2027-02-28")
-    tab.click("Agree")
-    expect tab.is_visible("That date has already passed.")
-    tab.type("Ready by (optional)", "2027-04-01")
-    tab.click("Agree")
-    expect tab.is_visible("Agreed by signe on Mar 1, 2027, for Apr 1, 2027")
-
-    tab.click("Deliver 5 × Bowl")
-    tab.type("How many have arrived", "2")
-    tab.click("Record the delivery")
-    expect tab.is_visible("2 of 5 delivered")
-      and commission_row(tab, "Bowl") == ["9", "6", "3", "3", "0", "0"]
-    tab.click("Withdraw 3 × Bowl")
-    tab.click("Withdraw")
-    expect tab.is_visible("2 delivered, 3 withdrawn")
-      and commission_row(tab, "Bowl") == ["9", "6", "3", "0", "3", "0"]
   })
 }
 
