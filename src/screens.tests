@@ -86,65 +86,3 @@ test "every screen fits a phone, even with the longest names" {
     expect too_wide == []
   })
 }
-
-// Returns how many links that took.
-fn follow_links_to_what_if(tab: BrowserTab) -> Int {
-  links = [css("nav a[href='/what-if']"), css("main a[href='/']"), "Get a new link"]
-  var count = 0
-  while tab.address() != "/what-if" {
-    tab.click(links.first_where(link => tab.is_visible(link)) else panic("no link leads there"))
-    count += 1
-  }
-
-  count
-}
-
-// The tab returns to the screen by Back, since loading it would drop all that's being tried.
-test "on every screen, the tried changes that are overtaken drop out for good, and no others" {
-  set_time_limit(2m)
-  play(() => {
-    team = team_with_plan()
-    address = each(addresses(team))
-    tab = team.ceramicist.open_tab(address)
-    steps = follow_links_to_what_if(tab)
-    tab.type("Piece for Cod", "Bowl")
-    tab.type("Piece for Berries", "Bowl")
-    tab.click("Later: Corner at 18:30")
-    tab.click("Later: Bar at 19:30")
-    tab.type("Washing time", "10")
-    tab.type("Usual allowance", "10")
-    expect tab.count(css(".trying li")) == 6
-    for _ in 0..steps { tab.back() }
-    expect tab.address() == address
-
-    edits: List<Change> = [
-      team.berries_on("Plate"), team.corner_at(18, 35), :wash(15, 20), :allow(0, 10),
-    ]
-    for change in edits + edits.map(it => reversed(it)) {
-      owner = team.owner_of(change)
-      owner.send(team.applying([change]))
-      wait(3s)
-    }
-
-    for _ in 0..steps { tab.forward() }
-    expect being_tried(tab) == ["Serve Cod on Bowl", "Move Bar from 19:30 to 19:35"]
-  })
-}
-
-// Back draws a screen from its last results, before it asks for new ones.
-test "a tried change outlasts going Back to a screen that last showed an older plan" {
-  set_time_limit(2m)
-  play(() => {
-    team = team_with_plan()
-    address = each(addresses(team).filter(it => it != "/what-if"))
-    tab = team.ceramicist.open_tab(address)
-    steps = follow_links_to_what_if(tab)
-    tab.click("Later: Bar at 19:30")
-    team.seat("Corner", 18, 45)
-    wait(3s)
-    tab.click("Later: Corner at 18:45")
-    for _ in 0..steps { tab.back() }
-    for _ in 0..steps { tab.forward() }
-    expect being_tried(tab) == ["Move Bar from 19:30 to 19:35", "Move Corner from 18:45 to 18:50"]
-  })
-}

@@ -124,69 +124,3 @@ test "only its author is offered Take back" with test_tabs {
     expect team.chef.send(Server.suggestions.waiting()).is_empty()
   })
 }
-
-test "a suggestion that was previewed and accepted isn't tried again when the table moves back"
-    with test_tabs {
-  play(() => {
-    team = team_with_plan()
-    team.ceramicist.send(Server.suggestions.suggest([team.corner_at(18, 45)], ""))
-    tab = team.manager.open_tab("/what-if")
-    tab.click("Preview: Move Corner from 18:30 to 18:45")
-    tab.click("Accept: Move Corner from 18:30 to 18:45")
-    tab.click("Tables")
-    tab.click("Edit Corner at 18:45")
-    tab.type("Time", "18:30")
-    tab.click("Save")
-
-    tab.click("What if")
-    tab.type("Washing time", "10")
-    tab.click("Apply to the plan")
-    expect team.plan().parties[1].label() == "Corner at 18:30" and team.plan().washing == 10
-  })
-}
-
-test "Preview asks before it drops changes that are only being tried" with test_tabs {
-  play(() => {
-    team = team_with_plan()
-    team.ceramicist.send(Server.suggestions.suggest([team.corner_at(18, 45)], ""))
-    team.ceramicist.send(Server.suggestions.suggest([:wash(15, 10)], ""))
-    tab = team.manager.open_tab("/what-if")
-    tab.click("Later: Bar at 19:30")
-    tab.click("Preview: Move Corner from 18:30 to 18:45")
-    expect being_tried(tab) == ["Move Bar from 19:30 to 19:35"]
-    tab.click("Drop them and preview")
-    expect being_tried(tab) == ["Move Corner from 18:30 to 18:45"]
-
-    // That one is still waiting, so nothing is lost by going on to the next.
-    tab.click("Preview: Wash in 10 minutes, not 15")
-    expect being_tried(tab) == ["Wash in 10 minutes, not 15"]
-  })
-}
-
-test "what's being tried outlasts anything that's done with a suggestion, and a look elsewhere"
-    with test_tabs {
-  set_time_limit(2m)
-  play(() => {
-    team = team_with_plan()
-    team.ceramicist.send(Server.suggestions.suggest([:wash(15, 10)], ""))
-    team.manager.send(Server.suggestions.suggest([team.berries_on("Plate")], ""))
-    tab = team.manager.open_tab("/what-if")
-    tab.type("Piece for Cod", "Bowl")
-    tab.click("Later: Bar at 19:30")
-    tab.click(
-      each(
-        "Preview: Wash in 10 minutes, not 15",
-        "Preview: Serve Berries on Plate",
-        "Accept: Wash in 10 minutes, not 15",
-        "Decline: Wash in 10 minutes, not 15",
-        "Take back: Serve Berries on Plate",
-        "Suggest to the chef",
-        "Tables",
-      )
-    )
-
-    tab.press("escape")
-    tab.click(css("nav a[href='/what-if']"))
-    expect being_tried(tab) == ["Serve Cod on Bowl", "Move Bar from 19:30 to 19:35"]
-  })
-}

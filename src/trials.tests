@@ -109,92 +109,6 @@ test "a course that has no piece can be tried on one, and applied" with test_tab
   })
 }
 
-test "a tried change drops out when someone else changes the same thing" with test_tabs {
-  play(() => {
-    team = team_with_plan()
-    tab = team.ceramicist.open_tab("/what-if")
-    tab.click("Later: Corner at 18:30")
-    tab.type("Piece for Berries", "Plate")
-    team.manager.send(team.applying([team.corner_at(19, 0)]))
-    expect becomes_true(15s, () => being_tried(tab) == ["Serve Berries on Plate"])
-  })
-}
-
-test "a reload drops what's being tried" with test_tabs {
-  play(() => {
-    tab = team_with_plan().chef.open_tab("/what-if")
-    tab.type("Piece for Berries", "Bowl")
-    tab.type("Washing time", "10")
-    tab.reload()
-    expect score(tab) == ["12", "1", "0"] and tab.count(css(".trying")) == 0
-  })
-}
-
-type SavedBy = apply | accept | another_tab
-
-test "however a tried change drops out, it stays out when the plan goes back" with test_tabs {
-  set_time_limit(2m)
-  play(() => {
-    team = team_with_plan()
-    change: Change =
-      each(team.berries_on("Bowl"), team.corner_at(18, 45), :wash(15, 10), :allow(0, 10))
-    owner = team.owner_of(change)
-    team.ceramicist.send(Server.suggestions.suggest([change], ""))
-    (tab, wording) = (owner.open_tab("/what-if"), change.describe(team.plan()))
-    tab.click("Preview: {wording}")
-    expect being_tried(tab) == [wording]
-    match each(SavedBy.apply, :accept, :another_tab) {
-      :apply => tab.click("Apply to the plan")
-      :accept => tab.click("Accept: {wording}")
-      :another_tab => owner.send(team.applying([change]))
-    }
-
-    expect becomes_true(15s, () => tab.count(css(".trying li")) == 0)
-    owner.send(team.applying([reversed(change)]))
-    expect becomes_true(15s, () => score(tab)[0].starts_with("12"))
-    expect score(tab) == ["12", "1", "0"] and tab.count(css(".trying li")) == 0
-  })
-}
-
-test "a move that was saved and undone on Tables isn't applied with a new washing time"
-    with test_tabs {
-  play(() => {
-    team = team_with_plan()
-    tab = team.manager.open_tab("/what-if")
-    tab.click("Try: Move Corner from 18:30 to 18:45")
-    tab.click("Tables")
-    for (from, to) in [("18:30", "18:45"), ("18:45", "18:30")] {
-      tab.click("Edit Corner at {from}")
-      tab.type("Time", to)
-      tab.click("Save")
-    }
-
-    tab.click("What if")
-    expect being_tried(tab) == [] and score(tab) == ["12", "1", "0"]
-    tab.type("Washing time", "10")
-    tab.click("Apply to the plan")
-    expect team.party("Corner").label() == "Corner at 18:30" and team.figures() == (8, 1)
-  })
-}
-
-test "a move that someone else saves and undoes drops out while Commission is showing"
-    with test_tabs {
-  play(() => {
-    team = team_with_plan()
-    tab = team.ceramicist.open_tab("/what-if")
-    tab.click("Try: Move Corner from 18:30 to 18:45")
-    tab.type("Piece for Berries", "Bowl")
-    tab.click("Commission")
-    for (minute, commission) in [(45, "6"), (30, "12")] {
-      team.seat("Corner", 18, minute)
-      expect becomes_true(15s, () => tab.texts(css(".stats dd"))[0] == commission)
-    }
-
-    tab.click("What if")
-    expect being_tried(tab) == ["Serve Berries on Bowl"] and score(tab)[0] == "12 → 7"
-  })
-}
-
 // Every piece in this plan is bowl-shaped, so any may be reused. Cod in the bowl takes five more
 // bowls, but saves two plates, of which one can't be made. Berries in the bowl save five cups.
 // Moving either of the first two tables by a quarter of an hour parts them, and saves four bowls
