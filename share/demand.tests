@@ -1,5 +1,5 @@
 import ./clock
-import ./model { CourseDetails, EatingMinutes, Guests, Minutes, PartyDetails }
+import ./model { CourseDetails, EatingMinutes, Guests, Minutes }
 import ./plan_parts { course, party }
 
 // Each party's bowls are busy for the 30 minutes after it's seated.

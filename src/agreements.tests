@@ -2,14 +2,14 @@
 // ends.
 import calls { Edit }
 import tasks
-import test_tabs { BrowserTab, css }
+import test_tabs { css }
 import server/scenarios { becomes_true, kill, start, wait }
-import ../share/model { CourseDetails, PieceDetails }
+import ../share/model { CourseDetails }
 import ./main { play }
 import ./menu
 import ./people { invited }
 import ./reading { commission_row }
-import ./team { march, Team, team_with_plan }
+import ./team { march, team_with_plan }
 
 with scenarios
 

@@ -1,4 +1,4 @@
-import calls { Edit, Seen }
+import calls { Edit }
 import test_tabs { css }
 import server/scenarios
 import ../share/model { CourseDetails, PartyDetails, PieceDetails }
@@ -7,7 +7,7 @@ import ./main { play }
 import ./menu
 import ./studio
 import ./suggestions
-import ./team { Team, team_with_plan }
+import ./team { team_with_plan }
 
 with scenarios
 

@@ -1,14 +1,14 @@
 // What has to be true of every screen, whoever is looking at it.
-import test_tabs { BrowserTab, css }
-import server/scenarios { TestClient, wait }
+import test_tabs { css }
+import server/scenarios { TestClient }
 import ../share/clock
 import ../share/model { CourseDetails, PartyDetails, PieceDetails }
-import ../share/trial { Change }
+import ../share/trial
 import ./account { signed_in }
 import ./main { play }
-import ./reading { being_tried }
+import ./reading
 import ./suggestions
-import ./team { reversed, Team, team_with_plan }
+import ./team { Team, team_with_plan }
 
 with scenarios, test_tabs
 

@@ -173,6 +173,39 @@ test "a press that's sent again isn't refused over the figures that it changed i
   })
 }
 
+test "Accept and Agree are both refused if the allowance has moved their figures" {
+  play(() => {
+    team = team_with_plan()
+    team.ceramicist.send(Server.suggestions.suggest([team.berries_on("Bowl")], ""))
+    (chef, ceramicist) = (team.chef.open_tab("/what-if"), team.ceramicist.open_tab("/commission"))
+    ceramicist.click("Agree to make Cup")
+    expect card_figures(chef) == ["12 → 7"]
+    expect ceramicist.texts(css("dialog dd"))[0] == "5"
+    for tab in [chef, ceramicist] { tab.set_network(:offline) }
+    team.set_allowance(10)
+    before = team.plan()
+    chef.click("Accept: Serve Berries on Bowl")
+    ceramicist.click("Agree")
+    for tab in [chef, ceramicist] { tab.set_network(:ok) }
+    wait(10s)
+    expect team.plan() == before and card_figures(chef) == ["16 → 7"]
+    expect chef.has_text(css("body"), "Look again before you go ahead.")
+    expect ceramicist.has_text(css("dialog"), "Look again before you agree.")
+  })
+}
+
+test "a press that's on old figures and has another fault too is told of that one" {
+  play(() => {
+    team = team_with_plan()
+    team.chef.send(Server.suggestions.suggest([:wash(15, 10)], ""))
+    id = team.oldest_suggestion().id
+    late = each(team.applying([:wash(15, 10)]), team.accepting(id))
+    team.set_washing(45)
+    expect team.chef.send(late) fails e and e.kind is :forbidden
+    expect team.manager.send(late) fails e and e.message.starts_with("The plan has changed")
+  })
+}
+
 // The two figures as they are, and as they would be with this change.
 fn four_numbers(team: Team, change: Change) -> ((Int, Int), (Int, Int)) {
   after = commission.totals_of(trial.applied(team.plan(), [change]))

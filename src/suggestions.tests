@@ -4,8 +4,8 @@ import test_tabs { css }
 import server/scenarios { becomes_true }
 import ./dining_room
 import ./main { play }
-import ./reading { badge, being_tried, card_figures, card_offers, score }
-import ./team { Team, reversed, summary, team_with_plan }
+import ./reading { badge, card_figures, card_offers, score }
+import ./team { reversed, summary, team_with_plan }
 
 with scenarios
 
@@ -124,6 +124,29 @@ test "only its author is offered Take back" with test_tabs {
     tab = team.ceramicist.open_tab("/what-if")
     tab.click("Take back: Serve Berries on Bowl")
     expect team.chef.send(Server.suggestions.waiting()).is_empty()
+  })
+}
+
+test "anyone may suggest an allowance, and lowering it again doesn't alter what was agreed"
+    with test_tabs {
+  play(() => {
+    team = team_with_plan()
+    tab = team.ceramicist.open_tab("/what-if")
+    tab.type("Usual allowance", "10")
+    expect score(tab) == ["12 → 16", "1", "0"] and not tab.is_visible("Apply to the plan")
+    tab.click("Suggest to the dining room manager")
+    tab.click(css("nav a", text: "Commission"))
+    expect tab.texts(css(".stats dd"))[0] == "12"
+    for other in [copy team.chef, copy team.ceramicist] {
+      expect other.send(team.applying([:allow(0, 10)])) fails e and e.kind is :forbidden
+    }
+
+    team.manager.open_tab("/what-if").click("Accept: Allow for parties 10 minutes late, not 0")
+    expect team.plan().allowance == 10 and team.figures() == (16, 1)
+    team.agree("Cup", 9)
+    team.set_allowance(0)
+    cup = team.standing("Cup")
+    expect cup.needed == 5 and cup.piece.agreed == 9 and team.figures().0 == 16
   })
 }
 

@@ -1,6 +1,6 @@
 // The three of them at work on the small plan, in any order and at the same time. The proofs are
 // about one mutation at a time, so these look at what has to hold from one to the next.
-import calls { Edit, Seen }
+import calls { Seen }
 import tasks
 import server/scenarios { kill, start }
 import ../share/commission

@@ -1,6 +1,6 @@
 // Wherever someone decides from the figures, they're told of any course that has no piece.
 import calls { Edit }
-import test_tabs { BrowserTab, css }
+import test_tabs { css }
 import server/scenarios { becomes_true }
 import ../share/model { CourseDetails }
 import ./main { play }

@@ -2,11 +2,11 @@
 import test_tabs { BrowserTab, css, open_tab }
 import server/scenarios
 import ../share/clock
-import ../share/model { Course, CourseDetails, Piece, PieceDetails, Plan, Shape }
+import ../share/model { Piece, Plan }
 import ../share/plan_parts { course, party, piece }
 import ./main { play }
 import ./reading { score }
-import ./team { team_with }
+import ./team { team_with, team_with_plan }
 
 with scenarios
 
@@ -147,5 +147,44 @@ test "the made-up restaurant has two ideas for the menu, and two for the tables"
       ("Move Corner from 18:45 to 19:15", "17 fewer to make, and 2 fewer that can't be made"),
     ]
     expect tab.count(css(".trade-off")) == 0
+  })
+}
+
+// ## On the small plan in team.tests
+
+// Every piece in this plan is bowl-shaped, so any may be reused. Cod in the bowl takes five more
+// bowls, but saves two plates, of which one can't be made. Berries in the bowl save five cups.
+// Moving either of the first two tables by a quarter of an hour parts them, and saves four bowls
+// and two plates.
+test "the ideas say what they'd save, and trying one saves just that" with test_tabs {
+  play(() => {
+    tab = team_with_plan().manager.open_tab("/what-if")
+    expect tab.texts(css(".ideas small")) == [
+      "3 more to make, and 1 fewer that can't be made",
+      "5 fewer to make, and no change to what can't be made",
+      "6 fewer to make, and 1 fewer that can't be made",
+      "6 fewer to make, and 1 fewer that can't be made",
+    ]
+    tab.click("Try: Move Corner from 18:30 to 18:45")
+    expect score(tab) == ["12 → 6", "1 → 0", "0"]
+  })
+}
+
+test "ideas are weighed with the allowance, whether it's saved or only tried" with test_tabs {
+  play(() => {
+    (team, is_saved) = (team_with_plan(), each(true, false))
+    if is_saved { team.set_allowance(10) }
+    tab = team.manager.open_tab("/what-if")
+    tab.type("Usual allowance", "10")
+    expect tab.texts(css(".ideas li:has([aria-label^='Try: Move']) small")) == [
+      "10 fewer to make, and 1 fewer that can't be made",
+      "6 fewer to make, and 1 fewer that can't be made",
+    ]
+    expect tab.is_visible("Try: Move Window from 18:00 to 17:30")
+      and tab.is_visible("Try: Move Corner from 18:30 to 19:00")
+    expect not tab.has_text(css(".ideas"), "Allow")
+
+    for _ in 0..3 { tab.click("Later: Corner at 18:30") }
+    expect score(tab) == [if is_saved { "16 → 8" } else { "12 → 8" }, "1", "0"]
   })
 }
