@@ -8,7 +8,7 @@ import ../share/model { CourseDetails }
 import ./main { play }
 import ./menu
 import ./people { invited }
-import ./reading { commission_row }
+import ./reading { agreements_shown, commission_row }
 import ./team { march, team_with_plan }
 
 with scenarios
@@ -45,7 +45,7 @@ test "an agreement is refused if the chef has changed what's needed since it was
   play(() => {
     team = team_with_plan()
     seen = Seen.of(team.standing("Bowl"))
-    team.chef.send(Server.menu.remove_course(Seen.of(team.plan().courses[0])))
+    team.remove_course("Broth")
     expect team.ceramicist.send(Server.agreements.agree(seen, 5, none)) fails e
       and e.message.contains("Look again before you agree")
   })
@@ -111,7 +111,7 @@ test "the ceramicist is stopped once if the need changes while they're agreeing"
     tab = team.ceramicist.open_tab("/commission")
     tab.click("Agree to make Bowl")
     tab.type("How many", "6")
-    team.chef.send(Server.menu.remove_course(Seen.of(team.plan().courses[0])))
+    team.remove_course("Broth")
     expect becomes_true(15s, () => tab.texts(css("dialog dd"))[0] == "0")
     tab.click("Agree")
     expect tab.has_text(css("dialog"), "has changed") and team.counts("Bowl") == (4, 10, 0)
@@ -131,5 +131,29 @@ test "only an agreement that's still open is overdue, and it takes up room" with
     expect tab.texts(css(".agreements .badge")) == ["Overdue", "0 of 3 delivered", "All delivered"]
     tab.click("Agree to make Bowl")
     expect tab.value("How many") == "2" and tab.texts(css("dialog dd")) == ["9", "4", "3", "7"]
+  })
+}
+
+test "an agreement goes by its piece's name, and by the one it was agreed under once that's removed"
+    with test_tabs {
+  play(() => {
+    team = team_with_plan()
+    team.agree("Bowl", 5)
+    tab = team.ceramicist.open_tab("/pieces")
+    tab.click("Edit Bowl")
+    tab.type("Name", "Skål")
+    tab.click("Save")
+    tab.click("Commission")
+    expect agreements_shown(tab) == ["5 × Skål", "0 of 5 delivered"]
+    tab.click("Deliver 5 × Skål")
+    tab.click("Record the delivery")
+    expect team.newest_event().text == "Delivered 5 × Skål"
+
+    team.remove_course("Broth")
+    tab.visit("/pieces")
+    tab.click("Remove Skål")
+    tab.click("Remove it")
+    tab.click("Commission")
+    expect agreements_shown(tab) == ["5 × Bowl", "All delivered"]
   })
 }

@@ -1,8 +1,7 @@
 import calls { Edit }
 import test_tabs { css }
 import server/scenarios
-import ../share/model { CourseDetails, PartyDetails, PieceDetails }
-import ./dining_room
+import ../share/model { CourseDetails, PieceDetails }
 import ./main { play }
 import ./menu
 import ./studio
@@ -47,7 +46,7 @@ test "each kind of edit is recorded, but not a form that's saved as it was" {
   play(() => {
     team = team_with_plan()
     plan = team.plan()
-    (broth, window, bowl) = (copy plan.courses[0], copy plan.parties[0], copy plan.pieces[0])
+    (broth, bowl) = (copy plan.courses[0], copy plan.pieces[0])
     _ = team.chef.send(Server.menu.change_course(broth.id, Edit.of(broth.details, broth.details)))
     expect team.newest_event().text == "Added Bar at 19:30, for 2"
 
@@ -57,10 +56,7 @@ test "each kind of edit is recorded, but not a form that's saved as it was" {
     _ = team.chef.send(Server.menu.change_course(broth.id, Edit.of(broth.details, unplated)))
     expect team.newest_event().text == "Changed Broth, which has no piece yet"
 
-    larger = PartyDetails { ..window.details, guests: 6 }
-    _ = team.manager.send(
-      Server.dining_room.change_party(window.id, Edit.of(window.details, larger))
-    )
+    team.change_party("Window", party => { party.guests = 6 })
     expect team.newest_event().text == "Changed Window at 18:00, for 4, to Window at 18:00, for 6"
     team.set_washing(12)
     expect team.newest_event().text == "Set the washing time to 12 minutes"

@@ -124,6 +124,20 @@ test "each is late by the fewest minutes that will do, and one that needn't be i
   })
 }
 
+// A late Window could make 9 cups busy at 19:27, but the Bar takes 9 at 20:27 even on time.
+test "if lateness only brings a piece's peak earlier, the screens give the on-time minute" {
+  play(() => {
+    team = team_allowing(3)
+    team.change_party("Bar", party => { party.guests = 9 })
+    evening = team.chef.open_tab("/")
+    expect evening.texts(css(".need"))[2] == "9 needed at 20:27" and team.figures().0 == 16
+
+    cup = screen_of("Cup", team)
+    expect cup.texts(css(".piece-summary dt")) == ["Needed", "Exist", "Agreed", "Can be made"]
+    expect why(cup) == [] and cup.is_visible("9 busy at 20:27")
+  })
+}
+
 test "a late party's courses move together, so lateness isn't the same as slower washing" {
   play(() => {
     team = team_with_plan()

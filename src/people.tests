@@ -1,4 +1,4 @@
-import test_tabs { open_tab, role }
+import test_tabs { css, open_tab, role }
 import server/scenarios { TestClient, anonymous, checkpoint }
 import ../share/roles { Role }
 import ./account { mailed_code, signed_in }
@@ -39,6 +39,23 @@ test "an admin invites someone as an admin, demotes them, and disables them"
     office.click("Change ann@example.com")
     office.click("Disable their account")
     expect ann.send(Server.people.list()) fails e and e.kind is :signed_out
+  })
+}
+
+test "an invitation that's withdrawn is no longer listed, and its link stops working"
+    with scenarios, test_tabs {
+  play(() => {
+    (admin, since) = (signed_in("admin"), checkpoint())
+    admin.send(Server.people.invite("ann", "ann@example.com", :chef))
+    (office, code) = (admin.open_tab("/people"), mailed_code("ann", since))
+    office.click("Change ann@example.com")
+    office.click("Withdraw the invitation")
+    expect office.texts(css(".list small")) == ["admin@example.com"]
+
+    tab = open_tab("/reset#{code}", browser: "ann's")
+    tab.type("Password", "a-password")
+    tab.click("Set password")
+    expect tab.is_visible("This link has been used or has expired.")
   })
 }
 

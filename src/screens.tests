@@ -3,10 +3,8 @@ import test_tabs { css }
 import server/scenarios { TestClient }
 import ../share/clock
 import ../share/model { CourseDetails, PartyDetails, PieceDetails }
-import ../share/trial
 import ./account { signed_in }
 import ./main { play }
-import ./reading
 import ./suggestions
 import ./team { Team, team_with_plan }
 

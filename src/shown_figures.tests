@@ -4,8 +4,7 @@ import test_tabs { BrowserTab, css }
 import server/scenarios { becomes_true, wait }
 import ../share/commission
 import ../share/trial { Change }
-import ../share/model { CourseDetails, PartyDetails, PieceDetails }
-import ./dining_room
+import ../share/model { CourseDetails, PieceDetails }
 import ./main { play }
 import ./reading { being_tried, card_figures, score }
 import ./studio
@@ -49,11 +48,8 @@ fn make(team: Team, meanwhile: Meanwhile) {
   match meanwhile {
     :wash(fives) => team.set_washing(5 * fives)
     :allow(minutes) => team.set_allowance(minutes)
-    :guests(pick, guests) => {
-      party = plan.parties[pick]
-      change = Edit.of(party.details, PartyDetails { ..party.details, guests })
-      _ = team.manager.send(Server.dining_room.change_party(party.id, change))
-    }
+    :guests(pick, guests) =>
+      team.change_party(plan.parties[pick].details.name, party => { party.guests = guests })
     :add_course(pick) =>
       team.add_course(CourseDetails { name: "Coffee", piece_id: plan.pieces[pick].id })
     :can_make(pick, can_make) => {

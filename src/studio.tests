@@ -1,7 +1,6 @@
 import test_tabs { css }
 import server/scenarios
 import ./main { play }
-import ./menu
 import ./people { invited }
 import ./team { team_with_plan }
 
@@ -87,7 +86,7 @@ test "a piece stays while it's on the menu or agreed, and its agreements outlast
     tab.click("Remove it")
     expect tab.has_text(css("body"), "Bowl is on the menu. Ask the chef to choose another first.")
 
-    team.chef.send(Server.menu.remove_course(Seen.of(team.plan().courses[0])))
+    team.remove_course("Broth")
     removing = Server.studio.remove_piece(Seen.of(team.standing("Bowl").piece))
     expect team.ceramicist.send(removing) fails e
       and e.message.starts_with("You've agreed to make 5 more.")

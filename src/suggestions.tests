@@ -4,7 +4,7 @@ import test_tabs { css }
 import server/scenarios { becomes_true }
 import ./dining_room
 import ./main { play }
-import ./reading { badge, card_figures, card_offers, score }
+import ./reading { badge, being_tried, card_figures, card_offers, score }
 import ./team { reversed, summary, team_with_plan }
 
 with scenarios
@@ -47,6 +47,27 @@ test "a suggestion that the plan has overtaken can only be declined" with test_t
     tab.click("Decline: Serve Berries on Bowl")
     expect tab.count(css(".suggestion")) == 0
       and tab.value("Piece for Berries") == team.standing("Plate").piece.id
+  })
+}
+
+test "a suggestion about a course that's taken off the menu drops out, and can only be declined"
+    with test_tabs {
+  play(() => {
+    team = team_with_plan()
+    team.ceramicist.send(Server.suggestions.suggest([team.berries_on("Bowl")], ""))
+    tab = team.chef.open_tab("/what-if")
+    tab.click("Preview: Serve Berries on Bowl")
+    tab.type("Washing time", "10")
+    tab.click("Menu")
+    tab.click("Remove Berries")
+    tab.click("Take it off")
+
+    tab.click(css("nav a[href='/what-if']"))
+    expect being_tried(tab) == ["Wash in 10 minutes, not 15"] and score(tab)[0] == "7 → 3"
+    expect tab.texts(css(".suggestion strong")) == ["Serve a removed course on Bowl"]
+    expect card_offers(tab) == ["The plan has changed since", "Decline"] and badge(tab) == ["1"]
+    tab.click("Decline: Serve a removed course on Bowl")
+    expect team.newest_event().text == "Declined signe's suggestion: Serve a removed course on Bowl"
   })
 }
 

@@ -132,14 +132,28 @@ pub fn Team.move_course(self, id: Text, before_id: Text?) {
   @chef.send(Server.menu.move_course(Seen.of(@plan().courses), id, before_id))
 }
 
+pub fn Team.remove_course(self, name: Str) {
+  course = @plan().courses.first_where(it => it.details.name == name) else panic("no such course")
+  @chef.send(Server.menu.remove_course(Seen.of(course)))
+}
+
 pub fn Team.add_party(self, details: PartyDetails) {
   _ = @manager.send(Server.dining_room.add_party(details))
 }
 
+pub fn Team.change_party(self, name: Str, make_edit: fn(edit PartyDetails)) {
+  party = @party(name)
+  var details = copy party.details
+  make_edit(edit details)
+  _ = @manager.send(Server.dining_room.change_party(party.id, Edit.of(party.details, details)))
+}
+
 pub fn Team.seat(self, party_name: Str, hour: Int, minute: Int) {
-  party = @party(party_name)
-  change = Edit.of(party.details, PartyDetails { ..party.details, seated: clock.at(hour, minute) })
-  _ = @manager.send(Server.dining_room.change_party(party.id, change))
+  @change_party(party_name, party => { party.seated = clock.at(hour, minute) })
+}
+
+pub fn Team.set_own_allowance(self, party_name: Str, allowance: Allowance?) {
+  @change_party(party_name, party => { party.allowance = allowance })
 }
 
 pub fn Team.set_washing(self, minutes: Int) {
@@ -148,12 +162,6 @@ pub fn Team.set_washing(self, minutes: Int) {
 
 pub fn Team.set_allowance(self, minutes: Int) {
   _ = @manager.send(Server.dining_room.set_allowance(Edit.of(@plan().allowance, minutes)))
-}
-
-pub fn Team.set_own_allowance(self, party_name: Str, allowance: Allowance?) {
-  party = @party(party_name)
-  change = Edit.of(party.details, PartyDetails { ..party.details, allowance })
-  _ = @manager.send(Server.dining_room.change_party(party.id, change))
 }
 
 // ## Agreements

@@ -1,11 +1,6 @@
 // What the server saves when changes are applied, and what it refuses.
-import calls
-import test_tabs
 import server/scenarios
-import ../share/model
 import ./main { play }
-import ./reading
-import ./suggestions
 import ./team { team_with_plan }
 
 with scenarios

@@ -65,6 +65,24 @@ test "Preview asks before it drops changes that are only being tried" {
   })
 }
 
+test "the example and the saved plan each have their own tried changes" {
+  play(() => {
+    tab = team_with_plan().chef.open_tab("/example")
+    tab.click("Go to your own plan")
+    tab.click("What if")
+    tab.type("Washing time", "10")
+    for _ in 0..2 { tab.back() }
+    tab.click("What if")
+    expect tab.is_visible("An example evening") and being_tried(tab) == []
+    tab.type("Usual allowance", "10")
+    expect score(tab)[0] == "51 → 62"
+
+    tab.click("Go to your own plan")
+    tab.click("What if")
+    expect being_tried(tab) == ["Wash in 10 minutes, not 15"] and score(tab)[0] == "12 → 8"
+  })
+}
+
 // ## When the saved plan overtakes a change
 
 test "a tried change drops out when someone else changes the same thing" {

@@ -1,9 +1,9 @@
 // What if's controls, and what they do to its figures and its charts.
-import test_tabs { css }
+import test_tabs { css, open_tab }
 import server/scenarios
 import ../share/model { CourseDetails }
 import ./main { play }
-import ./reading { score }
+import ./reading { being_tried, score }
 import ./team { team_with_plan }
 
 with scenarios, test_tabs
@@ -71,6 +71,34 @@ test "a trial is drawn over the saved plan, and each figure is marked better or 
     expect tab.attribute(css(".comparisons li:nth-child(2) .area"), "d") == "M0 0"
     expect tab.attribute(css(".comparisons li:nth-child(2) .saved"), "d")
       == "M1106 0H1106V-4H1136V-9H1145V-5H1175V0H1196V-2H1235V0"
+  })
+}
+
+test "the washing time's slider goes to twice what's saved, from 45 to 240, whatever is tried" {
+  play(() => {
+    team = team_with_plan()
+    (saved, highest) = each((15, "45"), (30, "60"), (200, "240"))
+    team.set_washing(saved)
+    tab = team.chef.open_tab("/what-if")
+    expect tab.attribute("Washing time", "max") == highest
+    tab.type("Washing time", highest)
+    expect being_tried(tab) == ["Wash in {highest} minutes, not {saved}"]
+    expect tab.attribute("Washing time", "max") == highest
+    expect tab.attribute("Usual allowance", "max") == "60"
+  })
+}
+
+test "a visitor tries both parts of the example, and can neither apply nor suggest them" {
+  play(() => {
+    tab = open_tab("/example?showing=what_if")
+    expect score(tab)[..2] == ["51", "2"]
+    tab.click("Try: Serve Koldskål on Broth cup")
+    for _ in 0..3 { tab.click("Earlier: Long table at 18:30") }
+    expect being_tried(tab)
+      == ["Serve Koldskål on Broth cup", "Move Long table from 18:30 to 18:15"]
+    expect score(tab)[..2] == ["51 → 22", "2 → 0"]
+    expect tab.texts(css(".alone dd")) == ["51 → 34", "2", "51 → 34", "2 → 0"]
+    expect not tab.has_text(css("main"), "Apply") and not tab.has_text(css("main"), "Suggest")
   })
 }
 
