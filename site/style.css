@@ -31,7 +31,6 @@ h1, h2, h3, p, li, td.wrap { overflow-wrap: anywhere }
 .sign-in-again[open] { display: grid; gap: 1rem }
 .sign-in-again > .row { order: -1 }
 .sign-in-again::backdrop { background: var(--background) }
-fieldset[name=code] { display: contents }
 
 /* The frame */
 .brand { font-family: var(--font-heading); font-size: 1.2rem }

@@ -4,7 +4,7 @@ import server/scenarios { anonymous }
 import server/two_worlds
 import ../share/clock
 import ../share/model { CourseDetails, Party, PartyDetails, PieceDetails }
-import ./account { joined, signed_in }
+import ./account { signed_in }
 import ./dining_room
 import ./main { play }
 import ./menu
@@ -48,7 +48,7 @@ const studio_calls = "/_calls/studio/* /_calls/agreements/* except /_calls/agree
 
 // This is called for each of two users, on one server.
 fn set_up_users(name: Str) -> Customer {
-  (viewer, signed_out, admin) = (joined(name), joined("old-{name}"), signed_in("admin"))
+  (viewer, signed_out, admin) = (invited(name).0, invited("old-{name}").0, signed_in("admin"))
   expect signed_out.post("/_calls/sign_out", "").status() == 204
   (ceramicist, _) = invited("ceramicist-{name}", :ceramicist)
   (chef, _) = invited("chef-{name}", :chef)
