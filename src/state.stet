@@ -10,6 +10,7 @@ import ./history { is_up_to_date }
 import ./rows {
   CourseIndexes, SavedAgreement, SavedCourse, SavedEvent, SavedParty, SavedPiece, SavedSuggestion,
 }
+import ./suggestions { says_declined }
 import ./trials
 
 // A form shows the message that follows each `where`.
@@ -219,7 +220,7 @@ fn suggestions_are_their_authors(before: State, after: State, edit tx: Tx) {
 
 fn nothing_in_plan_is_declined(before: State, after: State, edit tx: Tx) {
   declines_nothing = after.history.all_changes(before.history, (_, _, current) => {
-    not (current is some(event) and event.text.starts_with("Declined"))
+    not (current is some(event) and says_declined(event))
   })
 
   none_was_in_plan = after.suggestions.all_changes(before.suggestions, (_, previous, _) => {

@@ -9,7 +9,7 @@ import ./access
 import ./account
 import ./history
 import ./planning
-import ./rows { SavedSuggestion }
+import ./rows { SavedEvent, SavedSuggestion }
 import ./state { State }
 import ./trials
 
@@ -124,6 +124,11 @@ export mutation accept(edit db: State, edit tx: Tx, id: Text, seen: Seen<Effect>
   proof trials.saving_keeps_figures(suggestion.changes, db, old db)
 }
 
+// An event only has its text, so `State.rules` knows a decline by its first word.
+const declined = "Declined"
+
+pub fn says_declined(event: SavedEvent) -> Bool { event.text.starts_with(declined) }
+
 // Both Decline and Clear call this, since the plan may have changed after the button was drawn.
 export mutation decline(edit db: State, edit tx: Tx, id: Text) {
   claim succeeds
@@ -141,6 +146,14 @@ export mutation decline(edit db: State, edit tx: Tx, id: Text) {
     }
   }
 
+  // `State.rules` recognizes each decline, so rewording one can't leave its rule checking nothing.
+  claim every event_id: Text {
+    if (old db).history.row(event_id) is none and db.history.row(event_id) is some(event) {
+      (old db).suggestions.row(id) is some(sent)
+        and (says_declined(event) or trials.are_in_plan(sent.changes, old db))
+    }
+  }
+
   claim if succeeds { db.history.size() == (old db).history.size() + 1 }
 
   suggestion = find_suggestion(db, id)
@@ -149,7 +162,7 @@ export mutation decline(edit db: State, edit tx: Tx, id: Text) {
   text = if trials.are_in_plan(suggestion.changes, db) {
     "Cleared {describe(db, suggestion, aside: ", which was already in the plan")}"
   } else {
-    "Declined {describe(db, suggestion)}"
+    "{declined} {describe(db, suggestion)}"
   }
 
   history.record(edit db, edit tx, text)
