@@ -122,6 +122,24 @@ test "however a tried change drops out, it stays out when the plan goes back" {
   })
 }
 
+// The tab misses Apply's reply and is then offline, so it only ever reads a washing time of 15.
+test "a change that's applied drops out, even if it's undone before the tab reads the plan again" {
+  play(() => {
+    team = team_with_plan()
+    tab = team.manager.open_tab("/what-if")
+    tab.type("Washing time", "10")
+    tab.set_network(:lost_reply(1))
+    tab.click("Apply to the plan")
+    tab.set_network(:offline)
+    expect team.plan().washing == 10
+    team.set_washing(15)
+    wait(3s)
+    tab.set_network(:ok)
+    wait(20s)
+    expect being_tried(tab) == [] and score(tab) == ["12", "1", "0"]
+  })
+}
+
 test "a move that was saved and undone on Tables isn't applied with a new washing time" {
   play(() => {
     team = team_with_plan()

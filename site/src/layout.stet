@@ -9,7 +9,7 @@ import ../../src/account
 import ../../src/suggestions
 import ./sign_in { SignInAgain }
 import ./suggestion_list { count_to_answer }
-import ./what_if_screen { ForgetOvertaken }
+import ./trying { ForgetOvertaken }
 
 // Goes around every screen.
 pub view Layout(children: view()) {

@@ -11,29 +11,7 @@ import ../../src/trials
 import ./layout { Heading, Shell }
 import ./parts { UnplatedWarning }
 import ./suggestion_list { SuggestForm, SuggestionList }
-import ./workbench { Workbench }
-
-// This lasts while they look at other screens.
-var trying: List<Change> = []
-
-// Drops each change that the saved plan overtakes, which would otherwise come back if the plan did.
-// It goes on every screen, and only asks the server while something is being tried.
-pub view ForgetOvertaken() {
-  if not @trying.is_empty() { <PlanWatcher/> }
-}
-
-view PlanWatcher() {
-  live saved = Server.planning.current()
-
-  // The screens that are outside Shell don't follow changes themselves.
-  task live { await Server.follow_changes() }
-
-  task forget_overtaken {
-    restart on @saved, @trying
-
-    if @saved is some(plan) { @trying = @trying.filter(change => change.fits(plan)) }
-  }
-}
+import ./trying { SavedPlanWorkbench }
 
 view WhatIfScreen() at "/what-if" in Shell {
   live me = await Server.account.me()
@@ -44,7 +22,7 @@ view WhatIfScreen() at "/what-if" in Shell {
   action preview(changes: List<Change>) {
     skip if running
 
-    loses_nothing = @trying.all(change => @waiting.any(it => it.changes.has(change)))
+    loses_nothing = trying.changes.all(change => @waiting.any(it => it.changes.has(change)))
     if loses_nothing
         or await dialog.confirm(
           "Drop the changes that you're trying?",
@@ -52,7 +30,7 @@ view WhatIfScreen() at "/what-if" in Shell {
           accept: "Drop them and preview",
           is_destructive: true,
         ) {
-      @trying = changes
+      trying.replace_with(changes)
     }
   }
 
@@ -65,7 +43,7 @@ view WhatIfScreen() at "/what-if" in Shell {
     <SuggestionList waiting={@waiting} plan={@plan} my_part={@me.part} on.try={preview(value)}/>
   }
   if @plan.can_be_charted() {
-    <Workbench saved={@plan} changes={edit @trying}>
+    <SavedPlanWorkbench saved={@plan}>
       view actions(part, changes, shown) {
         if @me.part == part {
           <ApplyButton changes={changes} shown={shown}/>
@@ -73,7 +51,7 @@ view WhatIfScreen() at "/what-if" in Shell {
           <SuggestForm part={part} changes={changes}/>
         }
       }
-    </Workbench>
+    </SavedPlanWorkbench>
   } else {
     <UnplatedWarning plan={@plan}/>
     <p class="empty">
@@ -88,7 +66,7 @@ view ApplyButton(changes: List<Change>, shown: Effect) {
     on.click={
       // allow(unchecked-edit): the figures that count are those on the screen at the press.
       await Server.trials.apply(changes, calls.Seen.of(shown))
-      @trying.retain(change => not changes.has(change))
+      trying.forget_applied(changes)
       toasts.show("That's now part of the plan.", kind: :success)
     }
   >

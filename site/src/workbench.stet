@@ -16,7 +16,7 @@ pub view Workbench(
   edit changes: List<Change>,
   actions: view(Part, List<Change>, Effect) = view(_part, _changes, _shown) {},
 ) {
-  // A change drops out once the saved plan has moved on, as it has when that change is applied.
+  // A change that `saved` has overtaken is never drawn. trying.stet says when it's forgotten.
   live fitting = @changes.filter(change => change.fits(saved))
   live tried = trial.applied(saved, @fitting)
   live before = commission.totals_of(saved)
