@@ -5,8 +5,9 @@ import widgets/dialog
 import ../../share/commission { Standing }
 import ../../share/model { Plan }
 import ../../src/agreements { Agreement }
+import ./figures { Figure }
 import ./layout { Field }
-import ./parts { Figure, FormButtons, IconButton, UnplatedWarning }
+import ./parts { FormButtons, IconButton, UnplatedWarning }
 import ./shelf { NeededFigures }
 
 pub view AgreeDialog(plan: Plan, standing: Standing, on.close) {
@@ -110,4 +111,18 @@ view ArrivedField(left: Int) {
       </p>
     }
   </div>
+}
+
+pub view AgreeButton(standing: Standing, ...button) {
+  piece = standing.piece
+  if piece.agreed < piece.details.can_make {
+    <button
+      class="small screen-only"
+      class.ghost={standing.to_agree() == 0}
+      aria-label="Agree to make {piece.details.name}"
+      ...
+    >
+      "Agree…"
+    </button>
+  }
 }

@@ -2,16 +2,17 @@
 import fields
 import icons { Icon }
 import extra/data_table
-import ../../share/commission { Standing, Totals }
+import ../../share/commission { Standing }
 import ../../share/margin
 import ../../share/model { Plan }
 import ../../src/account
 import ../../src/agreements
 import ../../src/planning
-import ./agreement_forms { AgreeDialog }
+import ./agreement_forms { AgreeButton, AgreeDialog }
 import ./agreement_list { AgreementList }
+import ./figures { TotalFigures }
 import ./layout { Heading, Shell }
-import ./parts { Figure, PieceLabel, UnplatedWarning }
+import ./parts { PieceLabel, UnplatedWarning }
 
 view CommissionScreen() at "/commission" in Shell {
   live me = await Server.account.me()
@@ -64,20 +65,6 @@ view Margins(plan: Plan, in_use: [Standing]) {
       }
     </dl>
   </section>
-}
-
-pub view TotalFigures(totals: Totals, children: view() = view() {}) {
-  <dl class="stats">
-    children()
-    <Figure label="Commission" value={totals.commission}/>
-    <Figure label="Agreed" value={totals.agreed}/>
-    <Figure label="Still to agree" value={totals.to_agree} class.wanting={totals.to_agree > 0}/>
-    <Figure
-      label="Can't be made"
-      value={totals.out_of_reach}
-      class.lacking={totals.out_of_reach > 0}
-    />
-  </dl>
 }
 
 data CommissionRow {
@@ -152,18 +139,4 @@ view CommissionTable(plan: Plan, standings: [Standing], may_edit: Bool, on.agree
       }
     }
   </data_table.Table>
-}
-
-pub view AgreeButton(standing: Standing, ...button) {
-  piece = standing.piece
-  if piece.agreed < piece.details.can_make {
-    <button
-      class="small screen-only"
-      class.ghost={standing.to_agree() == 0}
-      aria-label="Agree to make {piece.details.name}"
-      ...
-    >
-      "Agree…"
-    </button>
-  }
 }

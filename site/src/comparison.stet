@@ -1,38 +1,11 @@
 // The saved plan beside a tried one.
-import ../../share/commission { Standing, Totals }
+import ../../share/commission { Standing }
 import ../../share/demand { Load }
 import ../../share/lateness
 import ../../share/model { Piece, Plan }
+import ./figures { Shift }
 import ./parts { PieceLabel }
 import ./plot
-
-// A number that's better when it's lower.
-pub view Shift(before: Int, after: Int) {
-  if before == after {
-    "{after}"
-  } else {
-    <span class="before">"{before} → "</span>
-    <span class={if after < before { "better" } else { "worse" }}>
-      {after}
-    </span>
-  }
-}
-
-pub view Scoreboard(before: Totals, after: Totals, children: view()) {
-  <div class="scoreboard">
-    <dl class="figures" aria-live="polite">
-      <div>
-        <dt>"Commission"</dt><dd><Shift before={before.commission} after={after.commission}/></dd>
-      </div>
-      <div>
-        <dt>"Can't be made"</dt>
-        <dd><Shift before={before.out_of_reach} after={after.out_of_reach}/></dd>
-      </div>
-      <div class="wide-only"><dt>"Agreed, and fixed"</dt><dd>{after.agreed}</dd></div>
-    </dl>
-    children()
-  </div>
-}
 
 fn loads_in(plan: Plan) -> List<Load> {
   plan.pieces.map(piece => lateness.most_load(plan, piece.id))

@@ -5,7 +5,7 @@ import ../../share/demand { Load }
 import ../../share/lateness
 import ../../share/model { Plan }
 import ./charts { Layer, PieceChart, StackedChart }
-import ./commission_screen { TotalFigures }
+import ./figures { TotalFigures }
 import ./parts { PieceLabel }
 import ./plot
 import ./shelf { Verdict }

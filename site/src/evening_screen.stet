@@ -6,7 +6,7 @@ import ../../src/history
 import ../../src/planning
 import ../../src/suggestions
 import ./evening { Evening }
-import ./history_screen { EventList }
+import ./event_list { EventList }
 import ./layout { Heading, Shell }
 import ./parts { UnplatedWarning }
 import ./suggestion_list { count_to_answer }

@@ -52,9 +52,6 @@ pub view KeptBy(part: Part) {
   <span class="badge"><Icon name={icons.lock}/>"Kept by the {part.owner}"</span>
 }
 
-// One term and its number, inside a <dl>.
-pub view Figure(label: Str, value: Int, ...div) {<div ...><dt>{label}</dt><dd>{value}</dd></div>}
-
 // Goes with the plan's figures, and names any courses that those leave out.
 pub view UnplatedWarning(plan: Plan) {
   live names = plan.unplated_courses().map(course => course.details.name)

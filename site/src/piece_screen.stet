@@ -3,17 +3,16 @@ import fields
 import extra/data_table
 import ../../share/clock { clock_time }
 import ../../share/commission
-import ../../share/demand { Load, Use }
+import ../../share/demand { Use }
 import ../../share/lateness
 import ../../share/margin
 import ../../share/model { Piece, Plan }
 import ../../src/account
 import ../../src/agreements
 import ../../src/planning
-import ./agreement_forms { AgreeDialog }
+import ./agreement_forms { AgreeButton, AgreeDialog }
 import ./agreement_list { AgreementList }
 import ./charts { Layer, StackedChart, SupplyLines }
-import ./commission_screen { AgreeButton }
 import ./layout { Heading, Shell }
 import ./parts { Pot }
 import ./plot

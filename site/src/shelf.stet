@@ -1,6 +1,6 @@
 // Ways to show how one piece stands.
 import ../../share/commission { Standing }
-import ./parts { Figure }
+import ./figures { Figure }
 
 table Slot     | label: Str {
   existing     | "Exists"

@@ -7,7 +7,7 @@ import ../../share/effect { Effect }
 import ../../share/model { Part, Plan }
 import ../../share/trial { Change }
 import ../../src/suggestions { Suggestion }
-import ./comparison { Shift }
+import ./figures { Shift }
 
 // One that's already in the plan needs no answer.
 pub fn count_to_answer(waiting: [Suggestion], my_part: Part?) -> Int {
@@ -97,7 +97,8 @@ view EffectFigures(shown: Effect) {
 
   <dl class="figures">
     <div>
-      <dt>"Commission"</dt><dd><Shift before={before.commission} after={after.commission}/></dd>
+      <dt>"Commission"</dt>
+      <dd><Shift before={before.commission} after={after.commission}/></dd>
     </div>
     if before.out_of_reach != after.out_of_reach {
       <div>

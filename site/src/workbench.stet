@@ -1,10 +1,11 @@
 // Where changes are tried on a plan, with their effect on the commission beside them.
 import icons
-import ../../share/commission
+import ../../share/commission { Totals }
 import ../../share/effect { Effect }
 import ../../share/model { Part, Plan }
 import ../../share/trial { Change }
-import ./comparison { PieceComparisons, Scoreboard, Shift }
+import ./comparison { PieceComparisons }
+import ./figures { Shift }
 import ./idea_list { IdeaList }
 import ./parts { IconButton, UnplatedWarning }
 import ./trial_controls { AllowanceControl, ReuseControls, StaggerControls, WashingControl }
@@ -64,6 +65,23 @@ pub view Workbench(
   </div>
 }
 
+view Scoreboard(before: Totals, after: Totals, children: view()) {
+  <div class="scoreboard">
+    <dl class="figures" aria-live="polite">
+      <div>
+        <dt>"Commission"</dt>
+        <dd><Shift before={before.commission} after={after.commission}/></dd>
+      </div>
+      <div>
+        <dt>"Can't be made"</dt>
+        <dd><Shift before={before.out_of_reach} after={after.out_of_reach}/></dd>
+      </div>
+      <div class="wide-only"><dt>"Agreed, and fixed"</dt><dd>{after.agreed}</dd></div>
+    </dl>
+    children()
+  </div>
+}
+
 // Apply and Suggest take one part's changes, while the figures at the top are for both parts.
 view PartAlone(part: Part, shown: Effect) {
   Effect { before, after } = shown
@@ -72,7 +90,8 @@ view PartAlone(part: Part, shown: Effect) {
     <p><strong>"The {part.owner}'s changes alone"</strong></p>
     <dl class="figures">
       <div>
-        <dt>"Commission"</dt><dd><Shift before={before.commission} after={after.commission}/></dd>
+        <dt>"Commission"</dt>
+        <dd><Shift before={before.commission} after={after.commission}/></dd>
       </div>
       <div>
         <dt>"Can't be made"</dt>
