@@ -1,5 +1,6 @@
 // Numbers with their labels, and how a change would move them.
 import ../../share/commission { Totals }
+import ../../share/effect { Effect }
 
 // One term and its number, inside a <dl>.
 pub view Figure(label: Str, value: Int, ...div) {<div ...><dt>{label}</dt><dd>{value}</dd></div>}
@@ -28,4 +29,23 @@ pub view Shift(before: Int, after: Int) {
       {after}
     </span>
   }
+}
+
+// What some changes would do to the commission, and to how many can't be made. If `is_brief`, the
+// second is left out when they wouldn't move it. Any `children` follow them in the same <dl>.
+pub view EffectFigures(shown: Effect, is_brief: Bool = false, children: view() = view() {}, ...dl) {
+  Effect { before, after } = shown
+
+  <dl class="figures" ...>
+    <div>
+      <dt>"Commission"</dt><dd><Shift before={before.commission} after={after.commission}/></dd>
+    </div>
+    if not is_brief or before.out_of_reach != after.out_of_reach {
+      <div>
+        <dt>"Can't be made"</dt>
+        <dd><Shift before={before.out_of_reach} after={after.out_of_reach}/></dd>
+      </div>
+    }
+    children()
+  </dl>
 }

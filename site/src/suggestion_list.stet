@@ -7,7 +7,7 @@ import ../../share/effect { Effect }
 import ../../share/model { Part, Plan }
 import ../../share/trial { Change }
 import ../../src/suggestions { Suggestion }
-import ./figures { Shift }
+import ./figures { EffectFigures }
 
 // One that's already in the plan needs no answer.
 pub fn count_to_answer(waiting: [Suggestion], my_part: Part?) -> Int {
@@ -46,7 +46,7 @@ view SuggestionCard(suggestion: Suggestion, plan: Plan, is_for_me: Bool, on.try)
     if suggestion.is_in_plan {
       <span class="badge success">"Already in the plan"</span>
     } else if @still_fits {
-      <EffectFigures shown={@shown}/>
+      <EffectFigures shown={@shown} is_brief={true}/>
     } else {
       <span class="badge warning">"The plan has changed since"</span>
     }
@@ -90,23 +90,6 @@ view AcceptButton(id: Text, shown: Effect, ...button) {
   >
     "Accept"
   </button>
-}
-
-view EffectFigures(shown: Effect) {
-  Effect { before, after } = shown
-
-  <dl class="figures">
-    <div>
-      <dt>"Commission"</dt>
-      <dd><Shift before={before.commission} after={after.commission}/></dd>
-    </div>
-    if before.out_of_reach != after.out_of_reach {
-      <div>
-        <dt>"Can't be made"</dt>
-        <dd><Shift before={before.out_of_reach} after={after.out_of_reach}/></dd>
-      </div>
-    }
-  </dl>
 }
 
 pub view SuggestForm(part: Part, changes: List<Change>) {

@@ -5,7 +5,7 @@ import ../../share/effect { Effect }
 import ../../share/model { Part, Plan }
 import ../../share/trial { Change }
 import ./comparison { PieceComparisons }
-import ./figures { Shift }
+import ./figures { EffectFigures, Figure }
 import ./idea_list { IdeaList }
 import ./parts { IconButton, UnplatedWarning }
 import ./trial_controls { AllowanceControl, ReuseControls, StaggerControls, WashingControl }
@@ -67,37 +67,18 @@ pub view Workbench(
 
 view Scoreboard(before: Totals, after: Totals, children: view()) {
   <div class="scoreboard">
-    <dl class="figures" aria-live="polite">
-      <div>
-        <dt>"Commission"</dt>
-        <dd><Shift before={before.commission} after={after.commission}/></dd>
-      </div>
-      <div>
-        <dt>"Can't be made"</dt>
-        <dd><Shift before={before.out_of_reach} after={after.out_of_reach}/></dd>
-      </div>
-      <div class="wide-only"><dt>"Agreed, and fixed"</dt><dd>{after.agreed}</dd></div>
-    </dl>
+    <EffectFigures shown={Effect.between(before, after)} aria-live="polite">
+      <Figure label="Agreed, and fixed" value={after.agreed} class="wide-only"/>
+    </EffectFigures>
     children()
   </div>
 }
 
 // Apply and Suggest take one part's changes, while the figures at the top are for both parts.
 view PartAlone(part: Part, shown: Effect) {
-  Effect { before, after } = shown
-
   <div class="alone">
     <p><strong>"The {part.owner}'s changes alone"</strong></p>
-    <dl class="figures">
-      <div>
-        <dt>"Commission"</dt>
-        <dd><Shift before={before.commission} after={after.commission}/></dd>
-      </div>
-      <div>
-        <dt>"Can't be made"</dt>
-        <dd><Shift before={before.out_of_reach} after={after.out_of_reach}/></dd>
-      </div>
-    </dl>
+    <EffectFigures shown={shown}/>
     <small>"The figures at the top are for both parts together."</small>
   </div>
 }
