@@ -79,19 +79,13 @@ view TimeStepper(party: Party, label: Str, on.try: Change) {
 pub view WashingControl(saved: Plan, tried: Plan, on.try: Change) {
   <section class="card">
     <h2>"Wash faster, or slower"</h2>
-    <ul class="levers">
-      <li class.changed={saved.washing != tried.washing}>
-        <input
-          type="range"
-          aria-label="Washing time"
-          min="0"
-          max={(2 * saved.washing).clamp(45, 240)}
-          value={tried.washing}
-          on.input={on.try(:wash(tried.washing, value))}
-        />
-        <output>"{tried.washing} min"</output>
-      </li>
-    </ul>
+    <MinutesSlider
+      label="Washing time"
+      saved={saved.washing}
+      tried={tried.washing}
+      highest={(2 * saved.washing).clamp(45, 240)}
+      on.slide={on.try(:wash(tried.washing, value))}
+    />
   </section>
 }
 
@@ -100,23 +94,26 @@ pub view AllowanceControl(saved: Plan, tried: Plan, on.try: Change) {
 
   <section class="card">
     <h2>"Allow for late parties"</h2>
-    <ul class="levers">
-      <li class.changed={saved.allowance != tried.allowance}>
-        <input
-          type="range"
-          aria-label="Usual allowance"
-          min="0"
-          max={model.max_allowance}
-          value={tried.allowance}
-          on.input={on.try(:allow(tried.allowance, value))}
-        />
-        <output>"{tried.allowance} min"</output>
-      </li>
-    </ul>
+    <MinutesSlider
+      label="Usual allowance"
+      saved={saved.allowance}
+      tried={tried.allowance}
+      highest={model.max_allowance}
+      on.slide={on.try(:allow(tried.allowance, value))}
+    />
     if @with_own > 0 {
       <p class="muted">
         "This leaves out {@with_own.with_noun("party with its", "parties with their")} own allowance."
       </p>
     }
   </section>
+}
+
+view MinutesSlider(label: Str, saved: Int, tried: Int, highest: Int, on.slide: Int) {
+  <ul class="levers">
+    <li class.changed={saved != tried}>
+      <input type="range" aria-label={label} min="0" max={highest} value={tried} on.input={on.slide(value)}/>
+      <output>"{tried} min"</output>
+    </li>
+  </ul>
 }
