@@ -27,11 +27,23 @@ pub view SuggestionList(waiting: [Suggestion], plan: Plan, my_part: Part?, on.tr
   </ul>
 }
 
+// How a suggestion stands against the saved plan. Only one that still fits can be previewed or
+// accepted, and `dismissal` is the button that its part's owner has for getting rid of it.
+table CardState | dismissal: Str {
+  still_fits    | "Decline"
+  overtaken     | "Decline"
+  in_plan       | "Clear"
+}
+
+fn state_of(suggestion: Suggestion, plan: Plan) -> CardState {
+  if suggestion.is_in_plan { return :in_plan }
+  if suggestion.changes.all(change => change.fits(plan)) { :still_fits } else { :overtaken }
+}
+
 view SuggestionCard(suggestion: Suggestion, plan: Plan, is_for_me: Bool, on.try) {
-  live still_fits = suggestion.changes.all(change => change.fits(plan))
+  live state = state_of(suggestion, plan)
   live wording = trial.describe_all(suggestion.changes, plan)
   live shown = Effect.of(plan, suggestion.changes)
-  live dismissal = if suggestion.is_in_plan { "Clear" } else { "Decline" }
 
   <li class="card suggestion" class.for-me={is_for_me}>
     <Avatar name={suggestion.author}/>
@@ -43,27 +55,25 @@ view SuggestionCard(suggestion: Suggestion, plan: Plan, is_for_me: Bool, on.try)
         <RelativeTime at={suggestion.sent_at} is_past={true}/>
       </small>
     </div>
-    if suggestion.is_in_plan {
-      <span class="badge success">"Already in the plan"</span>
-    } else if @still_fits {
-      <EffectFigures shown={@shown} is_brief={true}/>
-    } else {
-      <span class="badge warning">"The plan has changed since"</span>
+    match @state {
+      :still_fits => <EffectFigures shown={@shown} is_brief={true}/>
+      :overtaken => <span class="badge warning">"The plan has changed since"</span>
+      :in_plan => <span class="badge success">"Already in the plan"</span>
     }
     <div class="row">
-      if @still_fits {
+      if @state is :still_fits {
         <button class="ghost" aria-label="Preview: {@wording}" on.click={on.try()}>
           "Preview"
         </button>
       }
       if is_for_me {
         <button
-          aria-label="{@dismissal}: {@wording}"
+          aria-label="{@state.dismissal}: {@wording}"
           on.click={await Server.suggestions.decline(suggestion.id)}
         >
-          {@dismissal}
+          {@state.dismissal}
         </button>
-        if @still_fits {
+        if @state is :still_fits {
           <AcceptButton id={suggestion.id} shown={@shown} aria-label="Accept: {@wording}"/>
         }
       } else if suggestion.is_mine {

@@ -112,7 +112,14 @@ pub view AllowanceControl(saved: Plan, tried: Plan, on.try: Change) {
 view MinutesSlider(label: Str, saved: Int, tried: Int, highest: Int, on.slide: Int) {
   <ul class="levers">
     <li class.changed={saved != tried}>
-      <input type="range" aria-label={label} min="0" max={highest} value={tried} on.input={on.slide(value)}/>
+      <input
+        type="range"
+        aria-label={label}
+        min="0"
+        max={highest}
+        value={tried}
+        on.input={on.slide(value)}
+      />
       <output>"{tried} min"</output>
     </li>
   </ul>
