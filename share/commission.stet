@@ -18,7 +18,7 @@ pub fn standing_of(plan: Plan, piece: Piece) -> Standing {
     demand_spec.most_busy(plan, piece.id, minute) <= piece.details.existing + result.commission()
   }
 
-  Standing { piece, needed: lateness.peak_of(plan, piece.id).count }
+  Standing { piece, needed: lateness.needed_peak(plan, piece.id).count }
 }
 
 pub spec fn are_standings_of(all: [Standing], plan: Plan) -> Bool {
@@ -44,7 +44,7 @@ pub fn Standing.fewer_on_time(self, plan: Plan) -> Int? {
     if result is some(count) { busy == count and count < @needed } else { busy >= @needed }
   }
 
-  on_time = demand.peak_of(plan, @piece.id).count
+  on_time = demand.on_time_peak(plan, @piece.id).count
   if on_time < @needed { on_time } else { none }
 }
 

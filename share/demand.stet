@@ -141,7 +141,9 @@ pub fn Load.peak(self) -> Peak {
   peak
 }
 
-pub fn peak_of(plan: Plan, piece_id: Str) -> Peak {
+// The number needed may be more than this, since it allows for lateness. That's
+// `lateness.needed_peak`.
+pub fn on_time_peak(plan: Plan, piece_id: Str) -> Peak {
   // With this many, the kitchen never runs out while every party is on time.
   claim every minute: Int { demand_spec.busy(plan, piece_id, minute) <= result.count }
 

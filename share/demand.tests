@@ -7,12 +7,12 @@ fn soup_for(take parties: List<Party>, portion: Portion = :per_guest) -> Plan {
   Plan { courses: [course("Soup", "bowl", portion)], parties, washing: 15 }
 }
 
-fn bowls(plan: Plan) -> Int { peak_of(plan, "bowl").count }
+fn bowls(plan: Plan) -> Int { on_time_peak(plan, "bowl").count }
 
 test "a bowl can be plated again in the minute that it's washed, and no sooner" {
   first = party("A", clock.at(18, 0), 4)
   expect bowls(soup_for([first, party("B", clock.at(18, 30), 3)])) == 4
-  expect peak_of(soup_for([first, party("B", clock.at(18, 29), 3)]), "bowl")
+  expect on_time_peak(soup_for([first, party("B", clock.at(18, 29), 3)]), "bowl")
     == Peak { count: 7, minute: 18 * 60 + 29 }
 }
 
@@ -36,13 +36,13 @@ test "a bowl that's used twice is only needed once if it's washed in between" {
 test "nothing is needed with no tables, no courses or another piece" {
   one_party: List<Party> = [party("A", clock.at(18, 0), 4)]
   expect bowls(soup_for([])) == 0 and bowls(Plan { parties: one_party }) == 0
-  expect peak_of(soup_for(one_party), "plate").count == 0
+  expect on_time_peak(soup_for(one_party), "plate").count == 0
 }
 
 data DrawnCourse { is_bowl: Bool, pause: Minutes, plating: Minutes, eating: EatingMinutes }
 
 // This plays the evening with a shelf, and has a bowl made whenever one is wanted and it's empty.
-test "the number needed is the number that a kitchen would have had to make" (
+test "the on-time peak is the number that a kitchen would have had to make, with nobody late" (
   drawn: List<DrawnCourse>,
   tables: List<(u8, Guests)>,
   washing: u8,

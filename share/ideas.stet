@@ -24,8 +24,8 @@ fn Idea.rank(self) -> (Int, Int) { (-@rescued, -@fewer) }
 
 fn Idea.is_worth_trying(self) -> Bool { @rescued > 0 or (@rescued == 0 and @fewer > 0) }
 
-// What an idea that's worth trying does to both figures.
-pub fn Idea.effect(self) -> Text {
+// Says in words what an idea that's worth trying does to both figures.
+pub fn Idea.describe_effect(self) -> Text {
   if @fewer == 0 {
     return "{@rescued} fewer that can't be made, with the same commission"
   }

@@ -130,7 +130,7 @@ test "no table is moved into another day" {
 expect find(Plan {}).is_empty()
 
 fn wording(fewer: Int, rescued: Int) -> Text {
-  Idea { change: :wash(15, 10), fewer, rescued }.effect()
+  Idea { change: :wash(15, 10), fewer, rescued }.describe_effect()
 }
 
 test wording {
@@ -227,6 +227,9 @@ test "trying ideas does just what they say, until nothing would help" (seed: u64
     expect after.commission == before.commission - idea.fewer
     expect after.out_of_reach == before.out_of_reach - idea.rescued
     expect (after.out_of_reach, after.commission) < (before.out_of_reach, before.commission)
-    expect not idea.effect().words().list().any(word => word == "0" or word.starts_with("-"))
+    expect not idea.describe_effect()
+      .words()
+      .list()
+      .any(word => word == "0" or word.starts_with("-"))
   }
 }

@@ -92,7 +92,7 @@ pub fn most_load(plan: Plan, piece_id: Str) -> Load {
 }
 
 // The number needed, and the first minute at which that many can be busy.
-pub fn peak_of(plan: Plan, piece_id: Str) -> Peak {
+pub fn needed_peak(plan: Plan, piece_id: Str) -> Peak {
   claim result.count == needed(plan, piece_id)
   claim most_busy(plan, piece_id, result.minute) == result.count
   claim every minute: Int {
@@ -196,7 +196,7 @@ pub fn worst_evening(plan: Plan, piece_id: Str) -> WorstEvening {
     }
   }
 
-  peak = peak_of(plan, piece_id)
+  peak = needed_peak(plan, piece_id)
   delays = delays_for(plan, piece_id, peak.minute)
   prove every evening: List<Int> {
     if is_allowed(evening, plan) {

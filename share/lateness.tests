@@ -98,8 +98,8 @@ test "each minute has the most that any allowed evening makes busy, and the fewe
     for party, late in delays { expect as_busy.all(evening => evening[party] >= late) }
   }
 
-  expect peak_of(plan, "bowl").count == peak.count
-  if peak.count > 0 { expect peak_of(plan, "bowl") == peak }
+  expect needed_peak(plan, "bowl").count == peak.count
+  if peak.count > 0 { expect needed_peak(plan, "bowl") == peak }
 }
 
 test "the worst evening's uses are where its late parties would have the pieces" (seed: u64) {
@@ -121,11 +121,11 @@ test "with no allowance, the most that could be busy is the on-time evening" (se
 test "raising the usual allowance never lowers a number needed" {
   var plan = example.plan()
   piece = copy plan.pieces[each(0..6)]
-  var needed = demand.peak_of(plan, piece.id).count
+  var needed = demand.on_time_peak(plan, piece.id).count
   for allowance in 0..=60 {
     plan.allowance = allowance
-    expect peak_of(plan, piece.id).count >= needed
-    needed = peak_of(plan, piece.id).count
+    expect needed_peak(plan, piece.id).count >= needed
+    needed = needed_peak(plan, piece.id).count
   }
 }
 
@@ -140,13 +140,13 @@ fn soup_at(first: clock.Seating, second: clock.Seating, allowance: Int) -> Plan 
 
 test "a late sitting doesn't hold up the next one at its table" {
   (first, second) = (clock.at(18, 0), clock.at(19, 29))
-  expect peak_of(soup_at(first, second, 59), "bowl").count == 4
-  expect peak_of(soup_at(first, second, 60), "bowl") == Peak { count: 7, minute: second.minute }
+  expect needed_peak(soup_at(first, second, 59), "bowl").count == 4
+  expect needed_peak(soup_at(first, second, 60), "bowl") == Peak { count: 7, minute: second.minute }
   expect delays_for(soup_at(first, second, 60), "bowl", second.minute) == [60, 0]
 }
 
 test "a party that's booked for the evening's last minute can still be an hour late" {
   plan = soup_at(clock.at(5, 0), clock.at(28, 59), 60)
   expect most_load(plan, "bowl").end() == clock.at(28, 59).minute + 90
-  expect peak_of(plan, "bowl").count == 4
+  expect needed_peak(plan, "bowl").count == 4
 }

@@ -32,7 +32,7 @@ fn covers(plan: Plan, piece: Piece, allowance: Allowance) -> Bool {
   var alike = copy plan
   for edit party in alike.parties { party.details.allowance = allowance }
   prove alike == allowing_all(plan, allowance)
-  lateness.peak_of(alike, piece.id).count <= piece.details.existing + piece.agreed
+  lateness.needed_peak(alike, piece.id).count <= piece.details.existing + piece.agreed
 }
 
 // Those which exist and those agreed would be enough, if every party had this allowance.

@@ -20,7 +20,7 @@ test "the margin is the last allowance before one that isn't covered" (
   var alike = copy plan, largest: Allowance? = none
   for minutes in 0..=60 {
     for edit party in alike.parties { party.details.allowance = minutes }
-    if lateness.peak_of(alike, "bowl").count <= details.existing + piece.agreed {
+    if lateness.needed_peak(alike, "bowl").count <= details.existing + piece.agreed {
       largest = minutes
     }
   }

@@ -22,7 +22,7 @@ pub view IdeaList(tried: Plan, on.try: Change) {
           <Icon name={if idea.change.part() == :menu { icons.repeat } else { icons.clock }}/>
           <span class="lever-name">
             {description}
-            <small class.trade-off={idea.fewer < 0}>{idea.effect()}</small>
+            <small class.trade-off={idea.fewer < 0}>{idea.describe_effect()}</small>
           </span>
           <button class="small" aria-label="Try: {description}" on.click={on.try(idea.change)}>
             "Try"
