@@ -4,7 +4,8 @@ import ./demand_spec
 import ./model { Course, Party, Plan, Portion }
 
 // One course for one party: `count` pieces, which are busy from `plated` until just before
-// `washed`. `party` and `course` are positions in the plan.
+// `washed`. `party` and `course` are positions in the plan. On time, the uses add up to a `Load`.
+// The top of lateness.stet says how spans take their place when parties may be late.
 pub data Use {
   party: Int,
   course: Int,

@@ -1,5 +1,16 @@
 // How many of a piece could be busy when parties sit down late. Each is late whatever the others
 // do, so the most in a minute is the sum of each party's own most.
+//
+// A `Use` is one course on the piece, and the courses that share a piece may overlap. A `Span` has
+// whatever is busy for some minutes, added up. Both are one party's, and go by the clock. A
+// `MealUse` and a `MealSpan` are the same for any party, in minutes from when it sits down. So
+// `most_load` goes:
+// 1. from the menu to a `MealUse` for each course on the piece;
+// 2. from those to `MealSpan`s, which don't overlap;
+// 3. from those to each party's `Span`s, first on time and then with its allowance;
+// 4. from all the parties' spans to a `Load`, which has a count for each minute.
+//
+// Spans don't say who holds the pieces, so `worst_evening` gives `Use`s for that.
 part proofs/lateness
 
 import ./demand { Load, Peak, Use }
@@ -8,18 +19,18 @@ import ./model { Party, Plan, Portion }
 import ./spans { Span }
 
 // One course on the piece, in minutes from when a party sits down.
-data Turn { plated: Int, washed: Int, portion: Portion } where plated < washed
+data MealUse { plated: Int, washed: Int, portion: Portion } where plated < washed
 
-fn turns_of(plan: Plan, piece_id: Str) -> List<Turn> {
-  claim are_turns_of(result, plan, piece_id)
+fn meal_uses_of(plan: Plan, piece_id: Str) -> List<MealUse> {
+  claim are_meal_uses_of(result, plan, piece_id)
 
-  var turns = List<Turn>(), cleared = 0
+  var meal_uses = List<MealUse>(), cleared = 0
   for course in plan.courses {
     details = course.details
     served = cleared + details.pause
     cleared = served + details.eating
     if details.piece_id == piece_id {
-      turns.push(Turn {
+      meal_uses.push(MealUse {
         plated: served - details.plating,
         washed: cleared + plan.washing,
         portion: details.portion,
@@ -27,44 +38,46 @@ fn turns_of(plan: Plan, piece_id: Str) -> List<Turn> {
     }
   }
 
-  turns
+  meal_uses
 }
 
 // A part of the meal in which the piece is busy for the same courses throughout. These are alike
 // for every party, so they're only worked out once.
-data Stretch { from: Int, until: Int, turns: List<Turn> } where from < until
+data MealSpan { from: Int, until: Int, meal_uses: List<MealUse> } where from < until
 
-fn stretches_of(turns: [Turn]) -> List<Stretch> {
-  claim are_stretches_of(result, turns)
+fn meal_spans_of(meal_uses: [MealUse]) -> List<MealSpan> {
+  claim are_meal_spans_of(result, meal_uses)
 
-  edges = (turns.map(turn => turn.plated) + turns.map(turn => turn.washed)).sorted()
-  var stretches = List<Stretch>()
+  edges = (meal_uses.map(use => use.plated) + meal_uses.map(use => use.washed)).sorted()
+  var meal_spans = List<MealSpan>()
   for index in 1..edges.size {
-    invariant every stretch in stretches {
-      stretch.is_even(turns) and stretch.until <= edges[index - 1]
+    invariant every meal_span in meal_spans {
+      meal_span.is_even(meal_uses) and meal_span.until <= edges[index - 1]
     }
 
-    invariant every turn in turns {
-      every minute in turn.plated..turn.washed {
-        minute >= edges[index - 1] or any it in stretches { it.from <= minute < it.until }
+    invariant every use in meal_uses {
+      every minute in use.plated..use.washed {
+        minute >= edges[index - 1] or any it in meal_spans { it.from <= minute < it.until }
       }
     }
 
     (from, until) = (edges[index - 1], edges[index])
-    busy = turns.filter(turn => turn.plated <= from < turn.washed)
-    if from < until and not busy.is_empty() { stretches.push(Stretch { from, until, turns: busy }) }
+    busy = meal_uses.filter(use => use.plated <= from < use.washed)
+    if from < until and not busy.is_empty() {
+      meal_spans.push(MealSpan { from, until, meal_uses: busy })
+    }
   }
 
-  stretches
+  meal_spans
 }
 
-fn Stretch.on_time_for(self, party: Party) -> Span {
+fn MealSpan.on_time_for(self, party: Party) -> Span {
   claim is_span_of(self, result, party)
 
   Span {
     from: party.details.seated.minute + @from,
     until: party.details.seated.minute + @until,
-    count: @turns.sum(turn => demand.pieces_for(turn.portion, party.details.guests)),
+    count: @meal_uses.sum(use => demand.pieces_for(use.portion, party.details.guests)),
   }
 }
 
@@ -72,12 +85,12 @@ fn Stretch.on_time_for(self, party: Party) -> Span {
 pub fn most_load(plan: Plan, piece_id: Str) -> Load {
   claim every minute: Int { result.height(minute) == most_busy(plan, piece_id, minute) }
 
-  turns = turns_of(plan, piece_id)
-  stretches = stretches_of(turns)
+  meal_uses = meal_uses_of(plan, piece_id)
+  meal_spans = meal_spans_of(meal_uses)
   var highest = List<Span>()
   for party in plan.parties {
-    on_time = stretches.map(stretch => stretch.on_time_for(party))
-    proof stretches_fit(on_time, stretches, turns, plan, party, piece_id)
+    on_time = meal_spans.map(meal_span => meal_span.on_time_for(party))
+    proof meal_spans_fit(on_time, meal_spans, meal_uses, plan, party, piece_id)
     late = spans.highest_within(on_time, plan.allowance_of(party))
     prove every minute: Int {
       spans.height(late, minute) == most_for(plan, party, piece_id, minute, allowance(plan, party))

@@ -1,4 +1,4 @@
-// Why working on stretches gives what playing every evening would.
+// Why working on meal spans gives what playing every evening would.
 part of lateness
 
 spec fn share_of(portion: Portion, guests: Int) -> Int {
@@ -9,42 +9,43 @@ spec fn share_of(portion: Portion, guests: Int) -> Int {
   }
 }
 
-spec fn Turn.held_by(self, party: Party, minute: Int) -> Int {
+spec fn MealUse.held_by(self, party: Party, minute: Int) -> Int {
   is_busy = @plated <= minute - party.details.seated.minute < @washed
   if is_busy { share_of(@portion, party.details.guests) } else { 0 }
 }
 
-spec fn are_turns_of(turns: [Turn], plan: Plan, piece_id: Str) -> Bool {
+spec fn are_meal_uses_of(meal_uses: [MealUse], plan: Plan, piece_id: Str) -> Bool {
   every party: Party {
     every minute: Int {
-      turns.sum(turn => turn.held_by(party, minute)) == busy_for(plan, party, piece_id, minute)
+      meal_uses.sum(use => use.held_by(party, minute)) == busy_for(plan, party, piece_id, minute)
     }
   }
 }
 
-// No turn begins or ends during it, and it has those that last through it.
-spec fn Stretch.is_even(self, turns: [Turn]) -> Bool {
-  @turns == turns.filter(turn => turn.plated <= @from < turn.washed) and every turn in turns {
-    not @from < turn.plated < @until and not @from < turn.washed < @until
-  }
+// No use begins or ends during it, and it has those that last through it.
+spec fn MealSpan.is_even(self, meal_uses: [MealUse]) -> Bool {
+  @meal_uses == meal_uses.filter(use => use.plated <= @from < use.washed)
+    and every use in meal_uses {
+      not @from < use.plated < @until and not @from < use.washed < @until
+    }
 }
 
-spec fn are_stretches_of(stretches: [Stretch], turns: [Turn]) -> Bool {
-  (every stretch in stretches { stretch.is_even(turns) })
-    and (every j in 0..stretches.size {
-      every i in 0..j { stretches[i].until <= stretches[j].from }
+spec fn are_meal_spans_of(meal_spans: [MealSpan], meal_uses: [MealUse]) -> Bool {
+  (every meal_span in meal_spans { meal_span.is_even(meal_uses) })
+    and (every j in 0..meal_spans.size {
+      every i in 0..j { meal_spans[i].until <= meal_spans[j].from }
     })
-    and every turn in turns {
-      every minute in turn.plated..turn.washed {
-        any it in stretches { it.from <= minute < it.until }
+    and every use in meal_uses {
+      every minute in use.plated..use.washed {
+        any it in meal_spans { it.from <= minute < it.until }
       }
     }
 }
 
-spec fn is_span_of(stretch: Stretch, span: Span, party: Party) -> Bool {
-  span.from == party.details.seated.minute + stretch.from
-    and span.until == party.details.seated.minute + stretch.until
-    and span.count == stretch.turns.sum(turn => share_of(turn.portion, party.details.guests))
+spec fn is_span_of(meal_span: MealSpan, span: Span, party: Party) -> Bool {
+  span.from == party.details.seated.minute + meal_span.from
+    and span.until == party.details.seated.minute + meal_span.until
+    and span.count == meal_span.meal_uses.sum(use => share_of(use.portion, party.details.guests))
 }
 
 // The spans say how many the party holds in each minute, if it's on time.
@@ -61,23 +62,23 @@ spec fn are_on_time(on_time: [Span], plan: Plan, party: Party, piece_id: Str) ->
     }
 }
 
-proof fn stretches_fit(
+proof fn meal_spans_fit(
   on_time: [Span],
-  stretches: [Stretch],
-  turns: [Turn],
+  meal_spans: [MealSpan],
+  meal_uses: [MealUse],
   plan: Plan,
   party: Party,
   piece_id: Str,
 ) {
-  require are_turns_of(turns, plan, piece_id) and are_stretches_of(stretches, turns)
-  require on_time.size == stretches.size
-  require every index, span in on_time { is_span_of(stretches[index], span, party) }
+  require are_meal_uses_of(meal_uses, plan, piece_id) and are_meal_spans_of(meal_spans, meal_uses)
+  require on_time.size == meal_spans.size
+  require every index, span in on_time { is_span_of(meal_spans[index], span, party) }
   claim are_on_time(on_time, plan, party, piece_id)
 
   prove every index, span in on_time {
     every minute in span.from..span.until { busy_for(plan, party, piece_id, minute) == span.count }
   } by {
-    stretch_is_level(stretches[index], span, turns, party, minute)
+    meal_span_is_level(meal_spans[index], span, meal_uses, party, minute)
   }
 
   prove every minute: Int {
@@ -85,16 +86,22 @@ proof fn stretches_fit(
       or any span in on_time { span.from <= minute < span.until }
   } by {
     offset = minute - party.details.seated.minute
-    if stretches.find_where(it => it.from <= offset < it.until) is none {
-      prove every turn in turns { turn.held_by(party, minute) == 0 }
+    if meal_spans.find_where(it => it.from <= offset < it.until) is none {
+      prove every use in meal_uses { use.held_by(party, minute) == 0 }
     }
   }
 }
 
-proof fn stretch_is_level(stretch: Stretch, span: Span, turns: [Turn], party: Party, minute: Int) {
-  require stretch.is_even(turns) and is_span_of(stretch, span, party)
+proof fn meal_span_is_level(
+  meal_span: MealSpan,
+  span: Span,
+  meal_uses: [MealUse],
+  party: Party,
+  minute: Int,
+) {
+  require meal_span.is_even(meal_uses) and is_span_of(meal_span, span, party)
   require span.from <= minute < span.until
-  claim turns.sum(turn => turn.held_by(party, minute)) == span.count
+  claim meal_uses.sum(use => use.held_by(party, minute)) == span.count
 }
 
 proof fn highest_is_most(
