@@ -1,7 +1,7 @@
 // What the ceramicist would have to make. Only `needed` depends on the menu and the tables, so no
 // change to those can alter what has been agreed.
 import ./commission_spec
-import ./demand
+import ./demand { Peak }
 import ./demand_spec
 import ./lateness
 import ./model { Piece, Plan }
@@ -44,8 +44,12 @@ pub fn Standing.fewer_on_time(self, plan: Plan) -> Int? {
     if result is some(count) { busy == count and count < @needed } else { busy >= @needed }
   }
 
-  on_time = demand.on_time_peak(plan, @piece.id).count
-  if on_time < @needed { on_time } else { none }
+  @fewer_on_time_given(demand.on_time_peak(plan, @piece.id))
+}
+
+// The same, for a caller that has already worked out the piece's on-time peak.
+pub fn Standing.fewer_on_time_given(self, on_time: Peak) -> Int? {
+  if on_time.count < @needed { on_time.count } else { none }
 }
 
 // How many more are needed than exist.

@@ -90,15 +90,17 @@ view AllPieces(in_use: [Standing], loads: [Load], allows_lateness: Bool) {
 
 view PieceSummary(standing: Standing, load: Load, most: Load, evening: [Load], is_saved: Bool) {
   on_time = load.peak()
-  is_raised = standing.needed > on_time.count
-  peak = if is_raised { most.peak() } else { on_time }
+  fewer_on_time = standing.fewer_on_time_given(on_time)
+
+  // Lateness may bring the same need earlier, but the minute stays on time unless it's raised.
+  peak = if fewer_on_time is none { on_time } else { most.peak() }
 
   <li class="card chart-card">
     <header>
       <h3><PieceLabel piece={standing.piece}/></h3>
       <p class="need">
         <strong>{standing.needed}</strong>" needed at {clock_time(peak.minute)}"
-        if is_raised { " " <span class="on-time">"({on_time.count} on time)"</span> }
+        if fewer_on_time is some(count) { " " <span class="on-time">"({count} on time)"</span> }
       </p>
     </header>
     <PieceChart piece={standing.piece} load={load} most={most} peak={peak} evening={evening}/>
