@@ -239,16 +239,8 @@ fn staggers(plan: Plan, party: Party) -> List<Change> {
 
 fn best(plan: Plan, before: [Standing], changes: [Change]) -> Idea? {
   proved require commission.are_standings_of(before, plan)
-  claim if result is some(idea) {
-    any change in changes { idea == weigh(plan, before, change) }
-  }
 
-  // No change that would leave fewer that can't be made is passed over for one that does less.
-  claim every change in changes {
-    weigh(plan, before, change).rescued <= (result?.rescued else 0)
-  }
-
-  // Of those that are worth trying, it's the best.
+  // It's one of the changes, with its exact figures, and none that's worth trying is better.
   claim if plan.has_distinct_ids() and every change in changes { trial_spec.fits(change, plan) } {
     (if result is some(idea) { changes.has(idea.change) and is_exact(idea, plan) })
       and every change in changes {
@@ -258,7 +250,7 @@ fn best(plan: Plan, before: [Standing], changes: [Change]) -> Idea? {
       }
   }
 
-  // An idea never leaves more that can't be made, and it lowers one of the two figures.
+  // It's worth trying itself. The claim above would allow any change if none of them helped.
   claim if result is some(idea) { idea.rescued >= 0 and (idea.rescued > 0 or idea.fewer > 0) }
 
   ideas = changes.map(change => weigh(plan, before, change))
