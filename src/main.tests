@@ -6,7 +6,7 @@ import ../share/model { CourseDetails, PartyDetails, PieceDetails }
 import ../share/trial { Change }
 import ./account { signed_in }
 import ./planning
-import ./reading { score }
+import ./reading { commission_row, score }
 import ./suggestions
 import ./team { new_team, reversed, team_with_example }
 
@@ -21,6 +21,46 @@ pub fn play(scene: fn()) {
   ]
 
   scenarios.run(main, settings: settings, scene)
+}
+
+test "the first plan in README.md gives the figures that it says" with scenarios, test_tabs {
+  play(() => {
+    team = new_team()
+    studio = team.ceramicist.open_tab("/pieces")
+    studio.click("Add a piece")
+    studio.type("Name", "Bowl")
+    studio.type("How many exist", "4")
+    studio.type("How many more can be made", "10")
+    studio.click("Save")
+
+    kitchen = team.chef.open_tab("/menu")
+    kitchen.click("Add a course")
+    kitchen.type("Dish", "Broth")
+    kitchen.type("Served on", "Bowl")
+    kitchen.click("Save")
+
+    tab = team.manager.open_tab("/tables")
+    for (name, seated, guests) in [("Window", "18:00", "4"), ("Corner", "18:20", "5")] {
+      tab.type("Table name", name)
+      tab.type("Seated at", seated)
+      tab.type("Guests", guests)
+      tab.click("Add")
+    }
+
+    tab.click("Commission")
+    expect commission_row(tab, "Bowl")[..3] == ["9", "4", "5"]
+    tab.click("Evening")
+    expect tab.texts(css(".need")) == ["9 needed at 18:21"]
+    tab.click("Why 9? Bowl")
+    expect tab.texts(css("tbody td"))[..5]
+      == ["Window at 18:00", "Broth", "Being washed", "4", "18:32"]
+
+    tab.click("What if")
+    tab.click("Try: Move Corner from 18:20 to 18:35")
+    expect score(tab)[0] == "5 → 1" and team.figures().0 == 5
+    tab.click("Apply to the plan")
+    expect team.figures().0 == 1
+  })
 }
 
 test "a whole plan is still there after the server is killed" with scenarios {
